@@ -1,0 +1,38 @@
+# Notes
+
+## Open questions
+- **Is there a jump-off for first place?** The brief gives three tests and says that misses above a best height never affect a place, which a jump-off would break. So athletes who are level on all three share the place, first included.
+- **Must athletes jump in the order that they're called?** At a real meeting they leave for other events, so the official may record a try for anyone who is still to jump at this height.
+- **Do spectators need an account?** We took it that they don't. Every card is public, with its athletes' names and clubs.
+
+## Rules that always hold
+Who may do what:
+- Anyone may see every competition and its card. Only officials and admins see email addresses, or which account an athlete has.
+- An admin makes people officials. Only an official or an admin can create a competition, and is then *its* official. A competition has one official at a time.
+- Only its official can raise the bar, record a try, end the competition or change its details.
+- Only the athlete or the official can enter a pass or a retirement.
+- Only its official can change the start list, except that a member may enter or withdraw themselves.
+- Nothing on a card is rewritten. Only its official can remove an entry, except that an athlete may take back their own pass for a height that the bar hasn't reached.
+- Only its official or an admin can hand a competition to another official.
+
+The competition:
+- The bar only goes up, and only when nobody is still to jump at its height.
+- A pass for a height that the bar has left is refused.
+- Nobody jumps at a height that they've cleared or passed.
+- Three misses in a row put an athlete out, and nobody jumps once they're out.
+- Misses in a row carry across heights and passes, until a clearance resets them.
+- Athletes are ranked by best height, then fewest misses at that height, then fewest misses up to and including it.
+- Misses above an athlete's best height never affect their place.
+- A try is recorded once, however many times or from however many devices it's sent.
+- A correction never leaves a card that breaks these rules.
+
+## Other rules
+- Heights are whole centimetres, from 0.50 m to 3.00 m. A competition has up to 60 athletes, and up to 40 planned heights.
+- An athlete who has cleared nothing has no place.
+- At each height, everyone takes their first try in start order, then their second, then their third.
+- The planned heights are a guide, and the official may raise the bar to any greater height. A pass is for the bar's height or a planned one.
+- A pass gives up the rest of that height, even after a miss.
+- The start list is fixed once the bar is set, though the official can still correct a name, a club or an account. An account has at most one place on a start list.
+- A competition is over when everyone is out or has retired, or when the official ends it. The last athlete left may go on jumping.
+- A competition's date is only a label. It can be scored before or after that day.
+- An official who loses that role can no longer change their competitions, which an admin can hand to someone else.
