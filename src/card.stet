@@ -1,0 +1,175 @@
+// The rules of a high jump. A card is never saved: it's worked out by replaying what was entered,
+// so every card that anyone sees has come through `Card.apply`.
+import ../share/heights { Height }
+import ./jumper { Attempt, Jumper, Outcome, has_three_misses_before }
+
+pub type Event =
+  | raise(height: Height)
+  | attempt(athlete_id: Text, height: Height, outcome: Outcome)
+  | pass(athlete_id: Text, height: Height)
+  | retire(athlete_id: Text)
+  | end
+
+pub type Refusal =
+  | not_started
+  | ended
+  | not_entered
+  | out
+  | retired
+  | bar_has_left(Height)
+  | bar_has_not_reached(Height)
+  | already_cleared(Height)
+  | already_passed(Height)
+  | bar_must_rise(Height)
+  | still_to_jump(Height)
+  | nobody_left
+
+pub type Card {
+  pub readonly jumpers: List<Jumper>,  // in start order
+  pub readonly bar: Height? = none,
+  pub readonly is_ended: Bool = false,
+}
+  claim every jumper in @jumpers { is_lawful(jumper, @bar) }
+
+spec fn is_lawful(jumper: Jumper, bar: Height?) -> Bool {
+  attempts = jumper.attempts
+
+  // Nobody has jumped above the bar, or after three misses in a row.
+  (every attempt in attempts { bar is some(height) and attempt.height <= height })
+    and (every i in 0..attempts.size { not has_three_misses_before(attempts, i) })
+    // Nobody has gone back to a lower height, or jumped again at one that they'd cleared.
+    and (every later in 0..attempts.size {
+      every earlier in 0..later {
+        attempts[earlier].height < attempts[later].height
+          or (attempts[earlier].height == attempts[later].height
+            and attempts[earlier].outcome is :missed)
+      }
+    })
+}
+
+pub fn Card.new(athlete_ids: [Text]) -> Card {
+  Card { jumpers: athlete_ids.map(id => Jumper { id }) }
+}
+
+// Fails if any event wasn't allowed when its turn came.
+pub fn replay(athlete_ids: [Text], events: [Event]) -> Card {
+  var card = Card(athlete_ids)
+  for event in events { card.apply(event) }
+  card
+}
+
+pub fn Card.position_of(self, athlete_id: Str) -> Size? {
+  @jumpers.find_where(jumper => jumper.id == athlete_id)
+}
+
+pub fn Card.is_over(self) -> Bool {
+  @is_ended or (@bar is not none and not @jumpers.any(jumper => jumper.is_in()))
+}
+
+pub fn Card.apply(edit self, event: Event) {
+  claim if fails { identical(self, old self) }
+  claim if old @is_ended { fails }
+
+  if @is_ended { fail Refusal.ended }
+  match event {
+    :raise(height) => @raise(height)
+    :attempt(athlete_id, height, outcome) =>
+      @attempt(@find(athlete_id), Attempt { height, outcome })
+    :pass(athlete_id, height) => @pass(@find(athlete_id), height)
+    :retire(athlete_id) => @retire(@find(athlete_id))
+    :end => @end()
+  }
+}
+
+pub fn Card.allows(self, event: Event) -> Bool {
+  var trial = copy self
+  trial.apply(event) catch _ { return false }
+  true
+}
+
+fn Card.find(self, athlete_id: Str) -> Size {
+  @position_of(athlete_id) else fail Refusal.not_entered
+}
+
+fn Card.raise(edit self, height: Height) {
+  claim succeeds
+    == (old @jumpers.any(jumper => jumper.is_in())
+      and (old @bar is not some(bar)
+        or (height > bar and not old @jumpers.any(jumper => jumper.is_due_at(bar)))))
+  claim if succeeds { @bar == height and identical(@jumpers, old @jumpers) }
+
+  if not @jumpers.any(jumper => jumper.is_in()) { fail Refusal.nobody_left }
+  if @bar is some(bar) {
+    if height <= bar { fail Refusal.bar_must_rise(bar) }
+    if @jumpers.any(jumper => jumper.is_due_at(bar)) { fail Refusal.still_to_jump(bar) }
+  }
+
+  @bar = height
+}
+
+fn Card.attempt(edit self, position: Size, attempt: Attempt) {
+  require position < @jumpers.size
+  claim succeeds
+    == (old @bar == attempt.height and old @jumpers[position].is_due_at(attempt.height))
+  claim if succeeds {
+    @jumpers[position].attempts == old @jumpers[position].attempts + [attempt]
+  }
+
+  bar = @bar else fail Refusal.not_started
+  if attempt.height > bar { fail Refusal.bar_has_not_reached(attempt.height) }
+  @check_is_open(@jumpers[position], attempt.height)
+  @jumpers[position].attempts.push(attempt)
+}
+
+fn Card.pass(edit self, position: Size, height: Height) {
+  require position < @jumpers.size
+  claim succeeds == (height >= (old @bar else 0) and old @jumpers[position].is_due_at(height))
+
+  // A pass keeps the tries that are left, and gives none back.
+  claim @jumpers[position].attempts == old @jumpers[position].attempts
+  claim if succeeds { not @jumpers[position].is_due_at(height) }
+
+  @check_is_open(@jumpers[position], height)
+  @jumpers[position].passes.push(height)
+}
+
+fn Card.retire(edit self, position: Size) {
+  bar = @bar else fail Refusal.not_started
+  check_is_in(@jumpers[position])
+  @jumpers[position].retired_at = bar
+}
+
+fn Card.end(edit self) {
+  if @bar is none { fail Refusal.not_started }
+  @is_ended = true
+}
+
+// Fails unless the athlete could still jump at this height.
+fn Card.check_is_open(self, jumper: Jumper, height: Height) {
+  if @bar is some(bar) and height < bar { fail Refusal.bar_has_left(height) }
+  check_is_in(jumper)
+  if jumper.has_cleared(height) { fail Refusal.already_cleared(height) }
+  if jumper.passes.has(height) { fail Refusal.already_passed(height) }
+}
+
+fn check_is_in(jumper: Jumper) {
+  if jumper.is_out() { fail Refusal.out }
+  if jumper.retired_at is not none { fail Refusal.retired }
+}
+
+// Those who are still to jump at this height, in the order that they're called. Everyone has a
+// first try before anyone has a second, whatever misses they carry from lower heights.
+pub fn Card.call_order(self) -> List<Jumper> {
+  claim if @bar is some(bar) and not @is_ended {
+    is_permutation(result, @jumpers.filter(jumper => jumper.is_due_at(bar)))
+      and (every i in 1..result.size { result[i - 1].misses_at(bar) <= result[i].misses_at(bar) })
+  } else {
+    result.is_empty()
+  }
+
+  bar = @bar else return []
+  if @is_ended { return [] }
+  var due = @jumpers.filter(jumper => jumper.is_due_at(bar))
+  due.sort_by(jumper => jumper.misses_at(bar))
+  due
+}
