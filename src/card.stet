@@ -81,10 +81,11 @@ pub fn Card.apply(edit self, event: Event) {
   }
 }
 
-pub fn Card.allows(self, event: Event) -> Bool {
+// The card as it would be after this event, or none if that isn't allowed.
+pub fn Card.after(self, event: Event) -> Card? {
   var trial = copy self
-  trial.apply(event) catch _ { return false }
-  true
+  trial.apply(event) catch _ { return none }
+  trial
 }
 
 fn Card.find(self, athlete_id: Str) -> Size {
