@@ -1,0 +1,63 @@
+// What a clearance would change. It's found by entering one on a copy of the card, so it can't
+// disagree with what happens.
+import ../share/heights { metres }
+import ../share/words
+import ./card { Card }
+import ./ranking
+import ./standings { Names, Standing }
+
+pub data Forecast { place: Int, headline: Text, details: List<Text> }
+
+// Returns none unless the athlete is still to jump at the bar's height.
+pub fn if_cleared(card: Card, names: Names, athlete_id: Str) -> Forecast? {
+  cleared = try card.after(:attempt(athlete_id, try card.bar, :cleared))
+  (before, after) = (standings.standings(card, names), standings.standings(cleared, names))
+  own = after.first_where(it => it.id == athlete_id) else panic("a clearance earns a place")
+  was = before.first_where(it => it.id == athlete_id)
+  rivals = after.filter(it => it.id != athlete_id)
+
+  level = rivals.filter(it => it.place == own.place)
+  overtaken = rivals.filter(
+    it => it.place > own.place and not (was is some(earlier) and earlier.score.beats(it.score))
+  )
+
+  var details = List<Text>()
+  if not overtaken.is_empty() { details.push("Ahead of {names_of(overtaken)}.") }
+  if not level.is_empty() { details.push("Level with {names_of(level)}.") }
+  if rivals.last_where(it => it.place < own.place) is some(nearest) {
+    details.push("Behind {nearest.name}, who had {advantage(nearest, own)}.")
+  }
+
+  Forecast {
+    place: own.place,
+    headline: headline(own, was?.place, is_shared: not level.is_empty()),
+    details,
+  }
+}
+
+fn headline(own: Standing, place_before: Int?, is_shared: Bool) -> Text {
+  ordinal = words.ordinal(own.place)
+  place: Text = if is_shared { "equal {ordinal}" } else { ordinal }
+  match place_before {
+    none => "A clearance would put {own.name} {place}."
+    some(earlier) if earlier == own.place => "A clearance would keep {own.name} {place}."
+    some(earlier) => "A clearance would lift {own.name} from {words.ordinal(earlier)} to {place}."
+  }
+}
+
+// Nobody has cleared more than the bar's height, so a rival who stays ahead does so on misses.
+fn advantage(rival: Standing, own: Standing) -> Text {
+  height = metres(own.score.best)
+  if ranking.deciding_test(rival.score, own.score) is some(:misses_at_best) {
+    "fewer misses at {height}"
+  } else {
+    "fewer misses up to {height}"
+  }
+}
+
+// A long list would bury the rest, so it's counted.
+fn names_of(rivals: [Standing]) -> Text {
+  names = rivals.map(it => it.name)
+  if names.size <= 3 { return words.listed(names) }
+  "{names[0]}, {names[1]} and {names.size - 2} others"
+}

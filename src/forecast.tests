@@ -1,0 +1,30 @@
+import ./card { scripted }
+import ./standings { test_names }
+
+fn told(script: Str, athlete_id: Str) -> Text {
+  forecast = if_cleared(scripted(script), test_names(), athlete_id) else return ""
+  ([forecast.headline] + forecast.details).join(" ")
+}
+
+test "there's no forecast for someone who can't jump" {
+  expect told(each("", "150 ann:O", "150 ann:-", "150 ann:X ann:X ann:X"), "ann") == ""
+}
+
+test "a first clearance earns a place" {
+  expect told("150", "ann") == "A clearance would put Ann 1st."
+  expect told("150 ann:O", "bo") == "A clearance would put Bo equal 1st. Level with Ann."
+}
+
+test "it names who would be overtaken, and not who is already behind" {
+  expect told("150 ann:O bo:X cy:X bo:O cy:X cy:O 155", "bo")
+    == "A clearance would lift Bo from 2nd to 1st. Ahead of Ann."
+  expect told("150 ann:O bo:O cy:X cy:O 155", "bo")
+    == "A clearance would keep Bo 1st. Ahead of Ann."
+}
+
+test "it says why the nearest rival would stay ahead" {
+  expect told("150 ann:O bo:X", "bo")
+    == "A clearance would put Bo 2nd. Behind Ann, who had fewer misses at 1.50."
+  expect told("150 ann:O bo:X cy:O bo:- 155 ann:O", "bo")
+    == "A clearance would put Bo 2nd. Ahead of Cy. Behind Ann, who had fewer misses up to 1.55."
+}

@@ -1,0 +1,58 @@
+// The athletes who have a place, in order, and the sentences that explain equal heights.
+import ../share/heights { Height, metres }
+import ../share/words
+import ./card { Card }
+import ./ranking { Score, Test }
+
+// Athletes' names, by their ids.
+pub type Names = Map<Text, Text>
+
+pub data Standing { id: Text, name: Text, place: Int, score: Score }
+
+// Those who share a place are in start order.
+pub fn standings(card: Card, names: Names) -> List<Standing> {
+  (scores, places) = (ranking.scores(card), ranking.places(card))
+  var placed = List<Standing>()
+  for i, jumper in card.jumpers {
+    (some(score), some(place)) = (scores[i], places[i]) else continue
+    name = names.get(jumper.id) else panic("every athlete has a name")
+    placed.push(Standing { id: jumper.id, name, place, score })
+  }
+
+  placed.sort_by(standing => standing.place)
+  placed
+}
+
+// Why one athlete is where they are, next to the one below them at the same height. `test` is none
+// if nothing separates them.
+pub data Tiebreak { height: Height, ahead_id: Text, behind_id: Text, test: Test?, sentence: Text }
+
+pub fn tiebreaks(placed: [Standing]) -> List<Tiebreak> {
+  var found = List<Tiebreak>()
+  for i in 1..placed.size {
+    (ahead, behind) = (placed[i - 1], placed[i])
+    if ahead.score.best != behind.score.best { continue }
+    found.push(Tiebreak {
+      height: ahead.score.best,
+      ahead_id: ahead.id,
+      behind_id: behind.id,
+      test: ranking.deciding_test(ahead.score, behind.score),
+      sentence: explain(ahead, behind),
+    })
+  }
+
+  found
+}
+
+fn explain(ahead: Standing, behind: Standing) -> Text {
+  (a, b) = (ahead.score, behind.score)
+  height = metres(a.best)
+  both: Text =
+    "{ahead.name} and {behind.name} both had {words.misses(a.misses_at_best)} at {height}"
+  match ranking.deciding_test(a, b) {
+    some(:best_height) => panic("their heights are equal")
+    some(:misses_at_best) => "{ahead.name} is ahead of {behind.name} on misses at {height}: {a.misses_at_best} against {b.misses_at_best}."
+    some(:misses_up_to_best) => "{both}. {ahead.name} is ahead on misses up to it: {a.misses_up_to_best} against {b.misses_up_to_best}."
+    none => "{both} and {words.misses(a.misses_up_to_best)} up to it, so they share {words.ordinal(ahead.place)} place."
+  }
+}
