@@ -1,9 +1,14 @@
+import calls { Edit }
 import server/access_test { Customer }
-import server/scenarios { anonymous }
+import server/scenarios { TestClient, anonymous }
 import server/two_worlds
 import ./account { joined, signed_in }
+import ./competitions { details }
+import ./state { Title, UserName }
 import ./main { play }
+import ./meet { guest }
 import ./people { invited }
+import ./start_list
 
 // This fails if a user can see or change what's another's, or use what's only for staff. It finds
 // each export by itself. What the app is meant to share is listed here.
@@ -13,6 +18,7 @@ test "each route keeps users apart" with scenarios {
     :shared("/_calls/account/join"),
     :shared("/_calls/reset/*"),
     :shared("/_calls/competitions/list"),
+    :shared("/_calls/start_list/enter"),
   ])
 }
 
@@ -23,6 +29,8 @@ test "only staff can tell what a member's email address is" with scenarios {
   set_time_limit(5m)
   two_worlds.run(play, worlds => {
     (admin, (bo, _)) = (signed_in("admin"), invited("bo"))
+    open = details("Open")
+    _ = bo.post_call(Server.competitions.update("none", Edit.of(open, open)))
     _ = worlds.secretly_either(
       owner: admin,
       outsiders: [bo, anonymous()],
@@ -38,6 +46,18 @@ const only_for_admins = """
   /_calls/people/set_disabled
   """
 
+const only_for_officials: List<Text> = [
+  "/_calls/people/*",
+  "/_calls/competitions/create",
+  "/_calls/competitions/setup",
+  "/_calls/competitions/update",
+  "/_calls/competitions/hand_over",
+  "/_calls/start_list/get",
+  "/_calls/start_list/add",
+  "/_calls/start_list/update",
+  "/_calls/start_list/move",
+]
+
 // This is called for each of two users, on one server. If the test can't make an export work, it
 // prints a line to add here, and a release waits for that.
 fn set_up_users(name: Str) -> Customer {
@@ -45,11 +65,23 @@ fn set_up_users(name: Str) -> Customer {
   expect signed_out.post("/_calls/sign_out", "").status() == 204
   ((clerk, _), (leaver, leaver_id)) =
     (invited("clerk-{name}", :official), invited("left-{name}", :official))
+  set_up_competition(name, official: clerk, athlete: user)
   Customer {
     people: [user],
     staff: [copy admin, copy clerk],  // They may see every user's data.
-    staff_only: ["/_calls/people/*", "/_calls/competitions/create"],
+    staff_only: only_for_officials,
     refused: [(signed_out, "/_calls/account/is_official"), (clerk, only_for_admins)],
     leavers: [(leaver, admin.new_call(Server.people.set_disabled(leaver_id, true)))],
   }
+}
+
+// This sends the calls whose arguments the test can't make up by itself.
+fn set_up_competition(name: Str, official: TestClient, athlete: TestClient) {
+  open = details(Title("{name} open"))
+  id = official.send(Server.competitions.create(open))
+  _ = official.send(Server.competitions.update(id, Edit.of(open, open)))
+  athlete_id = athlete.send(Server.start_list.enter(id, UserName(name), ""))
+  rival_id = official.send(Server.start_list.add(id, guest("Rival")))
+  _ = official.send(Server.start_list.update(id, rival_id, Edit.of(guest("Rival"), guest("Rival"))))
+  official.send(Server.start_list.move(id, rival_id, athlete_id))
 }

@@ -1,8 +1,44 @@
-// Listing competitions, and creating them.
+// Listing competitions, and creating and changing them.
+import calls { Edit }
+import time
 import server/backend { Staff, Tx, User }
-import ./state { Competition, State }
+import ../share/heights
+import ./access
+import ./roles { Role }
+import ./state { Competition, State, Title, Venue }
 
-pub type Details = state.Details
+pub type PlanText = Text
+  where heights.parse_plan(it) is not none,
+    "List up to 40 heights from 0.50 to 3.00, lowest first, such as 1.50 1.55 1.60."
+
+pub data Details {
+  title: Title,
+  venue: Venue,
+  date: time.Date,
+  heights: PlanText,
+  takes_entries: Bool,
+}
+
+fn details_of(saved: Competition) -> Details {
+  Details {
+    title: saved.title,
+    venue: saved.venue,
+    date: saved.date,
+    heights: PlanText.of(heights.plan_text(saved.plan)) else panic("a plan reads back"),
+    takes_entries: saved.takes_entries,
+  }
+}
+
+fn Details.to_save(self, official_id: Str) -> Competition {
+  Competition {
+    title: @title,
+    venue: @venue,
+    date: @date,
+    plan: heights.parse_plan(@heights) else panic("its type has read it"),
+    takes_entries: @takes_entries,
+    official_id,
+  }
+}
 
 pub data Listed { key id: Text, details: Details }
 
@@ -16,14 +52,43 @@ export query list(_user: User?, db: State, before: Text?) -> ListPage by anyone 
   latest_first = db.competitions.all_by(it => it.date).reversed()
   page = latest_first.page(before else "", page_size, (id, saved) => Listed {
     id,
-    details: saved.details,
+    details: details_of(saved),
   })
 
   ListPage { competitions: page.items, next: page.next }
 }
 
-export mutation create(official: Staff, edit db: State, edit tx: Tx, details: Details) -> Text {
+export mutation create(_: Staff, edit db: State, edit tx: Tx, details: Details) -> Text {
   id = tx.new_id()
-  db.competitions.insert(id, Competition { details, official_id: official.id })
+  db.competitions.insert(id, details.to_save(tx.user_id))
   id
+}
+
+// `is_own` is false for an admin who can only hand it over.
+pub data Setup { details: Details, official_id: Text, is_own: Bool }
+
+export query setup(user: User, db: State, id: Text) -> Setup {
+  saved = access.competition_to_hand_over(db, user, id)
+  Setup {
+    details: details_of(saved),
+    official_id: saved.official_id,
+    is_own: access.officiates(user, saved),
+  }
+}
+
+export mutation update(user: User, edit db: State, id: Text, change: Edit<Details>) -> Details {
+  saved = access.own_competition(db, user, id)
+  updated = change.over(details_of(saved)).to_save(saved.official_id)
+  db.competitions.put(id, updated)
+  details_of(updated)
+}
+
+export mutation hand_over(user: User, edit db: State, edit tx: Tx, id: Text, official_id: Text) {
+  saved = access.competition_to_hand_over(db, user, id)
+  successor = tx.members.get(official_id) else fail calls.invalid("That account has gone.")
+  if successor.role < Role.official.rank() or successor.disabled {
+    fail calls.invalid("A competition can only be handed to an official.")
+  }
+
+  db.competitions.put(id, Competition { ..saved, official_id })
 }

@@ -6,7 +6,8 @@ import ./main { play }
 import ./people { invited }
 
 pub fn details(title: state.Title, day: Int = 1) -> Details {
-  Details { title, venue: "Mill Lane", date: time.Date.of(2027, 3, day) else panic("no such day") }
+  date = time.Date.of(2027, 3, day) else panic("March has no such day")
+  Details { title, venue: "Mill Lane", date, heights: "1.50 1.55 1.60 1.63", takes_entries: true }
 }
 
 test "only an official can create a competition" with scenarios {

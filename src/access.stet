@@ -1,0 +1,57 @@
+// Who may do what. Queries and mutations get their rows from these functions, and don't test the
+// user themselves.
+import calls
+import server/backend { User }
+import ./roles { Role }
+import ./state { Athlete, Competition, State }
+
+// Anyone may see a competition, even without signing in.
+pub fn competition(db: State, id: Str) -> Competition {
+  db.competitions.get(id)
+    else fail calls.not_found("There's no such competition. It may have been deleted.")
+}
+
+pub fn athlete(db: State, competition_id: Str, athlete_id: Str) -> Athlete {
+  db.athletes.get((competition_id, athlete_id))
+    else fail calls.not_found("That athlete isn't on the start list.")
+}
+
+pub fn officiates(user: User, saved: Competition) -> Bool {
+  saved.official_id == user.id and user.role >= Role.official.rank()
+}
+
+// Returns the competition if `user` is its official.
+pub fn own_competition(db: State, user: User, id: Str) -> Competition {
+  saved = competition(db, id)
+  if not officiates(user, saved) {
+    fail calls.forbidden("Only this competition's official can do that.")
+  }
+
+  saved
+}
+
+pub fn may_hand_over(user: User, saved: Competition) -> Bool {
+  officiates(user, saved) or user.role >= Role.admin.rank()
+}
+
+pub fn competition_to_hand_over(db: State, user: User, id: Str) -> Competition {
+  saved = competition(db, id)
+  if not may_hand_over(user, saved) {
+    fail calls.forbidden("Only its official or an admin can hand over a competition.")
+  }
+
+  saved
+}
+
+pub fn check_may_enter(db: State, id: Str) {
+  if not competition(db, id).takes_entries {
+    fail calls.forbidden("Entries are closed. Ask the official to add you.")
+  }
+}
+
+pub fn check_may_withdraw(db: State, user: User, id: Str, athlete_id: Str) {
+  if not officiates(user, competition(db, id))
+      and athlete(db, id, athlete_id).account_id != user.id {
+    fail calls.forbidden("Only the athlete or the official can do that.")
+  }
+}

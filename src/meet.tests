@@ -1,0 +1,37 @@
+// The competition that most scenes begin with.
+import calls
+import server/scenarios { TestClient }
+import ./account { joined }
+import ./competitions { details }
+import ./people { invited }
+import ./start_list { Entrant }
+import ./state
+
+// Olga is the official. Ann and Bo have entered themselves, and she has added Cy, who has no
+// account.
+pub data Meet {
+  id: Text,
+  olga: TestClient,
+  ann: TestClient,
+  bo: TestClient,
+  ann_id: Text,
+  bo_id: Text,
+  cy_id: Text,
+}
+
+pub fn new_meet() -> Meet {
+  (olga, ann, bo) = (invited("olga", :official).0, joined("ann"), joined("bo"))
+  id = olga.send(Server.competitions.create(details("County final")))
+  ann_id = ann.send(Server.start_list.enter(id, "Ann", "Harriers"))
+  bo_id = bo.send(Server.start_list.enter(id, "Bo", ""))
+  cy_id = olga.send(Server.start_list.add(id, guest("Cy")))
+  Meet { id, olga, ann, bo, ann_id, bo_id, cy_id }
+}
+
+pub fn guest(name: state.UserName) -> Entrant { Entrant { name, club: "", account_id: none } }
+
+// What a call was refused with, or "" if it was accepted.
+pub fn refusal<T: Owned>(client: TestClient, call: calls.ExportCall<T>) -> Text {
+  _ = client.send(call) catch error { return error.message }
+  ""
+}
