@@ -3,7 +3,7 @@
 import calls
 import server/backend { User }
 import ./roles { Role }
-import ./state { Athlete, Competition, State }
+import ./state { Athlete, Author, Competition, State }
 
 // Anyone may see a competition, even without signing in.
 pub fn competition(db: State, id: Str) -> Competition {
@@ -49,9 +49,10 @@ pub fn check_may_enter(db: State, id: Str) {
   }
 }
 
-pub fn check_may_withdraw(db: State, user: User, id: Str, athlete_id: Str) {
-  if not officiates(user, competition(db, id))
-      and athlete(db, id, athlete_id).account_id != user.id {
-    fail calls.forbidden("Only the athlete or the official can do that.")
-  }
+// Returns who `user` is to this athlete, if they may pass, retire or withdraw for them.
+pub fn speaker_for(db: State, user: User, id: Str, athlete_id: Str) -> Author {
+  (saved, entered) = (competition(db, id), athlete(db, id, athlete_id))
+  if officiates(user, saved) { return :official }
+  if entered.account_id == user.id { return :athlete }
+  fail calls.forbidden("Only the athlete or the official can do that.")
 }

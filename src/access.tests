@@ -1,4 +1,4 @@
-import calls { Edit }
+import calls { Edit, Seen }
 import server/access_test { Customer }
 import server/scenarios { TestClient, anonymous }
 import server/two_worlds
@@ -8,6 +8,7 @@ import ./state { Title, UserName }
 import ./main { play }
 import ./meet { guest }
 import ./people { invited }
+import ./scoring { Turn }
 import ./start_list
 
 // This fails if a user can see or change what's another's, or use what's only for staff. It finds
@@ -52,6 +53,7 @@ const only_for_officials: List<Text> = [
   "/_calls/competitions/setup",
   "/_calls/competitions/update",
   "/_calls/competitions/hand_over",
+  "/_calls/scoring/*",
   "/_calls/start_list/get",
   "/_calls/start_list/add",
   "/_calls/start_list/update",
@@ -65,7 +67,12 @@ fn set_up_users(name: Str) -> Customer {
   expect signed_out.post("/_calls/sign_out", "").status() == 204
   ((clerk, _), (leaver, leaver_id)) =
     (invited("clerk-{name}", :official), invited("left-{name}", :official))
-  set_up_competition(name, official: clerk, athlete: user)
+  _ = set_up_competition(name, official: clerk, athlete: user)
+  (id, athlete_id) = set_up_competition(name, official: clerk, athlete: user)
+  clerk.send(Server.scoring.raise(id, 150))
+  clerk.send(
+    Server.scoring.record(id, Seen.of(Turn { athlete_id, height: 150, number: 1 }), :missed)
+  )
   Customer {
     people: [user],
     staff: [copy admin, copy clerk],  // They may see every user's data.
@@ -76,7 +83,7 @@ fn set_up_users(name: Str) -> Customer {
 }
 
 // This sends the calls whose arguments the test can't make up by itself.
-fn set_up_competition(name: Str, official: TestClient, athlete: TestClient) {
+fn set_up_competition(name: Str, official: TestClient, athlete: TestClient) -> (Text, Text) {
   open = details(Title("{name} open"))
   id = official.send(Server.competitions.create(open))
   _ = official.send(Server.competitions.update(id, Edit.of(open, open)))
@@ -84,4 +91,5 @@ fn set_up_competition(name: Str, official: TestClient, athlete: TestClient) {
   rival_id = official.send(Server.start_list.add(id, guest("Rival")))
   _ = official.send(Server.start_list.update(id, rival_id, Edit.of(guest("Rival"), guest("Rival"))))
   official.send(Server.start_list.move(id, rival_id, athlete_id))
+  (id, athlete_id)
 }

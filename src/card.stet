@@ -10,6 +10,10 @@ pub type Event =
   | retire(athlete_id: Text)
   | end
 
+pub fn Event.athlete_id(self) -> Str? {
+  if self is :attempt(id, _, _) | :pass(id, _) | :retire(id) { id } else { none }
+}
+
 pub type Refusal =
   | not_started
   | ended
@@ -58,8 +62,8 @@ pub fn replay(athlete_ids: [Text], events: [Event]) -> Card {
   card
 }
 
-pub fn Card.position_of(self, athlete_id: Str) -> Size? {
-  @jumpers.find_where(jumper => jumper.id == athlete_id)
+pub fn Card.jumper(self, athlete_id: Str) -> Jumper? {
+  @jumpers.first_where(jumper => jumper.id == athlete_id)
 }
 
 pub fn Card.is_over(self) -> Bool {
@@ -89,7 +93,7 @@ pub fn Card.after(self, event: Event) -> Card? {
 }
 
 fn Card.find(self, athlete_id: Str) -> Size {
-  @position_of(athlete_id) else fail Refusal.not_entered
+  @jumpers.find_where(jumper => jumper.id == athlete_id) else fail Refusal.not_entered
 }
 
 fn Card.raise(edit self, height: Height) {

@@ -3,6 +3,9 @@ import calls
 import server/scenarios { TestClient }
 import ./account { joined }
 import ./competitions { details }
+import ../share/heights { Height }
+import ./jumper { Outcome }
+import ./scoring { Turn }
 import ./people { invited }
 import ./start_list { Entrant }
 import ./state
@@ -34,4 +37,23 @@ pub fn guest(name: state.UserName) -> Entrant { Entrant { name, club: "", accoun
 pub fn refusal<T: Owned>(client: TestClient, call: calls.ExportCall<T>) -> Text {
   _ = client.send(call) catch error { return error.message }
   ""
+}
+
+pub fn Meet.raise(self, height: Height) { @olga.send(Server.scoring.raise(@id, height)) }
+
+pub fn Meet.recording(
+  self,
+  athlete_id: Str,
+  height: Height,
+  number: Int,
+  outcome: Outcome,
+) -> calls.ExportCall<()> {
+  Server.scoring.record(@id, calls.Seen.of(Turn { athlete_id, height, number }), outcome)
+}
+
+// Records one athlete's tries at a height, from their first, as in "XXO".
+pub fn Meet.jump(self, athlete_id: Str, height: Height, marks: Str) {
+  for i, mark in marks.bytes {
+    @olga.send(@recording(athlete_id, height, i + 1, if mark == 'O' { :cleared } else { :missed }))
+  }
 }

@@ -6,6 +6,7 @@ import ./account_mail
 import ./competitions
 import ./people
 import ./reset
+import ./scoring
 import ./start_list
 import ./state { database }
 
@@ -22,6 +23,7 @@ pub fn add(edit router: backend.Router) {
   competitions.add_routes(edit router)
   people.add_routes(edit router)
   reset.add_routes(edit router)
+  scoring.add_routes(edit router)
   start_list.add_routes(edit router)
   backend.add_sign_out(edit router, database)
   router.background(() => account_mail.send_codes(database))

@@ -3,6 +3,7 @@ import calls { Edit }
 import unicode
 import server/backend { Tx, User }
 import ./access
+import ./entries
 import ./state { Athlete, Club, State, UserName }
 
 const max_athletes = 60
@@ -42,6 +43,7 @@ export mutation enter(
 }
 
 fn append(edit db: State, edit tx: Tx, id: Str, entrant: Entrant) -> Text {
+  check_not_started(db, id)
   entered = db.start_list(id)
   if entered.size >= max_athletes {
     fail calls.invalid("The start list is full, with {max_athletes} athletes.")
@@ -84,7 +86,9 @@ export mutation update(
 }
 
 export mutation withdraw(user: User, edit db: State, id: Text, athlete_id: Text) {
-  access.check_may_withdraw(db, user, id, athlete_id)
+  _ = access.speaker_for(db, user, id, athlete_id)
+  check_not_started(db, id)
+  entries.remove_passes(edit db, id, athlete_id, at: none)
   db.athletes.remove((id, athlete_id))
 }
 
@@ -92,6 +96,7 @@ export mutation withdraw(user: User, edit db: State, id: Text, athlete_id: Text)
 export mutation move(user: User, edit db: State, id: Text, athlete_id: Text, before: Text?) {
   _ = access.own_competition(db, user, id)
   _ = access.athlete(db, id, athlete_id)
+  check_not_started(db, id)
   var order = db.start_list(id).map(it => it.0).filter(it => it != athlete_id)
   place = if before is some(next_id) {
     order.find_where(it => it == next_id)
@@ -107,6 +112,12 @@ export mutation move(user: User, edit db: State, id: Text, athlete_id: Text, bef
     }
 
     _ = db.athletes.update((id, entered_id), athlete => { athlete.position = position })
+  }
+}
+
+fn check_not_started(db: State, id: Str) {
+  if db.bar(id) is not none {
+    fail calls.invalid("The competition has started, so the start list is fixed.")
   }
 }
 

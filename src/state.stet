@@ -1,10 +1,13 @@
-// What the server saves, and the rules that it follows. Rows are held in memory, and each change is
-// synced to a log on disk before the reply is sent.
+// What the server saves. Rows are held in memory, and each change is synced to a log on disk before
+// the reply is sent.
+part rules
+
 import time
 import server/members
 import server/saved_state
 import server/store
-import ../share/heights { Plan }
+import ../share/heights { Height, Plan }
+import ./card { Card, Event }
 import ./roles { Role }
 
 // A form shows the message that follows each `where`.
@@ -45,6 +48,10 @@ pub AthleteIndexes is store.Indexes<(Text, Text), Athlete> {
   }
 }
 
+pub type Author = official | athlete
+
+pub data Entry { event: Event, by: Author, at: Moment }
+
 pub type State {
   // By user id. Show these to others, and not email addresses.
   pub names: store.Table<Text, UserName> = store.Table(),
@@ -53,6 +60,9 @@ pub type State {
 
   // By the competition's id, and then their own.
   pub athletes: store.Table<(Text, Text), Athlete, store.InMemory, AthleteIndexes> = store.Table(),
+
+  // By the competition's id, and then their own, which puts them in the order that they were made.
+  pub entries: store.Table<(Text, Text), Entry> = store.Table(),
 }
 
 pub State is store.Tables
@@ -69,6 +79,29 @@ pub fn State.athlete_id_of(self, competition_id: Str, user_id: Str) -> Text? {
   key.1
 }
 
+// With their ids, oldest first.
+pub fn State.history(self, competition_id: Str) -> List<(Text, Entry)> {
+  @entries.all().under(competition_id).map(row => (row.key().1, row.value()))
+}
+
+// Returns none if the entries break the rules of the card, which only an unsaved change's can.
+pub fn State.replay(self, competition_id: Str) -> Card? {
+  athlete_ids = @start_list(competition_id).map(it => it.0)
+  card.replay(athlete_ids, @history(competition_id).map(it => it.1.event)) catch _ { return none }
+}
+
+pub fn State.card_of(self, competition_id: Str) -> Card {
+  @replay(competition_id) else panic("an invariant says that every saved card replays")
+}
+
+pub fn State.bar(self, competition_id: Str) -> Height? {
+  for row in @entries.all().under(competition_id).reversed() {
+    if row.value().event is :raise(height) { return height }
+  }
+
+  none
+}
+
 pub const database = saved_state.Database<State>.new()
 
 // Users sign in with an email address that they've shown is theirs. Their session is in a cookie.
@@ -80,62 +113,4 @@ pub const store_options: saved_state.Options = saved_state.Options {
     // the rest, so say that in your README.
     top_role: Role.admin.rank(),
   },
-}
-
-pub State is saved_state.Stored {
-  keeps_members = true
-  keeps_jobs = true
-  staff_role = Role.official.rank()  // The lowest rank for an export that takes `Staff`.
-
-  // This runs after every change, whichever mutation, job or sign-up made it. If a rule is broken,
-  // nothing is saved. state.tests breaks each one on purpose.
-  fn rules(before: State, after: State, edit tx: saved_state.Tx) {
-    State { names, competitions, athletes } = after
-
-    only_own_name = names.all_changes(before.names, (member_id, _, _) => member_id == tx.user_id)
-    tx.guard_rule(
-      "only an official can set someone else's name",
-      only_own_name or tx.role >= Role.official.rank(),
-    )
-
-    only_own_competitions = competitions.all_changes(before.competitions, (id, earlier, later) => {
-      is_by_official(before, after, tx, id)
-        or (tx.role >= Role.admin.rank() and is_handover(earlier, later))
-    })
-
-    kept_only_own_competitions = tx.keeps_rule(
-      "only its official can change a competition, though an admin can hand it over",
-      only_own_competitions,
-    )
-    proved require kept_only_own_competitions
-
-    only_own_start_lists = athletes.all_changes(before.athletes, (key, earlier, later) => {
-      is_by_official(before, after, tx, key.0) or match (earlier, later) {
-        (none, some(entered)) =>
-          entered.account_id == tx.user_id and before.competitions.get(key.0)?.takes_entries == true
-        (some(withdrawn), none) => withdrawn.account_id == tx.user_id
-        else => false
-      }
-    })
-
-    kept_only_own_start_lists = tx.keeps_rule(
-      "only its official can change a start list, apart from entering or withdrawing",
-      only_own_start_lists,
-    )
-    proved require kept_only_own_start_lists
-  }
-}
-
-// A competition's official is whoever had it before the change, or else whoever it was created for.
-fn is_by_official(before: State, after: State, tx: saved_state.Tx, competition_id: Str) -> Bool {
-  competition = before.competitions.get(competition_id)
-    else after.competitions.get(competition_id)
-    else return false
-  competition.official_id == tx.user_id and tx.role >= Role.official.rank()
-}
-
-fn is_handover(earlier: Competition?, later: Competition?) -> Bool {
-  earlier is some(was)
-    and later is some(now)
-    and now == Competition { ..was, official_id: now.official_id }
 }

@@ -1,0 +1,146 @@
+// The rules that every saved change has to follow, whichever mutation made it.
+part of state
+
+pub State is saved_state.Stored {
+  keeps_members = true
+  keeps_jobs = true
+  staff_role = Role.official.rank()  // The lowest rank for an export that takes `Staff`.
+
+  // This runs after every change, whichever mutation, job or sign-up made it. If a rule is broken,
+  // nothing is saved. state.tests breaks each one on purpose.
+  fn rules(before: State, after: State, edit tx: saved_state.Tx) {
+    State { names, competitions, athletes, entries } = after
+
+    only_own_name = names.all_changes(before.names, (member_id, _, _) => member_id == tx.user_id)
+    tx.guard_rule(
+      "only an official can set someone else's name",
+      only_own_name or tx.role >= Role.official.rank(),
+    )
+
+    only_own_competitions = competitions.all_changes(before.competitions, (id, earlier, later) => {
+      is_by_official(before, after, tx, id)
+        or (tx.role >= Role.admin.rank() and is_handover(earlier, later))
+    })
+
+    kept_only_own_competitions = tx.keeps_rule(
+      "only its official can change a competition, though an admin can hand it over",
+      only_own_competitions,
+    )
+    proved require kept_only_own_competitions
+
+    only_own_start_lists = athletes.all_changes(before.athletes, (key, earlier, later) => {
+      is_by_official(before, after, tx, key.0) or match (earlier, later) {
+        (none, some(entered)) =>
+          entered.account_id == tx.user_id and before.competitions.get(key.0)?.takes_entries == true
+        (some(withdrawn), none) => withdrawn.account_id == tx.user_id
+        else => false
+      }
+    })
+
+    kept_only_own_start_lists = tx.keeps_rule(
+      "only its official can change a start list, apart from entering or withdrawing",
+      only_own_start_lists,
+    )
+    proved require kept_only_own_start_lists
+
+    order_is_fixed = athletes.all_changes(before.athletes, (key, earlier, later) => {
+      earlier?.position == later?.position
+        or before.bar(key.0) is none
+        or not competitions.has(key.0)
+    })
+
+    tx.guard_rule("the start list is fixed once the bar is set", order_is_fixed)
+
+    by_right_person = entries.all_changes(before.entries, (key, _, later) => {
+      entry = later else return true
+      match entry.by {
+        :official => is_by_official(before, after, tx, key.0)
+        :athlete =>
+          entry.event is :pass(id, _) | :retire(id) and is_by_athlete(before, tx, key.0, id)
+      }
+    })
+
+    kept_by_right_person = tx.keeps_rule(
+      "only the official writes on a card, apart from an athlete's own pass or retirement",
+      by_right_person,
+    )
+    proved require kept_by_right_person
+
+    never_rewritten = entries.all_changes(before.entries, (key, earlier, later) => {
+      entry = earlier else return true
+      later is none
+        and (is_by_official(before, after, tx, key.0)
+          or (entry.event is :pass(id, _) and is_by_athlete(before, tx, key.0, id)))
+    })
+
+    kept_never_rewritten = tx.keeps_rule(
+      "no entry is rewritten, and only the official removes one, apart from an athlete's own pass",
+      never_rewritten,
+    )
+    proved require kept_never_rewritten
+
+    passes_in_time = entries.all_changes(before.entries, (key, earlier, later) => {
+      if later?.event is some(:pass(_, height)) { return height >= (before.bar(key.0) else 0) }
+      if earlier?.event is not some(:pass(_, height)) { return true }
+      height > (before.bar(key.0) else 0) or is_by_official(before, after, tx, key.0)
+    })
+
+    tx.guard_rule(
+      "a pass is entered before the bar leaves its height, and taken back before it arrives",
+      passes_in_time,
+    )
+  }
+
+  fn invariants(before: State, after: State, edit checks: saved_state.Checks) {
+    changed = changed_competitions(before, after)
+    is_whole = changed.all(
+      id => after.competitions.has(id)
+        or after.athletes.count_under(id) + after.entries.count_under(id) == 0
+    )
+    checks.guard_rule("every athlete and entry belongs to a competition", is_whole)
+    checks.guard_rule(
+      "every card follows the rules of the high jump",
+      changed.all(id => after.replay(id) is not none),
+    )
+  }
+}
+
+// A competition's official is whoever had it before the change, or else whoever it was created for.
+fn is_by_official(before: State, after: State, tx: saved_state.Tx, competition_id: Str) -> Bool {
+  competition = before.competitions.get(competition_id)
+    else after.competitions.get(competition_id)
+    else return false
+  competition.official_id == tx.user_id and tx.role >= Role.official.rank()
+}
+
+fn is_by_athlete(before: State, tx: saved_state.Tx, competition_id: Str, athlete_id: Str) -> Bool {
+  before.athletes.get((competition_id, athlete_id)) is some(athlete)
+    and athlete.account_id == tx.user_id
+}
+
+// Each is listed once, so that a card is replayed once however many of its rows have changed.
+fn changed_competitions(before: State, after: State) -> List<Text> {
+  var ids = Set<Text>()
+  _ = after.competitions.all_changes(before.competitions, (id, _, _) => {
+    ids.add(id)
+    true
+  })
+
+  _ = after.athletes.all_changes(before.athletes, (key, _, _) => {
+    ids.add(key.0)
+    true
+  })
+
+  _ = after.entries.all_changes(before.entries, (key, _, _) => {
+    ids.add(key.0)
+    true
+  })
+
+  ids.into_list()
+}
+
+fn is_handover(earlier: Competition?, later: Competition?) -> Bool {
+  earlier is some(was)
+    and later is some(now)
+    and now == Competition { ..was, official_id: now.official_id }
+}

@@ -1,0 +1,46 @@
+// What only the official writes on the card.
+import calls { Seen }
+import server/backend { Tx, User }
+import ../share/heights { Height }
+import ./access
+import ./entries
+import ./jumper { Jumper, Outcome }
+import ./state { State }
+
+// One particular try. It has its number at that height, so that two devices which both record it
+// can't use up two of the athlete's tries.
+pub data Turn { athlete_id: Text, height: Height, number: Int }
+
+pub fn next_turn(jumper: Jumper, height: Height) -> Turn {
+  Turn { athlete_id: jumper.id, height, number: jumper.misses_at(height) + 1 }
+}
+
+export mutation raise(user: User, edit db: State, edit tx: Tx, id: Text, height: Height) {
+  _ = access.own_competition(db, user, id)
+  entries.add(edit db, edit tx, id, :raise(height), :official)
+}
+
+export mutation record(
+  user: User,
+  edit db: State,
+  edit tx: Tx,
+  id: Text,
+  seen: Seen<Turn>,
+  outcome: Outcome,
+) {
+  _ = access.own_competition(db, user, id)
+  turn = seen.value
+  if db.card_of(id).jumper(turn.athlete_id) is some(jumper) {
+    seen.check_unchanged(
+      next_turn(jumper, turn.height),
+      message: "That try has just been recorded or corrected somewhere else. Check the card.",
+    )
+  }
+
+  entries.add(edit db, edit tx, id, :attempt(turn.athlete_id, turn.height, outcome), :official)
+}
+
+export mutation end(user: User, edit db: State, edit tx: Tx, id: Text) {
+  _ = access.own_competition(db, user, id)
+  entries.add(edit db, edit tx, id, :end, :official)
+}

@@ -1,0 +1,90 @@
+import tasks
+import server/scenarios { anonymous, kill, start, stored_rows }
+import ./account { signed_in }
+import ./main { play }
+import ./meet { guest, new_meet, refusal }
+import ./people { invited }
+import ./start_list
+import ./competitions
+
+test "only a competition's own official scores it" with scenarios {
+  play(() => {
+    meet = new_meet()
+    meet.raise(150)
+    for call in [
+      meet.recording(meet.ann_id, 150, 1, :cleared),
+      Server.scoring.raise(meet.id, 155),
+      Server.scoring.end(meet.id),
+    ] {
+      expect refusal(meet.ann, call) == "Only this competition's official can do that."
+      expect refusal(signed_in("admin"), call) == "Only this competition's official can do that."
+      expect anonymous().send(call) fails e and e.kind is :signed_out
+    }
+  })
+}
+
+test "an official who loses the role can't go on scoring" with scenarios {
+  play(() => {
+    (meet, admin) = (new_meet(), signed_in("admin"))
+    olga_id = meet.olga.send(Server.competitions.setup(meet.id)).official_id
+    admin.send(Server.people.set_role(olga_id, :member))
+    expect refusal(meet.olga, Server.scoring.raise(meet.id, 150))
+      == "Only this competition's official can do that."
+    (otto, otto_id) = invited("otto", :official)
+    admin.send(Server.competitions.hand_over(meet.id, otto_id))
+    otto.send(Server.scoring.raise(meet.id, 150))
+  })
+}
+
+test "a try that two devices record at once counts once" with scenarios {
+  play(() => {
+    (meet, tablet) = (new_meet(), signed_in("olga"))
+    meet.raise(150)
+    missed = meet.recording(meet.ann_id, 150, 1, :missed)
+    answers = tasks.map([copy meet.olga, tablet], device => refusal(device, missed))
+    expect answers.sorted()
+      == ["", "That try has just been recorded or corrected somewhere else. Check the card."]
+    expect stored_rows("entries").size == 2
+  })
+}
+
+test "a try that's sent again after the server is killed counts once" with scenarios {
+  play(() => {
+    meet = new_meet()
+    meet.raise(150)
+    same_call = meet.olga.with_header("idempotency-key", "k1")
+    same_call.send(meet.recording(meet.ann_id, 150, 1, :missed))
+    kill()
+    start([])
+    same_call.send(meet.recording(meet.ann_id, 150, 1, :missed))
+    expect stored_rows("entries").size == 2
+  })
+}
+
+test "the official is told why the card refuses something" with scenarios {
+  play(() => {
+    meet = new_meet()
+    meet.raise(150)
+    meet.jump(meet.ann_id, 150, "XXX")
+    expect refusal(meet.olga, meet.recording(meet.ann_id, 150, 4, :cleared))
+      == "Ann is out, after three misses in a row."
+    expect refusal(meet.olga, Server.scoring.raise(meet.id, 150))
+      == "The bar is already at 1.50, and can only go up."
+    expect refusal(meet.olga, Server.scoring.raise(meet.id, 155))
+      == "The bar can't go up while someone is still to jump at 1.50."
+    meet.olga.send(Server.scoring.end(meet.id))
+    expect refusal(meet.olga, meet.recording(meet.bo_id, 150, 1, :cleared))
+      == "The competition has ended."
+  })
+}
+
+test "the start list is fixed once the bar is set" with scenarios {
+  play(() => {
+    meet = new_meet()
+    meet.raise(150)
+    fixed = "The competition has started, so the start list is fixed."
+    expect refusal(meet.olga, Server.start_list.add(meet.id, guest("Di"))) == fixed
+    expect refusal(meet.olga, Server.start_list.move(meet.id, meet.ann_id, none)) == fixed
+    expect refusal(meet.ann, Server.start_list.withdraw(meet.id, meet.ann_id)) == fixed
+  })
+}
