@@ -7,6 +7,7 @@ import ./competitions { details }
 import ./state { Title, UserName }
 import ./main { play }
 import ./meet { guest }
+import ./passes
 import ./people { invited }
 import ./scoring { Turn }
 import ./start_list
@@ -73,6 +74,7 @@ fn set_up_users(name: Str) -> Customer {
   clerk.send(
     Server.scoring.record(id, Seen.of(Turn { athlete_id, height: 150, number: 1 }), :missed)
   )
+  user.send(Server.passes.pass(id, athlete_id, 155))
   Customer {
     people: [user],
     staff: [copy admin, copy clerk],  // They may see every user's data.

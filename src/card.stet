@@ -66,6 +66,12 @@ pub fn Card.jumper(self, athlete_id: Str) -> Jumper? {
   @jumpers.first_where(jumper => jumper.id == athlete_id)
 }
 
+// The bar's height, and then the planned ones above it.
+pub fn Card.heights_ahead(self, plan: [Height]) -> List<Height> {
+  bar = @bar else return plan.list()
+  [bar] + plan.filter(height => height > bar)
+}
+
 pub fn Card.is_over(self) -> Bool {
   @is_ended or (@bar is not none and not @jumpers.any(jumper => jumper.is_in()))
 }

@@ -6,13 +6,16 @@ import ../share/heights { Height, metres }
 import ./card { Event, Refusal }
 import ./state { Author, Entry, State }
 
-pub fn add(edit db: State, edit tx: Tx, id: Str, event: Event, by: Author) {
+pub fn check(db: State, id: Str, event: Event) {
   var trial = db.card_of(id)
   trial.apply(event) catch refusal {
     name = db.athletes.get((id, event.athlete_id() else ""))?.name
     fail calls.invalid(explain(refusal, name else "That athlete"))
   }
+}
 
+pub fn add(edit db: State, edit tx: Tx, id: Str, event: Event, by: Author) {
+  check(db, id, event)
   db.entries.insert((id, tx.new_id()), Entry { event, by, at: tx.now })
 }
 

@@ -4,6 +4,7 @@ import server/http
 import ./account
 import ./account_mail
 import ./competitions
+import ./passes
 import ./people
 import ./reset
 import ./scoring
@@ -21,6 +22,7 @@ pub fn config() -> http.Config {
 pub fn add(edit router: backend.Router) {
   account.add_routes(edit router)
   competitions.add_routes(edit router)
+  passes.add_routes(edit router)
   people.add_routes(edit router)
   reset.add_routes(edit router)
   scoring.add_routes(edit router)

@@ -44,3 +44,19 @@ export mutation end(user: User, edit db: State, edit tx: Tx, id: Text) {
   _ = access.own_competition(db, user, id)
   entries.add(edit db, edit tx, id, :end, :official)
 }
+
+// Corrects a mistake. The entry needn't be the latest, as long as the later ones make sense without
+// it.
+export mutation remove(user: User, edit db: State, id: Text, entry_id: Text) {
+  _ = access.own_competition(db, user, id)
+  if not db.entries.has((id, entry_id)) {
+    fail calls.invalid("That entry has already been removed.")
+  }
+
+  db.entries.remove((id, entry_id))
+  if db.replay(id) is none {
+    fail calls.invalid(
+      "Later entries depend on that one. Remove them first, starting with the latest."
+    )
+  }
+}

@@ -1,8 +1,9 @@
+import calls
 import tasks
 import server/scenarios { anonymous, kill, start, stored_rows }
 import ./account { signed_in }
 import ./main { play }
-import ./meet { guest, new_meet, refusal }
+import ./meet { Meet, guest, new_meet, refusal }
 import ./people { invited }
 import ./start_list
 import ./competitions
@@ -86,5 +87,27 @@ test "the start list is fixed once the bar is set" with scenarios {
     expect refusal(meet.olga, Server.start_list.add(meet.id, guest("Di"))) == fixed
     expect refusal(meet.olga, Server.start_list.move(meet.id, meet.ann_id, none)) == fixed
     expect refusal(meet.ann, Server.start_list.withdraw(meet.id, meet.ann_id)) == fixed
+  })
+}
+
+fn removing(meet: Meet, position: Int) -> calls.ExportCall<()> {
+  key = stored_rows("entries")[position].key
+  Server.scoring.remove(meet.id, key.split('"').list()[3])
+}
+
+test "the official removes an entry, unless later ones depend on it" with scenarios {
+  play(() => {
+    meet = new_meet()
+    meet.raise(150)
+    meet.jump(meet.ann_id, 150, "XO")
+    meet.jump(meet.bo_id, 150, "O")
+    meet.jump(meet.cy_id, 150, "O")
+    meet.raise(155)
+    expect refusal(meet.olga, removing(meet, each(0, 2)))
+      .starts_with("Later entries depend on that one.")
+    anns_miss = removing(meet, 1)
+    expect refusal(meet.ann, anns_miss) == "Only this competition's official can do that."
+    expect refusal(meet.olga, anns_miss) == ""
+    expect refusal(meet.olga, anns_miss) == "That entry has already been removed."
   })
 }

@@ -1,0 +1,74 @@
+// What an athlete decides, and which they or the official may enter.
+import calls
+import server/backend { Tx, User }
+import ../share/heights { Height, metres }
+import ./access
+import ./card { Event }
+import ./entries
+import ./state { State }
+
+export mutation pass(
+  user: User,
+  edit db: State,
+  edit tx: Tx,
+  id: Text,
+  athlete_id: Text,
+  height: Height,
+) {
+  by = access.speaker_for(db, user, id, athlete_id)
+  check_is_announced(db, id, height)
+  entries.add(edit db, edit tx, id, :pass(athlete_id, height), by)
+}
+
+export mutation take_back(user: User, edit db: State, id: Text, athlete_id: Text, height: Height) {
+  _ = access.speaker_for(db, user, id, athlete_id)
+  if db.card_of(id).is_ended { fail calls.invalid("The competition has ended.") }
+  if height <= (db.bar(id) else 0) {
+    fail calls.invalid("Too late: the bar has reached {metres(height)}, so that pass stands.")
+  }
+
+  entries.remove_passes(edit db, id, athlete_id, at: height)
+}
+
+// Passes every height below this one that the athlete could still jump at.
+export mutation come_in_at(
+  user: User,
+  edit db: State,
+  edit tx: Tx,
+  id: Text,
+  athlete_id: Text,
+  height: Height,
+) {
+  by = access.speaker_for(db, user, id, athlete_id)
+  check_is_announced(db, id, height)
+  entries.check(db, id, :pass(athlete_id, height))  // They have to be free to jump at it.
+  card = db.card_of(id)
+  for lower in card.heights_ahead(access.competition(db, id).plan) {
+    invariant every key: (Text, Text) {
+      db.entries.row(key) == (old db).entries.row(key)
+        or (key.0 == id
+          and (old db).entries.row(key) is none
+          and db.entries.row(key) is some(added)
+          and added.by == by
+          and added.event is :pass(passer, _)
+          and passer == athlete_id)
+    }
+
+    event = Event.pass(athlete_id, lower)
+    if lower < height and card.after(event) is not none {
+      entries.add(edit db, edit tx, id, event, by)
+    }
+  }
+}
+
+export mutation retire(user: User, edit db: State, edit tx: Tx, id: Text, athlete_id: Text) {
+  by = access.speaker_for(db, user, id, athlete_id)
+  entries.add(edit db, edit tx, id, :retire(athlete_id), by)
+}
+
+// A height that the bar has left is let through, for the card to refuse in better words.
+fn check_is_announced(db: State, id: Str, height: Height) {
+  if height > (db.bar(id) else 0) and not access.competition(db, id).plan.has(height) {
+    fail calls.invalid("{metres(height)} isn't one of the planned heights.")
+  }
+}
