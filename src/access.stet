@@ -56,3 +56,24 @@ pub fn speaker_for(db: State, user: User, id: Str, athlete_id: Str) -> Author {
   if entered.account_id == user.id { return :athlete }
   fail calls.forbidden("Only the athlete or the official can do that.")
 }
+
+// What someone may do in a competition, so that the page offers only what the server would allow.
+pub data Viewer {
+  is_signed_in: Bool = false,
+  is_official: Bool = false,
+  may_hand_over: Bool = false,
+  takes_entries: Bool,
+  athlete_id: Text? = none,  // their own place on the start list
+}
+
+pub fn viewer(db: State, user: User?, id: Str) -> Viewer {
+  saved = competition(db, id)
+  member = user else return Viewer { takes_entries: saved.takes_entries }
+  Viewer {
+    is_signed_in: true,
+    is_official: officiates(member, saved),
+    may_hand_over: may_hand_over(member, saved),
+    takes_entries: saved.takes_entries,
+    athlete_id: db.athlete_id_of(id, member.id),
+  }
+}

@@ -10,7 +10,8 @@ import ./meet { guest }
 import ./passes
 import ./people { invited }
 import ./scoring { Turn }
-import ./start_list
+import ./start_list { Entrant }
+import ./board
 
 // This fails if a user can see or change what's another's, or use what's only for staff. It finds
 // each export by itself. What the app is meant to share is listed here.
@@ -19,6 +20,7 @@ test "each route keeps users apart" with scenarios {
   access_test.run(play, set_up_users, [
     :shared("/_calls/account/join"),
     :shared("/_calls/reset/*"),
+    :shared("/_calls/board/get"),
     :shared("/_calls/competitions/list"),
     :shared("/_calls/start_list/enter"),
   ])
@@ -31,8 +33,7 @@ test "only staff can tell what a member's email address is" with scenarios {
   set_time_limit(5m)
   two_worlds.run(play, worlds => {
     (admin, (bo, _)) = (signed_in("admin"), invited("bo"))
-    open = details("Open")
-    _ = bo.post_call(Server.competitions.update("none", Edit.of(open, open)))
+    pry(bo, "none", "nobody")
     _ = worlds.secretly_either(
       owner: admin,
       outsiders: [bo, anonymous()],
@@ -40,6 +41,33 @@ test "only staff can tell what a member's email address is" with scenarios {
       () => admin.post_call(Server.people.invite("Ann", "amy@example.com", :member)),
     )
   })
+}
+
+test "only the official can tell which account an athlete has" with scenarios {
+  set_time_limit(5m)
+  two_worlds.run(play, worlds => {
+    ((olga, _), (bo, _)) = (invited("olga", :official), invited("bo"))
+    (_, ann_id) = invited("ann")
+    id = olga.send(Server.competitions.create(details("Open")))
+    _ = worlds.secretly_either(
+      owner: olga,
+      outsiders: [bo, anonymous()],
+      () => olga.post_call(Server.start_list.add(id, Entrant {
+        ..guest("Ann"),
+        account_id: ann_id,
+      })),
+      () => olga.post_call(Server.start_list.add(id, guest("Ann"))),
+    )
+
+    pry(bo, id, bo.send(Server.board.get(id)).lines[0].id)
+  })
+}
+
+// Sends the calls whose arguments two_worlds can't make up by itself.
+fn pry(outsider: TestClient, id: Str, athlete_id: Str) {
+  open = details("Open")
+  _ = outsider.post_call(Server.competitions.update(id, Edit.of(open, open)))
+  _ = outsider.post_call(Server.passes.retire(id, athlete_id))
 }
 
 // List what a lower role may use after `except`, so that a route that's added later is refused too.

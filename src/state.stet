@@ -74,6 +74,10 @@ pub fn State.start_list(self, competition_id: Str) -> List<(Text, Athlete)> {
   entered
 }
 
+pub fn State.athlete_names(self, competition_id: Str) -> Map<Text, Text> {
+  Map.of(@start_list(competition_id), it => (it.0, Text(it.1.name)))
+}
+
 pub fn State.athlete_id_of(self, competition_id: Str, user_id: Str) -> Text? {
   (key, _) = try @athletes.find(it => it.account, (competition_id, user_id))
   key.1

@@ -1,0 +1,92 @@
+// All that a competition's screen shows. It's public, so it has no account ids or email addresses.
+import time
+import server/backend { User }
+import ../share/heights { Height }
+import ./access { Viewer }
+import ./account
+import ./card { Card }
+import ./forecast { Forecast }
+import ./lines { Line }
+import ./scoring { Turn }
+import ./standings { Names, Tiebreak }
+import ./state { State }
+
+pub type Stage = upcoming | live | finished
+
+// An athlete who is still to jump at this height, and what depends on their next try.
+pub data Call { turn: Turn, name: Text, club: Text, tries_left: Int, forecast: Forecast }
+
+pub data Board {
+  id: Text,
+  title: Text,
+  venue: Text,
+  date: time.Date,
+  official: Text,
+  viewer: Viewer,
+  stage: Stage,
+  bar: Height?,
+  planned: List<Height>,  // the planned heights that are still to come
+  columns: List<Height>,
+  lines: List<Line>,
+  calls: List<Call>,  // in the order that they're called
+  tiebreaks: List<Tiebreak>,
+}
+
+export query get(user: User?, db: State, id: Text) -> Board by anyone {
+  competition = access.competition(db, id)
+  (card, start_list, names) = (db.card_of(id), db.start_list(id), db.athlete_names(id))
+  placed = standings.standings(card, names)
+  planned = competition.plan.filter(height => height > (card.bar else 0) and not card.is_over())
+  columns = columns(db, id, card, planned)
+  shown_lines = lines.lines(card, start_list, placed, columns)
+
+  Board {
+    id,
+    title: competition.title,
+    venue: competition.venue,
+    date: competition.date,
+    official: account.name_of(db, competition.official_id),
+    viewer: access.viewer(db, user, id),
+    stage: stage_of(card),
+    bar: card.bar,
+    planned,
+    columns,
+    calls: calls(card, names, shown_lines),
+    lines: shown_lines,
+    tiebreaks: standings.tiebreaks(placed),
+  }
+}
+
+pub fn stage_of(card: Card) -> Stage {
+  if card.bar is none { :upcoming } else if card.is_over() { :finished } else { :live }
+}
+
+// Every height that the bar has been at, and those ahead that are near or have been passed.
+fn columns(db: State, id: Str, card: Card, planned: [Height]) -> List<Height> {
+  var shown = Set<Height>()
+  for (_, entry) in db.history(id) {
+    if entry.event is :raise(height) { shown.add(height) }
+  }
+
+  furthest_pass = card.jumpers.filter(it => it.is_in()).flat_map(it => it.passes).max() else 0
+  ahead = max(2, 6 - shown.size)
+  for i, height in planned {
+    if i < ahead or height <= furthest_pass { shown.add(height) }
+  }
+
+  shown.into_list().sorted()
+}
+
+fn calls(card: Card, names: Names, shown_lines: [Line]) -> List<Call> {
+  bar = card.bar else return []
+  card.call_order().map(jumper => {
+    line = shown_lines.first_where(it => it.id == jumper.id) else panic("everyone has a line")
+    Call {
+      turn: scoring.next_turn(jumper, bar),
+      name: line.name,
+      club: line.club,
+      tries_left: line.tries_left,
+      forecast: forecast.if_cleared(card, names, jumper.id) else panic("they're due to jump"),
+    }
+  })
+}
