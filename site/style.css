@@ -1,6 +1,6 @@
 @import "stet/look";
 
-/* The build works out the page's colors from this one. `stet doc PAGE-PARTS.look` has the other settings, and the classes. */
+/* The red of a running track. The build works out the page's other colors from it. */
 @palette { color: #c2410c; gray: warm }
 
 .sign-in { width: 100%; max-width: 24rem; margin-inline: auto }
@@ -11,3 +11,30 @@
 .sign-in-again::backdrop { background: var(--background) }
 fieldset[name=code] { display: contents }
 .form-card { max-width: 34rem }
+
+:root {
+  --cleared: light-dark(#15803d, #4ade80);
+  --missed: light-dark(#b91c1c, #f87171);
+  --tint: color-mix(in srgb, var(--primary) 9%, var(--background));
+}
+
+.facts, .legend { display: flex; flex-wrap: wrap; gap: .25rem 1.25rem }
+.facts > span, .legend > span { display: inline-flex; align-items: center; gap: .4rem }
+h1 .badge { vertical-align: middle }
+
+/* The card's cells belong to extra/data_table, so they're styled here and not in card_table.css. */
+#card td { padding-block: .4rem }
+#card .height, #card .figure { text-align: center; font-variant-numeric: tabular-nums }
+#card .height { min-width: 3.6rem; border-inline-start: 1px solid var(--border) }
+#card .height + .figure { border-inline-start: 1px solid var(--border) }
+#card .at-bar { background: var(--tint) }
+#card tr:has(.is-called) { --row-background: var(--tint) }
+
+.place {
+  display: inline-grid; place-items: center; flex: none;
+  width: 1.9rem; height: 1.9rem; border-radius: 50%;
+  font-weight: 700; font-size: .85rem; color: var(--muted-foreground);
+}
+.place-1 { background: #fcd34d; color: #422006 }
+.place-2 { background: #d6d3d1; color: #292524 }
+.place-3 { background: #e7b58a; color: #431407 }

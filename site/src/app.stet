@@ -4,6 +4,7 @@ import calls { CallError }
 import site
 import ./layout { Shell }
 import ./account_screen
+import ./competition_screen
 import ./home_screen
 import ./people_screen
 import ./reset_screens

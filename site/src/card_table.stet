@@ -1,0 +1,138 @@
+// The card itself: a line for each athlete, and a column for each height.
+import extra/data_table
+import ../../share/heights { Height, metres }
+import ../../src/board { Board }
+import ../../src/lines { Line }
+
+pub view CardTable(board: Board) {
+  live columns = columns_for(board)
+  live table = data_table.table(board.lines, line => line.id, @columns, is_paged: false)
+
+  // On a narrow screen, the latest heights are the ones worth seeing first.
+  task show_latest_heights {
+    restart on board.bar
+
+    await next_draw()
+    Window.scroll("card", 10_000, 0)
+  }
+
+  <section class="the-card">
+    <h2>"The card"</h2>
+    <data_table.Table
+      table={@table}
+      id="card"
+      label="The card"
+      empty="Nobody has entered yet."
+      cards={false}
+      class="pin-first"
+    >
+      view cell(line, field) {
+        match field {
+          "place" => <Athlete line={line} board={board}/>
+          "best" => <strong>{line.best.map(metres) else ""}</strong>
+          "start_order" => <span class="muted">"{line.start_order}"</span>
+          "misses_at_best" | "misses_up_to_best" => <Count line={line} field={field} board={board}/>
+          else => if board.columns.find_where(height => metres(height) == field) is some(column) {
+            <Marks
+              marks={line.cells.get(column) else ""}
+              counts={board.columns[column] <= (line.best else 0)}
+            />
+          }
+        }
+      }
+    </data_table.Table>
+    <p class="legend">
+      <span><Marks marks="O" counts={true}/>"cleared"</span>
+      <span><Marks marks="X" counts={true}/>"missed"</span>
+      <span>
+        <Marks marks="X" counts={false}/>"missed above their best, so it doesn't affect their place"
+      </span>
+      <span><Marks marks="–" counts={true}/>"passed"</span>
+      <span><Marks marks="r" counts={true}/>"retired"</span>
+    </p>
+  </section>
+}
+
+fn columns_for(board: Board) -> List<data_table.Column> {
+  var columns: List<data_table.Column> = [
+    data_table.column("place", "Athlete"),
+    data_table.column("start_order", "Order", cell_class: "figure"),
+  ]
+  for height in board.columns {
+    cell_class: HtmlName = if height == board.bar and board.stage is :live {
+      "height at-bar"
+    } else {
+      "height"
+    }
+
+    columns.push(
+      data_table.column(metres(height), metres(height), cell_class: cell_class, has_data: false)
+    )
+  }
+
+  columns.push(data_table.column("best", "Best", sortable: false, cell_class: "figure"))
+  columns.push(
+    data_table.column("misses_at_best", "Misses at best", sortable: false, cell_class: "figure")
+  )
+  columns.push(
+    data_table.column("misses_up_to_best", "Misses up to it", sortable: false, cell_class: "figure")
+  )
+  columns
+}
+
+view Athlete(line: Line, board: Board) {
+  <div
+    class="athlete"
+    class.is-called={board.calls.first()?.turn.athlete_id == line.id}
+    class.has-left={board.stage is :live and line.status is :out | :retired}
+  >
+    <Place line={line}/>
+    <div>
+      <span class="name">{line.name}</span>
+      if board.viewer.athlete_id == line.id { <span class="badge">"You"</span> }
+      <small>{note(line, board)}</small>
+    </div>
+  </div>
+}
+
+pub view Place(line: Line) {
+  if line.place is some(place) {
+    <span class="place place-{place}">
+      if line.shares_place { "={place}" } else { "{place}" }
+    </span>
+  } else {
+    <span class="place" aria-label="No place">"–"</span>
+  }
+}
+
+fn note(line: Line, board: Board) -> Text {
+  state: Text = match (board.stage, line.status) {
+    (:finished, _) if line.best is none => "No height"
+    (:live, :out) => "Out"
+    (:live, :retired) => "Retired"
+    (:live, _) if line.tries_left < 3 => "{line.tries_left.with_noun("try", "tries")} left"
+    else => ""
+  }
+
+  [state, copy line.club].filter(part => not part.is_blank()).join(" · ")
+}
+
+// A count is marked when it's what separates the athlete from a neighbour.
+view Count(line: Line, field: Str, board: Board) {
+  live decides = board.tiebreaks.any(
+    it => it.test?.name == field and (it.ahead_id == line.id or it.behind_id == line.id)
+  )
+
+  count = (if field == "misses_at_best" { line.misses_at_best } else { line.misses_up_to_best })
+    else return
+
+  if @decides { <mark>"{count}"</mark> } else { "{count}" }
+}
+
+pub view Marks(marks: Str, counts: Bool) {
+  <span class="marks">
+    for i, mark in marks.chars.list() key i {
+      <span class.cleared={mark == 'O'} class.missed={mark == 'X' and counts}>"{mark}"</span>
+    }
+  </span>
+}

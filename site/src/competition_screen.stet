@@ -1,0 +1,37 @@
+// A competition, as spectators, athletes and its official see it.
+import icons { Icon }
+import locale
+import ../../src/board { Board, Stage }
+import ./card_table { CardTable }
+import ./layout { Shell }
+import ./tiebreaks { Tiebreaks }
+
+view CompetitionScreen(id: Text) at "/competitions/{id}" in Shell {
+  live board = await Server.board.get(id)
+
+  <title>{@board.title}</title>
+  <Heading board={@board}/>
+  <CardTable board={@board}/>
+  <Tiebreaks board={@board}/>
+}
+
+view Heading(board: Board) {
+  <header>
+    <hgroup>
+      <h1>{board.title} " " <StageBadge stage={board.stage}/></h1>
+      <p class="facts">
+        <span><Icon name={icons.calendar}/>{locale.date(board.date)}</span>
+        if not board.venue.is_blank() { <span><Icon name={icons.map_pin}/>{board.venue}</span> }
+        <span><Icon name={icons.flag}/>"Official: {board.official}"</span>
+      </p>
+    </hgroup>
+  </header>
+}
+
+pub view StageBadge(stage: Stage) {
+  match stage {
+    :upcoming => <span class="badge">"Not started"</span>
+    :live => <span class="badge primary">"Live"</span>
+    :finished => <span class="badge success">"Final"</span>
+  }
+}

@@ -1,0 +1,69 @@
+// What a spectator sees.
+import test_tabs { BrowserTab, css, open_tab }
+import server/scenarios { wait }
+import ./main { play }
+import ./meet { Meet, new_meet }
+import ./passes
+
+// Each of the card's lines, with a bar between its cells.
+pub fn card_rows(tab: BrowserTab) -> List<Text> {
+  cells = tab.texts(css("#card td:not(:first-child)"))
+  (places, names) = (tab.texts(css("#card .place")), tab.texts(css("#card .name")))
+  var rows = List<Text>()
+  for i, row in cells.chunks(cells.size / names.size) {
+    rows.push("{places[i]} {names[i]}|{row.join("|")}")
+  }
+
+  rows
+}
+
+// All three clear 1.55. Cy does it first time but with misses carried, and Ann at her second try.
+pub fn play_two_heights(meet: Meet) {
+  meet.raise(150)
+  meet.jump(meet.ann_id, 150, "O")
+  meet.jump(meet.bo_id, 150, "XO")
+  meet.jump(meet.cy_id, 150, "XX")
+  meet.olga.send(Server.passes.pass(meet.id, meet.cy_id, 150))
+  meet.raise(155)
+  meet.jump(meet.ann_id, 155, "XO")
+  meet.jump(meet.bo_id, 155, "O")
+  meet.jump(meet.cy_id, 155, "O")
+}
+
+test "a spectator's card follows the competition, and explains the order"
+    with scenarios, test_tabs {
+  play(() => {
+    meet = new_meet()
+    tab = open_tab("/competitions/{meet.id}")
+    expect card_rows(tab) == ["– Ann|1|||||||", "– Bo|2|||||||", "– Cy|3|||||||"]
+    expect tab.is_visible("No two athletes have the same best height.")
+
+    play_two_heights(meet)
+    meet.raise(160)
+    meet.jump(meet.bo_id, 160, "XXX")
+    meet.jump(meet.cy_id, 160, "X")
+    wait(2s)
+    expect tab.texts(css("#card th")) == [
+      "Athlete", "Order", "1.50", "1.55", "1.60", "1.63", "Best", "Misses at best",
+      "Misses up to it",
+    ]
+    expect card_rows(tab)
+      == ["1 Bo|2|XO|O|XXX||1.55|0|1", "2 Cy|3|XX–|O|X||1.55|0|2", "3 Ann|1|O|XO|||1.55|1|1"]
+    expect tab.texts(css("#card small")) == ["Out", "2 tries left", "Harriers"]
+    expect tab.texts(css(".tie li")) == [
+      "Bo and Cy both had no misses at 1.55. Bo is ahead on misses up to it: 1 against 2.",
+      "Cy is ahead of Ann on misses at 1.55: 0 against 1.",
+    ]
+
+    // The counts that decide are marked, and only the four misses that count are drawn in red.
+    expect tab.texts(css("#card mark")) == ["1", "0", "2", "1"]
+    expect tab.count(css("#card .missed")) == 4
+  })
+}
+
+test "a competition that doesn't exist says so" with scenarios, test_tabs {
+  play(() => {
+    expect open_tab("/competitions/none")
+      .is_visible("There's no such competition. It may have been deleted.")
+  })
+}
