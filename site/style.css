@@ -13,6 +13,8 @@ fieldset[name=code] { display: contents }
 .form-card { max-width: 34rem }
 
 :root {
+  --track: #9a3412;
+  --on-track-muted: #fed7aa;
   --cleared: light-dark(#15803d, #4ade80);
   --missed: light-dark(#b91c1c, #f87171);
   --tint: color-mix(in srgb, var(--primary) 9%, var(--background));

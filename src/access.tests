@@ -67,6 +67,7 @@ test "only the official can tell which account an athlete has" with scenarios {
 fn pry(outsider: TestClient, id: Str, athlete_id: Str) {
   open = details("Open")
   _ = outsider.post_call(Server.competitions.update(id, Edit.of(open, open)))
+  _ = outsider.post_call(Server.competitions.hand_over(id, "nobody"))
   _ = outsider.post_call(Server.passes.retire(id, athlete_id))
 }
 
@@ -82,6 +83,8 @@ const only_for_officials: List<Text> = [
   "/_calls/competitions/setup",
   "/_calls/competitions/update",
   "/_calls/competitions/hand_over",
+  "/_calls/competitions/delete",
+  "/_calls/sample/load",
   "/_calls/scoring/*",
   "/_calls/start_list/get",
   "/_calls/start_list/add",

@@ -2,8 +2,10 @@
 import calls { Edit }
 import time
 import server/backend { Staff, Tx, User }
-import ../share/heights
-import ./access
+import ../share/heights { Height }
+import ./access { Viewer }
+import ./board { Stage }
+import ./standings
 import ./roles { Role }
 import ./state { Competition, State, Title, Venue }
 
@@ -40,7 +42,36 @@ fn Details.to_save(self, official_id: Str) -> Competition {
   }
 }
 
-pub data Listed { key id: Text, details: Details }
+// `leaders` are those in first place, and `best` is their height.
+pub data Listed {
+  key id: Text,
+  title: Text,
+  venue: Text,
+  date: time.Date,
+  viewer: Viewer,
+  stage: Stage,
+  athlete_count: Int,
+  bar: Height?,
+  leaders: List<Text>,
+  best: Height?,
+}
+
+fn listed(db: State, user: User?, id: Str, saved: Competition) -> Listed {
+  card = db.card_of(id)
+  leaders = standings.standings(card, db.athlete_names(id)).filter(it => it.place == 1)
+  Listed {
+    id,
+    title: saved.title,
+    venue: saved.venue,
+    date: saved.date,
+    viewer: access.viewer(db, user, id),
+    stage: board.stage_of(card),
+    athlete_count: card.jumpers.size,
+    bar: card.bar,
+    leaders: leaders.map(it => it.name),
+    best: leaders.first()?.score.best,
+  }
+}
 
 // `next` is what to pass as `before` for the following page, if there is one.
 pub data ListPage { competitions: List<Listed>, next: Text? }
@@ -48,12 +79,9 @@ pub data ListPage { competitions: List<Listed>, next: Text? }
 const page_size = 30
 
 // Gives the latest dates first.
-export query list(_user: User?, db: State, before: Text?) -> ListPage by anyone {
+export query list(user: User?, db: State, before: Text?) -> ListPage by anyone {
   latest_first = db.competitions.all_by(it => it.date).reversed()
-  page = latest_first.page(before else "", page_size, (id, saved) => Listed {
-    id,
-    details: details_of(saved),
-  })
+  page = latest_first.page(before else "", page_size, (id, saved) => listed(db, user, id, saved))
 
   ListPage { competitions: page.items, next: page.next }
 }
@@ -91,4 +119,11 @@ export mutation hand_over(user: User, edit db: State, edit tx: Tx, id: Text, off
   }
 
   db.competitions.put(id, Competition { ..saved, official_id })
+}
+
+export mutation delete(user: User, edit db: State, id: Text) {
+  _ = access.own_competition(db, user, id)
+  _ = db.entries.remove_range(:under(id))
+  _ = db.athletes.remove_range(:under(id))
+  db.competitions.remove(id)
 }

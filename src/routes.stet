@@ -8,6 +8,7 @@ import ./competitions
 import ./passes
 import ./people
 import ./reset
+import ./sample
 import ./scoring
 import ./start_list
 import ./state { database }
@@ -27,6 +28,7 @@ pub fn add(edit router: backend.Router) {
   passes.add_routes(edit router)
   people.add_routes(edit router)
   reset.add_routes(edit router)
+  sample.add_routes(edit router)
   scoring.add_routes(edit router)
   start_list.add_routes(edit router)
   backend.add_sign_out(edit router, database)

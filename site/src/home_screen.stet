@@ -1,17 +1,101 @@
 // The first screen, which lists the competitions.
+import icons { Icon }
 import locale
-import ../../src/competitions
+import router
+import ../../share/heights { metres }
+import ../../share/words
+import ../../src/account
+import ../../src/board { Stage }
+import ../../src/competitions { Listed }
+import ../../src/sample
 import ./layout { Shell }
 
 view HomeScreen(before: Text? = none) at "/" in Shell {
   live page = await Server.competitions.list(before)
+  live profile = await Server.account.profile()
+  live is_official = @profile?.is_official == true
 
-  <h1>"Competitions"</h1>
-  if @page.competitions.is_empty() { <p class="empty">"There are no competitions yet."</p> }
-  <ul class="list">
-    for listed in @page.competitions {
-      <li>{listed.details.title} <small>{locale.date(listed.details.date)}</small></li>
+  <header>
+    <hgroup>
+      <h1>"Competitions"</h1>
+      <p>"Every clearance, miss and pass as it happens, and why each athlete is where they are."</p>
+    </hgroup>
+    if @is_official {
+      <div class="row">
+        <button
+          class="ghost"
+          on.click={
+            id = await Server.sample.load()
+            router.push("/competitions/{id}")
+          }
+        >
+          "Load a practice competition"
+        </button>
+        <a class="button primary" href="/new"><Icon name={icons.plus}/>"New competition"</a>
+      </div>
     }
-  </ul>
-  if @page.next is some(next) { <a href="/?before={next}">"Earlier competitions"</a> }
+  </header>
+  if @page.competitions.is_empty() {
+    <div class="empty">
+      <Icon name={icons.trophy}/>
+      <h2>"No competitions yet"</h2>
+      <p>
+        if @is_official {
+          "Create one, or load a practice competition to try the scoring."
+        } else {
+          "They'll be listed here as soon as an official creates one."
+        }
+      </p>
+    </div>
+  }
+  <Group title="Live now" stage={:live} competitions={@page.competitions}/>
+  <Group title="Coming up" stage={:upcoming} competitions={@page.competitions.reversed()}/>
+  <Group title="Results" stage={:finished} competitions={@page.competitions}/>
+  <nav class="row">
+    if before is not none { <a href="/">"Latest competitions"</a> }
+    if @page.next is some(next) {
+      <a href="/?before={next}" class="end">"Earlier competitions"</a>
+    }
+  </nav>
+}
+
+view Group(title: Str, stage: Stage, competitions: [Listed]) {
+  if not competitions.any(it => it.stage == stage) { return }
+  <section>
+    <h2>{title}</h2>
+    <ul class="competitions">
+      for listed in competitions if listed.stage == stage { <li><Tile listed={listed}/></li> }
+    </ul>
+  </section>
+}
+
+view Tile(listed: Listed) {
+  <a class="card tile" class.live={listed.stage is :live} href="/competitions/{listed.id}">
+    <h3>{listed.title}</h3>
+    <p class="when">
+      <time>{locale.date(listed.date)}</time>
+      if not listed.venue.is_blank() { " · {listed.venue}" }
+    </p>
+    <p class="summary">{summary(listed)}</p>
+    <div class="row">
+      if listed.viewer.is_official { <span class="badge">"You're the official"</span> }
+      if listed.viewer.athlete_id is not none {
+        <span class="badge">"You're entered"</span>
+      } else if listed.stage is :upcoming and listed.viewer.takes_entries {
+        <span class="badge success">"Open for entries"</span>
+      }
+    </div>
+  </a>
+}
+
+fn summary(listed: Listed) -> Text {
+  bar = listed.bar else return listed.athlete_count.with_noun("athlete", "athletes")
+  count = listed.leaders.size
+  leaders: Text = if count > 3 { "{count} athletes" } else { words.listed(listed.leaders) }
+  match (listed.stage, listed.best) {
+    (:finished, none) => "Nobody cleared a height"
+    (:finished, some(best)) => "{leaders} won with {metres(best)}"
+    (_, none) => "Bar at {metres(bar)}"
+    (_, some(best)) => "Bar at {metres(bar)} · {leaders} {if count == 1 { "leads" } else { "lead" }} with {metres(best)}"
+  }
 }
