@@ -86,7 +86,6 @@ const only_for_officials: List<Text> = [
   "/_calls/competitions/delete",
   "/_calls/sample/load",
   "/_calls/scoring/*",
-  "/_calls/start_list/get",
   "/_calls/start_list/add",
   "/_calls/start_list/update",
   "/_calls/start_list/move",

@@ -6,6 +6,7 @@ import ../share/heights { Height }
 import ./access { Viewer }
 import ./board { Stage }
 import ./standings
+import ./start_list
 import ./roles { Role }
 import ./state { Competition, State, Title, Venue }
 
@@ -93,7 +94,13 @@ export mutation create(_: Staff, edit db: State, edit tx: Tx, details: Details) 
 }
 
 // `is_own` is false for an admin who can only hand it over.
-pub data Setup { details: Details, official_id: Text, is_own: Bool }
+pub data Setup {
+  details: Details,
+  official_id: Text,
+  is_own: Bool,
+  has_started: Bool,
+  athletes: List<start_list.Listed>,
+}
 
 export query setup(user: User, db: State, id: Text) -> Setup {
   saved = access.competition_to_hand_over(db, user, id)
@@ -101,6 +108,8 @@ export query setup(user: User, db: State, id: Text) -> Setup {
     details: details_of(saved),
     official_id: saved.official_id,
     is_own: access.officiates(user, saved),
+    has_started: db.bar(id) is not none,
+    athletes: start_list.for_official(db, user, id),
   }
 }
 

@@ -16,9 +16,9 @@ fn entrant_of(saved: Athlete) -> Entrant {
   Entrant { name: saved.name, club: saved.club, account_id: saved.account_id }
 }
 
-// This has the athletes' accounts, so it's only for the official.
-export query get(user: User, db: State, id: Text) -> List<Listed> {
-  _ = access.own_competition(db, user, id)
+// This has the athletes' accounts, so it's empty for anyone but the official.
+pub fn for_official(db: State, user: User, id: Str) -> List<Listed> {
+  if not access.officiates(user, access.competition(db, id)) { return [] }
   db.start_list(id)
     .map(((athlete_id, saved)) => Listed { id: athlete_id, entrant: entrant_of(saved) })
 }

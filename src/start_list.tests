@@ -6,7 +6,9 @@ import ./meet { Meet, guest, new_meet, refusal }
 import ./people { invited }
 
 fn order(meet: Meet) -> Text {
-  meet.olga.send(Server.start_list.get(meet.id)).map(it => Text(it.entrant.name)).join(" ")
+  meet.olga.send(Server.competitions.setup(meet.id)).athletes
+    .map(it => Text(it.entrant.name))
+    .join(" ")
 }
 
 test "the official puts the start list in order, and an athlete withdraws" with scenarios {
@@ -32,7 +34,8 @@ test "no name or account is on a start list twice" with scenarios {
       == "You're already entered."
     expect refusal(meet.olga, Server.start_list.add(meet.id, guest("ANN")))
       .starts_with("That name is already")
-    anns_account = copy meet.olga.send(Server.start_list.get(meet.id))[0].entrant.account_id
+    anns_account =
+      copy meet.olga.send(Server.competitions.setup(meet.id)).athletes[0].entrant.account_id
     change = Edit.of(guest("Cy"), Entrant { ..guest("Cy"), account_id: anns_account })
     expect refusal(meet.olga, Server.start_list.update(meet.id, meet.cy_id, change))
       .starts_with("That account already belongs")

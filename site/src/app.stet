@@ -5,9 +5,11 @@ import site
 import ./layout { Shell }
 import ./account_screen
 import ./competition_screen
+import ./details_forms
 import ./home_screen
 import ./people_screen
 import ./reset_screens
+import ./setup_screen
 import ./sign_in { SignInForm }
 
 // The page's settings, which an ordinary app leaves as they are.

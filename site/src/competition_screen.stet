@@ -25,6 +25,11 @@ view Heading(board: Board) {
         <span><Icon name={icons.flag}/>"Official: {board.official}"</span>
       </p>
     </hgroup>
+    if board.viewer.may_hand_over {
+      <a class="button" href="/competitions/{board.id}/setup">
+        <Icon name={icons.settings}/>"Set-up"
+      </a>
+    }
   </header>
 }
 
