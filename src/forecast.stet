@@ -6,7 +6,8 @@ import ./card { Card }
 import ./ranking
 import ./standings { Names, Standing }
 
-pub data Forecast { place: Int, headline: Text, details: List<Text> }
+// `place` is written out, as in "equal 2nd".
+pub data Forecast { place: Text, headline: Text, details: List<Text> }
 
 // Returns none unless the athlete is still to jump at the bar's height.
 pub fn if_cleared(card: Card, names: Names, athlete_id: Str) -> Forecast? {
@@ -28,16 +29,12 @@ pub fn if_cleared(card: Card, names: Names, athlete_id: Str) -> Forecast? {
     details.push("Behind {nearest.name}, who had {advantage(nearest, own)}.")
   }
 
-  Forecast {
-    place: own.place,
-    headline: headline(own, was?.place, is_shared: not level.is_empty()),
-    details,
-  }
+  ordinal = words.ordinal(own.place)
+  place: Text = if level.is_empty() { ordinal } else { "equal {ordinal}" }
+  Forecast { place, headline: headline(own, place, was?.place), details }
 }
 
-fn headline(own: Standing, place_before: Int?, is_shared: Bool) -> Text {
-  ordinal = words.ordinal(own.place)
-  place: Text = if is_shared { "equal {ordinal}" } else { ordinal }
+fn headline(own: Standing, place: Str, place_before: Int?) -> Text {
   match place_before {
     none => "A clearance would put {own.name} {place}."
     some(earlier) if earlier == own.place => "A clearance would keep {own.name} {place}."

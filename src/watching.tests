@@ -4,6 +4,7 @@ import server/scenarios { wait }
 import ./main { play }
 import ./meet { Meet, new_meet }
 import ./passes
+import ./scoring
 
 // Each of the card's lines, with a bar between its cells.
 pub fn card_rows(tab: BrowserTab) -> List<Text> {
@@ -65,5 +66,54 @@ test "a competition that doesn't exist says so" with scenarios, test_tabs {
   play(() => {
     expect open_tab("/competitions/none")
       .is_visible("There's no such competition. It may have been deleted.")
+  })
+}
+
+test "a spectator sees who is called, and what a clearance would change" with scenarios, test_tabs {
+  play(() => {
+    meet = new_meet()
+    tab = open_tab("/competitions/{meet.id}")
+    expect tab.is_visible("3 athletes entered")
+      and tab.name_of(css(".uprights")) == "1.50 metres, opening height"
+    play_two_heights(meet)
+    wait(2s)
+    expect tab.is_visible("3 athletes are still in")
+      and tab.is_visible("The next planned height is 1.60.")
+    bar_was = tab.attribute(css(".bar"), "style")
+
+    meet.raise(160)
+    meet.jump(meet.ann_id, 160, "X")
+    meet.jump(meet.bo_id, 160, "O")
+    wait(2s)
+    expect tab.name_of(css(".uprights")) == "1.60 metres, the bar"
+    expect bar_was == "transform: translateY(48px);"
+      and tab.attribute(css(".bar"), "style") == "transform: translateY(28px);"
+    expect tab.texts(css(".news h2")) == ["Cy"] and tab.texts(css(".tries")) == ["3 tries left"]
+    expect tab.texts(css(".forecast"))
+      == ["A clearance would keep Cy 2nd. Behind Bo, who had fewer misses up to 1.60."]
+    expect tab.texts(css(".queue li div > *")) == ["Ann", "2nd try", "2nd"]
+
+    meet.olga.send(Server.scoring.end(meet.id))
+    wait(2s)
+    expect tab.texts(css(".podium li > *"))
+      == ["1", "Bo", "1.60", "2", "Cy", "1.55", "3", "Ann", "1.55"]
+    expect tab.name_of(css(".uprights")) == "1.60 metres, winning height"
+  })
+}
+
+test "misses that an athlete carries are pointed out when they're called"
+    with scenarios, test_tabs {
+  play(() => {
+    meet = new_meet()
+    meet.raise(150)
+    meet.jump(meet.ann_id, 150, "XX")
+    for id in [meet.ann_id, meet.bo_id, meet.cy_id] {
+      meet.olga.send(Server.passes.pass(meet.id, id, 150))
+    }
+
+    meet.raise(155)
+    tab = open_tab("/competitions/{meet.id}")
+    expect tab.texts(css(".tries")) == ["Last try, with 2 misses carried from below"]
+    expect tab.count(css(".pip.is-spent")) == 2
   })
 }

@@ -2,6 +2,7 @@
 import icons { Icon }
 import locale
 import ../../src/board { Board, Stage }
+import ./arena { Arena }
 import ./card_table { CardTable }
 import ./layout { Shell }
 import ./tiebreaks { Tiebreaks }
@@ -11,6 +12,7 @@ view CompetitionScreen(id: Text) at "/competitions/{id}" in Shell {
 
   <title>{@board.title}</title>
   <Heading board={@board}/>
+  <Arena board={@board} call={@board.calls.first()}></Arena>
   <CardTable board={@board}/>
   <Tiebreaks board={@board}/>
 }
