@@ -22,6 +22,7 @@ test "each route keeps users apart" with scenarios {
     :shared("/_calls/reset/*"),
     :shared("/_calls/board/get"),
     :shared("/_calls/competitions/list"),
+    :shared("/_calls/history/get"),
     :shared("/_calls/start_list/enter"),
   ])
 }

@@ -7,6 +7,7 @@ import ./meet { Meet, guest, new_meet, refusal }
 import ./people { invited }
 import ./start_list
 import ./competitions
+import ./history
 
 test "only a competition's own official scores it" with scenarios {
   play(() => {
@@ -91,8 +92,8 @@ test "the start list is fixed once the bar is set" with scenarios {
 }
 
 fn removing(meet: Meet, position: Int) -> calls.ExportCall<()> {
-  key = stored_rows("entries")[position].key
-  Server.scoring.remove(meet.id, key.split('"').list()[3])
+  oldest_first = meet.olga.send(Server.history.get(meet.id, none)).latest_first.reversed()
+  Server.scoring.remove(meet.id, oldest_first[position].id)
 }
 
 test "the official removes an entry, unless later ones depend on it" with scenarios {

@@ -79,7 +79,7 @@ test "a spectator sees who is called, and what a clearance would change" with sc
     wait(2s)
     expect tab.is_visible("3 athletes are still in")
       and tab.is_visible("The next planned height is 1.60.")
-    bar_was = tab.attribute(css(".bar"), "style")
+    bar_was = tab.attribute(css(".crossbar"), "style")
 
     meet.raise(160)
     meet.jump(meet.ann_id, 160, "X")
@@ -87,7 +87,7 @@ test "a spectator sees who is called, and what a clearance would change" with sc
     wait(2s)
     expect tab.name_of(css(".uprights")) == "1.60 metres, the bar"
     expect bar_was == "transform: translateY(48px);"
-      and tab.attribute(css(".bar"), "style") == "transform: translateY(28px);"
+      and tab.attribute(css(".crossbar"), "style") == "transform: translateY(28px);"
     expect tab.texts(css(".news h2")) == ["Cy"] and tab.texts(css(".tries")) == ["3 tries left"]
     expect tab.texts(css(".forecast"))
       == ["A clearance would keep Cy 2nd. Behind Bo, who had fewer misses up to 1.60."]

@@ -6,6 +6,7 @@ import ./layout { Shell }
 import ./account_screen
 import ./competition_screen
 import ./details_forms
+import ./history_views
 import ./home_screen
 import ./people_screen
 import ./reset_screens

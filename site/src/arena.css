@@ -41,11 +41,11 @@ h2 small { display: inline-block; font-size: 1rem; font-weight: 400; letter-spac
 .mat { fill: #0004 }
 .left-behind { opacity: .3 }
 .posts { stroke: var(--on-track-muted); stroke-width: 4; stroke-linecap: round }
-.bar { stroke: #fde047; stroke-width: 5; stroke-linecap: round }
+.crossbar { stroke: #fde047; stroke-width: 5; stroke-linecap: round }
 .height { font-size: 50px; font-weight: 800 }
 .caption { font-size: 14px; fill: var(--on-track-muted) }
 
-@media (prefers-reduced-motion: no-preference) { .bar { transition: transform .6s } }
+@media (prefers-reduced-motion: no-preference) { .crossbar { transition: transform .6s } }
 
 @media (max-width: 62rem) {
   .arena.has-queue { grid-template-columns: 12rem minmax(0, 1fr) }

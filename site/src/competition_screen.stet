@@ -2,19 +2,25 @@
 import icons { Icon }
 import locale
 import ../../src/board { Board, Stage }
+import ../../src/history
 import ./arena { Arena }
 import ./card_table { CardTable }
+import ./history_views { Latest }
 import ./layout { Shell }
 import ./tiebreaks { Tiebreaks }
 
 view CompetitionScreen(id: Text) at "/competitions/{id}" in Shell {
   live board = await Server.board.get(id)
+  live recent = await Server.history.get(id, 8)
 
   <title>{@board.title}</title>
   <Heading board={@board}/>
   <Arena board={@board} call={@board.calls.first()}></Arena>
   <CardTable board={@board}/>
-  <Tiebreaks board={@board}/>
+  <div class="columns">
+    <Tiebreaks board={@board}/>
+    <Latest id={id} history={@recent}/>
+  </div>
 }
 
 view Heading(board: Board) {

@@ -1,0 +1,63 @@
+// What has been entered on a card, in words.
+import server/backend { User }
+import ../share/heights { metres }
+import ../share/words
+import ./access
+import ./card { Card, Event }
+import ./standings { Names }
+import ./state { State }
+
+pub type Kind = bar | cleared | missed | other
+
+pub data Told { key id: Text, kind: Kind, text: Text, is_by_athlete: Bool, at: Moment }
+
+// `total` counts the entries that were left out too.
+pub data History { title: Text, may_correct: Bool, total: Int, latest_first: List<Told> }
+
+export query get(user: User?, db: State, id: Text, limit: Size?) -> History by anyone {
+  title = access.competition(db, id).title
+  names = db.athlete_names(id)
+  var card = Card(names.keys()), told = List<Told>()
+  for (entry_id, entry) in db.history(id) {
+    text = tell(card, names, entry.event)
+    card.apply(entry.event) catch _ { panic("an invariant says that every saved card replays") }
+    told.push(Told {
+      id: entry_id,
+      kind: kind_of(entry.event),
+      text,
+      is_by_athlete: entry.by is :athlete,
+      at: entry.at,
+    })
+  }
+
+  total = told.size
+  told.reverse()
+  told.truncate(min(limit else total, total))
+  History { title, may_correct: access.viewer(db, user, id).is_official, total, latest_first: told }
+}
+
+fn kind_of(event: Event) -> Kind {
+  match event {
+    :raise(_) | :end => :bar
+    :attempt(_, _, :cleared) => :cleared
+    :attempt(_, _, :missed) => :missed
+    :pass(_, _) | :retire(_) => :other
+  }
+}
+
+// `card` is as it was just before the event.
+fn tell(card: Card, names: Names, event: Event) -> Text {
+  name = names.get(event.athlete_id() else "") else ""
+  match event {
+    :raise(height) if card.bar is none => "The bar was set at {metres(height)}"
+    :raise(height) => "The bar went up to {metres(height)}"
+    :attempt(athlete_id, height, outcome) => {
+      jumper = card.jumper(athlete_id) else panic("the card accepted this")
+      ending = if outcome is :missed and jumper.tries_left() == 1 { ", and is out" } else { "" }
+      "{name} {outcome.name} {metres(height)} on the {words.ordinal(jumper.misses_at(height) + 1)} try{ending}"
+    }
+    :pass(_, height) => "{name} passed {metres(height)}"
+    :retire(_) => "{name} retired"
+    :end => "The official ended the competition"
+  }
+}
