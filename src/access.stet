@@ -59,7 +59,7 @@ pub fn speaker_for(db: State, user: User, id: Str, athlete_id: Str) -> Author {
 
 // What someone may do in a competition, so that the page offers only what the server would allow.
 pub data Viewer {
-  is_signed_in: Bool = false,
+  name: Text? = none,  // none for a visitor
   is_official: Bool = false,
   may_hand_over: Bool = false,
   takes_entries: Bool,
@@ -70,7 +70,7 @@ pub fn viewer(db: State, user: User?, id: Str) -> Viewer {
   saved = competition(db, id)
   member = user else return Viewer { takes_entries: saved.takes_entries }
   Viewer {
-    is_signed_in: true,
+    name: db.names.get(member.id) else "",
     is_official: officiates(member, saved),
     may_hand_over: may_hand_over(member, saved),
     takes_entries: saved.takes_entries,

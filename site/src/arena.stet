@@ -134,7 +134,11 @@ view Uprights(board: Board) {
       <rect class="left-behind" x="26" y={level(height, board.columns)} width="148" height="1"/>
     }
     <path class="posts" d="M22 8V156M178 8V156"/>
-    <path class="crossbar" d="M14 0H186" style.transform="translateY({level(shown, board.columns)}px)"/>
+    <path
+      class="crossbar"
+      d="M14 0H186"
+      style.transform="translateY({level(shown, board.columns)}px)"
+    />
     <text class="height" x="100" y="122">{metres(shown)}</text>
     <text class="caption" x="100" y="143">{caption}</text>
   </svg>

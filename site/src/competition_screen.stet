@@ -4,6 +4,7 @@ import locale
 import ../../src/board { Board, Stage }
 import ../../src/history
 import ./arena { Arena }
+import ./athlete_panel { AthletePanel }
 import ./card_table { CardTable }
 import ./history_views { Latest }
 import ./layout { Shell }
@@ -15,6 +16,7 @@ view CompetitionScreen(id: Text) at "/competitions/{id}" in Shell {
 
   <title>{@board.title}</title>
   <Heading board={@board}/>
+  <AthletePanel board={@board}/>
   <Arena board={@board} call={@board.calls.first()}></Arena>
   <CardTable board={@board}/>
   <div class="columns">

@@ -50,6 +50,8 @@ pub view Shell(children: view()) in Layout {
       <div class="row">
         if @profile is not none {
           <button class="ghost" on.click={Server.sign_out("/")}>"Sign out"</button>
+        } else if router.segments() is ["competitions", id, ..] {
+          <a class="button" href="/sign-in?competition={id}">"Sign in or join"</a>
         } else if @section != "sign-in" {
           <a class="button" href="/sign-in">"Sign in or join"</a>
         }

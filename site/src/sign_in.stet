@@ -6,13 +6,13 @@ import ../../src/account
 import ./layout { Field, Shell }
 
 // Anyone may watch without an account, so signing in is a screen that people choose to open.
-view SignInScreen() at "/sign-in" in Shell {
+view SignInScreen(competition: Text? = none) at "/sign-in" in Shell {
   live profile = await Server.account.profile()
 
   task leave_once_signed_in {
     run while @profile is not none
 
-    router.replace("/")
+    if competition is some(id) { router.replace("/competitions/{id}") } else { router.replace("/") }
   }
 
   <title>"Sign in"</title>

@@ -1,0 +1,160 @@
+// What a signed-in athlete sees and decides. The official enters passes with the same controls.
+import widgets/dialog
+import ../../share/heights { Height, metres }
+import ../../share/words
+import ../../src/board { Board }
+import ../../src/lines { Line }
+import ../../src/passes
+import ../../src/start_list
+import ./layout { Field }
+
+pub view AthletePanel(board: Board) {
+  if board.lines.first_where(it => it.id == board.viewer.athlete_id) is some(line) {
+    <div class="card stack own">
+      <h2>{headline(board, line)}</h2>
+      if board.calls.first_where(it => it.turn.athlete_id == line.id) is some(call)
+          and call != board.calls.first() {
+        <p>{call.forecast.headline} " {call.forecast.details.join(" ")}"</p>
+      }
+      if board.stage is not :finished and line.status is not :out | :retired {
+        <Choices board={board} line={line}/>
+      }
+    </div>
+  } else if board.stage is :upcoming
+      and board.viewer.takes_entries
+      and not board.viewer.is_official {
+    <div class="card stack own">
+      <h2>"Want to jump?"</h2>
+      if board.viewer.name is some(name) {
+        <EntryForm id={board.id} name={name}/>
+      } else {
+        <p>
+          "Entries are open. " <a href="/sign-in?competition={board.id}">"Sign in to enter"</a> "."
+        </p>
+      }
+    </div>
+  }
+}
+
+fn headline(board: Board, line: Line) -> Text {
+  bar = metres(board.bar else return "You're {words.ordinal(line.start_order)} in the start order")
+  if board.stage is :finished { return "You finished {standing(line)}" }
+  match line.status {
+    :out => "You're out, and are {standing(line)}"
+    :retired => "You've retired, and are {standing(line)}"
+    :cleared => "You've cleared {bar}"
+    :passed => "You've passed {bar}, with {line.tries_left.with_noun("try", "tries")} saved"
+    :due | :waiting => match board.calls.find_where(it => it.turn.athlete_id == line.id) else 0 {
+      0 => "You're up, at {bar}"
+      1 => "You're next, at {bar}"
+      ahead => "{ahead} jumpers before you, at {bar}"
+    }
+  }
+}
+
+fn standing(line: Line) -> Text {
+  (some(place), some(best)) = (line.place, line.best) else return "without a height"
+  "{if line.shares_place { "equal " } else { "" }}{words.ordinal(place)} with {metres(best)}"
+}
+
+view EntryForm(id: Text, name: Text) {
+  // allow(unchecked-edit): The name is only a suggestion, for a row that this adds.
+  <form class="row" on.submit={_ = await Server.start_list.enter(id, form)}>
+    <Field label="Name on the card" name="name" value={name} required/>
+    <Field label="Club" name="club"/>
+    <button class="primary">"Enter"</button>
+  </form>
+}
+
+pub view Choices(board: Board, line: Line) {
+  // A pass for a height that has since left the plan is listed too, so that it can be taken back.
+  live ahead =
+    Set.of(board.planned + line.passes.filter(it => it > (board.bar else 0))).into_list().sorted()
+  live openings = @ahead.filter(it => not line.passes.has(it))
+
+  if not @ahead.is_empty() {
+    <div class="ahead">
+      <p class="muted">
+        "Choose any later heights to pass. That can be changed until the bar gets there."
+      </p>
+      <div class="row">
+        for height in @ahead {
+          <PassToggle id={board.id} line={line} height={height}/>
+        }
+      </div>
+    </div>
+  }
+  <div class="row choices">
+    if line.status is :due and board.bar is some(bar) {
+      <button class="primary" on.click={await pass_now(board.id, line, bar)}>
+        "Pass {metres(bar)} now"
+      </button>
+    }
+    if line.best is none and line.tries_left == 3 and @openings.size > 1 {
+      <form class="row" on.submit={await Server.passes.come_in_at(board.id, line.id, form)}>
+        <div>
+          <select name="height" aria-label="Opening height">
+            for height in @openings { <option value="{height}">{metres(height)}</option> }
+          </select>
+        </div>
+        <button>"Come in at this height"</button>
+      </form>
+    }
+    if board.stage is :upcoming {
+      <button class="ghost end" on.click={await withdraw(board.id, line)}>"Withdraw"</button>
+    } else {
+      <button class="ghost end" on.click={await retire(board.id, line)}>"Retire"</button>
+    }
+  </div>
+}
+
+view PassToggle(id: Text, line: Line, height: Height) {
+  live is_passed = line.passes.has(height)
+
+  <button
+    class="height"
+    aria-label="Pass {metres(height)}"
+    aria-pressed={@is_passed}
+    on.click={
+      if @is_passed {
+        await Server.passes.take_back(id, line.id, height)
+      } else {
+        await Server.passes.pass(id, line.id, height)
+      }
+    }
+  >
+    {metres(height)}
+  </button>
+}
+
+// These take their own copies, so that the answer is about what was asked, even if the bar has
+// moved.
+fn pass_now(take id: Text, take line: Line, height: Height) {
+  saved = line.tries_left.with_noun("try", "tries")
+  detail: Text = "{line.name} can't jump at this height again, and keeps {saved} for a greater one."
+  if await dialog.confirm("Pass {metres(height)}?", detail: detail, accept: "Pass this height") {
+    await Server.passes.pass(id, line.id, height)
+  }
+}
+
+fn retire(take id: Text, take line: Line) {
+  detail: Text = "{line.name} takes no more jumps, and keeps any height that they've cleared."
+  if await dialog.confirm(
+    "Retire from the competition?",
+    detail: detail,
+    accept: "Yes, retire",
+    is_destructive: true,
+  ) {
+    await Server.passes.retire(id, line.id)
+  }
+}
+
+fn withdraw(take id: Text, take line: Line) {
+  if await dialog.confirm(
+    "Take {line.name} off the start list?",
+    accept: "Take off",
+    is_destructive: true,
+  ) {
+    await Server.start_list.withdraw(id, line.id)
+  }
+}
