@@ -4,8 +4,7 @@ import server/scenarios { TestClient }
 import ./account { joined }
 import ./competitions { details }
 import ../share/heights { Height }
-import ./jumper { Outcome }
-import ./scoring { Turn }
+import ./scoring { Mark, Turn }
 import ./people { invited }
 import ./start_list { Entrant }
 import ./state
@@ -46,9 +45,9 @@ pub fn Meet.recording(
   athlete_id: Str,
   height: Height,
   number: Int,
-  outcome: Outcome,
+  mark: Mark,
 ) -> calls.ExportCall<()> {
-  Server.scoring.record(@id, calls.Seen.of(Turn { athlete_id, height, number }), outcome)
+  Server.scoring.record(@id, calls.Seen.of(Turn { athlete_id, height, number }), mark)
 }
 
 // Records one athlete's tries at a height, from their first, as in "XXO".

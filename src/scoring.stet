@@ -3,13 +3,24 @@ import calls { Seen }
 import server/backend { Tx, User }
 import ../share/heights { Height }
 import ./access
+import ./card { Event }
 import ./entries
-import ./jumper { Jumper, Outcome }
+import ./jumper { Jumper }
 import ./state { State }
 
 // One particular try. It has its number at that height, so that two devices which both record it
 // can't use up two of the athlete's tries.
 pub data Turn { athlete_id: Text, height: Height, number: Int }
+
+pub type Mark = cleared | missed | passed
+
+fn Turn.event(self, mark: Mark) -> Event {
+  match mark {
+    :cleared => :attempt(@athlete_id, @height, :cleared)
+    :missed => :attempt(@athlete_id, @height, :missed)
+    :passed => :pass(@athlete_id, @height)
+  }
+}
 
 pub fn next_turn(jumper: Jumper, height: Height) -> Turn {
   Turn { athlete_id: jumper.id, height, number: jumper.misses_at(height) + 1 }
@@ -26,7 +37,7 @@ export mutation record(
   edit tx: Tx,
   id: Text,
   seen: Seen<Turn>,
-  outcome: Outcome,
+  mark: Mark,
 ) {
   _ = access.own_competition(db, user, id)
   turn = seen.value
@@ -37,7 +48,7 @@ export mutation record(
     )
   }
 
-  entries.add(edit db, edit tx, id, :attempt(turn.athlete_id, turn.height, outcome), :official)
+  entries.add(edit db, edit tx, id, turn.event(mark), :official)
 }
 
 export mutation end(user: User, edit db: State, edit tx: Tx, id: Text) {

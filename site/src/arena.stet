@@ -2,10 +2,11 @@
 import ../../share/heights { Height, metres }
 import ../../share/words
 import ../../src/board { Board, Call }
+import ../../src/scoring { Turn }
 import ./card_table { Place }
 
 // `children` are the official's controls. They can bring an athlete forward, to jump out of turn.
-pub view Arena(board: Board, call: Call?, on.choose: Text, children: view()) {
+pub view Arena(board: Board, call: Call?, on.choose: Turn, children: view()) {
   live waiting = board.calls.filter(it => it.turn.athlete_id != call?.turn.athlete_id)
 
   <div class="arena" class.has-queue={not @waiting.is_empty()}>
@@ -77,7 +78,7 @@ view Podium(board: Board) {
   </ol>
 }
 
-view Queue(calls: [Call], may_choose: Bool, on.choose: Text) {
+view Queue(calls: [Call], may_choose: Bool, on.choose: Turn) {
   <div class="queue">
     <p class="eyebrow"><span>"Up next"</span><span>"If they clear"</span></p>
     <ol>
@@ -87,7 +88,7 @@ view Queue(calls: [Call], may_choose: Bool, on.choose: Text) {
             <button
               class="plain"
               aria-label="Let {call.name} jump now"
-              on.click={on.choose(call.turn.athlete_id)}
+              on.click={on.choose(call.turn)}
             >
               <Waiting call={call}/>
             </button>

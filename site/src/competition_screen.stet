@@ -1,11 +1,14 @@
 // A competition, as spectators, athletes and its official see it.
 import icons { Icon }
 import locale
+import widgets/shortcuts
 import ../../src/board { Board, Stage }
 import ../../src/history
+import ../../src/scoring { Turn }
 import ./arena { Arena }
 import ./athlete_panel { AthletePanel }
 import ./card_table { CardTable }
+import ./controls { Controls, Toolbar }
 import ./history_views { Latest }
 import ./layout { Shell }
 import ./tiebreaks { Tiebreaks }
@@ -13,15 +16,39 @@ import ./tiebreaks { Tiebreaks }
 view CompetitionScreen(id: Text) at "/competitions/{id}" in Shell {
   live board = await Server.board.get(id)
   live recent = await Server.history.get(id, 8)
+  var listener = shortcuts.Listener()
 
-  <title>{@board.title}</title>
-  <Heading board={@board}/>
-  <AthletePanel board={@board}/>
-  <Arena board={@board} call={@board.calls.first()}></Arena>
-  <CardTable board={@board}/>
-  <div class="columns">
-    <Tiebreaks board={@board}/>
-    <Latest id={id} history={@recent}/>
+  // The official may let someone take one try out of turn.
+  var brought_forward: Turn? = none
+  live call = @board.calls.first_where(it => it.turn == @brought_forward) else @board.calls.first()
+
+  <div
+    class="flow"
+    on.keydown={
+      if not event.repeat and @listener.press(event, controls.mark_commands()) is some(mark) {
+        controls.press_mark(mark)
+      }
+    }
+  >
+    <title>{@board.title}</title>
+    <Heading board={@board}/>
+    <AthletePanel board={@board}/>
+    <Arena board={@board} call={@call} on.choose={@brought_forward = value}>
+      if @board.viewer.is_official {
+        <Controls board={@board} call={@call} on.recorded={@brought_forward = none}/>
+      }
+    </Arena>
+    if @board.viewer.is_official {
+      <Toolbar
+        board={@board}
+        latest={@recent.latest_first.first_where(it => not it.is_by_athlete)}
+      />
+    }
+    <CardTable board={@board}/>
+    <div class="columns">
+      <Tiebreaks board={@board}/>
+      <Latest id={id} history={@recent}/>
+    </div>
   </div>
 }
 

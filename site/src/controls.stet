@@ -1,0 +1,147 @@
+// The official's controls.
+import calls
+import icons { Icon }
+import widgets/dialog
+import widgets/menus
+import widgets/shortcuts
+import ../../share/heights { Height, metres }
+import ../../src/board { Board, Call }
+import ../../src/history { Told }
+import ../../src/scoring { Mark }
+import ./athlete_panel { Choices }
+import ./history_views { remove_entry }
+
+pub view Controls(board: Board, call: Call?, on.recorded) {
+  if call is some(called) {
+    <MarkButtons id={board.id} call={called} on.recorded={on.recorded()}/>
+  } else if board.lines.is_empty() {
+    <div><a class="button" href="/competitions/{board.id}/setup">"Add athletes"</a></div>
+  } else if board.stage is not :finished {
+    <RaiseForm board={board} key={(board.bar, board.planned.first())}/>
+  }
+}
+
+table mark_label(mark: Mark) -> Str {
+  :cleared => "Cleared"
+  :missed  => "Missed"
+  :passed  => "Passed"
+}
+
+table mark_key(mark: Mark) -> shortcuts.Keys {
+  :cleared => "o"
+  :missed  => "x"
+  :passed  => "p"
+}
+
+pub fn mark_commands() -> List<shortcuts.Command<Mark>> {
+  Mark.all.map(mark => shortcuts.Command {
+    id: mark,
+    label: mark_label(mark),
+    keys: mark_key(mark),
+  })
+}
+
+// A key presses the button, so that it gets the same guard against a second press.
+pub fn press_mark(mark: Mark) { Window.click_match(".marks-to-enter .{mark.name}", 0) }
+
+// If an athlete's own pass changes who is called, the next press is stopped, since it may have been
+// meant for them.
+view MarkButtons(id: Text, call: Call, on.recorded) {
+  live decision = calls.deciding_on(call.turn)
+
+  action record(mark: Mark) {
+    skip if running
+
+    await Server.scoring.record(id, @decision.seen, mark)
+    on.recorded()
+  }
+
+  <div class="marks-to-enter">
+    for mark in Mark.all {
+      <button
+        class={mark.name}
+        aria-label={mark_label(mark)}
+        aria-busy={record.running}
+        on.click={record(mark)}
+      >
+        {mark_label(mark)}
+        <span class="wide-only"><shortcuts.KeyCaps keys={mark_key(mark)}/></span>
+      </button>
+    }
+  </div>
+}
+
+view RaiseForm(board: Board) {
+  var typed = metres(suggested(board))
+
+  <form
+    class="raise"
+    on.submit={
+      height = heights.parse(@typed)
+        else fail calls.invalid("Enter a height from 0.50 to 3.00, such as 1.85.")
+      await Server.scoring.raise(board.id, height)
+    }
+  >
+    <div class="input">
+      <input
+        aria-label="Height in metres"
+        inputmode="decimal"
+        data-never-store=""
+        value={edit @typed}
+      />
+      "m"
+    </div>
+    <button>
+      <Icon name={icons.chevrons_up}/>
+      if board.bar is none { "Set the bar and start" } else { "Raise the bar" }
+    </button>
+  </form>
+}
+
+// Once the plan has run out, this goes up by 2 cm at a time.
+fn suggested(board: Board) -> Height {
+  bar = board.bar else 150
+  board.planned.first() else Height.of(bar + 2) else bar
+}
+
+// `latest` is the entry that Undo would remove.
+pub view Toolbar(board: Board, latest: Told?) {
+  var athlete_id: Text? = none
+  live still_in = board.lines.filter(line => line.status is not :out | :retired)
+
+  <div class="row toolbar">
+    if latest is some(told) {
+      <button on.click={await remove_entry(board.id, told)}>
+        <Icon name={icons.undo_2}/>"Undo"
+      </button>
+      <span class="muted latest">{told.text}</span>
+    }
+    if board.stage is not :finished and not @still_in.is_empty() {
+      <menus.Menu class="end">
+        view label() { "Pass ahead or retire" <Icon name={icons.chevron_down}/> }
+        for line in @still_in.sorted_by(it => it.start_order) {
+          <menus.MenuItem on.click={@athlete_id = line.id}>{line.name}</menus.MenuItem>
+        }
+      </menus.Menu>
+    }
+    if board.stage is :live {
+      <button class="ghost" on.click={await end(board.id)}>"End competition"</button>
+    }
+  </div>
+  if @still_in.first_where(it => it.id == @athlete_id) is some(line) {
+    <dialog.Dialog aria-label={line.name} on.close={@athlete_id = none}>
+      <div class="stack">
+        <h2>{line.name}</h2>
+        <Choices board={board} line={line}/>
+        <footer><button on.click={@athlete_id = none}>"Done"</button></footer>
+      </div>
+    </dialog.Dialog>
+  }
+}
+
+fn end(take id: Text) {
+  detail = "The places stand as they are, and nobody takes another jump."
+  if await dialog.confirm("End the competition now?", detail: detail, accept: "End it") {
+    await Server.scoring.end(id)
+  }
+}

@@ -1,0 +1,94 @@
+// What the official does, through the page.
+import test_tabs { BrowserTab, css, role }
+import server/scenarios { kill, start, wait }
+import ./main { play }
+import ./meet { Meet, new_meet }
+import ./passes
+import ./watching { card_rows }
+
+fn called(tab: BrowserTab) -> Text { tab.texts(css(".news h2")).join("") }
+
+fn started(meet: Meet) -> BrowserTab {
+  meet.raise(150)
+  meet.olga.open_tab("/competitions/{meet.id}")
+}
+
+test "the official scores a competition from the first height to the result"
+    with scenarios, test_tabs {
+  play(() => {
+    meet = new_meet()
+    tab = meet.olga.open_tab("/competitions/{meet.id}")
+    tab.click("Set the bar and start")
+    for mark in ["Cleared", "Missed", "Missed", "Cleared", "Passed"] { tab.click(mark) }
+    expect called(tab) == "3 athletes are still in" and tab.value("Height in metres") == "1.55"
+
+    tab.type("Height in metres", "tall")
+    tab.click("Raise the bar")
+    expect tab.is_visible("Enter a height from 0.50 to 3.00, such as 1.85.")
+    tab.type("Height in metres", "1.53")
+    tab.click("Raise the bar")
+    for key in ["x", "x", "x", "x", "x", "x", "x", "x"] { tab.press(key) }
+    expect card_rows(tab) == ["1 Ann|1|O|XXX|1.50|0|0", "2 Bo|2|XO|XXX|1.50|1|1", "– Cy|3|X–|XX|||"]
+    expect tab.is_visible("Final result") and not tab.is_visible("Raise the bar")
+
+    tab.click("Undo")
+    tab.click("Remove it")
+    expect called(tab) == "Bo"
+    tab.press("o")
+    tab.click("End competition")
+    tab.click("End it")
+    expect tab.texts(css(".podium li > *")) == ["1", "Bo", "1.53", "2", "Ann", "1.50"]
+  })
+}
+
+test "an athlete jumps out of turn, and then the order goes on" with scenarios, test_tabs {
+  play(() => {
+    tab = started(new_meet())
+    tab.click("Let Cy jump now")
+    tab.click("Missed")
+    expect card_rows(tab)[2] == "– Cy|3|X||||||" and called(tab) == "Ann Harriers"
+  })
+}
+
+test "the official passes ahead and retires for an athlete who has no account"
+    with scenarios, test_tabs {
+  play(() => {
+    tab = started(new_meet())
+    tab.click("Pass ahead or retire")
+    tab.click(role(:menuitem, "Cy"))
+    tab.click("Pass 1.60")
+    expect card_rows(tab)[2] == "– Cy|3|||–||||"
+    tab.click("Retire")
+    tab.click("Yes, retire")
+    expect card_rows(tab)[2] == "– Cy|3|r||||||"
+  })
+}
+
+test "a press that may have been meant for an athlete who has just passed is stopped"
+    with scenarios, test_tabs {
+  play(() => {
+    meet = new_meet()
+    tab = started(meet)
+    meet.ann.send(Server.passes.pass(meet.id, meet.ann_id, 150))
+    wait(2s)
+    tab.click("Missed")
+    expect tab.has_text(css("body"), "changed") and card_rows(tab)[1] == "– Bo|2|||||||"
+    tab.click("Missed")
+    expect card_rows(tab)[1] == "– Bo|2|X||||||"
+  })
+}
+
+test "a miss whose reply is lost is recorded once, and outlasts a restart"
+    with scenarios, test_tabs {
+  play(() => {
+    tab = started(new_meet())
+    tab.set_network(:lost_reply(1), only: "/_calls/scoring/record")
+    tab.click("Missed")
+    wait(20s)
+    tab.set_network(:ok)
+    kill()
+    start([])
+    tab.reload()
+    expect card_rows(tab)[0] == "– Ann|1|X||||||" and called(tab) == "Bo"
+  })
+}
