@@ -25,12 +25,25 @@ fieldset[name=code] { display: contents }
 h1 .badge { vertical-align: middle }
 
 /* The card's cells belong to extra/data_table, so they're styled here and not in card_table.css. */
-#card td { padding-block: .4rem }
-#card .height, #card .figure { text-align: center; font-variant-numeric: tabular-nums }
+#card td { padding-block: .3rem }
+#card :is(th, td):first-child { text-align: start }
+#card :is(th, td):not(:first-child) { padding-inline: .5rem; text-align: center }
+#card .height, #card .figure { font-variant-numeric: tabular-nums }
 #card .height { min-width: 3.6rem; border-inline-start: 1px solid var(--border) }
 #card .height + .figure { border-inline-start: 1px solid var(--border) }
 #card .at-bar { background: var(--tint) }
 #card tr:has(.is-called) { --row-background: var(--tint) }
+
+@media (max-width: 40rem) {
+  #card :is(th, td):not(:first-child) { padding-inline: .25rem }
+  #card .height { min-width: 46px }
+}
+
+.competition > :is(.arena, .own) { margin-block-start: 1.25rem }
+.competition > .toolbar { margin-block-start: .75rem }
+.competition > header { flex-wrap: nowrap }
+.competition > header > .button { flex: none }
+.legend { max-width: none }
 
 .place {
   display: inline-grid; place-items: center; flex: none;

@@ -23,10 +23,10 @@ pub fn if_cleared(card: Card, names: Names, athlete_id: Str) -> Forecast? {
   )
 
   var details = List<Text>()
-  if not overtaken.is_empty() { details.push("Ahead of {names_of(overtaken)}.") }
+  if not overtaken.is_empty() { details.push("Overtakes {names_of(overtaken)}.") }
   if not level.is_empty() { details.push("Level with {names_of(level)}.") }
   if rivals.last_where(it => it.place < own.place) is some(nearest) {
-    details.push("Behind {nearest.name}, who had {advantage(nearest, own)}.")
+    details.push("Stays behind {nearest.name}, who had {advantage(nearest, own)}.")
   }
 
   ordinal = words.ordinal(own.place)

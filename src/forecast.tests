@@ -17,14 +17,14 @@ test "a first clearance earns a place" {
 
 test "it names who would be overtaken, and not who is already behind" {
   expect told("150 ann:O bo:X cy:X bo:O cy:X cy:O 155", "bo")
-    == "A clearance would lift Bo from 2nd to 1st. Ahead of Ann."
+    == "A clearance would lift Bo from 2nd to 1st. Overtakes Ann."
   expect told("150 ann:O bo:O cy:X cy:O 155", "bo")
-    == "A clearance would keep Bo 1st. Ahead of Ann."
+    == "A clearance would keep Bo 1st. Overtakes Ann."
 }
 
 test "it says why the nearest rival would stay ahead" {
   expect told("150 ann:O bo:X", "bo")
-    == "A clearance would put Bo 2nd. Behind Ann, who had fewer misses at 1.50."
+    == "A clearance would put Bo 2nd. Stays behind Ann, who had fewer misses at 1.50."
   expect told("150 ann:O bo:X cy:O bo:- 155 ann:O", "bo")
-    == "A clearance would put Bo 2nd. Ahead of Cy. Behind Ann, who had fewer misses up to 1.55."
+    == "A clearance would put Bo 2nd. Overtakes Cy. Stays behind Ann, who had fewer misses up to 1.55."
 }

@@ -16,8 +16,8 @@ const rows: List<Row> = [
   Row { name: "Mei Tanaka", club: "City Striders", marks: "O O XO XXX" },
   Row { name: "Zofia Nowak", club: "Riverside AC", marks: "- - O O X" },
   Row { name: "Isla Murray", club: "Valley Track Club", marks: "O O XO XXX" },
-  Row { name: "Lucía Ortega", club: "North Harriers", marks: "XO O O XX- X" },
-  Row { name: "Priya Nair", club: "City Striders", marks: "XO XXO O XO -" },
+  Row { name: "Lucía Ortega", club: "North Harriers", marks: "XO O O XX-" },
+  Row { name: "Priya Nair", club: "City Striders", marks: "XO XXO O XO" },
   Row { name: "Hanna Weber", club: "Valley Track Club", marks: "O XXX" },
 ]
 

@@ -50,7 +50,7 @@ test "a spectator's card follows the competition, and explains the order"
     ]
     expect card_rows(tab)
       == ["1 Bo|2|XO|O|XXX||1.55|0|1", "2 Cy|3|XX–|O|X||1.55|0|2", "3 Ann|1|O|XO|||1.55|1|1"]
-    expect tab.texts(css("#card small")) == ["Out", "2 tries left", "Harriers"]
+    expect tab.texts(css("#card .note")) == ["Out", "2 tries left", "Harriers"]
     expect tab.texts(css(".tie li")) == [
       "Bo and Cy both had no misses at 1.55. Bo is ahead on misses up to it: 1 against 2.",
       "Cy is ahead of Ann on misses at 1.55: 0 against 1.",
@@ -90,7 +90,7 @@ test "a spectator sees who is called, and what a clearance would change" with sc
       and tab.attribute(css(".crossbar"), "style") == "transform: translateY(28px);"
     expect tab.texts(css(".news h2")) == ["Cy"] and tab.texts(css(".tries")) == ["3 tries left"]
     expect tab.texts(css(".forecast"))
-      == ["A clearance would keep Cy 2nd. Behind Bo, who had fewer misses up to 1.60."]
+      == ["A clearance would keep Cy 2nd. Stays behind Bo, who had fewer misses up to 1.60."]
     expect tab.texts(css(".queue li div > *")) == ["Ann", "2nd try", "2nd"]
 
     meet.olga.send(Server.scoring.end(meet.id))

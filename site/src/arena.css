@@ -4,7 +4,10 @@
 }
 .arena.has-queue { grid-template-columns: 12rem minmax(0, 1fr) 18rem }
 .now { display: grid; gap: 1rem }
-.news { display: grid; gap: .5rem; align-content: start; min-height: 9.5rem }
+.news { display: grid; gap: .5rem; align-content: start }
+
+/* The official's buttons stay in one place from one athlete to the next. */
+.has-controls .news { min-height: 11.5rem }
 .arena p, .arena h2, .arena ol { margin: 0 }
 .arena ol { padding: 0; list-style: none }
 .arena small { color: var(--on-track-muted) }
@@ -56,8 +59,8 @@ h2 small { display: inline-block; font-size: 1rem; font-weight: 400; letter-spac
 @media (max-width: 40rem) {
   .arena { display: flow-root; padding: 1rem }
   .uprights { float: inline-end; width: 6.2rem; margin: 0 0 .5rem .5rem }
-  .now, .news { display: block }
-  .news { min-height: 12rem; margin-bottom: .75rem }
+  .now, .news { display: block; align-content: normal }
+  .has-controls .news { min-height: 14rem; margin-bottom: .75rem }
   .arena .news > * + * { margin-top: .45rem }
   h2 { font-size: 1.55rem }
   h2 small { display: block; font-size: .9rem }

@@ -9,7 +9,11 @@ import ./card_table { Place }
 pub view Arena(board: Board, call: Call?, on.choose: Turn, children: view()) {
   live waiting = board.calls.filter(it => it.turn.athlete_id != call?.turn.athlete_id)
 
-  <div class="arena" class.has-queue={not @waiting.is_empty()}>
+  <div
+    class="arena"
+    class.has-controls={board.viewer.is_official and board.stage is :live}
+    class.has-queue={call is not none}
+  >
     <Uprights board={board}/>
     <div class="now">
       <div class="news" role="status">

@@ -4,16 +4,22 @@ import ../../share/heights { Height, metres }
 import ../../src/board { Board }
 import ../../src/lines { Line }
 
+// About how wide a height's column is on a phone.
+const column_pixels = 46
+
 pub view CardTable(board: Board) {
+  var query = data_table.Query { page_size: 100 }  // more than a start list holds
   live columns = columns_for(board)
-  live table = data_table.table(board.lines, line => line.id, @columns, is_paged: false)
+  live table =
+    data_table.table(board.lines, line => line.id, @columns, @query, on.query: @query = value)
 
   // On a narrow screen, the latest heights are the ones worth seeing first.
   task show_latest_heights {
     restart on board.bar
 
     await next_draw()
-    Window.scroll("card", 10_000, 0)
+    column = board.columns.find_where(height => height == board.bar) else return
+    Window.scroll("card", (column - 1) * column_pixels, 0)
   }
 
   <section class="the-card">
@@ -49,6 +55,7 @@ pub view CardTable(board: Board) {
       </span>
       <span><Marks marks="–" counts={true}/>"passed"</span>
       <span><Marks marks="r" counts={true}/>"retired"</span>
+      <span><mark>"1"</mark>"separates equal heights"</span>
     </p>
   </section>
 }
@@ -90,7 +97,10 @@ view Athlete(line: Line, board: Board) {
     <div>
       <span class="name">{line.name}</span>
       if board.viewer.athlete_id == line.id { <span class="badge">"You"</span> }
-      <small>{note(line, board)}</small>
+      <small>
+        if line.best is some(best) { <span class="narrow-only best">{metres(best)}</span> }
+        <span class="note">{note(line, board)}</span>
+      </small>
     </div>
   </div>
 }

@@ -10,10 +10,10 @@ import ./athlete_panel { AthletePanel }
 import ./card_table { CardTable }
 import ./controls { Controls, Toolbar }
 import ./history_views { Latest }
-import ./layout { Shell }
+import ./layout { Frame }
 import ./tiebreaks { Tiebreaks }
 
-view CompetitionScreen(id: Text) at "/competitions/{id}" in Shell {
+view CompetitionScreen(id: Text) at "/competitions/{id}" in Frame {
   live board = await Server.board.get(id)
   live recent = await Server.history.get(id, 8)
   var listener = shortcuts.Listener()
@@ -22,8 +22,8 @@ view CompetitionScreen(id: Text) at "/competitions/{id}" in Shell {
   var brought_forward: Turn? = none
   live call = @board.calls.first_where(it => it.turn == @brought_forward) else @board.calls.first()
 
-  <div
-    class="flow"
+  <main
+    class="flow competition"
     on.keydown={
       if not event.repeat and @listener.press(event, controls.mark_commands()) is some(mark) {
         controls.press_mark(mark)
@@ -49,7 +49,7 @@ view CompetitionScreen(id: Text) at "/competitions/{id}" in Shell {
       <Tiebreaks board={@board}/>
       <Latest id={id} history={@recent}/>
     </div>
-  </div>
+  </main>
 }
 
 view Heading(board: Board) {
@@ -63,8 +63,8 @@ view Heading(board: Board) {
       </p>
     </hgroup>
     if board.viewer.may_hand_over {
-      <a class="button" href="/competitions/{board.id}/setup">
-        <Icon name={icons.settings}/>"Set-up"
+      <a class="button" href="/competitions/{board.id}/setup" aria-label="Set-up">
+        <Icon name={icons.settings}/><span class="wide-only">"Set-up"</span>
       </a>
     }
   </header>

@@ -4,6 +4,7 @@
 .marks-to-enter .cleared { background: #86efac; color: #052e16 }
 .marks-to-enter .missed { background: #1c1917; color: #fff }
 .marks-to-enter .passed { background: #fff; color: #1c1917 }
+.marks-to-enter :global(kbd) { border-color: currentColor; color: inherit; font-size: .8rem }
 :is(.marks-to-enter, .raise) button:focus-visible { outline-color: #fff }
 
 .raise { display: flex; flex-flow: row wrap; gap: .6rem }

@@ -20,7 +20,7 @@ pub view Layout(children: view()) {
 }
 
 // Goes around every screen, and keeps it up to date with what other people do.
-pub view Shell(children: view()) in Layout {
+pub view Frame(children: view()) in Layout {
   live profile = await Server.account.profile()
   live section = router.segments().first() else "competitions"
 
@@ -29,24 +29,7 @@ pub view Shell(children: view()) in Layout {
   <div class="shell">
     <header>
       <a class="brand" href="/"><Icon name={icons.chevrons_up}/>"High Jump Card"</a>
-      <nav>
-        <a href="/" aria-current={if @section == "competitions" { "page" }}>
-          <Icon name={icons.trophy}/>
-          "Competitions"
-        </a>
-        if @profile?.is_official == true {
-          <a href="/people" aria-current={if @section == "people" { "page" }}>
-            <Icon name={icons.users}/>
-            "People"
-          </a>
-        }
-        if @profile is some(profile) {
-          <a href="/account" aria-current={if @section == "account" { "page" }}>
-            <Icon name={icons.circle_user}/>
-            {profile.name}
-          </a>
-        }
-      </nav>
+      if @profile is some(profile) { <Navigation profile={profile} section={@section}/> }
       <div class="row">
         if @profile is not none {
           <button class="ghost" on.click={Server.sign_out("/")}>"Sign out"</button>
@@ -57,9 +40,29 @@ pub view Shell(children: view()) in Layout {
         }
       </div>
     </header>
-    <main class="flow">children()</main>
+    children()
   </div>
 }
+
+// A visitor has only the competitions to go to, so they get no navigation.
+view Navigation(profile: account.Profile, section: Str) {
+  <nav>
+    <a href="/" aria-current={if section is "competitions" | "new" { "page" }}>
+      <Icon name={icons.trophy}/>"Competitions"
+    </a>
+    if profile.is_official {
+      <a href="/people" aria-current={if section == "people" { "page" }}>
+        <Icon name={icons.users}/>"People"
+      </a>
+    }
+    <a href="/account" aria-current={if section == "account" { "page" }}>
+      <Icon name={icons.circle_user}/>{profile.name}
+    </a>
+  </nav>
+}
+
+// For a screen that has no need to draw its own <main>.
+pub view Shell(children: view()) in Frame { <main class="flow">children()</main> }
 
 // An input and its label. If what's typed is refused, Stet puts the reason after the label, inside
 // the div.

@@ -161,6 +161,7 @@ view EntrantFields(edit draft: Draft<Entrant>, everyone: List<Person>, name_id: 
         options={@accounts.filter(it => text_search.contains(it.label, @search))}
         saved={@accounts.first_where(it => it.value == @draft.account_id.text())}
         on.search={@search = value}
+        placeholder="Search by name or email"
         no_options="No account matches."
       />
       <small>"Optional. With an account, they can enter their own passes."</small>
