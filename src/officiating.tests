@@ -92,3 +92,18 @@ test "a miss whose reply is lost is recorded once, and outlasts a restart"
     expect card_rows(tab)[0] == "– Ann|1|X||||||" and called(tab) == "Bo"
   })
 }
+
+test "a letter that's typed in a menu, or held down, records nothing more"
+    with scenarios, test_tabs {
+  play(() => {
+    tab = started(new_meet())
+    tab.click("Pass ahead or retire")
+    tab.press("o")
+    tab.press("escape")
+    expect called(tab) == "Ann Harriers"
+    tab.key_down("x")
+    tab.key_repeat("x")
+    tab.key_up("x")
+    expect called(tab) == "Bo"
+  })
+}
