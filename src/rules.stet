@@ -9,7 +9,7 @@ pub State is saved_state.Stored {
   // This runs after every change, whichever mutation, job or sign-up made it. If a rule is broken,
   // nothing is saved. state.tests breaks each one on purpose.
   fn rules(before: State, after: State, edit tx: saved_state.Tx) {
-    State { names, competitions, athletes, entries } = after
+    State { names, competitions: _, athletes: _, entries: _ } = after
 
     only_own_name = names.all_changes(before.names, (member_id, _, _) => member_id == tx.user_id)
     tx.guard_rule(
@@ -17,77 +17,34 @@ pub State is saved_state.Stored {
       only_own_name or tx.role >= Role.official.rank(),
     )
 
-    only_own_competitions = competitions.all_changes(before.competitions, (id, earlier, later) => {
-      is_by_official(before, after, tx, id)
-        or (tx.role >= Role.admin.rank() and is_handover(earlier, later))
-    })
-
-    kept_only_own_competitions = tx.keeps_rule(
+    kept_competitions = tx.keeps_rule(
       "only its official can change a competition, though an admin can hand it over",
-      only_own_competitions,
+      only_own_competitions(before, after, tx),
     )
-    proved require kept_only_own_competitions
+    proved require kept_competitions
 
-    only_own_start_lists = athletes.all_changes(before.athletes, (key, earlier, later) => {
-      is_by_official(before, after, tx, key.0) or match (earlier, later) {
-        (none, some(entered)) =>
-          entered.account_id == tx.user_id and before.competitions.get(key.0)?.takes_entries == true
-        (some(withdrawn), none) => withdrawn.account_id == tx.user_id
-        else => false
-      }
-    })
-
-    kept_only_own_start_lists = tx.keeps_rule(
+    kept_start_lists = tx.keeps_rule(
       "only its official can change a start list, apart from entering or withdrawing",
-      only_own_start_lists,
+      only_own_start_lists(before, after, tx),
     )
-    proved require kept_only_own_start_lists
+    proved require kept_start_lists
 
-    order_is_fixed = athletes.all_changes(before.athletes, (key, earlier, later) => {
-      earlier?.position == later?.position
-        or before.bar(key.0) is none
-        or not competitions.has(key.0)
-    })
-
-    tx.guard_rule("the start list is fixed once the bar is set", order_is_fixed)
-
-    by_right_person = entries.all_changes(before.entries, (key, _, later) => {
-      entry = later else return true
-      match entry.by {
-        :official => is_by_official(before, after, tx, key.0)
-        :athlete =>
-          entry.event is :pass(id, _) | :retire(id) and is_by_athlete(before, tx, key.0, id)
-      }
-    })
-
-    kept_by_right_person = tx.keeps_rule(
+    kept_authors = tx.keeps_rule(
       "only the official writes on a card, apart from an athlete's own pass or retirement",
-      by_right_person,
+      entered_by_right_person(before, after, tx),
     )
-    proved require kept_by_right_person
+    proved require kept_authors
 
-    never_rewritten = entries.all_changes(before.entries, (key, earlier, later) => {
-      entry = earlier else return true
-      later is none
-        and (is_by_official(before, after, tx, key.0)
-          or (entry.event is :pass(id, _) and is_by_athlete(before, tx, key.0, id)))
-    })
-
-    kept_never_rewritten = tx.keeps_rule(
+    kept_entries = tx.keeps_rule(
       "no entry is rewritten, and only the official removes one, apart from an athlete's own pass",
-      never_rewritten,
+      removed_by_right_person(before, after, tx),
     )
-    proved require kept_never_rewritten
+    proved require kept_entries
 
-    passes_in_time = entries.all_changes(before.entries, (key, earlier, later) => {
-      if later?.event is some(:pass(_, height)) { return height >= (before.bar(key.0) else 0) }
-      if earlier?.event is not some(:pass(_, height)) { return true }
-      height > (before.bar(key.0) else 0) or is_by_official(before, after, tx, key.0)
-    })
-
+    tx.guard_rule("the start list is fixed once the bar is set", keeps_start_order(before, after))
     tx.guard_rule(
       "a pass is entered before the bar leaves its height, and taken back before it arrives",
-      passes_in_time,
+      passes_are_in_time(before, after, tx),
     )
   }
 
@@ -103,6 +60,59 @@ pub State is saved_state.Stored {
       changed.all(id => after.replay(id) is not none),
     )
   }
+}
+
+fn only_own_competitions(before: State, after: State, tx: saved_state.Tx) -> Bool {
+  after.competitions.all_changes(before.competitions, (id, earlier, later) => {
+    is_by_official(before, after, tx, id)
+      or (tx.role >= Role.admin.rank() and is_handover(earlier, later))
+  })
+}
+
+fn only_own_start_lists(before: State, after: State, tx: saved_state.Tx) -> Bool {
+  after.athletes.all_changes(before.athletes, (key, earlier, later) => {
+    is_by_official(before, after, tx, key.0) or match (earlier, later) {
+      (none, some(entered)) =>
+        entered.account_id == tx.user_id and before.competitions.get(key.0)?.takes_entries == true
+      (some(withdrawn), none) => withdrawn.account_id == tx.user_id
+      else => false
+    }
+  })
+}
+
+fn entered_by_right_person(before: State, after: State, tx: saved_state.Tx) -> Bool {
+  after.entries.all_changes(before.entries, (key, _, later) => {
+    entry = later else return true
+    match entry.by {
+      :official => is_by_official(before, after, tx, key.0)
+      :athlete => entry.event is :pass(id, _) | :retire(id) and is_by_athlete(before, tx, key.0, id)
+    }
+  })
+}
+
+fn removed_by_right_person(before: State, after: State, tx: saved_state.Tx) -> Bool {
+  after.entries.all_changes(before.entries, (key, earlier, later) => {
+    entry = earlier else return true
+    later is none
+      and (is_by_official(before, after, tx, key.0)
+        or (entry.event is :pass(id, _) and is_by_athlete(before, tx, key.0, id)))
+  })
+}
+
+fn keeps_start_order(before: State, after: State) -> Bool {
+  after.athletes.all_changes(before.athletes, (key, earlier, later) => {
+    earlier?.position == later?.position
+      or before.bar(key.0) is none
+      or not after.competitions.has(key.0)
+  })
+}
+
+fn passes_are_in_time(before: State, after: State, tx: saved_state.Tx) -> Bool {
+  after.entries.all_changes(before.entries, (key, earlier, later) => {
+    if later?.event is some(:pass(_, height)) { return height >= (before.bar(key.0) else 0) }
+    if earlier?.event is not some(:pass(_, height)) { return true }
+    height > (before.bar(key.0) else 0) or is_by_official(before, after, tx, key.0)
+  })
 }
 
 // A competition's official is whoever had it before the change, or else whoever it was created for.
