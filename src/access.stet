@@ -51,6 +51,12 @@ pub fn check_may_enter(db: State, id: Str) {
 
 // Returns who `user` is to this athlete, if they may pass, retire or withdraw for them.
 pub fn speaker_for(db: State, user: User, id: Str, athlete_id: Str) -> Author {
+  claim succeeds
+    == (db.competitions.row(id) is some(held)
+      and db.athletes.row((id, athlete_id)) is some(jumper)
+      and (jumper.account_id == user.id
+        or (held.official_id == user.id and user.role >= Role.official.rank())))
+
   (saved, entered) = (competition(db, id), athlete(db, id, athlete_id))
   if officiates(user, saved) { return :official }
   if entered.account_id == user.id { return :athlete }

@@ -79,6 +79,20 @@ pub fn Card.is_over(self) -> Bool {
 pub fn Card.apply(edit self, event: Event) {
   claim if fails { identical(self, old self) }
   claim if old @is_ended { fails }
+  claim if event is :pass(_, height) and old @bar is some(bar) and height < bar { fails }
+
+  // Nobody gains or loses a try by an event that's about someone else.
+  claim @jumpers.size == old @jumpers.size
+  claim every i, jumper in old @jumpers {
+    jumper.id == event.athlete_id() or identical(@jumpers[i], jumper)
+  }
+
+  // A try is written down as it was entered.
+  claim if succeeds and event is :attempt(id, height, outcome) {
+    any i, jumper in old @jumpers {
+      jumper.id == id and @jumpers[i].attempts == jumper.attempts + [Attempt { height, outcome }]
+    }
+  }
 
   if @is_ended { fail Refusal.ended }
   match event {

@@ -52,5 +52,11 @@ pub fn Jumper.misses_at(self, height: Height) -> Size {
 
 // Whether they'd still have a try to take, with the bar at this height.
 pub fn Jumper.is_due_at(self, height: Height) -> Bool {
+  claim result
+    == (not has_three_misses_before(@attempts, @attempts.size)
+      and @retired_at is none
+      and (every it in @attempts { it.height != height or it.outcome is :missed })
+      and (every passed in @passes { passed != height }))
+
   @is_in() and not @has_cleared(height) and not @passes.has(height)
 }
