@@ -69,3 +69,25 @@ test "an admin takes over a competition, and then deletes it" with scenarios, te
     expect tab.is_visible("No competitions yet")
   })
 }
+
+test "a competition can be moved to a day that has passed, and is still scored"
+    with scenarios, test_tabs {
+  play(() => {
+    meet = new_meet()
+    tab = meet.olga.open_tab("/competitions/{meet.id}/setup")
+    tab.type("Date", "2026-06-14")
+    tab.click("Save details")
+    tab.click("Go to the card")
+    tab.click("Set the bar and start")
+    expect tab.is_visible("Jun 14, 2026") and tab.is_visible("Live")
+  })
+}
+
+test "an official who hands over is left watching" with scenarios, test_tabs {
+  play(() => {
+    meet = new_meet()
+    tab = meet.olga.open_tab("/competitions/{meet.id}/setup")
+    tab.click(role(:button, "Hand over"))
+    expect tab.is_visible("Official: Admin") and not tab.is_visible("Set the bar and start")
+  })
+}

@@ -2,7 +2,9 @@
 import test_tabs { BrowserTab, css, open_tab }
 import server/scenarios { wait }
 import ./main { play }
-import ./meet { Meet, new_meet }
+import ./meet { Meet, guest, new_meet }
+import ./start_list
+import ./state { UserName }
 import ./passes
 import ./scoring
 
@@ -115,5 +117,22 @@ test "misses that an athlete carries are pointed out when they're called"
     tab = open_tab("/competitions/{meet.id}")
     expect tab.texts(css(".tries")) == ["Last try, with 2 misses carried from below"]
     expect tab.count(css(".pip.is-spent")) == 2
+  })
+}
+
+test "the card shows a full field, and can be put in start order" with scenarios, test_tabs {
+  play(() => {
+    meet = new_meet()
+    for number in 4..=60 {
+      _ = meet.olga.send(Server.start_list.add(meet.id, guest(UserName("Guest {number}"))))
+    }
+
+    meet.raise(150)
+    meet.jump(meet.cy_id, 150, "O")
+    tab = open_tab("/competitions/{meet.id}")
+    names = tab.texts(css("#card .name"))
+    expect names.size == 60 and names[..3].join(" ") == "Cy Ann Bo"
+    tab.click(css("#card th button", text: "Order"))
+    expect tab.texts(css("#card .name"))[..3].join(" ") == "Ann Bo Cy"
   })
 }
