@@ -18,7 +18,7 @@ test "the official scores a competition from the first height to the result"
   play(() => {
     meet = new_meet()
     tab = meet.olga.open_tab("/competitions/{meet.id}")
-    tab.click("Set the bar and start")
+    tab.click("Set the bar")
     for mark in ["Cleared", "Missed", "Missed", "Cleared", "Passed"] { tab.click(mark) }
     expect called(tab) == "3 athletes are still in" and tab.value("Height in metres") == "1.55"
 

@@ -78,7 +78,7 @@ test "a competition can be moved to a day that has passed, and is still scored"
     tab.type("Date", "2026-06-14")
     tab.click("Save details")
     tab.click("Go to the card")
-    tab.click("Set the bar and start")
+    tab.click("Set the bar")
     expect tab.is_visible("Jun 14, 2026") and tab.is_visible("Live")
   })
 }
@@ -88,6 +88,6 @@ test "an official who hands over is left watching" with scenarios, test_tabs {
     meet = new_meet()
     tab = meet.olga.open_tab("/competitions/{meet.id}/setup")
     tab.click(role(:button, "Hand over"))
-    expect tab.is_visible("Official: Admin") and not tab.is_visible("Set the bar and start")
+    expect tab.is_visible("Official: Admin") and not tab.is_visible("Set the bar")
   })
 }

@@ -60,7 +60,8 @@ h2 small { display: inline-block; font-size: 1rem; font-weight: 400; letter-spac
   .arena { display: flow-root; padding: 1rem }
   .uprights { float: inline-end; width: 6.2rem; margin: 0 0 .5rem .5rem }
   .now, .news { display: block; align-content: normal }
-  .has-controls .news { min-height: 14rem; margin-bottom: .75rem }
+  .news:not(:last-child) { margin-bottom: .75rem }
+  .has-controls .news { min-height: 14rem }
   .arena .news > * + * { margin-top: .45rem }
   h2 { font-size: 1.55rem }
   h2 small { display: block; font-size: .9rem }

@@ -55,7 +55,7 @@ fn tries_note(call: Call) -> Text {
 view Opening(board: Board) {
   <p class="eyebrow">"Not started"</p>
   <h2>"{board.lines.size.with_noun("athlete", "athletes")} entered"</h2>
-  <p>"Planned heights: {board.planned.map(metres).join(" · ")}"</p>
+  <p>"Planned heights: {board.planned.map(metres).join(", ")}"</p>
 }
 
 view BetweenHeights(board: Board) {

@@ -7,10 +7,10 @@
 .marks-to-enter :global(kbd) { border-color: currentColor; color: inherit; font-size: .8rem }
 :is(.marks-to-enter, .raise) button:focus-visible { outline-color: #fff }
 
-.raise { display: flex; flex-flow: row wrap; gap: .6rem }
-.raise .input { width: 6.5rem; height: 4rem; background: var(--background); color: var(--foreground) }
+.raise { display: flex; flex-flow: row nowrap; gap: .6rem; max-width: 24rem; clear: both }
+.raise .input { flex: none; width: 6.5rem; padding-inline-end: .8rem; height: 4rem; background: var(--background); color: var(--foreground) }
 .raise input { font-size: 1.3rem; font-weight: 700 }
-.raise button { height: 4rem; border: 0; background: #fde047; color: #422006; font-size: 1.1rem; font-weight: 700 }
+.raise button { flex: 1; height: 4rem; border: 0; background: #fde047; color: #422006; font-size: 1.1rem; font-weight: 700 }
 
 .latest { flex: 1 1 12rem }
 @media print { .toolbar { display: none } }

@@ -93,7 +93,7 @@ view RaiseForm(board: Board) {
     </div>
     <button>
       <Icon name={icons.chevrons_up}/>
-      if board.bar is none { "Set the bar and start" } else { "Raise the bar" }
+      if board.bar is none { "Set the bar" } else { "Raise the bar" }
     </button>
   </form>
 }

@@ -24,6 +24,7 @@ pub view SignInForm() {
 
   <div class="card stack sign-in">
     <h1>"Welcome"</h1>
+    <p class="muted">"Sign in to compete or to score. Anyone can watch without an account."</p>
     if @is_joining {
       <JoinForm/>
     } else {
