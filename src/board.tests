@@ -1,4 +1,6 @@
 import server/scenarios { anonymous }
+import ./account { signed_in }
+import ./sample
 import ./main { play }
 import ./meet { Meet, new_meet }
 import ./passes
@@ -22,5 +24,16 @@ test "an early pass isn't shown once the athlete has gone out below it" with sce
     expect board_of(meet).lines[0].cells == ["", "–", "", ""]
     meet.jump(meet.ann_id, 150, "XXX")
     expect board_of(meet).lines[0].cells == ["XXX", "", "", ""]
+  })
+}
+
+test "the card shows two heights ahead, and further if someone has passed one" with scenarios {
+  play(() => {
+    official = signed_in("admin")
+    id = official.send(Server.sample.load())
+    shown = official.send(Server.board.get(id))
+    expect shown.bar == 182 and shown.columns.last() == 188
+    official.send(Server.passes.pass(id, shown.lines[0].id, 192))
+    expect official.send(Server.board.get(id)).columns.last() == 192
   })
 }

@@ -28,3 +28,12 @@ test "it says why the nearest rival would stay ahead" {
   expect told("150 ann:O bo:X cy:O bo:- 155 ann:O", "bo")
     == "A clearance would put Bo 2nd. Overtakes Cy. Stays behind Ann, who had fewer misses up to 1.55."
 }
+
+test "a crowd is counted" {
+  ids: List<Text> = ["A", "B", "C", "D", "E", "F"]
+  var crowded = Card(ids)
+  crowded.apply(:raise(150))
+  for id in ids[..5] { crowded.apply(:attempt(id, 150, :cleared)) }
+  expect if_cleared(crowded, Map.of(ids, id => (id, id)), "F")?.details
+    == some(["Level with A, B and 3 others."])
+}

@@ -107,3 +107,13 @@ test "a letter that's typed in a menu, or held down, records nothing more"
     expect called(tab) == "Bo"
   })
 }
+
+test "once the plan has run out, the next height is 2 cm up" with scenarios, test_tabs {
+  play(() => {
+    meet = new_meet()
+    meet.raise(163)
+    tab = meet.olga.open_tab("/competitions/{meet.id}")
+    for _ in 0..3 { tab.click("Cleared") }
+    expect tab.value("Height in metres") == "1.65"
+  })
+}

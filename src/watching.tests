@@ -1,6 +1,8 @@
 // What a spectator sees.
 import test_tabs { BrowserTab, css, open_tab }
 import server/scenarios { wait }
+import ./account { signed_in }
+import ./sample
 import ./main { play }
 import ./meet { Meet, guest, new_meet }
 import ./start_list
@@ -134,5 +136,19 @@ test "the card shows a full field, and can be put in start order" with scenarios
     expect names.size == 60 and names[..3].join(" ") == "Cy Ann Bo"
     tab.click(css("#card th button", text: "Order"))
     expect tab.texts(css("#card .name"))[..3].join(" ") == "Ann Bo Cy"
+  })
+}
+
+test "the card marks the bar's column and the called line, and the podium stops at third"
+    with scenarios, test_tabs {
+  play(() => {
+    official = signed_in("admin")
+    id = official.send(Server.sample.load())
+    tab = open_tab("/competitions/{id}")
+    expect tab.texts(css("#card td.at-bar")) == ["O", "X", "X", "", "", "", "", ""]
+    expect tab.texts(css(".is-called .name")) == ["Lucía Ortega"]
+    official.send(Server.scoring.end(id))
+    wait(2s)
+    expect tab.texts(css(".podium strong")) == ["Freya Lindqvist", "Zofia Nowak", "Amara Okafor"]
   })
 }
