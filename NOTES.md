@@ -31,8 +31,12 @@ The competition:
 - An athlete who has cleared nothing has no place.
 - At each height, everyone takes their first try in start order, then their second, then their third.
 - The planned heights are a guide, and the official may raise the bar to any greater height. A pass is for the bar's height or a planned one.
+- Choosing an opening height passes each planned height below it. If the official adds another height, the athlete is called for that one.
 - A pass gives up the rest of that height, even after a miss.
 - The start list is fixed once the bar is set, though the official can still correct a name, a club or an account. An account has at most one place on a start list.
 - A competition is over when everyone is out or has retired, or when the official ends it. The last athlete left may go on jumping.
+- Two athletes on a start list can't have the same name.
+- The official can remove any entry that the later ones don't depend on. Removing a raise puts the bar back, and removing the end reopens the competition.
+- Its official can delete a competition at any time, with its results.
 - A competition's date is only a label. It can be scored before or after that day.
 - An official who loses that role can no longer change their competitions, which an admin can hand to someone else.
