@@ -21,7 +21,7 @@ Anyone can join, with a code that's mailed to them. Under People, officials invi
 - Whatever mutation is called, only the athlete or the official enters a pass or a retirement, and only the official enters anything else. No entry is rewritten, and only the official removes one, apart from an athlete's own pass.
 - Only its official changes a competition or its start list, apart from an admin handing it over, and members entering or withdrawing themselves.
 
-All but the last two are about the card, which is worked out by replaying the saved entries. These are checked on every save, and not proved: that the entries still replay, even after a correction, that the start list is fixed once the bar is set, and that an athlete takes back a pass only before the bar arrives.
+The last two take Stet's store on trust. The others are about the card, which is worked out by replaying the saved entries. These are checked on every save, and not proved: that the entries still replay, even after a correction, that the start list is fixed once the bar is set, and that an athlete takes back a pass only before the bar arrives.
 
 ## What's only tested
 `stet test --scripts` covers the rest:

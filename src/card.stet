@@ -81,7 +81,26 @@ pub fn Card.apply(edit self, event: Event) {
   claim if old @is_ended { fails }
   claim if event is :pass(_, height) and old @bar is some(bar) and height < bar { fails }
 
-  // Nobody gains or loses a try by an event that's about someone else.
+  claim if event is :attempt(id, height, _) and not old @is_ended {
+    succeeds
+      == (old @bar == height and (old self).jumper(id) is some(jumper) and jumper.is_due_at(height))
+  }
+
+  claim if event is :pass(id, height) and not old @is_ended {
+    succeeds
+      == (height >= (old @bar else 0)
+        and (old self).jumper(id) is some(jumper)
+        and jumper.is_due_at(height))
+  }
+
+  claim @bar == old @bar
+    or (event is :raise(height) and @bar == height and height > (old @bar else 0))
+
+  // Nobody gains or loses a try by a pass, or by an event that's about someone else.
+  claim if event is not :attempt(_, _, _) {
+    every i, jumper in old @jumpers { @jumpers[i].attempts == jumper.attempts }
+  }
+
   claim @jumpers.size == old @jumpers.size
   claim every i, jumper in old @jumpers {
     jumper.id == event.athlete_id() or identical(@jumpers[i], jumper)
@@ -134,11 +153,6 @@ fn Card.raise(edit self, height: Height) {
 
 fn Card.attempt(edit self, position: Size, attempt: Attempt) {
   require position < @jumpers.size
-  claim succeeds
-    == (old @bar == attempt.height and old @jumpers[position].is_due_at(attempt.height))
-  claim if succeeds {
-    @jumpers[position].attempts == old @jumpers[position].attempts + [attempt]
-  }
 
   bar = @bar else fail Refusal.not_started
   if attempt.height > bar { fail Refusal.bar_has_not_reached(attempt.height) }
@@ -148,10 +162,6 @@ fn Card.attempt(edit self, position: Size, attempt: Attempt) {
 
 fn Card.pass(edit self, position: Size, height: Height) {
   require position < @jumpers.size
-  claim succeeds == (height >= (old @bar else 0) and old @jumpers[position].is_due_at(height))
-
-  // A pass keeps the tries that are left, and gives none back.
-  claim @jumpers[position].attempts == old @jumpers[position].attempts
   claim if succeeds { not @jumpers[position].is_due_at(height) }
 
   @check_is_open(@jumpers[position], height)
