@@ -81,6 +81,14 @@ pub fn Card.apply(edit self, event: Event) {
   claim if old @is_ended { fails }
   claim if event is :pass(_, height) and old @bar is some(bar) and height < bar { fails }
 
+  // Exactly when each kind of event is accepted.
+  claim if event is :raise(height) and not old @is_ended {
+    succeeds
+      == (old @jumpers.any(jumper => jumper.is_in())
+        and (old @bar is not some(bar)
+          or (height > bar and not old @jumpers.any(jumper => jumper.is_due_at(bar)))))
+  }
+
   claim if event is :attempt(id, height, _) and not old @is_ended {
     succeeds
       == (old @bar == height and (old self).jumper(id) is some(jumper) and jumper.is_due_at(height))
@@ -93,24 +101,43 @@ pub fn Card.apply(edit self, event: Event) {
         and jumper.is_due_at(height))
   }
 
+  claim if event is :retire(id) and not old @is_ended {
+    succeeds == (old @bar is not none and (old self).jumper(id) is some(jumper) and jumper.is_in())
+  }
+
+  claim if event is :end and not old @is_ended { succeeds == (old @bar is not none) }
+
+  // Exactly what an accepted one writes.
+  claim if succeeds {
+    @bar == (if event is :raise(height) { some(height) } else { old @bar })
+      and @is_ended == (event is :end)
+  }
+
+  claim @jumpers.size == old @jumpers.size
+  claim if succeeds {
+    every i, jumper in old @jumpers {
+      if (old @jumpers).find_where(it => it.id == event.athlete_id()) == i {
+        is_marked(jumper, event, old @bar, @jumpers[i])
+      } else {
+        identical(@jumpers[i], jumper)
+      }
+    }
+  }
+
+  // The bar never comes down, and never leaves behind someone who could still have jumped at it.
   claim @bar == old @bar
     or (event is :raise(height) and @bar == height and height > (old @bar else 0))
+  claim if old @bar is some(bar) and @bar != bar {
+    every jumper in @jumpers { not jumper.is_due_at(bar) }
+  }
 
   // Nobody gains or loses a try by a pass, or by an event that's about someone else.
   claim if event is not :attempt(_, _, _) {
     every i, jumper in old @jumpers { @jumpers[i].attempts == jumper.attempts }
   }
 
-  claim @jumpers.size == old @jumpers.size
   claim every i, jumper in old @jumpers {
     jumper.id == event.athlete_id() or identical(@jumpers[i], jumper)
-  }
-
-  // A try is written down as it was entered.
-  claim if succeeds and event is :attempt(id, height, outcome) {
-    any i, jumper in old @jumpers {
-      jumper.id == id and @jumpers[i].attempts == jumper.attempts + [Attempt { height, outcome }]
-    }
   }
 
   if @is_ended { fail Refusal.ended }
@@ -121,6 +148,18 @@ pub fn Card.apply(edit self, event: Event) {
     :pass(athlete_id, height) => @pass(@find(athlete_id), height)
     :retire(athlete_id) => @retire(@find(athlete_id))
     :end => @end()
+  }
+}
+
+// Whether `now` is the line `was`, with this event's mark and no other change.
+spec fn is_marked(was: Jumper, event: Event, bar: Height?, now: Jumper) -> Bool {
+  match event {
+    :attempt(_, height, outcome) => now.attempts == was.attempts + [Attempt { height, outcome }]
+      and now == Jumper { ..was, attempts: now.attempts }
+    :pass(_, height) => now.passes == was.passes + [height]
+      and now == Jumper { ..was, passes: now.passes }
+    :retire(_) => now == Jumper { ..was, retired_at: bar }
+    :raise(_) | :end => now == was
   }
 }
 
@@ -136,12 +175,6 @@ fn Card.find(self, athlete_id: Str) -> Size {
 }
 
 fn Card.raise(edit self, height: Height) {
-  claim succeeds
-    == (old @jumpers.any(jumper => jumper.is_in())
-      and (old @bar is not some(bar)
-        or (height > bar and not old @jumpers.any(jumper => jumper.is_due_at(bar)))))
-  claim if succeeds { @bar == height and identical(@jumpers, old @jumpers) }
-
   if not @jumpers.any(jumper => jumper.is_in()) { fail Refusal.nobody_left }
   if @bar is some(bar) {
     if height <= bar { fail Refusal.bar_must_rise(bar) }
@@ -200,6 +233,16 @@ pub fn Card.call_order(self) -> List<Jumper> {
       and (every i in 1..result.size { result[i - 1].misses_at(bar) <= result[i].misses_at(bar) })
   } else {
     result.is_empty()
+  }
+
+  // Within a round, they go in start order.
+  claim if @bar is some(bar) and not @is_ended {
+    every j in 0..result.size {
+      every i in 0..j {
+        result[i].misses_at(bar) < result[j].misses_at(bar)
+          or appears_before(@jumpers.filter(it => it.is_due_at(bar)), result[i], result[j])
+      }
+    }
   }
 
   bar = @bar else return []

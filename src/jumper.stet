@@ -38,7 +38,11 @@ pub spec fn has_three_misses_before(attempts: [Attempt], end: Int) -> Bool {
     and attempts[end - 1].outcome is :missed
 }
 
-pub fn Jumper.is_in(self) -> Bool { not @is_out() and @retired_at is none }
+pub fn Jumper.is_in(self) -> Bool {
+  claim result == (not has_three_misses_before(@attempts, @attempts.size) and @retired_at is none)
+
+  not @is_out() and @retired_at is none
+}
 
 pub fn Jumper.tries_left(self) -> Int { misses_allowed - @misses_in_a_row() }
 
