@@ -2,6 +2,7 @@
 // so every card that anyone sees has come through `Card.apply`.
 import ../share/heights { Height }
 import ./jumper { Attempt, Jumper, Outcome, has_three_misses_before }
+import ./transcript
 
 pub type Event =
   | raise(height: Height)
@@ -57,8 +58,18 @@ pub fn Card.new(athlete_ids: [Text]) -> Card {
 
 // Fails if any event wasn't allowed when its turn came.
 pub fn replay(athlete_ids: [Text], events: [Event]) -> Card {
+  proved require athlete_ids.all_distinct(id => id)
+  claim succeeds == transcript.is_lawful(athlete_ids, events)
+  claim if succeeds { transcript.is_shown_by(result, athlete_ids, events) }
+
   var card = Card(athlete_ids)
-  for event in events { card.apply(event) }
+  for done, event in events {
+    invariant transcript.is_shown_by(card, athlete_ids, events[..done])
+    invariant transcript.is_lawful(athlete_ids, events[..done])
+
+    card.apply(event)
+  }
+
   card
 }
 

@@ -103,7 +103,6 @@ pub proof fn only_a_clearance_changes_places(before: Card, event: card.Event) {
   claim if before.after(event) is some(after) { places(after) == places(before) }
 
   after = before.after(event) else return
-  prove after.jumpers.size == before.jumpers.size
   prove every i in 0..before.jumpers.size {
     score(after.jumpers[i].attempts) == score(before.jumpers[i].attempts)
   } by {

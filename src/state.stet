@@ -9,6 +9,7 @@ import server/store
 import ../share/heights { Height, Plan }
 import ./card { Card, Event }
 import ./roles { Role }
+import ./transcript
 
 // A form shows the message that follows each `where`.
 pub type UserName = Text
@@ -67,9 +68,59 @@ pub type State {
 
 pub State is store.Tables
 
+// One competition's rows, with their own ids.
+fn rows_of<V: Copy + Owned, By: store.Indexes<(Text, Text), V>>(
+  table: store.Table<(Text, Text), V, store.InMemory, By>,
+  competition_id: Str,
+) -> List<(Text, V)> {
+  spec wanted = table.entries().filter(row => row.0.0 == competition_id)
+  claim identical(result, wanted.map(row => (row.0.1, row.1)))
+  claim result.all_distinct(row => row.0)
+
+  rows = table.all().under(competition_id).to_list()
+
+  // The walk has the same rows as `wanted`, and both are in the order of their keys.
+  prove every row in rows {
+    row.0.0 == competition_id and identical(table.row(row.0), some(row.1))
+  }
+
+  prove every j in 0..rows.size {
+    every i in 0..j { rows[i].0 < rows[j].0 }
+  }
+
+  prove every j in 0..wanted.size {
+    every i in 0..j { wanted[i].0 < wanted[j].0 }
+  }
+
+  prove every row in wanted {
+    any other in rows { identical(row, other) }
+  }
+
+  proof same_members_sorted(rows, wanted, (a, b) => a.0 < b.0)
+  rows.map(row => (row.0.1, row.1))
+}
+
+// A competition's athletes and their ids, as the table holds them.
+pub spec fn State.saved_athletes(self, competition_id: Str) -> [(Text, Athlete)] {
+  @athletes.entries().filter(row => row.0.0 == competition_id).map(row => (row.0.1, row.1))
+}
+
+// A competition's entries, in the order of their keys.
+pub spec fn State.saved_events(self, competition_id: Str) -> [Event] {
+  @entries.entries().filter(row => row.0.0 == competition_id).map(row => row.1.event)
+}
+
+pub spec fn State.start_order(self, competition_id: Str) -> [Text] {
+  @start_list(competition_id).map(it => it.0)
+}
+
 // With their ids, in start order.
 pub fn State.start_list(self, competition_id: Str) -> List<(Text, Athlete)> {
-  var entered = @athletes.all().under(competition_id).map(row => (row.key().1, row.value()))
+  claim is_permutation(result, @saved_athletes(competition_id))
+  claim every i in 1..result.size { result[i - 1].1.position <= result[i].1.position }
+  claim result.all_distinct(it => it.0)
+
+  var entered = rows_of(@athletes, competition_id)
   entered.sort_by(it => it.1.position)
   entered
 }
@@ -85,25 +136,69 @@ pub fn State.athlete_id_of(self, competition_id: Str, user_id: Str) -> Text? {
 
 // With their ids, oldest first.
 pub fn State.history(self, competition_id: Str) -> List<(Text, Entry)> {
-  @entries.all().under(competition_id).map(row => (row.key().1, row.value()))
+  claim result.map(it => it.1.event) == @saved_events(competition_id)
+
+  rows_of(@entries, competition_id)
 }
 
 // Returns none if the entries break the rules of the card, which only an unsaved change's can.
 pub fn State.replay(self, competition_id: Str) -> Card? {
+  spec ids = @start_order(competition_id)
+  spec events = @saved_events(competition_id)
+  claim (result is not none) == transcript.is_lawful(ids, events)
+  claim if result is some(found) { transcript.is_shown_by(found, ids, events) }
+
   athlete_ids = @start_list(competition_id).map(it => it.0)
   card.replay(athlete_ids, @history(competition_id).map(it => it.1.event)) catch _ { return none }
 }
 
 pub fn State.card_of(self, competition_id: Str) -> Card {
+  spec ids = @start_order(competition_id)
+  spec events = @saved_events(competition_id)
+  claim transcript.is_lawful(ids, events) and transcript.is_shown_by(result, ids, events)
+
   @replay(competition_id) else panic("an invariant says that every saved card replays")
 }
 
 pub fn State.bar(self, competition_id: Str) -> Height? {
+  claim result == transcript.bar(@saved_events(competition_id))
+
   for row in @entries.all().under(competition_id).reversed() {
-    if row.value().event is :raise(height) { return height }
+    invariant every key: (Text, Text) {
+      if @has_raise(competition_id, key) { _rest.rows_left().get(key) is not none }
+    }
+
+    if row.value().event is :raise(height) {
+      proof bar_is_at_last_raise(self, competition_id, row.key(), height)
+      return height
+    }
   }
 
   none
+}
+
+spec fn State.has_raise(self, competition_id: Str, key: (Text, Text)) -> Bool {
+  key.0 == competition_id and @entries.row(key)?.event is some(:raise(_))
+}
+
+proof fn bar_is_at_last_raise(db: State, id: Str, last: (Text, Text), height: Height) {
+  require last.0 == id and db.entries.row(last)?.event == some(:raise(height))
+  require every key: (Text, Text) {
+    if db.has_raise(id, key) { key <= last }
+  }
+
+  claim transcript.bar(db.saved_events(id)) == height
+
+  rows = db.entries.entries().filter(row => row.0.0 == id)
+  events = db.saved_events(id)
+  prove any it in rows { it.0 == last }
+  prove every j in 0..rows.size {
+    every i in 0..j { rows[i].0 < rows[j].0 }
+  }
+
+  at = rows.find_where(it => it.0 == last) else 0
+  prove events[at] == :raise(height)
+  prove every i in at + 1..events.size { events[i] is not :raise(_) }
 }
 
 pub const database = saved_state.Database<State>.new()
