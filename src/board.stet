@@ -9,7 +9,7 @@ import ./forecast { Forecast }
 import ./lines { Line }
 import ./scoring { Turn }
 import ./standings { Names, Tiebreak }
-import ./state { State }
+import ./state { Athlete, State }
 
 pub type Stage = upcoming | live | finished
 
@@ -33,6 +33,9 @@ pub data Board {
 }
 
 export query get(user: User?, db: State, id: Text) -> Board by anyone {
+  claim succeeds == (db.competitions.row(id) is not none)
+  claim if succeeds { shows(result, db.card_of(id), db.start_list(id)) }
+
   competition = access.competition(db, id)
   (card, start_list, names) = (db.card_of(id), db.start_list(id), db.athlete_names(id))
   placed = standings.standings(card, names)
@@ -55,6 +58,23 @@ export query get(user: User?, db: State, id: Text) -> Board by anyone {
     lines: shown_lines,
     tiebreaks: standings.tiebreaks(placed),
   }
+}
+
+// Whether the board has this card's bar, its places in their order, and its calls in theirs.
+spec fn shows(board: Board, card: Card, start_list: [(Text, Athlete)]) -> Bool {
+  called = card.call_order()
+  board.bar == card.bar
+    and board.lines.size == card.jumpers.size
+    and (every line in board.lines { lines.is_true_to(line, card, start_list) })
+    and (every j in 0..board.lines.size {
+      every i in 0..j { lines.comes_before(board.lines[i], board.lines[j]) }
+    })
+    and board.calls.size == called.size
+    and (every i, call in board.calls {
+      call.turn.athlete_id == called[i].id
+        and card.bar == call.turn.height
+        and call.turn.number == called[i].misses_at(call.turn.height) + 1
+    })
 }
 
 pub fn stage_of(card: Card) -> Stage {

@@ -5,6 +5,7 @@ import server/backend { Staff, Tx, User }
 import ../share/heights { Height }
 import ./access { Viewer }
 import ./board { Stage }
+import ./ranking
 import ./standings
 import ./start_list
 import ./roles { Role }
@@ -58,8 +59,21 @@ pub data Listed {
 }
 
 fn listed(db: State, user: User?, id: Str, saved: Competition) -> Listed {
+  spec places = ranking.places(db.card_of(id))
+  spec entered = db.start_list(id)
+  claim if succeeds {
+    (every name in result.leaders {
+      any i, place in places { place == 1 and entered[i].1.name == name }
+    }) and (every i, place in places { place != 1 or result.leaders.has(entered[i].1.name) })
+  }
+
   card = db.card_of(id)
-  leaders = standings.standings(card, db.athlete_names(id)).filter(it => it.place == 1)
+  leaders = standings.leaders(card, db.athlete_names(id))
+  prove card.jumpers.size == entered.size
+  prove every i, jumper in card.jumpers {
+    jumper.id == entered[i].0 and db.athlete_names(id).get(jumper.id) == Text(entered[i].1.name)
+  }
+
   Listed {
     id,
     title: saved.title,

@@ -3,6 +3,7 @@ import fields
 import ../share/heights { Height }
 import ./card { Card }
 import ./jumper { Jumper }
+import ./ranking
 import ./standings { Standing }
 import ./state { Athlete }
 
@@ -27,6 +28,33 @@ pub data Line {
 
 pub Line is fields.Fields
 
+// Whether the line has the place, the status and the figures of the athlete that it names.
+pub spec fn is_true_to(line: Line, card: Card, start_list: [(Text, Athlete)]) -> Bool {
+  at = line.start_order - 1
+  (places, scores) = (ranking.places(card), ranking.scores(card))
+  0 <= at < card.jumpers.size
+    and at < start_list.size
+    and line.id == card.jumpers[at].id
+    and line.name == start_list[at].1.name
+    and line.place == places[at]
+    and line.shares_place
+      == (line.place is not none
+        and (any other in 0..places.size { other != at and places[other] == line.place }))
+    and (line.status is :out) == card.jumpers[at].is_out()
+    and (line.status is :due)
+      == (not card.is_ended and card.bar is some(bar) and card.jumpers[at].is_due_at(bar))
+    and line.tries_left == 3 - card.jumpers[at].misses_in_a_row()
+    and line.best == scores[at]?.best
+    and line.misses_at_best == scores[at].map(it => Int(it.misses_at_best))
+    and line.misses_up_to_best == scores[at].map(it => Int(it.misses_up_to_best))
+}
+
+// No athlete comes before themselves, so lines that are in this order have no repeats.
+pub spec fn comes_before(line: Line, other: Line) -> Bool {
+  if line.place == other.place { return line.start_order < other.start_order }
+  line.place is some(place) and (other.place is not some(later) or place < later)
+}
+
 // Those with a place come first, and then the rest in start order.
 pub fn lines(
   card: Card,
@@ -34,8 +62,20 @@ pub fn lines(
   placed: [Standing],
   columns: [Height],
 ) -> List<Line> {
+  proved require card.jumpers.all_distinct(it => it.id) and standings.are_of(placed, card)
+  claim result.size == card.jumpers.size
+  claim every line in result { is_true_to(line, card, start_list) }
+  claim every j in 0..result.size {
+    every i in 0..j { comes_before(result[i], result[j]) }
+  }
+
   var found = List<Line>()
   for i, jumper in card.jumpers {
+    invariant found.size == i
+    invariant every j, line in found {
+      line.start_order == j + 1 and is_true_to(line, card, start_list)
+    }
+
     standing = placed.first_where(it => it.id == jumper.id)
     found.push(Line {
       id: jumper.id,
@@ -43,7 +83,7 @@ pub fn lines(
       club: start_list[i].1.club,
       start_order: i + 1,
       place: standing?.place,
-      shares_place: placed.count(it => it.place == standing?.place) > 1,
+      shares_place: placed.any(it => it.id != jumper.id and it.place == standing?.place),
       best: standing?.score.best,
       misses_at_best: standing.map(it => Int(it.score.misses_at_best)),
       misses_up_to_best: standing.map(it => Int(it.score.misses_up_to_best)),

@@ -65,6 +65,16 @@ pub fn scores(card: Card) -> List<Score?> { card.jumpers.map(jumper => score(jum
 
 // In start order.
 pub fn places(card: Card) -> List<Int?> {
+  claim result.size == card.jumpers.size
+
+  // An athlete's place is one more than the number of athletes who are ahead of them.
+  claim every i, jumper in card.jumpers {
+    if score(jumper.attempts) is some(own) {
+      result[i]
+        == 1 + card.jumpers.count(it => score(it.attempts) is some(rival) and rival.beats(own))
+    }
+  }
+
   field = scores(card)
   field.map(entry => entry.map(own => place(own, field)))
 }

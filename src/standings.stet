@@ -9,11 +9,40 @@ pub type Names = Map<Text, Text>
 
 pub data Standing { id: Text, name: Text, place: Int, score: Score }
 
+// Whether these are the athletes who have a place, each with their own place and score.
+pub spec fn are_of(placed: [Standing], card: Card) -> Bool {
+  places = ranking.places(card)
+  scores = ranking.scores(card)
+  (every it in placed {
+    any i, jumper in card.jumpers {
+      it.id == jumper.id and places[i] == it.place and scores[i] == it.score
+    }
+  })
+    and (every i, jumper in card.jumpers {
+      places[i] is none or any it in placed { it.id == jumper.id and places[i] == it.place }
+    })
+}
+
 // Those who share a place are in start order.
 pub fn standings(card: Card, names: Names) -> List<Standing> {
+  claim are_of(result, card)
+  claim every it in result { names.get(it.id) == it.name }
+  claim every i in 1..result.size { result[i - 1].place <= result[i].place }
+
   (scores, places) = (ranking.scores(card), ranking.places(card))
   var placed = List<Standing>()
   for i, jumper in card.jumpers {
+    invariant every it in placed {
+      any j in 0..i {
+        it.id == card.jumpers[j].id and places[j] == it.place and scores[j] == it.score
+      }
+    }
+
+    invariant every j in 0..i {
+      places[j] is none
+        or any it in placed { it.id == card.jumpers[j].id and places[j] == it.place }
+    }
+
     (some(score), some(place)) = (scores[i], places[i]) else continue
     name = names.get(jumper.id) else panic("every athlete has a name")
     placed.push(Standing { id: jumper.id, name, place, score })
@@ -21,6 +50,20 @@ pub fn standings(card: Card, names: Names) -> List<Standing> {
 
   placed.sort_by(standing => standing.place)
   placed
+}
+
+// Those who are in first place.
+pub fn leaders(card: Card, names: Names) -> List<Standing> {
+  spec places = ranking.places(card)
+  claim every it in result {
+    any i, jumper in card.jumpers { places[i] == 1 and names.get(jumper.id) == it.name }
+  }
+
+  claim every i, jumper in card.jumpers {
+    places[i] != 1 or any it in result { names.get(jumper.id) == it.name }
+  }
+
+  standings(card, names).filter(it => it.place == 1)
 }
 
 // Why one athlete is where they are, next to the one below them at the same height. `test` is none

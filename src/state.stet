@@ -126,6 +126,8 @@ pub fn State.start_list(self, competition_id: Str) -> List<(Text, Athlete)> {
 }
 
 pub fn State.athlete_names(self, competition_id: Str) -> Map<Text, Text> {
+  claim every (id, athlete) in @start_list(competition_id) { result.get(id) == Text(athlete.name) }
+
   Map.of(@start_list(competition_id), it => (it.0, Text(it.1.name)))
 }
 
