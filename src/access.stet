@@ -20,6 +20,17 @@ pub fn officiates(user: User, saved: Competition) -> Bool {
   saved.official_id == user.id and user.role >= Role.official.rank()
 }
 
+// The claims on the mutations use these two, which share no code with the tests that they judge.
+pub spec fn is_the_official(db: State, user: User, id: Str) -> Bool {
+  db.competitions.row(id)?.official_id == user.id and user.role >= Role.official.rank()
+}
+
+pub spec fn may_speak_for(db: State, user: User, id: Str, athlete_id: Str) -> Bool {
+  db.competitions.row(id) is not none
+    and db.athletes.row((id, athlete_id)) is some(entered)
+    and (entered.account_id == user.id or is_the_official(db, user, id))
+}
+
 // Returns the competition if `user` is its official.
 pub fn own_competition(db: State, user: User, id: Str) -> Competition {
   saved = competition(db, id)
@@ -51,11 +62,7 @@ pub fn check_may_enter(db: State, id: Str) {
 
 // Returns who `user` is to this athlete, if they may pass, retire or withdraw for them.
 pub fn speaker_for(db: State, user: User, id: Str, athlete_id: Str) -> Author {
-  claim succeeds
-    == (db.competitions.row(id) is some(held)
-      and db.athletes.row((id, athlete_id)) is some(jumper)
-      and (jumper.account_id == user.id
-        or (held.official_id == user.id and user.role >= Role.official.rank())))
+  claim succeeds == may_speak_for(db, user, id, athlete_id)
 
   (saved, entered) = (competition(db, id), athlete(db, id, athlete_id))
   if officiates(user, saved) { return :official }

@@ -5,8 +5,28 @@ import server/backend { Tx }
 import ../share/heights { Height, metres }
 import ./card { Event, Refusal }
 import ./state { Author, Entry, State }
+import ./transcript
+
+// Whether the rules of the high jump allow this as the competition's next entry.
+pub spec fn is_allowed(db: State, id: Str, event: Event) -> Bool {
+  transcript.allows(db.start_order(id), db.saved_events(id), event)
+}
+
+// Whether the one difference in the entries is that this competition has gained this one.
+pub spec fn is_added(before: State, after: State, id: Str, event: Event, by: Author) -> Bool {
+  any key: (Text, Text) {
+    key.0 == id
+      and before.entries.row(key) is none
+      and after.entries.row(key) is some(entry)
+      and entry.event == event
+      and entry.by == by
+      and after.entries.differs_only_at(before.entries, key)
+  }
+}
 
 pub fn check(db: State, id: Str, event: Event) {
+  claim succeeds == is_allowed(db, id, event)
+
   var trial = db.card_of(id)
   trial.apply(event) catch refusal {
     name = db.athletes.get((id, event.athlete_id() else ""))?.name
@@ -15,24 +35,35 @@ pub fn check(db: State, id: Str, event: Event) {
 }
 
 pub fn add(edit db: State, edit tx: Tx, id: Str, event: Event, by: Author) {
+  claim succeeds == is_allowed(old db, id, event)
+  claim if succeeds { is_added(old db, db, id, event, by) }
+
   check(db, id, event)
   db.entries.insert((id, tx.new_id()), Entry { event, by, at: tx.now })
 }
 
 // Removes an athlete's pass for one height, or all of their passes if `at` is none.
 pub fn remove_passes(edit db: State, id: Str, athlete_id: Str, at: Height?) {
-  for key in db.entries.all().under(id).keys() {
+  keys = db.entries.all().under(id).keys()
+  for done, key in keys {
     invariant every other: (Text, Text) {
       db.entries.row(other) == (old db).entries.row(other)
         or (db.entries.row(other) is none
           and other.0 == id
-          and (old db).entries.row(other)?.event is some(:pass(passer, _))
-          and passer == athlete_id)
+          and is_pass((old db).entries.row(other), athlete_id, at))
     }
+
+    invariant every i in 0..done { not is_pass(db.entries.row(keys[i]), athlete_id, at) }
 
     :pass(passer_id, height) = (db.entries.get(key) else continue).event else continue
     if passer_id == athlete_id and (at is none or at == height) { db.entries.remove(key) }
   }
+}
+
+spec fn is_pass(entry: Entry?, athlete_id: Str, at: Height?) -> Bool {
+  entry?.event is some(:pass(passer_id, height))
+    and passer_id == athlete_id
+    and (at is none or at == height)
 }
 
 fn explain(refusal: Refusal, name: Str) -> Text {

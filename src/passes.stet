@@ -5,7 +5,8 @@ import ../share/heights { Height, metres }
 import ./access
 import ./card { Event }
 import ./entries
-import ./state { State }
+import ./state { Author, State }
+import ./transcript
 
 export mutation pass(
   user: User,
@@ -15,12 +16,38 @@ export mutation pass(
   athlete_id: Text,
   height: Height,
 ) {
+  claim succeeds
+    == (access.may_speak_for(old db, user, id, athlete_id)
+      and entries.is_allowed(old db, id, :pass(athlete_id, height))
+      and (transcript.bar((old db).saved_events(id)) == height
+        or ((old db).competitions.row(id) is some(held) and held.plan.has(height))))
+  claim if succeeds {
+    any by: Author {
+      entries.is_added(old db, db, id, :pass(athlete_id, height), by)
+    }
+  }
+
   by = access.speaker_for(db, user, id, athlete_id)
   check_is_announced(db, id, height)
   entries.add(edit db, edit tx, id, :pass(athlete_id, height), by)
 }
 
 export mutation take_back(user: User, edit db: State, id: Text, athlete_id: Text, height: Height) {
+  spec events = (old db).saved_events(id)
+  claim succeeds
+    == (access.may_speak_for(old db, user, id, athlete_id)
+      and not events.has(:end)
+      and height > (transcript.bar(events) else 0))
+  claim if succeeds {
+    every key: (Text, Text) {
+      if key.0 == id and (old db).entries.row(key)?.event == some(:pass(athlete_id, height)) {
+        db.entries.row(key) is none
+      } else {
+        db.entries.row(key) == (old db).entries.row(key)
+      }
+    }
+  }
+
   _ = access.speaker_for(db, user, id, athlete_id)
   if db.card_of(id).is_ended { fail calls.invalid("The competition has ended.") }
   if height <= (db.bar(id) else 0) {
@@ -62,6 +89,13 @@ export mutation come_in_at(
 }
 
 export mutation retire(user: User, edit db: State, edit tx: Tx, id: Text, athlete_id: Text) {
+  claim succeeds
+    == (access.may_speak_for(old db, user, id, athlete_id)
+      and entries.is_allowed(old db, id, :retire(athlete_id)))
+  claim if succeeds {
+    any by: Author { entries.is_added(old db, db, id, :retire(athlete_id), by) }
+  }
+
   by = access.speaker_for(db, user, id, athlete_id)
   entries.add(edit db, edit tx, id, :retire(athlete_id), by)
 }

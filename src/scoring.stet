@@ -7,6 +7,7 @@ import ./card { Event }
 import ./entries
 import ./jumper { Jumper }
 import ./state { State }
+import ./transcript
 
 // One particular try. It has its number at that height, so that two devices which both record it
 // can't use up two of the athlete's tries.
@@ -27,6 +28,10 @@ pub fn next_turn(jumper: Jumper, height: Height) -> Turn {
 }
 
 export mutation raise(user: User, edit db: State, edit tx: Tx, id: Text, height: Height) {
+  claim succeeds
+    == (access.is_the_official(old db, user, id) and entries.is_allowed(old db, id, :raise(height)))
+  claim if succeeds { entries.is_added(old db, db, id, :raise(height), :official) }
+
   _ = access.own_competition(db, user, id)
   entries.add(edit db, edit tx, id, :raise(height), :official)
 }
@@ -39,6 +44,22 @@ export mutation record(
   seen: Seen<Turn>,
   mark: Mark,
 ) {
+  spec athlete_id = seen.value.athlete_id
+  spec height = seen.value.height
+  spec event = match mark {
+    :cleared => Event.attempt(athlete_id, height, :cleared)
+    :missed => Event.attempt(athlete_id, height, :missed)
+    :passed => Event.pass(athlete_id, height)
+  }
+
+  spec misses = transcript.attempts((old db).saved_events(id), athlete_id)
+    .count(it => it.height == height and it.outcome is :missed)
+  claim succeeds
+    == (access.is_the_official(old db, user, id)
+      and entries.is_allowed(old db, id, event)
+      and seen.value.number == misses + 1)
+  claim if succeeds { entries.is_added(old db, db, id, event, :official) }
+
   _ = access.own_competition(db, user, id)
   turn = seen.value
   if db.card_of(id).jumper(turn.athlete_id) is some(jumper) {
@@ -52,6 +73,10 @@ export mutation record(
 }
 
 export mutation end(user: User, edit db: State, edit tx: Tx, id: Text) {
+  claim succeeds
+    == (access.is_the_official(old db, user, id) and entries.is_allowed(old db, id, :end))
+  claim if succeeds { entries.is_added(old db, db, id, :end, :official) }
+
   _ = access.own_competition(db, user, id)
   entries.add(edit db, edit tx, id, :end, :official)
 }
@@ -59,6 +84,12 @@ export mutation end(user: User, edit db: State, edit tx: Tx, id: Text) {
 // Corrects a mistake. The entry needn't be the latest, as long as the later ones make sense without
 // it.
 export mutation remove(user: User, edit db: State, id: Text, entry_id: Text) {
+  claim if succeeds {
+    db.entries.row((id, entry_id)) is none
+      and db.entries.differs_only_at((old db).entries, (id, entry_id))
+      and transcript.is_lawful(db.start_order(id), db.saved_events(id))
+  }
+
   _ = access.own_competition(db, user, id)
   if not db.entries.has((id, entry_id)) {
     fail calls.invalid("That entry has already been removed.")
