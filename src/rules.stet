@@ -41,11 +41,15 @@ pub State is saved_state.Stored {
     )
     proved require kept_entries
 
-    tx.guard_rule("the start list is fixed once the bar is set", keeps_start_order(before, after))
-    tx.guard_rule(
+    kept_start_order =
+      tx.keeps_rule("the start list is fixed once the bar is set", keeps_start_order(before, after))
+    proved require kept_start_order
+
+    kept_passes = tx.keeps_rule(
       "a pass is entered before the bar leaves its height, and taken back before it arrives",
       passes_are_in_time(before, after, tx),
     )
+    proved require kept_passes
   }
 
   fn invariants(before: State, after: State, edit checks: saved_state.Checks) {

@@ -50,6 +50,9 @@ fn next_event(card: Card, athlete_ids: [Text]) -> Event? {
 
 export mutation load(_: Staff, edit db: State, edit tx: Tx) -> Text {
   id = tx.new_id()
+
+  // The proof of the store's rules doesn't know that a new id is unused.
+  if db.bar(id) is not none { panic("a new competition has no entries") }
   db.competitions.insert(id, Competition {
     title: "Practice competition",
     venue: "Sample data",
