@@ -16,17 +16,41 @@ fn athlete(account_id: Str) -> Athlete {
 
 fn entry(event: Event, by: Author) -> Entry { Entry { event, by, at: Moment.epoch() } }
 
-// Returns whether the rules let `user_id` make this edit, where Ann is in Olga's competition.
-fn is_allowed(user_id: Str, role: Role, history: [Event] = [], make_edit: fn(edit State)) -> Bool {
+// Returns the name of the rule that stops `user_id` from making this edit, or "" if none does. Ann
+// and Di are in Olga's competition "c", and Cy has no account. Ann is also in Otto's, which is
+// called "closed" and takes no entries.
+fn broken_rule(user_id: Str, role: Role, history: [Event] = [], make_edit: fn(edit State)) -> Text {
   var before = State {}
   before.competitions.insert("c", olgas)
   before.athletes.insert(("c", "a"), athlete("ann"))
+  before.athletes.insert(("c", "d"), athlete("di"))
+  before.athletes.insert(("c", "y"), Athlete { ..athlete(""), account_id: none })
+  before.competitions.insert("closed", Competition {
+    ..olgas,
+    takes_entries: false,
+    official_id: "otto",
+  })
+
+  before.athletes.insert(("closed", "d"), athlete("ann"))
   for i, event in history { before.entries.insert(("c", "{i}"), entry(event, :official)) }
   var after = copy before, tx = saved_state.fake_tx(user_id, Moment.epoch(), role.rank())
   make_edit(edit after)
   saved_state.run_rules(before, after, edit tx)
-  tx.broken_rule is none
+  (tx.broken_rule else return "").text()
 }
+
+fn is_allowed(user_id: Str, role: Role, history: [Event] = [], make_edit: fn(edit State)) -> Bool {
+  broken_rule(user_id, role, history: history, make_edit) == ""
+}
+
+const start_list_rule =
+  "only its official can change a start list, apart from entering or withdrawing"
+
+const author_rule =
+  "only the official writes on a card, apart from an athlete's own pass or retirement"
+
+const removal_rule =
+  "no entry is rewritten, and only the official removes one, apart from an athlete's own pass"
 
 test "only an official can set someone else's name" {
   expect is_allowed("ann", :member, db => db.names.put("ann", "Ann"))
@@ -60,6 +84,24 @@ test "a member can only enter or withdraw themselves" {
   expect is_allowed("olga", :official, db => db.athletes.remove(("c", "a")))
 }
 
+test "while entries are closed, only the official adds an athlete, but one can still withdraw" {
+  key = (Text("closed"), Text("b"))
+  expect broken_rule("bo", each(Role.all), db => db.athletes.put(key, athlete("bo")))
+    == start_list_rule
+  expect is_allowed("otto", :official, db => db.athletes.put(key, athlete("bo")))
+  expect is_allowed("ann", :member, db => db.athletes.remove(("closed", "d")))
+}
+
+test "an athlete can't edit their own row, and nobody but the official removes a guest's" {
+  edited = each(Athlete { ..athlete("ann"), position: 9 }, Athlete { ..athlete("ann"), name: "A" })
+  expect broken_rule("ann", :member, db => db.athletes.put(("c", "a"), edited)) == start_list_rule
+  expect is_allowed("olga", :official, db => db.athletes.put(("c", "a"), edited))
+
+  // A change that's made for nobody has "" as its user.
+  expect broken_rule(each("ann", ""), :member, db => db.athletes.remove(("c", "y")))
+    == start_list_rule
+}
+
 const started: List<Event> = [:raise(150)]
 
 fn may_enter(user_id: Str, role: Role, take event: Event, by: Author) -> Bool {
@@ -76,11 +118,62 @@ test "the start list is fixed once the bar is set" {
   expect not is_allowed("ann", :member, history: started, db => db.athletes.remove(("c", "a")))
 }
 
+test "once the bar is set, an athlete's details can be corrected, but not their position" {
+  moved = Athlete { ..athlete("ann"), position: 9 }
+  expect broken_rule("olga", :official, history: started, db => db.athletes.put(("c", "a"), moved))
+    == "the start list is fixed once the bar is set"
+  corrected = Athlete { ..athlete("amy"), name: "Amy" }
+  expect is_allowed(
+    "olga",
+    :official,
+    history: started,
+    db => db.athletes.put(("c", "a"), corrected),
+  )
+}
+
 test "only the athlete or the official can enter a pass, and each in their own name" {
   expect may_enter("ann", :member, :pass("a", 150), :athlete)
   expect may_enter("olga", :official, :pass("a", 150), :official)
   expect not may_enter("ann", :member, :pass("a", 150), :official)
   expect not may_enter("ada", each(Role.all), :pass("a", 150), each(Author.all))
+}
+
+test "an athlete enters their own pass or retirement, and nobody else's" {
+  (own, other) = each(
+    (Event.retire("a"), Event.retire("d")),
+    (Event.retire("a"), Event.retire("y")),
+    (Event.pass("a", 150), Event.pass("d", 150)),
+  )
+  expect may_enter("ann", :member, own, :athlete)
+  expect may_enter("olga", :official, other, :official)
+
+  // In the other competition, the id "d" is Ann's.
+  forged = entry(other, each(Author.all))
+  expect broken_rule("ann", :member, history: started, db => db.entries.put(("c", "9"), forged))
+    == author_rule
+}
+
+test "only its own official sets the bar or ends a competition" {
+  (history, event) = each((List<Event>(), Event.raise(150)), (copy started, Event.end))
+  added = entry(event, each(Author.all))
+  (user_id, role) =
+    each(("ann", Role.member), ("olga", Role.member), ("otto", Role.official), ("ada", Role.admin))
+  expect broken_rule(user_id, role, history: history, db => db.entries.put(("c", "9"), added))
+    == author_rule
+  expect is_allowed(
+    "olga",
+    :official,
+    history: history,
+    db => db.entries.put(("c", "9"), entry(event, :official)),
+  )
+}
+
+test "only the official removes a retirement, even the athlete's own" {
+  history: List<Event> = [:raise(150), :retire("a")]
+  (user_id, role) = each(("ann", Role.member), ("otto", Role.official), ("ada", Role.admin))
+  expect broken_rule(user_id, role, history: history, db => db.entries.remove(("c", "1")))
+    == removal_rule
+  expect is_allowed("olga", :official, history: history, db => db.entries.remove(("c", "1")))
 }
 
 test "an athlete can't record their own try" {
@@ -102,7 +195,7 @@ test "no entry is rewritten, and an athlete can't remove a miss" {
 }
 
 test "a late pass can't be slipped in earlier in the history" {
-  late = entry(:pass("a", 145), :official)
+  late = entry(:pass("a", each(145, 149)), :official)
   expect not is_allowed("olga", :official, history: started, db => db.entries.put(("c", "!"), late))
 }
 
@@ -111,9 +204,43 @@ test "an athlete takes back a pass only before the bar arrives" {
   expect not is_allowed("ann", :member, history: history, db => db.entries.remove(("c", "1")))
   expect is_allowed("ann", :member, history: history, db => db.entries.remove(("c", "2")))
   expect not is_allowed("bo", :member, history: history, db => db.entries.remove(("c", "2")))
+  expect is_allowed("olga", :official, history: history, db => db.entries.remove(("c", "1")))
 }
 
 test "not even the official can save a card that breaks the rules, or leave rows behind" {
   expect not may_enter("olga", :official, :raise(155), :official)
   expect not is_allowed("olga", :official, db => db.competitions.remove("c"))
+}
+
+test "a correction can't remove what later entries depend on" {
+  miss_at = [Event.attempt("a", 150, :missed), Event.attempt("a", 155, :missed)]
+  history: List<Event> = [
+    :raise(150), :retire("d"), :retire("y"), miss_at[0], miss_at[0], :attempt("a", 150, :cleared),
+    :raise(155), miss_at[1], miss_at[1],
+  ]
+  expect broken_rule("olga", :official, history: history, db => db.entries.remove(("c", "5")))
+    == "every card follows the rules of the high jump"
+  expect is_allowed("olga", :official, history: history, db => db.entries.remove(("c", "4")))
+}
+
+test "an athlete who has passed can't be removed without their pass" {
+  history: List<Event> = [:pass("a", 155)]
+  expect broken_rule("ann", :member, history: history, db => db.athletes.remove(("c", "a")))
+    == "every card follows the rules of the high jump"
+}
+
+test "no athlete is saved without a competition" {
+  expect broken_rule("otto", :official, db => db.competitions.remove("closed"))
+    == "every athlete and entry belongs to a competition"
+}
+
+test "a competition that has started can be deleted, but only with its entries" {
+  is_whole = each(true, false)
+  broken = broken_rule("olga", :official, history: started, db => {
+    if is_whole { _ = db.entries.remove_range(:under("c")) }
+    _ = db.athletes.remove_range(:under("c"))
+    db.competitions.remove("c")
+  })
+
+  expect broken == if is_whole { "" } else { "every athlete and entry belongs to a competition" }
 }
