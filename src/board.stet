@@ -9,7 +9,7 @@ import ./forecast { Forecast }
 import ./lines { Line }
 import ./scoring { Turn }
 import ./standings { Names, Tiebreak }
-import ./state { Athlete, State }
+import ./state { Entry, Starter, State }
 
 pub type Stage = upcoming | live | finished
 
@@ -40,7 +40,7 @@ export query get(user: User?, db: State, id: Text) -> Board by anyone {
   (card, start_list, names) = (db.card_of(id), db.start_list(id), db.athlete_names(id))
   placed = standings.standings(card, names)
   planned = competition.plan.filter(height => height > (card.bar else 0) and not card.is_over())
-  columns = columns(db, id, card, planned)
+  columns = columns(db.history(id), card, planned)
   shown_lines = lines.lines(card, start_list, placed, columns)
 
   Board {
@@ -61,7 +61,7 @@ export query get(user: User?, db: State, id: Text) -> Board by anyone {
 }
 
 // Whether the board has this card's bar, its places in their order, and its calls in theirs.
-spec fn shows(board: Board, card: Card, start_list: [(Text, Athlete)]) -> Bool {
+spec fn shows(board: Board, card: Card, start_list: [Starter]) -> Bool {
   called = card.call_order()
   board.bar == card.bar
     and board.lines.size == card.jumpers.size
@@ -82,9 +82,9 @@ pub fn stage_of(card: Card) -> Stage {
 }
 
 // Every height that the bar has been at, and those ahead that are near or have been passed.
-fn columns(db: State, id: Str, card: Card, planned: [Height]) -> List<Height> {
+fn columns(history: [(Text, Entry)], card: Card, planned: [Height]) -> List<Height> {
   var shown = Set<Height>()
-  for (_, entry) in db.history(id) {
+  for (_, entry) in history {
     if entry.event is :raise(height) { shown.add(height) }
   }
 

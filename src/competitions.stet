@@ -58,20 +58,20 @@ pub data Listed {
   best: Height?,
 }
 
-fn listed(db: State, user: User?, id: Str, saved: Competition) -> Listed {
+pub fn listed(db: State, user: User?, id: Str, saved: Competition) -> Listed {
   spec places = ranking.places(db.card_of(id))
   spec entered = db.start_list(id)
   claim if succeeds {
     (every name in result.leaders {
-      any i, place in places { place == 1 and entered[i].1.name == name }
-    }) and (every i, place in places { place != 1 or result.leaders.has(entered[i].1.name) })
+      any i, place in places { place == 1 and entered[i].name == name }
+    }) and (every i, place in places { place != 1 or result.leaders.has(entered[i].name) })
   }
 
   card = db.card_of(id)
   leaders = standings.leaders(card, db.athlete_names(id))
   prove card.jumpers.size == entered.size
   prove every i, jumper in card.jumpers {
-    jumper.id == entered[i].0 and db.athlete_names(id).get(jumper.id) == Text(entered[i].1.name)
+    jumper.id == entered[i].id and db.athlete_names(id).get(jumper.id) == Text(entered[i].name)
   }
 
   Listed {

@@ -28,6 +28,7 @@ pub fn check(db: State, id: Str, event: Event) {
   claim succeeds == is_allowed(db, id, event)
 
   var trial = db.card_of(id)
+  proof transcript.card_agrees(trial, db.start_order(id), db.saved_events(id))
   trial.apply(event) catch refusal {
     name = db.athletes.get((id, event.athlete_id() else ""))?.name
     fail calls.invalid(explain(refusal, name else "That athlete"))

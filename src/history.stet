@@ -5,7 +5,7 @@ import ../share/words
 import ./access
 import ./card { Card, Event }
 import ./standings { Names }
-import ./state { State }
+import ./state { Entry, State }
 
 pub type Kind = bar | cleared | missed | other
 
@@ -16,9 +16,16 @@ pub data History { title: Text, may_correct: Bool, total: Int, latest_first: Lis
 
 export query get(user: User?, db: State, id: Text, limit: Size?) -> History by anyone {
   title = access.competition(db, id).title
-  names = db.athlete_names(id)
+  var told = tell_all(db.athlete_names(id), db.history(id))
+  total = told.size
+  told.reverse()
+  told.truncate(min(limit else total, total))
+  History { title, may_correct: access.viewer(db, user, id).is_official, total, latest_first: told }
+}
+
+fn tell_all(names: Names, history: [(Text, Entry)]) -> List<Told> {
   var card = Card(names.keys()), told = List<Told>()
-  for (entry_id, entry) in db.history(id) {
+  for (entry_id, entry) in history {
     text = tell(card, names, entry.event)
     card.apply(entry.event) catch _ { panic("an invariant says that every saved card replays") }
     told.push(Told {
@@ -30,10 +37,7 @@ export query get(user: User?, db: State, id: Text, limit: Size?) -> History by a
     })
   }
 
-  total = told.size
-  told.reverse()
-  told.truncate(min(limit else total, total))
-  History { title, may_correct: access.viewer(db, user, id).is_official, total, latest_first: told }
+  told
 }
 
 fn kind_of(event: Event) -> Kind {

@@ -5,7 +5,7 @@ import ./card { Card }
 import ./jumper { Jumper }
 import ./ranking
 import ./standings { Standing }
-import ./state { Athlete }
+import ./state { Starter }
 
 // `waiting` is for someone who is still in while there's no bar to jump at.
 pub type Status = waiting | due | cleared | passed | out | retired
@@ -29,13 +29,13 @@ pub data Line {
 pub Line is fields.Fields
 
 // Whether the line has the place, the status and the figures of the athlete that it names.
-pub spec fn is_true_to(line: Line, card: Card, start_list: [(Text, Athlete)]) -> Bool {
+pub spec fn is_true_to(line: Line, card: Card, start_list: [Starter]) -> Bool {
   at = line.start_order - 1
   (places, scores) = (ranking.places(card), ranking.scores(card))
   0 <= at < card.jumpers.size
     and at < start_list.size
     and line.id == card.jumpers[at].id
-    and line.name == start_list[at].1.name
+    and line.name == start_list[at].name
     and line.place == places[at]
     and line.shares_place
       == (line.place is not none
@@ -58,7 +58,7 @@ pub spec fn comes_before(line: Line, other: Line) -> Bool {
 // Those with a place come first, and then the rest in start order.
 pub fn lines(
   card: Card,
-  start_list: [(Text, Athlete)],
+  start_list: [Starter],
   placed: [Standing],
   columns: [Height],
 ) -> List<Line> {
@@ -79,8 +79,8 @@ pub fn lines(
     standing = placed.first_where(it => it.id == jumper.id)
     found.push(Line {
       id: jumper.id,
-      name: start_list[i].1.name,
-      club: start_list[i].1.club,
+      name: start_list[i].name,
+      club: start_list[i].club,
       start_order: i + 1,
       place: standing?.place,
       shares_place: placed.any(it => it.id != jumper.id and it.place == standing?.place),

@@ -63,6 +63,8 @@ export mutation record(
   _ = access.own_competition(db, user, id)
   turn = seen.value
   if db.card_of(id).jumper(turn.athlete_id) is some(jumper) {
+    prove jumper.attempts == transcript.attempts(db.saved_events(id), athlete_id)
+    prove jumper.misses_at(height) == misses
     seen.check_unchanged(
       next_turn(jumper, turn.height),
       message: "That try has just been recorded or corrected somewhere else. Check the card.",

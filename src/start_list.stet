@@ -20,7 +20,7 @@ fn entrant_of(saved: Athlete) -> Entrant {
 pub fn for_official(db: State, user: User, id: Str) -> List<Listed> {
   if not access.officiates(user, access.competition(db, id)) { return [] }
   db.start_list(id)
-    .map(((athlete_id, saved)) => Listed { id: athlete_id, entrant: entrant_of(saved) })
+    .map(it => Listed { id: it.id, entrant: entrant_of(access.athlete(db, id, it.id)) })
 }
 
 export mutation add(user: User, edit db: State, edit tx: Tx, id: Text, entrant: Entrant) -> Text {
@@ -52,7 +52,7 @@ fn append(edit db: State, edit tx: Tx, id: Str, entrant: Entrant) -> Text {
   check_name(db, id, entrant.name, except: "")
 
   athlete_id = tx.new_id()
-  position = entered.last().map(it => it.1.position + 1) else 0
+  position = entered.last().map(it => it.position + 1) else 0
   db.athletes.insert((id, athlete_id), Athlete {
     name: entrant.name,
     club: entrant.club,
@@ -97,7 +97,7 @@ export mutation move(user: User, edit db: State, id: Text, athlete_id: Text, bef
   _ = access.own_competition(db, user, id)
   _ = access.athlete(db, id, athlete_id)
   check_not_started(db, id)
-  var order = db.start_list(id).map(it => it.0).filter(it => it != athlete_id)
+  var order = db.start_list(id).map(it => it.id).filter(it => it != athlete_id)
   place = if before is some(next_id) {
     order.find_where(it => it == next_id)
       else fail calls.invalid("The start list has changed. Try again.")
@@ -124,7 +124,7 @@ fn check_not_started(db: State, id: Str) {
 // Athletes are called by name, so two with the same one would be confused.
 fn check_name(db: State, id: Str, name: Str, except: Str) {
   wanted = unicode.name_key(name)
-  if db.start_list(id).any(it => it.0 != except and unicode.name_key(it.1.name) == wanted) {
+  if db.start_list(id).any(it => it.id != except and unicode.name_key(it.name) == wanted) {
     fail calls.invalid(
       "That name is already on the start list. If it's someone else's, add an initial.",
       field: "name",

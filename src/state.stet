@@ -41,6 +41,13 @@ pub CompetitionIndexes is store.Indexes<Text, Competition> {
 // official their passes.
 pub data Athlete { name: UserName, club: Club, account_id: Text?, position: Int }
 
+// What anyone may know of an athlete, which is all but their account.
+pub data Starter { id: Text, name: UserName, club: Club, position: Int }
+
+pub fn Athlete.as_starter(self, id: Text) -> Starter {
+  Starter { id, name: @name, club: @club, position: @position }
+}
+
 pub data AthleteIndexes { account: store.Index<(Text, Text)> }
 
 pub AthleteIndexes is store.Indexes<(Text, Text), Athlete> {
@@ -100,9 +107,9 @@ fn rows_of<V: Copy + Owned, By: store.Indexes<(Text, Text), V>>(
   rows.map(row => (row.0.1, row.1))
 }
 
-// A competition's athletes and their ids, as the table holds them.
-pub spec fn State.saved_athletes(self, competition_id: Str) -> [(Text, Athlete)] {
-  @athletes.entries().filter(row => row.0.0 == competition_id).map(row => (row.0.1, row.1))
+// A competition's athletes, in the order of their keys.
+pub spec fn State.saved_athletes(self, competition_id: Str) -> [Starter] {
+  @athletes.entries().filter(row => row.0.0 == competition_id).map(row => row.1.as_starter(row.0.1))
 }
 
 // A competition's entries, in the order of their keys.
@@ -111,24 +118,27 @@ pub spec fn State.saved_events(self, competition_id: Str) -> [Event] {
 }
 
 pub spec fn State.start_order(self, competition_id: Str) -> [Text] {
-  @start_list(competition_id).map(it => it.0)
+  @start_list(competition_id).map(it => it.id)
 }
 
-// With their ids, in start order.
-pub fn State.start_list(self, competition_id: Str) -> List<(Text, Athlete)> {
+// In start order.
+pub fn State.start_list(self, competition_id: Str) -> List<Starter> {
   claim is_permutation(result, @saved_athletes(competition_id))
-  claim every i in 1..result.size { result[i - 1].1.position <= result[i].1.position }
-  claim result.all_distinct(it => it.0)
+  claim every i in 1..result.size { result[i - 1].position <= result[i].position }
+  claim result.all_distinct(it => it.id)
 
-  var entered = rows_of(@athletes, competition_id)
-  entered.sort_by(it => it.1.position)
-  entered
+  // So the order depends on nothing else, even if two positions are equal.
+  claim identical(result, by_position(@saved_athletes(competition_id)))
+
+  by_position(rows_of(@athletes, competition_id).map(row => row.1.as_starter(row.0)))
 }
+
+pub fn by_position(starters: [Starter]) -> List<Starter> { starters.sorted_by(it => it.position) }
 
 pub fn State.athlete_names(self, competition_id: Str) -> Map<Text, Text> {
-  claim every (id, athlete) in @start_list(competition_id) { result.get(id) == Text(athlete.name) }
+  claim every it in @start_list(competition_id) { result.get(it.id) == Text(it.name) }
 
-  Map.of(@start_list(competition_id), it => (it.0, Text(it.1.name)))
+  Map.of(@start_list(competition_id), it => (it.id, Text(it.name)))
 }
 
 pub fn State.athlete_id_of(self, competition_id: Str, user_id: Str) -> Text? {
@@ -150,7 +160,7 @@ pub fn State.replay(self, competition_id: Str) -> Card? {
   claim (result is not none) == transcript.is_lawful(ids, events)
   claim if result is some(found) { transcript.is_shown_by(found, ids, events) }
 
-  athlete_ids = @start_list(competition_id).map(it => it.0)
+  athlete_ids = @start_list(competition_id).map(it => it.id)
   card.replay(athlete_ids, @history(competition_id).map(it => it.1.event)) catch _ { return none }
 }
 
