@@ -9,6 +9,10 @@ limits src/main.stet
   may edit ($DATA or data) including $MORE_DATA
   // No change is let off the proofs of src/rules.stet.
   nobody may use saved_state.Tx.skip_proof
+  // These give an account's email address. The library calls `get` for the three modules that sign
+  // people in and out, and reset passwords.
+  only src/people may use members.Members.list, members.Members.by_name, members.Members.any_by_name
+  only src/people, src/account, src/reset, src/routes may use members.Members.get
 
 // The sites that the page may load from or send to. It checks each address against this as it runs (stet doc NEEDS, Pages).
 limits site

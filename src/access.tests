@@ -1,12 +1,12 @@
 import calls { Edit, Seen }
 import server/access_test { Customer }
-import server/scenarios { TestClient, anonymous }
+import server/scenarios { Reply, TestClient, anonymous }
 import server/two_worlds
 import ./account { joined, signed_in }
 import ./competitions { details }
 import ./state { Title, UserName }
 import ./main { play }
-import ./meet { guest }
+import ./meet { Meet, guest, new_meet }
 import ./passes
 import ./people { invited }
 import ./scoring { Turn }
@@ -62,6 +62,32 @@ test "only the official can tell which account an athlete has" with scenarios {
 
     pry(bo, id, bo.send(Server.board.get(id)).lines[0].id)
   })
+}
+
+test "a rival can't tell whose account an athlete has, while the competition is on" with scenarios {
+  set_time_limit(5m)
+  two_worlds.run(play, worlds => {
+    (meet, (_, di_id), (_, ed_id)) = (new_meet(), invited("di"), invited("ed"))
+    meet.raise(150)
+    meet.jump(meet.cy_id, 150, "XO")
+    _ = worlds.secretly_either(
+      owner: meet.olga,
+      outsiders: [copy meet.bo, anonymous()],
+      () => give_cy_account(meet, di_id),
+      () => give_cy_account(meet, ed_id),
+    )
+
+    for athlete_id in [meet.cy_id, meet.bo_id] {
+      _ = meet.bo.post_call(Server.passes.come_in_at(meet.id, athlete_id, 160))
+    }
+
+    pry(meet.bo, meet.id, meet.cy_id)
+  })
+}
+
+fn give_cy_account(meet: Meet, account_id: Str) -> Reply {
+  change = Edit.of(guest("Cy"), Entrant { ..guest("Cy"), account_id })
+  meet.olga.post_call(Server.start_list.update(meet.id, meet.cy_id, change))
 }
 
 // Sends the calls whose arguments two_worlds can't make up by itself.

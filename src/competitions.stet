@@ -5,10 +5,10 @@ import server/backend { Staff, Tx, User }
 import ../share/heights { Height }
 import ./access { Viewer }
 import ./board { Stage }
+import ./people
 import ./ranking
 import ./standings
 import ./start_list
-import ./roles { Role }
 import ./state { Competition, State, Title, Venue }
 
 pub type PlanText = Text
@@ -136,11 +136,7 @@ export mutation update(user: User, edit db: State, id: Text, change: Edit<Detail
 
 export mutation hand_over(user: User, edit db: State, edit tx: Tx, id: Text, official_id: Text) {
   saved = access.competition_to_hand_over(db, user, id)
-  successor = tx.members.get(official_id) else fail calls.invalid("That account has gone.")
-  if successor.role < Role.official.rank() or successor.disabled {
-    fail calls.invalid("A competition can only be handed to an official.")
-  }
-
+  people.check_may_officiate(tx, official_id)
   db.competitions.put(id, Competition { ..saved, official_id })
 }
 

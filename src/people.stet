@@ -4,6 +4,10 @@
 //
 // Nothing here sets a password or an address, since whoever can do that can sign in as anyone, and
 // read what's private to them. People choose their own passwords, by a link that's mailed to them.
+//
+// package.stet lets only this file and the sign-in code look up an account, which is where its
+// email address is. So anything here that gives out an address has to take `Staff`.
+import calls
 import server/backend { After, Staff, Tx }
 import server/members
 import server/password_reset
@@ -47,6 +51,13 @@ export query list(staff: Staff) -> List<Person> {
     may_change: member.role < staff.role
       or (member.role == staff.role and staff.role >= Role.admin.rank() and member.id != staff.id),
   })
+}
+
+pub fn check_may_officiate(tx: Tx, account_id: Str) {
+  successor = tx.members.get(account_id) else fail calls.invalid("That account has gone.")
+  if successor.role < Role.official.rank() or successor.disabled {
+    fail calls.invalid("A competition can only be handed to an official.")
+  }
 }
 
 // Adds a member, and mails them a link. Until they've used it, inviting them again sends a new one.
