@@ -1,0 +1,201 @@
+// Plays generated competitions on the real card and on the paper one, and compares what a spectator
+// is served after every move.
+import random { Rng }
+import time
+import ../share/heights { Height, Plan }
+import ./board { Board }
+import ./card { Event }
+import ./entries
+import ./jumper
+import ./lines { Status }
+import ./paper { Paper, Row }
+import ./state { Athlete, Competition, Entry, State, UserName }
+
+const names: List<UserName> = ["Fay", "Bo", "Ed", "Ann", "Di", "Cy"]
+
+// Every even height from 1.50 is planned.
+const plan: Plan = Plan.of(List.filled_by(40, i => Height(150 + 2 * i))) else panic("it rises")
+
+type Move = enter(Event) | take_back(athlete_id: Text, height: Height) | remove(position: Int)
+
+// Most moves are what would come next at a meeting, so that the bar keeps moving. The rest are for
+// anyone, at any time, and many of those have to be refused.
+fn next_move(edit rng: Rng, paper: Paper) -> Move {
+  bar = paper.bar else 148
+  anyone = copy paper.rows[rng.below(paper.rows.size)].id
+  planned = plan[(bar / 2 - 75 + rng.between(-1, 3)).clamp(0, plan.size - 1)]
+  outcome = if rng.chance(0.55) { jumper.Outcome.cleared } else { :missed }
+  latest = paper.written.size - 1
+  open_passes = paper.written.filter(it => it is :pass(_, height) and height >= bar)
+  match rng.below(100) {
+    0..=9 => :enter(:attempt(anyone, bar, outcome))
+    10..=11 => :enter(:attempt(anyone, planned, outcome))
+    12..=21 => :enter(:pass(anyone, planned))
+    22..=23 => :enter(:retire(anyone))
+    24..=26 => :enter(:raise(planned))
+    27 => :enter(:end)
+    28 => :take_back(anyone, planned)
+    29..=32 if rng.choice(open_passes) is some(:pass(id, height)) => :take_back(id, height)
+    33..=39 if latest >= 0 => :remove(rng.between(0, latest))
+    40..=79 if paper.is_over() => :remove(latest)
+    else => match paper.called().first() {
+      none => :enter(:raise(Height(min(bar + [2, 2, 1, 4][rng.below(4)], 300))))
+      some(row) if rng.chance(0.1) => :enter(:pass(row.id, bar))
+      some(row) => :enter(:attempt(row.id, bar, outcome))
+    }
+  }
+}
+
+// Returns none if the move has to be refused.
+fn after_move(paper: Paper, move: Move) -> Paper? {
+  match move {
+    :enter(event) => paper.after(event)
+    :remove(position) => paper.without(position)
+    :take_back(_, height) if paper.is_ended or height <= (paper.bar else 0) => none
+    :take_back(id, height) => paper.without(paper.written.find(:pass(id, height)) else -1)
+  }
+}
+
+fn status_of(paper: Paper, row: Row) -> Status {
+  if not row.is_in() {
+    return if row.is_out() { :out } else { :retired }
+  }
+
+  bar = paper.bar else return :waiting
+  if paper.is_ended { return :waiting }
+  if row.is_due(bar) { :due } else if row.cell(bar).ends_with("O") { :cleared } else { :passed }
+}
+
+fn expect_same(shown: Board, paper: Paper) {
+  expect shown.bar == paper.bar and (shown.stage is :finished) == paper.is_over()
+  expect shown.planned == plan.filter(it => it > (paper.bar else 0) and not paper.is_over())
+  expect shown.columns.filter(it => it <= (paper.bar else 0))
+    == paper.written.filter_map(it => if it is :raise(height) { some(height) } else { none })
+
+  expect shown.lines.map(line => line.id) == paper.in_order().map(row => row.id)
+  for line in shown.lines {
+    (row, tally) = (paper.row(line.id), paper.row(line.id).tally())
+    expect line.name == row.name and paper.rows[line.start_order - 1].id == row.id
+    expect line.place == paper.place(row)
+    expect line.shares_place
+      == (tally is not none and paper.rows.count(it => it.tally() == tally) > 1)
+    expect (line.best, line.misses_at_best, line.misses_up_to_best)
+      == (tally?.best, tally?.misses_at, tally?.misses_up_to)
+    expect line.status == status_of(paper, row) and line.tries_left == row.tries_left()
+    expect line.cells == shown.columns.map(height => row.shown(height))
+    expect line.passes.sorted()
+      == row.cells.keys().filter(it => row.cell(it).contains("–")).sorted()
+  }
+
+  expect shown.tiebreaks.map(it => it.sentence) == paper.ties()
+  for tie in shown.tiebreaks {
+    (ahead, behind) = (paper.row(tie.ahead_id), paper.row(tie.behind_id))
+    expect tie.sentence.starts_with(ahead.name) and tie.sentence.contains(" {behind.name} ")
+    expect tie.height == ahead.tally()?.best
+    expect (tie.test is none) == (ahead.key() == behind.key())
+    expect (tie.test is some(:misses_at_best)) == (ahead.key().1 != behind.key().1)
+  }
+
+  expect shown.calls.map(call => call.turn.athlete_id) == paper.called().map(row => row.id)
+  for call in shown.calls {
+    row = paper.row(call.turn.athlete_id)
+    expect call.name == row.name and call.tries_left == row.tries_left()
+    expect call.turn.height == paper.bar and call.turn.number == row.cell(call.turn.height).size + 1
+    expect (call.forecast.place, [call.forecast.headline] + call.forecast.details)
+      == paper.forecast(row)
+  }
+}
+
+// The athletes' ids are in another order than the start list.
+fn new_state(paper: Paper) -> State {
+  var db = State {}
+  db.competitions.insert("c", Competition {
+    title: "Final",
+    venue: "",
+    date: time.date(Moment.epoch()),
+    plan,
+    takes_entries: false,
+    official_id: "olga",
+  })
+
+  for position, row in paper.rows {
+    db.athletes.insert(("c", row.id), Athlete {
+      name: names[position],
+      club: "",
+      account_id: none,
+      position,
+    })
+  }
+
+  db
+}
+
+// This stands in for the mutations, which need a signed-in official.
+fn saved_after(db: State, number: Int, move: Move) -> State? {
+  var next = copy db
+  match move {
+    :enter(event) => next.entries.insert(("c", number.zero_pad(3)), Entry {
+      event,
+      by: :official,
+      at: Moment.epoch(),
+    })
+    :remove(position) => next.entries.remove(("c", db.history("c")[position].0))
+    :take_back(_, height) if db.card_of("c").is_ended or height <= (db.bar("c") else 0) =>
+      return none
+    :take_back(id, height) => entries.remove_passes(edit next, "c", id, at: height)
+  }
+
+  _ = try next.replay("c")
+  next
+}
+
+test "the card agrees with a paper one" (seed: u32) { _ = play_out(seed) }
+
+// This fails if the moves stop reaching the cases that the comparison is for.
+test "the generated competitions have every kind of mark and sentence" {
+  shown = List.filled_by(20, seed => play_out(seed)).join("\n")
+  for wanted in [
+    "|XXO|",
+    "|XX–|",
+    "|Xr|",
+    "|Or|",
+    "|–r|",
+    "|XXX|",
+    "is ahead of",
+    "ahead on misses up to it",
+    "so they share",
+    "would put",
+    "would keep",
+    "would lift",
+    "Overtakes",
+    "Level with",
+    "others.",
+    "fewer misses at",
+    "fewer misses up to",
+  ] {
+    expect shown.contains(wanted)
+  }
+}
+
+// Returns the cells and the sentences that were compared.
+fn play_out(seed: Int) -> Text {
+  var seen = Set<Text>()
+  var paper = Paper { rows: names.map(name => Row { id: name.lower_ascii(), name }) }
+  var db = new_state(paper), rng = random.new(seed)
+  for number in 0..100 {
+    move = next_move(edit rng, paper)
+    (expected, saved) = (after_move(paper, move), saved_after(db, number, move))
+    expect (saved is none) == (expected is none)
+    paper = expected else continue
+    db = saved else panic("it was accepted")
+    shown = board.get(none, db, "c")
+    expect_same(shown, paper)
+    for line in shown.lines { seen.add("|{line.cells.join("|")}|") }
+    for tie in shown.tiebreaks { seen.add(tie.sentence) }
+    for call in shown.calls {
+      seen.add("{call.forecast.headline} {call.forecast.details.join(" ")}")
+    }
+  }
+
+  seen.into_list().join("\n")
+}
