@@ -1,14 +1,25 @@
 // Plays generated competitions on the real card and on the paper one, and compares what a spectator
-// is served after every move.
+// is served after every move. Most are played straight on the tables, which is quicker, and the
+// rest through the server.
+import calls { Seen }
 import random { Rng }
 import time
+import server/scenarios { TestClient, anonymous, kill, start }
 import ../share/heights { Height, Plan }
+import ./account { joined, signed_in }
 import ./board { Board }
 import ./card { Event }
+import ./competitions { Details, PlanText, details }
 import ./entries
+import ./history
 import ./jumper
 import ./lines { Status }
+import ./main { play }
+import ./meet { guest, refusal }
 import ./paper { Paper, Row }
+import ./passes
+import ./scoring { Turn }
+import ./start_list
 import ./state { Athlete, Competition, Entry, State, UserName }
 
 const names: List<UserName> = ["Fay", "Bo", "Ed", "Ann", "Di", "Cy"]
@@ -16,7 +27,11 @@ const names: List<UserName> = ["Fay", "Bo", "Ed", "Ann", "Di", "Cy"]
 // Every even height from 1.50 is planned.
 const plan: Plan = Plan.of(List.filled_by(40, i => Height(150 + 2 * i))) else panic("it rises")
 
-type Move = enter(Event) | take_back(athlete_id: Text, height: Height) | remove(position: Int)
+type Move =
+  | enter(Event)
+  | take_back(athlete_id: Text, height: Height)
+  | come_in_at(athlete_id: Text, height: Height)
+  | remove(position: Int)
 
 // Most moves are what would come next at a meeting, so that the bar keeps moving. The rest are for
 // anyone, at any time, and many of those have to be refused.
@@ -30,7 +45,8 @@ fn next_move(edit rng: Rng, paper: Paper) -> Move {
   match rng.below(100) {
     0..=9 => :enter(:attempt(anyone, bar, outcome))
     10..=11 => :enter(:attempt(anyone, planned, outcome))
-    12..=21 => :enter(:pass(anyone, planned))
+    12..=19 => :enter(:pass(anyone, planned))
+    20..=21 => :come_in_at(anyone, planned)
     22..=23 => :enter(:retire(anyone))
     24..=26 => :enter(:raise(planned))
     27 => :enter(:end)
@@ -52,6 +68,16 @@ fn after_move(paper: Paper, move: Move) -> Paper? {
     :enter(event) => paper.after(event)
     :remove(position) => paper.without(position)
     :take_back(_, height) if paper.is_ended or height <= (paper.bar else 0) => none
+    :come_in_at(id, height) => {
+      _ = try paper.after(:pass(id, height))
+      var next = copy paper
+      for lower in Height(50)..height {
+        is_offered = plan.has(Height(lower)) or lower == paper.bar
+        if is_offered and next.after(:pass(id, Height(lower))) is some(passed) { next = passed }
+      }
+
+      next
+    }
     :take_back(id, height) => paper.without(paper.written.find(:pass(id, height)) else -1)
   }
 }
@@ -143,6 +169,7 @@ fn saved_after(db: State, number: Int, move: Move) -> State? {
     :take_back(_, height) if db.card_of("c").is_ended or height <= (db.bar("c") else 0) =>
       return none
     :take_back(id, height) => entries.remove_passes(edit next, "c", id, at: height)
+    :come_in_at(_, _) => panic("only the server's test makes this move")
   }
 
   _ = try next.replay("c")
@@ -184,6 +211,7 @@ fn play_out(seed: Int) -> Text {
   var db = new_state(paper), rng = random.new(seed)
   for number in 0..100 {
     move = next_move(edit rng, paper)
+    if move is :come_in_at(_, _) { continue }
     (expected, saved) = (after_move(paper, move), saved_after(db, number, move))
     expect (saved is none) == (expected is none)
     paper = expected else continue
@@ -198,4 +226,69 @@ fn play_out(seed: Int) -> Text {
   }
 
   seen.into_list().join("\n")
+}
+
+// The call that the page would make for this move.
+fn call_for(id: Str, paper: Paper, move: Move) -> calls.ExportCall<()> {
+  match move {
+    :enter(:raise(height)) => Server.scoring.raise(id, height)
+    :enter(:attempt(athlete_id, height, outcome)) => {
+      number = 1 + paper.row(athlete_id).cell(height).bytes.count(letter => letter == 'X')
+      mark = if outcome is :cleared { scoring.Mark.cleared } else { :missed }
+      Server.scoring.record(id, Seen.of(Turn { athlete_id, height, number }), mark)
+    }
+    :enter(:pass(athlete_id, height)) => Server.passes.pass(id, athlete_id, height)
+    :enter(:retire(athlete_id)) => Server.passes.retire(id, athlete_id)
+    :enter(:end) => Server.scoring.end(id)
+    :take_back(athlete_id, height) => Server.passes.take_back(id, athlete_id, height)
+    :come_in_at(athlete_id, height) => Server.passes.come_in_at(id, athlete_id, height)
+    :remove(position) => {
+      oldest_first = anonymous().send(Server.history.get(id, none)).latest_first.reversed()
+      Server.scoring.remove(id, oldest_first[position].id)
+    }
+  }
+}
+
+// The athlete who may make this move for themselves, if it's one of those.
+fn Move.own_choice_of(self) -> Str? {
+  if self is :enter(:pass(id, _) | :retire(id)) | :take_back(id, _) | :come_in_at(id, _) {
+    id
+  } else {
+    none
+  }
+}
+
+// Fay, who is first in the start order, has an account, and tries some of everyone's moves.
+test "the server agrees with a paper card, whoever makes a move" (seed: u32) with scenarios {
+  set_time_limit(2m)
+  play(() => {
+    (official, fay) = (signed_in("admin"), joined("fay"))
+    id = official.send(Server.competitions.create(Details {
+      ..details("Final"),
+      heights: PlanText(heights.plan_text(plan)),
+    }))
+
+    fay_id = fay.send(Server.start_list.enter(id, names[0], ""))
+    var paper = Paper { rows: [Row { id: fay_id, name: names[0] }] }, rng = random.new(seed)
+    for name in names[1..4] {
+      paper.rows.push(Row { id: official.send(Server.start_list.add(id, guest(name))), name })
+    }
+
+    for _ in 0..60 {
+      move = next_move(edit rng, paper)
+      is_hers = move.own_choice_of() == fay_id
+      by_fay = rng.chance(if is_hers { 0.7 } else { 0.1 })
+      expected = if by_fay and not is_hers { none } else { after_move(paper, move) }
+      call = call_for(id, paper, move)
+      answer = if by_fay { refusal(fay, call) } else { refusal(official, call) }
+      expect (answer == "") == (expected is not none)
+      if expected is some(next) { paper = copy next }
+      if rng.chance(0.02) {
+        kill()
+        start([])
+      }
+
+      expect_same(anonymous().send(Server.board.get(id)), paper)
+    }
+  })
 }
