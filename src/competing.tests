@@ -2,9 +2,11 @@
 import test_tabs { BrowserTab, css, open_tab }
 import server/scenarios { wait }
 import ./account { join_by_form }
+import ./competitions { Details, details }
 import ./main { play }
 import ./meet { new_meet }
 import ./watching { card_rows }
+import ./scoring
 
 fn headline(tab: BrowserTab) -> Text { tab.texts(css(".own h2")).join("") }
 
@@ -70,5 +72,70 @@ test "a pass that's confirmed after the bar has gone up isn't taken for the new 
     tab.click("Pass this height")
     expect tab.has_text(css("body"), "Too late: the bar has left 1.50.")
     expect headline(tab) == "You're up, at 1.55"
+  })
+}
+
+test "an athlete sees their own line and forecast, and what's left to choose"
+    with scenarios, test_tabs {
+  play(() => {
+    meet = new_meet()
+    meet.raise(150)
+    meet.jump(meet.cy_id, 150, "O")
+    tab = meet.bo.open_tab("/competitions/{meet.id}")
+    expect tab.texts(css("#card .name, #card .badge")) == ["Cy", "Ann", "Bo", "You"]
+    expect tab.texts(css(".own > p")) == ["A clearance would put Bo equal 1st. Level with Cy."]
+    expect tab.is_visible("Come in at this height") and not tab.is_visible("Let Bo jump now")
+
+    meet.jump(meet.bo_id, 150, "O")
+    wait(2s)
+    expect headline(tab) == "You've cleared 1.50" and not tab.is_visible("Come in at this height")
+
+    meet.jump(meet.ann_id, 150, "XO")
+    meet.raise(155)
+    meet.jump(meet.bo_id, 155, "XXX")
+    wait(2s)
+    expect headline(tab) == "You're out, and are equal 1st with 1.50"
+    expect tab.count(css(".own button")) == 0
+
+    meet.jump(meet.ann_id, 155, "O")
+    meet.olga.send(Server.scoring.end(meet.id))
+    wait(2s)
+    expect headline(tab) == "You finished equal 2nd with 1.50"
+  })
+}
+
+test "an athlete is told how many tries a pass would keep" with scenarios, test_tabs {
+  play(() => {
+    meet = new_meet()
+    meet.raise(150)
+    meet.jump(meet.ann_id, 150, "XX")
+    tab = meet.ann.open_tab("/competitions/{meet.id}")
+    tab.click("Pass 1.50 now")
+    expect tab.is_visible("Ann can't jump at this height again, and keeps 1 try for a greater one.")
+  })
+}
+
+test "a pass can be taken back after its height has left the plan" with scenarios, test_tabs {
+  play(() => {
+    meet = new_meet()
+    tab = meet.ann.open_tab("/competitions/{meet.id}")
+    tab.click("Pass 1.55")
+    meet.change_details(Details { ..details("County final"), heights: "1.50 1.60" })
+    wait(2s)
+    expect tab.texts(css(".ahead button")) == ["1.50", "1.55", "1.60"]
+    expect tab.texts(css(".ahead [aria-pressed=true]")) == ["1.55"]
+    tab.click("Pass 1.55")
+    expect tab.texts(css(".ahead button")) == ["1.50", "1.60"]
+  })
+}
+
+test "nobody is asked to enter while entries are closed" with scenarios, test_tabs {
+  play(() => {
+    meet = new_meet()
+    tab = open_tab("/competitions/{meet.id}")
+    expect headline(tab) == "Want to jump?"
+    meet.change_details(Details { ..details("County final"), takes_entries: false })
+    wait(2s)
+    expect headline(tab) == ""
   })
 }

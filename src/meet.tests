@@ -2,7 +2,7 @@
 import calls
 import server/scenarios { TestClient }
 import ./account { joined }
-import ./competitions { details }
+import ./competitions { Details, details }
 import ../share/heights { Height }
 import ./scoring { Mark, Turn }
 import ./people { invited }
@@ -55,4 +55,9 @@ pub fn Meet.jump(self, athlete_id: Str, height: Height, marks: Str) {
   for i, mark in marks.bytes {
     @olga.send(@recording(athlete_id, height, i + 1, if mark == 'O' { :cleared } else { :missed }))
   }
+}
+
+pub fn Meet.change_details(self, changed: Details) {
+  saved = copy @olga.send(Server.competitions.setup(@id)).details
+  _ = @olga.send(Server.competitions.update(@id, calls.Edit.of(saved, changed)))
 }

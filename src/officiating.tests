@@ -117,3 +117,31 @@ test "once the plan has run out, the next height is 2 cm up" with scenarios, tes
     expect tab.value("Height in metres") == "1.65"
   })
 }
+
+test "each key records its own mark" with scenarios, test_tabs {
+  play(() => {
+    tab = started(new_meet())
+    for key in ["o", "x", "p"] { tab.press(key) }
+    expect tab.texts(css("#card td.at-bar")) == ["O", "X", "–"]
+  })
+}
+
+test "Undo removes the official's last entry, and not an athlete's since"
+    with scenarios, test_tabs {
+  play(() => {
+    meet = new_meet()
+    tab = started(meet)
+    tab.click("Let Cy jump now")
+    tab.click("Missed")
+    meet.bo.send(Server.passes.retire(meet.id, meet.bo_id))
+    wait(2s)
+    tab.click("Undo")
+    tab.click("Remove it")
+    expect tab.texts(css("#card td.at-bar")) == ["", "r", ""]
+
+    // Cy was brought forward for that one try only.
+    expect called(tab) == "Ann Harriers"
+    tab.click("Pass ahead or retire")
+    expect tab.texts(css("[role=menuitem]")) == ["Ann", "Cy"]
+  })
+}

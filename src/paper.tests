@@ -7,7 +7,12 @@ import ./card { Event }
 pub data Row { id: Text, name: Text, cells: Map<Height, Text> = Map() }
 
 // `rows` are in start order, and `written` is what has been entered on them.
-pub data Paper { rows: List<Row>, bar: Height? = none, is_ended: Bool = false, written: List<Event> = [] }
+pub data Paper {
+  rows: List<Row>,
+  bar: Height? = none,
+  is_ended: Bool = false,
+  written: List<Event> = [],
+}
 
 pub fn Row.cell(self, height: Height) -> Text { @cells.get(height) else "" }
 
@@ -130,13 +135,15 @@ pub fn Paper.ties(self) -> List<Text> {
     (some(a), some(b)) = (rows[i - 1].tally(), rows[i].tally()) else continue
     if a.best != b.best { continue }
     both: Text = "{upper} and {lower} both had {counted(a.misses_at)} at {written(a.best)}"
-    sentences.push(if a.misses_at < b.misses_at {
-      "{upper} is ahead of {lower} on misses at {written(a.best)}: {a.misses_at} against {b.misses_at}."
-    } else if a.misses_up_to < b.misses_up_to {
-      "{both}. {upper} is ahead on misses up to it: {a.misses_up_to} against {b.misses_up_to}."
-    } else {
-      "{both} and {counted(a.misses_up_to)} up to it, so they share {nth(@place(rows[i]))} place."
-    })
+    sentences.push(
+      if a.misses_at < b.misses_at {
+        "{upper} is ahead of {lower} on misses at {written(a.best)}: {a.misses_at} against {b.misses_at}."
+      } else if a.misses_up_to < b.misses_up_to {
+        "{both}. {upper} is ahead on misses up to it: {a.misses_up_to} against {b.misses_up_to}."
+      } else {
+        "{both} and {counted(a.misses_up_to)} up to it, so they share {nth(@place(rows[i]))} place."
+      }
+    )
   }
 
   sentences

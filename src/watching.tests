@@ -2,6 +2,7 @@
 import test_tabs { BrowserTab, css, open_tab }
 import server/scenarios { wait }
 import ./account { signed_in }
+import ./competitions { Details, details }
 import ./sample
 import ./main { play }
 import ./meet { Meet, guest, new_meet }
@@ -150,5 +151,97 @@ test "the card marks the bar's column and the called line, and the podium stops 
     official.send(Server.scoring.end(id))
     wait(2s)
     expect tab.texts(css(".podium strong")) == ["Freya Lindqvist", "Zofia Nowak", "Amara Okafor"]
+  })
+}
+
+test "a spectator sees who has gone out or retired, and then the result" with scenarios, test_tabs {
+  play(() => {
+    meet = new_meet()
+    meet.raise(150)
+    meet.jump(meet.ann_id, 150, "O")
+    meet.jump(meet.bo_id, 150, "XXX")
+    meet.jump(meet.cy_id, 150, "X")
+    meet.olga.send(Server.passes.retire(meet.id, meet.cy_id))
+    tab = open_tab("/competitions/{meet.id}")
+    expect tab.texts(css("#card .note")) == ["Harriers", "Out", "Retired"]
+    expect tab.texts(css("#card .has-left .name")) == ["Bo", "Cy"]
+    expect tab.is_visible("1 athlete is still in") and tab.texts(css("h1 .badge")) == ["Live"]
+
+    // Neither has a height, so none of their misses counts towards a place.
+    expect tab.count(css("#card .missed")) == 0
+
+    meet.raise(155)
+    meet.jump(meet.ann_id, 155, "XXX")
+    wait(2s)
+    expect tab.texts(css("#card .note")) == ["Harriers", "No height", "No height"]
+    expect tab.texts(css("h1 .badge")) == ["Final"] and tab.count(css("#card td.at-bar")) == 0
+    expect tab.texts(css(".is-winner strong")) == ["Ann"]
+    expect tab.name_of(css(".uprights")) == "1.50 metres, winning height"
+    tab.visit("/")
+    expect tab.texts(css(".summary")) == ["Ann won with 1.50"]
+  })
+}
+
+test "a competition that's ended before anyone clears has no winner" with scenarios, test_tabs {
+  play(() => {
+    meet = new_meet()
+    tab = open_tab("/")
+    expect tab.is_visible("Open for entries")
+    meet.raise(150)
+    meet.olga.send(Server.scoring.end(meet.id))
+    wait(2s)
+    expect tab.texts(css(".summary")) == ["Nobody cleared a height"]
+    expect not tab.is_visible("Open for entries")
+    tab.visit("/competitions/{meet.id}")
+    expect tab.texts(css(".news h2")) == ["Nobody cleared a height"]
+    expect tab.texts(css(".entries p"))
+      == ["The official ended the competition", "The bar was set at 1.50"]
+  })
+}
+
+test "a try is numbered at its own height, whatever misses are carried" with scenarios, test_tabs {
+  play(() => {
+    meet = new_meet()
+    meet.raise(150)
+    for id in [meet.ann_id, meet.bo_id, meet.cy_id] {
+      meet.jump(id, 150, "X")
+      meet.olga.send(Server.passes.pass(meet.id, id, 150))
+    }
+
+    meet.raise(155)
+    meet.jump(meet.ann_id, 155, "X")
+    tab = open_tab("/competitions/{meet.id}")
+    expect tab.texts(css(".news .eyebrow")) == ["Now jumping · 1st try"]
+    expect tab.texts(css(".queue li div > *")) == ["Cy", "1st try", "1st", "Ann", "2nd try", "1st"]
+    meet.jump(meet.bo_id, 155, "O")
+    meet.jump(meet.cy_id, 155, "O")
+    wait(2s)
+    expect tab.texts(css(".news .eyebrow")) == ["Now jumping · 2nd try"]
+    expect tab.texts(css(".tries")) == ["Last try, with 1 miss carried from below"]
+  })
+}
+
+test "each tie is explained under its own height" with scenarios, test_tabs {
+  play(() => {
+    id = signed_in("admin").send(Server.sample.load())
+    expect open_tab("/competitions/{id}").texts(css(".tie h3, .tie li")) == [
+      "1.79",
+      "Zofia Nowak is ahead of Amara Okafor on misses at 1.79: 0 against 1.",
+      "Amara Okafor and Priya Nair both had 1 miss at 1.79. Amara Okafor is ahead on misses up to it: 1 against 4.",
+      "1.75",
+      "Lucía Ortega is ahead of Mei Tanaka on misses at 1.75: 0 against 1.",
+      "Mei Tanaka and Isla Murray both had 1 miss at 1.75 and 1 miss up to it, so they share 6th place.",
+    ]
+  })
+}
+
+test "every planned height is announced, though the card has room for six"
+    with scenarios, test_tabs {
+  play(() => {
+    long = Details { ..details("Open"), heights: "150 151 152 153 154 155 156" }
+    tab = open_tab("/competitions/{signed_in("admin").send(Server.competitions.create(long))}")
+    expect tab.is_visible("Planned heights: 1.50, 1.51, 1.52, 1.53, 1.54, 1.55, 1.56")
+    expect tab.is_visible(css("#card th", text: "1.55"))
+      and not tab.is_visible(css("#card th", text: "1.56"))
   })
 }
