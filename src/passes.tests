@@ -47,6 +47,8 @@ test "a pass is for the bar's height or a planned one" with scenarios {
     meet.raise(152)
     expect refusal(meet.ann, Server.passes.pass(meet.id, meet.ann_id, 157))
       == "1.57 isn't one of the planned heights."
+    expect refusal(meet.ann, Server.passes.come_in_at(meet.id, meet.ann_id, 157))
+      == "1.57 isn't one of the planned heights."
     expect refusal(meet.ann, Server.passes.pass(meet.id, meet.ann_id, 152)) == ""
     expect refusal(meet.ann, Server.passes.pass(meet.id, meet.ann_id, 152))
       == "Ann has already passed 1.52."

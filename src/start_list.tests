@@ -1,8 +1,10 @@
+import tasks
 import server/scenarios
-import ./account { joined }
+import ./account { joined, signed_in }
 import ./competitions { Details, details }
 import ./main { play }
 import ./meet { Meet, guest, new_meet, refusal }
+import ./passes
 import ./people { invited }
 
 fn order(meet: Meet) -> Text {
@@ -73,5 +75,70 @@ test "another official can't touch the start list until it's handed to them" wit
     meet.olga.send(Server.competitions.hand_over(meet.id, otto_id))
     expect refusal(meet.olga, adding) == "Only this competition's official can do that."
     expect refusal(otto, adding) == ""
+  })
+}
+
+test "a late entry goes last, however many have withdrawn" with scenarios {
+  play(() => {
+    meet = new_meet()
+    for id in [meet.ann_id, meet.bo_id] { meet.olga.send(Server.start_list.withdraw(meet.id, id)) }
+    _ = meet.olga.send(Server.start_list.add(meet.id, guest("Di")))
+    expect order(meet) == "Cy Di"
+  })
+}
+
+fn entrant_at(meet: Meet, position: Int) -> Entrant {
+  copy meet.olga.send(Server.competitions.setup(meet.id)).athletes[position].entrant
+}
+
+test "adding and correcting an athlete have the same rules for names and accounts" with scenarios {
+  play(() => {
+    meet = new_meet()
+    (entrant, reason) = each(
+      (guest("ann"), "That name is already"),
+      (
+        Entrant { ..guest("Di"), account_id: entrant_at(meet, 0).account_id },
+        "That account already belongs",
+      ),
+      (Entrant { ..guest("Di"), account_id: "nobody" }, "That account has gone."),
+    )
+    expect refusal(meet.olga, Server.start_list.add(meet.id, entrant)).starts_with(reason)
+    correcting = Server.start_list.update(meet.id, meet.cy_id, Edit.of(guest("Cy"), entrant))
+    expect refusal(meet.olga, correcting).starts_with(reason)
+  })
+}
+
+test "correcting an athlete's account changes who may pass for them" with scenarios {
+  play(() => {
+    (meet, (di, di_id)) = (new_meet(), invited("di"))
+    meet.raise(150)
+    was = entrant_at(meet, 0)
+    _ = meet.olga.send(Server.start_list.update(meet.id, meet.ann_id, Edit.of(was, Entrant {
+      ..was,
+      account_id: di_id,
+    })))
+
+    passing = Server.passes.pass(meet.id, meet.ann_id, 150)
+    expect refusal(meet.ann, passing) == "Only the athlete or the official can do that."
+    expect refusal(di, passing) == ""
+  })
+}
+
+test "a competition can't be handed to an official who is disabled" with scenarios {
+  play(() => {
+    (meet, (_, otto_id)) = (new_meet(), invited("otto", :official))
+    signed_in("admin").send(Server.people.set_disabled(otto_id, true))
+    expect refusal(meet.olga, Server.competitions.hand_over(meet.id, otto_id))
+      == "A competition can only be handed to an official."
+  })
+}
+
+test "if two members enter under one name at once, only one is taken" with scenarios {
+  play(() => {
+    meet = new_meet()
+    entering = Server.start_list.enter(meet.id, "Di", "")
+    answers = tasks.map([joined("di"), joined("dee")], member => refusal(member, entering)).sorted()
+    expect answers[0] == "" and answers[1].starts_with("That name is already")
+    expect order(meet) == "Ann Bo Cy Di"
   })
 }
