@@ -75,14 +75,14 @@ pub type State {
 
 pub State is store.Tables
 
-// One competition's rows, with their own ids.
+// One competition's rows, with their keys.
 fn rows_of<V: Copy + Owned, By: store.Indexes<(Text, Text), V>>(
   table: store.Table<(Text, Text), V, store.InMemory, By>,
   competition_id: Str,
-) -> List<(Text, V)> {
+) -> List<((Text, Text), V)> {
   spec wanted = table.entries().filter(row => row.0.0 == competition_id)
-  claim identical(result, wanted.map(row => (row.0.1, row.1)))
-  claim result.all_distinct(row => row.0)
+  claim identical(result, wanted)
+  claim result.all_distinct(row => row.0.1)
 
   rows = table.all().under(competition_id).to_list()
 
@@ -104,7 +104,7 @@ fn rows_of<V: Copy + Owned, By: store.Indexes<(Text, Text), V>>(
   }
 
   proof same_members_sorted(rows, wanted, (a, b) => a.0 < b.0)
-  rows.map(row => (row.0.1, row.1))
+  rows
 }
 
 // A competition's athletes, in the order of their keys.
@@ -130,7 +130,7 @@ pub fn State.start_list(self, competition_id: Str) -> List<Starter> {
   // So the order depends on nothing else, even if two positions are equal.
   claim identical(result, by_position(@saved_athletes(competition_id)))
 
-  by_position(rows_of(@athletes, competition_id).map(row => row.1.as_starter(row.0)))
+  by_position(rows_of(@athletes, competition_id).map(row => row.1.as_starter(row.0.1)))
 }
 
 pub fn by_position(starters: [Starter]) -> List<Starter> { starters.sorted_by(it => it.position) }
@@ -150,7 +150,7 @@ pub fn State.athlete_id_of(self, competition_id: Str, user_id: Str) -> Text? {
 pub fn State.history(self, competition_id: Str) -> List<(Text, Entry)> {
   claim result.map(it => it.1.event) == @saved_events(competition_id)
 
-  rows_of(@entries, competition_id)
+  rows_of(@entries, competition_id).map(row => (row.0.1, row.1))
 }
 
 // Returns none if the entries break the rules of the card, which only an unsaved change's can.
@@ -161,7 +161,8 @@ pub fn State.replay(self, competition_id: Str) -> Card? {
   claim if result is some(found) { transcript.is_shown_by(found, ids, events) }
 
   athlete_ids = @start_list(competition_id).map(it => it.id)
-  card.replay(athlete_ids, @history(competition_id).map(it => it.1.event)) catch _ { return none }
+  entered = rows_of(@entries, competition_id).map(row => row.1.event)
+  card.replay(athlete_ids, entered) catch _ { return none }
 }
 
 pub fn State.card_of(self, competition_id: Str) -> Card {
