@@ -28,7 +28,7 @@ pub fn check(db: State, id: Str, event: Event) {
   claim succeeds == is_allowed(db, id, event)
 
   var trial = db.card_of(id)
-  proof transcript.card_agrees(trial, db.start_order(id), db.saved_events(id))
+  proof transcript.card_agrees(trial, db.start_order(id), db.saved_events(id), event)
   trial.apply(event) catch refusal {
     name = db.athletes.get((id, event.athlete_id() else ""))?.name
     fail calls.invalid(explain(refusal, name else "That athlete"))
@@ -45,6 +45,14 @@ pub fn add(edit db: State, edit tx: Tx, id: Str, event: Event, by: Author) {
 
 // Removes an athlete's pass for one height, or all of their passes if `at` is none.
 pub fn remove_passes(edit db: State, id: Str, athlete_id: Str, at: Height?) {
+  claim every key: (Text, Text) {
+    if key.0 == id and is_pass((old db).entries.row(key), athlete_id, at) {
+      db.entries.row(key) is none
+    } else {
+      db.entries.row(key) == (old db).entries.row(key)
+    }
+  }
+
   keys = db.entries.all().under(id).keys()
   for done, key in keys {
     invariant every other: (Text, Text) {
@@ -61,7 +69,7 @@ pub fn remove_passes(edit db: State, id: Str, athlete_id: Str, at: Height?) {
   }
 }
 
-spec fn is_pass(entry: Entry?, athlete_id: Str, at: Height?) -> Bool {
+pub spec fn is_pass(entry: Entry?, athlete_id: Str, at: Height?) -> Bool {
   entry?.event is some(:pass(passer_id, height))
     and passer_id == athlete_id
     and (at is none or at == height)

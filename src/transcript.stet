@@ -87,11 +87,13 @@ pub spec fn is_line(jumper: Jumper, id: Str, events: [Event]) -> Bool {
     and jumper.retired_at == retired_at(events, id)
 }
 
-// The card's own tests of an athlete give the same answers as this module's.
-pub proof fn card_agrees(card: Card, athlete_ids: [Text], events: [Event]) {
+// A card that shows the entries accepts just what they allow next.
+pub proof fn card_agrees(card: Card, athlete_ids: [Text], events: [Event], event: Event) {
   require is_shown_by(card, athlete_ids, events)
-  claim every i, id in athlete_ids { card.jumpers[i].is_in() == is_in(events, id) }
-  claim every i, id in athlete_ids {
+  claim (card.after(event) is not none) == allows(athlete_ids, events, event)
+
+  prove every i, id in athlete_ids { card.jumpers[i].is_in() == is_in(events, id) }
+  prove every i, id in athlete_ids {
     every height: Height {
       card.jumpers[i].is_due_at(height) == is_due(events, id, height)
     }
