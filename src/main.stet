@@ -12,7 +12,7 @@ import server/earlier_pages
 import server/http
 import server/saved_state
 import ./people
-import ./privacy
+import ./privacy  // so that its proofs are part of the program
 import ./routes
 import ./state { database }
 

@@ -45,6 +45,9 @@ pub data Athlete { name: UserName, club: Club, account_id: Text?, position: Int 
 pub data Starter { id: Text, name: UserName, club: Club, position: Int }
 
 pub fn Athlete.as_starter(self, id: Text) -> Starter {
+  // `saved_athletes` uses this too, so the start list's claims wouldn't notice a slip here.
+  claim result.id == id and (result.name, result.club, result.position) == (@name, @club, @position)
+
   Starter { id, name: @name, club: @club, position: @position }
 }
 
