@@ -11,24 +11,56 @@ Open http://127.0.0.1:8081, sign in with those, and choose **Load a practice com
 Anyone can join, with a code that's mailed to them. Under People, officials invite members and disable them, and admins make officials. Admins can demote or disable each other.
 
 ## What's proved
-`stet prove` shows these for every input:
-- An athlete is out exactly when their last three tries were misses, at whatever heights, and takes no try after that. A pass gives no tries back.
-- A try is accepted exactly when the athlete is still in and hasn't cleared or passed the bar's height. The same goes for a pass, which may also be for a greater height, and never for one that the bar has left. Nothing is accepted once the official has ended the competition.
-- The bar only goes up, and only when nobody is still to jump.
-- Just those who are still to jump are called, and those with fewer misses at this height come first.
-- Places follow best height, then misses at it, then misses up to it. Only athletes who are level on all three share one.
-- Misses above an athlete's best height don't change their score, and no entry but a clearance changes anyone's place.
-- Whatever mutation is called, only the athlete or the official enters a pass or a retirement, and only the official enters anything else. No entry is rewritten, and only the official removes one, apart from an athlete's own pass.
-- Only its official changes a competition or its start list, apart from an admin handing it over, and members entering or withdrawing themselves.
+`stet prove` shows these for every input.
 
-The last two take Stet's store on trust. The others are about the card, which is worked out by replaying the saved entries. These are checked on every save, and not proved: that the entries still replay, even after a correction, that the start list is fixed once the bar is set, and that an athlete takes back a pass only before the bar arrives.
+**The sport's rules** (src/jumper.stet, src/card.stet, src/ranking.stet)
+- An athlete is out exactly when their last three tries were misses, at whatever heights, and takes no try after that. A pass gives no tries back.
+- A try is accepted exactly when the athlete is still in and hasn't cleared or passed the bar's height. The same goes for a pass, which may also be for a greater height, and never for one that the bar has left.
+- The bar only goes up, and it may exactly when someone is still in and nobody is still to jump.
+- Once the bar is set, anyone who is still in can retire, and the competition can be ended. Nothing is accepted after the end.
+- An entry adds its one mark to the card and changes nothing else, so a pass is for that height and no other.
+- Just those who are still to jump are called. Those with fewer misses at this height come first, and then it goes by start order.
+- Places follow best height, then misses at it, then misses up to it. An athlete's place is one more than the number who are ahead, so only those who are level on all three share one.
+- Misses above an athlete's best height don't change their score, and no entry but a clearance changes anyone's place.
+
+**From what's saved to what's served** (src/transcript.stet, src/state.stet, src/board.stet)
+- A competition's card has just its saved athletes, and shows just what its saved entries say. There's a card only if each entry was allowed in its turn.
+- The board has one line for each athlete, in order of place and then of the start list. It has their own name, place, best height, counts of misses and tries left, and says whether they're out or still to jump. Its bar and its calls are the card's.
+- The leaders that are listed for a competition are just those in first place.
+
+These stop at what the server sends. They leave out the letters in a cell, the columns and every sentence.
+
+**Entering something** (src/scoring.stet, src/passes.stet)
+- A raise, a try, a pass, a retirement or the end is accepted exactly when the right person sends it and the rules allow it, and saves that one entry. A try also needs its right number at that height, and a pass has to be for the bar's height or a planned one.
+- A pass can be taken back exactly until the bar reaches it or the competition is ended, and no other entry goes with it.
+- A correction removes one entry, and leaves a card that follows the rules. That a fair correction is accepted is only tested, and so is which passes an opening height enters.
+
+**Whatever mutation is called,** even one that's added later (src/rules.stet)
+- Only the athlete or the official enters a pass or a retirement, and only the official enters anything else. No entry is rewritten, and only the official removes one, apart from an athlete's own pass.
+- No pass is saved for a height that the bar has left, and only the official removes one that the bar has reached.
+- Only its official changes a competition or its start list, apart from an admin handing it over, and members withdrawing or, while entries are open, entering themselves.
+- Once the bar is set, no athlete is added, moved or removed, unless the whole competition is deleted.
+
+**Who can learn what** (src/privacy.stet)
+- Which accounts other athletes have makes no difference to what a visitor or a member is sent, refusals included. That's proved of the board, the history, the set-up and each competition in the list, and of the answer to entering, withdrawing, passing, taking back a pass and retiring. It's about one call at a time, and not about timing. The history does say when an athlete made an entry themselves, which shows that they have some account.
+- Only src/people.stet and the sign-in code can look up an account, which is where an email address is. The compiler checks that, by package.stet. That those give an address to nobody but officials is only tested.
+
+All but the sport's rules take Stet's store and its sign-in on trust, including that a new entry's id sorts after the earlier ones. No proof says that a call won't panic.
+
+## What's checked on every save
+A change that breaks one of these is refused. They aren't proved.
+- Every card still replays from its entries. The board would panic on one that didn't.
+- Every athlete and entry belongs to a competition, and no account is on a start list twice.
+- Only an official sets someone else's name.
 
 ## What's only tested
 `stet test --scripts` covers the rest:
-- The places' numbers, the start order within a round, and the place that a clearance would earn, against a plain model of a paper card (src/paper.tests).
-- That a press saves the try that it names, and only once, with two devices, a lost reply or a restart.
-- Everything on the screens, including the sentences that explain ties.
-- That only officials see email addresses and athletes' accounts. No table is `Private`, since the cards are public.
+- Every cell, every sentence about a tie and every forecast, against a plain model of a paper card (src/paper.tests). The generated competitions have early passes, passes taken back, retirements and corrections. Some go through the server, with opening heights and restarts (src/playing.tests).
+- That each of the store's rules refuses what it should (src/state.tests), since a rule that allows too much is proved too.
+- That a try is saved only once, with two devices, a lost reply or a restart.
+- The start list's names and size, and that a competition is handed only to an official.
+- Everything on the screens, and the history's wording.
+- That no route shows an outsider an email address or an athlete's account (src/access.tests). That includes the routes which the proofs leave out, and any that are added. No table is `Private`, since the cards are public.
 - The largest competition, of 60 athletes at 40 heights, through the built server (test/largest.py).
 
 ## Reading the code
