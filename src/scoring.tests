@@ -112,3 +112,14 @@ test "the official removes an entry, unless later ones depend on it" with scenar
     expect refusal(meet.olga, anns_miss) == "That entry has already been removed."
   })
 }
+
+test "Passed is refused for an unplanned height that the bar has been taken back from"
+    with scenarios {
+  play(() => {
+    meet = new_meet()
+    meet.raise(157)
+    late_press = meet.recording(meet.ann_id, 157, 1, :passed)
+    meet.olga.send(removing(meet, 0))
+    expect refusal(meet.olga, late_press) == "1.57 isn't one of the planned heights."
+  })
+}
