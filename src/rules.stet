@@ -50,6 +50,12 @@ pub State is saved_state.Stored {
       passes_are_in_time(before, after, tx),
     )
     proved require kept_passes
+
+    kept_plan = tx.keeps_rule(
+      "a pass is for the bar's height or a planned one",
+      passes_keep_to_plan(before, after),
+    )
+    proved require kept_plan
   }
 
   fn invariants(before: State, after: State, edit checks: saved_state.Checks) {
@@ -116,6 +122,14 @@ fn passes_are_in_time(before: State, after: State, tx: saved_state.Tx) -> Bool {
     if later?.event is some(:pass(_, height)) { return height >= (before.bar(key.0) else 0) }
     if earlier?.event is not some(:pass(_, height)) { return true }
     height > (before.bar(key.0) else 0) or is_by_official(before, after, tx, key.0)
+  })
+}
+
+fn passes_keep_to_plan(before: State, after: State) -> Bool {
+  after.entries.all_changes(before.entries, (key, _, later) => {
+    if later?.event is not some(:pass(_, height)) { return true }
+    before.bar(key.0) == height
+      or (after.competitions.get(key.0) is some(held) and held.plan.has(height))
   })
 }
 

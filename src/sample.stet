@@ -23,8 +23,12 @@ const rows: List<Row> = [
 
 // Follows the card's own calls, and stops at the first try that has no mark yet.
 fn events(athlete_ids: [Text]) -> List<Event> {
+  claim result.all(keeps_to_plan)
+
   var card = Card(athlete_ids), entered = List<Event>()
   while next_event(card, athlete_ids) is some(event) {
+    invariant entered.all(keeps_to_plan)
+
     card = card.after(event) else panic("the sample follows the rules")
     entered.push(event)
   }
@@ -32,7 +36,11 @@ fn events(athlete_ids: [Text]) -> List<Event> {
   entered
 }
 
+spec fn keeps_to_plan(event: Event) -> Bool { event is not :pass(_, height) or plan.has(height) }
+
 fn next_event(card: Card, athlete_ids: [Text]) -> Event? {
+  claim result is not some(event) or keeps_to_plan(event)
+
   bar = card.bar else return :raise(plan[0])
   column = plan.find(bar) else panic("the sample keeps to its plan")
   for jumper in card.call_order() {
@@ -84,7 +92,9 @@ export mutation load(_: Staff, edit db: State, edit tx: Tx) -> Text {
       db.entries.row(key) == (old db).entries.row(key)
         or (key.0 == id
           and (old db).entries.row(key) is none
-          and db.entries.row(key)?.by == :official)
+          and db.entries.row(key) is some(added)
+          and added.by == :official
+          and keeps_to_plan(added.event))
     }
 
     db.entries.insert((id, tx.new_id()), Entry { event, by: :official, at: tx.now })

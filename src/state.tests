@@ -199,6 +199,18 @@ test "a late pass can't be slipped in earlier in the history" {
   expect not is_allowed("olga", :official, history: started, db => db.entries.put(("c", "!"), late))
 }
 
+test "no pass is saved for a height that's neither the bar's nor planned" {
+  history: List<Event> = [:raise(152)]
+  (height, broken) = each(
+    (Height(152), ""),
+    (Height(155), ""),
+    (Height(153), "a pass is for the bar's height or a planned one"),
+  )
+  pass = entry(:pass("a", height), :official)
+  expect broken_rule("olga", :official, history: history, db => db.entries.put(("c", "9"), pass))
+    == broken
+}
+
 test "an athlete takes back a pass only before the bar arrives" {
   history: List<Event> = [:raise(150), :pass("a", 150), :pass("a", 155)]
   expect not is_allowed("ann", :member, history: history, db => db.entries.remove(("c", "1")))
