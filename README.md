@@ -37,7 +37,7 @@ These stop at what the server sends. They leave out the letters in a cell, the c
 
 **Whatever mutation is called,** even one that's added later (src/rules.stet)
 - Only the athlete or the official enters a pass or a retirement, and only the official enters anything else. No entry is rewritten, and only the official removes one, apart from an athlete's own pass.
-- No pass is saved for a height that the bar has left, and only the official removes one that the bar has reached.
+- A pass is saved only for the bar's height or a planned one, and never for one that the bar has left. Only the official removes one that the bar has reached.
 - Only its official changes a competition or its start list, apart from an admin handing it over, and members withdrawing or, while entries are open, entering themselves.
 - Once the bar is set, no athlete is added, moved or removed, unless the whole competition is deleted.
 

@@ -3,13 +3,18 @@
 import calls
 import server/backend { Tx }
 import ../share/heights { Height, metres }
+import ./access
 import ./card { Event, Refusal }
 import ./state { Author, Entry, State }
 import ./transcript
 
-// Whether the rules of the high jump allow this as the competition's next entry.
+// Whether the rules of the high jump allow this as the competition's next entry. A pass also has to
+// be for the bar's height or a planned one.
 pub spec fn is_allowed(db: State, id: Str, event: Event) -> Bool {
   transcript.allows(db.start_order(id), db.saved_events(id), event)
+    and (event is not :pass(_, height)
+      or transcript.bar(db.saved_events(id)) == height
+      or (db.competitions.row(id) is some(held) and held.plan.has(height)))
 }
 
 // Whether the one difference in the entries is that this competition has gained this one.
@@ -27,11 +32,19 @@ pub spec fn is_added(before: State, after: State, id: Str, event: Event, by: Aut
 pub fn check(db: State, id: Str, event: Event) {
   claim succeeds == is_allowed(db, id, event)
 
+  if event is :pass(_, height) { check_is_announced(db, id, height) }
   var trial = db.card_of(id)
   proof transcript.card_agrees(trial, db.start_order(id), db.saved_events(id), event)
   trial.apply(event) catch refusal {
     name = db.athletes.get((id, event.athlete_id() else ""))?.name
     fail calls.invalid(explain(refusal, name else "That athlete"))
+  }
+}
+
+// A height that the bar has left is let through, for the card to refuse in better words.
+fn check_is_announced(db: State, id: Str, height: Height) {
+  if height > (db.bar(id) else 0) and not access.competition(db, id).plan.has(height) {
+    fail calls.invalid("{metres(height)} isn't one of the planned heights.")
   }
 }
 

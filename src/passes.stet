@@ -18,9 +18,7 @@ export mutation pass(
 ) {
   claim succeeds
     == (access.may_speak_for(old db, user, id, athlete_id)
-      and entries.is_allowed(old db, id, :pass(athlete_id, height))
-      and (transcript.bar((old db).saved_events(id)) == height
-        or ((old db).competitions.row(id) is some(held) and held.plan.has(height))))
+      and entries.is_allowed(old db, id, :pass(athlete_id, height)))
   claim if succeeds {
     any by: Author {
       entries.is_added(old db, db, id, :pass(athlete_id, height), by)
@@ -28,7 +26,6 @@ export mutation pass(
   }
 
   by = access.speaker_for(db, user, id, athlete_id)
-  check_is_announced(db, id, height)
   entries.add(edit db, edit tx, id, :pass(athlete_id, height), by)
 }
 
@@ -67,7 +64,6 @@ export mutation come_in_at(
   height: Height,
 ) {
   by = access.speaker_for(db, user, id, athlete_id)
-  check_is_announced(db, id, height)
   entries.check(db, id, :pass(athlete_id, height))  // They have to be free to jump at it.
   card = db.card_of(id)
   for lower in card.heights_ahead(access.competition(db, id).plan) {
@@ -98,11 +94,4 @@ export mutation retire(user: User, edit db: State, edit tx: Tx, id: Text, athlet
 
   by = access.speaker_for(db, user, id, athlete_id)
   entries.add(edit db, edit tx, id, :retire(athlete_id), by)
-}
-
-// A height that the bar has left is let through, for the card to refuse in better words.
-fn check_is_announced(db: State, id: Str, height: Height) {
-  if height > (db.bar(id) else 0) and not access.competition(db, id).plan.has(height) {
-    fail calls.invalid("{metres(height)} isn't one of the planned heights.")
-  }
 }
