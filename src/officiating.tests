@@ -145,3 +145,24 @@ test "Undo removes the official's last entry, and not an athlete's since"
     expect tab.texts(css("[role=menuitem]")) == ["Ann", "Cy"]
   })
 }
+
+test "a miss that a slow device also sent counts once, though another was removed meanwhile"
+    with scenarios, test_tabs {
+  play(() => {
+    meet = new_meet()
+    meet.raise(150)
+    meet.jump(meet.ann_id, 150, "X")  // This one is a mistake.
+    meet.jump(meet.bo_id, 150, "O")
+    meet.jump(meet.cy_id, 150, "O")
+    phone = meet.olga.open_tab("/competitions/{meet.id}", browser: "phone")
+    tablet = meet.olga.open_tab("/competitions/{meet.id}", browser: "tablet")
+    phone.set_network(:late_request(8s), only: "/_calls/scoring/record")
+    phone.click("Missed")
+    tablet.click("Missed")
+    tablet.click("Remove: Ann missed 1.50 on the 1st try")
+    tablet.click("Remove it")
+    expect card_rows(tablet)[2] == "– Ann|1|X||||||"
+    wait(20s)
+    expect card_rows(tablet)[2] == "– Ann|1|X||||||"
+  })
+}
