@@ -1,10 +1,12 @@
 import calls
+import random
 import tasks
 import server/scenarios { anonymous, kill, start, stored_rows }
 import ./account { signed_in }
 import ./main { play }
 import ./meet { Meet, guest, new_meet, refusal }
 import ./people { invited }
+import ./board
 import ./start_list
 import ./competitions
 import ./history
@@ -121,5 +123,32 @@ test "Passed is refused for an unplanned height that the bar has been taken back
     late_press = meet.recording(meet.ann_id, 157, 1, :passed)
     meet.olga.send(removing(meet, 0))
     expect refusal(meet.olga, late_press) == "1.57 isn't one of the planned heights."
+  })
+}
+
+// The tries come from the board, as the page's do, so this doesn't depend on how one is told apart.
+test "a try that has been recorded is never taken again, whatever is done in between" (seed: u32)
+    with scenarios {
+  set_time_limit(2m)
+  play(() => {
+    meet = new_meet()
+    var rng = random.new(seed), recorded = List<calls.ExportCall<()>>()
+    for _ in 0..16 {
+      shown = meet.olga.send(Server.board.get(meet.id))
+      entry_count = stored_rows("entries").size
+      if entry_count > 0 and rng.chance(0.25) {
+        _ = refusal(meet.olga, removing(meet, rng.below(entry_count)))
+      } else if rng.choice(shown.calls) is some(call) {
+        mark = Mark.all[rng.below(3)]
+        recording = Server.scoring.record(meet.id, Seen.of(call.turn), mark)
+        expect refusal(meet.olga, recording) == ""
+        recorded.push(recording)
+      } else if shown.stage is not :finished {
+        meet.raise(Height((shown.bar else 150) + 1))
+      }
+
+      for late_copy in recorded { expect refusal(meet.olga, late_copy) != "" }
+      if rng.chance(0.1) { meet.change_details(competitions.details("County final")) }
+    }
   })
 }
