@@ -31,7 +31,7 @@ Anyone can join, with a code that's mailed to them. Under People, officials invi
 These stop at what the server sends. They leave out the letters in a cell, the columns and every sentence.
 
 **Entering something** (src/scoring.stet, src/passes.stet)
-- A raise, a try, a pass, a retirement or the end is accepted exactly when the right person sends it and the rules allow it, and saves that one entry. A try also needs its right number at that height, and a pass has to be for the bar's height or a planned one.
+- A raise, a try, a pass, a retirement or the end is accepted exactly when the right person sends it and the rules allow it, and saves that one entry. A try also needs its right number at that height, and is refused if there's been a correction since the board that called it. A pass has to be for the bar's height or a planned one.
 - A pass can be taken back exactly until the bar reaches it or the competition is ended, and no other entry goes with it.
 - A correction removes one entry, and leaves a card that follows the rules. That a fair correction is accepted is only tested, and so is which passes an opening height enters.
 
@@ -39,6 +39,7 @@ These stop at what the server sends. They leave out the letters in a cell, the c
 - Only the athlete or the official enters a pass or a retirement, and only the official enters anything else. No entry is rewritten, and only the official removes one, apart from an athlete's own pass.
 - A pass is saved only for the bar's height or a planned one, and never for one that the bar has left. Only the official removes one that the bar has reached.
 - Only its official changes a competition or its start list, apart from an admin handing it over, and members withdrawing or, while entries are open, entering themselves.
+- Removing a try counts as a correction, and that count never comes down.
 - Once the bar is set, no athlete is added, moved or removed, unless the whole competition is deleted.
 
 **Who can learn what** (src/privacy.stet)
@@ -57,7 +58,7 @@ A change that breaks one of these is refused. They aren't proved.
 `stet test --scripts` covers the rest:
 - Every cell, every sentence about a tie and every forecast, against a plain model of a paper card (src/paper.tests). The generated competitions have early passes, passes taken back, retirements and corrections. Some go through the server, with opening heights and restarts (src/playing.tests).
 - That each of the store's rules refuses what it should (src/state.tests), since a rule that allows too much is proved too.
-- That a try is saved only once, with two devices, a lost reply or a restart.
+- That a try is saved only once, with two devices, a lost reply, a restart or a correction in between.
 - The start list's names and size, and that a competition is handed only to an official.
 - Everything on the screens, and the history's wording.
 - That no route shows an outsider an email address or an athlete's account (src/access.tests). That includes the routes which the proofs leave out, and any that are added. No table is `Private`, since the cards are public.

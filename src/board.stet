@@ -35,6 +35,11 @@ pub data Board {
 export query get(user: User?, db: State, id: Text) -> Board by anyone {
   claim succeeds == (db.competitions.row(id) is not none)
   claim if succeeds { shows(result, db.card_of(id), db.start_list(id)) }
+  claim if succeeds {
+    every call in result.calls {
+      db.competitions.row(id)?.corrections == call.turn.corrections
+    }
+  }
 
   competition = access.competition(db, id)
   (card, start_list, names) = (db.card_of(id), db.start_list(id), db.athlete_names(id))
@@ -54,7 +59,7 @@ export query get(user: User?, db: State, id: Text) -> Board by anyone {
     bar: card.bar,
     planned,
     columns,
-    calls: calls(card, names, shown_lines),
+    calls: calls(card, names, shown_lines, competition.corrections),
     lines: shown_lines,
     tiebreaks: standings.tiebreaks(placed),
   }
@@ -97,12 +102,12 @@ fn columns(history: [(Text, Entry)], card: Card, planned: [Height]) -> List<Heig
   shown.into_list().sorted()
 }
 
-fn calls(card: Card, names: Names, shown_lines: [Line]) -> List<Call> {
+fn calls(card: Card, names: Names, shown_lines: [Line], corrections: Int) -> List<Call> {
   bar = card.bar else return []
   card.call_order().map(jumper => {
     line = shown_lines.first_where(it => it.id == jumper.id) else panic("everyone has a line")
     Call {
-      turn: scoring.next_turn(jumper, bar),
+      turn: scoring.next_turn(jumper, bar, corrections),
       name: line.name,
       club: line.club,
       tries_left: line.tries_left,

@@ -33,7 +33,7 @@ fn details_of(saved: Competition) -> Details {
   }
 }
 
-fn Details.to_save(self, official_id: Str) -> Competition {
+fn Details.to_save(self, official_id: Str, corrections: Int) -> Competition {
   Competition {
     title: @title,
     venue: @venue,
@@ -41,6 +41,7 @@ fn Details.to_save(self, official_id: Str) -> Competition {
     plan: heights.parse_plan(@heights) else panic("its type has read it"),
     takes_entries: @takes_entries,
     official_id,
+    corrections,
   }
 }
 
@@ -103,7 +104,7 @@ export query list(user: User?, db: State, before: Text?) -> ListPage by anyone {
 
 export mutation create(_: Staff, edit db: State, edit tx: Tx, details: Details) -> Text {
   id = tx.new_id()
-  db.competitions.insert(id, details.to_save(tx.user_id))
+  db.competitions.insert(id, details.to_save(tx.user_id, 0))
   id
 }
 
@@ -129,7 +130,7 @@ export query setup(user: User, db: State, id: Text) -> Setup {
 
 export mutation update(user: User, edit db: State, id: Text, change: Edit<Details>) -> Details {
   saved = access.own_competition(db, user, id)
-  updated = change.over(details_of(saved)).to_save(saved.official_id)
+  updated = change.over(details_of(saved)).to_save(saved.official_id, saved.corrections)
   db.competitions.put(id, updated)
   details_of(updated)
 }

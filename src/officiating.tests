@@ -50,6 +50,18 @@ test "an athlete jumps out of turn, and then the order goes on" with scenarios, 
   })
 }
 
+test "an athlete who is brought forward is still up after someone else's try is undone"
+    with scenarios, test_tabs {
+  play(() => {
+    tab = started(new_meet())
+    for target in ["Missed", "Let Cy jump now", "Undo", "Remove it", "Cleared"] {
+      tab.click(target)
+    }
+
+    expect card_rows(tab)[..2] == ["1 Cy|3|O||||1.50|0|0", "– Ann|1|||||||"]
+  })
+}
+
 test "the official passes ahead and retires for an athlete who has no account"
     with scenarios, test_tabs {
   play(() => {

@@ -229,13 +229,13 @@ fn play_out(seed: Int) -> Text {
 }
 
 // The call that the page would make for this move.
-fn call_for(id: Str, paper: Paper, move: Move) -> calls.ExportCall<()> {
+fn call_for(id: Str, paper: Paper, corrections: Int, move: Move) -> calls.ExportCall<()> {
   match move {
     :enter(:raise(height)) => Server.scoring.raise(id, height)
     :enter(:attempt(athlete_id, height, outcome)) => {
       number = 1 + paper.row(athlete_id).cell(height).bytes.count(letter => letter == 'X')
       mark = if outcome is :cleared { scoring.Mark.cleared } else { :missed }
-      Server.scoring.record(id, Seen.of(Turn { athlete_id, height, number }), mark)
+      Server.scoring.record(id, Seen.of(Turn { athlete_id, height, number, corrections }), mark)
     }
     :enter(:pass(athlete_id, height)) => Server.passes.pass(id, athlete_id, height)
     :enter(:retire(athlete_id)) => Server.passes.retire(id, athlete_id)
@@ -274,15 +274,20 @@ test "the server agrees with a paper card, whoever makes a move" (seed: u32) wit
       paper.rows.push(Row { id: official.send(Server.start_list.add(id, guest(name))), name })
     }
 
+    var corrections = 0
     for _ in 0..60 {
       move = next_move(edit rng, paper)
       is_hers = move.own_choice_of() == fay_id
       by_fay = rng.chance(if is_hers { 0.7 } else { 0.1 })
       expected = if by_fay and not is_hers { none } else { after_move(paper, move) }
-      call = call_for(id, paper, move)
+      call = call_for(id, paper, corrections, move)
       answer = if by_fay { refusal(fay, call) } else { refusal(official, call) }
       expect (answer == "") == (expected is not none)
-      if expected is some(next) { paper = copy next }
+      if expected is some(next) {
+        paper = copy next
+        if move is :remove(_) { corrections += 1 }
+      }
+
       if rng.chance(0.02) {
         kill()
         start([])

@@ -56,6 +56,12 @@ pub State is saved_state.Stored {
       passes_keep_to_plan(before, after),
     )
     proved require kept_plan
+
+    kept_count = tx.keeps_rule(
+      "the count of corrections goes up when a try is removed, and never comes down",
+      counts_corrections(before, after),
+    )
+    proved require kept_count
   }
 
   fn invariants(before: State, after: State, edit checks: saved_state.Checks) {
@@ -130,6 +136,20 @@ fn passes_keep_to_plan(before: State, after: State) -> Bool {
     if later?.event is not some(:pass(_, height)) { return true }
     before.bar(key.0) == height
       or (after.competitions.get(key.0) is some(held) and held.plan.has(height))
+  })
+}
+
+// `scoring.record` relies on this to refuse a late copy of a try.
+fn counts_corrections(before: State, after: State) -> Bool {
+  never_falls = after.competitions.all_changes(before.competitions, (_, earlier, later) => {
+    (some(was), some(now)) = (earlier, later) else return true
+    now.corrections >= was.corrections
+  })
+
+  never_falls and after.entries.all_changes(before.entries, (key, earlier, _) => {
+    if earlier?.event is not some(:attempt(_, _, _)) { return true }
+    now = after.competitions.get(key.0) else return true
+    before.competitions.get(key.0)?.corrections != now.corrections
   })
 }
 

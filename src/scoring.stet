@@ -6,12 +6,13 @@ import ./access
 import ./card { Event }
 import ./entries
 import ./jumper { Jumper }
-import ./state { State }
+import ./state { Competition, State }
 import ./transcript
 
 // One particular try. It has its number at that height, so that two devices which both record it
-// can't use up two of the athlete's tries.
-pub data Turn { athlete_id: Text, height: Height, number: Int }
+// can't use up two of the athlete's tries. A correction can free a number, so it also has the
+// competition's count of those.
+pub data Turn { athlete_id: Text, height: Height, number: Int, corrections: Int = 0 }
 
 pub type Mark = cleared | missed | passed
 
@@ -23,8 +24,8 @@ fn Turn.event(self, mark: Mark) -> Event {
   }
 }
 
-pub fn next_turn(jumper: Jumper, height: Height) -> Turn {
-  Turn { athlete_id: jumper.id, height, number: jumper.misses_at(height) + 1 }
+pub fn next_turn(jumper: Jumper, height: Height, corrections: Int) -> Turn {
+  Turn { athlete_id: jumper.id, height, number: jumper.misses_at(height) + 1, corrections }
 }
 
 export mutation raise(user: User, edit db: State, edit tx: Tx, id: Text, height: Height) {
@@ -57,16 +58,17 @@ export mutation record(
   claim succeeds
     == (access.is_the_official(old db, user, id)
       and entries.is_allowed(old db, id, event)
-      and seen.value.number == misses + 1)
+      and seen.value.number == misses + 1
+      and (old db).competitions.row(id)?.corrections == seen.value.corrections)
   claim if succeeds { entries.is_added(old db, db, id, event, :official) }
 
-  _ = access.own_competition(db, user, id)
+  competition = access.own_competition(db, user, id)
   turn = seen.value
   if db.card_of(id).jumper(turn.athlete_id) is some(jumper) {
     prove jumper.attempts == transcript.attempts(db.saved_events(id), athlete_id)
     prove jumper.misses_at(height) == misses
     seen.check_unchanged(
-      next_turn(jumper, turn.height),
+      next_turn(jumper, turn.height, competition.corrections),
       message: "That try has just been recorded or corrected somewhere else. Check the card.",
     )
   }
@@ -92,12 +94,13 @@ export mutation remove(user: User, edit db: State, id: Text, entry_id: Text) {
       and transcript.is_lawful(db.start_order(id), db.saved_events(id))
   }
 
-  _ = access.own_competition(db, user, id)
+  saved = access.own_competition(db, user, id)
   if not db.entries.has((id, entry_id)) {
     fail calls.invalid("That entry has already been removed.")
   }
 
   db.entries.remove((id, entry_id))
+  db.competitions.put(id, Competition { ..saved, corrections: saved.corrections + 1 })
   if db.replay(id) is none {
     fail calls.invalid(
       "Later entries depend on that one. Remove them first, starting with the latest."

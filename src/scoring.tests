@@ -120,9 +120,12 @@ test "Passed is refused for an unplanned height that the bar has been taken back
   play(() => {
     meet = new_meet()
     meet.raise(157)
-    late_press = meet.recording(meet.ann_id, 157, 1, :passed)
     meet.olga.send(removing(meet, 0))
-    expect refusal(meet.olga, late_press) == "1.57 isn't one of the planned heights."
+    turn = Turn { athlete_id: meet.ann_id, height: 157, number: 1, corrections: 1 }
+    expect refusal(meet.olga, Server.scoring.record(meet.id, Seen.of(turn), :passed))
+      == "1.57 isn't one of the planned heights."
+    expect refusal(meet.olga, meet.recording(meet.ann_id, 157, 1, :passed))
+      == "That try has just been recorded or corrected somewhere else. Check the card."
   })
 }
 

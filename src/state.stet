@@ -29,6 +29,7 @@ pub data Competition {
   plan: Plan,
   takes_entries: Bool,  // whether members may put themselves on the start list
   official_id: Text,
+  corrections: Int = 0,  // how many entries its official has removed
 }
 
 pub data CompetitionIndexes { date: store.Index<time.Date> }

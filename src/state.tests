@@ -190,8 +190,23 @@ test "no entry is rewritten, and an athlete can't remove a miss" {
     history: history,
     db => db.entries.put(("c", "1"), cleared),
   )
-  expect not is_allowed("ann", :member, history: history, db => db.entries.remove(("c", "1")))
-  expect is_allowed("olga", :official, history: history, db => db.entries.remove(("c", "1")))
+  expect broken_rule("ann", :member, history: history, db => db.entries.remove(("c", "1")))
+    == removal_rule
+  expect is_allowed("olga", :official, history: history, db => correct(edit db, "1"))
+}
+
+fn correct(edit db: State, entry_id: Str) {
+  db.entries.remove(("c", entry_id))
+  db.competitions.put("c", Competition { ..olgas, corrections: 1 })
+}
+
+test "a try isn't removed without counting the correction, and the count isn't lowered" {
+  history: List<Event> = [:raise(150), :attempt("a", 150, :missed)]
+  rule = "the count of corrections goes up when a try is removed, and never comes down"
+  expect broken_rule("olga", :official, history: history, db => db.entries.remove(("c", "1")))
+    == rule
+  lowered = Competition { ..olgas, corrections: -1 }
+  expect broken_rule("olga", :official, db => db.competitions.put("c", lowered)) == rule
 }
 
 test "a late pass can't be slipped in earlier in the history" {
@@ -230,9 +245,9 @@ test "a correction can't remove what later entries depend on" {
     :raise(150), :retire("d"), :retire("y"), miss_at[0], miss_at[0], :attempt("a", 150, :cleared),
     :raise(155), miss_at[1], miss_at[1],
   ]
-  expect broken_rule("olga", :official, history: history, db => db.entries.remove(("c", "5")))
+  expect broken_rule("olga", :official, history: history, db => correct(edit db, "5"))
     == "every card follows the rules of the high jump"
-  expect is_allowed("olga", :official, history: history, db => db.entries.remove(("c", "4")))
+  expect is_allowed("olga", :official, history: history, db => correct(edit db, "4"))
 }
 
 test "an athlete who has passed can't be removed without their pass" {

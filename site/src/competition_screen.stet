@@ -20,7 +20,8 @@ view CompetitionScreen(id: Text) at "/competitions/{id}" in Frame {
 
   // The official may let someone take one try out of turn.
   var brought_forward: Turn? = none
-  live call = @board.calls.first_where(it => it.turn == @brought_forward) else @board.calls.first()
+  live call =
+    @board.calls.first_where(it => is_same_try(it.turn, @brought_forward)) else @board.calls.first()
 
   <main
     class="flow competition"
@@ -50,6 +51,11 @@ view CompetitionScreen(id: Text) at "/competitions/{id}" in Frame {
       <Latest id={id} history={@recent}/>
     </div>
   </main>
+}
+
+// An athlete who has been brought forward stays there while the official corrects something else.
+fn is_same_try(turn: Turn, chosen: Turn?) -> Bool {
+  chosen is some(earlier) and turn == Turn { ..earlier, corrections: turn.corrections }
 }
 
 view Heading(board: Board) {
