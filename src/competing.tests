@@ -139,3 +139,15 @@ test "nobody is asked to enter while entries are closed" with scenarios, test_ta
     expect headline(tab) == ""
   })
 }
+
+test "an athlete who comes in just as the bar is set hasn't passed its height"
+    with scenarios, test_tabs {
+  play(() => {
+    meet = new_meet()
+    tab = meet.ann.open_tab("/competitions/{meet.id}")
+    meet.raise(150)
+    wait(2s)
+    tab.click("Come in at this height")
+    expect headline(tab) == "You're up, at 1.50"
+  })
+}
