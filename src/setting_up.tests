@@ -61,6 +61,7 @@ test "an admin takes over a competition, and then deletes it" with scenarios, te
       .is_visible("Only its official or an admin can hand over a competition.")
     tab = signed_in("admin").open_tab("/competitions/{meet.id}/setup")
     expect not tab.is_visible("Delete competition")
+    tab.type("New official", "Admin (admin@example.com)")
     tab.click(role(:button, "Hand over"))
     expect tab.is_visible("Official: Admin")
     tab.click("Set-up")
@@ -87,6 +88,7 @@ test "an official who hands over is left watching" with scenarios, test_tabs {
   play(() => {
     meet = new_meet()
     tab = meet.olga.open_tab("/competitions/{meet.id}/setup")
+    tab.type("New official", "Admin (admin@example.com)")
     tab.click(role(:button, "Hand over"))
     expect tab.is_visible("Official: Admin") and not tab.is_visible("Set the bar")
   })

@@ -93,7 +93,9 @@ pub view Choices(board: Board, line: Line) {
     if line.best is none and line.tries_left == 3 and @openings.size > 1 {
       <form class="row" on.submit={await Server.passes.come_in_at(board.id, line.id, form)}>
         <div>
-          <select name="height" aria-label="Opening height">
+          // It starts blank, since the first height changes whenever the bar moves.
+          <select name="height" aria-label="Opening height" required>
+            <option value="">"Choose…"</option>
             for height in @openings { <option value="{height}">{metres(height)}</option> }
           </select>
         </div>

@@ -60,7 +60,9 @@ view Handover(id: Text, setup: Setup, everyone: [Person]) {
     } else {
       <form class="row" on.submit={hand_over(form)}>
         <div>
-          <select name="official_id" aria-label="New official">
+          // It starts blank, since who comes first can change just before a press.
+          <select name="official_id" aria-label="New official" required>
+            <option value="">"Choose…"</option>
             for person in @successors {
               <option value={person.id}>"{person.name} ({person.email})"</option>
             }
