@@ -142,3 +142,12 @@ test "if two members enter under one name at once, only one is taken" with scena
     expect order(meet) == "Ann Bo Cy Di"
   })
 }
+
+test "a second space doesn't make a name different" with scenarios {
+  play(() => {
+    meet = new_meet()
+    _ = meet.olga.send(Server.start_list.add(meet.id, guest("Di Lee")))
+    expect refusal(joined("di"), Server.start_list.enter(meet.id, "Di  Lee", ""))
+      .starts_with("That name is already")
+  })
+}
