@@ -1,5 +1,5 @@
 import tasks
-import server/scenarios
+import server/scenarios { TestClient }
 import ./account { joined, signed_in }
 import ./competitions { Details, details }
 import ./main { play }
@@ -149,5 +149,71 @@ test "a second space doesn't make a name different" with scenarios {
     _ = meet.olga.send(Server.start_list.add(meet.id, guest("Di Lee")))
     expect refusal(joined("di"), Server.start_list.enter(meet.id, "Di  Lee", ""))
       .starts_with("That name is already")
+  })
+}
+
+// What a browser draws as one space, and as nothing.
+const gaps: List<Text> = [" ", "  ", "\t", "\n", "\u{a0}", "\u{2009}", " \u{200b} "]
+
+const unseen: List<Text> = [
+  "",
+  "\u{ad}",
+  "\u{200b}",
+  "\u{200d}",
+  "\u{200e}",
+  "\u{2060}",
+  "\u{fe0f}",
+]
+
+// Tries each way that a name gets on a start list, and returns the refusals.
+fn answers_to(meet: Meet, member: TestClient, name: UserName) -> List<Text> {
+  [
+    refusal(member, Server.start_list.enter(meet.id, name, "")),
+    refusal(meet.olga, Server.start_list.add(meet.id, guest(name))),
+    refusal(
+      meet.olga,
+      Server.start_list.update(meet.id, meet.cy_id, Edit.of(guest("Cy"), guest(name))),
+    ),
+  ]
+}
+
+test "a name is refused if it's drawn like one on the list, however it's spelled" with scenarios {
+  play(() => {
+    (meet, di) = (new_meet(), joined("di"))
+    _ = meet.olga.send(Server.start_list.add(meet.id, guest("Zoë Lee")))
+    for gap in gaps {
+      for hidden in unseen {
+        for name in ["Zoë{gap}L{hidden}ee", "{hidden}{gap}ZOe{hidden}\u{308} Lee{gap}{hidden}"] {
+          expect answers_to(meet, di, UserName(name))
+            .all(it => it.starts_with("That name is already"))
+        }
+      }
+    }
+  })
+}
+
+// U+202E draws "nnA" as "Ann", and then the rest of any sentence about them backwards.
+test "a name is refused if it can't be read as it's written" with scenarios {
+  play(() => {
+    name = each("\u{200e}", "\u{ad} \u{3164}", "\u{202e}nnA", "Di\u{2067}", "Ann\u{1}")
+    expect answers_to(new_meet(), joined("di"), UserName(name))
+      .all(it => it == "That name has characters that can't be seen. Type it again.")
+  })
+}
+
+test "names that read differently are all taken, in any script" with scenarios {
+  play(() => {
+    meet = new_meet()
+    for name in [
+      "Zoe Lee",
+      "Zoë Lee",
+      "Zoe L. Ee",
+      "ZoeLee",
+      "李 玲",
+      "علی\u{200c}رضا",
+      "דנה\u{200f}",
+    ] {
+      expect refusal(meet.olga, Server.start_list.add(meet.id, guest(UserName(name)))) == ""
+    }
   })
 }
