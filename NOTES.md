@@ -35,7 +35,7 @@ The competition:
 - A pass gives up the rest of that height, even after a miss.
 - The start list is fixed once the bar is set, though the official can still correct a name, a club or an account. An account has at most one place on a start list.
 - A competition is over when everyone is out or has retired, or when the official ends it. The last athlete left may go on jumping.
-- Two athletes on a start list can't have the same name.
+- Two athletes on a start list can't have the same name. Case, spacing and invisible characters don't make a name different. A name can't be all invisible, or have control characters, such as those that reverse text.
 - The official can remove any entry that the later ones don't depend on. Removing a raise puts the bar back, and removing the end reopens the competition.
 - Its official can delete a competition at any time, with its results.
 - A competition's date is only a label. It can be scored before or after that day.

@@ -73,7 +73,7 @@ export mutation update(
   _ = access.own_competition(db, user, id)
   saved = access.athlete(db, id, athlete_id)
   entrant = change.over(entrant_of(saved))
-  check_name(db, id, entrant.name, except: athlete_id)
+  if entrant.name != saved.name { check_name(db, id, entrant.name, except: athlete_id) }
   if entrant.account_id != saved.account_id { check_account(db, id, entrant.account_id) }
   db.athletes.put((id, athlete_id), Athlete {
     ..saved,
@@ -123,13 +123,33 @@ fn check_not_started(db: State, id: Str) {
 
 // Athletes are called by name, so two with the same one would be confused.
 fn check_name(db: State, id: Str, name: Str, except: Str) {
-  wanted = unicode.name_key(name)
-  if db.start_list(id).any(it => it.id != except and unicode.name_key(it.name) == wanted) {
+  wanted = as_drawn(name)
+  if wanted.is_empty() or name.chars.list().any(garbles_text) {
+    fail calls.invalid("That name has characters that can't be seen. Type it again.", field: "name")
+  }
+
+  if db.start_list(id).any(it => it.id != except and as_drawn(it.name) == wanted) {
     fail calls.invalid(
       "That name is already on the start list. If it's someone else's, add an initial.",
       field: "name",
     )
   }
+}
+
+// Leaves out what a reader wouldn't notice: case, invisible characters and the width of a gap.
+fn as_drawn(name: Str) -> Text {
+  var visible = ""
+  for char in name.chars {
+    if not unicode.is_default_ignorable(char) { visible.push_char(char) }
+  }
+
+  unicode.name_key(unicode.words(visible).join(" "))
+}
+
+// The two ranges change the direction of whatever follows, such as the rest of a sentence.
+fn garbles_text(char: Char) -> Bool {
+  char is '\u{202a}'..='\u{202e}' | '\u{2066}'..='\u{2069}'
+    or (unicode.category(char) is :control and not char.is_space())
 }
 
 fn check_account(db: State, id: Str, account_id: Text?) {
