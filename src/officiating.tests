@@ -1,6 +1,7 @@
 // What the official does, through the page.
 import test_tabs { BrowserTab, css, role }
 import server/scenarios { kill, start, wait }
+import ./competitions { Details, details }
 import ./main { play }
 import ./meet { Meet, new_meet }
 import ./passes
@@ -176,5 +177,27 @@ test "a miss that a slow device also sent counts once, though another was remove
     expect card_rows(tablet)[2] == "– Ann|1|X||||||"
     wait(20s)
     expect card_rows(tablet)[2] == "– Ann|1|X||||||"
+  })
+}
+
+fn long_meet() -> Meet {
+  meet = new_meet()
+  meet.change_details(Details {
+    ..details("County final"),
+    heights: "150 151 152 153 154 155 156 157 158 159 160 161 162",
+  })
+
+  meet
+}
+
+test "Undo is still offered after an athlete has chosen a high opening height"
+    with scenarios, test_tabs {
+  play(() => {
+    meet = long_meet()
+    tab = started(meet)
+    tab.click("Missed")
+    meet.bo.send(Server.passes.come_in_at(meet.id, meet.bo_id, 160))
+    wait(2s)
+    expect tab.is_visible("Undo")
   })
 }
