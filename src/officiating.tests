@@ -1,6 +1,7 @@
 // What the official does, through the page.
 import test_tabs { BrowserTab, css, role }
-import server/scenarios { kill, start, wait }
+import server/scenarios { kill, start, stored_rows, wait }
+import ../share/heights { Height }
 import ./competitions { Details, details }
 import ./main { play }
 import ./meet { Meet, new_meet }
@@ -199,5 +200,24 @@ test "Undo is still offered after an athlete has chosen a high opening height"
     meet.bo.send(Server.passes.come_in_at(meet.id, meet.bo_id, 160))
     wait(2s)
     expect tab.is_visible("Undo")
+  })
+}
+
+test "Undo goes back through the official's entries, however many of the athletes' lie between"
+    with scenarios, test_tabs {
+  play(() => {
+    (meet, earlier, later) = (long_meet(), each(0, 4, 12), each(0, 4, 8, 12))
+    meet.raise(150)
+    meet.bo.send(Server.passes.come_in_at(meet.id, meet.bo_id, Height(150 + earlier)))
+    meet.jump(meet.cy_id, 150, "X")
+    meet.ann.send(Server.passes.come_in_at(meet.id, meet.ann_id, Height(150 + later)))
+    tab = meet.olga.open_tab("/competitions/{meet.id}")
+    for told in ["Cy missed 1.50 on the 1st try", "The bar was set at 1.50"] {
+      expect tab.texts(css(".toolbar .latest")) == [Text(told)]
+      tab.click("Undo")
+      tab.click("Remove it")
+    }
+
+    expect not tab.is_visible("Undo") and stored_rows("entries").size == earlier + later
   })
 }
