@@ -40,10 +40,7 @@ view CompetitionScreen(id: Text) at "/competitions/{id}" in Frame {
       }
     </Arena>
     if @board.viewer.is_official {
-      <Toolbar
-        board={@board}
-        latest={@recent.latest_first.first_where(it => not it.is_by_athlete)}
-      />
+      <Toolbar board={@board} latest={@recent.officials_latest}/>
     }
     <CardTable board={@board}/>
     <div class="columns">
