@@ -221,3 +221,13 @@ test "Undo goes back through the official's entries, however many of the athlete
     expect not tab.is_visible("Undo") and stored_rows("entries").size == earlier + later
   })
 }
+
+test "undoing a retirement doesn't bring that athlete's choices back up" with scenarios, test_tabs {
+  play(() => {
+    tab = started(new_meet())
+    tab.click("Pass ahead or retire")
+    tab.click(role(:menuitem, "Cy"))
+    for target in ["Retire", "Yes, retire", "Undo", "Remove it"] { tab.click(target) }
+    expect not tab.is_visible("Done")
+  })
+}
