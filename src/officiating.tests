@@ -3,9 +3,11 @@ import test_tabs { BrowserTab, css, role }
 import server/scenarios { kill, start, stored_rows, wait }
 import ../share/heights { Height }
 import ./competitions { Details, details }
+import ./history
 import ./main { play }
 import ./meet { Meet, new_meet }
 import ./passes
+import ./scoring
 import ./watching { card_rows }
 
 fn called(tab: BrowserTab) -> Text { tab.texts(css(".news h2")).join("") }
@@ -229,5 +231,27 @@ test "undoing a retirement doesn't bring that athlete's choices back up" with sc
     tab.click(role(:menuitem, "Cy"))
     for target in ["Retire", "Yes, retire", "Undo", "Remove it"] { tab.click(target) }
     expect not tab.is_visible("Done")
+  })
+}
+
+test "an athlete's dialog closes for good when they can't jump any more, however that comes about"
+    with scenarios, test_tabs {
+  play(() => {
+    meet = new_meet()
+    tab = started(meet)
+    tab.click("Pass ahead or retire")
+    tab.click(role(:menuitem, "Bo"))
+    match each("goes out", "retires", "is ended") {
+      "goes out" => meet.jump(meet.bo_id, 150, "XXX")
+      "retires" => meet.bo.send(Server.passes.retire(meet.id, meet.bo_id))
+      else => meet.olga.send(Server.scoring.end(meet.id))
+    }
+
+    wait(2s)
+    expect not tab.is_visible("Done")
+    latest = meet.olga.send(Server.history.get(meet.id, 1)).latest_first[0]
+    meet.olga.send(Server.scoring.remove(meet.id, latest.id))
+    wait(2s)
+    expect not tab.is_visible("Done") and tab.is_visible("Cleared")
   })
 }
