@@ -107,7 +107,15 @@ fn suggested(board: Board) -> Height {
 // `latest` is the entry that Undo would remove.
 pub view Toolbar(board: Board, latest: Told?) {
   var athlete_id: Text? = none
-  live still_in = board.lines.filter(line => line.status is not :out | :retired)
+  live still_in = board.lines.filter(line => board.stage is not :finished and line.status is not :out | :retired)
+  live chosen = @still_in.first_where(it => it.id == @athlete_id)
+
+  // Otherwise a correction that brought them back would open their dialog again.
+  task forget_athlete_who_has_left {
+    run while @chosen is none
+
+    @athlete_id = none
+  }
 
   <div class="row toolbar">
     if latest is some(told) {
@@ -116,7 +124,7 @@ pub view Toolbar(board: Board, latest: Told?) {
       </button>
       <span class="muted latest">{told.text}</span>
     }
-    if board.stage is not :finished and not @still_in.is_empty() {
+    if not @still_in.is_empty() {
       <menus.Menu class="end">
         view label() { "Pass ahead or retire" <Icon name={icons.chevron_down}/> }
         for line in @still_in.sorted_by(it => it.start_order) {
@@ -128,7 +136,7 @@ pub view Toolbar(board: Board, latest: Told?) {
       <button class="ghost" on.click={await end(board.id)}>"End competition"</button>
     }
   </div>
-  if @still_in.first_where(it => it.id == @athlete_id) is some(line) {
+  if @chosen is some(line) {
     <dialog.Dialog aria-label={line.name} on.close={@athlete_id = none}>
       <div class="stack">
         <h2>{line.name}</h2>
