@@ -49,6 +49,7 @@ test "an athlete jumps out of turn, and then the order goes on" with scenarios, 
   play(() => {
     tab = started(new_meet())
     tab.click("Let Cy jump now")
+    expect tab.texts(css(".is-called .name")) == ["Cy"]
     tab.click("Missed")
     expect card_rows(tab)[2] == "– Cy|3|X||||||" and called(tab) == "Ann Harriers"
   })
