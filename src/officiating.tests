@@ -55,6 +55,22 @@ test "an athlete jumps out of turn, and then the order goes on" with scenarios, 
   })
 }
 
+test "the name that's called, the line that's highlighted and the line that's marked all agree"
+    with scenarios, test_tabs {
+  play(() => {
+    meet = new_meet()
+    tab = started(meet)
+    for _ in 0..2 {
+      waiting = tab.texts(css(".queue .who"))
+      if waiting.get(each(0, 1, 2)) is some(name) { tab.click("Let {name} jump now") }
+      highlighted = tab.texts(css(".is-called .name")).join(" and ")
+      expect called(tab).words().list().first() == highlighted
+      tab.click("Missed")
+      expect tab.texts(css(".entries p"))[0].starts_with("{highlighted} missed")
+    }
+  })
+}
+
 test "an athlete who is brought forward is still up after someone else's try is undone"
     with scenarios, test_tabs {
   play(() => {
