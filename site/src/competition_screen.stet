@@ -42,7 +42,7 @@ view CompetitionScreen(id: Text) at "/competitions/{id}" in Frame {
     if @board.viewer.is_official {
       <Toolbar board={@board} latest={@recent.officials_latest}/>
     }
-    <CardTable board={@board}/>
+    <CardTable board={@board} called_id={@call?.turn.athlete_id}/>
     <div class="columns">
       <Tiebreaks board={@board}/>
       <Latest id={id} history={@recent}/>
