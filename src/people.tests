@@ -1,10 +1,13 @@
 import test_tabs { open_tab }
 import server/scenarios { TestClient, anonymous, checkpoint }
 import ./account { mailed_code, signed_in }
+import ./competitions
 import ./main { play }
+import ./meet { guest, new_meet, refusal }
 import ./people
 import ./reset
 import ./roles { Role }
+import ./start_list { Entrant }
 
 // Returns someone whom the admin has invited, and their account's id.
 pub fn invited(name: Str, role: Role = :member) -> (TestClient, Text) {
@@ -55,5 +58,27 @@ test "an admin can disable another, even the first, but not themselves" with sce
     ann.send(Server.people.set_disabled(id_of(ann, "admin"), true))
     expect first.send(Server.people.list()) fails e and e.kind is :signed_out
     expect ann.send(Server.people.set_disabled(ann_id, true)) fails e and e.kind is :forbidden
+  })
+}
+
+test "an invitation isn't deleted while a competition relies on that account" with scenarios {
+  play(() => {
+    (meet, admin) = (new_meet(), signed_in("admin"))
+    admin.send(Server.people.invite("di", "di@example.com", :official))
+    di_id = id_of(admin, "di")
+    if each(true, false) {
+      _ = meet.olga.send(Server.start_list.add(meet.id, Entrant {
+        ..guest("Di"),
+        account_id: di_id,
+      }))
+    } else {
+      meet.olga.send(Server.competitions.hand_over(meet.id, di_id))
+    }
+
+    expect refusal(admin, Server.people.withdraw(di_id))
+      == "That account is an athlete's or the official's in County final. Change that first."
+    admin.send(Server.competitions.hand_over(meet.id, id_of(admin, "admin")))
+    admin.send(Server.competitions.delete(meet.id))
+    expect refusal(admin, Server.people.withdraw(di_id)) == ""
   })
 }
