@@ -17,6 +17,13 @@ pub State is saved_state.Stored {
       only_own_name or tx.role >= Role.official.rank(),
     )
 
+    // This isn't an invariant, since an earlier release could save rows that break it.
+    keeps_used_accounts = names.all_changes(before.names, (member_id, _, later) => {
+      later is not none or after.competition_with(member_id) is none
+    })
+
+    tx.guard_rule("an athlete's or an official's account isn't deleted", keeps_used_accounts)
+
     kept_competitions = tx.keeps_rule(
       "only its official can change a competition, though an admin can hand it over",
       only_own_competitions(before, after, tx),

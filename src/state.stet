@@ -150,6 +150,17 @@ pub fn State.athlete_id_of(self, competition_id: Str, user_id: Str) -> Text? {
   key.1
 }
 
+// Some competition that this user is the official of or an athlete in. It may read them all.
+pub fn State.competition_with(self, user_id: Str) -> Competition? {
+  for row in @competitions.all() {
+    if row.value().official_id == user_id or @athlete_id_of(row.key(), user_id) is not none {
+      return row.value()
+    }
+  }
+
+  none
+}
+
 // With their ids, oldest first.
 pub fn State.history(self, competition_id: Str) -> List<(Text, Entry)> {
   claim result.map(it => it.1.event) == @saved_events(competition_id)

@@ -21,6 +21,7 @@ fn entry(event: Event, by: Author) -> Entry { Entry { event, by, at: Moment.epoc
 // called "closed" and takes no entries.
 fn broken_rule(user_id: Str, role: Role, history: [Event] = [], make_edit: fn(edit State)) -> Text {
   var before = State {}
+  for id in ["olga", "otto", "ann", "di", "ed"] { before.names.insert(id, "Someone") }
   before.competitions.insert("c", olgas)
   before.athletes.insert(("c", "a"), athlete("ann"))
   before.athletes.insert(("c", "d"), athlete("di"))
@@ -56,6 +57,13 @@ test "only an official can set someone else's name" {
   expect is_allowed("ann", :member, db => db.names.put("ann", "Ann"))
   expect not is_allowed("bo", :member, db => db.names.put("ann", "Ann"))
   expect is_allowed("bo", :official, db => db.names.put("ann", "Ann"))
+}
+
+test "an account isn't deleted while it's an athlete's or an official's" {
+  id = each("olga", "otto", "ann", "di")
+  expect broken_rule("ada", :admin, db => db.names.remove(id))
+    == "an athlete's or an official's account isn't deleted"
+  expect is_allowed("ada", :admin, db => db.names.remove("ed"))
 }
 
 test "only its official can create or change a competition" {
