@@ -39,4 +39,5 @@ The competition:
 - The official can remove any entry that the later ones don't depend on. Removing a raise puts the bar back, and removing the end reopens the competition.
 - Its official can delete a competition at any time, with its results.
 - A competition's date is only a label. It can be scored before or after that day.
+- An invitation can't be deleted while its account is an athlete's or a competition's official's. It can be disabled.
 - An official who loses that role can no longer change their competitions, which an admin can hand to someone else.

@@ -52,7 +52,7 @@ All but the sport's rules take Stet's store and its sign-in on trust, including 
 A change that breaks one of these is refused. They aren't proved.
 - Every card still replays from its entries. The board would panic on one that didn't.
 - Every athlete and entry belongs to a competition, and no account is on a start list twice.
-- Only an official sets someone else's name.
+- Only an official sets someone else's name, and no account is deleted while it's an athlete's or an official's.
 
 ## What's only tested
 `stet test --scripts` covers the rest:

@@ -12,7 +12,13 @@ pub type Kind = bar | cleared | missed | other
 pub data Told { key id: Text, kind: Kind, text: Text, is_by_athlete: Bool, at: Moment }
 
 // `total` and `officials_latest` go by all the entries, including those that were left out.
-pub data History { title: Text, may_correct: Bool, total: Int, officials_latest: Told?, latest_first: List<Told> }
+pub data History {
+  title: Text,
+  may_correct: Bool,
+  total: Int,
+  officials_latest: Told?,
+  latest_first: List<Told>,
+}
 
 export query get(user: User?, db: State, id: Text, limit: Size?) -> History by anyone {
   title = access.competition(db, id).title
@@ -21,7 +27,13 @@ export query get(user: User?, db: State, id: Text, limit: Size?) -> History by a
   officials_latest = copy told.last_where(it => not it.is_by_athlete)
   told.reverse()
   told.truncate(min(limit else total, total))
-  History { title, may_correct: access.viewer(db, user, id).is_official, total, officials_latest, latest_first: told }
+  History {
+    title,
+    may_correct: access.viewer(db, user, id).is_official,
+    total,
+    officials_latest,
+    latest_first: told,
+  }
 }
 
 fn tell_all(names: Names, history: [(Text, Entry)]) -> List<Told> {

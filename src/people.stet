@@ -82,6 +82,12 @@ Invitation is backend.Change {
 // Removes someone who hasn't accepted, which ends their link and frees their address.
 export mutation withdraw(staff: Staff, edit db: State, edit tx: Tx, id: Text) {
   members.withdraw_invitation(edit tx, id, members.as_staff(staff), database)
+  if db.competition_with(id) is some(held) {
+    fail calls.invalid(
+      "That account is an athlete's or the official's in {held.title}. Change that first."
+    )
+  }
+
   db.names.remove(id)
 }
 

@@ -107,7 +107,8 @@ fn suggested(board: Board) -> Height {
 // `latest` is the entry that Undo would remove.
 pub view Toolbar(board: Board, latest: Told?) {
   var athlete_id: Text? = none
-  live still_in = board.lines.filter(line => board.stage is not :finished and line.status is not :out | :retired)
+  live still_in =
+    board.lines.filter(line => board.stage is not :finished and line.status is not :out | :retired)
   live chosen = @still_in.first_where(it => it.id == @athlete_id)
 
   // Otherwise a correction that brought them back would open their dialog again.
