@@ -31,9 +31,10 @@ Anyone can join, with a code that's mailed to them. Under People, officials invi
 These stop at what the server sends. They leave out the letters in a cell, the columns and every sentence.
 
 **Entering something** (src/scoring.stet, src/passes.stet)
-- A raise, a try, a pass, a retirement or the end is accepted exactly when the right person sends it and the rules allow it, and saves that one entry. A try also needs its right number at that height, and is refused if there's been a correction since the board that called it. A pass has to be for the bar's height or a planned one.
+- A raise, a try, a pass, a retirement or the end is accepted exactly when the right person sends it and the rules allow it, and saves that one entry, as theirs. A try also needs its right number at that height, and is refused if the count of corrections has changed since the board that called it. A pass has to be for the bar's height or a planned one.
 - A pass can be taken back exactly until the bar reaches it or the competition is ended, and no other entry goes with it.
-- A correction removes one entry, and leaves a card that follows the rules. That a fair correction is accepted is only tested, and so is which passes an opening height enters.
+- A correction removes one entry. It's accepted exactly when the official sends it and the entries that are left follow the rules.
+- Choosing an opening height adds nothing but that athlete's passes for lower heights. That it adds all of them is only tested.
 
 **Whatever mutation is called,** even one that's added later (src/rules.stet)
 - Only the athlete or the official enters a pass or a retirement, and only the official enters anything else. No entry is rewritten, and only the official removes one, apart from an athlete's own pass.

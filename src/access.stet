@@ -20,7 +20,7 @@ pub fn officiates(user: User, saved: Competition) -> Bool {
   saved.official_id == user.id and user.role >= Role.official.rank()
 }
 
-// The claims on the mutations use these two, which share no code with the tests that they judge.
+// The claims on the mutations use these three, which share no code with the tests that they judge.
 pub spec fn is_the_official(db: State, user: User, id: Str) -> Bool {
   db.competitions.row(id)?.official_id == user.id and user.role >= Role.official.rank()
 }
@@ -29,6 +29,11 @@ pub spec fn may_speak_for(db: State, user: User, id: Str, athlete_id: Str) -> Bo
   db.competitions.row(id) is not none
     and db.athletes.row((id, athlete_id)) is some(entered)
     and (entered.account_id == user.id or is_the_official(db, user, id))
+}
+
+// An official who is also the athlete makes their entries as the official.
+pub spec fn author(db: State, user: User, id: Str) -> Author {
+  if is_the_official(db, user, id) { :official } else { :athlete }
 }
 
 // Returns the competition if `user` is its official.
@@ -63,6 +68,7 @@ pub fn check_may_enter(db: State, id: Str) {
 // Returns who `user` is to this athlete, if they may pass, retire or withdraw for them.
 pub fn speaker_for(db: State, user: User, id: Str, athlete_id: Str) -> Author {
   claim succeeds == may_speak_for(db, user, id, athlete_id)
+  claim if succeeds { result == author(db, user, id) }
 
   (saved, entered) = (competition(db, id), athlete(db, id, athlete_id))
   if officiates(user, saved) { return :official }

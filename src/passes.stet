@@ -5,7 +5,7 @@ import ../share/heights { Height, metres }
 import ./access
 import ./card { Event }
 import ./entries
-import ./state { Author, State }
+import ./state { State }
 import ./transcript
 
 export mutation pass(
@@ -20,9 +20,7 @@ export mutation pass(
     == (access.may_speak_for(old db, user, id, athlete_id)
       and entries.is_allowed(old db, id, :pass(athlete_id, height)))
   claim if succeeds {
-    any by: Author {
-      entries.is_added(old db, db, id, :pass(athlete_id, height), by)
-    }
+    entries.is_added(old db, db, id, :pass(athlete_id, height), access.author(old db, user, id))
   }
 
   by = access.speaker_for(db, user, id, athlete_id)
@@ -63,6 +61,18 @@ export mutation come_in_at(
   athlete_id: Text,
   height: Height,
 ) {
+  // It never costs anyone the height that they chose, or a greater one.
+  claim if succeeds {
+    every key: (Text, Text) {
+      db.entries.row(key) == (old db).entries.row(key)
+        or (key.0 == id
+          and (old db).entries.row(key) is none
+          and db.entries.row(key)?.event is some(:pass(passer, passed))
+          and passer == athlete_id
+          and passed < height)
+    }
+  }
+
   by = access.speaker_for(db, user, id, athlete_id)
   entries.check(db, id, :pass(athlete_id, height))  // They have to be free to jump at it.
   card = db.card_of(id)
@@ -73,8 +83,9 @@ export mutation come_in_at(
           and (old db).entries.row(key) is none
           and db.entries.row(key) is some(added)
           and added.by == by
-          and added.event is :pass(passer, _)
-          and passer == athlete_id)
+          and added.event is :pass(passer, passed)
+          and passer == athlete_id
+          and passed < height)
     }
 
     event = Event.pass(athlete_id, lower)
@@ -89,7 +100,7 @@ export mutation retire(user: User, edit db: State, edit tx: Tx, id: Text, athlet
     == (access.may_speak_for(old db, user, id, athlete_id)
       and entries.is_allowed(old db, id, :retire(athlete_id)))
   claim if succeeds {
-    any by: Author { entries.is_added(old db, db, id, :retire(athlete_id), by) }
+    entries.is_added(old db, db, id, :retire(athlete_id), access.author(old db, user, id))
   }
 
   by = access.speaker_for(db, user, id, athlete_id)

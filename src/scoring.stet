@@ -88,10 +88,14 @@ export mutation end(user: User, edit db: State, edit tx: Tx, id: Text) {
 // Corrects a mistake. The entry needn't be the latest, as long as the later ones make sense without
 // it.
 export mutation remove(user: User, edit db: State, id: Text, entry_id: Text) {
-  claim if succeeds {
+  // The official is refused only if the entries that are left would break the rules.
+  claim if access.is_the_official(old db, user, id)
+      and (old db).entries.row((id, entry_id)) is not none {
     db.entries.row((id, entry_id)) is none
       and db.entries.differs_only_at((old db).entries, (id, entry_id))
-      and transcript.is_lawful(db.start_order(id), db.saved_events(id))
+      and succeeds == transcript.is_lawful(db.start_order(id), db.saved_events(id))
+  } else {
+    fails
   }
 
   saved = access.own_competition(db, user, id)
