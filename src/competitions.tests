@@ -82,3 +82,20 @@ test "deleting a competition takes its own rows, and leaves another's" with scen
     expect (stored_rows("athletes").size, stored_rows("entries").size) == (3, 1)
   })
 }
+
+test "a form that was opened before someone's change doesn't undo it" with scenarios {
+  play(() => {
+    (meet, opened) = (new_meet(), details("County final"))
+    changed = each(
+      Details { ..opened, title: "Club night" },
+      Details { ..opened, venue: "Park Road" },
+      details("County final", day: 2),
+      Details { ..opened, heights: "1.70" },
+      Details { ..opened, takes_entries: false },
+    )
+    meet.change_details(changed)
+    stale = Edit.of(opened, Details { ..opened, title: "Final" })
+    expect refusal(meet.olga, Server.competitions.update(meet.id, stale)) != ""
+    expect meet.olga.send(Server.competitions.setup(meet.id)).details == changed
+  })
+}

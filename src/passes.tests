@@ -1,5 +1,5 @@
 import tasks
-import server/scenarios { anonymous, move_clock, stored_rows }
+import server/scenarios { anonymous, kill, move_clock, start, stored_rows }
 import ./account { joined, signed_in }
 import ./main { play }
 import ./meet { new_meet, refusal }
@@ -91,11 +91,14 @@ test "an athlete who withdraws takes their own passes with them" with scenarios 
   })
 }
 
-test "entries stay in order if the server's clock is put back" with scenarios {
+test "entries stay in order if the server's clock is put back, even over a restart" with scenarios {
   play(() => {
     meet = new_meet()
     meet.raise(150)
+    restarts = each(false, true)
+    if restarts { kill() }
     move_clock(-1m)
+    if restarts { start([]) }
     expect refusal(meet.ann, Server.passes.retire(meet.id, meet.ann_id)) == ""
   })
 }
