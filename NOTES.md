@@ -4,6 +4,10 @@
 - **Is there a jump-off for first place?** The brief gives three tests and says that misses above a best height never affect a place, which a jump-off would break. So athletes who are level on all three share the place, first included.
 - **Must athletes jump in the order that they're called?** At a real meeting they leave for other events, so the official may record a try for anyone who is still to jump at this height.
 - **Do spectators need an account?** We took it that they don't. Every card is public, with its athletes' names and clubs.
+- **May everyone see that an athlete entered a pass or a retirement themselves?** The history says so, which shows that they have some account, though not which. It could be shown to the official alone.
+- **Should spectators see who is jumping out of turn?** Only the official's own screen knows of the choice, and everyone else sees the usual order until the try is recorded. Showing it would mean saving it.
+- **Should live competitions always be on the first screen?** It has the 30 latest dates, so with 30 planned for later days, today's is under "Earlier competitions". Practice competitions are listed there too, for everyone.
+- **Should a correction stop other late presses, as it does a try?** If two devices both send a raise, a pass, a retirement or the end, and the official removes the first before the second arrives, it's entered again. It shows in the history, and can be removed again.
 
 ## Rules that always hold
 Who may do what:
@@ -36,7 +40,8 @@ The competition:
 - The start list is fixed once the bar is set, though the official can still correct a name, a club or an account. An account has at most one place on a start list.
 - A competition is over when everyone is out or has retired, or when the official ends it. The last athlete left may go on jumping.
 - Two athletes on a start list can't have the same name. Case, spacing and invisible characters don't make a name different. A name can't be all invisible, or have control characters, such as those that reverse text.
-- The official can remove any entry that the later ones don't depend on. Removing a raise puts the bar back, and removing the end reopens the competition.
+- The official can remove any entry that the later ones don't depend on. Removing a raise puts the bar back, removing the only one frees the start list, and removing the end reopens the competition.
+- After a correction, a try is refused from any screen that hasn't shown the correction yet, and has to be pressed again.
 - Its official can delete a competition at any time, with its results.
 - A competition's date is only a label. It can be scored before or after that day.
 - An invitation can't be deleted while its account is an athlete's or a competition's official's. It can be disabled.

@@ -41,7 +41,7 @@ These stop at what the server sends. They leave out the letters in a cell, the c
 - A pass is saved only for the bar's height or a planned one, and never for one that the bar has left. Only the official removes one that the bar has reached.
 - Only its official changes a competition or its start list, apart from an admin handing it over, and members withdrawing or, while entries are open, entering themselves.
 - Removing a try counts as a correction, and that count never comes down.
-- Once the bar is set, no athlete is added, moved or removed, unless the whole competition is deleted.
+- While the bar is set, no athlete is added, moved or removed, unless the whole competition is deleted. The official can unset it, by removing every raise.
 
 **Who can learn what** (src/privacy.stet)
 - Which accounts other athletes have makes no difference to what a visitor or a member is sent, refusals included. That's proved of the board, the history, the set-up and each competition in the list, and of the answer to entering, withdrawing, passing, taking back a pass and retiring. It's about one call at a time, and not about timing. The history does say when an athlete made an entry themselves, which shows that they have some account.
@@ -60,7 +60,7 @@ A change that breaks one of these is refused. They aren't proved.
 - Every cell, every sentence about a tie and every forecast, against a plain model of a paper card (src/paper.tests). The generated competitions have early passes, passes taken back, retirements and corrections. Some go through the server, with opening heights and restarts (src/playing.tests).
 - That each of the store's rules refuses what it should (src/state.tests), since a rule that allows too much is proved too.
 - That a try is saved only once, with two devices, a lost reply, a restart or a correction in between.
-- The start list's names and size, and that a competition is handed only to an official.
+- The start list's size, that no two names are drawn alike (letters of different alphabets that look the same aren't caught), and that a competition is handed only to an official.
 - Everything on the screens, and the history's wording.
 - That no route shows an outsider an email address or an athlete's account (src/access.tests). That includes the routes which the proofs leave out, and any that are added. No table is `Private`, since the cards are public.
 - The largest competition, of 60 athletes at 40 heights, through the built server (test/largest.py).
