@@ -30,6 +30,14 @@ pub fn new_meet() -> Meet {
   Meet { id, olga, ann, bo, ann_id, bo_id, cy_id }
 }
 
+// The same, with 1.50, 1.55 and 1.60 planned, and the bar just set at 1.50.
+pub fn started_meet() -> Meet {
+  meet = new_meet()
+  meet.change_details(Details { ..details("County final"), heights: "1.50 1.55 1.60" })
+  meet.raise(150)
+  meet
+}
+
 pub fn guest(name: state.UserName) -> Entrant { Entrant { name, club: "", account_id: none } }
 
 // What a call was refused with, or "" if it was accepted.

@@ -23,6 +23,12 @@ pub fn card_rows(tab: BrowserTab) -> List<Text> {
   rows
 }
 
+// Who is called, and then who is up next. The panel has a club after the name.
+pub fn call_order(tab: BrowserTab) -> List<Text> {
+  if tab.count(css(".tries")) == 0 { return [] }
+  [Text(tab.texts(css(".news h2"))[0].cut(' ').0)] + tab.texts(css(".queue .who"))
+}
+
 // All three clear 1.55. Cy does it first time but with misses carried, and Ann at her second try.
 pub fn play_two_heights(meet: Meet) {
   meet.raise(150)
