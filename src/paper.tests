@@ -6,12 +6,14 @@ import ./card { Event }
 // A cell for each height that has any letters, such as "XXO", "X–" or "r".
 pub data Row { id: Text, name: Text, cells: Map<Height, Text> = Map() }
 
-// `rows` are in start order, and `written` is what has been entered on them.
+// `rows` are in start order, and `written` is what has been entered on them. `chosen` is whoever
+// the official has let jump now.
 pub data Paper {
   rows: List<Row>,
   bar: Height? = none,
   is_ended: Bool = false,
   written: List<Event> = [],
+  chosen: Text? = none,
 }
 
 pub fn Row.cell(self, height: Height) -> Text { @cells.get(height) else "" }
@@ -67,12 +69,19 @@ pub fn Paper.place(self, row: Row) -> Int? {
 
 pub fn Paper.called(self) -> List<Row> {
   bar = @bar else return []
-  var order = List<Row>()
+  var order = @rows.filter(row => row.id == @chosen)
+  others = @rows.filter(row => row.id != @chosen)
   for round in 0..3 {
-    order.append(@rows.filter(row => row.is_due(bar) and row.cell(bar).size == round))
+    order.append(others.filter(row => row.is_due(bar) and row.cell(bar).size == round))
   }
 
   if @is_ended { [] } else { order }
+}
+
+// Returns the paper with this athlete called first, or none if they have no try to take.
+pub fn Paper.choosing(self, id: Str) -> Paper? {
+  if @is_ended or not @row(id).is_due(try @bar) { return none }
+  Paper { ..self, chosen: Text(id) }
 }
 
 pub fn Paper.is_over(self) -> Bool {
@@ -112,6 +121,11 @@ pub fn Paper.after(self, event: Event) -> Paper? {
     :end => next.is_ended = true
   }
 
+  // A choice lasts until anything more is written in that athlete's cell.
+  if @chosen is some(id) and @bar is some(bar) {
+    if next.is_ended or next.row(id).cell(bar) != @row(id).cell(bar) { next.chosen = none }
+  }
+
   next.written.push(event)
   next
 }
@@ -123,6 +137,8 @@ pub fn Paper.without(self, position: Int) -> Paper? {
     if i != position { fresh = try fresh.after(event) }
   }
 
+  is_own_try = @written.get(position) is some(:attempt(id, _, _)) and id == @chosen
+  if fresh.bar == @bar and not is_own_try { fresh.chosen = @chosen }
   fresh
 }
 

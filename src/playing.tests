@@ -3,8 +3,9 @@
 // rest through the server.
 import calls { Seen }
 import random { Rng }
+import test_tabs { css, open_tab }
 import time
-import server/scenarios { TestClient, anonymous, kill, start }
+import server/scenarios { TestClient, anonymous, kill, start, wait }
 import ../share/heights { Height, Plan }
 import ./account { joined, signed_in }
 import ./board { Board }
@@ -21,6 +22,7 @@ import ./passes
 import ./scoring { Turn }
 import ./start_list
 import ./state { Athlete, Competition, Entry, State, UserName }
+import ./watching { call_order }
 
 const names: List<UserName> = ["Fay", "Bo", "Ed", "Ann", "Di", "Cy"]
 
@@ -258,22 +260,30 @@ fn Move.own_choice_of(self) -> Str? {
   }
 }
 
-// Fay, who is first in the start order, has an account, and tries some of everyone's moves.
+// A competition of four, and its paper. Fay is first in the start order, and has an account.
+fn new_competition(official: TestClient, fay: TestClient) -> (Text, Paper) {
+  id = official.send(Server.competitions.create(Details {
+    ..details("Final"),
+    heights: PlanText(heights.plan_text(plan)),
+  }))
+
+  fay_id = fay.send(Server.start_list.enter(id, names[0], ""))
+  var paper = Paper { rows: [Row { id: fay_id, name: names[0] }] }
+  for name in names[1..4] {
+    paper.rows.push(Row { id: official.send(Server.start_list.add(id, guest(name))), name })
+  }
+
+  (id, paper)
+}
+
+// Fay tries some of everyone's moves.
 test "the server agrees with a paper card, whoever makes a move" (seed: u32) with scenarios {
   set_time_limit(2m)
   play(() => {
     (official, fay) = (signed_in("admin"), joined("fay"))
-    id = official.send(Server.competitions.create(Details {
-      ..details("Final"),
-      heights: PlanText(heights.plan_text(plan)),
-    }))
-
-    fay_id = fay.send(Server.start_list.enter(id, names[0], ""))
-    var paper = Paper { rows: [Row { id: fay_id, name: names[0] }] }, rng = random.new(seed)
-    for name in names[1..4] {
-      paper.rows.push(Row { id: official.send(Server.start_list.add(id, guest(name))), name })
-    }
-
+    (id, blank) = new_competition(official, fay)
+    fay_id = blank.rows[0].id
+    var paper = copy blank, rng = random.new(seed)
     var corrections = 0
     for _ in 0..60 {
       move = next_move(edit rng, paper)
@@ -294,6 +304,44 @@ test "the server agrees with a paper card, whoever makes a move" (seed: u32) wit
       }
 
       expect_same(anonymous().send(Server.board.get(id)), paper)
+    }
+  })
+}
+
+test "every screen calls whom the paper card calls, whatever is chosen, entered or removed" (
+  seed: u32,
+) with scenarios, test_tabs {
+  set_time_limit(2m)
+  play(() => {
+    (official, fay) = (signed_in("admin"), joined("fay"))
+    (id, blank) = new_competition(official, fay)
+    address: Text = "/competitions/{id}"
+    devices = ["phone", "tablet"].map(name => official.open_tab(address, browser: name))
+    (visitor, fays_phone) = (open_tab(address), fay.open_tab(address))
+    var paper = copy blank, rng = random.new(seed), corrections = 0
+    for _ in 0..20 {
+      waiting = paper.called().filter(row => row != paper.called().first())
+      if rng.chance(0.3) and rng.choice(waiting) is some(row) {
+        devices[rng.below(2)].click("Let {row.name} jump now")
+        paper = paper.choosing(row.id) else panic("they're called")
+      } else {
+        move = next_move(edit rng, paper)
+        next = after_move(paper, move) else continue
+        official.send(call_for(id, paper, corrections, move))
+        paper = copy next
+        if move is :remove(_) { corrections += 1 }
+      }
+
+      wait(2s)
+      order = paper.called().map(row => row.name)
+      for tab in [devices[0], devices[1], visitor, fays_phone] {
+        expect call_order(tab) == order
+        expect tab.texts(css(".is-called .name")).first() == order.first()
+      }
+
+      ahead = order.find("Fay") else continue
+      told = ["You're up", "You're next", "2 jumpers before you", "3 jumpers before you"][ahead]
+      expect fays_phone.texts(css(".own h2"))[0].starts_with(told)
     }
   })
 }
