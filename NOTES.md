@@ -5,7 +5,6 @@
 - **Must athletes jump in the order that they're called?** At a real meeting they leave for other events, so the official may record a try for anyone who is still to jump at this height.
 - **Do spectators need an account?** We took it that they don't. Every card is public, with its athletes' names and clubs.
 - **May everyone see that an athlete entered a pass or a retirement themselves?** The history says so, which shows that they have some account, though not which. It could be shown to the official alone.
-- **Should spectators see who is jumping out of turn?** Only the official's own screen knows of the choice, and everyone else sees the usual order until the try is recorded. Showing it would mean saving it.
 - **Should live competitions always be on the first screen?** It has the 30 latest dates, so with 30 planned for later days, today's is under "Earlier competitions". Practice competitions are listed there too, for everyone.
 - **Should a correction stop other late presses, as it does a try?** If two devices both send a raise, a pass, a retirement or the end, and the official removes the first before the second arrives, it's entered again. It shows in the history, and can be removed again.
 
@@ -13,7 +12,7 @@
 Who may do what:
 - Anyone may see every competition and its card. Only officials and admins see email addresses, or which account an athlete has.
 - An admin makes people officials. Only an official or an admin can create a competition, and is then *its* official. A competition has one official at a time.
-- Only its official can raise the bar, record a try, end the competition or change its details.
+- Only its official can raise the bar, record a try, choose who jumps now, end the competition or change its details.
 - Only the athlete or the official can enter a pass or a retirement.
 - Only its official can change the start list, except that a member may enter or withdraw themselves.
 - Nothing on a card is rewritten. Only its official can remove an entry, except that an athlete may take back their own pass for a height that the bar hasn't reached.
@@ -27,6 +26,7 @@ The competition:
 - Misses in a row carry across heights and passes, until a clearance resets them.
 - Athletes are ranked by best height, then fewest misses at that height, then fewest misses up to and including it.
 - Misses above an athlete's best height never affect their place.
+- Every screen that's up to date calls the same athlete, who is still to jump at the bar's height.
 - A try is recorded once, however many times or from however many devices it's sent.
 - A correction never leaves a card that breaks these rules.
 
@@ -34,6 +34,10 @@ The competition:
 - Heights are whole centimetres, from 0.50 m to 3.00 m. A competition has up to 60 athletes, and up to 40 planned heights.
 - An athlete who has cleared nothing has no place.
 - At each height, everyone takes their first try in start order, then their second, then their third.
+- The official can choose any try that's still to be taken at the bar's height. That athlete is called first, and the others follow in their usual order. A new choice replaces the last. It isn't an entry, so it's in neither the history nor Undo, and changes no place.
+- A choice ends when that try is recorded, the athlete passes the height or retires, the competition ends, or one of the athlete's tries or the latest raise is removed. No correction brings it back. It outlasts any other correction, a reload and a restart.
+- A choice is refused from a screen that hasn't shown the latest correction, so that a late copy can't bring back one that has ended.
+- If something done elsewhere changes which try is called, the official's next mark is stopped once, since it may have been meant for the earlier one. Their own choice doesn't stop it, on any of their devices. No mark can be pressed while a choice is being saved.
 - The planned heights are a guide, and the official may raise the bar to any greater height. A pass is for the bar's height or a planned one.
 - Choosing an opening height passes each planned height below it. If the official adds another height, the athlete is called for that one.
 - A pass gives up the rest of that height, even after a miss.

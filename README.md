@@ -19,13 +19,13 @@ Anyone can join, with a code that's mailed to them. Under People, officials invi
 - The bar only goes up, and it may exactly when someone is still in and nobody is still to jump.
 - Once the bar is set, anyone who is still in can retire, and the competition can be ended. Nothing is accepted after the end.
 - An entry adds its one mark to the card and changes nothing else, so a pass is for that height and no other.
-- Just those who are still to jump are called. Those with fewer misses at this height come first, and then it goes by start order.
+- Just those who are still to jump are called. Those with fewer misses at this height come first, and then it goes by start order. An athlete whom the official has brought forward goes before them all, and the rest keep their order.
 - Places follow best height, then misses at it, then misses up to it. An athlete's place is one more than the number who are ahead, so only those who are level on all three share one.
 - Misses above an athlete's best height don't change their score, and no entry but a clearance changes anyone's place.
 
 **From what's saved to what's served** (src/transcript.stet, src/state.stet, src/board.stet)
 - A competition's card has just its saved athletes, and shows just what its saved entries say. There's a card only if each entry was allowed in its turn.
-- The board has one line for each athlete, in order of place and then of the start list. It has their own name, place, best height, counts of misses and tries left, and says whether they're out or still to jump. Its bar and its calls are the card's.
+- The board has one line for each athlete, in order of place and then of the start list. It has their own name, place, best height, counts of misses and tries left, and says whether they're out or still to jump. Its bar is the card's. Whoever asks for it, its calls are the card's with the saved choice first, and each is of someone who is still to jump at the bar's height.
 - The leaders that are listed for a competition are just those in first place.
 
 These stop at what the server sends. They leave out the letters in a cell, the columns and every sentence.
@@ -34,12 +34,14 @@ These stop at what the server sends. They leave out the letters in a cell, the c
 - A raise, a try, a pass, a retirement or the end is accepted exactly when the right person sends it and the rules allow it, and saves that one entry, as theirs. A try also needs its right number at that height, and is refused if the count of corrections has changed since the board that called it. A pass has to be for the bar's height or a planned one.
 - A pass can be taken back exactly until the bar reaches it or the competition is ended, and no other entry goes with it.
 - A correction removes one entry. It's accepted exactly when the official sends it and the entries that are left follow the rules.
+- Bringing an athlete forward is accepted exactly when the official sends it for a try that could be recorded, and changes no entry. The choice ends at that athlete's try, their pass of the bar's height, their retirement or the end, and at no other entry. A correction ends it just if it removes one of their tries or the latest raise, and never makes one. That an opening height ends it is only tested.
 - Choosing an opening height adds nothing but that athlete's passes for lower heights. That it adds all of them is only tested.
 
 **Whatever mutation is called,** even one that's added later (src/rules.stet)
 - Only the athlete or the official enters a pass or a retirement, and only the official enters anything else. No entry is rewritten, and only the official removes one, apart from an athlete's own pass.
 - A pass is saved only for the bar's height or a planned one, and never for one that the bar has left. Only the official removes one that the bar has reached.
 - Only its official changes a competition or its start list, apart from an admin handing it over, and members withdrawing or, while entries are open, entering themselves.
+- Only its official brings an athlete forward, and only they or that athlete can end the choice.
 - Removing a try counts as a correction, and that count never comes down.
 - While the bar is set, no athlete is added, moved or removed, unless the whole competition is deleted. The official can unset it, by removing every raise.
 
@@ -52,12 +54,13 @@ All but the sport's rules take Stet's store and its sign-in on trust, including 
 ## What's checked on every save
 A change that breaks one of these is refused. They aren't proved.
 - Every card still replays from its entries. The board would panic on one that didn't.
+- An athlete who is brought forward is still to jump at the bar's height.
 - Every athlete and entry belongs to a competition, and no account is on a start list twice.
 - Only an official sets someone else's name, and no account is deleted while it's an athlete's or an official's.
 
 ## What's only tested
 `stet test --scripts` covers the rest:
-- Every cell, every sentence about a tie and every forecast, against a plain model of a paper card (src/paper.tests). The generated competitions have early passes, passes taken back, retirements and corrections. Some go through the server, with opening heights and restarts (src/playing.tests).
+- Every cell, every sentence about a tie and every forecast, against a plain model of a paper card (src/paper.tests). The generated competitions have early passes, passes taken back, retirements and corrections. Some go through the server, with opening heights, jumps out of turn and restarts, and some are watched on four screens at once (src/playing.tests).
 - That each of the store's rules refuses what it should (src/state.tests), since a rule that allows too much is proved too.
 - That a try is saved only once, with two devices, a lost reply, a restart or a correction in between.
 - The start list's size, that no two names are drawn alike (letters of different alphabets that look the same aren't caught), and that a competition is handed only to an official.

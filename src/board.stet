@@ -10,6 +10,7 @@ import ./lines { Line }
 import ./scoring { Turn }
 import ./standings { Names, Tiebreak }
 import ./state { Entry, Starter, State }
+import ./transcript
 
 pub type Stage = upcoming | live | finished
 
@@ -28,13 +29,25 @@ pub data Board {
   planned: List<Height>,  // the planned heights that are still to come
   columns: List<Height>,
   lines: List<Line>,
-  calls: List<Call>,  // in the order that they're called
+  calls: List<Call>,       // in the order that they're called
+  brought_forward: Text?,  // the athlete whom the official has let jump now
   tiebreaks: List<Tiebreak>,
 }
 
 export query get(user: User?, db: State, id: Text) -> Board by anyone {
   claim succeeds == (db.competitions.row(id) is not none)
-  claim if succeeds { shows(result, db.card_of(id), db.start_list(id)) }
+  claim if succeeds {
+    shows(result, db.card_of(id), db.start_list(id), db.brought_forward.row(id))
+  }
+
+  // Whatever has been chosen, nobody is called who has no try to take.
+  claim if succeeds {
+    every call in result.calls {
+      result.bar == call.turn.height
+        and transcript.is_due(db.saved_events(id), call.turn.athlete_id, call.turn.height)
+    }
+  }
+
   claim if succeeds {
     every call in result.calls {
       db.competitions.row(id)?.corrections == call.turn.corrections
@@ -47,6 +60,7 @@ export query get(user: User?, db: State, id: Text) -> Board by anyone {
   planned = competition.plan.filter(height => height > (card.bar else 0) and not card.is_over())
   columns = columns(db.history(id), card, planned)
   shown_lines = lines.lines(card, start_list, placed, columns)
+  brought_forward = db.brought_forward.get(id)
 
   Board {
     id,
@@ -59,15 +73,16 @@ export query get(user: User?, db: State, id: Text) -> Board by anyone {
     bar: card.bar,
     planned,
     columns,
-    calls: calls(card, names, shown_lines, competition.corrections),
+    calls: calls(card, brought_forward, names, shown_lines, competition.corrections),
+    brought_forward,
     lines: shown_lines,
     tiebreaks: standings.tiebreaks(placed),
   }
 }
 
 // Whether the board has this card's bar, its places in their order, and its calls in theirs.
-spec fn shows(board: Board, card: Card, start_list: [Starter]) -> Bool {
-  called = card.call_order()
+spec fn shows(board: Board, card: Card, start_list: [Starter], brought_forward: Text?) -> Bool {
+  called = card.call_order_from(brought_forward)
   board.bar == card.bar
     and board.lines.size == card.jumpers.size
     and (every line in board.lines { lines.is_true_to(line, card, start_list) })
@@ -102,9 +117,15 @@ fn columns(history: [(Text, Entry)], card: Card, planned: [Height]) -> List<Heig
   shown.into_list().sorted()
 }
 
-fn calls(card: Card, names: Names, shown_lines: [Line], corrections: Int) -> List<Call> {
+fn calls(
+  card: Card,
+  brought_forward: Text?,
+  names: Names,
+  shown_lines: [Line],
+  corrections: Int,
+) -> List<Call> {
   bar = card.bar else return []
-  card.call_order().map(jumper => {
+  card.call_order_from(brought_forward).map(jumper => {
     line = shown_lines.first_where(it => it.id == jumper.id) else panic("everyone has a line")
     Call {
       turn: scoring.next_turn(jumper, bar, corrections),

@@ -262,3 +262,21 @@ pub fn Card.call_order(self) -> List<Jumper> {
   due.sort_by(jumper => jumper.misses_at(bar))
   due
 }
+
+// The same athletes, with the one whom the official has brought forward at the front.
+pub fn Card.call_order_from(self, brought_forward: Text?) -> List<Jumper> {
+  spec usual = @call_order()
+  claim is_permutation(result, usual)
+  claim if usual.any(it => it.id == brought_forward) { result[0].id == brought_forward }
+
+  // The others keep their order.
+  claim every j in 0..result.size {
+    every i in 0..j {
+      result[i].id == brought_forward or appears_before(usual, result[i], result[j])
+    }
+  }
+
+  var order = @call_order()
+  order.sort_by(jumper => jumper.id != brought_forward)
+  order
+}

@@ -145,5 +145,6 @@ export mutation delete(user: User, edit db: State, id: Text) {
   _ = access.own_competition(db, user, id)
   _ = db.entries.remove_range(:under(id))
   _ = db.athletes.remove_range(:under(id))
+  db.brought_forward.remove(id)
   db.competitions.remove(id)
 }

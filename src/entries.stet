@@ -17,16 +17,28 @@ pub spec fn is_allowed(db: State, id: Str, event: Event) -> Bool {
       or (db.competitions.row(id) is some(held) and held.plan.has(height)))
 }
 
-// Whether the one difference in the entries is that this competition has gained this one.
+// Whether the one difference in the entries is that this competition has gained this one, and
+// whoever was brought forward still is, unless it ends that.
 pub spec fn is_added(before: State, after: State, id: Str, event: Event, by: Author) -> Bool {
-  any key: (Text, Text) {
-    key.0 == id
-      and before.entries.row(key) is none
-      and after.entries.row(key) is some(entry)
-      and entry.event == event
-      and entry.by == by
-      and after.entries.differs_only_at(before.entries, key)
+  chosen = before.brought_forward.row(id)
+  ends_choice = match event {
+    :attempt(athlete_id, _, _) | :retire(athlete_id) => chosen == athlete_id
+    :pass(athlete_id, height) =>
+      chosen == athlete_id and transcript.bar(before.saved_events(id)) == height
+    :end => true
+    :raise(_) => false
   }
+
+  after.brought_forward.row(id) == (if ends_choice { none } else { chosen })
+    and after.brought_forward.differs_only_at(before.brought_forward, id)
+    and any key: (Text, Text) {
+      key.0 == id
+        and before.entries.row(key) is none
+        and after.entries.row(key) is some(entry)
+        and entry.event == event
+        and entry.by == by
+        and after.entries.differs_only_at(before.entries, key)
+    }
 }
 
 pub fn check(db: State, id: Str, event: Event) {
@@ -53,6 +65,13 @@ pub fn add(edit db: State, edit tx: Tx, id: Str, event: Event, by: Author) {
   claim if succeeds { is_added(old db, db, id, event, by) }
 
   check(db, id, event)
+  if db.brought_forward.get(id) is some(athlete_id) {
+    is_for_later = event is :pass(_, height) and db.bar(id) != height
+    if event is :end or (event.athlete_id() == athlete_id and not is_for_later) {
+      db.brought_forward.remove(id)
+    }
+  }
+
   db.entries.insert((id, tx.new_id()), Entry { event, by, at: tx.now })
 }
 

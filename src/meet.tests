@@ -2,6 +2,8 @@
 import calls
 import server/scenarios { TestClient }
 import ./account { joined }
+import ./board { Board }
+import ./history { Told }
 import ./competitions { Details, details }
 import ../share/heights { Height }
 import ./scoring { Mark, Turn }
@@ -69,3 +71,14 @@ pub fn Meet.change_details(self, changed: Details) {
   saved = copy @olga.send(Server.competitions.setup(@id)).details
   _ = @olga.send(Server.competitions.update(@id, calls.Edit.of(saved, changed)))
 }
+
+// Removes the entry that the history tells in these words.
+pub fn Meet.remove(self, told: Str) {
+  entry = @history().first_where(it => it.text == told) else panic("no entry says {told}")
+  @olga.send(Server.scoring.remove(@id, entry.id))
+}
+
+// Latest first.
+pub fn Meet.history(self) -> List<Told> { @olga.send(Server.history.get(@id, none)).latest_first }
+
+pub fn Meet.board(self) -> Board { @olga.send(Server.board.get(@id)) }

@@ -88,6 +88,10 @@ export mutation come_in_at(
           and passed < height)
     }
 
+    invariant db.brought_forward.differs_only_at((old db).brought_forward, id)
+    invariant db.brought_forward.row(id) == (old db).brought_forward.row(id)
+      or (db.brought_forward.row(id) is none and (old db).brought_forward.row(id) == athlete_id)
+
     event = Event.pass(athlete_id, lower)
     if lower < height and card.after(event) is not none {
       entries.add(edit db, edit tx, id, event, by)

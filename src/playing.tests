@@ -298,6 +298,16 @@ test "the server agrees with a paper card, whoever makes a move" (seed: u32) wit
         if move is :remove(_) { corrections += 1 }
       }
 
+      if rng.chance(0.3) and paper.bar is some(height) {
+        row = copy paper.rows[rng.below(paper.rows.size)]
+        number = 1 + row.cell(height).bytes.count(letter => letter == 'X')
+        turn = Turn { athlete_id: row.id, height, number, corrections }
+        chosen = paper.choosing(row.id)
+        expect (refusal(official, Server.scoring.bring_forward(id, Seen.of(turn))) == "")
+          == (chosen is not none)
+        if chosen is some(next) { paper = copy next }
+      }
+
       if rng.chance(0.02) {
         kill()
         start([])

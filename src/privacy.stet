@@ -20,6 +20,7 @@ spec fn look_alike(one: State, other: State, user: User?) -> Bool {
     and identical(one.names, other.names)
     and identical(one.competitions, other.competitions)
     and identical(one.entries, other.entries)
+    and identical(one.brought_forward, other.brought_forward)
     and (every key: (Text, Text) {
       rows_look_alike(one.athletes.row(key), other.athletes.row(key), user)
     })

@@ -9,7 +9,7 @@ pub State is saved_state.Stored {
   // This runs after every change, whichever mutation, job or sign-up made it. If a rule is broken,
   // nothing is saved. state.tests breaks each one on purpose.
   fn rules(before: State, after: State, edit tx: saved_state.Tx) {
-    State { names, competitions: _, athletes: _, entries: _ } = after
+    State { names, competitions: _, athletes: _, entries: _, brought_forward: _ } = after
 
     only_own_name = names.all_changes(before.names, (member_id, _, _) => member_id == tx.user_id)
     tx.guard_rule(
@@ -69,6 +69,12 @@ pub State is saved_state.Stored {
       counts_corrections(before, after),
     )
     proved require kept_count
+
+    kept_choices = tx.keeps_rule(
+      "only its official brings an athlete forward, and only they or that athlete ends it",
+      chosen_by_right_person(before, after, tx),
+    )
+    proved require kept_choices
   }
 
   fn invariants(before: State, after: State, edit checks: saved_state.Checks) {
@@ -81,6 +87,13 @@ pub State is saved_state.Stored {
     checks.guard_rule(
       "every card follows the rules of the high jump",
       changed.all(id => after.replay(id) is not none),
+    )
+    checks.guard_rule(
+      "an athlete who is brought forward is still to jump at the bar's height",
+      changed.all(id => {
+        athlete_id = after.brought_forward.get(id) else return true
+        after.replay(id) is some(card) and card.call_order().any(it => it.id == athlete_id)
+      }),
     )
   }
 }
@@ -160,6 +173,15 @@ fn counts_corrections(before: State, after: State) -> Bool {
   })
 }
 
+fn chosen_by_right_person(before: State, after: State, tx: saved_state.Tx) -> Bool {
+  after.brought_forward.all_changes(before.brought_forward, (id, earlier, later) => {
+    is_by_official(before, after, tx, id)
+      or (later is none
+        and earlier is some(athlete_id)
+        and is_by_athlete(before, tx, id, athlete_id))
+  })
+}
+
 // A competition's official is whoever had it before the change, or else whoever it was created for.
 fn is_by_official(before: State, after: State, tx: saved_state.Tx, competition_id: Str) -> Bool {
   competition = before.competitions.get(competition_id)
@@ -188,6 +210,11 @@ fn changed_competitions(before: State, after: State) -> List<Text> {
 
   _ = after.entries.all_changes(before.entries, (key, _, _) => {
     ids.add(key.0)
+    true
+  })
+
+  _ = after.brought_forward.all_changes(before.brought_forward, (id, _, _) => {
+    ids.add(id)
     true
   })
 

@@ -1,4 +1,4 @@
-// What only the official writes on the card.
+// What only the official writes on the card, and their choice of who jumps now.
 import calls { Seen }
 import server/backend { Tx, User }
 import ../share/heights { Height }
@@ -62,18 +62,37 @@ export mutation record(
       and (old db).competitions.row(id)?.corrections == seen.value.corrections)
   claim if succeeds { entries.is_added(old db, db, id, event, :official) }
 
-  competition = access.own_competition(db, user, id)
-  turn = seen.value
-  if db.card_of(id).jumper(turn.athlete_id) is some(jumper) {
-    prove jumper.attempts == transcript.attempts(db.saved_events(id), athlete_id)
-    prove jumper.misses_at(height) == misses
-    seen.check_unchanged(
-      next_turn(jumper, turn.height, competition.corrections),
-      message: "That try has just been recorded or corrected somewhere else. Check the card.",
-    )
-  }
+  check_is_next_try(db, id, access.own_competition(db, user, id), seen)
+  entries.add(edit db, edit tx, id, seen.value.event(mark), :official)
+}
 
-  entries.add(edit db, edit tx, id, turn.event(mark), :official)
+// Has every screen call this try first. It isn't an entry.
+export mutation bring_forward(user: User, edit db: State, id: Text, seen: Seen<Turn>) {
+  spec athlete_id = seen.value.athlete_id
+  spec height = seen.value.height
+  spec misses = transcript.attempts((old db).saved_events(id), athlete_id)
+    .count(it => it.height == height and it.outcome is :missed)
+  claim succeeds
+    == (access.is_the_official(old db, user, id)
+      and entries.is_allowed(old db, id, :attempt(athlete_id, height, :cleared))
+      and seen.value.number == misses + 1
+      and (old db).competitions.row(id)?.corrections == seen.value.corrections)
+  claim if succeeds { db.brought_forward.row(id) == athlete_id }
+  claim identical(db.entries, (old db).entries)
+
+  check_is_next_try(db, id, access.own_competition(db, user, id), seen)
+  entries.check(db, id, seen.value.event(:cleared))  // They have to be free to take it.
+  db.brought_forward.put(id, seen.value.athlete_id)
+}
+
+// An athlete who isn't on the card is let through, for the card to refuse in better words.
+fn check_is_next_try(db: State, id: Str, competition: Competition, seen: Seen<Turn>) {
+  turn = seen.value
+  jumper = db.card_of(id).jumper(turn.athlete_id) else return
+  seen.check_unchanged(
+    next_turn(jumper, turn.height, competition.corrections),
+    message: "That try has just been recorded or corrected somewhere else. Check the card.",
+  )
 }
 
 export mutation end(user: User, edit db: State, edit tx: Tx, id: Text) {
@@ -98,9 +117,24 @@ export mutation remove(user: User, edit db: State, id: Text, entry_id: Text) {
     fails
   }
 
+  // It brings nobody forward. Whoever was stays, unless this is their try or the latest raise.
+  spec chosen = (old db).brought_forward.row(id)
+  spec ends_choice = match (old db).entries.row((id, entry_id))?.event {
+    some(:attempt(athlete_id, _, _)) => chosen == athlete_id
+    some(:raise(height)) => transcript.bar((old db).saved_events(id)) == height
+    else => false
+  }
+
+  claim if succeeds {
+    db.brought_forward.row(id) == (if ends_choice { none } else { chosen })
+  }
+
   saved = access.own_competition(db, user, id)
-  if not db.entries.has((id, entry_id)) {
-    fail calls.invalid("That entry has already been removed.")
+  entry =
+    db.entries.get((id, entry_id)) else fail calls.invalid("That entry has already been removed.")
+  if (entry.event is :attempt(athlete_id, _, _) and db.brought_forward.get(id) == athlete_id)
+      or (entry.event is :raise(height) and db.bar(id) == height) {
+    db.brought_forward.remove(id)
   }
 
   db.entries.remove((id, entry_id))

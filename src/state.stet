@@ -75,6 +75,10 @@ pub type State {
 
   // By the competition's id, and then their own, which puts them in the order that they were made.
   pub entries: store.Table<(Text, Text), Entry> = store.Table(),
+
+  // By the competition's id, the athlete whom its official has let take their next try out of turn.
+  // The row is removed when that choice ends, so a correction has nothing to bring back.
+  pub brought_forward: store.Table<Text, Text> = store.Table(),
 }
 
 pub State is store.Tables

@@ -19,7 +19,13 @@ fn entry(event: Event, by: Author) -> Entry { Entry { event, by, at: Moment.epoc
 // Returns the name of the rule that stops `user_id` from making this edit, or "" if none does. Ann
 // and Di are in Olga's competition "c", and Cy has no account. Ann is also in Otto's, which is
 // called "closed" and takes no entries.
-fn broken_rule(user_id: Str, role: Role, history: [Event] = [], make_edit: fn(edit State)) -> Text {
+fn broken_rule(
+  user_id: Str,
+  role: Role,
+  history: [Event] = [],
+  chosen: Str? = none,
+  make_edit: fn(edit State),
+) -> Text {
   var before = State {}
   for id in ["olga", "otto", "ann", "di", "ed"] { before.names.insert(id, "Someone") }
   before.competitions.insert("c", olgas)
@@ -34,6 +40,7 @@ fn broken_rule(user_id: Str, role: Role, history: [Event] = [], make_edit: fn(ed
 
   before.athletes.insert(("closed", "d"), athlete("ann"))
   for i, event in history { before.entries.insert(("c", "{i}"), entry(event, :official)) }
+  if chosen is some(athlete_id) { before.brought_forward.insert("c", athlete_id) }
   var after = copy before, tx = saved_state.fake_tx(user_id, Moment.epoch(), role.rank())
   make_edit(edit after)
   saved_state.run_rules(before, after, edit tx)
@@ -278,4 +285,42 @@ test "a competition that has started can be deleted, but only with its entries" 
   })
 
   expect broken == if is_whole { "" } else { "every athlete and entry belongs to a competition" }
+}
+
+const choice_rule =
+  "only its official brings an athlete forward, and only they or that athlete ends it"
+
+test "only its official brings an athlete forward" {
+  (user_id, role) =
+    each(("ann", Role.member), ("olga", Role.member), ("otto", Role.official), ("ada", Role.admin))
+  expect broken_rule(user_id, role, history: started, db => db.brought_forward.put("c", "a"))
+    == choice_rule
+  expect is_allowed("olga", :official, history: started, db => db.brought_forward.put("c", "a"))
+}
+
+test "an athlete can't end a rival's turn" {
+  (user_id, broken) = each(("ann", ""), ("di", choice_rule))
+  expect broken_rule(
+    user_id,
+    :member,
+    history: started,
+    chosen: "a",
+    db => db.brought_forward.remove("c"),
+  ) == broken
+}
+
+test "nobody is left brought forward who has no try to take" {
+  rule = "an athlete who is brought forward is still to jump at the bar's height"
+  added = entry(
+    each(Event.attempt("a", 150, :cleared), Event.pass("a", 150), Event.retire("a"), Event.end),
+    :official,
+  )
+  expect broken_rule(
+    "olga",
+    :official,
+    history: started,
+    chosen: "a",
+    db => db.entries.put(("c", "9"), added),
+  ) == rule
+  expect broken_rule("olga", :official, db => db.brought_forward.put("c", "a")) == rule
 }

@@ -1,23 +1,24 @@
 // The panel at the top of a competition: the bar, who is called, and what their try could change.
+import calls { Seen }
 import ../../share/heights { Height, metres }
 import ../../share/words
 import ../../src/board { Board, Call }
-import ../../src/scoring { Turn }
+import ../../src/scoring
 import ./card_table { Place }
 
-// `children` are the official's controls. They can bring an athlete forward, to jump out of turn.
-pub view Arena(board: Board, call: Call?, on.choose: Turn, children: view()) {
-  live waiting = board.calls.filter(it => it.turn.athlete_id != call?.turn.athlete_id)
+// `children` are the official's controls.
+pub view Arena(board: Board, children: view()) {
+  live call = board.calls.first()
 
   <div
     class="arena"
     class.has-controls={board.viewer.is_official and board.stage is :live}
-    class.has-queue={call is not none}
+    class.has-queue={@call is not none}
   >
     <Uprights board={board}/>
     <div class="now">
       <div class="news" role="status">
-        match (board.stage, call) {
+        match (board.stage, @call) {
           (:upcoming, _) => <Opening board={board}/>
           (:finished, _) => <Podium board={board}/>
           (:live, some(called)) => <Called call={called}/>
@@ -26,8 +27,8 @@ pub view Arena(board: Board, call: Call?, on.choose: Turn, children: view()) {
       </div>
       children()
     </div>
-    if not @waiting.is_empty() {
-      <Queue calls={@waiting} may_choose={board.viewer.is_official} on.choose={on.choose(value)}/>
+    if board.calls.size > 1 {
+      <Queue id={board.id} waiting={board.calls[1..]} may_choose={board.viewer.is_official}/>
     }
   </div>
 }
@@ -82,17 +83,20 @@ view Podium(board: Board) {
   </ol>
 }
 
-view Queue(calls: [Call], may_choose: Bool, on.choose: Turn) {
+view Queue(id: Text, waiting: [Call], may_choose: Bool) {
   <div class="queue">
     <p class="eyebrow"><span>"Up next"</span><span>"If they clear"</span></p>
     <ol>
-      for call in calls key call.turn.athlete_id {
+      for call in waiting key call.turn.athlete_id {
         <li>
           if may_choose {
             <button
               class="plain"
               aria-label="Let {call.name} jump now"
-              on.click={on.choose(call.turn)}
+              on.click={
+                // allow(unchecked-edit): The queue keeps changing, and each button names its athlete.
+                await Server.scoring.bring_forward(id, Seen.of(call.turn))
+              }
             >
               <Waiting call={call}/>
             </button>

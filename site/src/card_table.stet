@@ -7,8 +7,7 @@ import ../../src/lines { Line }
 // About how wide a height's column is on a phone.
 const column_pixels = 46
 
-// `called_id` is the athlete who is jumping, who may have been brought forward.
-pub view CardTable(board: Board, called_id: Text?) {
+pub view CardTable(board: Board) {
   var query = data_table.Query { page_size: 100 }  // more than a start list holds
   live columns = columns_for(board)
   live table =
@@ -35,7 +34,7 @@ pub view CardTable(board: Board, called_id: Text?) {
     >
       view cell(line, field) {
         match field {
-          "place" => <Athlete line={line} board={board} is_called={line.id == called_id}/>
+          "place" => <Athlete line={line} board={board}/>
           "best" => <strong>{line.best.map(metres) else ""}</strong>
           "start_order" => <span class="muted">"{line.start_order}"</span>
           "misses_at_best" | "misses_up_to_best" => <Count line={line} field={field} board={board}/>
@@ -88,10 +87,10 @@ fn columns_for(board: Board) -> List<data_table.Column> {
   columns
 }
 
-view Athlete(line: Line, board: Board, is_called: Bool) {
+view Athlete(line: Line, board: Board) {
   <div
     class="athlete"
-    class.is-called={is_called}
+    class.is-called={line.id == board.calls.first()?.turn.athlete_id}
     class.has-left={board.stage is :live and line.status is :out | :retired}
   >
     <Place line={line}/>

@@ -4,7 +4,6 @@ import locale
 import widgets/shortcuts
 import ../../src/board { Board, Stage }
 import ../../src/history
-import ../../src/scoring { Turn }
 import ./arena { Arena }
 import ./athlete_panel { AthletePanel }
 import ./card_table { CardTable }
@@ -18,11 +17,6 @@ view CompetitionScreen(id: Text) at "/competitions/{id}" in Frame {
   live recent = await Server.history.get(id, 8)
   var listener = shortcuts.Listener()
 
-  // The official may let someone take one try out of turn.
-  var brought_forward: Turn? = none
-  live call =
-    @board.calls.first_where(it => is_same_try(it.turn, @brought_forward)) else @board.calls.first()
-
   <main
     class="flow competition"
     on.keydown={
@@ -34,25 +28,20 @@ view CompetitionScreen(id: Text) at "/competitions/{id}" in Frame {
     <title>{@board.title}</title>
     <Heading board={@board}/>
     <AthletePanel board={@board}/>
-    <Arena board={@board} call={@call} on.choose={@brought_forward = value}>
+    <Arena board={@board}>
       if @board.viewer.is_official {
-        <Controls board={@board} call={@call} on.recorded={@brought_forward = none}/>
+        <Controls board={@board}/>
       }
     </Arena>
     if @board.viewer.is_official {
       <Toolbar board={@board} latest={@recent.officials_latest}/>
     }
-    <CardTable board={@board} called_id={@call?.turn.athlete_id}/>
+    <CardTable board={@board}/>
     <div class="columns">
       <Tiebreaks board={@board}/>
       <Latest id={id} history={@recent}/>
     </div>
   </main>
-}
-
-// An athlete who has been brought forward stays there while the official corrects something else.
-fn is_same_try(turn: Turn, chosen: Turn?) -> Bool {
-  chosen is some(earlier) and turn == Turn { ..earlier, corrections: turn.corrections }
 }
 
 view Heading(board: Board) {

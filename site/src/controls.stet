@@ -11,9 +11,19 @@ import ../../src/scoring { Mark }
 import ./athlete_panel { Choices }
 import ./history_views { remove_entry }
 
-pub view Controls(board: Board, call: Call?, on.recorded) {
-  if call is some(called) {
-    <MarkButtons id={board.id} call={called} on.recorded={on.recorded()}/>
+pub view Controls(board: Board) {
+  var choices = 0
+
+  // The buttons start over at each choice, which is the official's own, whatever device it's made
+  // on. So it doesn't stop their next press, as other changes to the call do.
+  task count_choices {
+    restart on board.brought_forward
+
+    if board.brought_forward is not none { @choices += 1 }
+  }
+
+  if board.calls.first() is some(called) {
+    <MarkButtons id={board.id} call={called} key={@choices}/>
   } else if board.lines.is_empty() {
     <div><a class="button" href="/competitions/{board.id}/setup">"Add athletes"</a></div>
   } else if board.stage is not :finished {
@@ -46,14 +56,16 @@ pub fn press_mark(mark: Mark) { Window.click_match(".marks-to-enter .{mark.name}
 
 // If an athlete's own pass changes who is called, the next press is stopped, since it may have been
 // meant for them.
-view MarkButtons(id: Text, call: Call, on.recorded) {
+view MarkButtons(id: Text, call: Call) {
   live decision = calls.deciding_on(call.turn)
+
+  // Until a choice is saved, a press would go to the athlete who was called before it.
+  live is_choosing = not Server.scoring.bring_forward.pending.is_empty()
 
   action record(mark: Mark) {
     skip if running
 
     await Server.scoring.record(id, @decision.seen, mark)
-    on.recorded()
   }
 
   <div class="marks-to-enter">
@@ -62,6 +74,7 @@ view MarkButtons(id: Text, call: Call, on.recorded) {
         class={mark.name}
         aria-label={mark_label(mark)}
         aria-busy={record.running}
+        disabled={@is_choosing}
         on.click={record(mark)}
       >
         {mark_label(mark)}
