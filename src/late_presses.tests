@@ -1,8 +1,9 @@
 // Presses that reach the server after a correction which their screen hadn't shown.
-import test_tabs { css }
+import test_tabs { css, role }
 import server/scenarios { wait }
 import ./main { play }
 import ./meet { started_meet }
+import ./passes
 import ./watching { call_order }
 
 test "a retirement that a slow device also sent doesn't undo the first one's removal"
@@ -27,5 +28,68 @@ test "a retirement that a slow device also sent doesn't undo the first one's rem
     phone.click("Retire")
     phone.click("Yes, retire")
     expect call_order(phone) == ["Bo", "Cy"]
+  })
+}
+
+// Every control that writes on a card, with the buttons that it takes. The athlete is Ann.
+table Press        | targets: [Str]                        | is_athletes: Bool {
+  miss             | ["Missed"]                            | false
+  pass_when_called | ["Passed"]                            | false
+  raise            | ["Raise the bar"]                     | false
+  end              | ["End competition", "End it"]         | false
+  pass_ahead       | ["Pass 1.55"]                         | true
+  pass_now         | ["Pass 1.50 now", "Pass this height"] | true
+  come_in          | ["Come in at this height"]            | true
+  retire           | ["Retire", "Yes, retire"]             | true
+}
+
+test "whatever is pressed before a correction is shown saves nothing, and works when pressed again"
+    with scenarios, test_tabs {
+  set_time_limit(2m)
+  play(() => {
+    (meet, press, is_by_athlete) = (started_meet(), each(Press.all), each(false, true))
+    if is_by_athlete and not press.is_athletes { return }
+    meet.bo.send(Server.passes.pass(meet.id, meet.bo_id, 160))
+    meet.jump(meet.cy_id, 150, "XO")
+    if press is :raise {
+      for id in [meet.ann_id, meet.bo_id] { meet.jump(id, 150, "O") }
+    }
+
+    client = if is_by_athlete { copy meet.ann } else { copy meet.olga }
+    tab = client.open_tab("/competitions/{meet.id}")
+    if press.is_athletes and not is_by_athlete {
+      tab.click("Pass ahead or retire")
+      tab.click(role(:menuitem, "Ann"))
+    }
+
+    if press is :come_in { tab.type("Opening height", "1.60") }
+    tab.set_network(:late_request(8s))
+    for target in press.targets { tab.click(target) }
+    meet.remove(each("Bo passed 1.60", "Cy missed 1.50 on the 1st try"))
+    corrected = meet.history()
+    wait(20s)
+    expect meet.history() == corrected and tab.has_text(css("body"), "Check the card")
+
+    tab.set_network(:ok)
+    for target in press.targets { tab.click(target) }
+    expect meet.history().size > corrected.size
+  })
+}
+
+test "a question that was asked before a correction can't be confirmed after it"
+    with scenarios, test_tabs {
+  play(() => {
+    (meet, press) = (started_meet(), each(Press.all.filter(it => it.targets.size == 2)))
+    meet.jump(meet.cy_id, 150, "X")
+    client = if press.is_athletes { copy meet.ann } else { copy meet.olga }
+    tab = client.open_tab("/competitions/{meet.id}")
+    tab.click(press.targets[0])
+    meet.remove("Cy missed 1.50 on the 1st try")
+    wait(2s)
+    tab.click(press.targets[1])
+    expect meet.history().size == 1 and tab.has_text(css("body"), "Check the card")
+
+    for target in press.targets { tab.click(target) }
+    expect meet.history().size == 2
   })
 }

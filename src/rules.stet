@@ -65,7 +65,7 @@ pub State is saved_state.Stored {
     proved require kept_plan
 
     kept_count = tx.keeps_rule(
-      "the count of corrections goes up when a try is removed, and never comes down",
+      "the count of corrections goes up at each one, and never comes down",
       counts_corrections(before, after),
     )
     proved require kept_count
@@ -159,7 +159,8 @@ fn passes_keep_to_plan(before: State, after: State) -> Bool {
   })
 }
 
-// `scoring.record` relies on this to refuse a late copy of a try.
+// Late presses are refused by this count. A pass that the bar hasn't reached may be taken back,
+// which isn't a correction.
 fn counts_corrections(before: State, after: State) -> Bool {
   never_falls = after.competitions.all_changes(before.competitions, (_, earlier, later) => {
     (some(was), some(now)) = (earlier, later) else return true
@@ -167,7 +168,8 @@ fn counts_corrections(before: State, after: State) -> Bool {
   })
 
   never_falls and after.entries.all_changes(before.entries, (key, earlier, _) => {
-    if earlier?.event is not some(:attempt(_, _, _)) { return true }
+    entry = earlier else return true
+    if entry.event is :pass(_, height) and height > (before.bar(key.0) else 0) { return true }
     now = after.competitions.get(key.0) else return true
     before.competitions.get(key.0)?.corrections != now.corrections
   })

@@ -188,7 +188,7 @@ test "only the official removes a retirement, even the athlete's own" {
   (user_id, role) = each(("ann", Role.member), ("otto", Role.official), ("ada", Role.admin))
   expect broken_rule(user_id, role, history: history, db => db.entries.remove(("c", "1")))
     == removal_rule
-  expect is_allowed("olga", :official, history: history, db => db.entries.remove(("c", "1")))
+  expect is_allowed("olga", :official, history: history, db => correct(edit db, "1"))
 }
 
 test "an athlete can't record their own try" {
@@ -215,10 +215,13 @@ fn correct(edit db: State, entry_id: Str) {
   db.competitions.put("c", Competition { ..olgas, corrections: 1 })
 }
 
-test "a try isn't removed without counting the correction, and the count isn't lowered" {
-  history: List<Event> = [:raise(150), :attempt("a", 150, :missed)]
-  rule = "the count of corrections goes up when a try is removed, and never comes down"
-  expect broken_rule("olga", :official, history: history, db => db.entries.remove(("c", "1")))
+test "an entry isn't removed without counting the correction, and the count isn't lowered" {
+  history: List<Event> = [
+    :raise(150), :attempt("a", 150, :missed), :pass("a", 150), :retire("d"), :end,
+  ]
+  rule = "the count of corrections goes up at each one, and never comes down"
+  entry_id = each("0", "1", "2", "3", "4")
+  expect broken_rule("olga", :official, history: history, db => db.entries.remove(("c", entry_id)))
     == rule
   lowered = Competition { ..olgas, corrections: -1 }
   expect broken_rule("olga", :official, db => db.competitions.put("c", lowered)) == rule
@@ -246,7 +249,7 @@ test "an athlete takes back a pass only before the bar arrives" {
   expect not is_allowed("ann", :member, history: history, db => db.entries.remove(("c", "1")))
   expect is_allowed("ann", :member, history: history, db => db.entries.remove(("c", "2")))
   expect not is_allowed("bo", :member, history: history, db => db.entries.remove(("c", "2")))
-  expect is_allowed("olga", :official, history: history, db => db.entries.remove(("c", "1")))
+  expect is_allowed("olga", :official, history: history, db => correct(edit db, "1"))
 }
 
 test "not even the official can save a card that breaks the rules, or leave rows behind" {
