@@ -6,7 +6,6 @@
 - **Do spectators need an account?** We took it that they don't. Every card is public, with its athletes' names and clubs.
 - **May everyone see that an athlete entered a pass or a retirement themselves?** The history says so, which shows that they have some account, though not which. It could be shown to the official alone.
 - **Should live competitions always be on the first screen?** It has the 30 latest dates, so with 30 planned for later days, today's is under "Earlier competitions". Practice competitions are listed there too, for everyone.
-- **Should a correction stop other late presses, as it does a try?** If two devices both send a raise, a pass, a retirement or the end, and the official removes the first before the second arrives, it's entered again. It shows in the history, and can be removed again.
 
 ## Rules that always hold
 Who may do what:
@@ -28,6 +27,7 @@ The competition:
 - Misses above an athlete's best height never affect their place.
 - Every screen that's up to date calls the same athlete, who is still to jump at the bar's height.
 - A try is recorded once, however many times or from however many devices it's sent.
+- Nothing that was pressed before a correction was shown is saved after it as an entry on that card.
 - A correction never leaves a card that breaks these rules.
 
 ## Other rules
@@ -45,7 +45,7 @@ The competition:
 - A competition is over when everyone is out or has retired, or when the official ends it. The last athlete left may go on jumping.
 - Two athletes on a start list can't have the same name. Case, spacing and invisible characters don't make a name different. A name can't be all invisible, or have control characters, such as those that reverse text.
 - The official can remove any entry that the later ones don't depend on. Removing a raise puts the bar back, removing the only one frees the start list, and removing the end reopens the competition.
-- After a correction, a try is refused from any screen that hasn't shown the correction yet, and has to be pressed again.
+- A try, a raise, a pass, an opening height, a retirement or the end is refused from any screen that hadn't shown that competition's latest correction, whoever presses it. The screen says to check the card, and pressing again works. Where a question is asked first, it's the press that opened the question that counts. Taking back a pass isn't a correction.
 - Its official can delete a competition at any time, with its results.
 - A competition's date is only a label. It can be scored before or after that day.
 - An invitation can't be deleted while its account is an athlete's or a competition's official's. It can be disabled.

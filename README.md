@@ -31,18 +31,18 @@ Anyone can join, with a code that's mailed to them. Under People, officials invi
 These stop at what the server sends. They leave out the letters in a cell, the columns and every sentence.
 
 **Entering something** (src/scoring.stet, src/passes.stet)
-- A raise, a try, a pass, a retirement or the end is accepted exactly when the right person sends it and the rules allow it, and saves that one entry, as theirs. A try also needs its right number at that height, and is refused if the count of corrections has changed since the board that called it. A pass has to be for the bar's height or a planned one.
-- A pass can be taken back exactly until the bar reaches it or the competition is ended, and no other entry goes with it.
-- A correction removes one entry. It's accepted exactly when the official sends it and the entries that are left follow the rules.
+- A raise, a try, a pass, a retirement or the end is accepted exactly when the right person sends it, the rules allow it and it comes with the competition's present count of corrections. It saves that one entry, as theirs. The board has that count, and that the page sends the one from when the button was pressed is only tested. A try also needs its right number at that height. A pass has to be for the bar's height or a planned one.
+- A pass can be taken back exactly until the bar reaches it or the competition is ended, and no other entry goes with it. That doesn't count as a correction.
+- A correction removes one entry, and adds one to that competition's count alone. It's accepted exactly when the official sends it and the entries that are left follow the rules.
 - Bringing an athlete forward is accepted exactly when the official sends it for a try that could be recorded, and changes no entry. The choice ends at that athlete's try, their pass of the bar's height, their retirement or the end, and at no other entry. A correction ends it just if it removes one of their tries or the latest raise, and never makes one. That an opening height ends it is only tested.
-- Choosing an opening height adds nothing but that athlete's passes for lower heights. That it adds all of them is only tested.
+- Choosing an opening height needs the present count too, and adds nothing but that athlete's passes for lower heights. That it adds all of them is only tested.
 
 **Whatever mutation is called,** even one that's added later (src/rules.stet)
 - Only the athlete or the official enters a pass or a retirement, and only the official enters anything else. No entry is rewritten, and only the official removes one, apart from an athlete's own pass.
 - A pass is saved only for the bar's height or a planned one, and never for one that the bar has left. Only the official removes one that the bar has reached.
 - Only its official changes a competition or its start list, apart from an admin handing it over, and members withdrawing or, while entries are open, entering themselves.
 - Only its official brings an athlete forward, and only they or that athlete can end the choice.
-- Removing a try counts as a correction, and that count never comes down.
+- Removing an entry counts as a correction, unless it's a pass that the bar hasn't reached. That count never comes down.
 - While the bar is set, no athlete is added, moved or removed, unless the whole competition is deleted. The official can unset it, by removing every raise.
 
 **Who can learn what** (src/privacy.stet)

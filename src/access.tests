@@ -78,7 +78,7 @@ test "a rival can't tell whose account an athlete has, while the competition is 
     )
 
     for athlete_id in [meet.cy_id, meet.bo_id] {
-      _ = meet.bo.post_call(Server.passes.come_in_at(meet.id, athlete_id, 160))
+      _ = meet.bo.post_call(Server.passes.come_in_at(meet.id, 0, athlete_id, 160))
     }
 
     pry(meet.bo, meet.id, meet.cy_id)
@@ -95,7 +95,7 @@ fn pry(outsider: TestClient, id: Str, athlete_id: Str) {
   open = details("Open")
   _ = outsider.post_call(Server.competitions.update(id, Edit.of(open, open)))
   _ = outsider.post_call(Server.competitions.hand_over(id, "nobody"))
-  _ = outsider.post_call(Server.passes.retire(id, athlete_id))
+  _ = outsider.post_call(Server.passes.retire(id, 0, athlete_id))
 }
 
 // List what a lower role may use after `except`, so that a route that's added later is refused too.
@@ -126,12 +126,17 @@ fn set_up_users(name: Str) -> Customer {
   ((clerk, _), (leaver, leaver_id)) =
     (invited("clerk-{name}", :official), invited("left-{name}", :official))
   _ = set_up_competition(name, official: clerk, athlete: user)
+  (ended_id, retired_id) = set_up_competition(name, official: clerk, athlete: user)
+  clerk.send(Server.scoring.raise(ended_id, 0, 150))
+  user.send(Server.passes.come_in_at(ended_id, 0, retired_id, 155))
+  user.send(Server.passes.retire(ended_id, 0, retired_id))
+  clerk.send(Server.scoring.end(ended_id, 0))
   (id, athlete_id) = set_up_competition(name, official: clerk, athlete: user)
-  clerk.send(Server.scoring.raise(id, 150))
-  clerk.send(
-    Server.scoring.record(id, Seen.of(Turn { athlete_id, height: 150, number: 1 }), :missed)
-  )
-  user.send(Server.passes.pass(id, athlete_id, 155))
+  clerk.send(Server.scoring.raise(id, 0, 150))
+  first_try = Seen.of(Turn { athlete_id, height: 150, number: 1 })
+  clerk.send(Server.scoring.bring_forward(id, first_try))
+  clerk.send(Server.scoring.record(id, first_try, :missed))
+  user.send(Server.passes.pass(id, 0, athlete_id, 155))
   Customer {
     people: [user],
     staff: [copy admin, copy clerk],  // They may see every user's data.

@@ -32,6 +32,7 @@ pub data Board {
   calls: List<Call>,       // in the order that they're called
   brought_forward: Text?,  // the athlete whom the official has let jump now
   tiebreaks: List<Tiebreak>,
+  corrections: Int,  // sent back with each entry, which is refused if there has been another
 }
 
 export query get(user: User?, db: State, id: Text) -> Board by anyone {
@@ -49,9 +50,8 @@ export query get(user: User?, db: State, id: Text) -> Board by anyone {
   }
 
   claim if succeeds {
-    every call in result.calls {
-      db.competitions.row(id)?.corrections == call.turn.corrections
-    }
+    db.competitions.row(id)?.corrections == result.corrections
+      and every call in result.calls { call.turn.corrections == result.corrections }
   }
 
   competition = access.competition(db, id)
@@ -77,6 +77,7 @@ export query get(user: User?, db: State, id: Text) -> Board by anyone {
     brought_forward,
     lines: shown_lines,
     tiebreaks: standings.tiebreaks(placed),
+    corrections: competition.corrections,
   }
 }
 

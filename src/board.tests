@@ -19,7 +19,7 @@ test "a height that wasn't planned gets a column, and one that was skipped doesn
 test "an early pass isn't shown once the athlete has gone out below it" with scenarios {
   play(() => {
     meet = new_meet()
-    meet.ann.send(Server.passes.pass(meet.id, meet.ann_id, 155))
+    meet.ann.send(Server.passes.pass(meet.id, 0, meet.ann_id, 155))
     meet.raise(150)
     expect board_of(meet).lines[0].cells == ["", "–", "", ""]
     meet.jump(meet.ann_id, 150, "XXX")
@@ -33,7 +33,7 @@ test "the card shows two heights ahead, and further if someone has passed one" w
     id = official.send(Server.sample.load())
     shown = official.send(Server.board.get(id))
     expect shown.bar == 182 and shown.columns.last() == 188
-    official.send(Server.passes.pass(id, shown.lines[0].id, 192))
+    official.send(Server.passes.pass(id, 0, shown.lines[0].id, 192))
     expect official.send(Server.board.get(id)).columns.last() == 192
   })
 }

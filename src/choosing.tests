@@ -14,7 +14,10 @@ test "coming in passes nothing from the height that the athlete saw, wherever th
     with scenarios, test_tabs {
   play(() => {
     meet = new_meet()
-    if each(false, true) { meet.ann.send(Server.passes.pass(meet.id, meet.ann_id, 150)) }
+    if each(false, true) {
+      meet.ann.send(Server.passes.pass(meet.id, 0, meet.ann_id, 150))
+    }
+
     tab = meet.ann.open_tab("/competitions/{meet.id}")
     if each(false, true) { tab.type("Opening height", "1.55") }
     seen = tab.value("Opening height").to_int() else 0

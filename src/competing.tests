@@ -98,7 +98,7 @@ test "an athlete sees their own line and forecast, and what's left to choose"
     expect tab.count(css(".own button")) == 0
 
     meet.jump(meet.ann_id, 155, "O")
-    meet.olga.send(Server.scoring.end(meet.id))
+    meet.olga.send(Server.scoring.end(meet.id, 0))
     wait(2s)
     expect headline(tab) == "You finished equal 2nd with 1.50"
   })

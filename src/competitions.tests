@@ -56,7 +56,7 @@ test "the list says how each competition stands, and which are the reader's"
     expect tab.texts(css("h2")) == ["Live now"]
     expect tab.texts(css(".summary")) == ["Bar at 1.55 · Bo and Cy lead with 1.50"]
     meet.jump(meet.ann_id, 155, "O")
-    meet.olga.send(Server.scoring.end(meet.id))
+    meet.olga.send(Server.scoring.end(meet.id, 0))
     wait(2s)
     expect tab.texts(css("h2")) == ["Results"]
       and tab.texts(css(".summary")) == ["Ann won with 1.55"]

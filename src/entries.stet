@@ -17,6 +17,11 @@ pub spec fn is_allowed(db: State, id: Str, event: Event) -> Bool {
       or (db.competitions.row(id) is some(held) and held.plan.has(height)))
 }
 
+// Whether a screen that has shown this many of the competition's corrections has shown them all.
+pub spec fn is_up_to_date(db: State, id: Str, corrections: Int) -> Bool {
+  db.competitions.row(id)?.corrections == corrections
+}
+
 // Whether the one difference in the entries is that this competition has gained this one, and
 // whoever was brought forward still is, unless it ends that.
 pub spec fn is_added(before: State, after: State, id: Str, event: Event, by: Author) -> Bool {
@@ -41,8 +46,14 @@ pub spec fn is_added(before: State, after: State, id: Str, event: Event, by: Aut
     }
 }
 
-pub fn check(db: State, id: Str, event: Event) {
-  claim succeeds == is_allowed(db, id, event)
+// `corrections` is the count that the screen had when this was pressed. An earlier count may be a
+// late copy of the very entry that was removed.
+pub fn check(db: State, id: Str, corrections: Int, event: Event) {
+  claim succeeds == (is_up_to_date(db, id, corrections) and is_allowed(db, id, event))
+
+  if access.competition(db, id).corrections != corrections {
+    fail calls.invalid("An entry has just been removed, so that wasn't saved. Check the card.")
+  }
 
   if event is :pass(_, height) { check_is_announced(db, id, height) }
   var trial = db.card_of(id)
@@ -60,11 +71,11 @@ fn check_is_announced(db: State, id: Str, height: Height) {
   }
 }
 
-pub fn add(edit db: State, edit tx: Tx, id: Str, event: Event, by: Author) {
-  claim succeeds == is_allowed(old db, id, event)
+pub fn add(edit db: State, edit tx: Tx, id: Str, corrections: Int, event: Event, by: Author) {
+  claim succeeds == (is_up_to_date(old db, id, corrections) and is_allowed(old db, id, event))
   claim if succeeds { is_added(old db, db, id, event, by) }
 
-  check(db, id, event)
+  check(db, id, corrections, event)
   if db.brought_forward.get(id) is some(athlete_id) {
     is_for_later = event is :pass(_, height) and db.bar(id) != height
     if event is :end or (event.athlete_id() == athlete_id and not is_for_later) {

@@ -10,9 +10,9 @@ test "the history tells what was entered, and by whom" with scenarios, test_tabs
     meet = new_meet()
     meet.raise(150)
     meet.jump(meet.ann_id, 150, "XX")
-    meet.ann.send(Server.passes.pass(meet.id, meet.ann_id, 150))
+    meet.ann.send(Server.passes.pass(meet.id, 0, meet.ann_id, 150))
     meet.jump(meet.bo_id, 150, "XO")
-    meet.olga.send(Server.passes.retire(meet.id, meet.cy_id))
+    meet.olga.send(Server.passes.retire(meet.id, 0, meet.cy_id))
     meet.raise(155)
     meet.jump(meet.ann_id, 155, "X")
     tab = open_tab("/competitions/{meet.id}")

@@ -1,9 +1,13 @@
 // Presses that reach the server after a correction which their screen hadn't shown.
+import calls
 import test_tabs { css, role }
 import server/scenarios { wait }
+import ./history
 import ./main { play }
-import ./meet { started_meet }
+import ./meet { Meet, refusal, started_meet }
 import ./passes
+import ./sample
+import ./scoring
 import ./watching { call_order }
 
 test "a retirement that a slow device also sent doesn't undo the first one's removal"
@@ -49,7 +53,7 @@ test "whatever is pressed before a correction is shown saves nothing, and works 
   play(() => {
     (meet, press, is_by_athlete) = (started_meet(), each(Press.all), each(false, true))
     if is_by_athlete and not press.is_athletes { return }
-    meet.bo.send(Server.passes.pass(meet.id, meet.bo_id, 160))
+    meet.bo.send(Server.passes.pass(meet.id, 0, meet.bo_id, 160))
     meet.jump(meet.cy_id, 150, "XO")
     if press is :raise {
       for id in [meet.ann_id, meet.bo_id] { meet.jump(id, 150, "O") }
@@ -91,5 +95,53 @@ test "a question that was asked before a correction can't be confirmed after it"
 
     for target in press.targets { tab.click(target) }
     expect meet.history().size == 2
+  })
+}
+
+const too_late = "An entry has just been removed, so that wasn't saved. Check the card."
+
+test "a late copy of an entry that was removed is refused, until it's pressed again"
+    with scenarios {
+  play(() => {
+    (meet, press) =
+      (started_meet(), each(Press.retire, Press.pass_ahead, Press.come_in, Press.end, Press.raise))
+    if press is :raise {
+      for id in [meet.ann_id, meet.bo_id, meet.cy_id] { meet.jump(id, 150, "O") }
+    }
+
+    (client, before) =
+      (if press.is_athletes { copy meet.ann } else { copy meet.olga }, meet.history())
+    late_copy = sending(meet, press)
+    client.send(late_copy)
+    while meet.history() != before { meet.remove(meet.history()[0].text) }
+    expect refusal(client, late_copy) == too_late and meet.history() == before
+    expect refusal(client, sending(meet, press)) == "" and meet.history() != before
+  })
+}
+
+// The call that a screen which is up to date would send.
+fn sending(meet: Meet, press: Press) -> calls.ExportCall<()> {
+  corrections = meet.board().corrections
+  match press {
+    :raise => Server.scoring.raise(meet.id, corrections, 155)
+    :end => Server.scoring.end(meet.id, corrections)
+    :pass_ahead => Server.passes.pass(meet.id, corrections, meet.ann_id, 155)
+    :come_in => Server.passes.come_in_at(meet.id, corrections, meet.ann_id, 160)
+    :retire => Server.passes.retire(meet.id, corrections, meet.ann_id)
+    else => panic("only the page's tests press that")
+  }
+}
+
+test "a press isn't stopped by another competition's correction, or by a pass that's taken back"
+    with scenarios {
+  play(() => {
+    meet = started_meet()
+    pressed = sending(meet, :pass_ahead)
+    other = meet.olga.send(Server.sample.load())
+    latest = meet.olga.send(Server.history.get(other, 1)).latest_first[0]
+    meet.olga.send(Server.scoring.remove(other, latest.id))
+    meet.bo.send(Server.passes.pass(meet.id, 0, meet.bo_id, 160))
+    each(copy meet.bo, copy meet.olga).send(Server.passes.take_back(meet.id, meet.bo_id, 160))
+    expect refusal(meet.ann, pressed) == ""
   })
 }

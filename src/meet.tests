@@ -48,7 +48,9 @@ pub fn refusal<T: Owned>(client: TestClient, call: calls.ExportCall<T>) -> Text 
   ""
 }
 
-pub fn Meet.raise(self, height: Height) { @olga.send(Server.scoring.raise(@id, height)) }
+pub fn Meet.raise(self, height: Height) {
+  @olga.send(Server.scoring.raise(@id, @board().corrections, height))
+}
 
 pub fn Meet.recording(
   self,

@@ -102,7 +102,7 @@ test "a press that may have been meant for an athlete who has just passed is sto
   play(() => {
     meet = new_meet()
     tab = started(meet)
-    meet.ann.send(Server.passes.pass(meet.id, meet.ann_id, 150))
+    meet.ann.send(Server.passes.pass(meet.id, 0, meet.ann_id, 150))
     wait(2s)
     tab.click("Missed")
     expect tab.has_text(css("body"), "changed") and card_rows(tab)[1] == "– Bo|2|||||||"
@@ -166,7 +166,7 @@ test "Undo removes the official's last entry, and not an athlete's since"
     tab = started(meet)
     tab.click("Let Cy jump now")
     tab.click("Missed")
-    meet.bo.send(Server.passes.retire(meet.id, meet.bo_id))
+    meet.bo.send(Server.passes.retire(meet.id, 0, meet.bo_id))
     wait(2s)
     tab.click("Undo")
     tab.click("Remove it")
@@ -216,7 +216,7 @@ test "Undo is still offered after an athlete has chosen a high opening height"
     meet = long_meet()
     tab = started(meet)
     tab.click("Missed")
-    meet.bo.send(Server.passes.come_in_at(meet.id, meet.bo_id, 160))
+    meet.bo.send(Server.passes.come_in_at(meet.id, 0, meet.bo_id, 160))
     wait(2s)
     expect tab.is_visible("Undo")
   })
@@ -227,9 +227,9 @@ test "Undo goes back through the official's entries, however many of the athlete
   play(() => {
     (meet, earlier, later) = (long_meet(), each(0, 4, 12), each(0, 4, 8, 12))
     meet.raise(150)
-    meet.bo.send(Server.passes.come_in_at(meet.id, meet.bo_id, Height(150 + earlier)))
+    meet.bo.send(Server.passes.come_in_at(meet.id, 0, meet.bo_id, Height(150 + earlier)))
     meet.jump(meet.cy_id, 150, "X")
-    meet.ann.send(Server.passes.come_in_at(meet.id, meet.ann_id, Height(150 + later)))
+    meet.ann.send(Server.passes.come_in_at(meet.id, 0, meet.ann_id, Height(150 + later)))
     tab = meet.olga.open_tab("/competitions/{meet.id}")
     for told in ["Cy missed 1.50 on the 1st try", "The bar was set at 1.50"] {
       expect tab.texts(css(".toolbar .latest")) == [Text(told)]
@@ -260,8 +260,8 @@ test "an athlete's dialog closes for good when they can't jump any more, however
     tab.click(role(:menuitem, "Bo"))
     match each("goes out", "retires", "is ended") {
       "goes out" => meet.jump(meet.bo_id, 150, "XXX")
-      "retires" => meet.bo.send(Server.passes.retire(meet.id, meet.bo_id))
-      else => meet.olga.send(Server.scoring.end(meet.id))
+      "retires" => meet.bo.send(Server.passes.retire(meet.id, 0, meet.bo_id))
+      else => meet.olga.send(Server.scoring.end(meet.id, 0))
     }
 
     wait(2s)

@@ -107,9 +107,9 @@ test "a choice that has ended stays ended, when what ended it is undone" with sc
       "cleared" => meet.jump(meet.cy_id, 150, "O")
       "missed" => meet.jump(meet.cy_id, 150, "X")
       "passed" => meet.olga.send(meet.recording(meet.cy_id, 150, 1, :passed))
-      "comes in" => meet.olga.send(Server.passes.come_in_at(meet.id, meet.cy_id, 155))
-      "retires" => meet.olga.send(Server.passes.retire(meet.id, meet.cy_id))
-      "is ended" => meet.olga.send(Server.scoring.end(meet.id))
+      "comes in" => meet.olga.send(Server.passes.come_in_at(meet.id, 0, meet.cy_id, 155))
+      "retires" => meet.olga.send(Server.passes.retire(meet.id, 0, meet.cy_id))
+      "is ended" => meet.olga.send(Server.scoring.end(meet.id, 0))
       else => ()
     }
 
@@ -139,12 +139,12 @@ test "a choice outlasts the athlete's passes for other heights, and an earlier r
   play(() => {
     meet = started_meet()
     for id in [meet.ann_id, meet.bo_id, meet.cy_id] {
-      meet.olga.send(Server.passes.pass(meet.id, id, 150))
+      meet.olga.send(Server.passes.pass(meet.id, 0, id, 150))
     }
 
     meet.raise(155)
     meet.olga.send(choosing(meet, "Cy"))
-    meet.olga.send(Server.passes.pass(meet.id, meet.cy_id, 160))
+    meet.olga.send(Server.passes.pass(meet.id, 0, meet.cy_id, 160))
     meet.jump(meet.ann_id, 155, "X")
     for told in ["Cy passed 1.60", "The bar was set at 1.50", "Cy passed 1.50"] {
       meet.remove(told)
@@ -173,7 +173,7 @@ test "an athlete who passes just as they're chosen isn't called" with scenarios 
     choice = choosing(meet, "Bo")
     (chosen, passed) = tasks.all(
       () => refusal(meet.olga, choice),
-      () => refusal(meet.bo, Server.passes.pass(meet.id, meet.bo_id, 150)),
+      () => refusal(meet.bo, Server.passes.pass(meet.id, 0, meet.bo_id, 150)),
     )
     expect chosen is "" | "Bo has already passed 1.50." and passed == ""
     meet.remove("Bo passed 1.50")

@@ -13,18 +13,20 @@ export mutation pass(
   edit db: State,
   edit tx: Tx,
   id: Text,
+  corrections: Int,
   athlete_id: Text,
   height: Height,
 ) {
   claim succeeds
     == (access.may_speak_for(old db, user, id, athlete_id)
+      and entries.is_up_to_date(old db, id, corrections)
       and entries.is_allowed(old db, id, :pass(athlete_id, height)))
   claim if succeeds {
     entries.is_added(old db, db, id, :pass(athlete_id, height), access.author(old db, user, id))
   }
 
   by = access.speaker_for(db, user, id, athlete_id)
-  entries.add(edit db, edit tx, id, :pass(athlete_id, height), by)
+  entries.add(edit db, edit tx, id, corrections, :pass(athlete_id, height), by)
 }
 
 export mutation take_back(user: User, edit db: State, id: Text, athlete_id: Text, height: Height) {
@@ -43,6 +45,8 @@ export mutation take_back(user: User, edit db: State, id: Text, athlete_id: Text
     }
   }
 
+  claim identical(db.competitions, (old db).competitions)  // It isn't counted as a correction.
+
   _ = access.speaker_for(db, user, id, athlete_id)
   if db.card_of(id).is_ended { fail calls.invalid("The competition has ended.") }
   if height <= (db.bar(id) else 0) {
@@ -58,9 +62,12 @@ export mutation come_in_at(
   edit db: State,
   edit tx: Tx,
   id: Text,
+  corrections: Int,
   athlete_id: Text,
   height: Height,
 ) {
+  claim if succeeds { entries.is_up_to_date(old db, id, corrections) }
+
   // It never costs anyone the height that they chose, or a greater one.
   claim if succeeds {
     every key: (Text, Text) {
@@ -74,7 +81,9 @@ export mutation come_in_at(
   }
 
   by = access.speaker_for(db, user, id, athlete_id)
-  entries.check(db, id, :pass(athlete_id, height))  // They have to be free to jump at it.
+
+  // They have to be free to jump at it.
+  entries.check(db, id, corrections, :pass(athlete_id, height))
   card = db.card_of(id)
   for lower in card.heights_ahead(access.competition(db, id).plan) {
     invariant every key: (Text, Text) {
@@ -94,19 +103,27 @@ export mutation come_in_at(
 
     event = Event.pass(athlete_id, lower)
     if lower < height and card.after(event) is not none {
-      entries.add(edit db, edit tx, id, event, by)
+      entries.add(edit db, edit tx, id, corrections, event, by)
     }
   }
 }
 
-export mutation retire(user: User, edit db: State, edit tx: Tx, id: Text, athlete_id: Text) {
+export mutation retire(
+  user: User,
+  edit db: State,
+  edit tx: Tx,
+  id: Text,
+  corrections: Int,
+  athlete_id: Text,
+) {
   claim succeeds
     == (access.may_speak_for(old db, user, id, athlete_id)
+      and entries.is_up_to_date(old db, id, corrections)
       and entries.is_allowed(old db, id, :retire(athlete_id)))
   claim if succeeds {
     entries.is_added(old db, db, id, :retire(athlete_id), access.author(old db, user, id))
   }
 
   by = access.speaker_for(db, user, id, athlete_id)
-  entries.add(edit db, edit tx, id, :retire(athlete_id), by)
+  entries.add(edit db, edit tx, id, corrections, :retire(athlete_id), by)
 }

@@ -233,17 +233,17 @@ fn play_out(seed: Int) -> Text {
 // The call that the page would make for this move.
 fn call_for(id: Str, paper: Paper, corrections: Int, move: Move) -> calls.ExportCall<()> {
   match move {
-    :enter(:raise(height)) => Server.scoring.raise(id, height)
+    :enter(:raise(height)) => Server.scoring.raise(id, corrections, height)
     :enter(:attempt(athlete_id, height, outcome)) => {
       number = 1 + paper.row(athlete_id).cell(height).bytes.count(letter => letter == 'X')
       mark = if outcome is :cleared { scoring.Mark.cleared } else { :missed }
       Server.scoring.record(id, Seen.of(Turn { athlete_id, height, number, corrections }), mark)
     }
-    :enter(:pass(athlete_id, height)) => Server.passes.pass(id, athlete_id, height)
-    :enter(:retire(athlete_id)) => Server.passes.retire(id, athlete_id)
-    :enter(:end) => Server.scoring.end(id)
+    :enter(:pass(athlete_id, height)) => Server.passes.pass(id, corrections, athlete_id, height)
+    :enter(:retire(athlete_id)) => Server.passes.retire(id, corrections, athlete_id)
+    :enter(:end) => Server.scoring.end(id, corrections)
     :take_back(athlete_id, height) => Server.passes.take_back(id, athlete_id, height)
-    :come_in_at(athlete_id, height) => Server.passes.come_in_at(id, athlete_id, height)
+    :come_in_at(athlete_id, height) => Server.passes.come_in_at(id, corrections, athlete_id, height)
     :remove(position) => {
       oldest_first = anonymous().send(Server.history.get(id, none)).latest_first.reversed()
       Server.scoring.remove(id, oldest_first[position].id)

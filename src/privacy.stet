@@ -164,6 +164,7 @@ pub fn pass_hides_accounts(
   user: User,
   tx: Tx,
   id: Text,
+  corrections: Int,
   athlete_id: Text,
   height: Height,
 ) -> ProofOnly<Bool> fails nothing {
@@ -172,12 +173,28 @@ pub fn pass_hides_accounts(
   first = dry_run(
     one,
     tx,
-    (db, draft_tx) => passes.pass(user, edit db, edit draft_tx, id, athlete_id, height),
+    (db, draft_tx) => passes.pass(
+      user,
+      edit db,
+      edit draft_tx,
+      id,
+      corrections,
+      athlete_id,
+      height,
+    ),
   )
   second = dry_run(
     other,
     tx,
-    (db, draft_tx) => passes.pass(user, edit db, edit draft_tx, id, athlete_id, height),
+    (db, draft_tx) => passes.pass(
+      user,
+      edit db,
+      edit draft_tx,
+      id,
+      corrections,
+      athlete_id,
+      height,
+    ),
   )
   prove if look_alike(one, other, user) { identical(first, second) } by {
     reads_are_alike(one, other, user, id)
@@ -212,16 +229,20 @@ pub fn retire_hides_accounts(
   user: User,
   tx: Tx,
   id: Text,
+  corrections: Int,
   athlete_id: Text,
 ) -> ProofOnly<Bool> fails nothing {
   claim result
 
-  first =
-    dry_run(one, tx, (db, draft_tx) => passes.retire(user, edit db, edit draft_tx, id, athlete_id))
+  first = dry_run(
+    one,
+    tx,
+    (db, draft_tx) => passes.retire(user, edit db, edit draft_tx, id, corrections, athlete_id),
+  )
   second = dry_run(
     other,
     tx,
-    (db, draft_tx) => passes.retire(user, edit db, edit draft_tx, id, athlete_id),
+    (db, draft_tx) => passes.retire(user, edit db, edit draft_tx, id, corrections, athlete_id),
   )
   prove if look_alike(one, other, user) { identical(first, second) } by {
     reads_are_alike(one, other, user, id)

@@ -28,13 +28,22 @@ pub fn next_turn(jumper: Jumper, height: Height, corrections: Int) -> Turn {
   Turn { athlete_id: jumper.id, height, number: jumper.misses_at(height) + 1, corrections }
 }
 
-export mutation raise(user: User, edit db: State, edit tx: Tx, id: Text, height: Height) {
+export mutation raise(
+  user: User,
+  edit db: State,
+  edit tx: Tx,
+  id: Text,
+  corrections: Int,
+  height: Height,
+) {
   claim succeeds
-    == (access.is_the_official(old db, user, id) and entries.is_allowed(old db, id, :raise(height)))
+    == (access.is_the_official(old db, user, id)
+      and entries.is_up_to_date(old db, id, corrections)
+      and entries.is_allowed(old db, id, :raise(height)))
   claim if succeeds { entries.is_added(old db, db, id, :raise(height), :official) }
 
   _ = access.own_competition(db, user, id)
-  entries.add(edit db, edit tx, id, :raise(height), :official)
+  entries.add(edit db, edit tx, id, corrections, :raise(height), :official)
 }
 
 export mutation record(
@@ -59,11 +68,11 @@ export mutation record(
     == (access.is_the_official(old db, user, id)
       and entries.is_allowed(old db, id, event)
       and seen.value.number == misses + 1
-      and (old db).competitions.row(id)?.corrections == seen.value.corrections)
+      and entries.is_up_to_date(old db, id, seen.value.corrections))
   claim if succeeds { entries.is_added(old db, db, id, event, :official) }
 
   check_is_next_try(db, id, access.own_competition(db, user, id), seen)
-  entries.add(edit db, edit tx, id, seen.value.event(mark), :official)
+  entries.add(edit db, edit tx, id, seen.value.corrections, seen.value.event(mark), :official)
 }
 
 // Has every screen call this try first. It isn't an entry.
@@ -76,32 +85,45 @@ export mutation bring_forward(user: User, edit db: State, id: Text, seen: Seen<T
     == (access.is_the_official(old db, user, id)
       and entries.is_allowed(old db, id, :attempt(athlete_id, height, :cleared))
       and seen.value.number == misses + 1
-      and (old db).competitions.row(id)?.corrections == seen.value.corrections)
+      and entries.is_up_to_date(old db, id, seen.value.corrections))
   claim if succeeds { db.brought_forward.row(id) == athlete_id }
   claim identical(db.entries, (old db).entries)
 
   check_is_next_try(db, id, access.own_competition(db, user, id), seen)
-  entries.check(db, id, seen.value.event(:cleared))  // They have to be free to take it.
+
+  // They have to be free to take it.
+  entries.check(db, id, seen.value.corrections, seen.value.event(:cleared))
   db.brought_forward.put(id, seen.value.athlete_id)
 }
 
 // An athlete who isn't on the card is let through, for the card to refuse in better words.
 fn check_is_next_try(db: State, id: Str, competition: Competition, seen: Seen<Turn>) {
+  spec tries = transcript.attempts(db.saved_events(id), seen.value.athlete_id)
+  spec misses = tries.count(it => it.height == seen.value.height and it.outcome is :missed)
+  claim if db.start_order(id).has(seen.value.athlete_id) {
+    succeeds
+      == (seen.value.number == misses + 1 and seen.value.corrections == competition.corrections)
+  }
+
   turn = seen.value
   jumper = db.card_of(id).jumper(turn.athlete_id) else return
+  prove jumper.attempts == tries
+  prove jumper.misses_at(turn.height) == misses
   seen.check_unchanged(
     next_turn(jumper, turn.height, competition.corrections),
     message: "That try has just been recorded or corrected somewhere else. Check the card.",
   )
 }
 
-export mutation end(user: User, edit db: State, edit tx: Tx, id: Text) {
+export mutation end(user: User, edit db: State, edit tx: Tx, id: Text, corrections: Int) {
   claim succeeds
-    == (access.is_the_official(old db, user, id) and entries.is_allowed(old db, id, :end))
+    == (access.is_the_official(old db, user, id)
+      and entries.is_up_to_date(old db, id, corrections)
+      and entries.is_allowed(old db, id, :end))
   claim if succeeds { entries.is_added(old db, db, id, :end, :official) }
 
   _ = access.own_competition(db, user, id)
-  entries.add(edit db, edit tx, id, :end, :official)
+  entries.add(edit db, edit tx, id, corrections, :end, :official)
 }
 
 // Corrects a mistake. The entry needn't be the latest, as long as the later ones make sense without
@@ -116,6 +138,14 @@ export mutation remove(user: User, edit db: State, id: Text, entry_id: Text) {
   } else {
     fails
   }
+
+  // No screen that was up to date before it is afterwards.
+  claim if succeeds {
+    (old db).competitions.row(id) is some(was)
+      and entries.is_up_to_date(db, id, was.corrections + 1)
+  }
+
+  claim if succeeds { db.competitions.differs_only_at((old db).competitions, id) }
 
   // It brings nobody forward. Whoever was stays, unless this is their try or the latest raise.
   spec chosen = (old db).brought_forward.row(id)

@@ -17,8 +17,8 @@ test "only a competition's own official scores it" with scenarios {
     meet.raise(150)
     for call in [
       meet.recording(meet.ann_id, 150, 1, :cleared),
-      Server.scoring.raise(meet.id, 155),
-      Server.scoring.end(meet.id),
+      Server.scoring.raise(meet.id, 0, 155),
+      Server.scoring.end(meet.id, 0),
     ] {
       expect refusal(meet.ann, call) == "Only this competition's official can do that."
       expect refusal(signed_in("admin"), call) == "Only this competition's official can do that."
@@ -32,11 +32,11 @@ test "an official who loses the role can't go on scoring" with scenarios {
     (meet, admin) = (new_meet(), signed_in("admin"))
     olga_id = meet.olga.send(Server.competitions.setup(meet.id)).official_id
     admin.send(Server.people.set_role(olga_id, :member))
-    expect refusal(meet.olga, Server.scoring.raise(meet.id, 150))
+    expect refusal(meet.olga, Server.scoring.raise(meet.id, 0, 150))
       == "Only this competition's official can do that."
     (otto, otto_id) = invited("otto", :official)
     admin.send(Server.competitions.hand_over(meet.id, otto_id))
-    otto.send(Server.scoring.raise(meet.id, 150))
+    otto.send(Server.scoring.raise(meet.id, 0, 150))
   })
 }
 
@@ -72,11 +72,11 @@ test "the official is told why the card refuses something" with scenarios {
     meet.jump(meet.ann_id, 150, "XXX")
     expect refusal(meet.olga, meet.recording(meet.ann_id, 150, 4, :cleared))
       == "Ann is out, after three misses in a row."
-    expect refusal(meet.olga, Server.scoring.raise(meet.id, 150))
+    expect refusal(meet.olga, Server.scoring.raise(meet.id, 0, 150))
       == "The bar is already at 1.50, and can only go up."
-    expect refusal(meet.olga, Server.scoring.raise(meet.id, 155))
+    expect refusal(meet.olga, Server.scoring.raise(meet.id, 0, 155))
       == "The bar can't go up while someone is still to jump at 1.50."
-    meet.olga.send(Server.scoring.end(meet.id))
+    meet.olga.send(Server.scoring.end(meet.id, 0))
     expect refusal(meet.olga, meet.recording(meet.bo_id, 150, 1, :cleared))
       == "The competition has ended."
   })

@@ -118,7 +118,7 @@ test "correcting an athlete's account changes who may pass for them" with scenar
       account_id: di_id,
     })))
 
-    passing = Server.passes.pass(meet.id, meet.ann_id, 150)
+    passing = Server.passes.pass(meet.id, 0, meet.ann_id, 150)
     expect refusal(meet.ann, passing) == "Only the athlete or the official can do that."
     expect refusal(di, passing) == ""
   })

@@ -35,7 +35,7 @@ pub fn play_two_heights(meet: Meet) {
   meet.jump(meet.ann_id, 150, "O")
   meet.jump(meet.bo_id, 150, "XO")
   meet.jump(meet.cy_id, 150, "XX")
-  meet.olga.send(Server.passes.pass(meet.id, meet.cy_id, 150))
+  meet.olga.send(Server.passes.pass(meet.id, 0, meet.cy_id, 150))
   meet.raise(155)
   meet.jump(meet.ann_id, 155, "XO")
   meet.jump(meet.bo_id, 155, "O")
@@ -104,7 +104,7 @@ test "a spectator sees who is called, and what a clearance would change" with sc
       == ["A clearance would keep Cy 2nd. Stays behind Bo, who had fewer misses up to 1.60."]
     expect tab.texts(css(".queue li div > *")) == ["Ann", "2nd try", "2nd"]
 
-    meet.olga.send(Server.scoring.end(meet.id))
+    meet.olga.send(Server.scoring.end(meet.id, 0))
     wait(2s)
     expect tab.texts(css(".podium li > *"))
       == ["1", "Bo", "1.60", "2", "Cy", "1.55", "3", "Ann", "1.55"]
@@ -119,7 +119,7 @@ test "misses that an athlete carries are pointed out when they're called"
     meet.raise(150)
     meet.jump(meet.ann_id, 150, "XX")
     for id in [meet.ann_id, meet.bo_id, meet.cy_id] {
-      meet.olga.send(Server.passes.pass(meet.id, id, 150))
+      meet.olga.send(Server.passes.pass(meet.id, 0, id, 150))
     }
 
     meet.raise(155)
@@ -154,7 +154,7 @@ test "the card marks the bar's column and the called line, and the podium stops 
     tab = open_tab("/competitions/{id}")
     expect tab.texts(css("#card td.at-bar")) == ["O", "X", "X", "", "", "", "", ""]
     expect tab.texts(css(".is-called .name")) == ["Lucía Ortega"]
-    official.send(Server.scoring.end(id))
+    official.send(Server.scoring.end(id, 0))
     wait(2s)
     expect tab.texts(css(".podium strong")) == ["Freya Lindqvist", "Zofia Nowak", "Amara Okafor"]
   })
@@ -167,7 +167,7 @@ test "a spectator sees who has gone out or retired, and then the result" with sc
     meet.jump(meet.ann_id, 150, "O")
     meet.jump(meet.bo_id, 150, "XXX")
     meet.jump(meet.cy_id, 150, "X")
-    meet.olga.send(Server.passes.retire(meet.id, meet.cy_id))
+    meet.olga.send(Server.passes.retire(meet.id, 0, meet.cy_id))
     tab = open_tab("/competitions/{meet.id}")
     expect tab.texts(css("#card .note")) == ["Harriers", "Out", "Retired"]
     expect tab.texts(css("#card .has-left .name")) == ["Bo", "Cy"]
@@ -194,7 +194,7 @@ test "a competition that's ended before anyone clears has no winner" with scenar
     tab = open_tab("/")
     expect tab.is_visible("Open for entries")
     meet.raise(150)
-    meet.olga.send(Server.scoring.end(meet.id))
+    meet.olga.send(Server.scoring.end(meet.id, 0))
     wait(2s)
     expect tab.texts(css(".summary")) == ["Nobody cleared a height"]
     expect not tab.is_visible("Open for entries")
@@ -211,7 +211,7 @@ test "a try is numbered at its own height, whatever misses are carried" with sce
     meet.raise(150)
     for id in [meet.ann_id, meet.bo_id, meet.cy_id] {
       meet.jump(id, 150, "X")
-      meet.olga.send(Server.passes.pass(meet.id, id, 150))
+      meet.olga.send(Server.passes.pass(meet.id, 0, id, 150))
     }
 
     meet.raise(155)

@@ -58,14 +58,14 @@ def score(official):
         for number in range(1, 61)
     ]
     for height in HEIGHTS:
-        official.call("scoring/raise", id=id, height=height)
+        official.call("scoring/raise", id=id, corrections=0, height=height)
         for athlete in athletes:
             is_winner = athlete == athletes[-1] and height == HEIGHTS[-1]
             marks = ["cleared"] if is_winner else ["missed", "missed", "cleared"]
             for number, mark in enumerate(marks, 1):
                 turn = {"athlete_id": athlete, "height": height, "number": number}
                 official.call("scoring/record", id=id, seen=turn, mark=mark)
-    official.call("scoring/raise", id=id, height=200)
+    official.call("scoring/raise", id=id, corrections=0, height=200)
     return id
 
 

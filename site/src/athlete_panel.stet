@@ -79,19 +79,22 @@ pub view Choices(board: Board, line: Line) {
       </p>
       <div class="row">
         for height in @ahead {
-          <PassToggle id={board.id} line={line} height={height}/>
+          <PassToggle board={board} line={line} height={height}/>
         }
       </div>
     </div>
   }
   <div class="row choices">
     if line.status is :due and board.bar is some(bar) {
-      <button class="primary" on.click={await pass_now(board.id, line, bar)}>
+      <button class="primary" on.click={await pass_now(board.id, board.corrections, line, bar)}>
         "Pass {metres(bar)} now"
       </button>
     }
     if line.best is none and line.tries_left == 3 and @openings.size > 1 {
-      <form class="row" on.submit={await Server.passes.come_in_at(board.id, line.id, form)}>
+      <form
+        class="row"
+        on.submit={await Server.passes.come_in_at(board.id, board.corrections, line.id, form)}
+      >
         <div>
           // It starts blank, since the first height changes whenever the bar moves.
           <select name="height" aria-label="Opening height" required>
@@ -105,12 +108,14 @@ pub view Choices(board: Board, line: Line) {
     if board.stage is :upcoming {
       <button class="ghost end" on.click={await withdraw(board.id, line)}>"Withdraw"</button>
     } else {
-      <button class="ghost end" on.click={await retire(board.id, line)}>"Retire"</button>
+      <button class="ghost end" on.click={await retire(board.id, board.corrections, line)}>
+        "Retire"
+      </button>
     }
   </div>
 }
 
-view PassToggle(id: Text, line: Line, height: Height) {
+view PassToggle(board: Board, line: Line, height: Height) {
   live is_passed = line.passes.has(height)
 
   <button
@@ -119,9 +124,9 @@ view PassToggle(id: Text, line: Line, height: Height) {
     aria-pressed={@is_passed}
     on.click={
       if @is_passed {
-        await Server.passes.take_back(id, line.id, height)
+        await Server.passes.take_back(board.id, line.id, height)
       } else {
-        await Server.passes.pass(id, line.id, height)
+        await Server.passes.pass(board.id, board.corrections, line.id, height)
       }
     }
   >
@@ -130,16 +135,16 @@ view PassToggle(id: Text, line: Line, height: Height) {
 }
 
 // These take their own copies, so that the answer is about what was asked, even if the bar has
-// moved.
-fn pass_now(take id: Text, take line: Line, height: Height) {
+// moved or the card has been corrected.
+fn pass_now(take id: Text, corrections: Int, take line: Line, height: Height) {
   saved = line.tries_left.with_noun("try", "tries")
   detail: Text = "{line.name} can't jump at this height again, and keeps {saved} for a greater one."
   if await dialog.confirm("Pass {metres(height)}?", detail: detail, accept: "Pass this height") {
-    await Server.passes.pass(id, line.id, height)
+    await Server.passes.pass(id, corrections, line.id, height)
   }
 }
 
-fn retire(take id: Text, take line: Line) {
+fn retire(take id: Text, corrections: Int, take line: Line) {
   detail: Text = "{line.name} takes no more jumps, and keeps any height that they've cleared."
   if await dialog.confirm(
     "Retire from the competition?",
@@ -147,7 +152,7 @@ fn retire(take id: Text, take line: Line) {
     accept: "Yes, retire",
     is_destructive: true,
   ) {
-    await Server.passes.retire(id, line.id)
+    await Server.passes.retire(id, corrections, line.id)
   }
 }
 

@@ -92,7 +92,7 @@ view RaiseForm(board: Board) {
     on.submit={
       height = heights.parse(@typed)
         else fail calls.invalid("Enter a height from 0.50 to 3.00, such as 1.85.")
-      await Server.scoring.raise(board.id, height)
+      await Server.scoring.raise(board.id, board.corrections, height)
     }
   >
     <div class="input">
@@ -147,7 +147,9 @@ pub view Toolbar(board: Board, latest: Told?) {
       </menus.Menu>
     }
     if board.stage is :live {
-      <button class="ghost" on.click={await end(board.id)}>"End competition"</button>
+      <button class="ghost" on.click={await end(board.id, board.corrections)}>
+        "End competition"
+      </button>
     }
   </div>
   if @chosen is some(line) {
@@ -161,9 +163,9 @@ pub view Toolbar(board: Board, latest: Told?) {
   }
 }
 
-fn end(take id: Text) {
+fn end(take id: Text, corrections: Int) {
   detail = "The places stand as they are, and nobody takes another jump."
   if await dialog.confirm("End the competition now?", detail: detail, accept: "End it") {
-    await Server.scoring.end(id)
+    await Server.scoring.end(id, corrections)
   }
 }
