@@ -1,12 +1,16 @@
 // The first screen's three groups of competitions.
+import calls { Edit }
+import random { Rng }
 import test_tabs { BrowserTab, css, open_tab }
 import time
-import server/scenarios { TestClient }
+import server/scenarios { TestClient, kill, start }
 import ./account { signed_in }
 import ./board { Stage }
 import ./competitions { Details, details }
+import ./history
 import ./main { play }
 import ./meet { guest }
+import ./passes
 import ./scoring
 import ./start_list
 import ./state { Title }
@@ -46,3 +50,95 @@ test "competitions that are months away don't hide today's or tomorrow's"
     expect shown(tab) == ["Coming up", "30 June"] and tab.count(css("section nav a")) == 0
   })
 }
+
+// What a competition should be listed as. Its title is its number in the order of creation.
+data Expected { id: Text, number: Int, date: time.Date, stage: Stage }
+
+// Each page of a group, as `shown` gives it.
+fn pages_of(competitions: [Expected], stage: Stage, heading: Text) -> List<List<Text>> {
+  oldest_first = competitions.filter(it => it.stage == stage).sorted_by(it => (it.date, it.number))
+  var titles = oldest_first.map(it => Text("{it.number}"))
+  if stage is not :upcoming { titles.reverse() }
+  titles.chunks(30).map(page => [copy heading] + page.list())
+}
+
+// Moves a competition to another group or date, in any of the ways that an official can.
+fn change(official: TestClient, edit rng: Rng, edit held: Expected) {
+  (id, before) = (copy held.id, official.send(Server.board.get(held.id)))
+  match (held.stage, rng.below(4)) {
+    (_, 0) => {
+      saved = copy official.send(Server.competitions.setup(id)).details
+      held.date = day(3, rng.between(1, 4))
+      _ = official.send(Server.competitions.update(id, Edit.of(saved, Details {
+        ..saved,
+        date: held.date,
+      })))
+    }
+    (:upcoming, _) => {
+      official.send(Server.scoring.raise(id, before.corrections, 150))
+      held.stage = :live
+    }
+    (:live, 1) => {
+      official.send(Server.scoring.end(id, before.corrections))
+      held.stage = :finished
+    }
+    (:live, 2) => {
+      official.send(Server.passes.retire(id, before.corrections, before.lines[0].id))
+      held.stage = :finished
+    }
+    else => {
+      latest = official.send(Server.history.get(id, 1)).latest_first[0]
+      official.send(Server.scoring.remove(id, latest.id))
+      held.stage = if held.stage is :finished { :live } else { :upcoming }
+    }
+  }
+}
+
+test "each group has its own first 30, and its links reach the rest once each" (seed: u32)
+    with scenarios, test_tabs {
+  set_time_limit(2m)
+  play(() => {
+    official = signed_in("admin")
+    var rng = random.new(seed), all = List<Expected>()
+    for stage in Stage.all {
+      for _ in 0..[0, 2, 30, 33][rng.below(4)] {
+        (number, date) = (all.size, day(3, rng.between(1, 4)))
+        all.push(Expected { id: create(official, "{number}", date, stage), number, date, stage })
+      }
+    }
+
+    for _ in 0..rng.below(20) {
+      if all.is_empty() { break }
+      at = rng.below(all.size)
+      if rng.chance(0.1) {
+        official.send(Server.competitions.delete(all.remove(at).id))
+      } else {
+        change(official, edit rng, edit all[at])
+      }
+
+      if rng.chance(0.05) {
+        kill()
+        start([])
+      }
+    }
+
+    tab = open_tab("/")
+    expect shown(tab) == groups.flat_map(it => pages_of(all, it.0, it.1).first() else [])
+    for (stage, heading, link) in groups {
+      pages = pages_of(all, stage, heading)
+      for number in 1..pages.size {
+        tab.click(link)
+        expect shown(tab) == pages[number]
+      }
+
+      expect not tab.is_visible(link)
+      tab.visit("/")
+    }
+  })
+}
+
+const groups: List<(Stage, Text, Text)> = [
+  (:live, "Live now", "More live competitions"),
+  (:upcoming, "Coming up", "Later competitions"),
+  (:finished, "Results", "Earlier results"),
+]
