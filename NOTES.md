@@ -5,7 +5,6 @@
 - **Must athletes jump in the order that they're called?** At a real meeting they leave for other events, so the official may record a try for anyone who is still to jump at this height.
 - **Do spectators need an account?** We took it that they don't. Every card is public, with its athletes' names and clubs.
 - **May everyone see that an athlete entered a pass or a retirement themselves?** The history says so, which shows that they have some account, though not which. It could be shown to the official alone.
-- **Should live competitions always be on the first screen?** It has the 30 latest dates, so with 30 planned for later days, today's is under "Earlier competitions". Practice competitions are listed there too, for everyone.
 
 ## Rules that always hold
 Who may do what:
@@ -30,6 +29,9 @@ The competition:
 - Nothing that was pressed before a correction was shown is saved after it as an entry on that card.
 - A correction never leaves a card that breaks these rules.
 
+The first screen:
+- Every competition is listed exactly once, and no number of competitions in one group pushes another group's off the first screen.
+
 ## Other rules
 - Heights are whole centimetres, from 0.50 m to 3.00 m. A competition has up to 60 athletes, and up to 40 planned heights.
 - An athlete who has cleared nothing has no place.
@@ -47,6 +49,7 @@ The competition:
 - The official can remove any entry that the later ones don't depend on. Removing a raise puts the bar back, removing the only one frees the start list, and removing the end reopens the competition.
 - A try, a raise, a pass, an opening height, a retirement or the end is refused from any screen that hadn't shown that competition's latest correction, whoever presses it. The screen says to check the card, and pressing again works. Where a question is asked first, it's the press that opened the question that counts. Taking back a pass isn't a correction.
 - Its official can delete a competition at any time, with its results.
+- The first screen has up to 30 competitions in each of "Live now", "Coming up" and "Results", and leaves out an empty group. "Coming up" has the earliest date first, and within a date the earliest created. The other two go the opposite way. A group that has more has a link to a page of its next 30 alone.
 - A competition's date is only a label. It can be scored before or after that day.
 - An invitation can't be deleted while its account is an athlete's or a competition's official's. It can be disabled.
 - An official who loses that role can no longer change their competitions, which an admin can hand to someone else.

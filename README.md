@@ -64,9 +64,10 @@ A change that breaks one of these is refused. They aren't proved.
 - That each of the store's rules refuses what it should (src/state.tests), since a rule that allows too much is proved too.
 - That a try is saved only once, with two devices, a lost reply, a restart or a correction in between.
 - The start list's size, that no two names are drawn alike (letters of different alphabets that look the same aren't caught), and that a competition is handed only to an official.
+- Which competitions are in each group of the first screen and its later pages, and their order (src/first_screen.tests). One whose date or stage changes while someone goes from page to page may be on two of their pages, or on none.
 - Everything on the screens, and the history's wording.
 - That no route shows an outsider an email address or an athlete's account (src/access.tests). That includes the routes which the proofs leave out, and any that are added. No table is `Private`, since the cards are public.
-- The largest competition, of 60 athletes at 40 heights, through the built server (test/largest.py).
+- The largest competition, of 60 athletes at 40 heights, and a list of 1,000 competitions, through the built server (test/largest.py).
 
 ## Reading the code
 Start with src/jumper.stet, src/card.stet and src/ranking.stet, which are the sport's rules as plain functions. src/state.stet is what's saved, src/rules.stet is what every save has to follow, and src/access.stet says who may do what. The page is in site/src/, where competition_screen.stet is the main screen.

@@ -4,15 +4,13 @@ import server/backend { User }
 import ../share/heights { Height }
 import ./access { Viewer }
 import ./account
-import ./card { Card }
+import ./card { Card, Stage }
 import ./forecast { Forecast }
 import ./lines { Line }
 import ./scoring { Turn }
 import ./standings { Names, Tiebreak }
 import ./state { Entry, Starter, State }
 import ./transcript
-
-pub type Stage = upcoming | live | finished
 
 // An athlete who is still to jump at this height, and what depends on their next try.
 pub data Call { turn: Turn, name: Text, club: Text, tries_left: Int, forecast: Forecast }
@@ -69,7 +67,7 @@ export query get(user: User?, db: State, id: Text) -> Board by anyone {
     date: competition.date,
     official: account.name_of(db, competition.official_id),
     viewer: access.viewer(db, user, id),
-    stage: stage_of(card),
+    stage: card.stage(),
     bar: card.bar,
     planned,
     columns,
@@ -96,10 +94,6 @@ spec fn shows(board: Board, card: Card, start_list: [Starter], brought_forward: 
         and card.bar == call.turn.height
         and call.turn.number == called[i].misses_at(call.turn.height) + 1
     })
-}
-
-pub fn stage_of(card: Card) -> Stage {
-  if card.bar is none { :upcoming } else if card.is_over() { :finished } else { :live }
 }
 
 // Every height that the bar has been at, and those ahead that are near or have been passed.

@@ -87,6 +87,12 @@ pub fn Card.is_over(self) -> Bool {
   @is_ended or (@bar is not none and not @jumpers.any(jumper => jumper.is_in()))
 }
 
+pub type Stage = upcoming | live | finished
+
+pub fn Card.stage(self) -> Stage {
+  if @bar is none { :upcoming } else if @is_over() { :finished } else { :live }
+}
+
 pub fn Card.apply(edit self, event: Event) {
   claim if fails { identical(self, old self) }
   claim if old @is_ended { fails }

@@ -39,7 +39,7 @@ test "a competition is handed only to the official who was showing as chosen"
       (signed_in("admin"), invited("otto", :official).1, invited("pia", :official).1)
     tab = admin.open_tab("/")
     tab.click("Load a practice competition")
-    id = copy admin.send(Server.competitions.list(none)).competitions[0].id
+    id = copy admin.send(Server.competitions.list(none, none))[0].competitions[0].id
     tab.click("Set-up")
     if each(false, true) { tab.type("New official", "pia (pia@example.com)") }
     seen = tab.value("New official")

@@ -2,14 +2,15 @@
 import calls { Edit }
 import time
 import server/backend { Staff, Tx, User }
+import server/rules
 import ../share/heights { Height }
 import ./access { Viewer }
-import ./board { Stage }
+import ./card { Stage }
 import ./people
 import ./ranking
 import ./standings
 import ./start_list
-import ./state { Competition, State, Title, Venue }
+import ./state { Competition, State, Title, Venue, database }
 
 pub type PlanText = Text
   where heights.parse_plan(it) is not none,
@@ -81,7 +82,7 @@ pub fn listed(db: State, user: User?, id: Str, saved: Competition) -> Listed {
     venue: saved.venue,
     date: saved.date,
     viewer: access.viewer(db, user, id),
-    stage: board.stage_of(card),
+    stage: card.stage(),
     athlete_count: card.jumpers.size,
     bar: card.bar,
     leaders: leaders.map(it => it.name),
@@ -89,17 +90,36 @@ pub fn listed(db: State, user: User?, id: Str, saved: Competition) -> Listed {
   }
 }
 
-// `next` is what to pass as `before` for the following page, if there is one.
-pub data ListPage { competitions: List<Listed>, next: Text? }
+// `next` is what to pass as `after` for the group's following page, if there is one.
+pub data Group { key stage: Stage, competitions: List<Listed>, next: Text? }
 
 const page_size = 30
 
-// Gives the latest dates first.
-export query list(user: User?, db: State, before: Text?) -> ListPage by anyone {
-  latest_first = db.competitions.all_by(it => it.date).reversed()
-  page = latest_first.page(before else "", page_size, (id, saved) => listed(db, user, id, saved))
+// Gives a page of each group that isn't empty, or of just one. They're in one query so that a
+// competition which has just changed its stage can't be shown in two, or in none.
+export query list(user: User?, db: State, only: Stage?, after: Text?) -> List<Group> by anyone {
+  stages: List<Stage> = if only is some(stage) { [stage] } else { [:live, :upcoming, :finished] }
+  stages
+    .map(stage => group(db, user, stage, after else ""))
+    .filter(it => not it.competitions.is_empty())
+}
 
-  ListPage { competitions: page.items, next: page.next }
+// Within a date the rows are in the order of their ids, which is the order that they were created.
+fn group(db: State, user: User?, stage: Stage, cursor: Str) -> Group {
+  earliest_first = db.listings.all_by(it => it.order).under(stage.name)
+  in_order = if stage is :upcoming { earliest_first } else { earliest_first.reversed() }
+  page =
+    in_order.page(cursor, page_size, (id, _) => listed(db, user, id, access.competition(db, id)))
+
+  Group { stage, competitions: page.items, next: page.next }
+}
+
+// The listings aren't saved, so each start calls this.
+pub fn fill_listings() {
+  database.change(rules.no_caller(), (db, tx) => {
+    tx.allow_when_full()
+    db.update_listings(db.competitions.all().keys())
+  })
 }
 
 export mutation create(_: Staff, edit db: State, edit tx: Tx, details: Details) -> Text {

@@ -19,7 +19,7 @@ test "only an official can create a competition" with scenarios {
     expect anonymous().send(creating) fails e and e.kind is :signed_out
     expect joined("ann").send(creating) fails e and e.kind is :forbidden
     _ = invited("olga", :official).0.send(creating)
-    expect anonymous().send(Server.competitions.list(none)).competitions.size == 1
+    expect anonymous().send(Server.competitions.list(none, none))[0].competitions.size == 1
   })
 }
 
@@ -34,9 +34,9 @@ test "competitions are listed by date, a page at a time" with scenarios, test_ta
 
     tab.reload()
     dates = tab.texts(css("main li time"))
-    expect dates.size == 30 and dates[29] == "Mar 31, 2027"
-    tab.click("Earlier competitions")
-    expect tab.texts(css("main li time")) == ["Mar 1, 2027"]
+    expect dates.size == 30 and dates[29] == "Mar 30, 2027"
+    tab.click("Later competitions")
+    expect tab.texts(css("main li time")) == ["Mar 31, 2027"]
   })
 }
 

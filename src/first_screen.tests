@@ -5,7 +5,8 @@ import test_tabs { BrowserTab, css, open_tab }
 import time
 import server/scenarios { TestClient, kill, start }
 import ./account { signed_in }
-import ./board { Stage }
+import ./board
+import ./card { Stage }
 import ./competitions { Details, details }
 import ./history
 import ./main { play }
@@ -94,12 +95,12 @@ fn change(official: TestClient, edit rng: Rng, edit held: Expected) {
   }
 }
 
-test "each group has its own first 30, and its links reach the rest once each" (seed: u32)
+test "each group has its own first 30, and its links reach the rest once each"
     with scenarios, test_tabs {
   set_time_limit(2m)
   play(() => {
     official = signed_in("admin")
-    var rng = random.new(seed), all = List<Expected>()
+    var rng = random.new(each(0..16)), all = List<Expected>()
     for stage in Stage.all {
       for _ in 0..[0, 2, 30, 33][rng.below(4)] {
         (number, date) = (all.size, day(3, rng.between(1, 4)))
@@ -142,3 +143,20 @@ const groups: List<(Stage, Text, Text)> = [
   (:upcoming, "Coming up", "Later competitions"),
   (:finished, "Results", "Earlier results"),
 ]
+
+test "a later page whose competitions have all moved on says so" with scenarios, test_tabs {
+  play(() => {
+    official = signed_in("admin")
+    ids = List.filled_by(31, number => create(official, "{number}", day(3, 1), :live))
+    tab = open_tab("/")
+    tab.click("More live competitions")
+    expect shown(tab) == ["Live now", "0"]
+    official.send(Server.scoring.end(ids[0], 0))
+    kill()
+    start([])
+    tab.reload()
+    expect tab.is_visible("There are no more competitions here.")
+    tab.click("See all competitions")
+    expect shown(tab)[31..] == ["Results", "0"]
+  })
+}

@@ -318,9 +318,8 @@ test "the server agrees with a paper card, whoever makes a move" (seed: u32) wit
   })
 }
 
-test "every screen calls whom the paper card calls, whatever is chosen, entered or removed" (
-  seed: u32,
-) with scenarios, test_tabs {
+test "every screen calls whom the paper card calls, whatever is chosen, entered or removed"
+    with scenarios, test_tabs {
   set_time_limit(2m)
   play(() => {
     (official, fay) = (signed_in("admin"), joined("fay"))
@@ -328,7 +327,7 @@ test "every screen calls whom the paper card calls, whatever is chosen, entered 
     address: Text = "/competitions/{id}"
     devices = ["phone", "tablet"].map(name => official.open_tab(address, browser: name))
     (visitor, fays_phone) = (open_tab(address), fay.open_tab(address))
-    var paper = copy blank, rng = random.new(seed), corrections = 0
+    var paper = copy blank, rng = random.new(each(0..16)), corrections = 0
     for _ in 0..20 {
       waiting = paper.called().filter(row => row != paper.called().first())
       if rng.chance(0.3) and rng.choice(waiting) is some(row) {

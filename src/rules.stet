@@ -6,10 +6,15 @@ pub State is saved_state.Stored {
   keeps_jobs = true
   staff_role = Role.official.rank()  // The lowest rank for an export that takes `Staff`.
 
+  fn add_to_change(before: State, edit after: State, edit _tx: saved_state.Tx) {
+    after.update_listings(changed_competitions(before, after))
+  }
+
   // This runs after every change, whichever mutation, job or sign-up made it. If a rule is broken,
   // nothing is saved. state.tests breaks each one on purpose.
   fn rules(before: State, after: State, edit tx: saved_state.Tx) {
-    State { names, competitions: _, athletes: _, entries: _, brought_forward: _ } = after
+    State { names, competitions: _, athletes: _, entries: _, brought_forward: _, listings: _ } =
+      after
 
     only_own_name = names.all_changes(before.names, (member_id, _, _) => member_id == tx.user_id)
     tx.guard_rule(

@@ -7,7 +7,7 @@ import server/members
 import server/saved_state
 import server/store
 import ../share/heights { Height, Plan }
-import ./card { Card, Event }
+import ./card { Card, Event, Stage }
 import ./roles { Role }
 import ./transcript
 
@@ -32,10 +32,15 @@ pub data Competition {
   corrections: Int = 0,  // how many entries its official has removed
 }
 
-pub data CompetitionIndexes { date: store.Index<time.Date> }
+// Where a competition is on the first screen.
+pub data Listing { stage: Stage, date: time.Date }
 
-pub CompetitionIndexes is store.Indexes<Text, Competition> {
-  fn add_keys(edit self, _id: Text, competition: Competition) { @date.add(competition.date) }
+pub data ListingIndexes { order: store.Index<(Text, time.Date)> }
+
+pub ListingIndexes is store.Indexes<Text, Listing> {
+  fn add_keys(edit self, _id: Text, listing: Listing) {
+    @order.add((listing.stage.name, listing.date))
+  }
 }
 
 // `position` gives the start order, and may have gaps. An athlete with no account tells the
@@ -67,8 +72,7 @@ pub data Entry { event: Event, by: Author, at: Moment }
 pub type State {
   // By user id. Show these to others, and not email addresses.
   pub names: store.Table<Text, UserName> = store.Table(),
-  pub competitions: store.Table<Text, Competition, store.InMemory, CompetitionIndexes> =
-    store.Table(),
+  pub competitions: store.Table<Text, Competition> = store.Table(),
 
   // By the competition's id, and then their own.
   pub athletes: store.Table<(Text, Text), Athlete, store.InMemory, AthleteIndexes> = store.Table(),
@@ -79,6 +83,10 @@ pub type State {
   // By the competition's id, the athlete whom its official has let take their next try out of turn.
   // The row is removed when that choice ends, so a correction has nothing to bring back.
   pub brought_forward: store.Table<Text, Text> = store.Table(),
+
+  // By the competition's id. This spares the first screen from replaying every card. It isn't
+  // saved: a start fills it, and every change brings it up to date.
+  pub listings: store.Table<Text, Listing, store.Unsaved, ListingIndexes> = store.Table(),
 }
 
 pub State is store.Tables
@@ -190,6 +198,16 @@ pub fn State.card_of(self, competition_id: Str) -> Card {
   claim transcript.is_lawful(ids, events) and transcript.is_shown_by(result, ids, events)
 
   @replay(competition_id) else panic("an invariant says that every saved card replays")
+}
+
+pub fn State.update_listings(edit self, competition_ids: [Text]) {
+  for id in competition_ids {
+    if @competitions.get(id) is some(held) and @replay(id) is some(found) {
+      @listings.put(id, Listing { stage: found.stage(), date: held.date })
+    } else {
+      @listings.remove(id)
+    }
+  }
 }
 
 pub fn State.bar(self, competition_id: Str) -> Height? {

@@ -2,7 +2,8 @@
 """Scores the largest competition through the built server, kills it, and reads the result back.
 
 That's 60 athletes at 40 heights. Everyone needs all three tries at each, but for the last to jump,
-who clears the final height at once.
+who clears the final height at once. It's dated before 1,000 finished competitions, and still has to
+be on the first screen.
 """
 import http.client
 import json
@@ -44,15 +45,19 @@ def start_server():
     raise SystemExit("the server didn't start")
 
 
-def score(official):
+def create(official, title, date):
     details = {
-        "title": "Everyone",
+        "title": title,
         "venue": "",
-        "date": "2027-03-01",
+        "date": date,
         "heights": " ".join(map(str, HEIGHTS)),
         "takes_entries": False,
     }
-    id = official.call("competitions/create", details=details)
+    return official.call("competitions/create", details=details)
+
+
+def score(official):
+    id = create(official, "Everyone", "2027-03-01")
     athletes = [
         official.call("start_list/add", id=id, entrant={"name": f"Athlete {number}", "club": ""})
         for number in range(1, 61)
@@ -69,6 +74,23 @@ def score(official):
     return id
 
 
+def add_results(official):
+    """Returns the ids of 1,000 finished competitions, in the order that they should be listed."""
+    created = []
+    for number in range(1000):
+        date = f"2027-04-{number % 30 + 1:02}"
+        id = create(official, f"Open {number}", date)
+        official.call("start_list/add", id=id, entrant={"name": "Ann", "club": ""})
+        official.call("scoring/raise", id=id, corrections=0, height=150)
+        official.call("scoring/end", id=id, corrections=0)
+        created.append((date, number, id))
+    return [id for _, _, id in sorted(created, reverse=True)]
+
+
+def ids_in(group):
+    return [listed["id"] for listed in group["competitions"]]
+
+
 server = start_server()
 try:
     official = Client()
@@ -76,6 +98,7 @@ try:
         "account/sign_in", email=SETTINGS["ADMIN_EMAIL"], password=SETTINGS["ADMIN_PASSWORD"]
     )
     id = score(official)
+    finished = add_results(official)
     server.kill()
     server.wait()
     server = start_server()
@@ -87,6 +110,17 @@ try:
     assert board["lines"][0]["name"] == "Athlete 60"
     assert board["lines"][1]["misses_up_to_best"] == 80
     assert len(board["calls"]) == 60
+
+    began = time.monotonic()
+    live, results = Client().call("competitions/list")
+    print(f"the first screen took {time.monotonic() - began:.3f} s")
+    assert live["stage"] == "live" and ids_in(live) == [id]
+    pages = [ids_in(results)]
+    while results.get("next"):
+        [results] = Client().call("competitions/list", only="finished", after=results["next"])
+        pages.append(ids_in(results))
+    assert [len(page) for page in pages] == [30] * 33 + [10]
+    assert sum(pages, []) == finished
 finally:
     server.kill()
     server.wait()

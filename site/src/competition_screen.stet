@@ -2,7 +2,8 @@
 import icons { Icon }
 import locale
 import widgets/shortcuts
-import ../../src/board { Board, Stage }
+import ../../src/board { Board }
+import ../../src/card { Stage }
 import ../../src/history
 import ./arena { Arena }
 import ./athlete_panel { AthletePanel }

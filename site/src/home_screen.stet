@@ -5,13 +5,14 @@ import router
 import ../../share/heights { metres }
 import ../../share/words
 import ../../src/account
-import ../../src/board { Stage }
-import ../../src/competitions { Listed }
+import ../../src/card { Stage }
+import ../../src/competitions { Group, Listed }
 import ../../src/sample
 import ./layout { Shell }
 
-view HomeScreen(before: Text? = none) at "/" in Shell {
-  live page = await Server.competitions.list(before)
+// `only` and `after` are for a later page of one group.
+view HomeScreen(only: Stage? = none, after: Text? = none) at "/" in Shell {
+  live groups = await Server.competitions.list(only, after)
   live profile = await Server.account.profile()
   live is_official = @profile?.is_official == true
 
@@ -35,7 +36,9 @@ view HomeScreen(before: Text? = none) at "/" in Shell {
       </div>
     }
   </header>
-  if @page.competitions.is_empty() {
+  if @groups.is_empty() and only is not none {
+    <p class="empty">"There are no more competitions here."</p>
+  } else if @groups.is_empty() {
     <div class="empty">
       <Icon name={icons.trophy}/>
       <h2>"No competitions yet"</h2>
@@ -48,24 +51,35 @@ view HomeScreen(before: Text? = none) at "/" in Shell {
       </p>
     </div>
   }
-  <Group title="Live now" stage={:live} competitions={@page.competitions}/>
-  <Group title="Coming up" stage={:upcoming} competitions={@page.competitions.reversed()}/>
-  <Group title="Results" stage={:finished} competitions={@page.competitions}/>
-  <nav class="row">
-    if before is not none { <a href="/">"Latest competitions"</a> }
-    if @page.next is some(next) {
-      <a href="/?before={next}" class="end">"Earlier competitions"</a>
-    }
-  </nav>
+  for group in @groups { <Section group={group}/> }
+  if only is not none {
+    <nav class="row"><a href="/">"See all competitions"</a></nav>
+  }
 }
 
-view Group(title: Str, stage: Stage, competitions: [Listed]) {
-  if not competitions.any(it => it.stage == stage) { return }
+table heading(stage: Stage) -> Str {
+  :live     => "Live now"
+  :upcoming => "Coming up"
+  :finished => "Results"
+}
+
+table next_label(stage: Stage) -> Str {
+  :live     => "More live competitions"
+  :upcoming => "Later competitions"
+  :finished => "Earlier results"
+}
+
+view Section(group: Group) {
   <section>
-    <h2>{title}</h2>
+    <h2>{heading(group.stage)}</h2>
     <ul class="competitions">
-      for listed in competitions if listed.stage == stage { <li><Tile listed={listed}/></li> }
+      for listed in group.competitions { <li><Tile listed={listed}/></li> }
     </ul>
+    if group.next is some(next) {
+      <nav class="row" aria-label={heading(group.stage)}>
+        <a href="/?only={group.stage.name}&after={next}" class="end">{next_label(group.stage)}</a>
+      </nav>
+    }
   </section>
 }
 
