@@ -1,14 +1,11 @@
 # Notes
 
 ## Open questions
-- **Is there a jump-off for first place?** The brief gives three tests and says that misses above a best height never affect a place, which a jump-off would break. So athletes who are level on all three share the place, first included.
-- **Must athletes jump in the order that they're called?** At a real meeting they leave for other events, so the official may record a try for anyone who is still to jump at this height.
-- **Do spectators need an account?** We took it that they don't. Every card is public, with its athletes' names and clubs.
-- **May everyone see that an athlete entered a pass or a retirement themselves?** The history says so, which shows that they have some account, though not which. It could be shown to the official alone.
+There are none.
 
 ## Rules that always hold
 Who may do what:
-- Anyone may see every competition and its card. Only officials and admins see email addresses, or which account an athlete has.
+- Anyone may see every competition and its card, with its athletes' names and clubs, and needs no account. Only officials and admins see email addresses, or which account an athlete has.
 - An admin makes people officials. Only an official or an admin can create a competition, and is then *its* official. A competition has one official at a time.
 - Only its official can raise the bar, record a try, choose who jumps now, end the competition or change its details.
 - Only the athlete or the official can enter a pass or a retirement.
@@ -35,7 +32,8 @@ The first screen:
 ## Other rules
 - Heights are whole centimetres, from 0.50 m to 3.00 m. A competition has up to 60 athletes, and up to 40 planned heights.
 - An athlete who has cleared nothing has no place.
-- At each height, everyone takes their first try in start order, then their second, then their third.
+- For now there's no jump-off. Athletes who are level on all three tests share the place, first included.
+- At each height, everyone is called for their first try in start order, then their second, then their third. Tries may be taken out of turn, so the official can record one for anyone who is still to jump at this height.
 - The official can choose any try that's still to be taken at the bar's height. That athlete is called first, and the others follow in their usual order. A new choice replaces the last. It isn't an entry, so it's in neither the history nor Undo, and changes no place.
 - A choice ends when that try is recorded, the athlete passes the height or retires, the competition ends, or one of the athlete's tries or the latest raise is removed. No correction brings it back. It outlasts any other correction, a reload and a restart.
 - A choice is refused from a screen that hasn't shown the latest correction, so that a late copy can't bring back one that has ended.
@@ -43,6 +41,7 @@ The first screen:
 - The planned heights are a guide, and the official may raise the bar to any greater height. A pass is for the bar's height or a planned one.
 - Choosing an opening height passes each planned height below it. If the official adds another height, the athlete is called for that one.
 - A pass gives up the rest of that height, even after a miss.
+- Everyone may see that an athlete made an entry themselves, since that settles who passed.
 - The start list is fixed once the bar is set, though the official can still correct a name, a club or an account. An account has at most one place on a start list.
 - A competition is over when everyone is out or has retired, or when the official ends it. The last athlete left may go on jumping.
 - Two athletes on a start list can't have the same name. Case, spacing and invisible characters don't make a name different. A name can't be all invisible, or have control characters, such as those that reverse text.
@@ -50,6 +49,7 @@ The first screen:
 - A try, a raise, a pass, an opening height, a retirement or the end is refused from any screen that hadn't shown that competition's latest correction, whoever presses it. The screen says to check the card, and pressing again works. Where a question is asked first, it's the press that opened the question that counts. Taking back a pass isn't a correction.
 - Its official can delete a competition at any time, with its results.
 - The first screen has up to 30 competitions in each of "Live now", "Coming up" and "Results", and leaves out an empty group. "Coming up" has the earliest date first, and within a date the earliest created. The other two go the opposite way. A group that has more has a link to a page of its next 30 alone.
+- Practice competitions are listed like any other.
 - A competition's date is only a label. It can be scored before or after that day.
 - An invitation can't be deleted while its account is an athlete's or a competition's official's. It can be disabled.
 - An official who loses that role can no longer change their competitions, which an admin can hand to someone else.

@@ -34,7 +34,7 @@ These stop at what the server sends. They leave out the letters in a cell, the c
 - A raise, a try, a pass, a retirement or the end is accepted exactly when the right person sends it, the rules allow it and it comes with the competition's present count of corrections. It saves that one entry, as theirs. The board has that count, and that the page sends the one from when the button was pressed is only tested. A try also needs its right number at that height. A pass has to be for the bar's height or a planned one.
 - A pass can be taken back exactly until the bar reaches it or the competition is ended, and no other entry goes with it. That doesn't count as a correction.
 - A correction removes one entry, and adds one to that competition's count alone. It's accepted exactly when the official sends it and the entries that are left follow the rules.
-- Bringing an athlete forward is accepted exactly when the official sends it for a try that could be recorded, and changes no entry. The choice ends at that athlete's try, their pass of the bar's height, their retirement or the end, and at no other entry. A correction ends it just if it removes one of their tries or the latest raise, and never makes one. That an opening height ends it is only tested.
+- Bringing an athlete forward is accepted exactly when the official sends it for a try that could be recorded, and changes no entry. The choice ends at that athlete's try, their pass of the bar's height, their retirement or the end, and at no other entry. A correction ends it just if it removes one of their tries or the latest raise, and never makes one. What an opening height does to it is only tested.
 - Choosing an opening height needs the present count too, and adds nothing but that athlete's passes for lower heights. That it adds all of them is only tested.
 
 **Whatever mutation is called,** even one that's added later (src/rules.stet)
