@@ -272,3 +272,14 @@ test "an athlete's dialog closes for good when they can't jump any more, however
     expect not tab.is_visible("Done") and tab.is_visible("Cleared")
   })
 }
+
+// The look dims any button that has this attribute, whatever its value.
+test "the marks are dimmed only while one is being saved" with scenarios, test_tabs {
+  play(() => {
+    tab = started(new_meet())
+    expect tab.attribute("Missed", "aria-busy") is none
+    tab.set_network(:late_request(1s), only: "/_calls/scoring/record")
+    tab.press("o")
+    expect tab.attribute("Missed", "aria-busy") == "true"
+  })
+}
