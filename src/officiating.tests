@@ -281,5 +281,7 @@ test "the marks are dimmed only while one is being saved" with scenarios, test_t
     tab.set_network(:late_request(1s), only: "/_calls/scoring/record")
     tab.press("o")
     expect tab.attribute("Missed", "aria-busy") == "true"
+    wait(5s)
+    expect tab.attribute("Missed", "aria-busy") is none and called(tab) == "Bo"
   })
 }

@@ -73,7 +73,7 @@ view MarkButtons(id: Text, call: Call) {
       <button
         class={mark.name}
         aria-label={mark_label(mark)}
-        aria-busy={record.running}
+        aria-busy={if record.running { true }}
         disabled={@is_choosing}
         on.click={record(mark)}
       >
