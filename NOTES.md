@@ -1,27 +1,35 @@
 # Notes
 
 ## Open questions
-There are none.
+- Is the end of a jump-off an entry of the round that it stopped? For now it is, so it has to be removed before the start or an entry of an earlier round can be.
+- Should a retirement be refused if it was pressed in one round and arrives in the next? For now it counts in the round that's under way when it arrives, if the athlete is still to jump in that, just as it counts at whatever height the bar has reached.
 
 ## Rules that always hold
 Who may do what:
 - Anyone may see every competition and its card, with its athletes' names and clubs, and needs no account. Only officials and admins see email addresses, or which account an athlete has.
 - An admin makes people officials. Only an official or an admin can create a competition, and is then *its* official. A competition has one official at a time.
-- Only its official can raise the bar, record a try, choose who jumps now, end the competition or change its details.
+- Only its official can raise the bar, record a try, choose who jumps now, start a jump-off, end the competition or change its details.
 - Only the athlete or the official can enter a pass or a retirement.
 - Only its official can change the start list, except that a member may enter or withdraw themselves.
-- Nothing on a card is rewritten. Only its official can remove an entry, except that an athlete may take back their own pass for a height that the bar hasn't reached.
+- Nothing on a card is rewritten. Only its official can remove an entry, except that an athlete may take back their own pass for a height that the bar hasn't reached, unless there's a jump-off.
 - Only its official or an admin can hand a competition to another official.
 
-The competition:
+The main competition, which is all that comes before a jump-off:
 - The bar only goes up, and only when nobody is still to jump at its height.
-- A pass for a height that the bar has left is refused.
 - Nobody jumps at a height that they've cleared or passed.
 - Three misses in a row put an athlete out, and nobody jumps once they're out.
 - Misses in a row carry across heights and passes, until a clearance resets them.
 - Athletes are ranked by best height, then fewest misses at that height, then fewest misses up to and including it.
 - Misses above an athlete's best height never affect their place.
-- Every screen that's up to date calls the same athlete, who is still to jump at the bar's height.
+
+A jump-off:
+- It only orders those who shared first. It never changes anyone else's place, or any mark or count of the main competition.
+- Nobody has two tries in a round, and no try ever counts in another round, even at the same height.
+- Nothing from before it can be removed while it stands.
+
+Both:
+- A pass for a height that the bar has left is refused.
+- Every screen that's up to date calls the same athlete, who is still to jump at the bar's height, or in the jump-off's round.
 - A try is recorded once, however many times or from however many devices it's sent.
 - Nothing that was pressed before a correction was shown is saved after it as an entry on that card.
 - A correction never leaves a card that breaks these rules.
@@ -32,10 +40,10 @@ The first screen:
 ## Other rules
 - Heights are whole centimetres, from 0.50 m to 3.00 m. A competition has up to 60 athletes, and up to 40 planned heights.
 - An athlete who has cleared nothing has no place.
-- For now there's no jump-off. Athletes who are level on all three tests share the place, first included.
+- Athletes who are level on all three tests share the place, unless it's first and a jump-off is started.
 - At each height, everyone is called for their first try in start order, then their second, then their third. Tries may be taken out of turn, so the official can record one for anyone who is still to jump at this height.
 - The official can choose any try that's still to be taken at the bar's height. That athlete is called first, and the others follow in their usual order. A new choice replaces the last. It isn't an entry, so it's in neither the history nor Undo, and changes no place.
-- A choice ends when that try is recorded, the athlete passes the height or retires, the competition ends, or one of the athlete's tries or the latest raise is removed. No correction brings it back. It outlasts any other correction, a reload and a restart.
+- A choice ends when that try is recorded, the athlete passes the height or retires, the competition ends, one of the athlete's tries or the latest raise is removed, or its round of a jump-off is undone. No correction brings it back. It outlasts any other correction, a reload and a restart.
 - A choice is refused from a screen that hasn't shown the latest correction, so that a late copy can't bring back one that has ended.
 - If something done elsewhere changes which try is called, the official's next mark is stopped once, since it may have been meant for the earlier one. Their own choice doesn't stop it, on any of their devices. No mark can be pressed while a choice is being saved.
 - The planned heights are a guide, and the official may raise the bar to any greater height. A pass is for the bar's height or a planned one.
@@ -43,13 +51,27 @@ The first screen:
 - A pass gives up the rest of that height, even after a miss.
 - Everyone may see that an athlete made an entry themselves, since that settles who passed.
 - The start list is fixed once the bar is set, though the official can still correct a name, a club or an account. An account has at most one place on a start list.
-- A competition is over when everyone is out or has retired, or when the official ends it. The last athlete left may go on jumping.
+- A competition is over when everyone is out or has retired, or when the official ends it. The last athlete left in the main competition may go on jumping.
 - Two athletes on a start list can't have the same name. Case, spacing and invisible characters don't make a name different. A name can't be all invisible, or have control characters, such as those that reverse text.
 - The official can remove any entry that the later ones don't depend on. Removing a raise puts the bar back, removing the only one frees the start list, and removing the end reopens the competition.
-- A try, a raise, a pass, an opening height, a retirement or the end is refused from any screen that hadn't shown that competition's latest correction, whoever presses it. The screen says to check the card, and pressing again works. Where a question is asked first, it's the press that opened the question that counts. Taking back a pass isn't a correction.
+- A try, a raise, a pass, an opening height, a retirement, the start of a jump-off or the end is refused from any screen that hadn't shown that competition's latest correction, whoever presses it. The screen says to check the card, and pressing again works. Where a question is asked first, it's the press that opened the question that counts. Taking back a pass isn't a correction.
 - Its official can delete a competition at any time, with its results.
 - The first screen has up to 30 competitions in each of "Live now", "Coming up" and "Results", and leaves out an empty group. "Coming up" has the earliest date first, and within a date the earliest created. The other two go the opposite way. A group that has more has a link to a page of its next 30 alone.
 - Practice competitions are listed like any other.
 - A competition's date is only a label. It can be scored before or after that day.
 - An invitation can't be deleted while its account is an athlete's or a competition's official's. It can be disabled.
 - An official who loses that role can no longer change their competitions, which an admin can hand to someone else.
+
+## Other rules of a jump-off
+- The official may start one when everyone is out or has retired and first place is shared, unless they ended the competition or all the leaders retired. Until then the shared result stands. Starting it is an entry, and makes the competition live again.
+- Everyone who shares first is in it, but one who had retired counts as retiring in round 1.
+- Each athlete who is left has one try a round, called in start order unless the official chooses otherwise. Round 1 is at the first height that the bar was raised to above their best.
+- A round is finished when all have jumped or retired. If anyone cleared, those who missed then leave, and the bar goes up 2 cm. Otherwise it goes down 2 cm. It moves by itself, and stops at 0.50 and 3.00.
+- There are no raises, and no pass can be entered or taken back. Old passes don't apply.
+- An athlete who is still to jump in the round may retire, and leaves at once.
+- As soon as one athlete is left, they win and the competition is over. That ends a choice, even if it's a rival's own retirement that does it.
+- The official may end it sooner. Those left then share first, and an unfinished round's tries stay on the card but count for nothing.
+- Those left share first. The others follow, with a later round of leaving ahead of an earlier. Within a round, those who missed are ahead of those who retired. Any still level share the place.
+- An athlete's result is the greater of their best height and their highest clearance in a finished round. The podium, the winning height, the first screen and their own message give that. The card gives their best height.
+- Its entries can be removed only while no later round has one, and its start only when it has no others.
+- Nobody is offered a control that it would refuse. That includes Remove, and Undo, which isn't offered while an athlete's own retirement is in a later round than the official's latest entry.
