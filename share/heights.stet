@@ -3,6 +3,9 @@
 // In centimetres.
 pub type Height = Int where 50 <= it <= 300
 
+pub const lowest: Height = 50
+pub const highest: Height = 300
+
 pub const max_planned = 40
 
 // The heights that an official has announced, from the lowest up.

@@ -1,0 +1,67 @@
+// Plays a jump-off among three from a script such as "XXX OOX X", which has a word for each round.
+// Each mark goes to the first athlete who is still to jump.
+fn played(height: Height, script: Str) -> JumpOff {
+  var jump_off = JumpOff(Round { height, cells: [:due, :due, :due] })
+  for letter in script.replace(" ", "").bytes {
+    position = jump_off.latest().cells.find(:due) else panic("nobody is still to jump")
+    jump_off.mark(position, match letter {
+      'O' => :cleared
+      'X' => :missed
+      else => :retired
+    })
+  }
+
+  jump_off
+}
+
+fn heights_of(jump_off: JumpOff) -> List<Height> { jump_off.rounds.map(round => round.height) }
+
+fn exits(script: Str) -> List<Exit?> {
+  jump_off = played(155, script)
+  List.filled_by(3, position => jump_off.exit(position))
+}
+
+fn missed_in(round: Int) -> Exit? { Exit { round, has_retired: false } }
+
+fn retired_in(round: Int) -> Exit? { Exit { round, has_retired: true } }
+
+test "the bar goes up 2 cm after a round that anyone cleared, and otherwise down" {
+  expect heights_of(played(155, "XXX OOX XX Xr")) == [155, 153, 155, 153]
+  expect heights_of(played(155, "OO")) == [155]
+}
+
+test "the bar stops at 0.50 and 3.00" {
+  expect heights_of(played(299, "OOO OOO XXX")) == [299, 300, 300, 298]
+  expect heights_of(played(51, "XXX XXX OOO")) == [51, 50, 50, 52]
+}
+
+test "those who missed leave only when the round is finished, and only if someone cleared" {
+  expect exits(each("", "OX", "XXX", "OOO")) == [none, none, none]
+  expect exits("OXX") == [none, missed_in(1), missed_in(1)]
+  expect exits("XXX OOX XO") == [missed_in(3), none, missed_in(2)]
+}
+
+test "an athlete who retires leaves at once" {
+  expect exits("r") == [retired_in(1), none, none]
+  expect exits("XXr") == [none, none, retired_in(1)]
+  expect exits("OXr") == [none, missed_in(1), retired_in(1)]
+}
+
+test "the last one left wins at once, even without a clearance, and no round follows" {
+  won = played(155, each("rr", "Xrr", "OXX"))
+  expect won.is_won() and won.round() == 1 and not won.is_due(each(0, 1, 2))
+  expect not played(155, each("", "r", "Xr", "OX", "OOX")).is_won()
+}
+
+test "a later round of leaving is ahead, and within a round a miss is ahead of retiring" {
+  best_first = [none, missed_in(2), retired_in(2), missed_in(1), retired_in(1)]
+  (a, b) = (each(0..5), each(0..5))
+  expect outlasts(best_first[a], best_first[b]) == (a < b)
+}
+
+test "a clearance counts once its round is finished" {
+  expect played(155, "OO").highest_clearance(0) is none
+  expect played(155, "OOX O").highest_clearance(0) == 155
+  expect played(155, "OOX O").highest_clearance(2) is none
+  expect played(155, "OOO XXX XXX OXX").highest_clearance(0) == 155
+}
