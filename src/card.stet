@@ -1,7 +1,9 @@
 // The rules of a high jump. A card is never saved: it's worked out by replaying what was entered,
 // so every card that anyone sees has come through `Card.apply`.
 import ../share/heights { Height }
+import ./jump_off { Cell, JumpOff, Round, RoundMark }
 import ./jumper { Attempt, Jumper, Outcome, has_three_misses_before }
+import ./ranking
 import ./transcript
 
 pub type Event =
@@ -10,9 +12,15 @@ pub type Event =
   | pass(athlete_id: Text, height: Height)
   | retire(athlete_id: Text)
   | end
+  | start_jump_off
+  | jump_off(athlete_id: Text, round: Int, mark: RoundMark)  // a try or a retirement in one
 
 pub fn Event.athlete_id(self) -> Str? {
-  if self is :attempt(id, _, _) | :pass(id, _) | :retire(id) { id } else { none }
+  if self is :attempt(id, _, _) | :pass(id, _) | :retire(id) | :jump_off(id, _, _) {
+    id
+  } else {
+    none
+  }
 }
 
 pub type Refusal =
@@ -28,11 +36,23 @@ pub type Refusal =
   | bar_must_rise(Height)
   | still_to_jump(Height)
   | nobody_left
+  | someone_is_in
+  | first_is_not_shared
+  | leaders_retired
+  | jump_off_has_started
+  | no_jump_off
+  | jump_off_is_won
+  | other_round(Int)
+  | not_in_jump_off
+  | already_jumped
 
+// A jump-off leaves `jumpers`, `bar` and `raised_to` as the main competition left them.
 pub type Card {
   pub readonly jumpers: List<Jumper>,  // in start order
   pub readonly bar: Height? = none,
+  pub readonly raised_to: List<Height> = [],  // in the order of the raises
   pub readonly is_ended: Bool = false,
+  pub readonly jump_off: JumpOff? = none,
 }
   claim every jumper in @jumpers { is_lawful(jumper, @bar) }
 
@@ -83,7 +103,18 @@ pub fn Card.heights_ahead(self, plan: [Height]) -> List<Height> {
   [bar] + plan.filter(height => height > bar)
 }
 
+// Where the bar stands, which in a jump-off is at its round's height.
+pub fn Card.bar_now(self) -> Height? {
+  if @jump_off is some(jump_off) { jump_off.latest().height } else { @bar }
+}
+
+// The jump-off's round, if there is one.
+pub fn Card.round(self) -> Int? {
+  if @jump_off is some(jump_off) { Int(jump_off.round()) } else { none }
+}
+
 pub fn Card.is_over(self) -> Bool {
+  if @jump_off is some(jump_off) { return @is_ended or jump_off.is_won() }
   @is_ended or (@bar is not none and not @jumpers.any(jumper => jumper.is_in()))
 }
 
@@ -158,6 +189,10 @@ pub fn Card.apply(edit self, event: Event) {
   }
 
   if @is_ended { fail Refusal.ended }
+  if @jump_off is not none and event is not :jump_off(_, _, _) | :end {
+    fail Refusal.jump_off_has_started
+  }
+
   match event {
     :raise(height) => @raise(height)
     :attempt(athlete_id, height, outcome) =>
@@ -165,6 +200,8 @@ pub fn Card.apply(edit self, event: Event) {
     :pass(athlete_id, height) => @pass(@find(athlete_id), height)
     :retire(athlete_id) => @retire(@find(athlete_id))
     :end => @end()
+    :start_jump_off => @start_jump_off()
+    :jump_off(athlete_id, round, mark) => @mark_round(@find(athlete_id), round, mark)
   }
 }
 
@@ -176,7 +213,7 @@ spec fn is_marked(was: Jumper, event: Event, bar: Height?, now: Jumper) -> Bool 
     :pass(_, height) => now.passes == was.passes + [height]
       and now == Jumper { ..was, passes: now.passes }
     :retire(_) => now == Jumper { ..was, retired_at: bar }
-    :raise(_) | :end => now == was
+    :raise(_) | :end | :start_jump_off | :jump_off(_, _, _) => now == was
   }
 }
 
@@ -199,6 +236,7 @@ fn Card.raise(edit self, height: Height) {
   }
 
   @bar = height
+  @raised_to.push(height)
 }
 
 fn Card.attempt(edit self, position: Size, attempt: Attempt) {
@@ -226,7 +264,35 @@ fn Card.retire(edit self, position: Size) {
 
 fn Card.end(edit self) {
   if @bar is none { fail Refusal.not_started }
+  if @jump_off is some(jump_off) and jump_off.is_won() { fail Refusal.jump_off_is_won }
   @is_ended = true
+}
+
+fn Card.start_jump_off(edit self) {
+  if @jumpers.any(jumper => jumper.is_in()) { fail Refusal.someone_is_in }
+  places = ranking.main_places(self)
+  if places.count(place => place == 1) < 2 { fail Refusal.first_is_not_shared }
+  cells = List.filled_by(@jumpers.size, i => first_cell(@jumpers[i], places[i]))
+  leader = cells.find(:due) else fail Refusal.leaders_retired
+  best = ranking.score(@jumpers[leader].attempts)?.best else panic("a leader has a height")
+  height = @raised_to.first_where(it => it > best) else panic("they went out above their best")
+  @jump_off = JumpOff(Round { height, cells })
+}
+
+fn first_cell(jumper: Jumper, place: Int?) -> Cell {
+  if place != 1 { :absent } else if jumper.retired_at is none { :due } else { :marked(:retired) }
+}
+
+fn Card.mark_round(edit self, position: Size, round: Int, mark: RoundMark) {
+  edit jump_off = @jump_off else fail Refusal.no_jump_off
+  if jump_off.is_won() { fail Refusal.jump_off_is_won }
+  if round != jump_off.round() { fail Refusal.other_round(round) }
+  match jump_off.latest().cells[position] {
+    :due => jump_off.mark(position, mark)
+    :absent => fail Refusal.not_in_jump_off
+    :marked(:retired) => fail Refusal.retired
+    :marked(_) => fail Refusal.already_jumped
+  }
 }
 
 // Fails unless the athlete could still jump at this height.
@@ -264,8 +330,18 @@ pub fn Card.call_order(self) -> List<Jumper> {
 
   bar = @bar else return []
   if @is_ended { return [] }
+  if @jump_off is some(jump_off) { return due_in(jump_off, @jumpers) }
   var due = @jumpers.filter(jumper => jumper.is_due_at(bar))
   due.sort_by(jumper => jumper.misses_at(bar))
+  due
+}
+
+fn due_in(jump_off: JumpOff, jumpers: [Jumper]) -> List<Jumper> {
+  var due = List<Jumper>()
+  for position, jumper in jumpers {
+    if jump_off.is_due(position) { due.push(jumper) }
+  }
+
   due
 }
 

@@ -1,13 +1,24 @@
 const athletes: List<Text> = ["ann", "bo", "cy"]
 
 // Builds a card from a script such as "150 ann:X bo:O cy:- 155 ann:r". A number raises the bar, and
-// a mark is for the bar's height.
+// a mark is for the bar's height. After the word "jump-off", it's for the round that's under way.
 pub fn scripted(script: Str) -> Card {
   var card = Card(athletes)
   for word in script.words() {
     (id, mark) = word.cut(':')
     bar = card.bar else 50
+    if card.round() is some(round) {
+      card.apply(:jump_off(id, round, match mark {
+        some("O") => :cleared
+        some("X") => :missed
+        else => :retired
+      }))
+
+      continue
+    }
+
     card.apply(match mark {
+      none if id == "jump-off" => :start_jump_off
       none => :raise(heights.parse(id) else panic("that isn't a height"))
       some("O") => :attempt(id, bar, :cleared)
       some("X") => :attempt(id, bar, :missed)
@@ -77,4 +88,52 @@ test "the last athlete left may go on, until they're out or the official ends it
   expect not card.is_over()
   card.apply(each(Event.attempt("ann", 155, :missed), Event.end))
   expect card.is_over() and card.call_order().is_empty()
+}
+
+// All three share first with 1.50. Bo passed 1.55, and went out at 1.60.
+pub const all_level =
+  "150 ann:O bo:O cy:O 155 ann:X ann:X ann:X bo:- cy:X cy:X cy:X 160 bo:X bo:X bo:X"
+
+test "a jump-off starts only when nobody is in, first is shared and a leader hasn't retired" {
+  out = "155 ann:X ann:X ann:X"
+  expect refusal(each("", "150 ann:O bo:O cy:r bo:r"), :start_jump_off) == some(:someone_is_in)
+  expect refusal("150 ann:r bo:r cy:r", :start_jump_off) == some(:first_is_not_shared)
+  expect refusal("150 ann:O bo:X bo:O bo:r cy:r {out}", :start_jump_off)
+    == some(:first_is_not_shared)
+  expect refusal("150 ann:X ann:O bo:O cy:O bo:r cy:r {out}", :start_jump_off)
+    == some(:leaders_retired)
+  expect refusal("150 ann:O bo:O bo:r cy:r {out}", :start_jump_off) is none
+  expect scripted(all_level).after(:end)?.after(:start_jump_off) is none
+}
+
+test "round 1 is at the first height above the leaders' best, even one that they all passed" {
+  card = scripted(
+    "145 ann:O bo:O cy:r 150 ann:O bo:O 151 ann:- bo:- 160 bo:r ann:X ann:X ann:X jump-off"
+  )
+  expect card.bar_now() == 151 and card.bar == 160
+}
+
+test "a jump-off calls those who are still to jump in its round, in start order" {
+  expect called("{all_level} jump-off") == "ann bo cy"
+  expect called("{all_level} jump-off bo:X") == "ann cy"
+  expect called("{all_level} jump-off ann:X bo:O cy:O") == "bo cy"
+  expect called("{all_level} jump-off ann:r bo:r") == ""
+}
+
+test "nobody has two tries in a round, and a try is for its own round alone" {
+  (round_1, mark) = (Text("{all_level} jump-off ann:X"), each(RoundMark.all))
+  expect refusal(round_1, :jump_off("ann", 1, mark)) == some(:already_jumped)
+  expect refusal(round_1, :jump_off("bo", 2, mark)) == some(:other_round(2))
+  expect refusal("{round_1} bo:O cy:O", :jump_off("bo", 1, mark)) == some(:other_round(1))
+  expect refusal("{round_1} bo:O cy:O", :jump_off("ann", 2, mark)) == some(:not_in_jump_off)
+  expect refusal("{round_1} bo:r", :jump_off("bo", 1, mark)) == some(:retired)
+  expect refusal(all_level, :jump_off("ann", 1, mark)) == some(:no_jump_off)
+}
+
+test "a jump-off takes none of the main competition's entries, and nothing once it's won" {
+  event = each(Event.raise(170), Event.pass("ann", 170), Event.retire("ann"), Event.start_jump_off)
+  expect refusal("{all_level} jump-off", event) == some(:jump_off_has_started)
+  won: Text = "{all_level} jump-off ann:r bo:r"
+  expect scripted(won).is_over() and not scripted("{all_level} jump-off").is_over()
+  expect refusal(won, each(Event.end, Event.jump_off("cy", 1, :cleared))) == some(:jump_off_is_won)
 }

@@ -27,11 +27,12 @@ pub spec fn is_up_to_date(db: State, id: Str, corrections: Int) -> Bool {
 pub spec fn is_added(before: State, after: State, id: Str, event: Event, by: Author) -> Bool {
   chosen = before.brought_forward.row(id)
   ends_choice = match event {
-    :attempt(athlete_id, _, _) | :retire(athlete_id) => chosen == athlete_id
+    :attempt(athlete_id, _, _) | :retire(athlete_id) | :jump_off(athlete_id, _, _) =>
+      chosen == athlete_id
     :pass(athlete_id, height) =>
       chosen == athlete_id and transcript.bar(before.saved_events(id)) == height
     :end => true
-    :raise(_) => false
+    :raise(_) | :start_jump_off => false
   }
 
   after.brought_forward.row(id) == (if ends_choice { none } else { chosen })
@@ -132,5 +133,14 @@ fn explain(refusal: Refusal, name: Str) -> Text {
     :bar_must_rise(bar) => "The bar is already at {metres(bar)}, and can only go up."
     :still_to_jump(bar) => "The bar can't go up while someone is still to jump at {metres(bar)}."
     :nobody_left => "There's nobody in the competition to jump."
+    :someone_is_in => "A jump-off can't start until everyone is out or has retired."
+    :first_is_not_shared => "First place isn't shared, so there's no jump-off."
+    :leaders_retired => "All the leaders have retired, so there's no jump-off."
+    :jump_off_has_started => "That can't be done now that a jump-off has started."
+    :no_jump_off => "No jump-off has been started."
+    :jump_off_is_won => "The jump-off has been won."
+    :other_round(round) => "The jump-off isn't in round {round}. Check the card."
+    :not_in_jump_off => "{name} isn't in this round of the jump-off."
+    :already_jumped => "{name} has already jumped in this round."
   }
 }

@@ -55,10 +55,10 @@ fn tell_all(names: Names, history: [(Text, Entry)]) -> List<Told> {
 
 fn kind_of(event: Event) -> Kind {
   match event {
-    :raise(_) | :end => :bar
-    :attempt(_, _, :cleared) => :cleared
-    :attempt(_, _, :missed) => :missed
-    :pass(_, _) | :retire(_) => :other
+    :raise(_) | :end | :start_jump_off => :bar
+    :attempt(_, _, :cleared) | :jump_off(_, _, :cleared) => :cleared
+    :attempt(_, _, :missed) | :jump_off(_, _, :missed) => :missed
+    :pass(_, _) | :retire(_) | :jump_off(_, _, :retired) => :other
   }
 }
 
@@ -76,5 +76,11 @@ fn tell(card: Card, names: Names, event: Event) -> Text {
     :pass(_, height) => "{name} passed {metres(height)}"
     :retire(_) => "{name} retired"
     :end => "The official ended the competition"
+    :start_jump_off => "The official started a jump-off for first place"
+    :jump_off(_, round, :retired) => "{name} retired in round {round} of the jump-off"
+    :jump_off(_, round, mark) => {
+      height = card.bar_now() else panic("the card accepted this")
+      "{name} {mark.name} {metres(height)} in round {round} of the jump-off"
+    }
   }
 }

@@ -36,15 +36,16 @@ fn Round.next(self) -> Round {
   }
 }
 
-// `round` counts from 1.
-pub data Exit { round: Int, has_retired: Bool }
+// How far an athlete has got. Rounds count from 1.
+pub type Progress = still_in | missed_in(round: Int) | retired_in(round: Int)
 
-// Whether the first of two athletes in a jump-off is ahead. One who is left has no exit.
-pub fn outlasts(own: Exit?, other: Exit?) -> Bool {
-  theirs = other else return false
-  mine = own else return true
-  mine.round > theirs.round
-    or (mine.round == theirs.round and theirs.has_retired and not mine.has_retired)
+pub fn Progress.beats(self, other: Progress) -> Bool {
+  match (self, other) {
+    (_, :still_in) => false
+    (:still_in, _) => true
+    (:missed_in(own), :retired_in(theirs)) => own >= theirs
+    (:missed_in(own) | :retired_in(own), :missed_in(theirs) | :retired_in(theirs)) => own > theirs
+  }
 }
 
 pub type JumpOff { pub readonly rounds: List<Round> }
@@ -59,8 +60,6 @@ pub fn JumpOff.latest(self) -> read Round { @rounds[@rounds.size - 1] }
 
 pub fn JumpOff.is_won(self) -> Bool { @latest().is_won() }
 
-pub fn JumpOff.has(self, position: Size) -> Bool { @rounds[0].cells[position] is not :absent }
-
 pub fn JumpOff.is_due(self, position: Size) -> Bool {
   @latest().cells[position] is :due and not @is_won()
 }
@@ -73,11 +72,12 @@ pub fn JumpOff.mark(edit self, position: Size, mark: RoundMark) {
   if @latest().is_finished() and not @is_won() { @rounds.push(@latest().next()) }
 }
 
-// Returns none for an athlete who is left, or who was never in it.
-pub fn JumpOff.exit(self, position: Size) -> Exit? {
-  if @latest().left()[position] { return none }
+// Returns none for an athlete who was never in it.
+pub fn JumpOff.progress(self, position: Size) -> Progress? {
+  if @latest().left()[position] { return :still_in }
   last = try @rounds.find_last_where(round => round.cells[position] is not :absent)
-  Exit { round: last + 1, has_retired: @rounds[last].cells[position] is :marked(:retired) }
+  has_retired = @rounds[last].cells[position] is :marked(:retired)
+  if has_retired { :retired_in(last + 1) } else { :missed_in(last + 1) }
 }
 
 // Only a finished round counts.

@@ -16,14 +16,10 @@ fn played(height: Height, script: Str) -> JumpOff {
 
 fn heights_of(jump_off: JumpOff) -> List<Height> { jump_off.rounds.map(round => round.height) }
 
-fn exits(script: Str) -> List<Exit?> {
+fn progress_of(script: Str) -> List<Progress> {
   jump_off = played(155, script)
-  List.filled_by(3, position => jump_off.exit(position))
+  List.filled_by(3, position => jump_off.progress(position) else panic("all three are in it"))
 }
-
-fn missed_in(round: Int) -> Exit? { Exit { round, has_retired: false } }
-
-fn retired_in(round: Int) -> Exit? { Exit { round, has_retired: true } }
 
 test "the bar goes up 2 cm after a round that anyone cleared, and otherwise down" {
   expect heights_of(played(155, "XXX OOX XX Xr")) == [155, 153, 155, 153]
@@ -36,15 +32,15 @@ test "the bar stops at 0.50 and 3.00" {
 }
 
 test "those who missed leave only when the round is finished, and only if someone cleared" {
-  expect exits(each("", "OX", "XXX", "OOO")) == [none, none, none]
-  expect exits("OXX") == [none, missed_in(1), missed_in(1)]
-  expect exits("XXX OOX XO") == [missed_in(3), none, missed_in(2)]
+  expect progress_of(each("", "OX", "XXX", "OOO")) == [:still_in, :still_in, :still_in]
+  expect progress_of("OXX") == [:still_in, :missed_in(1), :missed_in(1)]
+  expect progress_of("XXX OOX XO") == [:missed_in(3), :still_in, :missed_in(2)]
 }
 
 test "an athlete who retires leaves at once" {
-  expect exits("r") == [retired_in(1), none, none]
-  expect exits("XXr") == [none, none, retired_in(1)]
-  expect exits("OXr") == [none, missed_in(1), retired_in(1)]
+  expect progress_of("r") == [:retired_in(1), :still_in, :still_in]
+  expect progress_of("XXr") == [:still_in, :still_in, :retired_in(1)]
+  expect progress_of("OXr") == [:still_in, :missed_in(1), :retired_in(1)]
 }
 
 test "the last one left wins at once, even without a clearance, and no round follows" {
@@ -54,9 +50,11 @@ test "the last one left wins at once, even without a clearance, and no round fol
 }
 
 test "a later round of leaving is ahead, and within a round a miss is ahead of retiring" {
-  best_first = [none, missed_in(2), retired_in(2), missed_in(1), retired_in(1)]
+  best_first: List<Progress> = [
+    :still_in, :missed_in(2), :retired_in(2), :missed_in(1), :retired_in(1),
+  ]
   (a, b) = (each(0..5), each(0..5))
-  expect outlasts(best_first[a], best_first[b]) == (a < b)
+  expect best_first[a].beats(best_first[b]) == (a < b)
 }
 
 test "a clearance counts once its round is finished" {

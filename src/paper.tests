@@ -99,6 +99,7 @@ fn Paper.allows(self, event: Event) -> Bool {
     :pass(id, height) => height >= (@bar else 0) and @row(id).is_due(height)
     :retire(id) => @bar is not none and @row(id).is_in()
     :end => @bar is not none
+    :start_jump_off | :jump_off(_, _, _) => false
   }
 }
 
@@ -119,6 +120,7 @@ pub fn Paper.after(self, event: Event) -> Paper? {
     :pass(id, height) => next.mark(id, height, "–")
     :retire(id) => next.mark(id, try @bar, "r")
     :end => next.is_ended = true
+    :start_jump_off | :jump_off(_, _, _) => ()
   }
 
   // A choice lasts until anything more is written in that athlete's cell.

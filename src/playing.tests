@@ -242,6 +242,7 @@ fn call_for(id: Str, paper: Paper, corrections: Int, move: Move) -> calls.Export
     :enter(:pass(athlete_id, height)) => Server.passes.pass(id, corrections, athlete_id, height)
     :enter(:retire(athlete_id)) => Server.passes.retire(id, corrections, athlete_id)
     :enter(:end) => Server.scoring.end(id, corrections)
+    :enter(:start_jump_off | :jump_off(_, _, _)) => panic("no such move is generated")
     :take_back(athlete_id, height) => Server.passes.take_back(id, athlete_id, height)
     :come_in_at(athlete_id, height) => Server.passes.come_in_at(id, corrections, athlete_id, height)
     :remove(position) => {

@@ -63,8 +63,8 @@ pub fn place(own: Score, field: [Score?]) -> Int {
 // In start order.
 pub fn scores(card: Card) -> List<Score?> { card.jumpers.map(jumper => score(jumper.attempts)) }
 
-// In start order.
-pub fn places(card: Card) -> List<Int?> {
+// The places before any jump-off, in start order.
+pub fn main_places(card: Card) -> List<Int?> {
   claim result.size == card.jumpers.size
 
   // An athlete's place is one more than the number of athletes who are ahead of them.
@@ -79,15 +79,32 @@ pub fn places(card: Card) -> List<Int?> {
   field.map(entry => entry.map(own => place(own, field)))
 }
 
+// In start order.
+pub fn places(card: Card) -> List<Int?> {
+  main = main_places(card)
+  held = card.jump_off else return main
+  field = List.filled_by(main.size, position => held.progress(position))
+  List.filled_by(main.size, position => match field[position] {
+    some(own) => some(1 + field.count(other => other is some(rival) and rival.beats(own)))
+    none => main[position]
+  })
+}
+
+// The height that an athlete is credited with. A jump-off can raise it, and never lowers it.
+pub fn result_of(card: Card, position: Size, own: Score) -> Height {
+  held = card.jump_off else return own.best
+  max(own.best, held.highest_clearance(position) else own.best)
+}
+
 // The better of two scores always has the better place, and only level scores share one.
 pub proof fn places_follow_scores(card: Card, i: Size, j: Size) {
   require i < card.jumpers.size and j < card.jumpers.size
 
   spec (a, b) = (score(card.jumpers[i].attempts), score(card.jumpers[j].attempts))
-  claim (places(card)[i] is none) == (a is none)
+  claim (main_places(card)[i] is none) == (a is none)
   claim if a is some(own) and b is some(other) {
-    places(card)[i] is some(own_place)
-      and places(card)[j] is some(other_place)
+    main_places(card)[i] is some(own_place)
+      and main_places(card)[j] is some(other_place)
       and (own_place < other_place) == own.beats(other)
       and (own_place == other_place) == (own == other)
   }
@@ -107,10 +124,11 @@ pub proof fn misses_above_best_never_count(
   claim score(all) == score(attempts)
 }
 
-// Nobody's place changes by a miss, a pass, a retirement or a move of the bar.
+// In the main competition, nobody's place changes by a miss, a pass, a retirement or a move of the
+// bar.
 pub proof fn only_a_clearance_changes_places(before: Card, event: card.Event) {
   require event is not :attempt(_, _, :cleared)
-  claim if before.after(event) is some(after) { places(after) == places(before) }
+  claim if before.after(event) is some(after) { main_places(after) == main_places(before) }
 
   after = before.after(event) else return
   prove every i in 0..before.jumpers.size {

@@ -1,4 +1,4 @@
-import ./card { scripted }
+import ./card { all_level, scripted }
 import ./jumper { line }
 
 fn score_of(notation: Str) -> Score {
@@ -28,4 +28,12 @@ test "passes, and misses above the best height, separate nobody" {
 test "level athletes share a place, and one with no height has none" {
   expect places(scripted("150 ann:O bo:O cy:X cy:O")) == [some(1), some(1), some(3)]
   expect places(scripted("150 ann:X bo:X cy:O bo:O")) == [none, some(2), some(1)]
+}
+
+test "a jump-off orders the leaders by how long they last" {
+  expect places(scripted("{all_level} jump-off ann:O bo:X")) == [some(1), some(1), some(1)]
+  expect places(scripted("{all_level} jump-off ann:O bo:X cy:X")) == [some(1), some(2), some(2)]
+  expect places(scripted("{all_level} jump-off ann:r bo:X cy:O")) == [some(3), some(2), some(1)]
+  expect places(scripted("{all_level} jump-off ann:X bo:O cy:O bo:r"))
+    == [some(3), some(2), some(1)]
 }

@@ -65,6 +65,7 @@ pub spec fn allows(athlete_ids: [Text], earlier: [Event], event: Event) -> Bool 
       athlete_ids.has(id) and height >= (bar(earlier) else 0) and is_due(earlier, id, height)
     :retire(id) => athlete_ids.has(id) and bar(earlier) is not none and is_in(earlier, id)
     :end => bar(earlier) is not none
+    :start_jump_off | :jump_off(_, _, _) => false
   }
 }
 
