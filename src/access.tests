@@ -131,6 +131,7 @@ fn set_up_users(name: Str) -> Customer {
   user.send(Server.passes.come_in_at(ended_id, 0, retired_id, 155))
   user.send(Server.passes.retire(ended_id, 0, retired_id))
   clerk.send(Server.scoring.end(ended_id, 0))
+  set_up_jump_off(name, official: clerk, athlete: user)
   (id, athlete_id) = set_up_competition(name, official: clerk, athlete: user)
   clerk.send(Server.scoring.raise(id, 0, 150))
   first_try = Seen.of(Turn { athlete_id, height: 150, number: 1 })
@@ -156,4 +157,20 @@ fn set_up_competition(name: Str, official: TestClient, athlete: TestClient) -> (
   _ = official.send(Server.start_list.update(id, rival_id, Edit.of(guest("Rival"), guest("Rival"))))
   official.send(Server.start_list.move(id, rival_id, athlete_id))
   (id, athlete_id)
+}
+
+fn set_up_jump_off(name: Str, official: TestClient, athlete: TestClient) {
+  (id, athlete_id) = set_up_competition(name, official: official, athlete: athlete)
+  official.send(Server.scoring.raise(id, 0, 150))
+  for call in official.send(Server.board.get(id)).calls {
+    official.send(Server.scoring.record(id, Seen.of(call.turn), :cleared))
+  }
+
+  official.send(Server.scoring.raise(id, 0, 155))
+  athlete.send(Server.passes.retire(id, 0, athlete_id))
+  while official.send(Server.board.get(id)).calls.first() is some(call) {
+    official.send(Server.scoring.record(id, Seen.of(call.turn), :missed))
+  }
+
+  official.send(Server.scoring.start_jump_off(id, 0))
 }

@@ -26,6 +26,8 @@ pub data Board {
   bar: Height?,
   planned: List<Height>,  // the planned heights that are still to come
   columns: List<Height>,
+  rounds: List<Height>,      // a jump-off's, up to the one that's under way or in which it stopped
+  may_start_jump_off: Bool,  // whether the official may
   lines: List<Line>,
   calls: List<Call>,       // in the order that they're called
   brought_forward: Text?,  // the athlete whom the official has let jump now
@@ -55,7 +57,8 @@ export query get(user: User?, db: State, id: Text) -> Board by anyone {
   competition = access.competition(db, id)
   (card, start_list, names) = (db.card_of(id), db.start_list(id), db.athlete_names(id))
   placed = standings.standings(card, names)
-  planned = competition.plan.filter(height => height > (card.bar else 0) and not card.is_over())
+  may_rise = not card.is_over() and card.jump_off is none
+  planned = competition.plan.filter(height => may_rise and height > (card.bar else 0))
   columns = columns(db.history(id), card, planned)
   shown_lines = lines.lines(card, start_list, placed, columns)
   brought_forward = db.brought_forward.get(id)
@@ -68,9 +71,11 @@ export query get(user: User?, db: State, id: Text) -> Board by anyone {
     official: account.name_of(db, competition.official_id),
     viewer: access.viewer(db, user, id),
     stage: card.stage(),
-    bar: card.bar,
+    bar: card.bar_now(),
     planned,
     columns,
+    rounds: card.rounds().map(round => round.height),
+    may_start_jump_off: card.after(:start_jump_off) is not none,
     calls: calls(card, brought_forward, names, shown_lines, competition.corrections),
     brought_forward,
     lines: shown_lines,
@@ -119,14 +124,14 @@ fn calls(
   shown_lines: [Line],
   corrections: Int,
 ) -> List<Call> {
-  bar = card.bar else return []
+  bar = card.bar_now() else return []
   card.call_order_from(brought_forward).map(jumper => {
     line = shown_lines.first_where(it => it.id == jumper.id) else panic("everyone has a line")
     Call {
-      turn: scoring.next_turn(jumper, bar, corrections),
+      turn: scoring.next_turn(jumper, bar, card.round(), corrections),
       name: line.name,
       club: line.club,
-      tries_left: line.tries_left,
+      tries_left: if card.jump_off is none { line.tries_left } else { 1 },
       forecast: forecast.if_cleared(card, names, jumper.id) else panic("they're due to jump"),
     }
   })

@@ -1,7 +1,7 @@
 // The rules of a high jump. A card is never saved: it's worked out by replaying what was entered,
 // so every card that anyone sees has come through `Card.apply`.
 import ../share/heights { Height }
-import ./jump_off { Cell, JumpOff, Round, RoundMark }
+import ./jump_off { Cell, JumpOff, Progress, Round, RoundMark }
 import ./jumper { Attempt, Jumper, Outcome, has_three_misses_before }
 import ./ranking
 import ./transcript
@@ -108,9 +108,19 @@ pub fn Card.bar_now(self) -> Height? {
   if @jump_off is some(jump_off) { jump_off.latest().height } else { @bar }
 }
 
+// The jump-off's rounds so far, or none of them if there isn't one.
+pub fn Card.rounds(self) -> [Round] {
+  if @jump_off is some(jump_off) { jump_off.rounds } else { [] }
+}
+
 // The jump-off's round, if there is one.
 pub fn Card.round(self) -> Int? {
   if @jump_off is some(jump_off) { Int(jump_off.round()) } else { none }
+}
+
+// Returns none for an athlete who isn't in a jump-off.
+pub fn Card.progress(self, position: Size) -> Progress? {
+  if @jump_off is some(jump_off) { jump_off.progress(position) } else { none }
 }
 
 pub fn Card.is_over(self) -> Bool {

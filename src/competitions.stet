@@ -46,7 +46,7 @@ fn Details.to_save(self, official_id: Str, corrections: Int) -> Competition {
   }
 }
 
-// `leaders` are those in first place, and `best` is their height.
+// `leaders` are those in first place, and `result` is their height. `round` is a jump-off's.
 pub data Listed {
   key id: Text,
   title: Text,
@@ -56,8 +56,9 @@ pub data Listed {
   stage: Stage,
   athlete_count: Int,
   bar: Height?,
+  round: Int?,
   leaders: List<Text>,
-  best: Height?,
+  result: Height?,
 }
 
 pub fn listed(db: State, user: User?, id: Str, saved: Competition) -> Listed {
@@ -84,9 +85,10 @@ pub fn listed(db: State, user: User?, id: Str, saved: Competition) -> Listed {
     viewer: access.viewer(db, user, id),
     stage: card.stage(),
     athlete_count: card.jumpers.size,
-    bar: card.bar,
+    bar: card.bar_now(),
+    round: card.round(),
     leaders: leaders.map(it => it.name),
-    best: leaders.first()?.score.best,
+    result: leaders.first()?.result,
   }
 }
 

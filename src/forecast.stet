@@ -11,6 +11,7 @@ pub data Forecast { place: Text, headline: Text, details: List<Text> }
 
 // Returns none unless the athlete is still to jump at the bar's height.
 pub fn if_cleared(card: Card, names: Names, athlete_id: Str) -> Forecast? {
+  if card.round() is some(round) { return in_jump_off(card, names, athlete_id, round) }
   cleared = try card.after(:attempt(athlete_id, try card.bar, :cleared))
   (before, after) = (standings.standings(card, names), standings.standings(cleared, names))
   own = after.first_where(it => it.id == athlete_id) else panic("a clearance earns a place")
@@ -32,6 +33,24 @@ pub fn if_cleared(card: Card, names: Names, athlete_id: Str) -> Forecast? {
   ordinal = words.ordinal(own.place)
   place: Text = if level.is_empty() { ordinal } else { "equal {ordinal}" }
   Forecast { place, headline: headline(own, place, was?.place), details }
+}
+
+fn in_jump_off(card: Card, names: Names, athlete_id: Str, round: Int) -> Forecast? {
+  cleared = try card.after(:jump_off(athlete_id, round, :cleared))
+  name = names.get(athlete_id) else panic("every athlete has a name")
+  if cleared.is_over() {
+    Forecast {
+      place: "1st",
+      headline: "A clearance would win the jump-off for {name}.",
+      details: [],
+    }
+  } else {
+    Forecast {
+      place: "equal 1st",
+      headline: "A clearance would keep {name} in the jump-off.",
+      details: [],
+    }
+  }
 }
 
 fn headline(own: Standing, place: Str, place_before: Int?) -> Text {

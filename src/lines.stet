@@ -2,13 +2,15 @@
 import fields
 import ../share/heights { Height }
 import ./card { Card }
+import ./jump_off { Cell }
 import ./jumper { Jumper }
 import ./ranking
 import ./standings { Standing }
 import ./state { Starter }
 
-// `waiting` is for someone who is still in while there's no bar to jump at.
-pub type Status = waiting | due | cleared | passed | out | retired
+// `waiting` is for someone who is still in while there's no bar to jump at. An athlete who is in a
+// jump-off has their status in that, where one who has `missed` stays until the round is finished.
+pub type Status = waiting | due | cleared | missed | passed | out | retired
 
 pub data Line {
   key id: Text,
@@ -17,13 +19,16 @@ pub data Line {
   start_order: Int,
   place: Int?,
   shares_place: Bool,
+  result: Height?,  // their best, unless they've cleared more in a jump-off
   best: Height?,
   misses_at_best: Int?,
   misses_up_to_best: Int?,
   status: Status,
   tries_left: Int,
   passes: List<Height>,
-  cells: List<Text>,  // one for each column, such as "XXO"
+  cells: List<Text>,        // one for each column, such as "XXO"
+  is_in_jump_off: Bool,     // even if they've left it
+  round_cells: List<Text>,  // one for each of its rounds
 }
 
 pub Line is fields.Fields
@@ -84,13 +89,16 @@ pub fn lines(
       start_order: i + 1,
       place: standing?.place,
       shares_place: placed.any(it => it.id != jumper.id and it.place == standing?.place),
+      result: standing?.result,
       best: standing?.score.best,
       misses_at_best: standing.map(it => Int(it.score.misses_at_best)),
       misses_up_to_best: standing.map(it => Int(it.score.misses_up_to_best)),
-      status: status(card, jumper),
+      status: jump_off_status(card, i) else status(card, jumper),
       tries_left: jumper.tries_left(),
       passes: jumper.passes,
       cells: columns.map(height => cell(jumper, height)),
+      is_in_jump_off: card.progress(i) is not none,
+      round_cells: card.rounds().map(round => letter(round.cells[i])),
     })
   }
 
@@ -104,6 +112,26 @@ fn status(card: Card, jumper: Jumper) -> Status {
   bar = card.bar else return :waiting
   if card.is_ended { return :waiting }
   if jumper.has_cleared(bar) { :cleared } else if jumper.passes.has(bar) { :passed } else { :due }
+}
+
+fn jump_off_status(card: Card, position: Size) -> Status? {
+  match try card.progress(position) {
+    :missed_in(_) => :out
+    :retired_in(_) => :retired
+    :still_in if card.is_over() => :waiting
+    :still_in => match (try card.rounds().last()).cells[position] {
+      :marked(:cleared) => :cleared
+      :marked(:missed) => :missed
+      else => :due
+    }
+  }
+}
+
+table letter(cell: Cell) -> Text {
+  :absent or :due   => ""
+  :marked(:cleared) => "O"
+  :marked(:missed)  => "X"
+  :marked(:retired) => "r"
 }
 
 fn cell(jumper: Jumper, height: Height) -> Text {

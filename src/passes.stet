@@ -48,7 +48,12 @@ export mutation take_back(user: User, edit db: State, id: Text, athlete_id: Text
   claim identical(db.competitions, (old db).competitions)  // It isn't counted as a correction.
 
   _ = access.speaker_for(db, user, id, athlete_id)
-  if db.card_of(id).is_ended { fail calls.invalid("The competition has ended.") }
+  card = db.card_of(id)
+  if card.is_ended { fail calls.invalid("The competition has ended.") }
+  if card.jump_off is not none {
+    fail calls.invalid("A jump-off has started, so that pass stands.")
+  }
+
   if height <= (db.bar(id) else 0) {
     fail calls.invalid("Too late: the bar has reached {metres(height)}, so that pass stands.")
   }
@@ -125,5 +130,10 @@ export mutation retire(
   }
 
   by = access.speaker_for(db, user, id, athlete_id)
-  entries.add(edit db, edit tx, id, corrections, :retire(athlete_id), by)
+  event: Event = match db.card_of(id).round() {
+    none => :retire(athlete_id)
+    some(round) => :jump_off(athlete_id, round, :retired)
+  }
+
+  entries.add(edit db, edit tx, id, corrections, event, by)
 }

@@ -126,7 +126,8 @@ fn entered_by_right_person(before: State, after: State, tx: saved_state.Tx) -> B
     entry = later else return true
     match entry.by {
       :official => is_by_official(before, after, tx, key.0)
-      :athlete => entry.event is :pass(id, _) | :retire(id) and is_by_athlete(before, tx, key.0, id)
+      :athlete => entry.event is :pass(id, _) | :retire(id) | :jump_off(id, _, :retired)
+        and is_by_athlete(before, tx, key.0, id)
     }
   })
 }

@@ -11,21 +11,30 @@ import ./transcript
 
 // One particular try. It has its number at that height, so that two devices which both record it
 // can't use up two of the athlete's tries. A correction can free a number, so it also has the
-// competition's count of those.
-pub data Turn { athlete_id: Text, height: Height, number: Int, corrections: Int = 0 }
+// competition's count of those. In a jump-off it has its round, since two can be at one height.
+pub data Turn {
+  athlete_id: Text,
+  height: Height,
+  number: Int,
+  corrections: Int = 0,
+  round: Int? = none,
+}
 
 pub type Mark = cleared | missed | passed
 
 fn Turn.event(self, mark: Mark) -> Event {
-  match mark {
-    :cleared => :attempt(@athlete_id, @height, :cleared)
-    :missed => :attempt(@athlete_id, @height, :missed)
-    :passed => :pass(@athlete_id, @height)
+  match (mark, @round) {
+    (:cleared, none) => :attempt(@athlete_id, @height, :cleared)
+    (:missed, none) => :attempt(@athlete_id, @height, :missed)
+    (:cleared, some(round)) => :jump_off(@athlete_id, round, :cleared)
+    (:missed, some(round)) => :jump_off(@athlete_id, round, :missed)
+    (:passed, _) => :pass(@athlete_id, @height)
   }
 }
 
-pub fn next_turn(jumper: Jumper, height: Height, corrections: Int) -> Turn {
-  Turn { athlete_id: jumper.id, height, number: jumper.misses_at(height) + 1, corrections }
+pub fn next_turn(jumper: Jumper, height: Height, round: Int?, corrections: Int) -> Turn {
+  number = if round is none { jumper.misses_at(height) + 1 } else { 1 }
+  Turn { athlete_id: jumper.id, height, number, corrections, round }
 }
 
 export mutation raise(
@@ -106,13 +115,32 @@ fn check_is_next_try(db: State, id: Str, competition: Competition, seen: Seen<Tu
   }
 
   turn = seen.value
-  jumper = db.card_of(id).jumper(turn.athlete_id) else return
+  card = db.card_of(id)
+  jumper = card.jumper(turn.athlete_id) else return
   prove jumper.attempts == tries
   prove jumper.misses_at(turn.height) == misses
+  height = card.rounds().last()?.height else turn.height
   seen.check_unchanged(
-    next_turn(jumper, turn.height, competition.corrections),
+    next_turn(jumper, height, card.round(), competition.corrections),
     message: "That try has just been recorded or corrected somewhere else. Check the card.",
   )
+}
+
+export mutation start_jump_off(
+  user: User,
+  edit db: State,
+  edit tx: Tx,
+  id: Text,
+  corrections: Int,
+) {
+  claim succeeds
+    == (access.is_the_official(old db, user, id)
+      and entries.is_up_to_date(old db, id, corrections)
+      and entries.is_allowed(old db, id, :start_jump_off))
+  claim if succeeds { entries.is_added(old db, db, id, :start_jump_off, :official) }
+
+  _ = access.own_competition(db, user, id)
+  entries.add(edit db, edit tx, id, corrections, :start_jump_off, :official)
 }
 
 export mutation end(user: User, edit db: State, edit tx: Tx, id: Text, corrections: Int) {

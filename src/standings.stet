@@ -2,12 +2,21 @@
 import ../share/heights { Height, metres }
 import ../share/words
 import ./card { Card }
+import ./jump_off { Progress }
 import ./ranking { Score, Test }
 
 // Athletes' names, by their ids.
 pub type Names = Map<Text, Text>
 
-pub data Standing { id: Text, name: Text, place: Int, score: Score }
+// `progress` is none for an athlete who isn't in a jump-off.
+pub data Standing {
+  id: Text,
+  name: Text,
+  place: Int,
+  score: Score,
+  result: Height,
+  progress: Progress?,
+}
 
 // Whether these are the athletes who have a place, each with their own place and score.
 pub spec fn are_of(placed: [Standing], card: Card) -> Bool {
@@ -45,7 +54,14 @@ pub fn standings(card: Card, names: Names) -> List<Standing> {
 
     (some(score), some(place)) = (scores[i], places[i]) else continue
     name = names.get(jumper.id) else panic("every athlete has a name")
-    placed.push(Standing { id: jumper.id, name, place, score })
+    placed.push(Standing {
+      id: jumper.id,
+      name,
+      place,
+      score,
+      result: ranking.result_of(card, i, score),
+      progress: card.progress(i),
+    })
   }
 
   placed.sort_by(standing => standing.place)
@@ -67,7 +83,7 @@ pub fn leaders(card: Card, names: Names) -> List<Standing> {
 }
 
 // Why one athlete is where they are, next to the one below them at the same height. `test` is none
-// if nothing separates them.
+// if none of the three separates them.
 pub data Tiebreak { height: Height, ahead_id: Text, behind_id: Text, test: Test?, sentence: Text }
 
 pub fn tiebreaks(placed: [Standing]) -> List<Tiebreak> {
@@ -88,6 +104,14 @@ pub fn tiebreaks(placed: [Standing]) -> List<Tiebreak> {
 }
 
 fn explain(ahead: Standing, behind: Standing) -> Text {
+  if (ahead.progress, behind.progress) is (some(own), some(other)) {
+    if other is :missed_in(round) | :retired_in(round) and own.beats(other) {
+      return "{ahead.name} is ahead of {behind.name} on round {round} of the jump-off."
+    }
+
+    return "{ahead.name} and {behind.name} are level in the jump-off, so they share {words.ordinal(ahead.place)} place."
+  }
+
   (a, b) = (ahead.score, behind.score)
   height = metres(a.best)
   both: Text =

@@ -39,7 +39,10 @@ fn broken_rule(
   })
 
   before.athletes.insert(("closed", "d"), athlete("ann"))
-  for i, event in history { before.entries.insert(("c", "{i}"), entry(event, :official)) }
+  for i, event in history {
+    before.entries.insert(("c", i.hex(1)), entry(event, :official))
+  }
+
   if chosen is some(athlete_id) { before.brought_forward.insert("c", athlete_id) }
   var after = copy before, tx = saved_state.fake_tx(user_id, Moment.epoch(), role.rank())
   make_edit(edit after)
@@ -194,6 +197,35 @@ test "only the official removes a retirement, even the athlete's own" {
 test "an athlete can't record their own try" {
   expect may_enter("olga", :official, :attempt("a", 150, :cleared), :official)
   expect not may_enter("ann", :member, :attempt("a", 150, :cleared), each(Author.all))
+}
+
+// All three have cleared 1.50 and gone out at 1.55, and a jump-off has been started.
+fn in_jump_off() -> List<Event> {
+  var history: List<Event> = [:raise(150)]
+  for id in ["a", "d", "y"] { history.push(:attempt(id, 150, :cleared)) }
+  history.push(:raise(155))
+  for id in ["a", "d", "y"] {
+    history.append(List.filled(3, Event.attempt(id, 155, :missed)))
+  }
+
+  history + [:start_jump_off]
+}
+
+test "in a jump-off an athlete enters their own retirement, and nothing else" {
+  (event, broken) = each(
+    (Event.jump_off("a", 1, :retired), ""),
+    (Event.jump_off("a", 1, :cleared), author_rule),
+    (Event.jump_off("a", 1, :missed), author_rule),
+    (Event.jump_off("d", 1, :retired), author_rule),
+    (Event.start_jump_off, author_rule),
+  )
+  added = entry(event, :athlete)
+  expect broken_rule(
+    "ann",
+    :member,
+    history: in_jump_off(),
+    db => db.entries.put(("c", "z"), added),
+  ) == broken
 }
 
 test "no entry is rewritten, and an athlete can't remove a miss" {

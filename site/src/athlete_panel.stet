@@ -43,6 +43,7 @@ fn headline(board: Board, line: Line) -> Text {
     :out => "You're out, and are {standing(line)}"
     :retired => "You've retired, and are {standing(line)}"
     :cleared => "You've cleared {bar}"
+    :missed => "You've missed {bar}"
     :passed => "You've passed {bar}, with {line.tries_left.with_noun("try", "tries")} saved"
     :due | :waiting => match board.calls.find_where(it => it.turn.athlete_id == line.id) else 0 {
       0 => "You're up, at {bar}"

@@ -106,10 +106,10 @@ fn summary(listed: Listed) -> Text {
   bar = listed.bar else return listed.athlete_count.with_noun("athlete", "athletes")
   count = listed.leaders.size
   leaders: Text = if count > 3 { "{count} athletes" } else { words.listed(listed.leaders) }
-  match (listed.stage, listed.best) {
+  match (listed.stage, listed.result) {
     (:finished, none) => "Nobody cleared a height"
-    (:finished, some(best)) => "{leaders} won with {metres(best)}"
+    (:finished, some(height)) => "{leaders} won with {metres(height)}"
     (_, none) => "Bar at {metres(bar)}"
-    (_, some(best)) => "Bar at {metres(bar)} · {leaders} {if count == 1 { "leads" } else { "lead" }} with {metres(best)}"
+    (_, some(height)) => "Bar at {metres(bar)} · {leaders} {if count == 1 { "leads" } else { "lead" }} with {metres(height)}"
   }
 }

@@ -1,0 +1,250 @@
+// Finals in which first place is shared, and their jump-offs, through the server.
+import calls { Seen }
+import tasks
+import server/scenarios { anonymous, kill, start }
+import ../share/heights { Height }
+import ./account { signed_in }
+import ./card { Stage }
+import ./competitions
+import ./main { play }
+import ./meet { Meet, guest, new_meet, refusal }
+import ./passes
+import ./people { invited }
+import ./scoring { Mark, Turn }
+import ./start_list
+
+// Ann, Bo and Cy share first with 1.50, and Di is 4th. Ann has a pass for 1.63, which the bar never
+// reached.
+pub fn tied_meet() -> Meet {
+  meet = new_meet()
+  _ = meet.olga.send(Server.start_list.add(meet.id, guest("Di")))
+  meet.ann.send(Server.passes.pass(meet.id, 0, meet.ann_id, 163))
+  meet.raise(150)
+  mark(meet, "OOOX O")
+  meet.raise(155)
+  mark(meet, "X-XX XXX XXX")
+  meet.raise(160)
+  mark(meet, "X X X")
+  meet
+}
+
+// The same, in a jump-off that has had these marks.
+pub fn jump_off_meet(marks: Str) -> Meet {
+  meet = tied_meet()
+  meet.olga.send(starting(meet))
+  mark(meet, marks)
+  meet
+}
+
+pub fn starting(meet: Meet) -> calls.ExportCall<()> {
+  Server.scoring.start_jump_off(meet.id, meet.board().corrections)
+}
+
+pub fn turn_of(meet: Meet, name: Str) -> Turn {
+  meet.board().calls.first_where(it => it.name == name)?.turn else panic("{name} isn't called")
+}
+
+fn recording(meet: Meet, turn: Turn, mark: Mark) -> calls.ExportCall<()> {
+  Server.scoring.record(meet.id, Seen.of(turn), mark)
+}
+
+// Gives each mark to whoever is called. Spaces are only for the reader.
+pub fn mark(meet: Meet, marks: Str) {
+  for letter in marks.replace(" ", "").bytes {
+    turn = copy meet.board().calls[0].turn
+    meet.olga.send(match letter {
+      'O' => recording(meet, turn, :cleared)
+      'X' => recording(meet, turn, :missed)
+      '-' => recording(meet, turn, :passed)
+      else => Server.passes.retire(meet.id, turn.corrections, turn.athlete_id)
+    })
+  }
+}
+
+// Each athlete's place and result.
+pub fn results(meet: Meet) -> Text {
+  meet.board().lines.map(it => "{it.place else 0} {it.name} {it.result else 0}").join(", ")
+}
+
+pub fn called(meet: Meet) -> Text {
+  meet.board().calls.map(it => "{it.name} {it.turn.height}").join(", ")
+}
+
+fn explanations(meet: Meet) -> List<Text> { meet.board().tiebreaks.map(it => it.sentence) }
+
+fn forecast(meet: Meet) -> Text { meet.board().calls[0].forecast.headline }
+
+fn listed_under() -> List<Stage> {
+  anonymous().send(Server.competitions.list(none, none)).map(group => group.stage)
+}
+
+test "only the official starts a jump-off, which makes the competition live again" with scenarios {
+  play(() => {
+    meet = tied_meet()
+    expect results(meet) == "1 Ann 150, 1 Bo 150, 1 Cy 150, 4 Di 150"
+    for other in [copy meet.bo, invited("otto", :official).0, signed_in("admin")] {
+      expect refusal(other, starting(meet)) == "Only this competition's official can do that."
+    }
+
+    expect anonymous().send(starting(meet)) fails e and e.kind is :signed_out
+    expect listed_under() == [:finished] and meet.board().may_start_jump_off
+
+    meet.olga.send(starting(meet))
+    expect listed_under() == [:live] and not meet.board().may_start_jump_off
+    expect called(meet) == "Ann 155, Bo 155, Cy 155"
+    expect refusal(meet.olga, starting(meet)) == has_started
+  })
+}
+
+const has_started = "That can't be done now that a jump-off has started."
+
+test "a jump-off of three rounds gives one winner, and leaves the main card as it was"
+    with scenarios {
+  play(() => {
+    meet = jump_off_meet("XXX OOX X")
+    expect forecast(meet) == "A clearance would win the jump-off for Bo."
+    mark(meet, "O")
+    board = meet.board()
+    expect board.rounds == [155, 153, 155] and listed_under() == [:finished]
+    expect results(meet) == "1 Bo 155, 2 Ann 153, 3 Cy 150, 4 Di 150"
+    expect board.lines.all(it => it.best == 150)
+    expect explanations(meet) == [
+      "Bo is ahead of Ann on round 3 of the jump-off.",
+      "Ann is ahead of Cy on round 2 of the jump-off.",
+      "Cy is ahead of Di on misses at 1.50: 0 against 1.",
+    ]
+  })
+}
+
+test "those who miss in one round are level, and ahead of one who retires in it" with scenarios {
+  play(() => {
+    meet = jump_off_meet("OX")
+    expect results(meet) == "1 Ann 150, 1 Bo 150, 1 Cy 150, 4 Di 150"
+    expect forecast(meet) == "A clearance would keep Cy in the jump-off."
+    expect refusal(meet.ann, Server.passes.retire(meet.id, 0, meet.ann_id))
+      == "Ann has already jumped in this round."
+    if each(true, false) {
+      mark(meet, "X")
+      expect results(meet) == "1 Ann 155, 2 Bo 150, 2 Cy 150, 4 Di 150"
+      expect explanations(meet)[1]
+        == "Bo and Cy are level in the jump-off, so they share 2nd place."
+    } else {
+      mark(meet, "r")
+      expect results(meet) == "1 Ann 155, 2 Bo 150, 3 Cy 150, 4 Di 150"
+      expect explanations(meet)[1] == "Bo is ahead of Cy on round 1 of the jump-off."
+    }
+  })
+}
+
+test "a jump-off has no raises or passes, but an athlete can jump out of turn" with scenarios {
+  play(() => {
+    meet = jump_off_meet("XXX XXX XXX")
+    (id, anns_turn) = (copy meet.id, turn_of(meet, "Ann"))
+    expect called(meet) == "Ann 149, Bo 149, Cy 149"
+    for call in [
+      Server.scoring.raise(id, 0, 163),
+      recording(meet, anns_turn, :passed),
+      Server.passes.pass(id, 0, meet.bo_id, 163),
+      Server.passes.come_in_at(id, 0, meet.bo_id, 163),
+    ] {
+      expect refusal(meet.olga, call) == has_started
+    }
+
+    dis_turn = Turn { ..anns_turn, athlete_id: meet.board().lines[3].id }
+    expect refusal(meet.olga, recording(meet, dis_turn, :cleared))
+      == "Di isn't in this round of the jump-off."
+    stands = "A jump-off has started, so that pass stands."
+    expect refusal(meet.bo, Server.passes.take_back(id, meet.bo_id, 155)) == stands
+    expect refusal(meet.ann, Server.passes.take_back(id, meet.ann_id, 163)) == stands
+
+    meet.olga.send(Server.scoring.bring_forward(id, Seen.of(turn_of(meet, "Cy"))))
+    expect called(meet) == "Cy 149, Ann 149, Bo 149"
+    mark(meet, "OXX")
+    expect results(meet) == "1 Cy 150, 2 Ann 150, 2 Bo 150, 4 Di 150"
+  })
+}
+
+test "when a jump-off is ended, an unfinished round's tries count for nothing" with scenarios {
+  play(() => {
+    meet = jump_off_meet("OOX O")
+    meet.olga.send(Server.scoring.end(meet.id, 0))
+    expect results(meet) == "1 Ann 155, 1 Bo 155, 3 Cy 150, 4 Di 150" and called(meet) == ""
+    meet.remove("The official ended the competition")
+    expect called(meet) == "Bo 157"
+  })
+}
+
+test "a late copy of a try doesn't count in another round at the same height" with scenarios {
+  play(() => {
+    meet = jump_off_meet("")
+    late_copy = recording(meet, turn_of(meet, "Ann"), :missed)
+    mark(meet, "XXX OOX")
+    expect refusal(meet.olga, late_copy).ends_with("Check the card.")
+
+    // Nor does her first miss at 1.55 in the main competition.
+    expect refusal(meet.olga, meet.recording(meet.ann_id, 155, 1, :missed)) != ""
+    kill()
+    start([])
+    expect called(meet) == "Ann 155, Bo 155" and turn_of(meet, "Ann").round == 3
+  })
+}
+
+test "of a try from two devices and a retirement, all at once, just one is saved" with scenarios {
+  play(() => {
+    meet = jump_off_meet("")
+    (turn, before) = (turn_of(meet, "Ann"), meet.history().size)
+    (first, second, third) = tasks.all(
+      () => refusal(meet.olga, recording(meet, turn, :cleared)),
+      () => refusal(meet.olga, recording(meet, turn, :missed)),
+      () => refusal(meet.ann, Server.passes.retire(meet.id, 0, meet.ann_id)),
+    )
+    expect [first, second, third].count(it => it == "") == 1 and meet.history().size == before + 1
+  })
+}
+
+// Ann and Bo are the only athletes, and have had these marks at the first of two heights.
+fn pair_meet(first: Height, marks: Str, second: Height) -> Meet {
+  meet = new_meet()
+  meet.olga.send(Server.start_list.withdraw(meet.id, meet.cy_id))
+  meet.raise(first)
+  mark(meet, marks)
+  meet.raise(second)
+  meet
+}
+
+test "a leader who had retired counts as retiring in round 1" with scenarios {
+  play(() => {
+    meet = pair_meet(150, "OO", 155)
+    mark(meet, "Xr X X")
+    meet.olga.send(starting(meet))
+    expect results(meet) == "1 Ann 150, 2 Bo 150" and meet.board().stage is :finished
+    expect meet.board().lines.map(it => it.round_cells) == [[""], ["r"]]
+    expect explanations(meet) == ["Ann is ahead of Bo on round 1 of the jump-off."]
+  })
+}
+
+test "no jump-off is offered or started unless first is shared by someone who can jump"
+    with scenarios {
+  play(() => {
+    (at_first, at_second, reason) = each(
+      ("OO", "rr", "All the leaders have retired, so there's no jump-off."),
+      ("OO", "Xr X", "The competition has ended."),
+      ("OX O", "Xr X X", "First place isn't shared, so there's no jump-off."),
+      ("--", "Xr X X", "First place isn't shared, so there's no jump-off."),
+    )
+    meet = pair_meet(150, at_first, 155)
+    mark(meet, at_second)
+    if meet.board().stage is :live { meet.olga.send(Server.scoring.end(meet.id, 0)) }
+    expect not meet.board().may_start_jump_off and refusal(meet.olga, starting(meet)) == reason
+  })
+}
+
+test "a jump-off goes on at 3.00" with scenarios {
+  play(() => {
+    meet = pair_meet(297, "OO", 299)
+    mark(meet, "XX XX XX")
+    meet.olga.send(starting(meet))
+    mark(meet, "OO OO OX")
+    expect meet.board().rounds == [299, 300, 300] and results(meet) == "1 Ann 300, 2 Bo 300"
+  })
+}
