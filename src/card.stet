@@ -234,6 +234,25 @@ pub fn Card.after(self, event: Event) -> Card? {
   trial
 }
 
+// Whether a jump-off stops this entry of the card from being removed.
+pub fn Card.locks(self, entered: Event) -> Bool {
+  jump_off = @jump_off else return false
+
+  // The end is an entry of the round that it stopped. A retirement from before the start isn't one.
+  var has_entry = @is_ended
+  for position, cell in jump_off.latest().cells {
+    if cell is :marked(_) and @jumpers[position].retired_at is none { has_entry = true }
+  }
+
+  last_entered = if has_entry { jump_off.round() } else { jump_off.round() - 1 }
+  match entered {
+    :raise(_) | :attempt(_, _, _) | :pass(_, _) | :retire(_) => true
+    :start_jump_off => last_entered > 0
+    :jump_off(_, round, _) => last_entered > round
+    :end => false
+  }
+}
+
 fn Card.find(self, athlete_id: Str) -> Size {
   @jumpers.find_where(jumper => jumper.id == athlete_id) else fail Refusal.not_entered
 }

@@ -85,6 +85,9 @@ pub fn add(edit db: State, edit tx: Tx, id: Str, corrections: Int, event: Event,
   }
 
   db.entries.insert((id, tx.new_id()), Entry { event, by, at: tx.now })
+
+  // A rival's retirement can win a jump-off for the athlete who was to jump.
+  if event is :jump_off(_, _, :retired) and db.is_over(id) { db.brought_forward.remove(id) }
 }
 
 // Removes an athlete's pass for one height, or all of their passes if `at` is none.

@@ -9,7 +9,15 @@ import ./state { Entry, State }
 
 pub type Kind = bar | cleared | missed | other
 
-pub data Told { key id: Text, kind: Kind, text: Text, is_by_athlete: Bool, at: Moment }
+// An entry `is_locked` if a jump-off stops it from being removed.
+pub data Told {
+  key id: Text,
+  kind: Kind,
+  text: Text,
+  is_by_athlete: Bool,
+  at: Moment,
+  is_locked: Bool = false,
+}
 
 // `total` and `officials_latest` go by all the entries, including those that were left out.
 pub data History {
@@ -50,6 +58,7 @@ fn tell_all(names: Names, history: [(Text, Entry)]) -> List<Told> {
     })
   }
 
+  for i, (_, entry) in history { told[i].is_locked = card.locks(entry.event) }
   told
 }
 

@@ -76,10 +76,15 @@ pub State is saved_state.Stored {
     proved require kept_count
 
     kept_choices = tx.keeps_rule(
-      "only its official brings an athlete forward, and only they or that athlete ends it",
+      "only its official brings an athlete forward, and only they, that athlete or a win ends it",
       chosen_by_right_person(before, after, tx),
     )
     proved require kept_choices
+
+    tx.guard_rule(
+      "nothing is removed from before a jump-off, or from before its latest round with an entry",
+      keeps_locked_entries(before, after),
+    )
   }
 
   fn invariants(before: State, after: State, edit checks: saved_state.Checks) {
@@ -186,7 +191,14 @@ fn chosen_by_right_person(before: State, after: State, tx: saved_state.Tx) -> Bo
     is_by_official(before, after, tx, id)
       or (later is none
         and earlier is some(athlete_id)
-        and is_by_athlete(before, tx, id, athlete_id))
+        and (is_by_athlete(before, tx, id, athlete_id) or after.is_over(id)))
+  })
+}
+
+fn keeps_locked_entries(before: State, after: State) -> Bool {
+  after.entries.all_changes(before.entries, (key, earlier, _) => {
+    entry = earlier else return true
+    not after.competitions.has(key.0) or not before.card_of(key.0).locks(entry.event)
   })
 }
 

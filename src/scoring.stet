@@ -190,16 +190,22 @@ export mutation remove(user: User, edit db: State, id: Text, entry_id: Text) {
   saved = access.own_competition(db, user, id)
   entry =
     db.entries.get((id, entry_id)) else fail calls.invalid("That entry has already been removed.")
-  if (entry.event is :attempt(athlete_id, _, _) and db.brought_forward.get(id) == athlete_id)
-      or (entry.event is :raise(height) and db.bar(id) == height) {
-    db.brought_forward.remove(id)
+  card = db.card_of(id)
+  if card.locks(entry.event) { fail calls.invalid(has_dependents) }
+  is_choice_undone = match entry.event {
+    :attempt(athlete_id, _, _) => db.brought_forward.get(id) == athlete_id
+    :raise(height) => card.bar == height
+    :start_jump_off => true
+    :jump_off(_, round, _) => card.round() != round
+    :pass(_, _) | :retire(_) | :end => false
   }
+
+  if is_choice_undone { db.brought_forward.remove(id) }
 
   db.entries.remove((id, entry_id))
   db.competitions.put(id, Competition { ..saved, corrections: saved.corrections + 1 })
-  if db.replay(id) is none {
-    fail calls.invalid(
-      "Later entries depend on that one. Remove them first, starting with the latest."
-    )
-  }
+  if db.replay(id) is none { fail calls.invalid(has_dependents) }
 }
+
+const has_dependents =
+  "Later entries depend on that one. Remove them first, starting with the latest."

@@ -200,6 +200,10 @@ pub fn State.card_of(self, competition_id: Str) -> Card {
   @replay(competition_id) else panic("an invariant says that every saved card replays")
 }
 
+pub fn State.is_over(self, competition_id: Str) -> Bool {
+  @replay(competition_id) is some(found) and found.is_over()
+}
+
 pub fn State.update_listings(edit self, competition_ids: [Text]) {
   for id in competition_ids {
     if @competitions.get(id) is some(held) and @replay(id) is some(found) {

@@ -323,7 +323,7 @@ test "a competition that has started can be deleted, but only with its entries" 
 }
 
 const choice_rule =
-  "only its official brings an athlete forward, and only they or that athlete ends it"
+  "only its official brings an athlete forward, and only they, that athlete or a win ends it"
 
 test "only its official brings an athlete forward" {
   (user_id, role) =
@@ -342,6 +342,23 @@ test "an athlete can't end a rival's turn" {
     chosen: "a",
     db => db.brought_forward.remove("c"),
   ) == broken
+}
+
+test "a rival's retirement from a jump-off ends a turn only if it leaves a winner" {
+  (earlier, broken) =
+    each((Event.jump_off("y", 1, :retired), ""), (Event.jump_off("y", 1, :missed), choice_rule))
+  expect broken_rule("di", :member, history: in_jump_off() + [earlier], chosen: "a", db => {
+    db.entries.put(("c", "z"), entry(:jump_off("d", 1, :retired), :athlete))
+    db.brought_forward.remove("c")
+  }) == broken
+}
+
+test "nothing from before a jump-off is removed, even if the card would still replay" {
+  history = [Event.pass("a", 160)] + in_jump_off()
+  rule = "nothing is removed from before a jump-off, or from before its latest round with an entry"
+  expect broken_rule("olga", :official, history: history, db => correct(edit db, "0")) == rule
+  expect broken_rule("ann", :member, history: history, db => db.entries.remove(("c", "0"))) == rule
+  expect is_allowed("olga", :official, history: history, db => correct(edit db, "f"))
 }
 
 test "nobody is left brought forward who has no try to take" {

@@ -132,7 +132,7 @@ pub view Toolbar(board: Board, latest: Told?) {
   }
 
   <div class="row toolbar">
-    if latest is some(told) {
+    if latest is some(told) and not told.is_locked {
       <button on.click={await remove_entry(board.id, told)}>
         <Icon name={icons.undo_2}/>"Undo"
       </button>

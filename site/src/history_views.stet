@@ -40,7 +40,7 @@ view Entries(id: Text, history: History) {
           {told.text} if told.is_by_athlete { <small>" (entered by the athlete)"</small> }
         </p>
         <time>{locale.moment_time(told.at)}</time>
-        if history.may_correct {
+        if history.may_correct and not told.is_locked {
           <button
             class="ghost icon small"
             aria-label="Remove: {told.text}"
