@@ -31,12 +31,16 @@ h1 .badge { vertical-align: middle }
 #card .height, #card .figure { font-variant-numeric: tabular-nums }
 #card .height { min-width: 3.6rem; border-inline-start: 1px solid var(--border) }
 #card .height + .figure { border-inline-start: 1px solid var(--border) }
+#card :not(.round) + .round { border-inline-start: 3px double var(--primary) }
+#card th.round small { display: block; font-size: .7rem; color: var(--primary) }
 #card .at-bar { background: var(--tint) }
 #card tr:has(.is-called) { --row-background: var(--tint) }
 
 @media (max-width: 40rem) {
   #card :is(th, td):not(:first-child) { padding-inline: .25rem }
   #card .height { min-width: 46px }
+  /* Otherwise the columns that have scrolled away show in a strip beside the names. */
+  #card { margin-inline: 0; padding-inline: 0 }
 }
 
 .competition > :is(.arena, .own) { margin-block-start: 1.25rem }

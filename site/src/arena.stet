@@ -34,13 +34,22 @@ pub view Arena(board: Board, children: view()) {
 }
 
 view Called(call: Call) {
-  <p class="eyebrow">"Now jumping · {words.ordinal(call.turn.number)} try"</p>
+  if call.turn.round is some(round) {
+    <p class="eyebrow">"Jump-off · Round {round}"</p>
+  } else {
+    <p class="eyebrow">"Now jumping · {words.ordinal(call.turn.number)} try"</p>
+  }
   <h2>{call.name} " " <small>{call.club}</small></h2>
   <p class="tries">
-    for i in 0..3 {
-      <span class="pip" class.is-spent={i < 3 - call.tries_left}></span>
+    if call.turn.round is none {
+      for i in 0..3 {
+        <span class="pip" class.is-spent={i < 3 - call.tries_left}></span>
+      }
+      <span>{tries_note(call)}</span>
+    } else {
+      <span class="pip"></span>
+      <span>"One try at {metres(call.turn.height)}"</span>
     }
-    <span>{tries_note(call)}</span>
   </p>
   <p class="forecast">
     <strong>{call.forecast.headline}</strong> " {call.forecast.details.join(" ")}"
@@ -70,14 +79,16 @@ view BetweenHeights(board: Board) {
 view Podium(board: Board) {
   live medallists = board.lines.filter(line => line.place is some(1..=3))
 
-  <p class="eyebrow">"Final result"</p>
+  <p class="eyebrow">
+    if board.rounds.is_empty() { "Final result" } else { "Final result, after a jump-off" }
+  </p>
   if @medallists.is_empty() { <h2>"Nobody cleared a height"</h2> }
   <ol class="podium">
     for line in @medallists {
       <li class.is-winner={line.place == 1}>
         <Place line={line}/>
         <strong>{line.name}</strong>
-        <span>{line.best.map(metres) else ""}</span>
+        <span>{line.result.map(metres) else ""}</span>
       </li>
     }
   </ol>
@@ -114,7 +125,13 @@ view Queue(id: Text, waiting: [Call], may_choose: Bool) {
 
 view Waiting(call: Call) {
   <span class="who">{call.name}</span>
-  <small>"{words.ordinal(call.turn.number)} try"</small>
+  <small>
+    if call.turn.round is some(round) {
+      "round {round}"
+    } else {
+      "{words.ordinal(call.turn.number)} try"
+    }
+  </small>
   <strong>{call.forecast.place}</strong>
 }
 
@@ -122,13 +139,14 @@ view Waiting(call: Call) {
 // a faint line for each that the bar has left.
 view Uprights(board: Board) {
   is_finished = board.stage is :finished
-  shown = (if is_finished { board.lines.first()?.best } else { none })
+  shown = (if is_finished { board.lines.first()?.result } else { none })
     else board.bar
     else board.columns.first()
     else return
+  spread = (board.columns + board.rounds).sorted()
   caption = match board.stage {
     :upcoming => "opening height"
-    :finished if board.lines.first()?.best is not none => "winning height"
+    :finished if board.lines.first()?.result is not none => "winning height"
     else => "the bar"
   }
 
@@ -140,14 +158,10 @@ view Uprights(board: Board) {
   >
     <rect class="mat" x="8" y="156" width="184" height="20" rx="5"/>
     for height in board.columns if height < shown {
-      <rect class="left-behind" x="26" y={level(height, board.columns)} width="148" height="1"/>
+      <rect class="left-behind" x="26" y={level(height, spread)} width="148" height="1"/>
     }
     <path class="posts" d="M22 8V156M178 8V156"/>
-    <path
-      class="crossbar"
-      d="M14 0H186"
-      style.transform="translateY({level(shown, board.columns)}px)"
-    />
+    <path class="crossbar" d="M14 0H186" style.transform="translateY({level(shown, spread)}px)"/>
     <text class="height" x="100" y="122">{metres(shown)}</text>
     <text class="caption" x="100" y="143">{caption}</text>
   </svg>

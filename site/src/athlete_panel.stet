@@ -16,7 +16,7 @@ pub view AthletePanel(board: Board) {
           and call != board.calls.first() {
         <p>{call.forecast.headline} " {call.forecast.details.join(" ")}"</p>
       }
-      if board.stage is not :finished and line.status is not :out | :retired {
+      if has_choices(board, line) {
         <Choices board={board} line={line}/>
       }
     </div>
@@ -36,26 +36,49 @@ pub view AthletePanel(board: Board) {
   }
 }
 
+// In a jump-off the only choice is to retire, which is for those who are still to jump in the
+// round.
+pub fn has_choices(board: Board, line: Line) -> Bool {
+  if not board.rounds.is_empty() { return line.status is :due }
+  board.stage is not :finished and line.status is not :out | :retired
+}
+
 fn headline(board: Board, line: Line) -> Text {
   bar = metres(board.bar else return "You're {words.ordinal(line.start_order)} in the start order")
+  if line.is_in_jump_off { return jump_off_headline(board, line, bar) }
   if board.stage is :finished { return "You finished {standing(line)}" }
   match line.status {
     :out => "You're out, and are {standing(line)}"
     :retired => "You've retired, and are {standing(line)}"
     :cleared => "You've cleared {bar}"
-    :missed => "You've missed {bar}"
     :passed => "You've passed {bar}, with {line.tries_left.with_noun("try", "tries")} saved"
-    :due | :waiting => match board.calls.find_where(it => it.turn.athlete_id == line.id) else 0 {
-      0 => "You're up, at {bar}"
-      1 => "You're next, at {bar}"
-      ahead => "{ahead} jumpers before you, at {bar}"
-    }
+    else => "{wait_for(board, line)}, at {bar}"
+  }
+}
+
+fn jump_off_headline(board: Board, line: Line, bar: Str) -> Text {
+  if board.stage is :finished { return "You finished {standing(line)}, after the jump-off" }
+  round: Text = "round {board.rounds.size} of the jump-off"
+  match line.status {
+    :out => "You're out of the jump-off, and are {standing(line)}"
+    :retired => "You've retired from the jump-off, and are {standing(line)}"
+    :cleared => "You've cleared {bar} in {round}"
+    :missed => "You've missed {bar} in {round}"
+    else => "{wait_for(board, line)}, at {bar} in {round}"
+  }
+}
+
+fn wait_for(board: Board, line: Line) -> Text {
+  match board.calls.find_where(it => it.turn.athlete_id == line.id) else 0 {
+    0 => "You're up"
+    1 => "You're next"
+    ahead => "{ahead} jumpers before you"
   }
 }
 
 fn standing(line: Line) -> Text {
-  (some(place), some(best)) = (line.place, line.best) else return "without a height"
-  "{if line.shares_place { "equal " } else { "" }}{words.ordinal(place)} with {metres(best)}"
+  (some(place), some(height)) = (line.place, line.result) else return "without a height"
+  "{if line.shares_place { "equal " } else { "" }}{words.ordinal(place)} with {metres(height)}"
 }
 
 view EntryForm(id: Text, name: Text) {
@@ -72,8 +95,9 @@ pub view Choices(board: Board, line: Line) {
   live ahead =
     Set.of(board.planned + line.passes.filter(it => it > (board.bar else 0))).into_list().sorted()
   live openings = @ahead.filter(it => not line.passes.has(it))
+  live may_pass = board.rounds.is_empty()
 
-  if not @ahead.is_empty() {
+  if @may_pass and not @ahead.is_empty() {
     <div class="ahead">
       <p class="muted">
         "Choose any later heights to pass. That can be changed until the bar gets there."
@@ -86,7 +110,7 @@ pub view Choices(board: Board, line: Line) {
     </div>
   }
   <div class="row choices">
-    if line.status is :due and board.bar is some(bar) {
+    if @may_pass and line.status is :due and board.bar is some(bar) {
       <button class="primary" on.click={await pass_now(board.id, board.corrections, line, bar)}>
         "Pass {metres(bar)} now"
       </button>

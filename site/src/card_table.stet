@@ -7,6 +7,9 @@ import ../../src/lines { Line }
 // About how wide a height's column is on a phone.
 const column_pixels = 46
 
+// Past the end of any card, which is where a jump-off's latest round is.
+const far_right = 10_000_000
+
 pub view CardTable(board: Board) {
   var query = data_table.Query { page_size: 100 }  // more than a start list holds
   live columns = columns_for(board)
@@ -15,9 +18,10 @@ pub view CardTable(board: Board) {
 
   // On a narrow screen, the latest heights are the ones worth seeing first.
   task show_latest_heights {
-    restart on board.bar
+    restart on (board.bar, board.rounds.size)
 
     await next_draw()
+    if not board.rounds.is_empty() { return Window.scroll("card", far_right, 0) }
     column = board.columns.find_where(height => height == board.bar) else return
     Window.scroll("card", (column - 1) * column_pixels, 0)
   }
@@ -32,13 +36,24 @@ pub view CardTable(board: Board) {
       cards={false}
       class="pin-first"
     >
+      view header(index, column) {
+        if round_of(column.field) is some(round) {
+          <th scope="col" class={column.cell_class}>
+            <small>"Round {round}"</small> " {column.label}"
+          </th>
+        } else {
+          <data_table.Header table={@table} index={index} column={column}/>
+        }
+      }
       view cell(line, field) {
         match field {
           "place" => <Athlete line={line} board={board}/>
           "best" => <strong>{line.best.map(metres) else ""}</strong>
           "start_order" => <span class="muted">"{line.start_order}"</span>
           "misses_at_best" | "misses_up_to_best" => <Count line={line} field={field} board={board}/>
-          else => if board.columns.find_where(height => metres(height) == field) is some(column) {
+          else => if round_of(field) is some(round) {
+            <Marks marks={line.round_cells.get(round - 1) else ""} counts={true}/>
+          } else if board.columns.find_where(height => metres(height) == field) is some(column) {
             <Marks
               marks={line.cells.get(column) else ""}
               counts={board.columns[column] <= (line.best else 0)}
@@ -56,6 +71,9 @@ pub view CardTable(board: Board) {
       <span><Marks marks="–" counts={true}/>"passed"</span>
       <span><Marks marks="r" counts={true}/>"retired"</span>
       <span><mark>"1"</mark>"separates equal heights"</span>
+      if not board.rounds.is_empty() {
+        <span>"In the jump-off, a try counts once its round is finished."</span>
+      }
     </p>
   </section>
 }
@@ -66,7 +84,9 @@ fn columns_for(board: Board) -> List<data_table.Column> {
     data_table.column("start_order", "Order", cell_class: "figure"),
   ]
   for height in board.columns {
-    cell_class: HtmlName = if height == board.bar and board.stage is :live {
+    cell_class: HtmlName = if height == board.bar
+        and board.stage is :live
+        and board.rounds.is_empty() {
       "height at-bar"
     } else {
       "height"
@@ -84,8 +104,19 @@ fn columns_for(board: Board) -> List<data_table.Column> {
   columns.push(
     data_table.column("misses_up_to_best", "Misses up to it", sortable: false, cell_class: "figure")
   )
+  for i, height in board.rounds {
+    is_under_way = i + 1 == board.rounds.size and board.stage is :live
+    cell_class: HtmlName = if is_under_way { "height round at-bar" } else { "height round" }
+    columns.push(
+      data_table.column("round {i + 1}", metres(height), cell_class: cell_class, has_data: false)
+    )
+  }
+
   columns
 }
+
+// Two rounds can be at one height, so their columns go by number.
+fn round_of(field: Str) -> Int? { (try field.strip_prefix("round ")).to_int() }
 
 view Athlete(line: Line, board: Board) {
   <div
@@ -120,7 +151,8 @@ fn note(line: Line, board: Board) -> Text {
     (:finished, _) if line.best is none => "No height"
     (:live, :out) => "Out"
     (:live, :retired) => "Retired"
-    (:live, _) if line.tries_left < 3 => "{line.tries_left.with_noun("try", "tries")} left"
+    (:live, _) if line.tries_left < 3 and not line.is_in_jump_off =>
+      "{line.tries_left.with_noun("try", "tries")} left"
     else => ""
   }
 

@@ -8,7 +8,7 @@ import ../../share/heights { Height, metres }
 import ../../src/board { Board, Call }
 import ../../src/history { Told }
 import ../../src/scoring { Mark }
-import ./athlete_panel { Choices }
+import ./athlete_panel { Choices, has_choices }
 import ./history_views { remove_entry }
 
 pub view Controls(board: Board) {
@@ -28,6 +28,13 @@ pub view Controls(board: Board) {
     <div><a class="button" href="/competitions/{board.id}/setup">"Add athletes"</a></div>
   } else if board.stage is not :finished {
     <RaiseForm board={board} key={(board.bar, board.planned.first())}/>
+  } else if board.may_start_jump_off {
+    <button
+      class="start-jump-off"
+      on.click={await Server.scoring.start_jump_off(board.id, board.corrections)}
+    >
+      "Start a jump-off"
+    </button>
   }
 }
 
@@ -68,8 +75,8 @@ view MarkButtons(id: Text, call: Call) {
     await Server.scoring.record(id, @decision.seen, mark)
   }
 
-  <div class="marks-to-enter">
-    for mark in Mark.all {
+  <div class="marks-to-enter" class.has-no-pass={call.turn.round is not none}>
+    for mark in Mark.all if mark is not :passed or call.turn.round is none {
       <button
         class={mark.name}
         aria-label={mark_label(mark)}
@@ -120,9 +127,8 @@ fn suggested(board: Board) -> Height {
 // `latest` is the entry that Undo would remove.
 pub view Toolbar(board: Board, latest: Told?) {
   var athlete_id: Text? = none
-  live still_in =
-    board.lines.filter(line => board.stage is not :finished and line.status is not :out | :retired)
-  live chosen = @still_in.first_where(it => it.id == @athlete_id)
+  live may_choose = board.lines.filter(line => has_choices(board, line))
+  live chosen = @may_choose.first_where(it => it.id == @athlete_id)
 
   // Otherwise a correction that brought them back would open their dialog again.
   task forget_athlete_who_has_left {
@@ -138,16 +144,22 @@ pub view Toolbar(board: Board, latest: Told?) {
       </button>
       <span class="muted latest">{told.text}</span>
     }
-    if not @still_in.is_empty() {
+    if not @may_choose.is_empty() {
       <menus.Menu class="end">
-        view label() { "Pass ahead or retire" <Icon name={icons.chevron_down}/> }
-        for line in @still_in.sorted_by(it => it.start_order) {
+        view label() {
+          if board.rounds.is_empty() { "Pass ahead or retire" } else { "Retire an athlete" }
+          <Icon name={icons.chevron_down}/>
+        }
+        for line in @may_choose.sorted_by(it => it.start_order) {
           <menus.MenuItem on.click={@athlete_id = line.id}>{line.name}</menus.MenuItem>
         }
       </menus.Menu>
     }
     if board.stage is :live {
-      <button class="ghost" on.click={await end(board.id, board.corrections)}>
+      <button
+        class="ghost"
+        on.click={await end(board.id, board.corrections, is_jump_off: not board.rounds.is_empty())}
+      >
         "End competition"
       </button>
     }
@@ -163,8 +175,13 @@ pub view Toolbar(board: Board, latest: Told?) {
   }
 }
 
-fn end(take id: Text, corrections: Int) {
-  detail = "The places stand as they are, and nobody takes another jump."
+fn end(take id: Text, corrections: Int, is_jump_off: Bool) {
+  detail = if is_jump_off {
+    "Those who are left share first, and an unfinished round's tries count for nothing."
+  } else {
+    "The places stand as they are, and nobody takes another jump."
+  }
+
   if await dialog.confirm("End the competition now?", detail: detail, accept: "End it") {
     await Server.scoring.end(id, corrections)
   }

@@ -92,6 +92,9 @@ view Tile(listed: Listed) {
     </p>
     <p class="summary">{summary(listed)}</p>
     <div class="row">
+      if listed.stage is :live and listed.round is some(round) {
+        <span class="badge primary">"Jump-off · Round {round}"</span>
+      }
       if listed.viewer.is_official { <span class="badge">"You're the official"</span> }
       if listed.viewer.athlete_id is not none {
         <span class="badge">"You're entered"</span>

@@ -8,7 +8,7 @@ pub view Tiebreaks(board: Board) {
   <section class="tiebreaks">
     <h2>"How equal heights are separated"</h2>
     <p class="muted">
-      "The best height wins. If those are equal, it's the fewest misses at that height, and then the fewest misses up to and including it. Athletes who are still level share the place."
+      "The best height wins. If those are equal, it's the fewest misses at that height, and then the fewest misses up to and including it. Athletes who are still level share the place, though a jump-off can settle first."
     </p>
     if @tied_heights.is_empty() {
       <p class="empty">"No two athletes have the same best height."</p>
