@@ -3,16 +3,19 @@
 import ../share/heights { Height }
 import ./card { Event }
 
-// A cell for each height that has any letters, such as "XXO", "X–" or "r".
-pub data Row { id: Text, name: Text, cells: Map<Height, Text> = Map() }
+// A cell for each height that has any letters, such as "XXO", "X–" or "r". `extra` has a letter for
+// each round of a jump-off.
+pub data Row { id: Text, name: Text, cells: Map<Height, Text> = Map(), extra: Text = "" }
 
 // `rows` are in start order, and `written` is what has been entered on them. `chosen` is whoever
-// the official has let jump now.
+// the official has let jump now. `written_in` has each entry's round of a jump-off, which is 0 for
+// its start and -1 before that.
 pub data Paper {
   rows: List<Row>,
   bar: Height? = none,
   is_ended: Bool = false,
   written: List<Event> = [],
+  written_in: List<Int> = [],
   chosen: Text? = none,
 }
 
@@ -60,17 +63,83 @@ pub fn Row.key(self) -> (Int, Int, Int) {
   (-tally.best, tally.misses_at, tally.misses_up_to)
 }
 
-pub fn Paper.in_order(self) -> List<Row> { @rows.sorted_by(row => row.key()) }
+fn Paper.leaders(self) -> List<Row> {
+  @rows.filter(row => row.tally() is not none and @rows.all(other => row.key() <= other.key()))
+}
+
+// What a jump-off's letters say. `left_in` has the round in which each of those who are gone left.
+pub data JumpOff {
+  heights: List<Height> = [],
+  left: List<Row> = [],
+  waiting: List<Row> = [],
+  left_in: Map<Text, Int> = Map(),
+  cleared: Map<Text, Height> = Map(),
+}
+
+pub fn Paper.has_jump_off(self) -> Bool { @written.has(:start_jump_off) }
+
+// Reads it round by round, from the first. It has no heights if none has been started.
+pub fn Paper.jump_off(self) -> JumpOff {
+  if not @has_jump_off() { return JumpOff {} }
+  var jump_off = JumpOff { left: @leaders() }
+  best = jump_off.left[0].tally()?.best else panic("they lead")
+  raises = @written.filter_map(it => if it is :raise(height) { some(height) } else { none })
+  var height = raises.filter(it => it > best).min() else panic("someone went out above it")
+  loop {
+    jump_off.heights.push(height)
+    round = jump_off.heights.size
+    jump_off.waiting = jump_off.left.filter(row => row.extra.size < round)
+    is_cleared =
+      jump_off.waiting.is_empty() and jump_off.left.any(row => row.letter_in(round) == "O")
+    for row in jump_off.left {
+      letter = row.letter_in(round)
+      if letter == "r" or (letter == "X" and is_cleared) { jump_off.left_in[row.id] = round }
+      if letter == "O" and is_cleared {
+        jump_off.cleared[row.id] = max(height, jump_off.cleared.get(row.id) else height)
+      }
+    }
+
+    jump_off.left = jump_off.left.filter(row => not jump_off.left_in.has(row.id))
+    if jump_off.left.size == 1 { return JumpOff { ..jump_off, waiting: [] } }
+    if not jump_off.waiting.is_empty() { return jump_off }
+    height = Height(if is_cleared { min(height + 2, 300) } else { max(height - 2, 50) })
+  }
+}
+
+pub fn Row.letter_in(self, round: Int) -> Text {
+  if round <= @extra.size { @extra[round - 1..round] } else { "" }
+}
+
+pub fn JumpOff.has(self, row: Row) -> Bool { @left.has(row) or @left_in.has(row.id) }
+
+// A lower key is better here too.
+fn JumpOff.key(self, row: Row) -> ((Int, Int, Int), Bool, Int, Bool) {
+  (row.key(), @left_in.has(row.id), -(@left_in.get(row.id) else 0), row.extra.ends_with("r"))
+}
+
+pub fn Paper.in_order(self) -> List<Row> {
+  jump_off = @jump_off()
+  @rows.sorted_by(row => jump_off.key(row))
+}
+
+pub fn Paper.result(self, row: Row) -> Height? {
+  best = try row.tally()?.best
+  max(best, @jump_off().cleared.get(row.id) else best)
+}
 
 pub fn Paper.place(self, row: Row) -> Int? {
   _ = try row.tally()
-  1 + (@in_order().find_where(it => it.key() == row.key()) else panic("it's listed"))
+  jump_off = @jump_off()
+  1
+    + (@in_order().find_where(it => jump_off.key(it) == jump_off.key(row))
+      else panic("it's listed"))
 }
 
 pub fn Paper.called(self) -> List<Row> {
   bar = @bar else return []
   var order = @rows.filter(row => row.id == @chosen)
   others = @rows.filter(row => row.id != @chosen)
+  order.append(@jump_off().waiting.filter(row => row.id != @chosen))
   for round in 0..3 {
     order.append(others.filter(row => row.is_due(bar) and row.cell(bar).size == round))
   }
@@ -80,11 +149,12 @@ pub fn Paper.called(self) -> List<Row> {
 
 // Returns the paper with this athlete called first, or none if they have no try to take.
 pub fn Paper.choosing(self, id: Str) -> Paper? {
-  if @is_ended or not @row(id).is_due(try @bar) { return none }
+  if not @called().has(@row(id)) { return none }
   Paper { ..self, chosen: Text(id) }
 }
 
 pub fn Paper.is_over(self) -> Bool {
+  if @has_jump_off() { return @is_ended or @jump_off().left.size == 1 }
   @is_ended or (@bar is not none and not @rows.any(row => row.is_in()))
 }
 
@@ -92,14 +162,24 @@ pub fn Paper.row(self, id: Str) -> Row {
   @rows.first_where(row => row.id == id) else panic("they're entered")
 }
 
-fn Paper.allows(self, event: Event) -> Bool {
+pub fn Paper.allows(self, event: Event) -> Bool {
+  if @has_jump_off() {
+    jump_off = @jump_off()
+    return not @is_over() and match event {
+      :jump_off(id, round, _) => round == jump_off.heights.size and jump_off.waiting.has(@row(id))
+      else => event is :end
+    }
+  }
+
   not @is_ended and match event {
     :raise(height) => height > (@bar else 0) and @called().is_empty() and not @is_over()
     :attempt(id, height, _) => height == @bar and @row(id).is_due(height)
     :pass(id, height) => height >= (@bar else 0) and @row(id).is_due(height)
     :retire(id) => @bar is not none and @row(id).is_in()
     :end => @bar is not none
-    :start_jump_off | :jump_off(_, _, _) => false
+    :start_jump_off =>
+      @is_over() and @leaders().size > 1 and @leaders().any(row => not row.letters().contains("r"))
+    :jump_off(_, _, _) => false
   }
 }
 
@@ -107,6 +187,17 @@ fn Paper.mark(edit self, id: Str, height: Height, letter: Str) {
   for edit row in @rows {
     if row.id == id { row.cells.get_or_insert(height, "").add(letter) }
   }
+}
+
+fn Paper.mark_extra(edit self, id: Str, letter: Str) {
+  for edit row in @rows {
+    if row.id == id { row.extra.add(letter) }
+  }
+}
+
+// Whether a jump-off keeps this entry from being removed.
+pub fn Paper.is_locked(self, position: Int) -> Bool {
+  @written_in.get(position) is some(round) and @written_in.any(other => other > round)
 }
 
 // Returns the paper with this entry, or none if a judge would refuse it.
@@ -120,33 +211,45 @@ pub fn Paper.after(self, event: Event) -> Paper? {
     :pass(id, height) => next.mark(id, height, "–")
     :retire(id) => next.mark(id, try @bar, "r")
     :end => next.is_ended = true
-    :start_jump_off | :jump_off(_, _, _) => ()
-  }
-
-  // A choice lasts until anything more is written in that athlete's cell.
-  if @chosen is some(id) and @bar is some(bar) {
-    if next.is_ended or next.row(id).cell(bar) != @row(id).cell(bar) { next.chosen = none }
+    :start_jump_off => for row in @leaders() {
+      if row.letters().contains("r") { next.mark_extra(row.id, "r") }
+    }
+    :jump_off(id, _, :cleared) => next.mark_extra(id, "O")
+    :jump_off(id, _, :missed) => next.mark_extra(id, "X")
+    :jump_off(id, _, :retired) => next.mark_extra(id, "r")
   }
 
   next.written.push(event)
+  next.written_in.push(if next.has_jump_off() { @jump_off().heights.size } else { -1 })
+
+  // A choice lasts until anything more is written in that athlete's cell.
+  if @chosen is some(id) and @bar is some(bar) {
+    (was, now) = (@row(id), next.row(id))
+    if next.is_over() or now.cell(bar) != was.cell(bar) or now.extra != was.extra {
+      next.chosen = none
+    }
+  }
+
   next
 }
 
 // Copies the card out afresh without one entry. Returns none if a later one is then refused.
 pub fn Paper.without(self, position: Int) -> Paper? {
+  if @is_locked(position) { return none }
   var fresh = Paper { rows: @rows.map(row => Row { id: row.id, name: row.name }) }
   for i, event in @written {
     if i != position { fresh = try fresh.after(event) }
   }
 
   is_own_try = @written.get(position) is some(:attempt(id, _, _)) and id == @chosen
-  if fresh.bar == @bar and not is_own_try { fresh.chosen = @chosen }
+  is_same_round = fresh.jump_off().heights == @jump_off().heights
+  if fresh.bar == @bar and is_same_round and not is_own_try { fresh.chosen = @chosen }
   fresh
 }
 
 // What a spectator is told of each two neighbours who have the same best height.
 pub fn Paper.ties(self) -> List<Text> {
-  rows = @in_order()
+  (rows, jump_off) = (@in_order(), @jump_off())
   var sentences = List<Text>()
   for i in 1..rows.size {
     (upper, lower) = (rows[i - 1].name, rows[i].name)
@@ -154,7 +257,11 @@ pub fn Paper.ties(self) -> List<Text> {
     if a.best != b.best { continue }
     both: Text = "{upper} and {lower} both had {counted(a.misses_at)} at {written(a.best)}"
     sentences.push(
-      if a.misses_at < b.misses_at {
+      if jump_off.has(rows[i]) and @place(rows[i - 1]) == @place(rows[i]) {
+        "{upper} and {lower} are level in the jump-off, so they share {nth(@place(rows[i]))} place."
+      } else if jump_off.left_in.get(rows[i].id) is some(round) {
+        "{upper} is ahead of {lower} on round {round} of the jump-off."
+      } else if a.misses_at < b.misses_at {
         "{upper} is ahead of {lower} on misses at {written(a.best)}: {a.misses_at} against {b.misses_at}."
       } else if a.misses_up_to < b.misses_up_to {
         "{both}. {upper} is ahead on misses up to it: {a.misses_up_to} against {b.misses_up_to}."
@@ -169,6 +276,15 @@ pub fn Paper.ties(self) -> List<Text> {
 
 // The place that a clearance would give an athlete who is called, and the sentences about it.
 pub fn Paper.forecast(self, row: Row) -> (Text, List<Text>) {
+  if @has_jump_off() {
+    rivals = @jump_off().left.filter(it => it.id != row.id)
+    if rivals.all(it => it.letter_in(row.extra.size + 1) == "X") {
+      return ("1st", ["A clearance would win the jump-off for {row.name}."])
+    }
+
+    return ("equal 1st", ["A clearance would keep {row.name} in the jump-off."])
+  }
+
   bar = @bar else panic("they're called")
   cleared = @after(:attempt(row.id, bar, :cleared)) else panic("they're called")
   own = cleared.row(row.id)

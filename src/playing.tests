@@ -13,6 +13,7 @@ import ./card { Event }
 import ./competitions { Details, PlanText, details }
 import ./entries
 import ./history
+import ./jump_off { RoundMark }
 import ./jumper
 import ./lines { Status }
 import ./main { play }
@@ -38,6 +39,8 @@ type Move =
 // Most moves are what would come next at a meeting, so that the bar keeps moving. The rest are for
 // anyone, at any time, and many of those have to be refused.
 fn next_move(edit rng: Rng, paper: Paper) -> Move {
+  if paper.has_jump_off() { return next_jump_off_move(edit rng, paper) }
+  if paper.allows(:start_jump_off) and rng.chance(0.7) { return :enter(:start_jump_off) }
   bar = paper.bar else 148
   anyone = copy paper.rows[rng.below(paper.rows.size)].id
   planned = plan[(bar / 2 - 75 + rng.between(-1, 3)).clamp(0, plan.size - 1)]
@@ -64,11 +67,59 @@ fn next_move(edit rng: Rng, paper: Paper) -> Move {
   }
 }
 
+fn next_jump_off_move(edit rng: Rng, paper: Paper) -> Move {
+  round = paper.jump_off().heights.size
+  anyone = copy paper.rows[rng.below(paper.rows.size)].id
+  mark = if rng.chance(0.4) { RoundMark.cleared } else { :missed }
+  latest = paper.written.size - 1
+  match rng.below(100) {
+    0..=7 => :enter(:jump_off(anyone, round, mark))
+    8..=10 => :enter(:jump_off(anyone, round + [-1, 1][rng.below(2)], mark))
+    11..=16 => :enter(:jump_off(anyone, round, :retired))
+    17..=19 => :enter(:end)
+    20 => :enter(:start_jump_off)
+    21 => :enter(:raise(300))
+    22 => :enter(:attempt(anyone, paper.jump_off().heights[round - 1], :cleared))
+    23 => :enter(:pass(anyone, 200))
+    24 => :come_in_at(anyone, 200)
+    25..=26 => :take_back(anyone, 228)
+    27..=29 => :remove(rng.between(0, latest))
+    30..=41 => :remove(latest - rng.below(4))
+    else => match paper.called().first() {
+      some(row) => :enter(:jump_off(row.id, round, mark))
+      none => :remove(latest)
+    }
+  }
+}
+
+// A whole main competition in which first place is usually shared. Most clear its first height at
+// once, and nobody clears another. Some are next to the lowest or the highest that there can be.
+fn close_finish(edit rng: Rng, blank: Paper) -> List<Event> {
+  opening: Height = [50, 150, 150, 295][rng.below(4)]
+  var paper = blank.after(:pass(blank.rows[0].id, 228)) else panic("it's planned")
+  while not paper.is_over() {
+    bar = paper.bar else opening
+    event: Event = match (paper.called().first(), rng.below(10)) {
+      (none, _) if paper.bar is none => :raise(opening)
+      (none, _) => :raise(Height(bar + if bar == opening { rng.between(1, 4) } else { 1 }))
+      (some(row), 0..=7) if bar == opening => :attempt(row.id, bar, :cleared)
+      (some(row), 0) => :retire(row.id)
+      (some(row), 1) if bar < 300 => :pass(row.id, bar)
+      (some(row), _) => :attempt(row.id, bar, :missed)
+    }
+
+    paper = paper.after(event) else panic("it's the next thing to happen")
+  }
+
+  paper.written
+}
+
 // Returns none if the move has to be refused.
 fn after_move(paper: Paper, move: Move) -> Paper? {
   match move {
     :enter(event) => paper.after(event)
     :remove(position) => paper.without(position)
+    :take_back(_, _) if paper.has_jump_off() => none
     :take_back(_, height) if paper.is_ended or height <= (paper.bar else 0) => none
     :come_in_at(id, height) => {
       _ = try paper.after(:pass(id, height))
@@ -85,6 +136,17 @@ fn after_move(paper: Paper, move: Move) -> Paper? {
 }
 
 fn status_of(paper: Paper, row: Row) -> Status {
+  jump_off = paper.jump_off()
+  if jump_off.left_in.has(row.id) {
+    return if row.extra.ends_with("r") { :retired } else { :out }
+  }
+
+  if jump_off.left.has(row) {
+    if paper.is_over() { return :waiting }
+    if jump_off.waiting.has(row) { return :due }
+    return if row.extra.ends_with("O") { :cleared } else { :missed }
+  }
+
   if not row.is_in() {
     return if row.is_out() { :out } else { :retired }
   }
@@ -95,8 +157,13 @@ fn status_of(paper: Paper, row: Row) -> Status {
 }
 
 fn expect_same(shown: Board, paper: Paper) {
-  expect shown.bar == paper.bar and (shown.stage is :finished) == paper.is_over()
-  expect shown.planned == plan.filter(it => it > (paper.bar else 0) and not paper.is_over())
+  jump_off = paper.jump_off()
+  bar = if paper.has_jump_off() { jump_off.heights.last() } else { paper.bar }
+  may_rise = not paper.is_over() and not paper.has_jump_off()
+  expect shown.bar == bar and (shown.stage is :finished) == paper.is_over()
+  expect shown.planned == plan.filter(it => it > (paper.bar else 0) and may_rise)
+  expect shown.rounds == jump_off.heights
+  expect shown.may_start_jump_off == paper.allows(:start_jump_off)
   expect shown.columns.filter(it => it <= (paper.bar else 0))
     == paper.written.filter_map(it => if it is :raise(height) { some(height) } else { none })
 
@@ -106,7 +173,9 @@ fn expect_same(shown: Board, paper: Paper) {
     expect line.name == row.name and paper.rows[line.start_order - 1].id == row.id
     expect line.place == paper.place(row)
     expect line.shares_place
-      == (tally is not none and paper.rows.count(it => it.tally() == tally) > 1)
+      == (tally is not none and paper.rows.count(it => paper.place(it) == line.place) > 1)
+    expect line.result == paper.result(row) and line.is_in_jump_off == jump_off.has(row)
+    expect line.round_cells == List.filled_by(jump_off.heights.size, i => row.letter_in(i + 1))
     expect (line.best, line.misses_at_best, line.misses_up_to_best)
       == (tally?.best, tally?.misses_at, tally?.misses_up_to)
     expect line.status == status_of(paper, row) and line.tries_left == row.tries_left()
@@ -127,11 +196,23 @@ fn expect_same(shown: Board, paper: Paper) {
   expect shown.calls.map(call => call.turn.athlete_id) == paper.called().map(row => row.id)
   for call in shown.calls {
     row = paper.row(call.turn.athlete_id)
-    expect call.name == row.name and call.tries_left == row.tries_left()
-    expect call.turn.height == paper.bar and call.turn.number == row.cell(call.turn.height).size + 1
+    expect call.name == row.name and call.turn == next_turn(paper, row.id, shown.corrections)
+    expect call.tries_left == if paper.has_jump_off() { 1 } else { row.tries_left() }
     expect (call.forecast.place, [call.forecast.headline] + call.forecast.details)
       == paper.forecast(row)
   }
+}
+
+// The try that an athlete would take next, if they're called.
+fn next_turn(paper: Paper, athlete_id: Str, corrections: Int) -> Turn {
+  rounds = paper.jump_off().heights
+  if rounds.last() is some(height) {
+    return Turn { athlete_id, height, number: 1, corrections, round: Int(rounds.size) }
+  }
+
+  height = paper.bar else panic("the bar has been set")
+  number = 1 + paper.row(athlete_id).cell(height).bytes.count(letter => letter == 'X')
+  Turn { athlete_id, height, number, corrections }
 }
 
 // The athletes' ids are in another order than the start list.
@@ -167,6 +248,8 @@ fn saved_after(db: State, number: Int, move: Move) -> State? {
       by: :official,
       at: Moment.epoch(),
     })
+    :remove(position) if db.card_of("c").locks(db.history("c")[position].1.event) => return none
+    :take_back(_, _) if db.card_of("c").jump_off is not none => return none
     :remove(position) => next.entries.remove(("c", db.history("c")[position].0))
     :take_back(_, height) if db.card_of("c").is_ended or height <= (db.bar("c") else 0) =>
       return none
@@ -178,11 +261,31 @@ fn saved_after(db: State, number: Int, move: Move) -> State? {
   next
 }
 
-test "the card agrees with a paper one" (seed: u32) { _ = play_out(seed) }
+test "the card agrees with a paper one" (seed: u32) { _ = play_out(seed, false) }
+
+test "a jump-off agrees with a paper one" (seed: u32) { _ = play_out(seed, true) }
+
+test "the generated jump-offs have every kind of mark and sentence" {
+  set_time_limit(2m)
+  shown = List.filled_by(30, seed => play_out(seed, true)).join("\n")
+  for wanted in [
+    "rounds O X O",
+    "rounds X X r",
+    " 50 50",
+    "300 300",
+    "on round 3 of the jump-off",
+    "level in the jump-off, so they share 1st",
+    "level in the jump-off, so they share 2nd",
+    "would win the jump-off",
+    "in the jump-off.",
+  ] {
+    expect shown.contains(wanted)
+  }
+}
 
 // This fails if the moves stop reaching the cases that the comparison is for.
 test "the generated competitions have every kind of mark and sentence" {
-  shown = List.filled_by(20, seed => play_out(seed)).join("\n")
+  shown = List.filled_by(20, seed => play_out(seed, false)).join("\n")
   for wanted in [
     "|XXO|",
     "|XX–|",
@@ -207,12 +310,18 @@ test "the generated competitions have every kind of mark and sentence" {
 }
 
 // Returns the cells and the sentences that were compared.
-fn play_out(seed: Int) -> Text {
+fn play_out(seed: Int, is_close: Bool) -> Text {
   var seen = Set<Text>()
   var paper = Paper { rows: names.map(name => Row { id: name.lower_ascii(), name }) }
   var db = new_state(paper), rng = random.new(seed)
+  opening = if is_close { close_finish(edit rng, paper) } else { [] }
   for number in 0..100 {
-    move = next_move(edit rng, paper)
+    move: Move = if opening.get(number) is some(event) {
+      :enter(event)
+    } else {
+      next_move(edit rng, paper)
+    }
+
     if move is :come_in_at(_, _) { continue }
     (expected, saved) = (after_move(paper, move), saved_after(db, number, move))
     expect (saved is none) == (expected is none)
@@ -220,7 +329,11 @@ fn play_out(seed: Int) -> Text {
     db = saved else panic("it was accepted")
     shown = board.get(none, db, "c")
     expect_same(shown, paper)
-    for line in shown.lines { seen.add("|{line.cells.join("|")}|") }
+    seen.add("at {shown.rounds.map(height => Text("{height}")).join(" ")}")
+    for line in shown.lines {
+      seen.add("|{line.cells.join("|")}| rounds {line.round_cells.join(" ")}")
+    }
+
     for tie in shown.tiebreaks { seen.add(tie.sentence) }
     for call in shown.calls {
       seen.add("{call.forecast.headline} {call.forecast.details.join(" ")}")
@@ -242,7 +355,12 @@ fn call_for(id: Str, paper: Paper, corrections: Int, move: Move) -> calls.Export
     :enter(:pass(athlete_id, height)) => Server.passes.pass(id, corrections, athlete_id, height)
     :enter(:retire(athlete_id)) => Server.passes.retire(id, corrections, athlete_id)
     :enter(:end) => Server.scoring.end(id, corrections)
-    :enter(:start_jump_off | :jump_off(_, _, _)) => panic("no such move is generated")
+    :enter(:start_jump_off) => Server.scoring.start_jump_off(id, corrections)
+    :enter(:jump_off(athlete_id, _, :retired)) => Server.passes.retire(id, corrections, athlete_id)
+    :enter(:jump_off(athlete_id, round, mark)) => {
+      turn = Turn { ..next_turn(paper, athlete_id, corrections), round }
+      Server.scoring.record(id, Seen.of(turn), if mark is :cleared { :cleared } else { :missed })
+    }
     :take_back(athlete_id, height) => Server.passes.take_back(id, athlete_id, height)
     :come_in_at(athlete_id, height) => Server.passes.come_in_at(id, corrections, athlete_id, height)
     :remove(position) => {
@@ -254,7 +372,9 @@ fn call_for(id: Str, paper: Paper, corrections: Int, move: Move) -> calls.Export
 
 // The athlete who may make this move for themselves, if it's one of those.
 fn Move.own_choice_of(self) -> Str? {
-  if self is :enter(:pass(id, _) | :retire(id)) | :take_back(id, _) | :come_in_at(id, _) {
+  if self is :enter(:pass(id, _) | :retire(id) | :jump_off(id, _, :retired))
+      | :take_back(id, _)
+      | :come_in_at(id, _) {
     id
   } else {
     none
@@ -277,58 +397,80 @@ fn new_competition(official: TestClient, fay: TestClient) -> (Text, Paper) {
   (id, paper)
 }
 
-// Fay tries some of everyone's moves.
 test "the server agrees with a paper card, whoever makes a move" (seed: u32) with scenarios {
   set_time_limit(2m)
-  play(() => {
-    (official, fay) = (signed_in("admin"), joined("fay"))
-    (id, blank) = new_competition(official, fay)
-    fay_id = blank.rows[0].id
-    var paper = copy blank, rng = random.new(seed)
-    var corrections = 0
-    for _ in 0..60 {
-      move = next_move(edit rng, paper)
-      is_hers = move.own_choice_of() == fay_id
-      by_fay = rng.chance(if is_hers { 0.7 } else { 0.1 })
-      expected = if by_fay and not is_hers { none } else { after_move(paper, move) }
-      call = call_for(id, paper, corrections, move)
-      answer = if by_fay { refusal(fay, call) } else { refusal(official, call) }
-      expect (answer == "") == (expected is not none)
-      if expected is some(next) {
-        paper = copy next
-        if move is :remove(_) { corrections += 1 }
-      }
-
-      if rng.chance(0.3) and paper.bar is some(height) {
-        row = copy paper.rows[rng.below(paper.rows.size)]
-        number = 1 + row.cell(height).bytes.count(letter => letter == 'X')
-        turn = Turn { athlete_id: row.id, height, number, corrections }
-        chosen = paper.choosing(row.id)
-        expect (refusal(official, Server.scoring.bring_forward(id, Seen.of(turn))) == "")
-          == (chosen is not none)
-        if chosen is some(next) { paper = copy next }
-      }
-
-      if rng.chance(0.02) {
-        kill()
-        start([])
-      }
-
-      expect_same(anonymous().send(Server.board.get(id)), paper)
-    }
-  })
+  play(() => play_on_server(seed, false))
 }
 
+test "the server agrees with a paper jump-off, whoever makes a move" (seed: u32) with scenarios {
+  set_time_limit(2m)
+  play(() => play_on_server(seed, true))
+}
+
+// Fay tries some of everyone's moves.
+fn play_on_server(seed: Int, is_close: Bool) {
+  (official, fay) = (signed_in("admin"), joined("fay"))
+  (id, blank) = new_competition(official, fay)
+  fay_id = blank.rows[0].id
+  var rng = random.new(seed), corrections = 0
+  var paper = if is_close { finish_closely(edit rng, official, id, blank) } else { copy blank }
+  for _ in 0..60 {
+    move = next_move(edit rng, paper)
+    is_hers = move.own_choice_of() == fay_id
+    by_fay = rng.chance(if is_hers { 0.7 } else { 0.1 })
+    expected = if by_fay and not is_hers { none } else { after_move(paper, move) }
+    call = call_for(id, paper, corrections, move)
+    answer = if by_fay { refusal(fay, call) } else { refusal(official, call) }
+    expect (answer == "") == (expected is not none)
+    if expected is some(next) {
+      paper = copy next
+      if move is :remove(_) { corrections += 1 }
+    }
+
+    if rng.chance(0.3) and paper.bar is not none {
+      row = copy paper.rows[rng.below(paper.rows.size)]
+      turn = next_turn(paper, row.id, corrections)
+      chosen = paper.choosing(row.id)
+      expect (refusal(official, Server.scoring.bring_forward(id, Seen.of(turn))) == "")
+        == (chosen is not none)
+      if chosen is some(next) { paper = copy next }
+    }
+
+    if rng.chance(0.02) {
+      kill()
+      start([])
+    }
+
+    expect_same(anonymous().send(Server.board.get(id)), paper)
+  }
+
+  told = anonymous().send(Server.history.get(id, none)).latest_first.reversed()
+  expect told.map(it => it.is_locked) == List.filled_by(told.size, i => paper.is_locked(i))
+}
+
+fn finish_closely(edit rng: Rng, official: TestClient, id: Str, blank: Paper) -> Paper {
+  var paper = copy blank
+  for event in close_finish(edit rng, blank) {
+    official.send(call_for(id, paper, 0, :enter(event)))
+    paper = paper.after(event) else panic("it was allowed before")
+  }
+
+  paper
+}
+
+// The last four runs begin where a jump-off is likely.
 test "every screen calls whom the paper card calls, whatever is chosen, entered or removed"
     with scenarios, test_tabs {
   set_time_limit(2m)
   play(() => {
     (official, fay) = (signed_in("admin"), joined("fay"))
     (id, blank) = new_competition(official, fay)
+    seed = each(0..20)
+    var rng = random.new(seed), corrections = 0
+    var paper = if seed < 16 { copy blank } else { finish_closely(edit rng, official, id, blank) }
     address: Text = "/competitions/{id}"
     devices = ["phone", "tablet"].map(name => official.open_tab(address, browser: name))
     (visitor, fays_phone) = (open_tab(address), fay.open_tab(address))
-    var paper = copy blank, rng = random.new(each(0..16)), corrections = 0
     for _ in 0..20 {
       waiting = paper.called().filter(row => row != paper.called().first())
       if rng.chance(0.3) and rng.choice(waiting) is some(row) {
