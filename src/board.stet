@@ -4,7 +4,7 @@ import server/backend { User }
 import ../share/heights { Height }
 import ./access { Viewer }
 import ./account
-import ./card { Card, Stage }
+import ./card { Card, Event, Stage }
 import ./forecast { Forecast }
 import ./lines { Line }
 import ./scoring { Turn }
@@ -45,13 +45,26 @@ export query get(user: User?, db: State, id: Text) -> Board by anyone {
   claim if succeeds {
     every call in result.calls {
       result.bar == call.turn.height
-        and transcript.is_due(db.saved_events(id), call.turn.athlete_id, call.turn.height)
+        and if call.turn.round is some(round) {
+          transcript.allows(
+            db.start_order(id),
+            db.saved_events(id),
+            :jump_off(call.turn.athlete_id, round, :cleared),
+          )
+        } else {
+          transcript.is_due(db.saved_events(id), call.turn.athlete_id, call.turn.height)
+        }
     }
   }
 
   claim if succeeds {
     db.competitions.row(id)?.corrections == result.corrections
       and every call in result.calls { call.turn.corrections == result.corrections }
+  }
+
+  claim if succeeds {
+    result.may_start_jump_off
+      == transcript.allows(db.start_order(id), db.saved_events(id), :start_jump_off)
   }
 
   competition = access.competition(db, id)
@@ -63,6 +76,8 @@ export query get(user: User?, db: State, id: Text) -> Board by anyone {
   shown_lines = lines.lines(card, start_list, placed, columns)
   brought_forward = db.brought_forward.get(id)
 
+  proof calls_have_tries(card, db.start_order(id), db.saved_events(id))
+  proof transcript.card_agrees(card, db.start_order(id), db.saved_events(id), :start_jump_off)
   Board {
     id,
     title: competition.title,
@@ -84,10 +99,29 @@ export query get(user: User?, db: State, id: Text) -> Board by anyone {
   }
 }
 
+proof fn calls_have_tries(card: Card, athlete_ids: [Text], events: [Event]) {
+  require athlete_ids.all_distinct(id => id) and transcript.is_shown_by(card, athlete_ids, events)
+  claim every jumper in card.call_order() {
+    if card.round() is some(round) {
+      transcript.allows(athlete_ids, events, :jump_off(jumper.id, round, :cleared))
+    } else {
+      card.bar is some(bar) and transcript.is_due(events, jumper.id, bar)
+    }
+  }
+
+  if card.jump_off is some(held) and not card.is_ended {
+    transcript.rounds_agree(card, held, athlete_ids, events)
+    prove every jumper in card.call_order() {
+      any position, id in athlete_ids { held.is_due(position) and jumper.id == id }
+    }
+  }
+}
+
 // Whether the board has this card's bar, its places in their order, and its calls in theirs.
 spec fn shows(board: Board, card: Card, start_list: [Starter], brought_forward: Text?) -> Bool {
   called = card.call_order_from(brought_forward)
-  board.bar == card.bar
+  board.bar == card.bar_now()
+    and board.rounds == card.rounds().map(round => round.height)
     and board.lines.size == card.jumpers.size
     and (every line in board.lines { lines.is_true_to(line, card, start_list) })
     and (every j in 0..board.lines.size {
@@ -96,8 +130,10 @@ spec fn shows(board: Board, card: Card, start_list: [Starter], brought_forward: 
     and board.calls.size == called.size
     and (every i, call in board.calls {
       call.turn.athlete_id == called[i].id
-        and card.bar == call.turn.height
-        and call.turn.number == called[i].misses_at(call.turn.height) + 1
+        and card.bar_now() == call.turn.height
+        and card.round() == call.turn.round
+        and call.turn.number
+          == (if card.jump_off is none { called[i].misses_at(call.turn.height) + 1 } else { 1 })
     })
 }
 

@@ -55,6 +55,28 @@ pub type Card {
   pub readonly jump_off: JumpOff? = none,
 }
   claim every jumper in @jumpers { is_lawful(jumper, @bar) }
+  claim if @bar is some(bar) { @raised_to.has(bar) }
+  claim every jumper in @jumpers {
+    every attempt in jumper.attempts { @raised_to.has(attempt.height) }
+  }
+
+  claim if @jump_off is some(held) and @is_ended { not held.is_won() }
+  claim if @jump_off is some(held) { opens_jump_off(held.rounds[0], @jumpers, @raised_to) }
+
+// Whether the main competition is over, and this round is for just those who shared first in it.
+spec fn opens_jump_off(first: Round, jumpers: [Jumper], raised_to: [Height]) -> Bool {
+  first.cells.size == jumpers.size and every i, jumper in jumpers {
+    not jumper.is_in()
+      and if ranking.leads(jumpers, i) {
+        first.cells[i] is not :absent
+          and (jumper.retired_at is none or first.cells[i] is :marked(:retired))
+          and raised_to.first_where(it => it > (ranking.score(jumper.attempts)?.best else 0))
+            == first.height
+      } else {
+        first.cells[i] is :absent
+      }
+  }
+}
 
 spec fn is_lawful(jumper: Jumper, bar: Height?) -> Bool {
   attempts = jumper.attempts
@@ -87,7 +109,10 @@ pub fn replay(athlete_ids: [Text], events: [Event]) -> Card {
     invariant transcript.is_shown_by(card, athlete_ids, events[..done])
     invariant transcript.is_lawful(athlete_ids, events[..done])
 
+    proof transcript.card_agrees(card, athlete_ids, events[..done], event)
+    spec was = card
     card.apply(event)
+    proof transcript.entry_is_shown(was, card, athlete_ids, events[..done], events[..done + 1])
   }
 
   card
@@ -105,26 +130,26 @@ pub fn Card.heights_ahead(self, plan: [Height]) -> List<Height> {
 
 // Where the bar stands, which in a jump-off is at its round's height.
 pub fn Card.bar_now(self) -> Height? {
-  if @jump_off is some(jump_off) { jump_off.latest().height } else { @bar }
+  if @jump_off is some(held) { held.latest().height } else { @bar }
 }
 
 // The jump-off's rounds so far, or none of them if there isn't one.
 pub fn Card.rounds(self) -> [Round] {
-  if @jump_off is some(jump_off) { jump_off.rounds } else { [] }
+  if @jump_off is some(held) { held.rounds } else { [] }
 }
 
 // The jump-off's round, if there is one.
 pub fn Card.round(self) -> Int? {
-  if @jump_off is some(jump_off) { Int(jump_off.round()) } else { none }
+  if @jump_off is some(held) { Int(held.round()) } else { none }
 }
 
 // Returns none for an athlete who isn't in a jump-off.
 pub fn Card.progress(self, position: Size) -> Progress? {
-  if @jump_off is some(jump_off) { jump_off.progress(position) } else { none }
+  if @jump_off is some(held) { held.progress(position) } else { none }
 }
 
 pub fn Card.is_over(self) -> Bool {
-  if @jump_off is some(jump_off) { return @is_ended or jump_off.is_won() }
+  if @jump_off is some(held) { return @is_ended or held.is_won() }
   @is_ended or (@bar is not none and not @jumpers.any(jumper => jumper.is_in()))
 }
 
@@ -163,7 +188,21 @@ pub fn Card.apply(edit self, event: Event) {
     succeeds == (old @bar is not none and (old self).jumper(id) is some(jumper) and jumper.is_in())
   }
 
-  claim if event is :end and not old @is_ended { succeeds == (old @bar is not none) }
+  claim if event is :end and not old @is_ended {
+    succeeds == (old @bar is not none and not (old @jump_off is some(held) and held.is_won()))
+  }
+
+  claim if event is :start_jump_off and not old @is_ended {
+    succeeds == (old @jump_off is none and is_tied(old @jumpers))
+  }
+
+  claim if event is :jump_off(id, round, _) and not old @is_ended {
+    succeeds
+      == (old @jump_off is some(held)
+        and round == held.rounds.size
+        and (old @jumpers).find_where(it => it.id == id) is some(position)
+        and held.is_due(position))
+  }
 
   // Exactly what an accepted one writes.
   claim if succeeds {
@@ -171,6 +210,11 @@ pub fn Card.apply(edit self, event: Event) {
       and @is_ended == (event is :end)
   }
 
+  claim if succeeds {
+    @raised_to == (if event is :raise(height) { old @raised_to + [height] } else { old @raised_to })
+  }
+
+  claim if succeeds { is_written_in_jump_off(old self, event, @jump_off) }
   claim @jumpers.size == old @jumpers.size
   claim if succeeds {
     every i, jumper in old @jumpers {
@@ -198,6 +242,11 @@ pub fn Card.apply(edit self, event: Event) {
     jumper.id == event.athlete_id() or identical(@jumpers[i], jumper)
   }
 
+  // A jump-off changes nothing of the main competition.
+  claim if @jump_off is not none {
+    identical(@jumpers, old @jumpers) and @bar == old @bar and @raised_to == old @raised_to
+  }
+
   if @is_ended { fail Refusal.ended }
   if @jump_off is not none and event is not :jump_off(_, _, _) | :end {
     fail Refusal.jump_off_has_started
@@ -212,6 +261,31 @@ pub fn Card.apply(edit self, event: Event) {
     :end => @end()
     :start_jump_off => @start_jump_off()
     :jump_off(athlete_id, round, mark) => @mark_round(@find(athlete_id), round, mark)
+  }
+}
+
+// Whether nobody is still in, and first place is shared by someone who hasn't retired.
+pub spec fn is_tied(jumpers: [Jumper]) -> Bool {
+  (every jumper in jumpers { not jumper.is_in() }) and any a, jumper in jumpers {
+    ranking.leads(jumpers, a)
+      and jumper.retired_at is none
+      and any b in 0..jumpers.size { b != a and ranking.leads(jumpers, b) }
+  }
+}
+
+// Whether `now` is the jump-off of the card `was`, with this event's mark and no other change.
+spec fn is_written_in_jump_off(was: Card, event: Event, now: JumpOff?) -> Bool {
+  match event {
+    :start_jump_off => now is some(held)
+      and held.rounds.size == 1
+      and every i, cell in held.rounds[0].cells {
+        cell is not :marked(_) or was.jumpers[i].retired_at is not none
+      }
+    :jump_off(id, _, mark) => was.jump_off is some(earlier)
+      and now is some(later)
+      and was.jumpers.find_where(it => it.id == id) is some(position)
+      and jump_off.is_marked(earlier, position, mark, later)
+    else => identical(now, was.jump_off)
   }
 }
 
@@ -236,21 +310,25 @@ pub fn Card.after(self, event: Event) -> Card? {
 
 // Whether a jump-off stops this entry of the card from being removed.
 pub fn Card.locks(self, entered: Event) -> Bool {
-  jump_off = @jump_off else return false
-
-  // The end is an entry of the round that it stopped. A retirement from before the start isn't one.
-  var has_entry = @is_ended
-  for position, cell in jump_off.latest().cells {
-    if cell is :marked(_) and @jumpers[position].retired_at is none { has_entry = true }
-  }
-
-  last_entered = if has_entry { jump_off.round() } else { jump_off.round() - 1 }
+  last_entered = @last_entered_round() else return false
   match entered {
     :raise(_) | :attempt(_, _, _) | :pass(_, _) | :retire(_) => true
     :start_jump_off => last_entered > 0
     :jump_off(_, round, _) => last_entered > round
     :end => false
   }
+}
+
+// The latest round to have an entry, which is 0 while a jump-off has only its start. The end is an
+// entry of the round that it stopped, and a retirement from before the start isn't one.
+pub fn Card.last_entered_round(self) -> Int? {
+  held = try @jump_off
+  if @is_ended { return Int(held.round()) }
+  for position, cell in held.latest().cells {
+    if cell is :marked(_) and @jumpers[position].retired_at is none { return Int(held.round()) }
+  }
+
+  Int(held.round()) - 1
 }
 
 fn Card.find(self, athlete_id: Str) -> Size {
@@ -293,19 +371,28 @@ fn Card.retire(edit self, position: Size) {
 
 fn Card.end(edit self) {
   if @bar is none { fail Refusal.not_started }
-  if @jump_off is some(jump_off) and jump_off.is_won() { fail Refusal.jump_off_is_won }
+  if @jump_off is some(held) and held.is_won() { fail Refusal.jump_off_is_won }
   @is_ended = true
 }
 
 fn Card.start_jump_off(edit self) {
+  require not @is_ended
+  claim never panics
+
   if @jumpers.any(jumper => jumper.is_in()) { fail Refusal.someone_is_in }
   places = ranking.main_places(self)
   if places.count(place => place == 1) < 2 { fail Refusal.first_is_not_shared }
   cells = List.filled_by(@jumpers.size, i => first_cell(@jumpers[i], places[i]))
   leader = cells.find(:due) else fail Refusal.leaders_retired
   best = ranking.score(@jumpers[leader].attempts)?.best else panic("a leader has a height")
+  proof went_out_above_best(@jumpers[leader], @bar, best)
   height = @raised_to.first_where(it => it > best) else panic("they went out above their best")
   @jump_off = JumpOff(Round { height, cells })
+}
+
+proof fn went_out_above_best(jumper: Jumper, bar: Height?, best: Height) {
+  require is_lawful(jumper, bar) and jumper.is_out() and jumper.has_cleared(best)
+  claim jumper.attempts[jumper.attempts.size - 1].height > best
 }
 
 fn first_cell(jumper: Jumper, place: Int?) -> Cell {
@@ -313,11 +400,13 @@ fn first_cell(jumper: Jumper, place: Int?) -> Cell {
 }
 
 fn Card.mark_round(edit self, position: Size, round: Int, mark: RoundMark) {
-  edit jump_off = @jump_off else fail Refusal.no_jump_off
-  if jump_off.is_won() { fail Refusal.jump_off_is_won }
-  if round != jump_off.round() { fail Refusal.other_round(round) }
-  match jump_off.latest().cells[position] {
-    :due => jump_off.mark(position, mark)
+  require not @is_ended
+
+  edit held = @jump_off else fail Refusal.no_jump_off
+  if held.is_won() { fail Refusal.jump_off_is_won }
+  if round != held.round() { fail Refusal.other_round(round) }
+  match held.latest().cells[position] {
+    :due => held.mark(position, mark)
     :absent => fail Refusal.not_in_jump_off
     :marked(:retired) => fail Refusal.retired
     :marked(_) => fail Refusal.already_jumped
@@ -340,15 +429,17 @@ fn check_is_in(jumper: Jumper) {
 // Those who are still to jump at this height, in the order that they're called. Everyone has a
 // first try before anyone has a second, whatever misses they carry from lower heights.
 pub fn Card.call_order(self) -> List<Jumper> {
-  claim if @bar is some(bar) and not @is_ended {
+  claim if @jump_off is some(held) and not @is_ended {
+    is_called_in(held, @jumpers, result)
+  } else if @bar is some(bar) and not @is_ended {
     is_permutation(result, @jumpers.filter(jumper => jumper.is_due_at(bar)))
       and (every i in 1..result.size { result[i - 1].misses_at(bar) <= result[i].misses_at(bar) })
   } else {
     result.is_empty()
   }
 
-  // Within a round, they go in start order.
-  claim if @bar is some(bar) and not @is_ended {
+  // Those with as many misses go in start order.
+  claim if @bar is some(bar) and not @is_ended and @jump_off is none {
     every j in 0..result.size {
       every i in 0..j {
         result[i].misses_at(bar) < result[j].misses_at(bar)
@@ -357,18 +448,32 @@ pub fn Card.call_order(self) -> List<Jumper> {
     }
   }
 
-  bar = @bar else return []
   if @is_ended { return [] }
-  if @jump_off is some(jump_off) { return due_in(jump_off, @jumpers) }
+  if @jump_off is some(held) { return due_in(held, @jumpers) }
+  bar = @bar else return []
   var due = @jumpers.filter(jumper => jumper.is_due_at(bar))
   due.sort_by(jumper => jumper.misses_at(bar))
   due
 }
 
-fn due_in(jump_off: JumpOff, jumpers: [Jumper]) -> List<Jumper> {
+// Whether these are just the athletes who are still to jump in the round, in start order.
+spec fn is_called_in(held: JumpOff, jumpers: [Jumper], called: [Jumper]) -> Bool {
+  due = range_list(0, jumpers.size).filter(position => held.is_due(position))
+  identical(called, due.map(position => jumpers[position]))
+}
+
+fn due_in(held: JumpOff, jumpers: [Jumper]) -> List<Jumper> {
+  require held.latest().cells.size == jumpers.size
+  claim is_called_in(held, jumpers, result)
+
   var due = List<Jumper>()
   for position, jumper in jumpers {
-    if jump_off.is_due(position) { due.push(jumper) }
+    invariant identical(
+      due,
+      range_list(0, position).filter(it => held.is_due(it)).map(it => jumpers[it]),
+    )
+
+    if held.is_due(position) { due.push(jumper) }
   }
 
   due

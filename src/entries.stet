@@ -27,6 +27,7 @@ pub spec fn is_up_to_date(db: State, id: Str, corrections: Int) -> Bool {
 pub spec fn is_added(before: State, after: State, id: Str, event: Event, by: Author) -> Bool {
   chosen = before.brought_forward.row(id)
   ends_choice = match event {
+    :jump_off(athlete_id, _, :retired) => chosen == athlete_id or after.is_over(id)
     :attempt(athlete_id, _, _) | :retire(athlete_id) | :jump_off(athlete_id, _, _) =>
       chosen == athlete_id
     :pass(athlete_id, height) =>

@@ -45,9 +45,21 @@ pub spec fn is_true_to(line: Line, card: Card, start_list: [Starter]) -> Bool {
     and line.shares_place
       == (line.place is not none
         and (any other in 0..places.size { other != at and places[other] == line.place }))
-    and (line.status is :out) == card.jumpers[at].is_out()
+    and line.is_in_jump_off == (card.progress(at) is not none)
+    and (line.status is :out)
+      == (if card.progress(at) is some(got) {
+        got is :missed_in(_)
+      } else {
+        card.jumpers[at].is_out()
+      })
     and (line.status is :due)
-      == (not card.is_ended and card.bar is some(bar) and card.jumpers[at].is_due_at(bar))
+      == (not card.is_ended
+        and if card.jump_off is some(held) {
+          held.is_due(at)
+        } else {
+          card.bar is some(bar) and card.jumpers[at].is_due_at(bar)
+        })
+    and line.result == scores[at].map(it => ranking.result_of(card, at, it))
     and line.tries_left == 3 - card.jumpers[at].misses_in_a_row()
     and line.best == scores[at]?.best
     and line.misses_at_best == scores[at].map(it => Int(it.misses_at_best))

@@ -34,6 +34,7 @@ export mutation take_back(user: User, edit db: State, id: Text, athlete_id: Text
   claim succeeds
     == (access.may_speak_for(old db, user, id, athlete_id)
       and not events.has(:end)
+      and not events.has(:start_jump_off)
       and height > (transcript.bar(events) else 0))
   claim if succeeds {
     every key: (Text, Text) {
@@ -121,12 +122,17 @@ export mutation retire(
   corrections: Int,
   athlete_id: Text,
 ) {
+  spec retirement = match (old db).card_of(id).round() {
+    none => Event.retire(athlete_id)
+    some(round) => Event.jump_off(athlete_id, round, :retired)
+  }
+
   claim succeeds
     == (access.may_speak_for(old db, user, id, athlete_id)
       and entries.is_up_to_date(old db, id, corrections)
-      and entries.is_allowed(old db, id, :retire(athlete_id)))
+      and entries.is_allowed(old db, id, retirement))
   claim if succeeds {
-    entries.is_added(old db, db, id, :retire(athlete_id), access.author(old db, user, id))
+    entries.is_added(old db, db, id, retirement, access.author(old db, user, id))
   }
 
   by = access.speaker_for(db, user, id, athlete_id)

@@ -1,7 +1,7 @@
 // Places, and what separates athletes whose best heights are equal.
 import ../share/heights { Height }
 import ./card { Card }
-import ./jumper { Attempt }
+import ./jumper { Attempt, Jumper }
 
 // All that an athlete's place depends on. `misses_up_to_best` includes those at the best height.
 pub data Score { best: Height, misses_at_best: Size, misses_up_to_best: Size }
@@ -63,6 +63,12 @@ pub fn place(own: Score, field: [Score?]) -> Int {
 // In start order.
 pub fn scores(card: Card) -> List<Score?> { card.jumpers.map(jumper => score(jumper.attempts)) }
 
+// Whether this athlete has a height, and nobody is ahead of them in the main competition.
+pub spec fn leads(jumpers: [Jumper], position: Int) -> Bool {
+  score(jumpers[position].attempts) is some(own)
+    and every it in jumpers { not (score(it.attempts) is some(rival) and rival.beats(own)) }
+}
+
 // The places before any jump-off, in start order.
 pub fn main_places(card: Card) -> List<Int?> {
   claim result.size == card.jumpers.size
@@ -75,12 +81,36 @@ pub fn main_places(card: Card) -> List<Int?> {
     }
   }
 
+  claim every i, place in result { (place == 1) == leads(card.jumpers, i) }
+
   field = scores(card)
   field.map(entry => entry.map(own => place(own, field)))
 }
 
 // In start order.
 pub fn places(card: Card) -> List<Int?> {
+  spec before = main_places(card)
+  claim result.size == card.jumpers.size
+  claim if card.jump_off is none { result == before }
+
+  // A jump-off changes no place but first, and puts none of the leaders behind anyone else.
+  claim every i, place in result {
+    if before[i] == 1 {
+      place is some(own) and 1 <= own <= before.count(it => it == 1)
+    } else {
+      place == before[i]
+    }
+  }
+
+  // Each of its athletes has a place one more than the number who have got further in it.
+  claim every i, place in result {
+    if card.progress(i) is some(own) {
+      place
+        == 1 + range_list(0, result.size)
+          .count(it => card.progress(it) is some(rival) and rival.beats(own))
+    }
+  }
+
   main = main_places(card)
   held = card.jump_off else return main
   field = List.filled_by(main.size, position => held.progress(position))
@@ -92,6 +122,11 @@ pub fn places(card: Card) -> List<Int?> {
 
 // The height that an athlete is credited with. A jump-off can raise it, and never lowers it.
 pub fn result_of(card: Card, position: Size, own: Score) -> Height {
+  spec counted =
+    card.rounds().filter(it => it.cells[position] is :marked(:cleared) and not it.cells.has(:due))
+  claim result >= own.best and every round in counted { result >= round.height }
+  claim result == own.best or any round in counted { result == round.height }
+
   held = card.jump_off else return own.best
   max(own.best, held.highest_clearance(position) else own.best)
 }

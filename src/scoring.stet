@@ -65,18 +65,18 @@ export mutation record(
 ) {
   spec athlete_id = seen.value.athlete_id
   spec height = seen.value.height
-  spec event = match mark {
-    :cleared => Event.attempt(athlete_id, height, :cleared)
-    :missed => Event.attempt(athlete_id, height, :missed)
-    :passed => Event.pass(athlete_id, height)
+  spec event = match (seen.value.round, mark) {
+    (_, :passed) => Event.pass(athlete_id, height)
+    (none, :cleared) => Event.attempt(athlete_id, height, :cleared)
+    (none, :missed) => Event.attempt(athlete_id, height, :missed)
+    (some(round), :cleared) => Event.jump_off(athlete_id, round, :cleared)
+    (some(round), :missed) => Event.jump_off(athlete_id, round, :missed)
   }
 
-  spec misses = transcript.attempts((old db).saved_events(id), athlete_id)
-    .count(it => it.height == height and it.outcome is :missed)
   claim succeeds
     == (access.is_the_official(old db, user, id)
       and entries.is_allowed(old db, id, event)
-      and seen.value.number == misses + 1
+      and is_next_try(old db, id, seen.value)
       and entries.is_up_to_date(old db, id, seen.value.corrections))
   claim if succeeds { entries.is_added(old db, db, id, event, :official) }
 
@@ -88,12 +88,15 @@ export mutation record(
 export mutation bring_forward(user: User, edit db: State, id: Text, seen: Seen<Turn>) {
   spec athlete_id = seen.value.athlete_id
   spec height = seen.value.height
-  spec misses = transcript.attempts((old db).saved_events(id), athlete_id)
-    .count(it => it.height == height and it.outcome is :missed)
+  spec clearance = match seen.value.round {
+    none => Event.attempt(athlete_id, height, :cleared)
+    some(round) => Event.jump_off(athlete_id, round, :cleared)
+  }
+
   claim succeeds
     == (access.is_the_official(old db, user, id)
-      and entries.is_allowed(old db, id, :attempt(athlete_id, height, :cleared))
-      and seen.value.number == misses + 1
+      and entries.is_allowed(old db, id, clearance)
+      and is_next_try(old db, id, seen.value)
       and entries.is_up_to_date(old db, id, seen.value.corrections))
   claim if succeeds { db.brought_forward.row(id) == athlete_id }
   claim identical(db.entries, (old db).entries)
@@ -105,18 +108,31 @@ export mutation bring_forward(user: User, edit db: State, id: Text, seen: Seen<T
   db.brought_forward.put(id, seen.value.athlete_id)
 }
 
+// Whether the turn has the right number at its height, or else the jump-off's round and height.
+spec fn is_next_try(db: State, id: Str, turn: Turn) -> Bool {
+  if db.card_of(id).jump_off is some(held) {
+    return turn.round == held.rounds.size
+      and turn.height == held.latest().height
+      and turn.number == 1
+  }
+
+  misses = transcript.attempts(db.saved_events(id), turn.athlete_id)
+    .count(it => it.height == turn.height and it.outcome is :missed)
+  turn.round is none and turn.number == misses + 1
+}
+
 // An athlete who isn't on the card is let through, for the card to refuse in better words.
 fn check_is_next_try(db: State, id: Str, competition: Competition, seen: Seen<Turn>) {
-  spec tries = transcript.attempts(db.saved_events(id), seen.value.athlete_id)
-  spec misses = tries.count(it => it.height == seen.value.height and it.outcome is :missed)
   claim if db.start_order(id).has(seen.value.athlete_id) {
     succeeds
-      == (seen.value.number == misses + 1 and seen.value.corrections == competition.corrections)
+      == (is_next_try(db, id, seen.value) and seen.value.corrections == competition.corrections)
   }
 
   turn = seen.value
   card = db.card_of(id)
   jumper = card.jumper(turn.athlete_id) else return
+  spec tries = transcript.attempts(db.saved_events(id), turn.athlete_id)
+  spec misses = tries.count(it => it.height == turn.height and it.outcome is :missed)
   prove jumper.attempts == tries
   prove jumper.misses_at(turn.height) == misses
   height = card.rounds().last()?.height else turn.height
@@ -157,9 +173,15 @@ export mutation end(user: User, edit db: State, edit tx: Tx, id: Text, correctio
 // Corrects a mistake. The entry needn't be the latest, as long as the later ones make sense without
 // it.
 export mutation remove(user: User, edit db: State, id: Text, entry_id: Text) {
-  // The official is refused only if the entries that are left would break the rules.
+  // The official is refused only if a jump-off locks it, or the entries that are left would break
+  // the rules.
   claim if access.is_the_official(old db, user, id)
-      and (old db).entries.row((id, entry_id)) is not none {
+      and (old db).entries.row((id, entry_id)) is some(removed)
+      and not transcript.is_locked(
+        (old db).start_order(id),
+        (old db).saved_events(id),
+        removed.event,
+      ) {
     db.entries.row((id, entry_id)) is none
       and db.entries.differs_only_at((old db).entries, (id, entry_id))
       and succeeds == transcript.is_lawful(db.start_order(id), db.saved_events(id))
@@ -175,11 +197,14 @@ export mutation remove(user: User, edit db: State, id: Text, entry_id: Text) {
 
   claim if succeeds { db.competitions.differs_only_at((old db).competitions, id) }
 
-  // It brings nobody forward. Whoever was stays, unless this is their try or the latest raise.
+  // It brings nobody forward. Whoever was stays, unless this is their try or the latest raise, or
+  // undoes their round.
   spec chosen = (old db).brought_forward.row(id)
   spec ends_choice = match (old db).entries.row((id, entry_id))?.event {
     some(:attempt(athlete_id, _, _)) => chosen == athlete_id
     some(:raise(height)) => transcript.bar((old db).saved_events(id)) == height
+    some(:start_jump_off) => true
+    some(:jump_off(_, round, _)) => (old db).card_of(id).round() != round
     else => false
   }
 
@@ -191,6 +216,8 @@ export mutation remove(user: User, edit db: State, id: Text, entry_id: Text) {
   entry =
     db.entries.get((id, entry_id)) else fail calls.invalid("That entry has already been removed.")
   card = db.card_of(id)
+  prove db.saved_events(id).has(entry.event)
+  proof transcript.locks_agree(card, db.start_order(id), db.saved_events(id), entry.event)
   if card.locks(entry.event) { fail calls.invalid(has_dependents) }
   is_choice_undone = match entry.event {
     :attempt(athlete_id, _, _) => db.brought_forward.get(id) == athlete_id

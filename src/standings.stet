@@ -24,7 +24,10 @@ pub spec fn are_of(placed: [Standing], card: Card) -> Bool {
   scores = ranking.scores(card)
   (every it in placed {
     any i, jumper in card.jumpers {
-      it.id == jumper.id and places[i] == it.place and scores[i] == it.score
+      it.id == jumper.id
+        and places[i] == it.place
+        and scores[i] == it.score
+        and it.result == ranking.result_of(card, i, it.score)
     }
   })
     and (every i, jumper in card.jumpers {
@@ -43,7 +46,10 @@ pub fn standings(card: Card, names: Names) -> List<Standing> {
   for i, jumper in card.jumpers {
     invariant every it in placed {
       any j in 0..i {
-        it.id == card.jumpers[j].id and places[j] == it.place and scores[j] == it.score
+        it.id == card.jumpers[j].id
+          and places[j] == it.place
+          and scores[j] == it.score
+          and it.result == ranking.result_of(card, j, it.score)
       }
     }
 
