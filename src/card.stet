@@ -377,12 +377,19 @@ fn Card.end(edit self) {
 
 fn Card.start_jump_off(edit self) {
   require not @is_ended
+  claim succeeds == is_tied(old @jumpers)
   claim never panics
 
   if @jumpers.any(jumper => jumper.is_in()) { fail Refusal.someone_is_in }
   places = ranking.main_places(self)
-  if places.count(place => place == 1) < 2 { fail Refusal.first_is_not_shared }
+  is_shared = places.find_where(it => it == 1) != places.find_last_where(it => it == 1)
+  if not is_shared { fail Refusal.first_is_not_shared }
+
   cells = List.filled_by(@jumpers.size, i => first_cell(@jumpers[i], places[i]))
+  prove every i, jumper in @jumpers {
+    (cells[i] is :due) == (ranking.leads(@jumpers, i) and jumper.retired_at is none)
+  }
+
   leader = cells.find(:due) else fail Refusal.leaders_retired
   best = ranking.score(@jumpers[leader].attempts)?.best else panic("a leader has a height")
   proof went_out_above_best(@jumpers[leader], @bar, best)
