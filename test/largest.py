@@ -3,7 +3,7 @@
 
 That's 60 athletes at 40 heights. Everyone needs all three tries at each, but for the last to jump,
 who clears the final height at once. It's dated before 1,000 finished competitions, and still has to
-be on the first screen.
+be on the first screen. Then 59 of them tie, and have a jump-off of 10 rounds.
 """
 import http.client
 import json
@@ -74,6 +74,37 @@ def score(official):
     return id
 
 
+def mark_calls(official, id, mark_for):
+    """Records a try for everyone who is called."""
+    for call in official.call("board/get", id=id)["calls"]:
+        official.call("scoring/record", id=id, seen=call["turn"], mark=mark_for(call["name"]))
+
+
+def jump_off(official, id):
+    mark_calls(official, id, lambda name: "missed" if name == "Athlete 60" else "cleared")
+    for _ in range(2):
+        mark_calls(official, id, lambda _: "missed")
+    official.call("scoring/raise", id=id, corrections=0, height=205)
+    for _ in range(3):
+        mark_calls(official, id, lambda _: "missed")
+    official.call("scoring/start_jump_off", id=id, corrections=0)
+    for _ in range(9):
+        mark_calls(official, id, lambda _: "cleared")
+
+    began = time.monotonic()
+    assert len(official.call("board/get", id=id)["calls"]) == 59
+    print(f"the jump-off's board took {time.monotonic() - began:.3f} s")
+    mark_calls(official, id, lambda name: "cleared" if name == "Athlete 7" else "missed")
+
+
+def sign_in():
+    official = Client()
+    official.call(
+        "account/sign_in", email=SETTINGS["ADMIN_EMAIL"], password=SETTINGS["ADMIN_PASSWORD"]
+    )
+    return official
+
+
 def add_results(official):
     """Returns the ids of 1,000 finished competitions, in the order that they should be listed."""
     created = []
@@ -93,10 +124,7 @@ def ids_in(group):
 
 server = start_server()
 try:
-    official = Client()
-    official.call(
-        "account/sign_in", email=SETTINGS["ADMIN_EMAIL"], password=SETTINGS["ADMIN_PASSWORD"]
-    )
+    official = sign_in()
     id = score(official)
     finished = add_results(official)
     server.kill()
@@ -121,6 +149,12 @@ try:
         pages.append(ids_in(results))
     assert [len(page) for page in pages] == [30] * 33 + [10]
     assert sum(pages, []) == finished
+
+    jump_off(sign_in(), id)
+    lines = Client().call("board/get", id=id)["lines"]
+    assert [line["place"] for line in lines] == [1] + [2] * 58 + [60]
+    assert [line["result"] for line in lines] == [223] + [221] * 58 + [189]
+    assert lines[0]["name"] == "Athlete 7" and lines[0]["best"] == 200
 finally:
     server.kill()
     server.wait()
