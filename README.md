@@ -1,6 +1,6 @@
 # High Jump Card
 
-A live scorer for the high jump. The official raises the bar and marks each try, athletes enter and pass from their phones, and anyone can watch. It calls the next jumper, says what a clearance would change, and explains how equal heights are separated. NOTES.md has its rules.
+A live scorer for the high jump. The official raises the bar and marks each try, athletes enter and pass from their phones, and anyone can watch. It calls the next jumper, says what a clearance would change, and explains how equal heights are separated. If first place is shared at the end, the official can settle it with a jump-off. NOTES.md has its rules.
 
 ## Starting it
 
@@ -13,35 +13,43 @@ Anyone can join, with a code that's mailed to them. Under People, officials invi
 ## What's proved
 `stet prove` shows these for every input.
 
-**The sport's rules** (src/jumper.stet, src/card.stet, src/ranking.stet)
+**The main competition** (src/jumper.stet, src/card.stet, src/ranking.stet)
 - An athlete is out exactly when their last three tries were misses, at whatever heights, and takes no try after that. A pass gives no tries back.
 - A try is accepted exactly when the athlete is still in and hasn't cleared or passed the bar's height. The same goes for a pass, which may also be for a greater height, and never for one that the bar has left.
 - The bar only goes up, and it may exactly when someone is still in and nobody is still to jump.
-- Once the bar is set, anyone who is still in can retire, and the competition can be ended. Nothing is accepted after the end.
+- Once the bar is set, anyone who is still in can retire, and the competition can be ended unless a jump-off has been won. Nothing is accepted after the end.
 - An entry adds its one mark to the card and changes nothing else, so a pass is for that height and no other.
 - Just those who are still to jump are called. Those with fewer misses at this height come first, and then it goes by start order. An athlete whom the official has brought forward goes before them all, and the rest keep their order.
 - Places follow best height, then misses at it, then misses up to it. An athlete's place is one more than the number who are ahead, so only those who are level on all three share one.
 - Misses above an athlete's best height don't change their score, and no entry but a clearance changes anyone's place.
 
+**A jump-off** (src/jump_off.stet, src/card.stet, src/ranking.stet)
+- One can be started exactly when nobody is still in, first place is shared by someone who hasn't retired, and the competition has had neither its end nor a jump-off. It's between just those who shared first, and any who had retired are marked as retiring in round 1. That round is at the first height that the bar was raised to above their best.
+- A try or a retirement is accepted exactly when it's for the round that's under way, the athlete is still to jump in it and has a rival left. It adds that one mark to that round, so nobody has two in a round. No raise or pass is accepted.
+- The next round begins exactly when everyone has jumped or retired and two are left. It's 2 cm higher and without those who missed if anyone cleared, and otherwise 2 cm lower, within 0.50 and 3.00.
+- Just those who are still to jump in the round are called, in start order apart from the official's choice.
+- Its athletes are placed by who is left, then by a later round of leaving, then by a miss ahead of a retirement. None falls behind anyone who didn't share first. It changes nobody else's place, and no mark or count of the main competition.
+- An athlete's result is the greater of their best height and their highest clearance in a finished round.
+
 **From what's saved to what's served** (src/transcript.stet, src/state.stet, src/board.stet)
 - A competition's card has just its saved athletes, and shows just what its saved entries say. There's a card only if each entry was allowed in its turn.
-- The board has one line for each athlete, in order of place and then of the start list. It has their own name, place, best height, counts of misses and tries left, and says whether they're out or still to jump. Its bar is the card's. Whoever asks for it, its calls are the card's with the saved choice first, and each is of someone who is still to jump at the bar's height.
+- The board has one line for each athlete, in order of place and then of the start list. It has their own name, place, result, best height, counts of misses and tries left, and says whether they're out or still to jump. Its bar and its rounds' heights are the card's, and it says that a jump-off may be started exactly when the rules allow one. Whoever asks for it, its calls are the card's with the saved choice first, and each is of someone who is still to jump at the bar's height, or in the jump-off's round.
 - The leaders that are listed for a competition are just those in first place.
 
-These stop at what the server sends. They leave out the letters in a cell, the columns and every sentence.
+These stop at what the server sends. They leave out the letters in a cell, the main competition's columns, the height on the first screen and every sentence.
 
 **Entering something** (src/scoring.stet, src/passes.stet)
-- A raise, a try, a pass, a retirement or the end is accepted exactly when the right person sends it, the rules allow it and it comes with the competition's present count of corrections. It saves that one entry, as theirs. The board has that count, and that the page sends the one from when the button was pressed is only tested. A try also needs its right number at that height. A pass has to be for the bar's height or a planned one.
-- A pass can be taken back exactly until the bar reaches it or the competition is ended, and no other entry goes with it. That doesn't count as a correction.
-- A correction removes one entry, and adds one to that competition's count alone. It's accepted exactly when the official sends it and the entries that are left follow the rules.
-- Bringing an athlete forward is accepted exactly when the official sends it for a try that could be recorded, and changes no entry. The choice ends at that athlete's try, their pass of the bar's height, their retirement or the end, and at no other entry. A correction ends it just if it removes one of their tries or the latest raise, and never makes one. What an opening height does to it is only tested.
+- A raise, a try, a pass, a retirement, the start of a jump-off or the end is accepted exactly when the right person sends it, the rules allow it and it comes with the competition's present count of corrections. It saves that one entry, as theirs. The board has that count, and that the page sends the one from when the button was pressed is only tested. A try also needs its right number at that height, or in a jump-off its round and that round's height. A pass has to be for the bar's height or a planned one.
+- A pass can be taken back exactly until the bar reaches it, a jump-off starts or the competition is ended, and no other entry goes with it. That doesn't count as a correction.
+- A correction removes one entry, and adds one to that competition's count alone. It's accepted exactly when the official sends it, no jump-off locks that entry, and the entries that are left follow the rules. A jump-off locks everything from before it, its start once it has another entry, and a round's entries once a later round has one.
+- Bringing an athlete forward is accepted exactly when the official sends it for a try that could be recorded, and changes no entry. The choice ends at that athlete's try, their pass of the bar's height, their retirement, a rival's retirement that wins them a jump-off, or the end, and at no other entry. A correction ends it just if it removes one of their tries or the latest raise, or undoes their round of a jump-off, and never makes one. What an opening height does to it is only tested.
 - Choosing an opening height needs the present count too, and adds nothing but that athlete's passes for lower heights. That it adds all of them is only tested.
 
 **Whatever mutation is called,** even one that's added later (src/rules.stet)
 - Only the athlete or the official enters a pass or a retirement, and only the official enters anything else. No entry is rewritten, and only the official removes one, apart from an athlete's own pass.
 - A pass is saved only for the bar's height or a planned one, and never for one that the bar has left. Only the official removes one that the bar has reached.
 - Only its official changes a competition or its start list, apart from an admin handing it over, and members withdrawing or, while entries are open, entering themselves.
-- Only its official brings an athlete forward, and only they or that athlete can end the choice.
+- Only its official brings an athlete forward, and only they or that athlete can end the choice, unless the same change leaves the competition over.
 - Removing an entry counts as a correction, unless it's a pass that the bar hasn't reached. That count never comes down.
 - While the bar is set, no athlete is added, moved or removed, unless the whole competition is deleted. The official can unset it, by removing every raise.
 
@@ -49,28 +57,29 @@ These stop at what the server sends. They leave out the letters in a cell, the c
 - Which accounts other athletes have makes no difference to what a visitor or a member is sent, refusals included. That's proved of the board, the history, the set-up and each competition in the list, and of the answer to entering, withdrawing, passing, taking back a pass and retiring. It's about one call at a time, and not about timing. The history does say when an athlete made an entry themselves, which shows that they have some account.
 - Only src/people.stet and the sign-in code can look up an account, which is where an email address is. The compiler checks that, by package.stet. That those give an address to nobody but officials is only tested.
 
-All but the sport's rules take Stet's store and its sign-in on trust, including that a new entry's id sorts after the earlier ones. No proof says that a call won't panic.
+All but the first two groups take Stet's store and its sign-in on trust, including that a new entry's id sorts after the earlier ones. No proof says that a call won't panic.
 
 ## What's checked on every save
 A change that breaks one of these is refused. They aren't proved.
 - Every card still replays from its entries. The board would panic on one that didn't.
-- An athlete who is brought forward is still to jump at the bar's height.
+- An athlete who is brought forward is still to jump at the bar's height, or in the jump-off's round.
+- No entry that a jump-off locks is removed, unless the whole competition is deleted.
 - Every athlete and entry belongs to a competition, and no account is on a start list twice.
 - Only an official sets someone else's name, and no account is deleted while it's an athlete's or an official's.
 
 ## What's only tested
 `stet test --scripts` covers the rest:
-- Every cell, every sentence about a tie and every forecast, against a plain model of a paper card (src/paper.tests). The generated competitions have early passes, passes taken back, retirements and corrections. Some go through the server, with opening heights, jumps out of turn and restarts, and some are watched on four screens at once (src/playing.tests).
+- Every cell, every sentence about a tie and every forecast, against a plain model of a paper card (src/paper.tests). The generated competitions have early passes, passes taken back, retirements, jump-offs and corrections. Some go through the server, with opening heights, jumps out of turn and restarts, and some are watched on four screens at once (src/playing.tests).
 - That each of the store's rules refuses what it should (src/state.tests), since a rule that allows too much is proved too.
 - That a try is saved only once, with two devices, a lost reply, a restart or a correction in between.
 - The start list's size, that no two names are drawn alike (letters of different alphabets that look the same aren't caught), and that a competition is handed only to an official.
 - Which competitions are in each group of the first screen and its later pages, and their order (src/first_screen.tests). One whose date or stage changes while someone goes from page to page may be on two of their pages, or on none.
-- Everything on the screens, and the history's wording.
+- Everything on the screens, including that a jump-off offers no control that it would refuse, and the history's wording.
 - That no route shows an outsider an email address or an athlete's account (src/access.tests). That includes the routes which the proofs leave out, and any that are added. No table is `Private`, since the cards are public.
-- The largest competition, of 60 athletes at 40 heights, and a list of 1,000 competitions, through the built server (test/largest.py).
+- The largest competition, of 60 athletes at 40 heights and then a jump-off between 59, and a list of 1,000 competitions, through the built server (test/largest.py).
 
 ## Reading the code
-Start with src/jumper.stet, src/card.stet and src/ranking.stet, which are the sport's rules as plain functions. src/state.stet is what's saved, src/rules.stet is what every save has to follow, and src/access.stet says who may do what. The page is in site/src/, where competition_screen.stet is the main screen.
+Start with src/jumper.stet, src/card.stet, src/jump_off.stet and src/ranking.stet, which are the sport's rules as plain functions. src/state.stet is what's saved, src/rules.stet is what every save has to follow, and src/access.stet says who may do what. The page is in site/src/, where competition_screen.stet is the main screen.
 
 The page uses Stet's data table, sortable list, dialogs, menus, combobox, shortcuts and toasts. It leaves out tabs, so that the card and its explanations can be read together, and tooltips, since most people will watch on a phone. The history gives the time of day in place of `relative_time`, as a results sheet would.
 
