@@ -149,6 +149,10 @@ pub fn Card.progress(self, position: Size) -> Progress? {
 }
 
 pub fn Card.is_over(self) -> Bool {
+  claim if @jump_off is some(held) {
+    result == (@is_ended or not jump_off.has_two_left(held.rounds[held.rounds.size - 1]))
+  }
+
   if @jump_off is some(held) { return @is_ended or held.is_won() }
   @is_ended or (@bar is not none and not @jumpers.any(jumper => jumper.is_in()))
 }
