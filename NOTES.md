@@ -1,8 +1,7 @@
 # Notes
 
 ## Open questions
-- Is the end of a jump-off an entry of the round that it stopped? For now it is, so it has to be removed before the start or an entry of an earlier round can be.
-- Should a retirement be refused if it was pressed in one round and arrives in the next? For now it counts in the round that's under way when it arrives, if the athlete is still to jump in that, just as it counts at whatever height the bar has reached.
+- Should clubs get the athletes' email addresses in the results sheet? Its ticket lets anyone download it and gives it an "Email" column, but only officials and admins may see addresses. For now that rule wins: a visitor's or a member's sheet has the column, with every cell empty, even their own. Any official or admin gets the addresses, whoever's competition it is.
 
 ## Rules that always hold
 Who may do what:
@@ -37,6 +36,10 @@ Both:
 The first screen:
 - Every competition is listed exactly once, and no number of competitions in one group pushes another group's off the first screen.
 
+The results sheet:
+- It lists every athlete once, with the place, result and marks that the app gives them at that moment.
+- Nothing that's typed as a name or a club can add a row or a column, or run as a formula.
+
 ## Other rules
 - Heights are whole centimetres, from 0.50 m to 3.00 m. A competition has up to 60 athletes, and up to 40 planned heights.
 - An athlete who has cleared nothing has no place.
@@ -68,10 +71,17 @@ The first screen:
 - Each athlete who is left has one try a round, called in start order unless the official chooses otherwise. Round 1 is at the first height that the bar was raised to above their best.
 - A round is finished when all have jumped or retired. If anyone cleared, those who missed then leave, and the bar goes up 2 cm. Otherwise it goes down 2 cm. It moves by itself, and stops at 0.50 and 3.00.
 - There are no raises, and no pass can be entered or taken back. Old passes don't apply.
-- An athlete who is still to jump in the round may retire, and leaves at once.
+- An athlete who is still to jump in the round may retire, and leaves at once. A retirement counts in the round in which it arrives, even if it was pressed in an earlier one.
 - As soon as one athlete is left, they win and the competition is over. That ends a choice, even if it's a rival's own retirement that does it.
 - The official may end it sooner. Those left then share first, and an unfinished round's tries stay on the card but count for nothing.
 - Those left share first. The others follow, with a later round of leaving ahead of an earlier. Within a round, those who missed are ahead of those who retired. Any still level share the place.
 - An athlete's result is the greater of their best height and their highest clearance in a finished round. The podium, the winning height, the first screen and their own message give that. The card gives their best height.
-- Its entries can be removed only while no later round has one, and its start only when it has no others.
+- Its entries can be removed only while no later round has one, and its start only when it has no others. The end is an entry of the round that it stopped.
 - Nobody is offered a control that it would refuse. That includes Remove, and Undo, which isn't offered while an athlete's own retirement is in a later round than the official's latest entry.
+
+## Other rules of the results sheet
+- Anyone may download results.csv while a competition is over, even if a jump-off could still be started. At any other time it isn't offered, and is refused with the reason. Downloading changes nothing.
+- It has a row of headings, and then the athletes in order of place and then of the start list.
+- Its columns are Place, Name, Club, Email, Result, each height that the bar stood at in the main competition, Misses at best, Misses up to it, and each jump-off round that the card shows, as in "Round 1 at 1.55".
+- A shared place is a plain number. With no height, the result is NM, and the place and both counts are empty. Email is empty for an athlete with no account.
+- A name or a club gets an apostrophe in front if a spreadsheet would run it as a formula, even after dropping its leading spaces, or would turn it into another value, as it would +44 123 or 007. A formula after a comma, a semicolon, a tab or a line break inside one gets an apostrophe too, since a spreadsheet that's set to another separator would start a cell there. The card shows them as they were typed.
