@@ -59,6 +59,10 @@ pub fn competition_to_hand_over(db: State, user: User, id: Str) -> Competition {
   saved
 }
 
+pub fn may_see_emails(user: User?) -> Bool {
+  user is some(member) and member.role >= Role.official.rank()
+}
+
 pub fn check_may_enter(db: State, id: Str) {
   if not competition(db, id).takes_entries {
     fail calls.forbidden("Entries are closed. Ask the official to add you.")

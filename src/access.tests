@@ -12,6 +12,7 @@ import ./people { invited }
 import ./scoring { Turn }
 import ./start_list { Entrant }
 import ./board
+import ./sheet
 
 // This fails if a user can see or change what's another's, or use what's only for staff. It finds
 // each export by itself. What the app is meant to share is listed here.
@@ -23,6 +24,7 @@ test "each route keeps users apart" with scenarios {
     :shared("/_calls/board/get"),
     :shared("/_calls/competitions/list"),
     :shared("/_calls/history/get"),
+    :shared("/_calls/sheet/download"),
     :shared("/_calls/start_list/enter"),
   ])
 }
@@ -85,6 +87,27 @@ test "a rival can't tell whose account an athlete has, while the competition is 
   })
 }
 
+test "the results don't tell a rival whose account an athlete has" with scenarios {
+  set_time_limit(5m)
+  two_worlds.run(play, worlds => {
+    (meet, (_, di_id), (_, ed_id)) = (new_meet(), invited("di"), invited("ed"))
+    meet.raise(150)
+    meet.olga.send(Server.scoring.end(meet.id, 0))
+    _ = worlds.secretly_either(
+      owner: meet.olga,
+      outsiders: [copy meet.bo, anonymous()],
+      () => give_cy_account(meet, di_id),
+      () => give_cy_account(meet, ed_id),
+    )
+
+    for outsider in [copy meet.bo, anonymous()] {
+      _ = outsider.send(Server.sheet.download(meet.id))
+    }
+
+    pry(meet.bo, meet.id, meet.cy_id)
+  })
+}
+
 fn give_cy_account(meet: Meet, account_id: Str) -> Reply {
   change = Edit.of(guest("Cy"), Entrant { ..guest("Cy"), account_id })
   meet.olga.post_call(Server.start_list.update(meet.id, meet.cy_id, change))
@@ -93,6 +116,7 @@ fn give_cy_account(meet: Meet, account_id: Str) -> Reply {
 // Sends the calls whose arguments two_worlds can't make up by itself.
 fn pry(outsider: TestClient, id: Str, athlete_id: Str) {
   open = details("Open")
+  _ = outsider.post_call(Server.competitions.create(open))
   _ = outsider.post_call(Server.competitions.update(id, Edit.of(open, open)))
   _ = outsider.post_call(Server.competitions.hand_over(id, "nobody"))
   _ = outsider.post_call(Server.passes.retire(id, 0, athlete_id))

@@ -6,11 +6,13 @@
 // read what's private to them. People choose their own passwords, by a link that's mailed to them.
 //
 // package.stet lets only this file and the sign-in code look up an account, which is where its
-// email address is. So anything here that gives out an address has to take `Staff`.
+// email address is. So anything here that gives out an address has to take `Staff`, or ask
+// `access.may_see_emails`.
 import calls
-import server/backend { After, Staff, Tx }
+import server/backend { After, Staff, Tx, User }
 import server/members
 import server/password_reset
+import ./access
 import ./account
 import ./account { UserName }
 import ./account_mail
@@ -51,6 +53,13 @@ export query list(staff: Staff) -> List<Person> {
     may_change: member.role < staff.role
       or (member.role == staff.role and staff.role >= Role.admin.rank() and member.id != staff.id),
   })
+}
+
+// An account's address, or "" if there's no account or `user` may not see addresses.
+pub fn email_for(user: User?, accounts: members.Members, account_id: Text?) -> Text {
+  if not access.may_see_emails(user) { return "" }
+  id = account_id else return ""
+  accounts.get(id)?.name else ""
 }
 
 pub fn check_may_officiate(tx: Tx, account_id: Str) {

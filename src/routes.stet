@@ -11,6 +11,7 @@ import ./people
 import ./reset
 import ./sample
 import ./scoring
+import ./sheet
 import ./start_list
 import ./state { database }
 
@@ -32,6 +33,7 @@ pub fn add(edit router: backend.Router) {
   reset.add_routes(edit router)
   sample.add_routes(edit router)
   scoring.add_routes(edit router)
+  sheet.add_routes(edit router)
   start_list.add_routes(edit router)
   backend.add_sign_out(edit router, database)
   router.background(() => account_mail.send_codes(database))
