@@ -20,3 +20,5 @@ mark { padding: .15rem .5rem; border-radius: 1rem; font-weight: 700 }
   .athlete { gap: .4rem }
   .athlete > div { max-width: 7.5rem }
 }
+
+@media print { .download { display: none } }

@@ -1,8 +1,11 @@
 // The card itself: a line for each athlete, and a column for each height.
+import browser
+import icons { Icon }
 import extra/data_table
 import ../../share/heights { Height, metres }
 import ../../src/board { Board }
 import ../../src/lines { Line }
+import ../../src/sheet
 
 // About how wide a height's column is on a phone.
 const column_pixels = 46
@@ -27,7 +30,14 @@ pub view CardTable(board: Board) {
   }
 
   <section class="the-card">
-    <h2>"The card"</h2>
+    <header>
+      <h2>"The card"</h2>
+      if board.stage is :finished {
+        <button class="download" on.click={await download_results(board.id)}>
+          <Icon name={icons.download}/>"Download results"
+        </button>
+      }
+    </header>
     <data_table.Table
       table={@table}
       id="card"
@@ -76,6 +86,12 @@ pub view CardTable(board: Board) {
       }
     </p>
   </section>
+}
+
+// This isn't a link, so that a refusal is shown on the screen and saves no file.
+fn download_results(take id: Text) {
+  text = await Server.sheet.download(id)
+  Files.download(File([text], "results.csv", type: "text/csv"))
 }
 
 fn columns_for(board: Board) -> List<data_table.Column> {
