@@ -45,10 +45,19 @@ fn headings(shown: Board) -> List<Text> {
 
 fn row(line: Line, email: Text) -> List<Text> {
   result = line.result.map(metres) else "NM"
-  [number(line.place), copy line.name, copy line.club, email, result]
+  [number(line.place), as_words(line.name), as_words(line.club), email, result]
     + line.cells
     + [number(line.misses_at_best), number(line.misses_up_to_best)]
     + line.round_cells
+}
+
+const padding = ascii_set(" \t\r\n\u{0}")
+
+// The writer marks a formula, but not one behind spaces or nulls, which a spreadsheet may drop.
+fn as_words(typed: Str) -> Text {
+  is_padded = typed.bytes.first() is some(' ' | 0)
+  is_formula = typed.bytes.get(typed.bytes.skip(0, padding)) is some('=' | '+' | '-' | '@')
+  if is_padded and is_formula { "'{typed}" } else { typed }
 }
 
 fn number(count: Int?) -> Text {

@@ -126,3 +126,64 @@ test "a corrected name stays in its cell, and a club doesn't run as a formula" w
     expect meet.board().lines[0].name == zoe.name and meet.board().lines[0].club == "=1+1"
   })
 }
+
+// The cells that a name and a club end up in, in a sheet of one athlete.
+fn cells_for(name: Str, club: Str) -> (Text, Text) {
+  line = Line {
+    id: "a",
+    name,
+    club,
+    start_order: 1,
+    place: 1,
+    shares_place: false,
+    result: 150,
+    best: 150,
+    misses_at_best: 0,
+    misses_up_to_best: 0,
+    status: :waiting,
+    tries_left: 3,
+    passes: [],
+    cells: ["O"],
+    is_in_jump_off: false,
+    round_cells: [],
+  }
+
+  [cells] = read_back(as_csv([row(line, "")])) else panic("it isn't one row")
+  expect cells[0] == "1" and cells[3..] == ["", "1.50", "O", "0", "0"]
+  (copy cells[1], copy cells[2])
+}
+
+test "a formula, or what would be read as a number, gets an apostrophe in front" {
+  typed = each("=A1", "+A1", "-A1", "@SUM(A1)", "+44 123", "-5", "007", "\tA1")
+  marked: Text = "'{typed}"
+  expect cells_for(typed, typed) == (marked, marked)
+}
+
+// The writer doubles an apostrophe that it finds before a formula.
+test "a formula behind padding, or after another separator, is marked too" {
+  (typed, marked) = each(
+    ("  =A1", "''  =A1"),
+    ("\u{0}=A1", "''\u{0}=A1"),
+    (" \t =A1", "'' \t =A1"),
+    ("Ann;=A1", "Ann;'=A1"),
+  )
+  expect cells_for(typed, typed) == (Text(marked), Text(marked))
+}
+
+test "other names and clubs are as they were typed" {
+  typed = each("Anne-Marie", "'t Hart", "1. FC Köln", " Bo ", "Ng, Jr", "A = B", "a\r\nb", `"`, "")
+  expect cells_for(typed, typed) == (Text(typed), Text(typed))
+}
+
+fn typed_from(picks: [u8]) -> Text {
+  pieces = "=+-@\"',;\t\r\n \u{0}\u{feff}Aë7".chars.list()
+  picks.map(pick => Text("{pieces[Int(pick) % pieces.size]}")).join("")
+}
+
+test "whatever is typed stays in its cell, and isn't a formula" (name: List<u8>, club: List<u8>) {
+  found = cells_for(typed_from(name), typed_from(club))
+  for (cell, typed) in [(copy found.0, typed_from(name)), (copy found.1, typed_from(club))] {
+    expect cell.replace("'", "") == typed.replace("'", "")
+    expect cell.replace("\u{0}", "").trim().bytes.first() is not some('=' | '+' | '-' | '@')
+  }
+}
