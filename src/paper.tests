@@ -312,6 +312,32 @@ pub fn Paper.forecast(self, row: Row) -> (Text, List<Text>) {
   (place, sentences)
 }
 
+// The results sheet's rows, with commas between the cells, or none if it isn't over. Nobody has a
+// club, and it's for a reader who is shown no addresses.
+pub fn Paper.sheet(self) -> List<Text>? {
+  if not @is_over() { return none }
+  raises = @written.filter_map(it => if it is :raise(height) { some(height) } else { none })
+  rounds = @jump_off().heights
+  var headings = "Place,Name,Club,Email,Result,{raises.map(written).join(",")}"
+  headings.add(",Misses at best,Misses up to it")
+  for i, height in rounds { headings.add(",Round {i + 1} at {written(height)}") }
+
+  var typed: List<Text> = [headings]
+  for row in @in_order() {
+    letters = raises.map(height => row.shown(height)).join(",")
+    var text: Text = match (row.tally(), @place(row), @result(row)) {
+      (some(tally), some(place), some(height)) =>
+        "{place},{row.name},,,{written(height)},{letters},{tally.misses_at},{tally.misses_up_to}"
+      else => ",{row.name},,,NM,{letters},,"
+    }
+
+    for round in 1..=rounds.size { text.add(",{row.letter_in(round)}") }
+    typed.push(text)
+  }
+
+  typed
+}
+
 fn written(height: Height) -> Text { (F64(height) / 100.0).to_fixed(2) }
 
 fn nth(place: Int?) -> Text {

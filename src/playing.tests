@@ -21,6 +21,7 @@ import ./meet { guest, refusal }
 import ./paper { Paper, Row }
 import ./passes
 import ./scoring { Turn }
+import ./sheet { sheet_for }
 import ./start_list
 import ./state { Athlete, Competition, Entry, State, UserName }
 import ./watching { call_order }
@@ -442,6 +443,11 @@ fn play_on_server(seed: Int, is_close: Bool) {
     }
 
     expect_same(anonymous().send(Server.board.get(id)), paper)
+    if paper.sheet() is some(rows) {
+      expect sheet_for(fay, id) == rows
+    } else {
+      expect refusal(fay, Server.sheet.download(id)) != ""
+    }
   }
 
   told = anonymous().send(Server.history.get(id, none)).latest_first.reversed()

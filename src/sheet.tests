@@ -18,7 +18,7 @@ pub fn read_back(file: Str) -> List<List<Text>> {
 }
 
 // Each row, with commas between its cells.
-fn sheet_for(client: TestClient, id: Str) -> List<Text> {
+pub fn sheet_for(client: TestClient, id: Str) -> List<Text> {
   read_back(client.send(Server.sheet.download(id))).map(cells => cells.join(","))
 }
 

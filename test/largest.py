@@ -3,9 +3,12 @@
 
 That's 60 athletes at 40 heights. Everyone needs all three tries at each, but for the last to jump,
 who clears the final height at once. It's dated before 1,000 finished competitions, and still has to
-be on the first screen. Then 59 of them tie, and have a jump-off of 10 rounds.
+be on the first screen. Then 59 of them tie, and have a jump-off of 10 rounds. Its results
+sheet is read after the 40 heights, and again after the jump-off.
 """
+import csv
 import http.client
+import io
 import json
 import os
 import subprocess
@@ -70,8 +73,25 @@ def score(official):
             for number, mark in enumerate(marks, 1):
                 turn = {"athlete_id": athlete, "height": height, "number": number}
                 official.call("scoring/record", id=id, seen=turn, mark=mark)
-    official.call("scoring/raise", id=id, corrections=0, height=200)
     return id
+
+
+def sheet(client, id):
+    began = time.monotonic()
+    text = client.call("sheet/download", id=id)
+    print(f"the sheet took {time.monotonic() - began:.3f} s")
+    return list(csv.reader(io.StringIO(text.removeprefix("\ufeff"), newline="")))
+
+
+def end_and_reopen(official, id):
+    official.call("scoring/end", id=id, corrections=0)
+    rows = sheet(official, id)
+    assert [len(row) for row in rows] == [47] * 61
+    assert rows[1] == ["1", "Athlete 60", "", "", "1.89"] + ["XXO"] * 39 + ["O", "0", "78"]
+
+    [end] = official.call("history/get", id=id, limit=1)["latest_first"]
+    official.call("scoring/remove", id=id, entry_id=end["id"])
+    official.call("scoring/raise", id=id, corrections=1, height=200)
 
 
 def mark_calls(official, id, mark_for):
@@ -84,10 +104,10 @@ def jump_off(official, id):
     mark_calls(official, id, lambda name: "missed" if name == "Athlete 60" else "cleared")
     for _ in range(2):
         mark_calls(official, id, lambda _: "missed")
-    official.call("scoring/raise", id=id, corrections=0, height=205)
+    official.call("scoring/raise", id=id, corrections=1, height=205)
     for _ in range(3):
         mark_calls(official, id, lambda _: "missed")
-    official.call("scoring/start_jump_off", id=id, corrections=0)
+    official.call("scoring/start_jump_off", id=id, corrections=1)
     for _ in range(9):
         mark_calls(official, id, lambda _: "cleared")
 
@@ -126,6 +146,7 @@ server = start_server()
 try:
     official = sign_in()
     id = score(official)
+    end_and_reopen(official, id)
     finished = add_results(official)
     server.kill()
     server.wait()
@@ -155,6 +176,8 @@ try:
     assert [line["place"] for line in lines] == [1] + [2] * 58 + [60]
     assert [line["result"] for line in lines] == [223] + [221] * 58 + [189]
     assert lines[0]["name"] == "Athlete 7" and lines[0]["best"] == 200
+    rows = sheet(Client(), id)
+    assert [len(row) for row in rows] == [59] * 61 and rows[0][-1] == "Round 10 at 2.23"
 finally:
     server.kill()
     server.wait()
