@@ -67,6 +67,13 @@ export query get(user: User?, db: State, id: Text) -> Board by anyone {
       == transcript.allows(db.start_order(id), db.saved_events(id), :start_jump_off)
   }
 
+  // The results sheet rests on this.
+  claim if succeeds {
+    result.stage == db.card_of(id).stage() and every line in result.lines {
+      line.cells.size == result.columns.size and line.round_cells.size == result.rounds.size
+    }
+  }
+
   competition = access.competition(db, id)
   (card, start_list, names) = (db.card_of(id), db.start_list(id), db.athlete_names(id))
   placed = standings.standings(card, names)

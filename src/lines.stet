@@ -82,6 +82,10 @@ pub fn lines(
   proved require card.jumpers.all_distinct(it => it.id) and standings.are_of(placed, card)
   claim result.size == card.jumpers.size
   claim every line in result { is_true_to(line, card, start_list) }
+  claim every line in result {
+    line.cells.size == columns.size and line.round_cells.size == card.rounds().size
+  }
+
   claim every j in 0..result.size {
     every i in 0..j { comes_before(result[i], result[j]) }
   }
@@ -91,6 +95,10 @@ pub fn lines(
     invariant found.size == i
     invariant every j, line in found {
       line.start_order == j + 1 and is_true_to(line, card, start_list)
+    }
+
+    invariant every line in found {
+      line.cells.size == columns.size and line.round_cells.size == card.rounds().size
     }
 
     standing = placed.first_where(it => it.id == jumper.id)

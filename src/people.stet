@@ -57,6 +57,8 @@ export query list(staff: Staff) -> List<Person> {
 
 // An account's address, or "" if there's no account or `user` may not see addresses.
 pub fn email_for(user: User?, accounts: members.Members, account_id: Text?) -> Text {
+  claim result == "" or (user is some(member) and member.role >= Role.official.rank())
+
   if not access.may_see_emails(user) { return "" }
   id = account_id else return ""
   accounts.get(id)?.name else ""

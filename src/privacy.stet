@@ -4,6 +4,7 @@
 part proofs/privacy
 
 import server/backend { Tx, User }
+import server/members { Members }
 import ../share/heights { Height }
 import ./access
 import ./board
@@ -11,6 +12,7 @@ import ./competitions
 import ./history
 import ./passes
 import ./roles { Role }
+import ./sheet
 import ./start_list
 import ./state { Athlete, Club, Competition, Starter, State, UserName }
 
@@ -91,6 +93,26 @@ pub fn listing_hides_accounts(
 
   first = outcome(() => competitions.listed(one, user, id, saved))
   second = outcome(() => competitions.listed(other, user, id, saved))
+  prove if look_alike(one, other, user) { identical(first, second) } by {
+    reads_are_alike(one, other, user, id)
+  }
+
+  proof_only(not look_alike(one, other, user) or identical(first, second))
+}
+
+// The two servers' accounts may differ in any way too, so no address makes a difference.
+pub fn sheet_hides_accounts(
+  one: State,
+  other: State,
+  accounts: Members,
+  other_accounts: Members,
+  user: User?,
+  id: Text,
+) -> ProofOnly<Bool> fails nothing {
+  claim result
+
+  first = outcome(() => sheet.rows(one, accounts, user, id))
+  second = outcome(() => sheet.rows(other, other_accounts, user, id))
   prove if look_alike(one, other, user) { identical(first, second) } by {
     reads_are_alike(one, other, user, id)
   }

@@ -148,7 +148,7 @@ fn cells_for(name: Str, club: Str) -> (Text, Text) {
     round_cells: [],
   }
 
-  [cells] = read_back(as_csv([row(line, "")])) else panic("it isn't one row")
+  [cells] = csv.rows(as_csv([row(line, "")]), ',') else panic("it isn't one row")
   expect cells[0] == "1" and cells[3..] == ["", "1.50", "O", "0", "0"]
   (copy cells[1], copy cells[2])
 }
