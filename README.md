@@ -1,6 +1,6 @@
 # High Jump Card
 
-A live scorer for the high jump. The official raises the bar and marks each try, athletes enter and pass from their phones, and anyone can watch. It calls the next jumper, says what a clearance would change, and explains how equal heights are separated. If first place is shared at the end, the official can settle it with a jump-off. NOTES.md has its rules.
+A live scorer for the high jump. The official raises the bar and marks each try, athletes enter and pass from their phones, and anyone can watch. It calls the next jumper, says what a clearance would change, and explains how equal heights are separated. If first place is shared at the end, the official can settle it with a jump-off. Once it's over, anyone can download the results for a spreadsheet, though only officials and admins get the athletes' email addresses in it. NOTES.md has its rules.
 
 ## Starting it
 
@@ -45,6 +45,10 @@ These stop at what the server sends. They leave out the letters in a cell, the m
 - Bringing an athlete forward is accepted exactly when the official sends it for a try that could be recorded, and changes no entry. The choice ends at that athlete's try, their pass of the bar's height, their retirement, a rival's retirement that wins them a jump-off, or the end, and at no other entry. A correction ends it just if it removes one of their tries or the latest raise, or undoes their round of a jump-off, and never makes one. What an opening height does to it is only tested.
 - Choosing an opening height needs the present count too, and adds nothing but that athlete's passes for lower heights. That it adds all of them is only tested.
 
+**The results sheet** (src/sheet.stet)
+- There's one exactly when the competition has started and is over. Under its headings it has a row for each of the board's lines, in that order, with that line's name, place, result and letters. Every row has as many cells as the headings. What the headings say, and the club, email and counts of misses, are only tested.
+- Whatever its cells hold, the CSV reads back as just those rows and cells, apart from added apostrophes, and no cell begins with a formula. What counts as one is as Stet's csv library defines it. That a formula behind leading spaces is marked too is only tested, and no test opens a real spreadsheet.
+
 **Whatever mutation is called,** even one that's added later (src/rules.stet)
 - Only the athlete or the official enters a pass or a retirement, and only the official enters anything else. No entry is rewritten, and only the official removes one, apart from an athlete's own pass.
 - A pass is saved only for the bar's height or a planned one, and never for one that the bar has left. Only the official removes one that the bar has reached.
@@ -54,8 +58,8 @@ These stop at what the server sends. They leave out the letters in a cell, the m
 - While the bar is set, no athlete is added, moved or removed, unless the whole competition is deleted. The official can unset it, by removing every raise.
 
 **Who can learn what** (src/privacy.stet)
-- Which accounts other athletes have makes no difference to what a visitor or a member is sent, refusals included. That's proved of the board, the history, the set-up and each competition in the list, and of the answer to entering, withdrawing, passing, taking back a pass and retiring. It's about one call at a time, and not about timing. The history does say when an athlete made an entry themselves, which shows that they have some account.
-- Only src/people.stet and the sign-in code can look up an account, which is where an email address is. The compiler checks that, by package.stet. That those give an address to nobody but officials is only tested.
+- Which accounts other athletes have makes no difference to what a visitor or a member is sent, refusals included. That's proved of the board, the history, the set-up, the results sheet's rows and each competition in the list, and of the answer to entering, withdrawing, passing, taking back a pass and retiring. It's about one call at a time, and not about timing. The history does say when an athlete made an entry themselves, which shows that they have some account.
+- Only src/people.stet and the sign-in code can look up an account, which is where an email address is. The compiler checks that, by package.stet. No address makes any difference to the rows of a visitor's or a member's results sheet. That the rest of those files give an address to nobody but officials is only tested.
 
 All but the first two groups take Stet's store and its sign-in on trust, including that a new entry's id sorts after the earlier ones. No proof says that a call won't panic.
 
@@ -70,13 +74,14 @@ A change that breaks one of these is refused. They aren't proved.
 ## What's only tested
 `stet test --scripts` covers the rest:
 - Every cell, every sentence about a tie and every forecast, against a plain model of a paper card (src/paper.tests). The generated competitions have early passes, passes taken back, retirements, jump-offs and corrections. Some go through the server, with opening heights, jumps out of turn and restarts, and some are watched on four screens at once (src/playing.tests).
+- The results sheet's every cell, against the same paper card and with awkward names (src/sheet.tests), and when its button is offered and what it saves (src/downloading.tests).
 - That each of the store's rules refuses what it should (src/state.tests), since a rule that allows too much is proved too.
 - That a try is saved only once, with two devices, a lost reply, a restart or a correction in between.
 - The start list's size, that no two names are drawn alike (letters of different alphabets that look the same aren't caught), and that a competition is handed only to an official.
 - Which competitions are in each group of the first screen and its later pages, and their order (src/first_screen.tests). One whose date or stage changes while someone goes from page to page may be on two of their pages, or on none.
 - Everything on the screens, including that a jump-off offers no control that it would refuse, and the history's wording.
 - That no route shows an outsider an email address or an athlete's account (src/access.tests). That includes the routes which the proofs leave out, and any that are added. No table is `Private`, since the cards are public.
-- The largest competition, of 60 athletes at 40 heights and then a jump-off between 59, and a list of 1,000 competitions, through the built server (test/largest.py).
+- The largest competition, of 60 athletes at 40 heights and then a jump-off between 59, with its results sheets, and a list of 1,000 competitions, through the built server (test/largest.py).
 
 ## Reading the code
 Start with src/jumper.stet, src/card.stet, src/jump_off.stet and src/ranking.stet, which are the sport's rules as plain functions. src/state.stet is what's saved, src/rules.stet is what every save has to follow, and src/access.stet says who may do what. The page is in site/src/, where competition_screen.stet is the main screen.
