@@ -11,7 +11,9 @@ Open http://127.0.0.1:8081, sign in with those, and choose **Load a practice com
 Anyone can join, with a code that's mailed to them. Under People, officials invite members and disable them, and admins make officials. Admins can demote or disable each other.
 
 ## What's proved
-`stet prove` shows these for every input.
+`stet prove` shows these for every input. They stop at what the server sends, so nothing on a screen is proved.
+
+An *entry* is a raise, a try, a pass, a retirement, the start of a jump-off or the end. A *correction* is the official's removal of one. A *choice* is the official bringing an athlete forward to jump next. The *board* is what the server sends for a competition's screen.
 
 **The main competition** (src/jumper.stet, src/card.stet, src/ranking.stet)
 - An athlete is out exactly when their last three tries were misses, at whatever heights, and takes no try after that. A pass gives no tries back.
@@ -33,35 +35,42 @@ Anyone can join, with a code that's mailed to them. Under People, officials invi
 
 **From what's saved to what's served** (src/transcript.stet, src/state.stet, src/board.stet)
 - A competition's card has just its saved athletes, and shows just what its saved entries say. There's a card only if each entry was allowed in its turn.
-- The board has one line for each athlete, in order of place and then of the start list. It has their own name, place, result, best height, counts of misses and tries left, and says whether they're out or still to jump. Its bar and its rounds' heights are the card's, and it says that a jump-off may be started exactly when the rules allow one. Whoever asks for it, its calls are the card's with the saved choice first, and each is of someone who is still to jump at the bar's height, or in the jump-off's round.
+- The board has one line for each athlete, in order of place and then of the start list. It has their own name, place, result, best height, counts of misses and tries left, and says whether they're out or still to jump.
+- The board has the right height for the bar and for each round of a jump-off, and offers a jump-off exactly when the rules allow one.
+- Whoever asks for the board, it calls the same tries, in the order above. Each is by someone who is still to jump at the bar's height, or in the jump-off's round. The name and the tries left that are shown with a call are only tested.
 - The leaders that are listed for a competition are just those in first place.
 
-These stop at what the server sends. They leave out the letters in a cell, the main competition's columns, the height on the first screen and every sentence.
-
 **Entering something** (src/scoring.stet, src/passes.stet)
-- A raise, a try, a pass, a retirement, the start of a jump-off or the end is accepted exactly when the right person sends it, the rules allow it and it comes with the competition's present count of corrections. It saves that one entry, as theirs. The board has that count, and that the page sends the one from when the button was pressed is only tested. A try also needs its right number at that height, or in a jump-off its round and that round's height. A pass has to be for the bar's height or a planned one.
+- An entry is accepted exactly when the right person sends it, the rules allow it and it's up to date. It's saved as theirs, and no other entry changes. A pass has to be for the bar's height or a planned one.
+- To be up to date, it has to say how many corrections the competition has had, which the board gives. A try also has to say which it is at that height, or in a jump-off its round and that round's height. That the page sends what it showed when the button was pressed is only tested.
 - A pass can be taken back exactly until the bar reaches it, a jump-off starts or the competition is ended, and no other entry goes with it. That doesn't count as a correction.
-- A correction removes one entry, and adds one to that competition's count alone. It's accepted exactly when the official sends it, no jump-off locks that entry, and the entries that are left follow the rules. A jump-off locks everything from before it, its start once it has another entry, and a round's entries once a later round has one.
-- Bringing an athlete forward is accepted exactly when the official sends it for a try that could be recorded, and changes no entry. The choice ends at that athlete's try, their pass of the bar's height, their retirement, a rival's retirement that wins them a jump-off, or the end, and at no other entry. A correction ends it just if it removes one of their tries or the latest raise, or undoes their round of a jump-off, and never makes one. What an opening height does to it is only tested.
-- Choosing an opening height needs the present count too, and adds nothing but that athlete's passes for lower heights. That it adds all of them is only tested.
+- A correction removes one entry, and is counted for that competition alone. It's accepted exactly when the official sends it, no jump-off locks that entry, and the entries that are left follow the rules. A jump-off locks everything from before it, its start once it has another entry, and a round's entries once a later round has one.
+- A choice is accepted exactly when the official makes it for a try that could be recorded, and changes no entry.
+- A choice is ended by these entries and no others: that athlete's try, their pass of the bar's height, their retirement, a rival's retirement that wins them a jump-off, and the end. A correction ends it exactly when it removes one of their tries or the latest raise, or undoes their round of a jump-off. No correction makes a choice.
+- Choosing an opening height has to be up to date too, and adds nothing but that athlete's passes for lower heights. That it adds all of them, and what it does to a choice, are only tested.
 
 **The results sheet** (src/sheet.stet)
-- There's one exactly when the competition has started and is over. Under its headings it has a row for each of the board's lines, in that order, with that line's name, place, result and letters. Every row has as many cells as the headings. What the headings say, and the club, email and counts of misses, are only tested.
-- Whatever its cells hold, the CSV reads back as just those rows and cells, apart from added apostrophes, and no cell begins with a formula. What counts as one is as Stet's csv library defines it. That a formula behind leading spaces is marked too is only tested, and no test opens a real spreadsheet.
+- There's one exactly when the board says that the competition is over.
+- It has a row for each athlete, with the same order, name, place, result and letters as the board. Every row has as many cells as the headings. What the headings say, and the email and counts of misses, are only tested.
+- Whatever its cells hold, the file reads back as just those rows and cells, apart from added apostrophes.
+- No cell begins with what Stet's csv library takes for a formula. That leaves out a formula behind spaces. Marking one at the start of a name or a club is only tested, and one further in, as in `Ann; =A1`, isn't marked. No test opens a real spreadsheet.
 
-**Whatever mutation is called,** even one that's added later (src/rules.stet)
+**Every change that's saved,** even by code that's added later (src/rules.stet)
 - Only the athlete or the official enters a pass or a retirement, and only the official enters anything else. No entry is rewritten, and only the official removes one, apart from an athlete's own pass.
 - A pass is saved only for the bar's height or a planned one, and never for one that the bar has left. Only the official removes one that the bar has reached.
-- Only its official changes a competition or its start list, apart from an admin handing it over, and members withdrawing or, while entries are open, entering themselves.
+- Only its official changes a competition or its start list, apart from an admin handing it over, and members withdrawing or, if the official allows it, entering themselves.
 - Only its official brings an athlete forward, and only they or that athlete can end the choice, unless the same change leaves the competition over.
-- Removing an entry counts as a correction, unless it's a pass that the bar hasn't reached. That count never comes down.
+- Removing an entry counts as a correction, unless it's a pass that the bar hasn't reached. The count of corrections never comes down.
 - While the bar is set, no athlete is added, moved or removed, unless the whole competition is deleted. The official can unset it, by removing every raise.
 
 **Who can learn what** (src/privacy.stet)
 - Which accounts other athletes have makes no difference to what a visitor or a member is sent, refusals included. That's proved of the board, the history, the set-up, the results sheet's rows and each competition in the list, and of the answer to entering, withdrawing, passing, taking back a pass and retiring. It's about one call at a time, and not about timing. The history does say when an athlete made an entry themselves, which shows that they have some account.
 - Only src/people.stet and the sign-in code can look up an account, which is where an email address is. The compiler checks that, by package.stet. No address makes any difference to the rows of a visitor's or a member's results sheet. That the rest of those files give an address to nobody but officials is only tested.
 
-All but the first two groups take Stet's store and its sign-in on trust, including that a new entry's id sorts after the earlier ones. No proof says that a call won't panic.
+**What the proofs leave out**
+- When a competition counts as over is proved only for a jump-off. That any other is over just when it has been ended, or everyone is out or has retired, is only tested. The sheet and the final result both depend on that.
+- On the board and the sheet alike, these are only tested: the letters in a cell, which heights have a column, clubs, and writing a height as 1.55. So are every forecast and sentence, and the height on the first screen.
+- All but the first two groups take Stet's store and its sign-in on trust, including that entries are kept in the order that they were made. No proof says that a call won't panic.
 
 ## What's checked on every save
 A change that breaks one of these is refused. They aren't proved.
