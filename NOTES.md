@@ -1,8 +1,5 @@
 # Notes
 
-## Open questions
-- Should clubs get the athletes' email addresses in the results sheet? Its ticket lets anyone download it and gives it an "Email" column, but only officials and admins may see addresses. For now that rule wins: a visitor's or a member's sheet has the column, with every cell empty, even their own. Any official or admin gets the addresses, whoever's competition it is.
-
 ## Rules that always hold
 Who may do what:
 - Anyone may see every competition and its card, with its athletes' names and clubs, and needs no account. Only officials and admins see email addresses, or which account an athlete has.
@@ -84,4 +81,5 @@ The results sheet:
 - It has a row of headings, and then the athletes in order of place and then of the start list.
 - Its columns are Place, Name, Club, Email, Result, each height that the bar stood at in the main competition, Misses at best, Misses up to it, and each jump-off round that the card shows, as in "Round 1 at 1.55".
 - A shared place is a plain number. With no height, the result is NM, and the place and both counts are empty. Email is empty for an athlete with no account.
+- A visitor's or a member's sheet has the Email column with every cell empty, even their own. Any official or admin gets the addresses, whoever's competition it is.
 - A name or a club gets an apostrophe in front if a spreadsheet would run it as a formula, or would turn it into another value, as it would +44 123 or 007. A formula behind leading spaces gets two. One after a comma, a semicolon, a tab or a line break inside the cell gets an apostrophe too, since a spreadsheet that's set to another separator would start a cell there. The card shows them as they were typed.
