@@ -92,3 +92,60 @@ test "a double click or tap doesn't get past the stop" with scenarios, test_tabs
     expect_no_stop(meet, tab, "Bo")
   })
 }
+
+fn go_back_slowly(tab: BrowserTab) {
+  tab.set_network(:late_request(2s), only: "/_calls/history/get")
+  tab.back()
+}
+
+test "a pass that's shown late after the browser's Back stops the next mark"
+    with scenarios, test_tabs {
+  play(() => {
+    meet = started_meet()
+    tab = officials_tab(meet)
+    tab.click("Set-up")
+    wait(2s)
+    if each(false, true) {
+      go_back_slowly(tab)
+      ann_passes(meet)
+    } else {
+      ann_passes(meet)
+      tab.set_network(:offline)
+      tab.back()
+    }
+
+    expect call_order(tab)[0] == "Ann"
+    tab.set_network(:ok)
+    wait(8s)
+    expect_one_stop(meet, tab)
+  })
+}
+
+test "going Back stops nothing if nobody has passed" with scenarios, test_tabs {
+  play(() => {
+    meet = started_meet()
+    tab = officials_tab(meet)
+    tab.click("Set-up")
+    wait(2s)
+    go_back_slowly(tab)
+    wait(8s)
+    expect_no_stop(meet, tab, "Ann")
+  })
+}
+
+test "nothing is stopped on a screen that calls the next athlete from the start"
+    with scenarios, test_tabs {
+  play(() => {
+    meet = started_meet()
+    tab = officials_tab(meet)
+    has_shown_pass = each(false, true)
+    if not has_shown_pass { tab.click("Set-up") }
+    ann_passes(meet)
+    wait(2s)
+    if has_shown_pass { tab.click("Set-up") }
+    if has_shown_pass and each(false, true) { tab.back() } else { tab.click("Go to the card") }
+    expect call_order(tab)[0] == "Bo"
+    wait(2s)
+    expect_no_stop(meet, tab, "Bo")
+  })
+}
