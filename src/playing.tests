@@ -31,7 +31,7 @@ const names: List<UserName> = ["Fay", "Bo", "Ed", "Ann", "Di", "Cy"]
 // Every even height from 1.50 is planned.
 const plan: Plan = Plan.of(List.filled_by(40, i => Height(150 + 2 * i))) else panic("it rises")
 
-type Move =
+pub type Move =
   | enter(Event)
   | take_back(athlete_id: Text, height: Height)
   | come_in_at(athlete_id: Text, height: Height)
@@ -116,7 +116,7 @@ fn close_finish(edit rng: Rng, blank: Paper) -> List<Event> {
 }
 
 // Returns none if the move has to be refused.
-fn after_move(paper: Paper, move: Move) -> Paper? {
+pub fn after_move(paper: Paper, move: Move) -> Paper? {
   match move {
     :enter(event) => paper.after(event)
     :remove(position) => paper.without(position)
@@ -205,7 +205,7 @@ fn expect_same(shown: Board, paper: Paper) {
 }
 
 // The try that an athlete would take next, if they're called.
-fn next_turn(paper: Paper, athlete_id: Str, corrections: Int) -> Turn {
+pub fn next_turn(paper: Paper, athlete_id: Str, corrections: Int) -> Turn {
   rounds = paper.jump_off().heights
   if rounds.last() is some(height) {
     return Turn { athlete_id, height, number: 1, corrections, round: Int(rounds.size) }
@@ -345,7 +345,7 @@ fn play_out(seed: Int, is_close: Bool) -> Text {
 }
 
 // The call that the page would make for this move.
-fn call_for(id: Str, paper: Paper, corrections: Int, move: Move) -> calls.ExportCall<()> {
+pub fn call_for(id: Str, paper: Paper, corrections: Int, move: Move) -> calls.ExportCall<()> {
   match move {
     :enter(:raise(height)) => Server.scoring.raise(id, corrections, height)
     :enter(:attempt(athlete_id, height, outcome)) => {
@@ -372,7 +372,7 @@ fn call_for(id: Str, paper: Paper, corrections: Int, move: Move) -> calls.Export
 }
 
 // The athlete who may make this move for themselves, if it's one of those.
-fn Move.own_choice_of(self) -> Str? {
+pub fn Move.own_choice_of(self) -> Str? {
   if self is :enter(:pass(id, _) | :retire(id) | :jump_off(id, _, :retired))
       | :take_back(id, _)
       | :come_in_at(id, _) {
@@ -383,7 +383,7 @@ fn Move.own_choice_of(self) -> Str? {
 }
 
 // A competition of four, and its paper. Fay is first in the start order, and has an account.
-fn new_competition(official: TestClient, fay: TestClient) -> (Text, Paper) {
+pub fn new_competition(official: TestClient, fay: TestClient) -> (Text, Paper) {
   id = official.send(Server.competitions.create(Details {
     ..details("Final"),
     heights: PlanText(heights.plan_text(plan)),
@@ -454,7 +454,7 @@ fn play_on_server(seed: Int, is_close: Bool) {
   expect told.map(it => it.is_locked) == List.filled_by(told.size, i => paper.is_locked(i))
 }
 
-fn finish_closely(edit rng: Rng, official: TestClient, id: Str, blank: Paper) -> Paper {
+pub fn finish_closely(edit rng: Rng, official: TestClient, id: Str, blank: Paper) -> Paper {
   var paper = copy blank
   for event in close_finish(edit rng, blank) {
     official.send(call_for(id, paper, 0, :enter(event)))
