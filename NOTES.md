@@ -26,6 +26,7 @@ A jump-off:
 Both:
 - A pass for a height that the bar has left is refused.
 - Every screen that's up to date calls the same athlete, who is still to jump at the bar's height, or in the jump-off's round.
+- If something done elsewhere changes the try that the official's screen calls, their next mark is stopped once, whatever that screen was saving or loading, since it may have been meant for the earlier one.
 - A try is recorded once, however many times or from however many devices it's sent.
 - Nothing that was pressed before a correction was shown is saved after it as an entry on that card.
 - A correction never leaves a card that breaks these rules.
@@ -45,7 +46,10 @@ The results sheet:
 - The official can choose any try that's still to be taken at the bar's height. That athlete is called first, and the others follow in their usual order. A new choice replaces the last. It isn't an entry, so it's in neither the history nor Undo, and changes no place.
 - A choice ends when that try is recorded, the athlete passes the height or retires, the competition ends, one of the athlete's tries or the latest raise is removed, or its round of a jump-off is undone. No correction brings it back. It outlasts any other correction, a reload and a restart.
 - A choice is refused from a screen that hasn't shown the latest correction, so that a late copy can't bring back one that has ended.
-- If something done elsewhere changes which try is called, the official's next mark is stopped once, since it may have been meant for the earlier one. Their own choice doesn't stop it, on any of their devices. No mark can be pressed while a choice is being saved.
+- What the official does on a screen doesn't stop their next mark there, and nor does their choice, on any of their devices. Their other devices are otherwise "elsewhere", and a correction on one always stops it. A mark that the server refuses counts as the stop, and a double click or tap is stopped as one press.
+- A change that comes while the screen is saving stops the next mark if another try is then called than the official's own act would have led to. During a correction, so does any new mark on the line of the athlete who was called, or of the one who is being corrected.
+- There's nothing to stop on a screen that calls the new try from the start, or after the official has chosen who jumps, or has brought the marks back by a raise, a correction or a jump-off. Back starts with what the screen last called, however briefly.
+- No mark can be pressed while a choice is being saved.
 - The planned heights are a guide, and the official may raise the bar to any greater height. A pass is for the bar's height or a planned one.
 - Choosing an opening height passes each planned height below it. If the official adds another height, the athlete is called for that one.
 - A pass gives up the rest of that height, even after a miss.

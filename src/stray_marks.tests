@@ -159,6 +159,78 @@ test "nothing is stopped on a screen that calls the next athlete from the start"
   })
 }
 
+test "a mark that the server refuses is the one stop" with scenarios, test_tabs {
+  play(() => {
+    meet = started_meet()
+    tab = officials_tab(meet)
+    tab.set_network(:late_request(1s), only: "/_calls/scoring/record")
+    tab.click("Missed")
+    ann_passes(meet)
+    wait(4s)
+    expect tab.is_visible("Ann has already passed 1.50.")
+    expect_no_stop(meet, tab, "Bo")
+  })
+}
+
+test "a pass that the athlete entered first stops the next mark, though the official's was refused"
+    with scenarios, test_tabs {
+  play(() => {
+    meet = started_meet()
+    tab = officials_tab(meet)
+    pass_slowly(tab, "Ann", ["Pass 1.50 now", "Pass this height"])
+    ann_passes(meet)
+    wait(8s)
+    expect_one_stop(meet, tab)
+  })
+}
+
+test "the stop waits for the next mark, unless the official chooses who jumps or raises the bar"
+    with scenarios, test_tabs {
+  play(() => {
+    meet = started_meet()
+    tab = officials_tab(meet)
+    ann_passes(meet)
+    wait(2s)
+    match each("passes ahead", "is leaving", "chooses", "raises") {
+      "passes ahead" => {
+        pass_slowly(tab, "Cy", ["Pass 1.60"])
+        wait(1h)
+        expect_one_stop(meet, tab)
+      }
+      "is leaving" => {
+        tab.set_network(:late_request(1s), only: "/_calls/competitions/setup")
+        tab.click("Set-up")
+        tab.press("x")
+        wait(4s)
+        expect meet.history().size == 2
+      }
+      "chooses" => {
+        tab.click("Let Cy jump now")
+        expect_no_stop(meet, tab, "Cy")
+      }
+      else => {
+        for id in [meet.bo_id, meet.cy_id] { meet.jump(id, 150, "O") }
+        wait(2s)
+        for target in ["Raise the bar", "Missed"] { tab.click(target) }
+        expect told(meet).last() == "Ann missed 1.55 on the 1st try"
+      }
+    }
+  })
+}
+
+test "the official's acts stop nothing when several wait to be saved" with scenarios, test_tabs {
+  play(() => {
+    meet = started_meet()
+    tab = officials_tab(meet)
+    tab.set_network(each(:late_request(1s), :late_reply(1s), :lost_request(2), :lost_reply(1)))
+    tab.click("Cleared")
+    open_choices(tab, "Bo")
+    for target in ["Pass 1.50 now", "Pass this height", "Done"] { tab.click(target) }
+    wait(20s)
+    expect_no_stop(meet, tab, "Cy")
+  })
+}
+
 // Anything that the official or an athlete can do, on the official's screen or elsewhere.
 type Act = move(Move) | choose(athlete_id: Text)
 

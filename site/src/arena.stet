@@ -5,6 +5,7 @@ import ../../share/words
 import ../../src/board { Board, Call }
 import ../../src/scoring
 import ./card_table { Place }
+import ./marking
 
 // `children` are the official's controls.
 pub view Arena(board: Board, children: view()) {
@@ -106,7 +107,10 @@ view Queue(id: Text, waiting: [Call], may_choose: Bool) {
               aria-label="Let {call.name} jump now"
               on.click={
                 // allow(unchecked-edit): The queue keeps changing, and each button names its athlete.
-                await Server.scoring.bring_forward(id, Seen.of(call.turn))
+                await marking.save(
+                  :chose(call.turn.athlete_id),
+                  () => await Server.scoring.bring_forward(id, Seen.of(call.turn)),
+                )
               }
             >
               <Waiting call={call}/>

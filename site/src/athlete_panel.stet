@@ -7,6 +7,7 @@ import ../../src/lines { Line }
 import ../../src/passes
 import ../../src/start_list
 import ./layout { Field }
+import ./marking
 
 pub view AthletePanel(board: Board) {
   if board.lines.first_where(it => it.id == board.viewer.athlete_id) is some(line) {
@@ -116,10 +117,7 @@ pub view Choices(board: Board, line: Line) {
       </button>
     }
     if line.best is none and line.tries_left == 3 and @openings.size > 1 {
-      <form
-        class="row"
-        on.submit={await Server.passes.come_in_at(board.id, board.corrections, line.id, form)}
-      >
+      <form class="row" on.submit={await come_in_at(board.id, board.corrections, line.id, form)}>
         <div>
           // It starts blank, since the first height changes whenever the bar moves.
           <select name="height" aria-label="Opening height" required>
@@ -159,13 +157,23 @@ view PassToggle(board: Board, line: Line, height: Height) {
   </button>
 }
 
+fn come_in_at(take id: Text, corrections: Int, take athlete_id: Text, height: Height) {
+  await marking.save(
+    :left_height(athlete_id),
+    () => await Server.passes.come_in_at(id, corrections, athlete_id, height),
+  )
+}
+
 // These take their own copies, so that the answer is about what was asked, even if the bar has
 // moved or the card has been corrected.
 fn pass_now(take id: Text, corrections: Int, take line: Line, height: Height) {
   saved = line.tries_left.with_noun("try", "tries")
   detail: Text = "{line.name} can't jump at this height again, and keeps {saved} for a greater one."
   if await dialog.confirm("Pass {metres(height)}?", detail: detail, accept: "Pass this height") {
-    await Server.passes.pass(id, corrections, line.id, height)
+    await marking.save(
+      :left_height(line.id),
+      () => await Server.passes.pass(id, corrections, line.id, height),
+    )
   }
 }
 
@@ -177,7 +185,10 @@ fn retire(take id: Text, corrections: Int, take line: Line) {
     accept: "Yes, retire",
     is_destructive: true,
   ) {
-    await Server.passes.retire(id, corrections, line.id)
+    await marking.save(
+      :left_height(line.id),
+      () => await Server.passes.retire(id, corrections, line.id),
+    )
   }
 }
 

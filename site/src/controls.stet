@@ -10,20 +10,12 @@ import ../../src/history { Told }
 import ../../src/scoring { Mark }
 import ./athlete_panel { Choices, has_choices }
 import ./history_views { remove_entry }
+import ./marking
 
 pub view Controls(board: Board) {
-  var choices = 0
-
-  // The buttons start over at each choice, which is the official's own, whatever device it's made
-  // on. So it doesn't stop their next press, as other changes to the call do.
-  task count_choices {
-    restart on board.brought_forward
-
-    if board.brought_forward is not none { @choices += 1 }
-  }
-
+  <marking.WatchCalls board={board}/>
   if board.calls.first() is some(called) {
-    <MarkButtons id={board.id} call={called} key={@choices}/>
+    <MarkButtons board={board} call={called}/>
   } else if board.lines.is_empty() {
     <div><a class="button" href="/competitions/{board.id}/setup">"Add athletes"</a></div>
   } else if board.stage is not :finished {
@@ -31,7 +23,12 @@ pub view Controls(board: Board) {
   } else if board.may_start_jump_off {
     <button
       class="start-jump-off"
-      on.click={await Server.scoring.start_jump_off(board.id, board.corrections)}
+      on.click={
+        await marking.save(
+          :set_bar,
+          () => await Server.scoring.start_jump_off(board.id, board.corrections),
+        )
+      }
     >
       "Start a jump-off"
     </button>
@@ -61,28 +58,18 @@ pub fn mark_commands() -> List<shortcuts.Command<Mark>> {
 // A key presses the button, so that it gets the same guard against a second press.
 pub fn press_mark(mark: Mark) { Window.click_match(".marks-to-enter .{mark.name}", 0) }
 
-// If an athlete's own pass changes who is called, the next press is stopped, since it may have been
-// meant for them.
-view MarkButtons(id: Text, call: Call) {
-  live decision = calls.deciding_on(call.turn)
-
+view MarkButtons(board: Board, call: Call) {
   // Until a choice is saved, a press would go to the athlete who was called before it.
   live is_choosing = not Server.scoring.bring_forward.pending.is_empty()
-
-  action record(mark: Mark) {
-    skip if running
-
-    await Server.scoring.record(id, @decision.seen, mark)
-  }
 
   <div class="marks-to-enter" class.has-no-pass={call.turn.round is not none}>
     for mark in Mark.all if mark is not :passed or call.turn.round is none {
       <button
         class={mark.name}
         aria-label={mark_label(mark)}
-        aria-busy={if record.running { true }}
+        aria-busy={if marking.record.running { true }}
         disabled={@is_choosing}
-        on.click={record(mark)}
+        on.click={marking.press(board, call.turn, mark, event)}
       >
         {mark_label(mark)}
         <span class="wide-only"><shortcuts.KeyCaps keys={mark_key(mark)}/></span>
@@ -99,7 +86,10 @@ view RaiseForm(board: Board) {
     on.submit={
       height = heights.parse(@typed)
         else fail calls.invalid("Enter a height from 0.50 to 3.00, such as 1.85.")
-      await Server.scoring.raise(board.id, board.corrections, height)
+      await marking.save(
+        :set_bar,
+        () => await Server.scoring.raise(board.id, board.corrections, height),
+      )
     }
   >
     <div class="input">

@@ -5,6 +5,7 @@ import widgets/dialog
 import ../../src/history { History, Told }
 import ../../src/scoring
 import ./layout { Shell }
+import ./marking
 
 view HistoryScreen(id: Text) at "/competitions/{id}/history" in Shell {
   live history = await Server.history.get(id, none)
@@ -62,6 +63,6 @@ pub fn remove_entry(take id: Text, take told: Told) {
     accept: "Remove it",
     is_destructive: true,
   ) {
-    await Server.scoring.remove(id, told.id)
+    await marking.save(:removed_entry, () => await Server.scoring.remove(id, told.id))
   }
 }

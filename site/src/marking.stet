@@ -1,0 +1,78 @@
+// Sees that a mark goes to the try that it was meant for. What it knows is kept here and not in a
+// view, since after the browser's Back a screen starts over when its fresh results come.
+import calls { Seen }
+import router
+import ../../src/board { Board }
+import ../../src/scoring { Mark, Turn }
+import ./call_watch { Act, CallWatch }
+
+data Press { mark: Mark, at: MonotonicTime }
+
+// This is none until the official's screen has shown a board.
+var watch: CallWatch? = none
+var acts_being_saved = 0
+var last_stopped: Press? = none
+
+task start_over_on_another_screen {
+  restart on router.shown_url()
+
+  @watch = none
+}
+
+// Draw this wherever marks can be pressed.
+pub view WatchCalls(board: Board) {
+  task follow {
+    restart on board, @acts_being_saved, @watch is none
+
+    // A board that comes with the answer to a save has to wait until that act has been noted.
+    if @acts_being_saved == 0 or @watch is none { see(board) }
+  }
+}
+
+fn see(board: Board) {
+  if edit @watch is some(known) { known.see(board) } else { @watch = CallWatch(board) }
+}
+
+// Put this round any save that can change the call, or it's taken to have been made elsewhere.
+pub fn save(take act: Act, call: fn() fails calls.CallError) {
+  @acts_being_saved += 1
+  on_exit(() => @acts_being_saved -= 1)
+  await call()
+  if edit @watch is some(known) { known.note(act) }
+}
+
+// Gives the mark to the try that's called, unless something done elsewhere has changed that.
+pub fn press(board: Board, turn: Turn, mark: Mark, event: PointerEvent) {
+  if record.running { return }
+
+  // The rest of a double click or tap is no second look, so it gets the same answer.
+  now = Clock.monotonic()
+  is_repeat = (event.click_count > 1 or event.touch) and is_double(@last_stopped, mark, now)
+  see(board)
+  if is_repeat or @watch?.is_in_doubt == true {
+    @watch = CallWatch(board)
+    if not is_repeat { @last_stopped = Press { mark, at: now } }
+    fail calls.invalid(
+      "That wasn't saved, because this has changed since you opened it. Please check it and try again."
+    )
+  }
+
+  record(board.id, turn, mark)
+}
+
+fn is_double(earlier: Press?, mark: Mark, now: MonotonicTime) -> Bool {
+  earlier is some(first) and first.mark == mark and now - first.at <= 500ms
+}
+
+pub action record(id: Text, turn: Turn, mark: Mark) {
+  skip if running
+
+  act: Act = if mark is :missed { :missed(turn.athlete_id) } else { :left_height(turn.athlete_id) }
+
+  // allow(unchecked-edit): `press` has asked the watch, which sees changes that deciding_on misses.
+  await save(act, () => await Server.scoring.record(id, Seen.of(turn), mark)) catch error {
+    // The server has stopped this mark, so the next needn't be.
+    if error.kind is :invalid { @watch = none }
+    fail error
+  }
+}
