@@ -1,4 +1,5 @@
 // The official is told of a mark that's dropped because the last is still being saved.
+import random
 import test_tabs { BrowserTab, css }
 import server/scenarios { wait }
 import ./main { play }
@@ -12,11 +13,13 @@ fn slow_tab(meet: Meet, delay: Duration) -> BrowserTab {
   tab
 }
 
-fn message(mark: Str) -> Text {
-  "“{mark}” wasn't saved, because the last mark was still being saved. Check the card."
+fn message(mark: Str, saving: Str = "the last mark") -> Text {
+  "“{mark}” wasn't saved, because {saving} was still being saved. Check the card."
 }
 
-fn messages(tab: BrowserTab) -> List<Text> { tab.texts(css("[data-kind=error]")) }
+fn messages(tab: BrowserTab) -> List<Text> {
+  tab.texts(css("[data-kind=error]")).map(it => it.replace(" ×", ""))
+}
 
 fn at_bar(tab: BrowserTab) -> List<Text> {
   tab.texts(css("#card .name, #card td.at-bar")).chunks(2).map(it => it.join(""))
@@ -52,4 +55,70 @@ test "a double click on a slow mark saves it once, with no message" with scenari
     wait(3s)
     expect at_bar(tab) == ["AnnX", "Bo", "Cy"] and messages(tab).is_empty()
   })
+}
+
+table Button | label: Str | key: Str {
+  cleared    | "Cleared"  | "o"
+  missed     | "Missed"   | "x"
+  passed     | "Passed"   | "p"
+}
+
+type Way = key | click | enter | tap
+
+fn press(tab: BrowserTab, button: Button, way: Way) {
+  match way {
+    :key => tab.press(button.key)
+    :click => tab.click(button.label)
+    :enter => tab.press_in(button.label, "enter")
+    :tap => tab.tap(button.label)
+  }
+}
+
+// Starts a save that takes several seconds, and presses four marks meanwhile. No three are within
+// half a second.
+fn press_during_a_save(seed: Int, ways: [Way]) {
+  var rng = random.new(seed)
+  (meet, is_choice) = (started_meet(), seed % 3 == 2)
+  tab = meet.olga.open_tab("/competitions/{meet.id}")
+  tab.set_network(:lost_request(3), only: "/_calls/scoring/")
+  var last: Button? = none
+  if is_choice {
+    tab.click("Let Cy jump now")
+  } else {
+    last = Button.all[rng.below(3)]
+    press(tab, last else panic("it's set"), ways[rng.below(ways.size)])
+  }
+
+  var expected = List<Text>()
+  for i in 0..4 {
+    (button, is_quick) = (Button.all[rng.below(3)], i % 2 == 0 and rng.chance(0.7))
+    wait(if is_quick { 200ms } else { 600ms })
+    press(tab, button, ways[rng.below(ways.size)])
+    if not is_quick or button != last {
+      expected.push(
+        if is_choice {
+          message(button.label, saving: "your choice of who jumps")
+        } else {
+          message(button.label)
+        }
+      )
+    }
+
+    last = button
+  }
+
+  wait(30s)
+  expect meet.history().size == if is_choice { 1 } else { 2 }
+  expect messages(tab).sorted() == expected.sorted()
+}
+
+test "every mark that's dropped is named, unless it's a double press" with scenarios, test_tabs {
+  set_time_limit(2m)
+  play(() => press_during_a_save(each(0..30), [:key, :click, :enter]))
+}
+
+// Chromium runs this one.
+test "every tap that's dropped is named, unless it's a double press" with scenarios, test_tabs {
+  set_time_limit(2m)
+  play(() => press_during_a_save(each(0..6), [:tap]))
 }
