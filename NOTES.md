@@ -27,6 +27,7 @@ Both:
 - A pass for a height that the bar has left is refused.
 - Every screen that's up to date calls the same athlete, who is still to jump at the bar's height, or in the jump-off's round.
 - If something done elsewhere changes the try that the official's screen calls, their next mark is stopped once, whatever that screen was saving or loading, since it may have been meant for the earlier one.
+- An official is told of a mark that was dropped because the last was being saved, unless it's a double press.
 - A try is recorded once, however many times or from however many devices it's sent.
 - Nothing that was pressed before a correction was shown is saved after it as an entry on that card.
 - A correction never leaves a card that breaks these rules.
@@ -49,7 +50,7 @@ The results sheet:
 - What the official does on a screen doesn't stop their next mark there, and nor does their choice, on any of their devices. Their other devices are otherwise "elsewhere", and a correction on one always stops it. A mark that the server refuses counts as the stop, and a double click or tap is stopped as one press.
 - A change that comes while the screen is saving stops the next mark if another try is then called than the official's own act would have led to. During a correction, so does any new mark on the line of the athlete who was called, or of the one who is being corrected.
 - There's nothing to stop on a screen that calls the new try from the start, or after the official has chosen who jumps, or has brought the marks back by a raise, a correction or a jump-off. Back starts with what the screen last called, however briefly.
-- No mark can be pressed while a choice is being saved.
+- A mark that's pressed while the last mark or a choice is being saved saves nothing. A message names it and says to check the card, and stays until it's dismissed. The same mark again within half a second is a double press, and gets none.
 - The planned heights are a guide, and the official may raise the bar to any greater height. A pass is for the bar's height or a planned one.
 - Choosing an opening height passes each planned height below it. If the official adds another height, the athlete is called for that one.
 - A pass gives up the rest of that height, even after a miss.

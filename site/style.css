@@ -20,6 +20,9 @@ fieldset[name=code] { display: contents }
   --tint: color-mix(in srgb, var(--primary) 9%, var(--background));
 }
 
+/* At the foot of a phone, messages that stay would cover the marks, or be hidden by a refusal. */
+.toasts { --toasts-inset: .5rem .5rem auto auto }
+
 .facts, .legend { display: flex; flex-wrap: wrap; gap: .25rem 1.25rem }
 .facts > span, .legend > span { display: inline-flex; align-items: center; gap: .4rem }
 h1 .badge { vertical-align: middle }

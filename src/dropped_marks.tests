@@ -122,3 +122,14 @@ test "every tap that's dropped is named, unless it's a double press" with scenar
   set_time_limit(2m)
   play(() => press_during_a_save(each(0..6), [:tap]))
 }
+
+test "the messages leave a small phone's marks in reach" with scenarios, test_tabs {
+  play(() => {
+    tab = slow_tab(started_meet(), 1500ms)
+    tab.resize(375, 600)
+    for key in ["x", "o", "p", "o"] { tab.press(key) }
+    wait(2s)
+    (boxes, marks) = (tab.bounding_boxes(css("[data-kind=error]")), tab.bounding_box("Missed"))
+    expect boxes.size == 3 and boxes.all(it => 0.0 <= it.y and it.y + it.height < marks.y)
+  })
+}

@@ -35,12 +35,6 @@ pub view Controls(board: Board) {
   }
 }
 
-table mark_label(mark: Mark) -> Str {
-  :cleared => "Cleared"
-  :missed  => "Missed"
-  :passed  => "Passed"
-}
-
 table mark_key(mark: Mark) -> shortcuts.Keys {
   :cleared => "o"
   :missed  => "x"
@@ -50,7 +44,7 @@ table mark_key(mark: Mark) -> shortcuts.Keys {
 pub fn mark_commands() -> List<shortcuts.Command<Mark>> {
   Mark.all.map(mark => shortcuts.Command {
     id: mark,
-    label: mark_label(mark),
+    label: marking.label(mark),
     keys: mark_key(mark),
   })
 }
@@ -58,20 +52,17 @@ pub fn mark_commands() -> List<shortcuts.Command<Mark>> {
 // A key presses the button, so that it gets the same guard against a second press.
 pub fn press_mark(mark: Mark) { Window.click_match(".marks-to-enter .{mark.name}", 0) }
 
+// They're only dimmed while they're busy, since a disabled button would lose a press without a word.
 view MarkButtons(board: Board, call: Call) {
-  // Until a choice is saved, a press would go to the athlete who was called before it.
-  live is_choosing = not Server.scoring.bring_forward.pending.is_empty()
-
   <div class="marks-to-enter" class.has-no-pass={call.turn.round is not none}>
     for mark in Mark.all if mark is not :passed or call.turn.round is none {
       <button
         class={mark.name}
-        aria-label={mark_label(mark)}
-        aria-busy={if marking.record.running { true }}
-        disabled={@is_choosing}
+        aria-label={marking.label(mark)}
+        aria-busy={if marking.is_busy { true }}
         on.click={marking.press(board, call.turn, mark, event)}
       >
-        {mark_label(mark)}
+        {marking.label(mark)}
         <span class="wide-only"><shortcuts.KeyCaps keys={mark_key(mark)}/></span>
       </button>
     }

@@ -2,16 +2,17 @@
 // view, since after the browser's Back a screen starts over when its fresh results come.
 import calls { Seen }
 import router
+import widgets/toasts
 import ../../src/board { Board }
 import ../../src/scoring { Mark, Turn }
 import ./call_watch { Act, CallWatch }
 
-data Press { mark: Mark, at: MonotonicTime }
+data Press { mark: Mark, at: MonotonicTime, was_stopped: Bool }
 
 // This is none until the official's screen has shown a board.
 var watch: CallWatch? = none
 var acts_being_saved = 0
-var last_stopped: Press? = none
+var last_press: Press? = none
 
 task start_over_on_another_screen {
   restart on router.shown_url()
@@ -41,30 +42,55 @@ pub fn save(take act: Act, call: fn() fails calls.CallError) {
   if edit @watch is some(known) { known.note(act) }
 }
 
-// Gives the mark to the try that's called, unless something done elsewhere has changed that.
-pub fn press(board: Board, turn: Turn, mark: Mark, event: PointerEvent) {
-  if record.running { return }
+pub table label(mark: Mark) -> Str {
+  :cleared => "Cleared"
+  :missed  => "Missed"
+  :passed  => "Passed"
+}
 
-  // The rest of a double click or tap is no second look, so it gets the same answer.
+// Until a mark or a choice is saved, the screen still calls the try that was called before it.
+pub live is_busy = record.running or not Server.scoring.bring_forward.pending.is_empty()
+
+// Gives the mark to the try that's called, or else says why not.
+pub fn press(board: Board, turn: Turn, mark: Mark, event: PointerEvent) {
   now = Clock.monotonic()
-  is_repeat = (event.click_count > 1 or event.touch) and is_double(@last_stopped, mark, now)
+  if @last_press is some(first) and first.mark == mark and now - first.at <= 500ms {
+    if @is_busy { return }
+
+    // The rest of a double click or tap is no second look.
+    if first.was_stopped and (event.click_count > 1 or event.touch) { fail call_has_changed() }
+  }
+
+  @last_press = Press { mark, at: now, was_stopped: false }
+  if @is_busy { return tell_dropped(mark) }
+
   see(board)
-  if is_repeat or @watch?.is_in_doubt == true {
+  if @watch?.is_in_doubt == true {
     @watch = CallWatch(board)
-    if not is_repeat { @last_stopped = Press { mark, at: now } }
-    fail calls.invalid(
-      "That wasn't saved, because this has changed since you opened it. Please check it and try again."
-    )
+    @last_press = Press { mark, at: now, was_stopped: true }
+    fail call_has_changed()
   }
 
   record(board.id, turn, mark)
 }
 
-fn is_double(earlier: Press?, mark: Mark, now: MonotonicTime) -> Bool {
-  earlier is some(first) and first.mark == mark and now - first.at <= 500ms
+fn call_has_changed() -> calls.CallError {
+  calls.invalid(
+    "That wasn't saved, because this has changed since you opened it. Please check it and try again."
+  )
 }
 
-pub action record(id: Text, turn: Turn, mark: Mark) {
+// A refusal's notice would end at the next press, and the official may be watching the bar.
+fn tell_dropped(mark: Mark) {
+  saving = if record.running { "the last mark" } else { "your choice of who jumps" }
+  toasts.show(
+    "“{label(mark)}” wasn't saved, because {saving} was still being saved. Check the card.",
+    kind: :error,
+    duration: 0s,
+  )
+}
+
+action record(id: Text, turn: Turn, mark: Mark) {
   skip if running
 
   act: Act = if mark is :missed { :missed(turn.athlete_id) } else { :left_height(turn.athlete_id) }
