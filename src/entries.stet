@@ -3,6 +3,7 @@
 import calls
 import server/backend { Tx }
 import ../share/heights { Height, metres }
+import ../share/words
 import ./access
 import ./card { Event, Refusal }
 import ./state { Author, Entry, State }
@@ -62,7 +63,7 @@ pub fn check(db: State, id: Str, corrections: Int, event: Event) {
   proof transcript.card_agrees(trial, db.start_order(id), db.saved_events(id), event)
   trial.apply(event) catch refusal {
     name = db.athletes.get((id, event.athlete_id() else ""))?.name
-    fail calls.invalid(explain(refusal, name else "That athlete"))
+    fail calls.invalid(explain(refusal, words.isolated(name else "That athlete")))
   }
 }
 

@@ -27,7 +27,7 @@ pub fn if_cleared(card: Card, names: Names, athlete_id: Str) -> Forecast? {
   if not overtaken.is_empty() { details.push("Overtakes {names_of(overtaken)}.") }
   if not level.is_empty() { details.push("Level with {names_of(level)}.") }
   if rivals.last_where(it => it.place < own.place) is some(nearest) {
-    details.push("Stays behind {nearest.name}, who had {advantage(nearest, own)}.")
+    details.push("Stays behind {words.isolated(nearest.name)}, who had {advantage(nearest, own)}.")
   }
 
   ordinal = words.ordinal(own.place)
@@ -37,7 +37,7 @@ pub fn if_cleared(card: Card, names: Names, athlete_id: Str) -> Forecast? {
 
 fn in_jump_off(card: Card, names: Names, athlete_id: Str, round: Int) -> Forecast? {
   cleared = try card.after(:jump_off(athlete_id, round, :cleared))
-  name = names.get(athlete_id) else panic("every athlete has a name")
+  name = words.isolated(names.get(athlete_id) else panic("every athlete has a name"))
   if cleared.is_over() {
     Forecast {
       place: "1st",
@@ -54,10 +54,11 @@ fn in_jump_off(card: Card, names: Names, athlete_id: Str, round: Int) -> Forecas
 }
 
 fn headline(own: Standing, place: Str, place_before: Int?) -> Text {
+  name = words.isolated(own.name)
   match place_before {
-    none => "A clearance would put {own.name} {place}."
-    some(earlier) if earlier == own.place => "A clearance would keep {own.name} {place}."
-    some(earlier) => "A clearance would lift {own.name} from {words.ordinal(earlier)} to {place}."
+    none => "A clearance would put {name} {place}."
+    some(earlier) if earlier == own.place => "A clearance would keep {name} {place}."
+    some(earlier) => "A clearance would lift {name} from {words.ordinal(earlier)} to {place}."
   }
 }
 
@@ -75,5 +76,5 @@ fn advantage(rival: Standing, own: Standing) -> Text {
 fn names_of(rivals: [Standing]) -> Text {
   names = rivals.map(it => it.name)
   if names.size <= 3 { return words.listed(names) }
-  "{names[0]}, {names[1]} and {names.size - 2} others"
+  "{words.isolated(names[0])}, {words.isolated(names[1])} and {names.size - 2} others"
 }

@@ -73,7 +73,7 @@ fn kind_of(event: Event) -> Kind {
 
 // `card` is as it was just before the event.
 fn tell(card: Card, names: Names, event: Event) -> Text {
-  name = names.get(event.athlete_id() else "") else ""
+  name = words.isolated(names.get(event.athlete_id() else "") else "")
   match event {
     :raise(height) if card.bar is none => "The bar was set at {metres(height)}"
     :raise(height) => "The bar went up to {metres(height)}"

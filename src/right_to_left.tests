@@ -5,13 +5,13 @@ import test_tabs { BrowserTab, css, role }
 import unicode
 import server/scenarios { wait }
 import ../share/heights { Height }
+import ../share/words
 import ./account { signed_in }
 import ./competitions
 import ./main { play }
 import ./meet { Meet, new_meet, refusal }
 import ./passes
 import ./people
-import ./scoring
 import ./start_list { Entrant }
 import ./state { UserName }
 import ./tied_final { mark, starting }
@@ -113,4 +113,17 @@ test "the set-up and the list of people keep their order" with scenarios, test_t
     tab.visit("/people")
     expect_in_order(tab)
   })
+}
+
+test "a name that can't turn anything round is written as it is" {
+  name = each("Ann", "Zoë O'Neil", "王芳", "Анна", "42")
+  expect words.isolated(name) == name
+}
+
+// A club, an account's name or an old athlete's name may have any of these.
+test "nothing in a name lets it out of its isolate" {
+  escape = each("\u{2069}", "\u{2067}", "\u{2068}\u{2069}\u{2069}", "\n", "\u{2029}")
+  shown = words.isolated("Ann{escape}{each("\u{202e}", "דנה")}")
+  inside = shown.strip_prefix("\u{2068}")?.strip_suffix("\u{2069}")
+  expect inside is some(name) and name.starts_with("Ann") and not name.contains(escape)
 }

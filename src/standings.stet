@@ -110,22 +110,22 @@ pub fn tiebreaks(placed: [Standing]) -> List<Tiebreak> {
 }
 
 fn explain(ahead: Standing, behind: Standing) -> Text {
+  (upper, lower) = (words.isolated(ahead.name), words.isolated(behind.name))
   if (ahead.progress, behind.progress) is (some(own), some(other)) {
     if other is :missed_in(round) | :retired_in(round) and own.beats(other) {
-      return "{ahead.name} is ahead of {behind.name} on round {round} of the jump-off."
+      return "{upper} is ahead of {lower} on round {round} of the jump-off."
     }
 
-    return "{ahead.name} and {behind.name} are level in the jump-off, so they share {words.ordinal(ahead.place)} place."
+    return "{upper} and {lower} are level in the jump-off, so they share {words.ordinal(ahead.place)} place."
   }
 
   (a, b) = (ahead.score, behind.score)
   height = metres(a.best)
-  both: Text =
-    "{ahead.name} and {behind.name} both had {words.misses(a.misses_at_best)} at {height}"
+  both: Text = "{upper} and {lower} both had {words.misses(a.misses_at_best)} at {height}"
   match ranking.deciding_test(a, b) {
     some(:best_height) => panic("their heights are equal")
-    some(:misses_at_best) => "{ahead.name} is ahead of {behind.name} on misses at {height}: {a.misses_at_best} against {b.misses_at_best}."
-    some(:misses_up_to_best) => "{both}. {ahead.name} is ahead on misses up to it: {a.misses_up_to_best} against {b.misses_up_to_best}."
+    some(:misses_at_best) => "{upper} is ahead of {lower} on misses at {height}: {a.misses_at_best} against {b.misses_at_best}."
+    some(:misses_up_to_best) => "{both}. {upper} is ahead on misses up to it: {a.misses_up_to_best} against {b.misses_up_to_best}."
     none => "{both} and {words.misses(a.misses_up_to_best)} up to it, so they share {words.ordinal(ahead.place)} place."
   }
 }

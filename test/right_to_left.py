@@ -144,6 +144,7 @@ def check(browser, name):
     mark(name, "missed")
     path = f"/competitions/{id}"
     expect_drawn(browser, path, ".forecast strong", "A clearance would put {} 3rd.", name)
+    expect_drawn(browser, path, ".entries p", "{} missed 1.50 on the 1st try", name)
 
     call("scoring/end", id=id, corrections=0)
     rows = csv.reader(io.StringIO(call("sheet/download", id=id), newline=""))

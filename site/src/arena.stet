@@ -40,7 +40,7 @@ view Called(call: Call) {
   } else {
     <p class="eyebrow">"Now jumping · {words.ordinal(call.turn.number)} try"</p>
   }
-  <h2>{call.name} " " <small>{call.club}</small></h2>
+  <h2><bdi>{call.name}</bdi> " " <small>{call.club}</small></h2>
   <p class="tries">
     if call.turn.round is none {
       for i in 0..3 {

@@ -168,7 +168,7 @@ fn come_in_at(take id: Text, corrections: Int, take athlete_id: Text, height: He
 // moved or the card has been corrected.
 fn pass_now(take id: Text, corrections: Int, take line: Line, height: Height) {
   saved = line.tries_left.with_noun("try", "tries")
-  detail: Text = "{line.name} can't jump at this height again, and keeps {saved} for a greater one."
+  detail: Text = "{words.isolated(line.name)} can't jump at this height again, and keeps {saved} for a greater one."
   if await dialog.confirm("Pass {metres(height)}?", detail: detail, accept: "Pass this height") {
     await marking.save(
       :left_height(line.id),
@@ -178,7 +178,8 @@ fn pass_now(take id: Text, corrections: Int, take line: Line, height: Height) {
 }
 
 fn retire(take id: Text, corrections: Int, take line: Line) {
-  detail: Text = "{line.name} takes no more jumps, and keeps any height that they've cleared."
+  detail: Text =
+    "{words.isolated(line.name)} takes no more jumps, and keeps any height that they've cleared."
   if await dialog.confirm(
     "Retire from the competition?",
     detail: detail,
@@ -194,7 +195,7 @@ fn retire(take id: Text, corrections: Int, take line: Line) {
 
 fn withdraw(take id: Text, take line: Line) {
   if await dialog.confirm(
-    "Take {line.name} off the start list?",
+    "Take {words.isolated(line.name)} off the start list?",
     accept: "Take off",
     is_destructive: true,
   ) {

@@ -3,6 +3,7 @@ import browser
 import icons { Icon }
 import extra/data_table
 import ../../share/heights { Height, metres }
+import ../../share/words
 import ../../src/board { Board }
 import ../../src/lines { Line }
 import ../../src/sheet
@@ -142,7 +143,7 @@ view Athlete(line: Line, board: Board) {
   >
     <Place line={line}/>
     <div>
-      <span class="name">{line.name}</span>
+      <bdi class="name">{line.name}</bdi>
       if board.viewer.athlete_id == line.id { <span class="badge">"You"</span> }
       <small>
         if line.best is some(best) { <span class="narrow-only best">{metres(best)}</span> }
@@ -172,7 +173,7 @@ fn note(line: Line, board: Board) -> Text {
     else => ""
   }
 
-  [state, copy line.club].filter(part => not part.is_blank()).join(" · ")
+  [state, words.isolated(line.club)].filter(part => not part.is_blank()).join(" · ")
 }
 
 // A count is marked when it's what separates the athlete from a neighbour.

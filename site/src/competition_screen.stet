@@ -2,6 +2,7 @@
 import icons { Icon }
 import locale
 import widgets/shortcuts
+import ../../share/words
 import ../../src/board { Board }
 import ../../src/card { Stage }
 import ../../src/history
@@ -52,7 +53,7 @@ view Heading(board: Board) {
       <p class="facts">
         <span><Icon name={icons.calendar}/>{locale.date(board.date)}</span>
         if not board.venue.is_blank() { <span><Icon name={icons.map_pin}/>{board.venue}</span> }
-        <span><Icon name={icons.flag}/>"Official: {board.official}"</span>
+        <span><Icon name={icons.flag}/>"Official: {words.isolated(board.official)}"</span>
       </p>
     </hgroup>
     if board.viewer.may_hand_over {

@@ -52,7 +52,8 @@ pub fn mark_commands() -> List<shortcuts.Command<Mark>> {
 // A key presses the button, so that it gets the same guard against a second press.
 pub fn press_mark(mark: Mark) { Window.click_match(".marks-to-enter .{mark.name}", 0) }
 
-// They're only dimmed while they're busy, since a disabled button would lose a press without a word.
+// They're only dimmed while they're busy, since a disabled button would lose a press without a
+// word.
 view MarkButtons(board: Board, call: Call) {
   <div class="marks-to-enter" class.has-no-pass={call.turn.round is not none}>
     for mark in Mark.all if mark is not :passed or call.turn.round is none {

@@ -3,6 +3,7 @@ import icons { Icon }
 import router
 import widgets/dialog
 import widgets/toasts
+import ../../share/words
 import ../../src/competitions { Setup }
 import ../../src/people { Person }
 import ./details_forms { DetailsEditor }
@@ -64,7 +65,7 @@ view Handover(id: Text, setup: Setup, everyone: [Person]) {
           <select name="official_id" aria-label="New official" required>
             <option value="">"Choose…"</option>
             for person in @successors {
-              <option value={person.id}>"{person.name} ({person.email})"</option>
+              <option value={person.id}>"{words.isolated(person.name)} ({person.email})"</option>
             }
           </select>
         </div>

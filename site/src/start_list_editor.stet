@@ -5,6 +5,7 @@ import text_search
 import extra/sortable { Sortable }
 import widgets/combobox
 import widgets/dialog
+import ../../share/words
 import ../../src/people { Person }
 import ../../src/start_list { Entrant, Listed }
 import ./layout { Field }
@@ -89,7 +90,7 @@ view Row(id: Text, athlete: Listed, may_remove: Bool, on.edit) {
         aria-label="Remove {@name}"
         on.click={
           if await dialog.confirm(
-            "Take {@name} off the start list?",
+            "Take {words.isolated(@name)} off the start list?",
             accept: "Take off",
             is_destructive: true,
           ) {
@@ -146,8 +147,10 @@ view AthleteEditor(id: Text, athlete: Listed, everyone: List<Person>, on.close) 
 
 view EntrantFields(edit draft: Draft<Entrant>, everyone: List<Person>, name_id: HtmlName) {
   var search = ""
-  live accounts =
-    everyone.map(it => combobox.Option { value: it.id, label: "{it.name} ({it.email})" })
+  live accounts = everyone.map(it => combobox.Option {
+    value: it.id,
+    label: "{words.isolated(it.name)} ({it.email})",
+  })
 
   <div class="pair">
     <Field label="Name" id={name_id} value={edit @draft.name} required autocomplete="off"/>
