@@ -217,3 +217,42 @@ test "names that read differently are all taken, in any script" with scenarios {
     }
   })
 }
+
+fn meet_with_mary_jo() -> Meet {
+  meet = new_meet()
+  _ = meet.olga.send(Server.start_list.add(meet.id, guest("Mary Jo")))
+  meet
+}
+
+test "a blank symbol doesn't make a name different" with scenarios {
+  play(() => {
+    name = each("Ann\u{2800}", "Ann\u{fffc}", "Mary\u{2800}Jo")
+    expect answers_to(meet_with_mary_jo(), joined("di"), UserName(name))
+      .all(it => it.starts_with("That name is already"))
+  })
+}
+
+test "a blank symbol isn't a name" with scenarios {
+  play(() => {
+    expect answers_to(meet_with_mary_jo(), joined("di"), UserName(each("\u{2800}", "\u{1d159}")))
+      .all(it => it == "That name has characters that can't be seen. Type it again.")
+  })
+}
+
+test "a name with a letter or a digit of any script is taken, by each way onto the list"
+    with scenarios {
+  play(() => {
+    (meet, di) = (meet_with_mary_jo(), joined("di"))
+    for typed in ["Ann B.", "Zoë", "O'Neil", "王芳", "Анна", "דנה כהן", "42"] {
+      name = UserName(typed)
+      di.send(
+        Server.start_list.withdraw(meet.id, di.send(Server.start_list.enter(meet.id, name, "")))
+      )
+      id = meet.olga.send(Server.start_list.add(meet.id, guest(name)))
+      _ = meet.olga.send(Server.start_list.update(meet.id, id, Edit.of(guest(name), guest("Di"))))
+      _ = meet.olga.send(Server.start_list.update(meet.id, id, Edit.of(guest("Di"), guest(name))))
+    }
+
+    expect order(meet) == "Ann Bo Cy Mary Jo Ann B. Zoë O'Neil 王芳 Анна דנה כהן 42"
+  })
+}
