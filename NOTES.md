@@ -32,6 +32,9 @@ Both:
 - Nothing that was pressed before a correction was shown is saved after it as an entry on that card.
 - A correction never leaves a card that breaks these rules.
 
+The start list:
+- Every name that's put on it can be seen, and differs from the others by more than blanks.
+
 The first screen:
 - Every competition is listed exactly once, and no number of competitions in one group pushes another group's off the first screen.
 
@@ -57,7 +60,7 @@ The results sheet:
 - Everyone may see that an athlete made an entry themselves, since that settles who passed.
 - The start list is fixed once the bar is set, though the official can still correct a name, a club or an account. An account has at most one place on a start list.
 - A competition is over when everyone is out or has retired, or when the official ends it. The last athlete left in the main competition may go on jumping.
-- Two athletes on a start list can't have the same name. Case, spacing and invisible characters don't make a name different. A name can't be all invisible, or have control characters, such as those that reverse text.
+- Two athletes on a start list can't have the same name. Case, spacing and invisible characters don't make a name different. Any symbol counts as a space, as does a private or unassigned character. A name needs a visible letter or digit, in any script, and can't have control characters, such as those that reverse text. One that's already saved stays, even if it would now be refused.
 - Wherever a name or a club is shown, the words and numbers around it keep their order, whatever its script. What's saved, and the results sheet, have it as it was typed.
 - The official can remove any entry that the later ones don't depend on. Removing a raise puts the bar back, removing the only one frees the start list, and removing the end reopens the competition.
 - A try, a raise, a pass, an opening height, a retirement, the start of a jump-off or the end is refused from any screen that hadn't shown that competition's latest correction, whoever presses it. The screen says to check the card, and pressing again works. Where a question is asked first, it's the press that opened the question that counts. Taking back a pass isn't a correction.

@@ -123,12 +123,22 @@ fn check_not_started(db: State, id: Str) {
 
 // Athletes are called by name, so two with the same one would be confused.
 fn check_name(db: State, id: Str, name: Str, except: Str) {
-  wanted = as_drawn(name)
-  if wanted.is_empty() or name.chars.list().any(garbles_text) {
+  chars = name.chars.list()
+  if chars.any(garbles_text) or chars.all(it => is_hidden(it) or is_blank(it)) {
     fail calls.invalid("That name has characters that can't be seen. Type it again.", field: "name")
   }
 
-  if db.start_list(id).any(it => it.id != except and as_drawn(it.name) == wanted) {
+  wanted = readings(name)
+  if not wanted.0.chars.list().any(it => unicode.category(it).label[0] is 'L' | 'N') {
+    fail calls.invalid("A name needs a letter or a digit.", field: "name")
+  }
+
+  is_taken = db.start_list(id).any(it => {
+    other = readings(it.name)
+    it.id != except and (other.0 == wanted.0 or other.1 == wanted.1)
+  })
+
+  if is_taken {
     fail calls.invalid(
       "That name is already on the start list. If it's someone else's, add an initial.",
       field: "name",
@@ -136,14 +146,34 @@ fn check_name(db: State, id: Str, name: Str, except: Str) {
   }
 }
 
-// Leaves out what a reader wouldn't notice: case, invisible characters and the width of a gap.
+// U+FFFC is a symbol, but a browser may give it no room at all, so a name is also read without it.
+fn readings(name: Str) -> (Text, Text) { (as_drawn(name), as_drawn(name.replace("\u{fffc}", ""))) }
+
+// Leaves out what a reader might not notice: case, invisible characters and the width of a gap.
 fn as_drawn(name: Str) -> Text {
   var visible = ""
   for char in name.chars {
-    if not unicode.is_default_ignorable(char) { visible.push_char(char) }
+    if not is_hidden(char) {
+      visible.push_char(if may_be_blank(char) { ' ' } else { char })
+    }
   }
 
   unicode.name_key(unicode.words(visible).join(" "))
+}
+
+fn is_hidden(char: Char) -> Bool {
+  unicode.is_default_ignorable(char) or unicode.category(char) is :format
+}
+
+// A space, or one of the symbols, hieroglyphs and fillers that are meant to have no ink.
+fn is_blank(char: Char) -> Bool {
+  unicode.trim("{char}").is_empty()
+    or char is '\u{2800}' | '\u{fffc}' | '\u{1d159}' | '\u{13441}' | '\u{13442}' | '\u{16fe4}'
+}
+
+// A font may draw nothing for any symbol, or for a character that Unicode hasn't defined.
+fn may_be_blank(char: Char) -> Bool {
+  is_blank(char) or unicode.category(char).label is "Sc" | "Sk" | "Sm" | "So" | "Co" | "Cn"
 }
 
 // The two ranges change the direction of whatever follows, such as the rest of a sentence.
