@@ -133,3 +133,18 @@ test "the messages leave a small phone's marks in reach" with scenarios, test_ta
     expect boxes.size == 3 and boxes.all(it => 0.0 <= it.y and it.y + it.height < marks.y)
   })
 }
+
+// Otherwise the mark would be saved beside a message that says it wasn't.
+test "a double press that's dropped stays dropped, though the save ends between its halves"
+    with scenarios, test_tabs {
+  play(() => {
+    (tab, way) = (slow_tab(started_meet(), 1500ms), each(Way.key, Way.click))
+    tab.press("x")
+    wait(1300ms)
+    press(tab, :cleared, way)
+    wait(300ms)
+    expect call_order(tab)[0] == "Bo"
+    press(tab, :cleared, way)
+    expect at_bar(tab) == ["AnnX", "Bo", "Cy"] and messages(tab) == [message("Cleared")]
+  })
+}

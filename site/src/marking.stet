@@ -7,7 +7,9 @@ import ../../src/board { Board }
 import ../../src/scoring { Mark, Turn }
 import ./call_watch { Act, CallWatch }
 
-data Press { mark: Mark, at: MonotonicTime, was_stopped: Bool }
+type Outcome = sent | dropped | stopped
+
+data Press { mark: Mark, at: MonotonicTime, outcome: Outcome }
 
 // This is none until the official's screen has shown a board.
 var watch: CallWatch? = none
@@ -55,22 +57,26 @@ pub live is_busy = record.running or not Server.scoring.bring_forward.pending.is
 pub fn press(board: Board, turn: Turn, mark: Mark, event: PointerEvent) {
   now = Clock.monotonic()
   if @last_press is some(first) and first.mark == mark and now - first.at <= 500ms {
-    if @is_busy { return }
+    if @is_busy or first.outcome is :dropped { return }
 
     // The rest of a double click or tap is no second look.
-    if first.was_stopped and (event.click_count > 1 or event.touch) { fail call_has_changed() }
+    is_one_gesture = event.click_count > 1 or event.touch
+    if first.outcome is :stopped and is_one_gesture { fail call_has_changed() }
   }
 
-  @last_press = Press { mark, at: now, was_stopped: false }
-  if @is_busy { return tell_dropped(mark) }
+  if @is_busy {
+    @last_press = Press { mark, at: now, outcome: :dropped }
+    return tell_dropped(mark)
+  }
 
   see(board)
   if @watch?.is_in_doubt == true {
+    @last_press = Press { mark, at: now, outcome: :stopped }
     @watch = CallWatch(board)
-    @last_press = Press { mark, at: now, was_stopped: true }
     fail call_has_changed()
   }
 
+  @last_press = Press { mark, at: now, outcome: :sent }
   record(board.id, turn, mark)
 }
 
