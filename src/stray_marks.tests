@@ -231,6 +231,45 @@ test "the official's acts stop nothing when several wait to be saved" with scena
   })
 }
 
+test "a miss that calls the same athlete again, or an opening height, stops nothing"
+    with scenarios, test_tabs {
+  play(() => {
+    meet = started_meet()
+    for id in [meet.bo_id, meet.cy_id] { meet.jump(id, 150, "X") }
+    tab = officials_tab(meet)
+    is_coming_in = each(false, true)
+    if is_coming_in {
+      open_choices(tab, "Ann")
+      tab.type("Opening height", "1.60")
+      for target in ["Come in at this height", "Done"] { tab.click(target) }
+    } else {
+      tab.click("Missed")
+    }
+
+    tab.click("Cleared")
+    expect told(meet).last()
+      == "{if is_coming_in { "Bo" } else { "Ann" }} cleared 1.50 on the 2nd try"
+  })
+}
+
+test "what's done elsewhere stops a mark after a slow correction that ends a choice"
+    with scenarios, test_tabs {
+  play(() => {
+    meet = started_meet()
+    meet.jump(meet.cy_id, 150, "X")
+    is_pass = each(false, true)
+    if not is_pass { ann_passes(meet) }
+    meet.bo.send(Server.passes.pass(meet.id, 0, meet.bo_id, 160))
+    tab = officials_tab(meet)
+    tab.click("Let Cy jump now")
+    tab.set_network(:late_request(1s), only: "/_calls/scoring/remove")
+    for target in ["Remove: Cy missed 1.50 on the 1st try", "Remove it"] { tab.click(target) }
+    if is_pass { ann_passes(meet) } else { meet.remove("Bo passed 1.60") }
+    wait(4s)
+    expect_one_stop(meet, tab)
+  })
+}
+
 // Anything that the official or an athlete can do, on the official's screen or elsewhere.
 type Act = move(Move) | choose(athlete_id: Text)
 
