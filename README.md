@@ -86,16 +86,20 @@ A change that breaks one of these is refused. They aren't proved.
 - The results sheet's every cell, against the same paper card and with awkward names (src/sheet.tests), and when its button is offered and what it saves (src/downloading.tests).
 - That each of the store's rules refuses what it should (src/state.tests), since a rule that allows too much is proved too.
 - That a try is saved only once, with two devices, a lost reply, a restart or a correction in between.
-- The start list's size, that no two names are drawn alike (letters of different alphabets that look the same aren't caught), and that a competition is handed only to an official.
+- That the official's next mark is stopped once when something done elsewhere has changed the call, and not for their own acts. Drawn acts race each other on slow and lossy networks, and across the browser's Back (src/stray_marks.tests). The page does the stopping, so a script that calls the server gets none.
+- That each mark which is dropped during a save is named, whether it came by key, click or tap (src/dropped_marks.tests).
+- That a right-to-left name or club leaves the words around it in order. Scenes look for one that's loose in a sentence (src/right_to_left.tests), and test/right_to_left.py measures how Chromium draws a forecast and a line of the history.
+- That a name on a start list has a visible letter or digit, and differs from the others by more than case, blanks and symbols (src/start_list.tests). That's the limit: look-alike letters, such as a Cyrillic А for a Latin A, still make names different, and so do a small accent, punctuation, or a space in the middle of a word.
+- The start list's size, and that a competition is handed only to an official.
 - Which competitions are in each group of the first screen and its later pages, and their order (src/first_screen.tests). One whose date or stage changes while someone goes from page to page may be on two of their pages, or on none.
 - Everything on the screens, including that a jump-off offers no control that it would refuse, and the history's wording.
 - That no route shows an outsider an email address or an athlete's account (src/access.tests). That includes the routes which the proofs leave out, and any that are added. No table is `Private`, since the cards are public.
 - The largest competition, of 60 athletes at 40 heights and then a jump-off between 59, with its results sheets, and a list of 1,000 competitions, through the built server (test/largest.py).
 
 ## Reading the code
-Start with src/jumper.stet, src/card.stet, src/jump_off.stet and src/ranking.stet, which are the sport's rules as plain functions. src/state.stet is what's saved, src/rules.stet is what every save has to follow, and src/access.stet says who may do what. The page is in site/src/, where competition_screen.stet is the main screen.
+Start with src/jumper.stet, src/card.stet, src/jump_off.stet and src/ranking.stet, which are the sport's rules as plain functions. src/state.stet is what's saved, src/rules.stet is what every save has to follow, and src/access.stet says who may do what. The page is in site/src/, where competition_screen.stet is the main screen, and marking.stet decides whether a mark is sent.
 
-The page uses Stet's data table, sortable list, dialogs, menus, combobox, shortcuts and toasts. It leaves out tabs, so that the card and its explanations can be read together, and tooltips, since most people will watch on a phone. The history gives the time of day in place of `relative_time`, as a results sheet would.
+The page uses Stet's data table, sortable list, dialogs, menus, combobox, shortcuts and toasts. It leaves out tabs, so that the card and its explanations can be read together, and tooltips, since most people will watch on a phone. It leaves out `calls.deciding_on` for the marks, since that misses a change which comes with the answer to a save, or after Back. The history gives the time of day in place of `relative_time`, as a results sheet would.
 
 ## Putting it online
 Stet's pages are experimental, and `stet doc KNOWN.pages` lists their known bugs.
