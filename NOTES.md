@@ -1,5 +1,8 @@
 # Notes
 
+## Open questions
+- Should a mark still be stopped if the official has named its athlete since the call changed? Say Ann passes from her phone, the screen calls Bo, and the official then lets Cy jump. For now, as before, "Missed" saves Cy's miss at the first press, since it can't have been meant for Ann. The same goes for the first mark after they raise the bar.
+
 ## Rules that always hold
 Who may do what:
 - Anyone may see every competition and its card, with its athletes' names and clubs, and needs no account. Only officials and admins see email addresses, or which account an athlete has.
@@ -50,7 +53,7 @@ The results sheet:
 - The official can choose any try that's still to be taken at the bar's height. That athlete is called first, and the others follow in their usual order. A new choice replaces the last. It isn't an entry, so it's in neither the history nor Undo, and changes no place.
 - A choice ends when that try is recorded, the athlete passes the height or retires, the competition ends, one of the athlete's tries or the latest raise is removed, or its round of a jump-off is undone. No correction brings it back. It outlasts any other correction, a reload and a restart.
 - A choice is refused from a screen that hasn't shown the latest correction, so that a late copy can't bring back one that has ended.
-- What the official does on a screen doesn't stop their next mark there, and nor does their choice, on any of their devices. Their other devices are otherwise "elsewhere", and a correction on one always stops it. A mark that the server refuses counts as the stop, and a double click or tap is stopped as one press.
+- What the official does on a screen doesn't stop their next mark there, and nor does their choice, on any of their devices. Their other devices are otherwise "elsewhere", and a correction on one stops it even if the call stays. A mark that the server refuses counts as the stop, and a double click or tap is stopped as one press.
 - A change that comes while the screen is saving stops the next mark if another try is then called than the official's own act would have led to. During a correction, so does any new mark on the line of the athlete who was called, or of the one who is being corrected.
 - There's nothing to stop on a screen that calls the new try from the start, or after the official has chosen who jumps, or has brought the marks back by a raise, a correction or a jump-off. Back starts with what the screen last called, however briefly.
 - A mark that's pressed while the last mark or a choice is being saved saves nothing. A message names it and says to check the card, and stays until it's dismissed. The same mark again within half a second is a double press, and gets none.
