@@ -46,8 +46,9 @@ export query get(user: User?, db: State, id: Text, limit: Size?) -> History by a
 
 fn tell_all(names: Names, history: [(Text, Entry)]) -> List<Told> {
   var card = Card(names.keys()), told = List<Told>()
+  isolated = Map.of(names.map((id, name) => (id, words.isolated(name))), it => it)
   for (entry_id, entry) in history {
-    text = tell(card, names, entry.event)
+    text = tell(card, isolated, entry.event)
     card.apply(entry.event) catch _ { panic("an invariant says that every saved card replays") }
     told.push(Told {
       id: entry_id,
@@ -71,9 +72,9 @@ fn kind_of(event: Event) -> Kind {
   }
 }
 
-// `card` is as it was just before the event.
+// `card` is as it was just before the event, and `names` are ready to go in a sentence.
 fn tell(card: Card, names: Names, event: Event) -> Text {
-  name = words.isolated(names.get(event.athlete_id() else "") else "")
+  name = names.get(event.athlete_id() else "") else ""
   match event {
     :raise(height) if card.bar is none => "The bar was set at {metres(height)}"
     :raise(height) => "The bar went up to {metres(height)}"
