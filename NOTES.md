@@ -1,8 +1,5 @@
 # Notes
 
-## Open questions
-- Should a mark still be stopped if the official has named its athlete since the call changed? Say Ann passes from her phone, the screen calls Bo, and the official then lets Cy jump. For now, as before, "Missed" saves Cy's miss at the first press, since it can't have been meant for Ann. The same goes for the first mark after they raise the bar.
-
 ## Rules that always hold
 Who may do what:
 - Anyone may see every competition and its card, with its athletes' names and clubs, and needs no account. Only officials and admins see email addresses, or which account an athlete has.
@@ -29,7 +26,7 @@ A jump-off:
 Both:
 - A pass for a height that the bar has left is refused.
 - Every screen that's up to date calls the same athlete, who is still to jump at the bar's height, or in the jump-off's round.
-- If something done elsewhere changes the try that the official's screen calls, their next mark is stopped once, whatever that screen was saving or loading, since it may have been meant for the earlier one.
+- If something done elsewhere changes the try that the official's screen calls, their next mark is stopped once, whatever that screen was saving or loading, since it may have been meant for the earlier one. Once they've chosen who jumps or raised the bar, it isn't stopped for a change that came before that.
 - An official is told of a mark that was dropped because the last was being saved, unless it's a double press.
 - A try is recorded once, however many times or from however many devices it's sent.
 - Nothing that was pressed before a correction was shown is saved after it as an entry on that card.
