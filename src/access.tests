@@ -3,10 +3,10 @@ import server/access_test { Customer }
 import server/scenarios { Reply, TestClient, anonymous }
 import server/two_worlds
 import ./account { joined, signed_in }
-import ./competitions { details }
+import ./competitions
+import ./helpers/meet { Meet, details, guest, new_meet }
 import ./state { Title, UserName }
 import ./main { play }
-import ./meet { Meet, guest, new_meet }
 import ./passes
 import ./people { invited }
 import ./scoring { Turn }

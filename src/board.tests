@@ -1,8 +1,8 @@
 import server/scenarios { anonymous }
 import ./account { signed_in }
+import ./helpers/meet { Meet, new_meet }
 import ./sample
 import ./main { play }
-import ./meet { Meet, new_meet }
 import ./passes
 
 fn board_of(meet: Meet) -> Board { anonymous().send(Server.board.get(meet.id)) }

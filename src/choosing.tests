@@ -5,8 +5,8 @@ import server/scenarios { wait }
 import ./account { signed_in }
 import ./board
 import ./competitions
+import ./helpers/meet { new_meet }
 import ./main { play }
-import ./meet { new_meet }
 import ./passes
 import ./people { invited }
 

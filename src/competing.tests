@@ -2,10 +2,10 @@
 import test_tabs { BrowserTab, css, open_tab }
 import server/scenarios { wait }
 import ./account { join_by_form }
-import ./competitions { Details, details }
+import ./competitions { Details }
+import ./helpers/meet { details, new_meet }
+import ./helpers/screens { card_rows }
 import ./main { play }
-import ./meet { new_meet }
-import ./watching { card_rows }
 import ./scoring
 
 fn headline(tab: BrowserTab) -> Text { tab.texts(css(".own h2")).join("") }

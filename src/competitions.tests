@@ -1,17 +1,11 @@
 import test_tabs { css, open_tab }
-import time
 import server/scenarios { anonymous, stored_rows, wait }
 import ./account { joined, signed_in }
+import ./helpers/meet { details, new_meet, refusal }
 import ./main { play }
-import ./meet { new_meet, refusal }
 import ./people { invited }
 import ./scoring
 import ./sample
-
-pub fn details(title: state.Title, day: Int = 1) -> Details {
-  date = time.Date.of(2027, 3, day) else panic("March has no such day")
-  Details { title, venue: "Mill Lane", date, heights: "1.50 1.55 1.60 1.63", takes_entries: true }
-}
 
 test "only an official can create a competition" with scenarios {
   play(() => {

@@ -1,11 +1,11 @@
 // Downloading the results sheet from a competition's screen.
 import test_tabs { BrowserTab, css, open_tab }
 import server/scenarios { anonymous, wait }
+import ./helpers/meet { Meet, jump_off_meet, mark, new_meet, refusal, starting, tied_meet }
+import ./helpers/sheets { read_back }
 import ./main { play }
-import ./meet { Meet, new_meet, refusal }
 import ./scoring
-import ./sheet { read_back }
-import ./tied_final { jump_off_meet, mark, starting, tied_meet }
+import ./sheet
 
 const not_over = "The competition isn't over, so there are no results to download."
 

@@ -2,9 +2,9 @@
 import random
 import test_tabs { BrowserTab, css }
 import server/scenarios { wait }
+import ./helpers/meet { Meet, started_meet }
+import ./helpers/screens { call_order }
 import ./main { play }
-import ./meet { Meet, started_meet }
-import ./watching { call_order }
 
 // The next save takes this long.
 fn slow_tab(meet: Meet, delay: Duration) -> BrowserTab {

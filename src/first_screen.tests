@@ -7,10 +7,10 @@ import server/scenarios { TestClient, kill, start }
 import ./account { signed_in }
 import ./board
 import ./card { Stage }
-import ./competitions { Details, details }
+import ./competitions { Details }
+import ./helpers/meet { details, guest }
 import ./history
 import ./main { play }
-import ./meet { guest }
 import ./passes
 import ./scoring
 import ./start_list

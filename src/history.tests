@@ -1,9 +1,9 @@
 import test_tabs { css, open_tab }
 import server/scenarios
+import ./helpers/meet { new_meet, play_two_heights }
+import ./helpers/screens { card_rows }
 import ./main { play }
-import ./meet { new_meet }
 import ./passes
-import ./watching { card_rows, play_two_heights }
 
 test "the history tells what was entered, and by whom" with scenarios, test_tabs {
   play(() => {

@@ -3,11 +3,12 @@ import calls { Seen }
 import test_tabs { css }
 import server/scenarios { stored_rows, wait }
 import ./competitions
+import ./helpers/meet {
+  Meet, called, jump_off_meet, mark, refusal, results, starting, tied_meet, turn_of,
+}
 import ./main { play }
-import ./meet { Meet, refusal }
 import ./passes
 import ./scoring
-import ./tied_final { called, jump_off_meet, mark, results, starting, tied_meet, turn_of }
 
 const started = "The official started a jump-off for first place"
 

@@ -1,10 +1,9 @@
 // What a jump-off looks like, and what it offers, to a visitor, an athlete and the official.
 import test_tabs { BrowserTab, css, open_tab, role }
 import server/scenarios { wait }
+import ./helpers/meet { Meet, jump_off_meet, mark, results, tied_meet }
+import ./helpers/screens { call_order, card_rows }
 import ./main { play }
-import ./meet { Meet }
-import ./tied_final { jump_off_meet, mark, results, tied_meet }
-import ./watching { call_order, card_rows }
 
 fn address(meet: Meet) -> Text { "/competitions/{meet.id}" }
 

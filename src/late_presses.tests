@@ -2,13 +2,13 @@
 import calls
 import test_tabs { css, role }
 import server/scenarios { wait }
+import ./helpers/meet { Meet, refusal, started_meet }
+import ./helpers/screens { call_order }
 import ./history
 import ./main { play }
-import ./meet { Meet, refusal, started_meet }
 import ./passes
 import ./sample
 import ./scoring
-import ./watching { call_order }
 
 test "a retirement that a slow device also sent doesn't undo the first one's removal"
     with scenarios, test_tabs {

@@ -2,13 +2,13 @@
 import test_tabs { BrowserTab, css, role }
 import server/scenarios { kill, start, stored_rows, wait }
 import ../share/heights { Height }
-import ./competitions { Details, details }
+import ./competitions { Details }
+import ./helpers/meet { Meet, details, new_meet }
+import ./helpers/screens { card_rows }
 import ./history
 import ./main { play }
-import ./meet { Meet, new_meet }
 import ./passes
 import ./scoring
-import ./watching { card_rows }
 
 fn called(tab: BrowserTab) -> Text { tab.texts(css(".news h2")).join("") }
 

@@ -6,13 +6,13 @@ import server/scenarios { anonymous, kill, start, stored_rows, wait }
 import ../share/heights { Height }
 import ./account { signed_in }
 import ./competitions
+import ./helpers/meet { Meet, guest, refusal, started_meet }
+import ./helpers/screens { call_order }
 import ./main { play }
-import ./meet { Meet, guest, refusal, started_meet }
 import ./passes
 import ./people { invited }
 import ./scoring { Turn }
 import ./start_list { Entrant }
-import ./watching { call_order }
 
 fn officials_tab(meet: Meet, device: Str = "phone") -> BrowserTab {
   meet.olga.open_tab("/competitions/{meet.id}", browser: device)

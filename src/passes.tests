@@ -1,8 +1,8 @@
 import tasks
 import server/scenarios { anonymous, kill, move_clock, start, stored_rows }
 import ./account { joined, signed_in }
+import ./helpers/meet { new_meet, refusal }
 import ./main { play }
-import ./meet { new_meet, refusal }
 import ./people { invited }
 import ./start_list
 

@@ -2,8 +2,8 @@ import test_tabs { open_tab }
 import server/scenarios { TestClient, anonymous, checkpoint }
 import ./account { mailed_code, signed_in }
 import ./competitions
+import ./helpers/meet { guest, new_meet, refusal }
 import ./main { play }
-import ./meet { guest, new_meet, refusal }
 import ./people
 import ./reset
 import ./roles { Role }

@@ -10,21 +10,22 @@ import ../share/heights { Height, Plan }
 import ./account { joined, signed_in }
 import ./board { Board }
 import ./card { Event }
-import ./competitions { Details, PlanText, details }
+import ./competitions { Details, PlanText }
 import ./entries
+import ./helpers/meet { details, guest, refusal }
+import ./helpers/screens { call_order }
+import ./helpers/sheets { sheet_for }
 import ./history
 import ./jump_off { RoundMark }
 import ./jumper
 import ./lines { Status }
 import ./main { play }
-import ./meet { guest, refusal }
 import ./paper { Paper, Row }
 import ./passes
 import ./scoring { Turn }
-import ./sheet { sheet_for }
+import ./sheet
 import ./start_list
 import ./state { Athlete, Competition, Entry, State, UserName }
-import ./watching { call_order }
 
 const names: List<UserName> = ["Fay", "Bo", "Ed", "Ann", "Di", "Cy"]
 

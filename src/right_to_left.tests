@@ -8,13 +8,12 @@ import ../share/heights { Height }
 import ../share/words
 import ./account { signed_in }
 import ./competitions
+import ./helpers/meet { Meet, mark, new_meet, refusal, starting }
 import ./main { play }
-import ./meet { Meet, new_meet, refusal }
 import ./passes
 import ./people
 import ./start_list { Entrant }
 import ./state { UserName }
-import ./tied_final { mark, starting }
 
 const names: List<UserName> = ["דנה כהן", "ليلى حداد", "נועה 2", "Di לוי", "٤٢", "مريم"]
 const club = "מכבי"

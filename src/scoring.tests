@@ -3,8 +3,8 @@ import random
 import tasks
 import server/scenarios { anonymous, kill, start, stored_rows }
 import ./account { signed_in }
+import ./helpers/meet { Meet, details, guest, new_meet, refusal }
 import ./main { play }
-import ./meet { Meet, guest, new_meet, refusal }
 import ./people { invited }
 import ./board
 import ./start_list
@@ -151,7 +151,7 @@ test "a try that has been recorded is never taken again, whatever is done in bet
       }
 
       for late_copy in recorded { expect refusal(meet.olga, late_copy) != "" }
-      if rng.chance(0.1) { meet.change_details(competitions.details("County final")) }
+      if rng.chance(0.1) { meet.change_details(details("County final")) }
     }
   })
 }

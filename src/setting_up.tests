@@ -2,10 +2,10 @@
 import test_tabs { css, role }
 import server/scenarios { wait }
 import ./account { joined, signed_in }
+import ./helpers/meet { new_meet }
+import ./helpers/screens { card_rows }
 import ./main { play }
-import ./meet { new_meet }
 import ./people { invited }
-import ./watching { card_rows }
 
 test "an official creates a competition, and enters and orders its athletes"
     with scenarios, test_tabs {

@@ -3,24 +3,13 @@ import calls { Edit }
 import csv
 import server/scenarios { TestClient, anonymous }
 import ./account { signed_in }
-import ./competitions { Details, details }
+import ./competitions { Details }
+import ./helpers/meet { Meet, details, guest, jump_off_meet, mark, new_meet, tied_meet }
+import ./helpers/sheets { read_back, sheet_for }
 import ./main { play }
-import ./meet { Meet, guest, new_meet }
 import ./people { invited }
 import ./scoring
 import ./start_list { Entrant }
-import ./tied_final { jump_off_meet, mark, tied_meet }
-
-// The file's rows, as a spreadsheet reads them.
-pub fn read_back(file: Str) -> List<List<Text>> {
-  text = file.strip_prefix("\u{feff}") else panic("a spreadsheet needs the mark for accents")
-  csv.rows(text, ',') catch e { panic("it isn't CSV: {e}") }
-}
-
-// Each row, with commas between its cells.
-pub fn sheet_for(client: TestClient, id: Str) -> List<Text> {
-  read_back(client.send(Server.sheet.download(id))).map(cells => cells.join(","))
-}
 
 const tied_headings = "Place,Name,Club,Email,Result,1.50,1.55,1.60,Misses at best,Misses up to it"
 

@@ -2,9 +2,9 @@ import tasks
 import unicode
 import server/scenarios { TestClient }
 import ./account { joined, signed_in }
-import ./competitions { Details, details }
+import ./competitions { Details }
+import ./helpers/meet { Meet, details, guest, new_meet, refusal }
 import ./main { play }
-import ./meet { Meet, guest, new_meet, refusal }
 import ./passes
 import ./people { invited }
 

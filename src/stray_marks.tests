@@ -6,14 +6,14 @@ import server/scenarios { TestClient, wait }
 import ../share/heights { Height, metres }
 import ./account { joined, signed_in }
 import ./card { Event }
+import ./helpers/meet { Meet, started_meet }
+import ./helpers/screens { call_order }
 import ./history
 import ./main { play }
-import ./meet { Meet, started_meet }
 import ./paper { Paper }
 import ./passes
 import ./playing { Move, after_move, call_for, finish_closely, new_competition, next_turn }
 import ./scoring { Turn }
-import ./watching { call_order }
 
 const reason =
   "That wasn't saved, because this has changed since you opened it. Please check it and try again."

@@ -6,69 +6,15 @@ import ../share/heights { Height }
 import ./account { signed_in }
 import ./card { Stage }
 import ./competitions
+import ./helpers/meet {
+  Meet, called, jump_off_meet, mark, new_meet, recording, refusal, results, starting, tied_meet,
+  turn_of,
+}
 import ./main { play }
-import ./meet { Meet, guest, new_meet, refusal }
 import ./passes
 import ./people { invited }
 import ./scoring { Mark, Turn }
 import ./start_list
-
-// Ann, Bo and Cy share first with 1.50, and Di is 4th. Ann has a pass for 1.63, which the bar never
-// reached.
-pub fn tied_meet() -> Meet {
-  meet = new_meet()
-  _ = meet.olga.send(Server.start_list.add(meet.id, guest("Di")))
-  meet.ann.send(Server.passes.pass(meet.id, 0, meet.ann_id, 163))
-  meet.raise(150)
-  mark(meet, "OOOX O")
-  meet.raise(155)
-  mark(meet, "X-XX XXX XXX")
-  meet.raise(160)
-  mark(meet, "X X X")
-  meet
-}
-
-// The same, in a jump-off that has had these marks.
-pub fn jump_off_meet(marks: Str) -> Meet {
-  meet = tied_meet()
-  meet.olga.send(starting(meet))
-  mark(meet, marks)
-  meet
-}
-
-pub fn starting(meet: Meet) -> calls.ExportCall<()> {
-  Server.scoring.start_jump_off(meet.id, meet.board().corrections)
-}
-
-pub fn turn_of(meet: Meet, name: Str) -> Turn {
-  meet.board().calls.first_where(it => it.name == name)?.turn else panic("{name} isn't called")
-}
-
-fn recording(meet: Meet, turn: Turn, mark: Mark) -> calls.ExportCall<()> {
-  Server.scoring.record(meet.id, Seen.of(turn), mark)
-}
-
-// Gives each mark to whoever is called. Spaces are only for the reader.
-pub fn mark(meet: Meet, marks: Str) {
-  for letter in marks.replace(" ", "").bytes {
-    turn = copy meet.board().calls[0].turn
-    meet.olga.send(match letter {
-      'O' => recording(meet, turn, :cleared)
-      'X' => recording(meet, turn, :missed)
-      '-' => recording(meet, turn, :passed)
-      else => Server.passes.retire(meet.id, turn.corrections, turn.athlete_id)
-    })
-  }
-}
-
-// Each athlete's place and result.
-pub fn results(meet: Meet) -> Text {
-  meet.board().lines.map(it => "{it.place else 0} {it.name} {it.result else 0}").join(", ")
-}
-
-pub fn called(meet: Meet) -> Text {
-  meet.board().calls.map(it => "{it.name} {it.turn.height}").join(", ")
-}
 
 fn explanations(meet: Meet) -> List<Text> { meet.board().tiebreaks.map(it => it.sentence) }
 

@@ -2,45 +2,15 @@
 import test_tabs { BrowserTab, css, open_tab }
 import server/scenarios { wait }
 import ./account { signed_in }
-import ./competitions { Details, details }
+import ./competitions { Details }
+import ./helpers/meet { details, guest, new_meet, play_two_heights }
+import ./helpers/screens { card_rows }
 import ./sample
 import ./main { play }
-import ./meet { Meet, guest, new_meet }
 import ./start_list
 import ./state { UserName }
 import ./passes
 import ./scoring
-
-// Each of the card's lines, with a bar between its cells.
-pub fn card_rows(tab: BrowserTab) -> List<Text> {
-  cells = tab.texts(css("#card td:not(:first-child)"))
-  (places, names) = (tab.texts(css("#card .place")), tab.texts(css("#card .name")))
-  var rows = List<Text>()
-  for i, row in cells.chunks(cells.size / names.size) {
-    rows.push("{places[i]} {names[i]}|{row.join("|")}")
-  }
-
-  rows
-}
-
-// Who is called, and then who is up next. The panel has a club after the name.
-pub fn call_order(tab: BrowserTab) -> List<Text> {
-  if tab.count(css(".tries")) == 0 { return [] }
-  [Text(tab.texts(css(".news h2"))[0].cut(' ').0)] + tab.texts(css(".queue .who"))
-}
-
-// All three clear 1.55. Cy does it first time but with misses carried, and Ann at her second try.
-pub fn play_two_heights(meet: Meet) {
-  meet.raise(150)
-  meet.jump(meet.ann_id, 150, "O")
-  meet.jump(meet.bo_id, 150, "XO")
-  meet.jump(meet.cy_id, 150, "XX")
-  meet.olga.send(Server.passes.pass(meet.id, 0, meet.cy_id, 150))
-  meet.raise(155)
-  meet.jump(meet.ann_id, 155, "XO")
-  meet.jump(meet.bo_id, 155, "O")
-  meet.jump(meet.cy_id, 155, "O")
-}
 
 test "a spectator's card follows the competition, and explains the order"
     with scenarios, test_tabs {
