@@ -1,34 +1,4 @@
-const athletes: List<Text> = ["ann", "bo", "cy"]
-
-// Builds a card from a script such as "150 ann:X bo:O cy:- 155 ann:r". A number raises the bar, and
-// a mark is for the bar's height. After the word "jump-off", it's for the round that's under way.
-pub fn scripted(script: Str) -> Card {
-  var card = Card(athletes)
-  for word in script.words() {
-    (id, mark) = word.cut(':')
-    bar = card.bar else 50
-    if card.round() is some(round) {
-      card.apply(:jump_off(id, round, match mark {
-        some("O") => :cleared
-        some("X") => :missed
-        else => :retired
-      }))
-
-      continue
-    }
-
-    card.apply(match mark {
-      none if id == "jump-off" => :start_jump_off
-      none => :raise(heights.parse(id) else panic("that isn't a height"))
-      some("O") => :attempt(id, bar, :cleared)
-      some("X") => :attempt(id, bar, :missed)
-      some("-") => :pass(id, bar)
-      else => :retire(id)
-    })
-  }
-
-  card
-}
+import ./helpers/notation { all_level, scripted, scripted_ids }
 
 fn called(script: Str) -> Text {
   scripted(script).call_order().map(jumper => jumper.id).join(" ")
@@ -63,7 +33,7 @@ test "a pass is refused for a height that the bar has left" {
 }
 
 test "a pass that's entered early holds when the bar gets there" {
-  card = replay(athletes, [:pass("bo", 150), :raise(150)])
+  card = replay(scripted_ids, [:pass("bo", 150), :raise(150)])
   expect card.call_order().map(jumper => jumper.id) == ["ann", "cy"]
 }
 
@@ -89,10 +59,6 @@ test "the last athlete left may go on, until they're out or the official ends it
   card.apply(each(Event.attempt("ann", 155, :missed), Event.end))
   expect card.is_over() and card.call_order().is_empty()
 }
-
-// All three share first with 1.50. Bo passed 1.55, and went out at 1.60.
-pub const all_level =
-  "150 ann:O bo:O cy:O 155 ann:X ann:X ann:X bo:- cy:X cy:X cy:X 160 bo:X bo:X bo:X"
 
 test "a jump-off starts only when nobody is in, first is shared and a leader hasn't retired" {
   out = "155 ann:X ann:X ann:X"

@@ -1,8 +1,7 @@
-import ./card { scripted }
-import ./standings { test_names }
+import ./helpers/notation { scripted, scripted_names }
 
 fn told(script: Str, athlete_id: Str) -> Text {
-  forecast = if_cleared(scripted(script), test_names(), athlete_id) else return ""
+  forecast = if_cleared(scripted(script), scripted_names(), athlete_id) else return ""
   ([forecast.headline] + forecast.details).join(" ")
 }
 

@@ -1,20 +1,4 @@
-// Builds a line from the usual notation, as in "XO XX- X", with the bar going up by 5 cm from 1.50.
-pub fn line(id: Str, notation: Str) -> Jumper {
-  var jumper = Jumper { id }
-  for i, cell in notation.words() {
-    height = Height(150 + 5 * i)
-    for mark in cell.chars {
-      match mark {
-        'O' => jumper.attempts.push(Attempt { height, outcome: :cleared })
-        'X' => jumper.attempts.push(Attempt { height, outcome: :missed })
-        '-' => jumper.passes.push(height)
-        else => jumper.retired_at = height
-      }
-    }
-  }
-
-  jumper
-}
+import ./helpers/notation { line }
 
 test "misses carry across heights and passes" {
   expect line("ann", "O XX-").tries_left() == 1

@@ -1,5 +1,4 @@
-import ./card { all_level, scripted }
-import ./jumper { line }
+import ./helpers/notation { all_level, line, scripted }
 
 fn score_of(notation: Str) -> Score {
   score(line("ann", notation).attempts) else panic("no height")

@@ -1,11 +1,7 @@
-import ./card { scripted }
-
-pub fn test_names() -> Names {
-  Map.of([("ann", "Ann"), ("bo", "Bo"), ("cy", "Cy")], it => (Text(it.0), Text(it.1)))
-}
+import ./helpers/notation { scripted, scripted_names }
 
 fn sentences(script: Str) -> List<Text> {
-  tiebreaks(standings(scripted(script), test_names())).map(it => it.sentence)
+  tiebreaks(standings(scripted(script), scripted_names())).map(it => it.sentence)
 }
 
 test "different heights need no explaining" {

@@ -7,12 +7,12 @@ import ../share/heights { Height, metres }
 import ./account { joined, signed_in }
 import ./card { Event }
 import ./helpers/meet { Meet, started_meet }
+import ./helpers/moves { Move, after_move, call_for, finish_closely, new_competition, next_turn }
 import ./helpers/screens { call_order }
 import ./history
 import ./main { play }
 import ./paper { Paper }
 import ./passes
-import ./playing { Move, after_move, call_for, finish_closely, new_competition, next_turn }
 import ./scoring { Turn }
 
 const reason =
