@@ -1,6 +1,6 @@
 import ./helpers/notation { all_level, scripted, scripted_ids }
 
-fn called(script: Str) -> Text {
+fn call_order(script: Str) -> Text {
   scripted(script).call_order().map(jumper => jumper.id).join(" ")
 }
 
@@ -11,17 +11,17 @@ fn refusal(script: Str, event: Event) -> Refusal? {
 }
 
 test "everyone takes a first try before anyone takes a second" {
-  expect called("") == ""
-  expect called("150") == "ann bo cy"
-  expect called("150 ann:X") == "bo cy ann"
-  expect called("150 ann:X bo:O cy:X") == "ann cy"
-  expect called("150 ann:X bo:O cy:X ann:X") == "cy ann"
+  expect call_order("") == ""
+  expect call_order("150") == "ann bo cy"
+  expect call_order("150 ann:X") == "bo cy ann"
+  expect call_order("150 ann:X bo:O cy:X") == "ann cy"
+  expect call_order("150 ann:X bo:O cy:X ann:X") == "cy ann"
 }
 
 test "an athlete who carries misses is called in their usual turn, and goes out on the third" {
   carried = "150 ann:X bo:O cy:O ann:X ann:- 155"
-  expect called(carried) == "ann bo cy"
-  expect called("{carried} ann:X") == "bo cy"
+  expect call_order(carried) == "ann bo cy"
+  expect call_order("{carried} ann:X") == "bo cy"
   expect refusal("{carried} ann:X", :attempt("ann", 155, :cleared)) == some(:out)
 }
 
@@ -80,10 +80,10 @@ test "round 1 is at the first height above the leaders' best, even one that they
 }
 
 test "a jump-off calls those who are still to jump in its round, in start order" {
-  expect called("{all_level} jump-off") == "ann bo cy"
-  expect called("{all_level} jump-off bo:X") == "ann cy"
-  expect called("{all_level} jump-off ann:X bo:O cy:O") == "bo cy"
-  expect called("{all_level} jump-off ann:r bo:r") == ""
+  expect call_order("{all_level} jump-off") == "ann bo cy"
+  expect call_order("{all_level} jump-off bo:X") == "ann cy"
+  expect call_order("{all_level} jump-off ann:X bo:O cy:O") == "bo cy"
+  expect call_order("{all_level} jump-off ann:r bo:r") == ""
 }
 
 test "nobody has two tries in a round, and a try is for its own round alone" {

@@ -1,7 +1,7 @@
 // Downloading the results sheet from a competition's screen.
 import test_tabs { BrowserTab, css, open_tab }
 import server/scenarios { anonymous, wait }
-import ./helpers/meet { Meet, jump_off_meet, mark, new_meet, refusal, starting, tied_meet }
+import ./helpers/meet { Meet, jump_off_meet, new_meet, refusal, tied_meet }
 import ./helpers/sheets { read_back }
 import ./main { play }
 import ./scoring
@@ -26,8 +26,8 @@ test "a press saves one file, on a phone too, and the next has the card as it is
     expect visitor.downloads().map(file => file.name) == ["results.csv"]
     expect first_rows(visitor) == ["1,Ann,Harriers,,1.50,O,XXX,,0,0"]
 
-    meet.olga.send(starting(meet))
-    mark(meet, "XOX")
+    meet.olga.send(meet.starting_jump_off())
+    meet.mark("XOX")
     wait(2s)
     official.click("Download results")
     expect first_rows(official) == [
@@ -53,18 +53,18 @@ test "the sheet is offered and served just while the competition is over"
     expect_offered(meet, tabs, false)
 
     meet.raise(150)
-    mark(meet, "OOO")
+    meet.mark("OOO")
     meet.raise(155)
-    mark(meet, "X-X XX XX")
+    meet.mark("X-X XX XX")
     meet.raise(160)
-    mark(meet, "X X")
+    meet.mark("X X")
     expect_offered(meet, tabs, false)
-    mark(meet, "X")
+    meet.mark("X")
     expect_offered(meet, tabs, true)
 
-    meet.olga.send(starting(meet))
+    meet.olga.send(meet.starting_jump_off())
     expect_offered(meet, tabs, false)
-    mark(meet, "OOX O")
+    meet.mark("OOX O")
     expect_offered(meet, tabs, false)
     meet.olga.send(Server.scoring.end(meet.id, 0))
     expect_offered(meet, tabs, true)

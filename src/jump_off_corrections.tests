@@ -3,9 +3,7 @@ import calls { Seen }
 import test_tabs { css }
 import server/scenarios { stored_rows, wait }
 import ./competitions
-import ./helpers/meet {
-  Meet, called, jump_off_meet, mark, refusal, results, starting, tied_meet, turn_of,
-}
+import ./helpers/meet { Meet, jump_off_meet, refusal, tied_meet }
 import ./main { play }
 import ./passes
 import ./scoring
@@ -13,12 +11,7 @@ import ./scoring
 const started = "The official started a jump-off for first place"
 
 fn is_refused(meet: Meet, told: Str) -> Bool {
-  entry = meet.history().first_where(it => it.text == told) else panic("no entry says {told}")
-  refusal(meet.olga, Server.scoring.remove(meet.id, entry.id)).starts_with("Later entries depend")
-}
-
-fn choose(meet: Meet, name: Str) {
-  meet.olga.send(Server.scoring.bring_forward(meet.id, Seen.of(turn_of(meet, name))))
+  refusal(meet.olga, meet.removing(told)).starts_with("Later entries depend")
 }
 
 test "a jump-off is undone from its latest round back, and leaves the shared result as it was"
@@ -26,15 +19,15 @@ test "a jump-off is undone from its latest round back, and leaves the shared res
   play(() => {
     meet = tied_meet()
     shared = meet.board()
-    meet.olga.send(starting(meet))
-    mark(meet, "XXX OOX")
+    meet.olga.send(meet.starting_jump_off())
+    meet.mark("XXX OOX")
     expect is_refused(meet, "Ann missed 1.55 in round 1 of the jump-off")
     expect is_refused(meet, "Di missed 1.50 on the 1st try") and is_refused(meet, started)
 
     tab = meet.olga.open_tab("/competitions/{meet.id}")
     expect tab.count(css(".entries button")) == 3
     for target in ["Undo", "Remove it"] { tab.click(target) }
-    expect called(meet) == "Cy 153" and results(meet) == "1 Ann 150, 1 Bo 150, 1 Cy 150, 4 Di 150"
+    expect meet.turns() == "Cy 153" and meet.results() == "1 Ann 150, 1 Bo 150, 1 Cy 150, 4 Di 150"
     for _ in 0..6 {
       for target in ["Undo", "Remove it"] { tab.click(target) }
     }
@@ -49,7 +42,7 @@ test "an entry needn't be the last of its round to be removed" with scenarios {
   play(() => {
     meet = jump_off_meet("XXX OXX")
     meet.remove("Ann cleared 1.53 in round 2 of the jump-off")
-    expect called(meet) == "Ann 153"
+    expect meet.turns() == "Ann 153"
   })
 }
 
@@ -86,7 +79,7 @@ test "a late copy of the start, a try or a retirement doesn't undo its removal" 
   play(() => {
     meet = jump_off_meet("")
     late_copy = each(
-      Server.scoring.record(meet.id, Seen.of(turn_of(meet, "Ann")), :missed),
+      meet.recording(meet.turn_of("Ann"), :missed),
       Server.passes.retire(meet.id, 0, meet.ann_id),
     )
     meet.olga.send(late_copy)
@@ -102,22 +95,22 @@ test "a late copy of the start, a try or a retirement doesn't undo its removal" 
 test "a choice ends when its round is undone, and outlasts a correction within it" with scenarios {
   play(() => {
     meet = jump_off_meet("XXX X")
-    choose(meet, "Cy")
+    meet.olga.send(meet.bringing_forward("Cy"))
     meet.remove("Ann missed 1.53 in round 2 of the jump-off")
-    expect called(meet) == "Cy 153, Ann 153, Bo 153"
+    expect meet.turns() == "Cy 153, Ann 153, Bo 153"
     meet.remove("{each("Bo", "Cy")} missed 1.55 in round 1 of the jump-off")
-    mark(meet, "X")
-    expect called(meet) == "Ann 153, Bo 153, Cy 153"
+    meet.mark("X")
+    expect meet.turns() == "Ann 153, Bo 153, Cy 153"
   })
 }
 
 test "a choice ends when the start is removed" with scenarios {
   play(() => {
     meet = jump_off_meet("")
-    choose(meet, "Cy")
+    meet.olga.send(meet.bringing_forward("Cy"))
     meet.remove(started)
-    meet.olga.send(starting(meet))
-    expect called(meet) == "Ann 155, Bo 155, Cy 155"
+    meet.olga.send(meet.starting_jump_off())
+    expect meet.turns() == "Ann 155, Bo 155, Cy 155"
   })
 }
 
@@ -125,13 +118,13 @@ test "a rival's own retirement ends a choice only if it wins the jump-off, and f
     with scenarios {
   play(() => {
     meet = jump_off_meet("")
-    choose(meet, "Cy")
+    meet.olga.send(meet.bringing_forward("Cy"))
     meet.ann.send(Server.passes.retire(meet.id, 0, meet.ann_id))
-    expect called(meet) == "Cy 155, Bo 155"
+    expect meet.turns() == "Cy 155, Bo 155"
     meet.bo.send(Server.passes.retire(meet.id, 0, meet.bo_id))
-    expect results(meet) == "1 Cy 150, 2 Ann 150, 2 Bo 150, 4 Di 150"
+    expect meet.results() == "1 Cy 150, 2 Ann 150, 2 Bo 150, 4 Di 150"
     meet.remove("Bo retired in round 1 of the jump-off")
-    expect called(meet) == "Bo 155, Cy 155"
+    expect meet.turns() == "Bo 155, Cy 155"
   })
 }
 

@@ -1,7 +1,7 @@
 // What a jump-off looks like, and what it offers, to a visitor, an athlete and the official.
 import test_tabs { BrowserTab, css, open_tab, role }
 import server/scenarios { wait }
-import ./helpers/meet { Meet, jump_off_meet, mark, results, tied_meet }
+import ./helpers/meet { Meet, jump_off_meet, tied_meet }
 import ./helpers/screens { call_order, card_rows }
 import ./main { play }
 
@@ -80,7 +80,7 @@ test "an athlete retires from a jump-off, and the history tells it" with scenari
     meet = jump_off_meet("O")
     tab = meet.bo.open_tab(address(meet))
     for target in ["Retire", "Yes, retire"] { tab.click(target) }
-    mark(meet, "X")
+    meet.mark("X")
     wait(2s)
     expect own_message(tab) == "You finished 3rd with 1.50, after the jump-off"
     expect tab.texts(css("#card td.round")) == ["O", "X", "r", ""]
@@ -107,7 +107,7 @@ test "the official is offered no pass or raise, and can retire those who are sti
     tab.click(role(:menuitem, "Cy"))
     expect tab.texts(css("dialog .stack button")) == ["Retire", "Done"]
     for target in ["Retire", "Yes, retire"] { tab.click(target) }
-    expect results(meet) == "1 Ann 150, 1 Bo 150, 3 Cy 150, 4 Di 150"
+    expect meet.results() == "1 Ann 150, 1 Bo 150, 3 Cy 150, 4 Di 150"
 
     for target in ["End competition", "End it"] { tab.click(target) }
     expect tab.texts(css(".podium strong + span")) == ["1.50", "1.50", "1.50"]
@@ -124,7 +124,7 @@ test "every screen calls an athlete who jumps out of turn in a jump-off" with sc
     for screen in [tab, visitor, ann] { expect call_order(screen) == ["Cy", "Ann", "Bo"] }
     expect own_message(ann) == "You're next, at 1.49 in round 4 of the jump-off"
     for key in ["o", "x", "x"] { tab.press(key) }
-    expect results(meet) == "1 Cy 150, 2 Ann 150, 2 Bo 150, 4 Di 150"
+    expect meet.results() == "1 Cy 150, 2 Ann 150, 2 Bo 150, 4 Di 150"
   })
 }
 

@@ -10,7 +10,7 @@ import ./main { play }
 import ./passes
 import ./scoring
 
-fn called(tab: BrowserTab) -> Text { tab.texts(css(".news h2")).join("") }
+fn news_heading(tab: BrowserTab) -> Text { tab.texts(css(".news h2")).join("") }
 
 fn started(meet: Meet) -> BrowserTab {
   meet.raise(150)
@@ -24,7 +24,8 @@ test "the official scores a competition from the first height to the result"
     tab = meet.olga.open_tab("/competitions/{meet.id}")
     tab.click("Set the bar")
     for mark in ["Cleared", "Missed", "Missed", "Cleared", "Passed"] { tab.click(mark) }
-    expect called(tab) == "3 athletes are still in" and tab.value("Height in metres") == "1.55"
+    expect news_heading(tab) == "3 athletes are still in"
+      and tab.value("Height in metres") == "1.55"
 
     tab.type("Height in metres", "tall")
     tab.click("Raise the bar")
@@ -37,7 +38,7 @@ test "the official scores a competition from the first height to the result"
 
     tab.click("Undo")
     tab.click("Remove it")
-    expect called(tab) == "Bo"
+    expect news_heading(tab) == "Bo"
     tab.press("o")
     tab.click("End competition")
     tab.click("End it")
@@ -51,7 +52,7 @@ test "an athlete jumps out of turn, and then the order goes on" with scenarios, 
     tab.click("Let Cy jump now")
     expect tab.texts(css(".is-called .name")) == ["Cy"]
     tab.click("Missed")
-    expect card_rows(tab)[2] == "– Cy|3|X||||||" and called(tab) == "Ann Harriers"
+    expect card_rows(tab)[2] == "– Cy|3|X||||||" and news_heading(tab) == "Ann Harriers"
   })
 }
 
@@ -64,7 +65,7 @@ test "the name that's called, the line that's highlighted and the line that's ma
       waiting = tab.texts(css(".queue .who"))
       if waiting.get(each(0, 1, 2)) is some(name) { tab.click("Let {name} jump now") }
       highlighted = tab.texts(css(".is-called .name")).join(" and ")
-      expect called(tab).words().list().first() == highlighted
+      expect news_heading(tab).words().list().first() == highlighted
       tab.click("Missed")
       expect tab.texts(css(".entries p"))[0].starts_with("{highlighted} missed")
     }
@@ -122,7 +123,7 @@ test "a miss whose reply is lost is recorded once, and outlasts a restart"
     kill()
     start([])
     tab.reload()
-    expect card_rows(tab)[0] == "– Ann|1|X||||||" and called(tab) == "Bo"
+    expect card_rows(tab)[0] == "– Ann|1|X||||||" and news_heading(tab) == "Bo"
   })
 }
 
@@ -133,11 +134,11 @@ test "a letter that's typed in a menu, or held down, records nothing more"
     tab.click("Pass ahead or retire")
     tab.press("o")
     tab.press("escape")
-    expect called(tab) == "Ann Harriers"
+    expect news_heading(tab) == "Ann Harriers"
     tab.key_down("x")
     tab.key_repeat("x")
     tab.key_up("x")
-    expect called(tab) == "Bo"
+    expect news_heading(tab) == "Bo"
   })
 }
 
@@ -173,7 +174,7 @@ test "Undo removes the official's last entry, and not an athlete's since"
     expect tab.texts(css("#card td.at-bar")) == ["", "r", ""]
 
     // Cy was brought forward for that one try only.
-    expect called(tab) == "Ann Harriers"
+    expect news_heading(tab) == "Ann Harriers"
     tab.click("Pass ahead or retire")
     expect tab.texts(css("[role=menuitem]")) == ["Ann", "Cy"]
   })
@@ -282,6 +283,6 @@ test "the marks are dimmed only while one is being saved" with scenarios, test_t
     tab.press("o")
     expect tab.attribute("Missed", "aria-busy") == "true"
     wait(5s)
-    expect tab.attribute("Missed", "aria-busy") is none and called(tab) == "Bo"
+    expect tab.attribute("Missed", "aria-busy") is none and news_heading(tab) == "Bo"
   })
 }

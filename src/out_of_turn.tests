@@ -6,7 +6,7 @@ import server/scenarios { anonymous, kill, start, stored_rows, wait }
 import ../share/heights { Height }
 import ./account { signed_in }
 import ./competitions
-import ./helpers/meet { Meet, guest, refusal, started_meet }
+import ./helpers/meet { Meet, guest, refusal, started_meet, turn_at }
 import ./helpers/screens { call_order }
 import ./main { play }
 import ./passes
@@ -46,14 +46,6 @@ test "every screen calls the athlete who is jumping out of turn, even after a re
   })
 }
 
-// The call that the official's screen would now send.
-fn choosing(meet: Meet, name: Str) -> calls.ExportCall<()> {
-  call = meet.board().calls.first_where(it => it.name == name) else panic("{name} isn't called")
-  Server.scoring.bring_forward(meet.id, Seen.of(call.turn))
-}
-
-fn order(meet: Meet) -> Text { meet.board().calls.map(it => it.name).join(" ") }
-
 test "an athlete's pass ends the choice, and removing the pass doesn't bring it back"
     with scenarios, test_tabs {
   play(() => {
@@ -82,31 +74,32 @@ test "a choice outlasts the removal of someone else's miss, and only the officia
   play(() => {
     meet = started_meet()
     meet.jump(meet.ann_id, 150, "X")
-    meet.olga.send(choosing(meet, "Cy"))
+    meet.olga.send(meet.bringing_forward("Cy"))
     meet.remove("Ann missed 1.50 on the 1st try")
-    expect order(meet) == "Cy Ann Bo"
+    expect meet.call_order() == "Cy Ann Bo"
     expect meet.history().map(it => it.text) == ["The bar was set at 1.50"]
 
     for other in [copy meet.bo, invited("otto", :official).0, signed_in("admin")] {
-      expect refusal(other, choosing(meet, "Bo")) == "Only this competition's official can do that."
+      expect refusal(other, meet.bringing_forward("Bo"))
+        == "Only this competition's official can do that."
     }
 
-    expect anonymous().send(choosing(meet, "Bo")) fails e and e.kind is :signed_out
-    expect order(meet) == "Cy Ann Bo"
-    meet.olga.send(choosing(meet, "Bo"))
-    expect order(meet) == "Bo Ann Cy"
+    expect anonymous().send(meet.bringing_forward("Bo")) fails e and e.kind is :signed_out
+    expect meet.call_order() == "Cy Ann Bo"
+    meet.olga.send(meet.bringing_forward("Bo"))
+    expect meet.call_order() == "Bo Ann Cy"
   })
 }
 
 test "a choice that has ended stays ended, when what ended it is undone" with scenarios {
   play(() => {
     meet = started_meet()
-    late_copy = choosing(meet, "Cy")
+    late_copy = meet.bringing_forward("Cy")
     meet.olga.send(late_copy)
     match each("cleared", "missed", "passed", "comes in", "retires", "is ended", "bar is removed") {
       "cleared" => meet.jump(meet.cy_id, 150, "O")
       "missed" => meet.jump(meet.cy_id, 150, "X")
-      "passed" => meet.olga.send(meet.recording(meet.cy_id, 150, 1, :passed))
+      "passed" => meet.olga.send(meet.recording(turn_at(meet.cy_id, 150, 1), :passed))
       "comes in" => meet.olga.send(Server.passes.come_in_at(meet.id, 0, meet.cy_id, 155))
       "retires" => meet.olga.send(Server.passes.retire(meet.id, 0, meet.cy_id))
       "is ended" => meet.olga.send(Server.scoring.end(meet.id, 0))
@@ -117,7 +110,7 @@ test "a choice that has ended stays ended, when what ended it is undone" with sc
     meet.remove(meet.history()[0].text)
     if meet.history().is_empty() { meet.raise(150) }
     expect refusal(meet.olga, late_copy).ends_with("Check the card.")
-    expect order(meet) == "Ann Bo Cy"
+    expect meet.call_order() == "Ann Bo Cy"
   })
 }
 
@@ -128,9 +121,9 @@ test "removing one of the athlete's tries ends the choice, even from a lower hei
     for id in [meet.ann_id, meet.bo_id, meet.cy_id] { meet.jump(id, 150, "XO") }
     meet.raise(155)
     meet.jump(meet.cy_id, 155, "X")
-    meet.olga.send(choosing(meet, "Cy"))
+    meet.olga.send(meet.bringing_forward("Cy"))
     meet.remove("Cy missed {each("1.50", "1.55")} on the 1st try")
-    expect order(meet) == "Ann Bo Cy"
+    expect meet.call_order() == "Ann Bo Cy"
   })
 }
 
@@ -143,14 +136,14 @@ test "a choice outlasts the athlete's passes for other heights, and an earlier r
     }
 
     meet.raise(155)
-    meet.olga.send(choosing(meet, "Cy"))
+    meet.olga.send(meet.bringing_forward("Cy"))
     meet.olga.send(Server.passes.pass(meet.id, 0, meet.cy_id, 160))
     meet.jump(meet.ann_id, 155, "X")
     for told in ["Cy passed 1.60", "The bar was set at 1.50", "Cy passed 1.50"] {
       meet.remove(told)
     }
 
-    expect order(meet) == "Cy Bo Ann"
+    expect meet.call_order() == "Cy Bo Ann"
   })
 }
 
@@ -170,14 +163,14 @@ test "only a try at the bar's height can be chosen" with scenarios {
 test "an athlete who passes just as they're chosen isn't called" with scenarios {
   play(() => {
     meet = started_meet()
-    choice = choosing(meet, "Bo")
+    choice = meet.bringing_forward("Bo")
     (chosen, passed) = tasks.all(
       () => refusal(meet.olga, choice),
       () => refusal(meet.bo, Server.passes.pass(meet.id, 0, meet.bo_id, 150)),
     )
     expect chosen is "" | "Bo has already passed 1.50." and passed == ""
     meet.remove("Bo passed 1.50")
-    expect order(meet) == "Ann Bo Cy"
+    expect meet.call_order() == "Ann Bo Cy"
   })
 }
 
@@ -197,7 +190,7 @@ test "no try can be pressed while a choice is on its way" with scenarios, test_t
 test "a competition can be deleted while someone is brought forward" with scenarios {
   play(() => {
     meet = started_meet()
-    meet.olga.send(choosing(meet, "Cy"))
+    meet.olga.send(meet.bringing_forward("Cy"))
     meet.olga.send(Server.competitions.delete(meet.id))
     expect stored_rows("brought_forward").is_empty()
   })

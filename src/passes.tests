@@ -1,7 +1,7 @@
 import tasks
 import server/scenarios { anonymous, kill, move_clock, start, stored_rows }
 import ./account { joined, signed_in }
-import ./helpers/meet { new_meet, refusal }
+import ./helpers/meet { new_meet, refusal, turn_at }
 import ./main { play }
 import ./people { invited }
 import ./start_list
@@ -74,7 +74,7 @@ test "if an athlete passes just as their try is recorded, only one of the two is
     meet.raise(150)
     (passed, recorded) = tasks.all(
       () => refusal(meet.ann, Server.passes.pass(meet.id, 0, meet.ann_id, 150)),
-      () => refusal(meet.olga, meet.recording(meet.ann_id, 150, 1, :cleared)),
+      () => refusal(meet.olga, meet.recording(turn_at(meet.ann_id, 150, 1), :cleared)),
     )
     expect (passed == "" and recorded == "Ann has already passed 1.50.")
       or (recorded == "" and passed == "Ann has already cleared 1.50.")

@@ -8,7 +8,7 @@ import ../share/heights { Height }
 import ../share/words
 import ./account { signed_in }
 import ./competitions
-import ./helpers/meet { Meet, mark, new_meet, refusal, starting }
+import ./helpers/meet { Meet, new_meet, refusal }
 import ./main { play }
 import ./passes
 import ./people
@@ -67,11 +67,11 @@ test "every sentence of a competition keeps its order, from the first try to a j
     first_screen = meet.bo.open_tab("/")
     for step in "150 O O O O O X O 155 O O O X O X X O O 160 XXXXXX XXXXXX XXXXX X start O O X O r O X".words() {
       match step {
-        "start" => meet.olga.send(starting(meet))
+        "start" => meet.olga.send(meet.starting_jump_off())
         else => if step.to_int() is some(height) {
           meet.raise(Height(height))
         } else {
-          mark(meet, step)
+          meet.mark(step)
         }
       }
 

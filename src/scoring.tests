@@ -3,7 +3,7 @@ import random
 import tasks
 import server/scenarios { anonymous, kill, start, stored_rows }
 import ./account { signed_in }
-import ./helpers/meet { Meet, details, guest, new_meet, refusal }
+import ./helpers/meet { Meet, details, guest, new_meet, refusal, turn_at }
 import ./main { play }
 import ./people { invited }
 import ./board
@@ -16,7 +16,7 @@ test "only a competition's own official scores it" with scenarios {
     meet = new_meet()
     meet.raise(150)
     for call in [
-      meet.recording(meet.ann_id, 150, 1, :cleared),
+      meet.recording(turn_at(meet.ann_id, 150, 1), :cleared),
       Server.scoring.raise(meet.id, 0, 155),
       Server.scoring.end(meet.id, 0),
     ] {
@@ -44,7 +44,7 @@ test "a try that two devices record at once counts once" with scenarios {
   play(() => {
     (meet, tablet) = (new_meet(), signed_in("olga"))
     meet.raise(150)
-    missed = meet.recording(meet.ann_id, 150, 1, :missed)
+    missed = meet.recording(turn_at(meet.ann_id, 150, 1), :missed)
     answers = tasks.map([copy meet.olga, tablet], device => refusal(device, missed))
     expect answers.sorted()
       == ["", "That try has just been recorded or corrected somewhere else. Check the card."]
@@ -57,10 +57,10 @@ test "a try that's sent again after the server is killed counts once" with scena
     meet = new_meet()
     meet.raise(150)
     same_call = meet.olga.with_header("idempotency-key", "k1")
-    same_call.send(meet.recording(meet.ann_id, 150, 1, :missed))
+    same_call.send(meet.recording(turn_at(meet.ann_id, 150, 1), :missed))
     kill()
     start([])
-    same_call.send(meet.recording(meet.ann_id, 150, 1, :missed))
+    same_call.send(meet.recording(turn_at(meet.ann_id, 150, 1), :missed))
     expect stored_rows("entries").size == 2
   })
 }
@@ -70,14 +70,14 @@ test "the official is told why the card refuses something" with scenarios {
     meet = new_meet()
     meet.raise(150)
     meet.jump(meet.ann_id, 150, "XXX")
-    expect refusal(meet.olga, meet.recording(meet.ann_id, 150, 4, :cleared))
+    expect refusal(meet.olga, meet.recording(turn_at(meet.ann_id, 150, 4), :cleared))
       == "Ann is out, after three misses in a row."
     expect refusal(meet.olga, Server.scoring.raise(meet.id, 0, 150))
       == "The bar is already at 1.50, and can only go up."
     expect refusal(meet.olga, Server.scoring.raise(meet.id, 0, 155))
       == "The bar can't go up while someone is still to jump at 1.50."
     meet.olga.send(Server.scoring.end(meet.id, 0))
-    expect refusal(meet.olga, meet.recording(meet.bo_id, 150, 1, :cleared))
+    expect refusal(meet.olga, meet.recording(turn_at(meet.bo_id, 150, 1), :cleared))
       == "The competition has ended."
   })
 }
@@ -93,7 +93,7 @@ test "the start list is fixed once the bar is set" with scenarios {
   })
 }
 
-fn removing(meet: Meet, position: Int) -> calls.ExportCall<()> {
+fn removing_at(meet: Meet, position: Int) -> calls.ExportCall<()> {
   oldest_first = meet.olga.send(Server.history.get(meet.id, none)).latest_first.reversed()
   Server.scoring.remove(meet.id, oldest_first[position].id)
 }
@@ -106,9 +106,9 @@ test "the official removes an entry, unless later ones depend on it" with scenar
     meet.jump(meet.bo_id, 150, "O")
     meet.jump(meet.cy_id, 150, "O")
     meet.raise(155)
-    expect refusal(meet.olga, removing(meet, each(0, 2)))
+    expect refusal(meet.olga, removing_at(meet, each(0, 2)))
       .starts_with("Later entries depend on that one.")
-    anns_miss = removing(meet, 1)
+    anns_miss = removing_at(meet, 1)
     expect refusal(meet.ann, anns_miss) == "Only this competition's official can do that."
     expect refusal(meet.olga, anns_miss) == ""
     expect refusal(meet.olga, anns_miss) == "That entry has already been removed."
@@ -120,11 +120,11 @@ test "Passed is refused for an unplanned height that the bar has been taken back
   play(() => {
     meet = new_meet()
     meet.raise(157)
-    meet.olga.send(removing(meet, 0))
+    meet.olga.send(removing_at(meet, 0))
     turn = Turn { athlete_id: meet.ann_id, height: 157, number: 1, corrections: 1 }
-    expect refusal(meet.olga, Server.scoring.record(meet.id, Seen.of(turn), :passed))
+    expect refusal(meet.olga, meet.recording(turn, :passed))
       == "1.57 isn't one of the planned heights."
-    expect refusal(meet.olga, meet.recording(meet.ann_id, 157, 1, :passed))
+    expect refusal(meet.olga, meet.recording(turn_at(meet.ann_id, 157, 1), :passed))
       == "That try has just been recorded or corrected somewhere else. Check the card."
   })
 }
@@ -140,10 +140,10 @@ test "a try that has been recorded is never taken again, whatever is done in bet
       shown = meet.olga.send(Server.board.get(meet.id))
       entry_count = stored_rows("entries").size
       if entry_count > 0 and rng.chance(0.25) {
-        _ = refusal(meet.olga, removing(meet, rng.below(entry_count)))
+        _ = refusal(meet.olga, removing_at(meet, rng.below(entry_count)))
       } else if rng.choice(shown.calls) is some(call) {
         mark = Mark.all[rng.below(3)]
-        recording = Server.scoring.record(meet.id, Seen.of(call.turn), mark)
+        recording = meet.recording(call.turn, mark)
         expect refusal(meet.olga, recording) == ""
         recorded.push(recording)
       } else if shown.stage is not :finished {

@@ -4,7 +4,7 @@ import csv
 import server/scenarios { TestClient, anonymous }
 import ./account { signed_in }
 import ./competitions { Details }
-import ./helpers/meet { Meet, details, guest, jump_off_meet, mark, new_meet, tied_meet }
+import ./helpers/meet { Meet, details, guest, jump_off_meet, new_meet, tied_meet }
 import ./helpers/sheets { read_back, sheet_for }
 import ./main { play }
 import ./people { invited }
@@ -86,9 +86,9 @@ fn thin_meet() -> Meet {
   }
 
   meet.raise(140)
-  mark(meet, "XXr OX X")
+  meet.mark("XXr OX X")
   meet.raise(143)
-  mark(meet, "Xr")
+  meet.mark("Xr")
   meet
 }
 

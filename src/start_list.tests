@@ -8,7 +8,7 @@ import ./main { play }
 import ./passes
 import ./people { invited }
 
-fn order(meet: Meet) -> Text {
+fn start_order(meet: Meet) -> Text {
   meet.olga.send(Server.competitions.setup(meet.id)).athletes
     .map(it => Text(it.entrant.name))
     .join(" ")
@@ -19,12 +19,12 @@ test "the official puts the start list in order, and an athlete withdraws" with 
     meet = new_meet()
     meet.olga.send(Server.start_list.move(meet.id, meet.cy_id, meet.ann_id))
     meet.olga.send(Server.start_list.move(meet.id, meet.ann_id, none))
-    expect order(meet) == "Cy Bo Ann"
+    expect start_order(meet) == "Cy Bo Ann"
     expect refusal(meet.ann, Server.start_list.withdraw(meet.id, meet.bo_id))
       == "Only the athlete or the official can do that."
     meet.bo.send(Server.start_list.withdraw(meet.id, meet.bo_id))
     _ = meet.olga.send(Server.start_list.add(meet.id, guest("Di")))
-    expect order(meet) == "Cy Ann Di"
+    expect start_order(meet) == "Cy Ann Di"
     expect refusal(meet.olga, Server.start_list.move(meet.id, meet.cy_id, meet.bo_id))
       == "The start list has changed. Try again."
   })
@@ -84,7 +84,7 @@ test "a late entry goes last, however many have withdrawn" with scenarios {
     meet = new_meet()
     for id in [meet.ann_id, meet.bo_id] { meet.olga.send(Server.start_list.withdraw(meet.id, id)) }
     _ = meet.olga.send(Server.start_list.add(meet.id, guest("Di")))
-    expect order(meet) == "Cy Di"
+    expect start_order(meet) == "Cy Di"
   })
 }
 
@@ -140,7 +140,7 @@ test "if two members enter under one name at once, only one is taken" with scena
     entering = Server.start_list.enter(meet.id, "Di", "")
     answers = tasks.map([joined("di"), joined("dee")], member => refusal(member, entering)).sorted()
     expect answers[0] == "" and answers[1].starts_with("That name is already")
-    expect order(meet) == "Ann Bo Cy Di"
+    expect start_order(meet) == "Ann Bo Cy Di"
   })
 }
 
@@ -254,7 +254,7 @@ test "a name with a letter or a digit of any script is taken, by each way onto t
       _ = meet.olga.send(Server.start_list.update(meet.id, id, Edit.of(guest("Di"), guest(name))))
     }
 
-    expect order(meet) == "Ann Bo Cy Mary Jo Ann B. Zoë O'Neil 王芳 Анна דנה כהן 42"
+    expect start_order(meet) == "Ann Bo Cy Mary Jo Ann B. Zoë O'Neil 王芳 Анна דנה כהן 42"
   })
 }
 

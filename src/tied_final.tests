@@ -6,10 +6,7 @@ import ../share/heights { Height }
 import ./account { signed_in }
 import ./card { Stage }
 import ./competitions
-import ./helpers/meet {
-  Meet, called, jump_off_meet, mark, new_meet, recording, refusal, results, starting, tied_meet,
-  turn_of,
-}
+import ./helpers/meet { Meet, jump_off_meet, new_meet, refusal, tied_meet, turn_at }
 import ./main { play }
 import ./passes
 import ./people { invited }
@@ -27,18 +24,19 @@ fn listed_under() -> List<Stage> {
 test "only the official starts a jump-off, which makes the competition live again" with scenarios {
   play(() => {
     meet = tied_meet()
-    expect results(meet) == "1 Ann 150, 1 Bo 150, 1 Cy 150, 4 Di 150"
+    expect meet.results() == "1 Ann 150, 1 Bo 150, 1 Cy 150, 4 Di 150"
     for other in [copy meet.bo, invited("otto", :official).0, signed_in("admin")] {
-      expect refusal(other, starting(meet)) == "Only this competition's official can do that."
+      expect refusal(other, meet.starting_jump_off())
+        == "Only this competition's official can do that."
     }
 
-    expect anonymous().send(starting(meet)) fails e and e.kind is :signed_out
+    expect anonymous().send(meet.starting_jump_off()) fails e and e.kind is :signed_out
     expect listed_under() == [:finished] and meet.board().may_start_jump_off
 
-    meet.olga.send(starting(meet))
+    meet.olga.send(meet.starting_jump_off())
     expect listed_under() == [:live] and not meet.board().may_start_jump_off
-    expect called(meet) == "Ann 155, Bo 155, Cy 155"
-    expect refusal(meet.olga, starting(meet)) == has_started
+    expect meet.turns() == "Ann 155, Bo 155, Cy 155"
+    expect refusal(meet.olga, meet.starting_jump_off()) == has_started
   })
 }
 
@@ -49,10 +47,10 @@ test "a jump-off of three rounds gives one winner, and leaves the main card as i
   play(() => {
     meet = jump_off_meet("XXX OOX X")
     expect forecast(meet) == "A clearance would win the jump-off for Bo."
-    mark(meet, "O")
+    meet.mark("O")
     board = meet.board()
     expect board.rounds == [155, 153, 155] and listed_under() == [:finished]
-    expect results(meet) == "1 Bo 155, 2 Ann 153, 3 Cy 150, 4 Di 150"
+    expect meet.results() == "1 Bo 155, 2 Ann 153, 3 Cy 150, 4 Di 150"
     expect board.lines.all(it => it.best == 150)
     expect explanations(meet) == [
       "Bo is ahead of Ann on round 3 of the jump-off.",
@@ -65,18 +63,18 @@ test "a jump-off of three rounds gives one winner, and leaves the main card as i
 test "those who miss in one round are level, and ahead of one who retires in it" with scenarios {
   play(() => {
     meet = jump_off_meet("OX")
-    expect results(meet) == "1 Ann 150, 1 Bo 150, 1 Cy 150, 4 Di 150"
+    expect meet.results() == "1 Ann 150, 1 Bo 150, 1 Cy 150, 4 Di 150"
     expect forecast(meet) == "A clearance would keep Cy in the jump-off."
     expect refusal(meet.ann, Server.passes.retire(meet.id, 0, meet.ann_id))
       == "Ann has already jumped in this round."
     if each(true, false) {
-      mark(meet, "X")
-      expect results(meet) == "1 Ann 155, 2 Bo 150, 2 Cy 150, 4 Di 150"
+      meet.mark("X")
+      expect meet.results() == "1 Ann 155, 2 Bo 150, 2 Cy 150, 4 Di 150"
       expect explanations(meet)[1]
         == "Bo and Cy are level in the jump-off, so they share 2nd place."
     } else {
-      mark(meet, "r")
-      expect results(meet) == "1 Ann 155, 2 Bo 150, 3 Cy 150, 4 Di 150"
+      meet.mark("r")
+      expect meet.results() == "1 Ann 155, 2 Bo 150, 3 Cy 150, 4 Di 150"
       expect explanations(meet)[1] == "Bo is ahead of Cy on round 1 of the jump-off."
     }
   })
@@ -85,11 +83,11 @@ test "those who miss in one round are level, and ahead of one who retires in it"
 test "a jump-off has no raises or passes, but an athlete can jump out of turn" with scenarios {
   play(() => {
     meet = jump_off_meet("XXX XXX XXX")
-    (id, anns_turn) = (copy meet.id, turn_of(meet, "Ann"))
-    expect called(meet) == "Ann 149, Bo 149, Cy 149"
+    (id, anns_turn) = (copy meet.id, meet.turn_of("Ann"))
+    expect meet.turns() == "Ann 149, Bo 149, Cy 149"
     for call in [
       Server.scoring.raise(id, 0, 163),
-      recording(meet, anns_turn, :passed),
+      meet.recording(anns_turn, :passed),
       Server.passes.pass(id, 0, meet.bo_id, 163),
       Server.passes.come_in_at(id, 0, meet.bo_id, 163),
     ] {
@@ -97,16 +95,16 @@ test "a jump-off has no raises or passes, but an athlete can jump out of turn" w
     }
 
     dis_turn = Turn { ..anns_turn, athlete_id: meet.board().lines[3].id }
-    expect refusal(meet.olga, recording(meet, dis_turn, :cleared))
+    expect refusal(meet.olga, meet.recording(dis_turn, :cleared))
       == "Di isn't in this round of the jump-off."
     stands = "A jump-off has started, so that pass stands."
     expect refusal(meet.bo, Server.passes.take_back(id, meet.bo_id, 155)) == stands
     expect refusal(meet.ann, Server.passes.take_back(id, meet.ann_id, 163)) == stands
 
-    meet.olga.send(Server.scoring.bring_forward(id, Seen.of(turn_of(meet, "Cy"))))
-    expect called(meet) == "Cy 149, Ann 149, Bo 149"
-    mark(meet, "OXX")
-    expect results(meet) == "1 Cy 150, 2 Ann 150, 2 Bo 150, 4 Di 150"
+    meet.olga.send(meet.bringing_forward("Cy"))
+    expect meet.turns() == "Cy 149, Ann 149, Bo 149"
+    meet.mark("OXX")
+    expect meet.results() == "1 Cy 150, 2 Ann 150, 2 Bo 150, 4 Di 150"
   })
 }
 
@@ -114,34 +112,34 @@ test "when a jump-off is ended, an unfinished round's tries count for nothing" w
   play(() => {
     meet = jump_off_meet("OOX O")
     meet.olga.send(Server.scoring.end(meet.id, 0))
-    expect results(meet) == "1 Ann 155, 1 Bo 155, 3 Cy 150, 4 Di 150" and called(meet) == ""
+    expect meet.results() == "1 Ann 155, 1 Bo 155, 3 Cy 150, 4 Di 150" and meet.turns() == ""
     meet.remove("The official ended the competition")
-    expect called(meet) == "Bo 157"
+    expect meet.turns() == "Bo 157"
   })
 }
 
 test "a late copy of a try doesn't count in another round at the same height" with scenarios {
   play(() => {
     meet = jump_off_meet("")
-    late_copy = recording(meet, turn_of(meet, "Ann"), :missed)
-    mark(meet, "XXX OOX")
+    late_copy = meet.recording(meet.turn_of("Ann"), :missed)
+    meet.mark("XXX OOX")
     expect refusal(meet.olga, late_copy).ends_with("Check the card.")
 
     // Nor does her first miss at 1.55 in the main competition.
-    expect refusal(meet.olga, meet.recording(meet.ann_id, 155, 1, :missed)) != ""
+    expect refusal(meet.olga, meet.recording(turn_at(meet.ann_id, 155, 1), :missed)) != ""
     kill()
     start([])
-    expect called(meet) == "Ann 155, Bo 155" and turn_of(meet, "Ann").round == 3
+    expect meet.turns() == "Ann 155, Bo 155" and meet.turn_of("Ann").round == 3
   })
 }
 
 test "of a try from two devices and a retirement, all at once, just one is saved" with scenarios {
   play(() => {
     meet = jump_off_meet("")
-    (turn, before) = (turn_of(meet, "Ann"), meet.history().size)
+    (turn, before) = (meet.turn_of("Ann"), meet.history().size)
     (first, second, third) = tasks.all(
-      () => refusal(meet.olga, recording(meet, turn, :cleared)),
-      () => refusal(meet.olga, recording(meet, turn, :missed)),
+      () => refusal(meet.olga, meet.recording(turn, :cleared)),
+      () => refusal(meet.olga, meet.recording(turn, :missed)),
       () => refusal(meet.ann, Server.passes.retire(meet.id, 0, meet.ann_id)),
     )
     expect [first, second, third].count(it => it == "") == 1 and meet.history().size == before + 1
@@ -153,7 +151,7 @@ fn pair_meet(first: Height, marks: Str, second: Height) -> Meet {
   meet = new_meet()
   meet.olga.send(Server.start_list.withdraw(meet.id, meet.cy_id))
   meet.raise(first)
-  mark(meet, marks)
+  meet.mark(marks)
   meet.raise(second)
   meet
 }
@@ -161,9 +159,9 @@ fn pair_meet(first: Height, marks: Str, second: Height) -> Meet {
 test "a leader who had retired counts as retiring in round 1" with scenarios {
   play(() => {
     meet = pair_meet(150, "OO", 155)
-    mark(meet, "Xr X X")
-    meet.olga.send(starting(meet))
-    expect results(meet) == "1 Ann 150, 2 Bo 150" and meet.board().stage is :finished
+    meet.mark("Xr X X")
+    meet.olga.send(meet.starting_jump_off())
+    expect meet.results() == "1 Ann 150, 2 Bo 150" and meet.board().stage is :finished
     expect meet.board().lines.map(it => it.round_cells) == [[""], ["r"]]
     expect explanations(meet) == ["Ann is ahead of Bo on round 1 of the jump-off."]
   })
@@ -179,18 +177,19 @@ test "no jump-off is offered or started unless first is shared by someone who ca
       ("--", "Xr X X", "First place isn't shared, so there's no jump-off."),
     )
     meet = pair_meet(150, at_first, 155)
-    mark(meet, at_second)
+    meet.mark(at_second)
     if meet.board().stage is :live { meet.olga.send(Server.scoring.end(meet.id, 0)) }
-    expect not meet.board().may_start_jump_off and refusal(meet.olga, starting(meet)) == reason
+    expect not meet.board().may_start_jump_off
+      and refusal(meet.olga, meet.starting_jump_off()) == reason
   })
 }
 
 test "a jump-off goes on at 3.00" with scenarios {
   play(() => {
     meet = pair_meet(297, "OO", 299)
-    mark(meet, "XX XX XX")
-    meet.olga.send(starting(meet))
-    mark(meet, "OO OO OX")
-    expect meet.board().rounds == [299, 300, 300] and results(meet) == "1 Ann 300, 2 Bo 300"
+    meet.mark("XX XX XX")
+    meet.olga.send(meet.starting_jump_off())
+    meet.mark("OO OO OX")
+    expect meet.board().rounds == [299, 300, 300] and meet.results() == "1 Ann 300, 2 Bo 300"
   })
 }
