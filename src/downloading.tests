@@ -9,8 +9,6 @@ import ./sheet
 
 const not_over = "The competition isn't over, so there are no results to download."
 
-fn address(meet: Meet) -> Text { "/competitions/{meet.id}" }
-
 // The winner's row in each file that the tab has saved.
 fn first_rows(tab: BrowserTab) -> List<Text> {
   tab.downloads().map(file => read_back(file.text())[1].join(","))
@@ -20,7 +18,7 @@ test "a press saves one file, on a phone too, and the next has the card as it is
     with scenarios, test_tabs {
   play(() => {
     meet = tied_meet()
-    (official, visitor) = (meet.olga.open_tab(address(meet)), open_tab(address(meet)))
+    (official, visitor) = (meet.officials_tab(), open_tab(meet.address()))
     visitor.resize(390, 800)
     for tab in [official, visitor] { tab.click("Download results") }
     expect visitor.downloads().map(file => file.name) == ["results.csv"]
@@ -49,7 +47,7 @@ test "the sheet is offered and served just while the competition is over"
     with scenarios, test_tabs {
   play(() => {
     meet = new_meet()
-    tabs = [meet.olga.open_tab(address(meet)), open_tab(address(meet))]
+    tabs = [meet.officials_tab(), open_tab(meet.address())]
     expect_offered(meet, tabs, false)
 
     meet.raise(150)
@@ -78,7 +76,7 @@ test "a press on a screen that hasn't shown the card reopening saves no file, an
   play(() => {
     meet = jump_off_meet("OOX O")
     meet.olga.send(Server.scoring.end(meet.id, 0))
-    tab = open_tab(address(meet))
+    tab = open_tab(meet.address())
 
     // The screen catches up either after the refusal comes, or before.
     slow = each("/_calls/live", "/_calls/sheet/download")

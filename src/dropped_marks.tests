@@ -8,7 +8,7 @@ import ./main { play }
 
 // The next save takes this long.
 fn slow_tab(meet: Meet, delay: Duration) -> BrowserTab {
-  tab = meet.olga.open_tab("/competitions/{meet.id}")
+  tab = meet.officials_tab()
   tab.set_network(:late_request(delay), only: "/_calls/scoring/")
   tab
 }
@@ -79,7 +79,7 @@ fn press(tab: BrowserTab, button: Button, way: Way) {
 fn press_during_a_save(seed: Int, ways: [Way]) {
   var rng = random.new(seed)
   (meet, is_choice) = (started_meet(), seed % 3 == 2)
-  tab = meet.olga.open_tab("/competitions/{meet.id}")
+  tab = meet.officials_tab()
   tab.set_network(:lost_request(3), only: "/_calls/scoring/")
   var last: Button? = none
   if is_choice {

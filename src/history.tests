@@ -15,7 +15,7 @@ test "the history tells what was entered, and by whom" with scenarios, test_tabs
     meet.olga.send(Server.passes.retire(meet.id, 0, meet.cy_id))
     meet.raise(155)
     meet.jump(meet.ann_id, 155, "X")
-    tab = open_tab("/competitions/{meet.id}")
+    tab = open_tab(meet.address())
     expect tab.count(css(".entries li")) == 8
     tab.click("See all 9 entries")
     expect tab.texts(css(".entries p")) == [
@@ -37,7 +37,7 @@ test "removing an old miss changes the places" with scenarios, test_tabs {
   play(() => {
     meet = new_meet()
     play_two_heights(meet)
-    tab = meet.olga.open_tab("/competitions/{meet.id}/history")
+    tab = meet.olga.open_tab("{meet.address()}/history")
     tab.click("Remove: Ann cleared 1.50 on the 1st try")
     tab.click("Remove it")
     expect tab.has_text(css("body"), "Later entries depend on that one.")

@@ -24,7 +24,7 @@ test "a jump-off is undone from its latest round back, and leaves the shared res
     expect is_refused(meet, "Ann missed 1.55 in round 1 of the jump-off")
     expect is_refused(meet, "Di missed 1.50 on the 1st try") and is_refused(meet, started)
 
-    tab = meet.olga.open_tab("/competitions/{meet.id}")
+    tab = meet.officials_tab()
     expect tab.count(css(".entries button")) == 3
     for target in ["Undo", "Remove it"] { tab.click(target) }
     expect meet.turns() == "Cy 153" and meet.results() == "1 Ann 150, 1 Bo 150, 1 Cy 150, 4 Di 150"
@@ -64,7 +64,7 @@ test "Undo isn't offered while an athlete's own retirement is in a later round"
   play(() => {
     meet = jump_off_meet("XXX")
     meet.bo.send(Server.passes.retire(meet.id, 0, meet.bo_id))
-    tab = meet.olga.open_tab("/competitions/{meet.id}")
+    tab = meet.officials_tab()
     expect not tab.is_visible("Undo") and tab.count(css(".entries button")) == 1
     for target in ["Remove: Bo retired in round 2 of the jump-off", "Remove it"] {
       tab.click(target)

@@ -1,21 +1,16 @@
 // What a jump-off looks like, and what it offers, to a visitor, an athlete and the official.
 import test_tabs { BrowserTab, css, open_tab, role }
 import server/scenarios { wait }
-import ./helpers/meet { Meet, jump_off_meet, tied_meet }
-import ./helpers/screens { call_order, card_rows }
+import ./helpers/meet { jump_off_meet, tied_meet }
+import ./helpers/screens { call_order, card_rows, own_message }
 import ./main { play }
-
-fn address(meet: Meet) -> Text { "/competitions/{meet.id}" }
-
-fn own_message(tab: BrowserTab) -> Text { tab.texts(css(".own h2"))[0] }
 
 test "the official starts and scores a jump-off, and a visitor follows it"
     with scenarios, test_tabs {
   play(() => {
     meet = tied_meet()
-    (tab, visitor, home) =
-      (meet.olga.open_tab(address(meet)), open_tab(address(meet)), open_tab("/"))
-    for other in [visitor, meet.bo.open_tab(address(meet))] {
+    (tab, visitor, home) = (meet.officials_tab(), open_tab(meet.address()), open_tab("/"))
+    for other in [visitor, meet.bo.open_tab(meet.address())] {
       expect not other.is_visible("Start a jump-off")
     }
 
@@ -69,7 +64,7 @@ test "an athlete's own message tells the jump-off, and offers Retire only while 
       ("OXX", "You finished 1st with 1.55, after the jump-off", 0),
     )
     meet = jump_off_meet(marks)
-    tab = meet.ann.open_tab(address(meet))
+    tab = meet.ann.open_tab(meet.address())
     expect own_message(tab) == message
     expect tab.texts(css(".own button")) == List.filled(buttons, Text("Retire"))
   })
@@ -78,7 +73,7 @@ test "an athlete's own message tells the jump-off, and offers Retire only while 
 test "an athlete retires from a jump-off, and the history tells it" with scenarios, test_tabs {
   play(() => {
     meet = jump_off_meet("O")
-    tab = meet.bo.open_tab(address(meet))
+    tab = meet.bo.open_tab(meet.address())
     for target in ["Retire", "Yes, retire"] { tab.click(target) }
     meet.mark("X")
     wait(2s)
@@ -97,7 +92,7 @@ test "the official is offered no pass or raise, and can retire those who are sti
     with scenarios, test_tabs {
   play(() => {
     meet = jump_off_meet("O")
-    (tab, before) = (meet.olga.open_tab(address(meet)), meet.history())
+    (tab, before) = (meet.officials_tab(), meet.history())
     expect not tab.is_visible("Passed") and not tab.is_visible("Raise the bar")
     tab.press("p")
     expect meet.history() == before
@@ -118,7 +113,7 @@ test "every screen calls an athlete who jumps out of turn in a jump-off" with sc
   play(() => {
     meet = jump_off_meet("XXX XXX XXX")
     (tab, visitor, ann) =
-      (meet.olga.open_tab(address(meet)), open_tab(address(meet)), meet.ann.open_tab(address(meet)))
+      (meet.officials_tab(), open_tab(meet.address()), meet.ann.open_tab(meet.address()))
     tab.click("Let Cy jump now")
     wait(2s)
     for screen in [tab, visitor, ann] { expect call_order(screen) == ["Cy", "Ann", "Bo"] }
@@ -132,7 +127,7 @@ test "a start that was pressed before a correction was shown saves nothing, unti
     with scenarios, test_tabs {
   play(() => {
     meet = tied_meet()
-    tab = meet.olga.open_tab(address(meet))
+    tab = meet.officials_tab()
     tab.set_network(:late_request(8s))
     tab.click("Start a jump-off")
     meet.remove("Di missed 1.50 on the 1st try")

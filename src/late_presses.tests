@@ -14,9 +14,10 @@ test "a retirement that a slow device also sent doesn't undo the first one's rem
     with scenarios, test_tabs {
   play(() => {
     meet = started_meet()
-    address: Text = "/competitions/{meet.id}"
-    (phone, watch) =
-      (meet.ann.open_tab(address, browser: "phone"), meet.ann.open_tab(address, browser: "watch"))
+    (phone, watch) = (
+      meet.ann.open_tab(meet.address(), browser: "phone"),
+      meet.ann.open_tab(meet.address(), browser: "watch"),
+    )
     phone.set_network(:late_request(8s), only: "/_calls/passes/retire")
     for tab in [phone, watch] {
       tab.click("Retire")
@@ -60,7 +61,7 @@ test "whatever is pressed before a correction is shown saves nothing, and works 
     }
 
     client = if is_by_athlete { copy meet.ann } else { copy meet.olga }
-    tab = client.open_tab("/competitions/{meet.id}")
+    tab = client.open_tab(meet.address())
     if press.is_athletes and not is_by_athlete {
       tab.click("Pass ahead or retire")
       tab.click(role(:menuitem, "Ann"))
@@ -86,7 +87,7 @@ test "a question that was asked before a correction can't be confirmed after it"
     (meet, press) = (started_meet(), each(Press.all.filter(it => it.targets.size == 2)))
     meet.jump(meet.cy_id, 150, "X")
     client = if press.is_athletes { copy meet.ann } else { copy meet.olga }
-    tab = client.open_tab("/competitions/{meet.id}")
+    tab = client.open_tab(meet.address())
     tab.click(press.targets[0])
     meet.remove("Cy missed 1.50 on the 1st try")
     wait(2s)

@@ -3,7 +3,7 @@ import test_tabs { BrowserTab, css, role }
 import server/scenarios { kill, start, stored_rows, wait }
 import ../share/heights { Height }
 import ./competitions { Details }
-import ./helpers/meet { Meet, details, new_meet }
+import ./helpers/meet { Meet, details, new_meet, started_meet }
 import ./helpers/screens { card_rows }
 import ./history
 import ./main { play }
@@ -12,16 +12,11 @@ import ./scoring
 
 fn news_heading(tab: BrowserTab) -> Text { tab.texts(css(".news h2")).join("") }
 
-fn started(meet: Meet) -> BrowserTab {
-  meet.raise(150)
-  meet.olga.open_tab("/competitions/{meet.id}")
-}
-
 test "the official scores a competition from the first height to the result"
     with scenarios, test_tabs {
   play(() => {
     meet = new_meet()
-    tab = meet.olga.open_tab("/competitions/{meet.id}")
+    tab = meet.officials_tab()
     tab.click("Set the bar")
     for mark in ["Cleared", "Missed", "Missed", "Cleared", "Passed"] { tab.click(mark) }
     expect news_heading(tab) == "3 athletes are still in"
@@ -48,7 +43,9 @@ test "the official scores a competition from the first height to the result"
 
 test "an athlete jumps out of turn, and then the order goes on" with scenarios, test_tabs {
   play(() => {
-    tab = started(new_meet())
+    meet = new_meet()
+    meet.raise(150)
+    tab = meet.officials_tab()
     tab.click("Let Cy jump now")
     expect tab.texts(css(".is-called .name")) == ["Cy"]
     tab.click("Missed")
@@ -59,8 +56,8 @@ test "an athlete jumps out of turn, and then the order goes on" with scenarios, 
 test "the name that's called, the line that's highlighted and the line that's marked all agree"
     with scenarios, test_tabs {
   play(() => {
-    meet = new_meet()
-    tab = started(meet)
+    meet = started_meet()
+    tab = meet.officials_tab()
     for _ in 0..2 {
       waiting = tab.texts(css(".queue .who"))
       if waiting.get(each(0, 1, 2)) is some(name) { tab.click("Let {name} jump now") }
@@ -75,7 +72,9 @@ test "the name that's called, the line that's highlighted and the line that's ma
 test "an athlete who is brought forward is still up after someone else's try is undone"
     with scenarios, test_tabs {
   play(() => {
-    tab = started(new_meet())
+    meet = new_meet()
+    meet.raise(150)
+    tab = meet.officials_tab()
     for target in ["Missed", "Let Cy jump now", "Undo", "Remove it", "Cleared"] {
       tab.click(target)
     }
@@ -87,7 +86,9 @@ test "an athlete who is brought forward is still up after someone else's try is 
 test "the official passes ahead and retires for an athlete who has no account"
     with scenarios, test_tabs {
   play(() => {
-    tab = started(new_meet())
+    meet = new_meet()
+    meet.raise(150)
+    tab = meet.officials_tab()
     tab.click("Pass ahead or retire")
     tab.click(role(:menuitem, "Cy"))
     tab.click("Pass 1.60")
@@ -102,7 +103,8 @@ test "a press that may have been meant for an athlete who has just passed is sto
     with scenarios, test_tabs {
   play(() => {
     meet = new_meet()
-    tab = started(meet)
+    meet.raise(150)
+    tab = meet.officials_tab()
     meet.ann.send(Server.passes.pass(meet.id, 0, meet.ann_id, 150))
     wait(2s)
     tab.click("Missed")
@@ -115,7 +117,9 @@ test "a press that may have been meant for an athlete who has just passed is sto
 test "a miss whose reply is lost is recorded once, and outlasts a restart"
     with scenarios, test_tabs {
   play(() => {
-    tab = started(new_meet())
+    meet = new_meet()
+    meet.raise(150)
+    tab = meet.officials_tab()
     tab.set_network(:lost_reply(1), only: "/_calls/scoring/record")
     tab.click("Missed")
     wait(20s)
@@ -130,7 +134,7 @@ test "a miss whose reply is lost is recorded once, and outlasts a restart"
 test "a letter that's typed in a menu, or held down, records nothing more"
     with scenarios, test_tabs {
   play(() => {
-    tab = started(new_meet())
+    tab = started_meet().officials_tab()
     tab.click("Pass ahead or retire")
     tab.press("o")
     tab.press("escape")
@@ -146,7 +150,7 @@ test "once the plan has run out, the next height is 2 cm up" with scenarios, tes
   play(() => {
     meet = new_meet()
     meet.raise(163)
-    tab = meet.olga.open_tab("/competitions/{meet.id}")
+    tab = meet.officials_tab()
     for _ in 0..3 { tab.click("Cleared") }
     expect tab.value("Height in metres") == "1.65"
   })
@@ -154,7 +158,7 @@ test "once the plan has run out, the next height is 2 cm up" with scenarios, tes
 
 test "each key records its own mark" with scenarios, test_tabs {
   play(() => {
-    tab = started(new_meet())
+    tab = started_meet().officials_tab()
     for key in ["o", "x", "p"] { tab.press(key) }
     expect tab.texts(css("#card td.at-bar")) == ["O", "X", "–"]
   })
@@ -163,8 +167,8 @@ test "each key records its own mark" with scenarios, test_tabs {
 test "Undo removes the official's last entry, and not an athlete's since"
     with scenarios, test_tabs {
   play(() => {
-    meet = new_meet()
-    tab = started(meet)
+    meet = started_meet()
+    tab = meet.officials_tab()
     tab.click("Let Cy jump now")
     tab.click("Missed")
     meet.bo.send(Server.passes.retire(meet.id, 0, meet.bo_id))
@@ -188,8 +192,8 @@ test "a miss that a slow device also sent counts once, though another was remove
     meet.jump(meet.ann_id, 150, "X")  // This one is a mistake.
     meet.jump(meet.bo_id, 150, "O")
     meet.jump(meet.cy_id, 150, "O")
-    phone = meet.olga.open_tab("/competitions/{meet.id}", browser: "phone")
-    tablet = meet.olga.open_tab("/competitions/{meet.id}", browser: "tablet")
+    phone = meet.officials_tab(device: "phone")
+    tablet = meet.officials_tab(device: "tablet")
     phone.set_network(:late_request(8s), only: "/_calls/scoring/record")
     phone.click("Missed")
     tablet.click("Missed")
@@ -215,7 +219,8 @@ test "Undo is still offered after an athlete has chosen a high opening height"
     with scenarios, test_tabs {
   play(() => {
     meet = long_meet()
-    tab = started(meet)
+    meet.raise(150)
+    tab = meet.officials_tab()
     tab.click("Missed")
     meet.bo.send(Server.passes.come_in_at(meet.id, 0, meet.bo_id, 160))
     wait(2s)
@@ -231,7 +236,7 @@ test "Undo goes back through the official's entries, however many of the athlete
     meet.bo.send(Server.passes.come_in_at(meet.id, 0, meet.bo_id, Height(150 + earlier)))
     meet.jump(meet.cy_id, 150, "X")
     meet.ann.send(Server.passes.come_in_at(meet.id, 0, meet.ann_id, Height(150 + later)))
-    tab = meet.olga.open_tab("/competitions/{meet.id}")
+    tab = meet.officials_tab()
     for told in ["Cy missed 1.50 on the 1st try", "The bar was set at 1.50"] {
       expect tab.texts(css(".toolbar .latest")) == [Text(told)]
       tab.click("Undo")
@@ -244,7 +249,7 @@ test "Undo goes back through the official's entries, however many of the athlete
 
 test "undoing a retirement doesn't bring that athlete's choices back up" with scenarios, test_tabs {
   play(() => {
-    tab = started(new_meet())
+    tab = started_meet().officials_tab()
     tab.click("Pass ahead or retire")
     tab.click(role(:menuitem, "Cy"))
     for target in ["Retire", "Yes, retire", "Undo", "Remove it"] { tab.click(target) }
@@ -255,8 +260,8 @@ test "undoing a retirement doesn't bring that athlete's choices back up" with sc
 test "an athlete's dialog closes for good when they can't jump any more, however that comes about"
     with scenarios, test_tabs {
   play(() => {
-    meet = new_meet()
-    tab = started(meet)
+    meet = started_meet()
+    tab = meet.officials_tab()
     tab.click("Pass ahead or retire")
     tab.click(role(:menuitem, "Bo"))
     match each("goes out", "retires", "is ended") {
@@ -277,7 +282,7 @@ test "an athlete's dialog closes for good when they can't jump any more, however
 // The look dims any button that has this attribute, whatever its value.
 test "the marks are dimmed only while one is being saved" with scenarios, test_tabs {
   play(() => {
-    tab = started(new_meet())
+    tab = started_meet().officials_tab()
     expect tab.attribute("Missed", "aria-busy") is none
     tab.set_network(:late_request(1s), only: "/_calls/scoring/record")
     tab.press("o")

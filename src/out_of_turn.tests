@@ -6,26 +6,24 @@ import server/scenarios { anonymous, kill, start, stored_rows, wait }
 import ../share/heights { Height }
 import ./account { signed_in }
 import ./competitions
-import ./helpers/meet { Meet, guest, refusal, started_meet, turn_at }
-import ./helpers/screens { call_order }
+import ./helpers/meet { guest, refusal, started_meet, turn_at }
+import ./helpers/screens { call_order, own_message }
 import ./main { play }
 import ./passes
 import ./people { invited }
 import ./scoring { Turn }
 import ./start_list { Entrant }
 
-fn officials_tab(meet: Meet, device: Str = "phone") -> BrowserTab {
-  meet.olga.open_tab("/competitions/{meet.id}", browser: device)
-}
-
 test "every screen calls the athlete who is jumping out of turn, even after a restart"
     with scenarios, test_tabs {
   play(() => {
     meet = started_meet()
-    address: Text = "/competitions/{meet.id}"
-    (visitor, ann, tablet) =
-      (open_tab(address), meet.ann.open_tab(address), officials_tab(meet, device: "tablet"))
-    officials_tab(meet).click("Let Cy jump now")
+    (visitor, ann, tablet) = (
+      open_tab(meet.address()),
+      meet.ann.open_tab(meet.address()),
+      meet.officials_tab(device: "tablet"),
+    )
+    meet.officials_tab().click("Let Cy jump now")
     if each(false, true) {
       kill()
       start([])
@@ -37,7 +35,7 @@ test "every screen calls the athlete who is jumping out of turn, even after a re
     expect visitor.texts(css(".news .eyebrow")) == ["Now jumping · 1st try"]
     expect visitor.texts(css(".is-called .name")) == ["Cy"]
     expect visitor.texts(css(".forecast")) == ["A clearance would put Cy 1st."]
-    expect ann.texts(css(".own h2")) == ["You're next, at 1.50"]
+    expect own_message(ann) == "You're next, at 1.50"
 
     tablet.click("Missed")
     wait(2s)
@@ -53,7 +51,7 @@ test "an athlete's pass ends the choice, and removing the pass doesn't bring it 
     (cy, account_id) = invited("cy")
     linked = Edit.of(guest("Cy"), Entrant { ..guest("Cy"), account_id })
     _ = meet.olga.send(Server.start_list.update(meet.id, meet.cy_id, linked))
-    (tab, phone) = (officials_tab(meet), cy.open_tab("/competitions/{meet.id}"))
+    (tab, phone) = (meet.officials_tab(), cy.open_tab(meet.address()))
     tab.click("Let Cy jump now")
     wait(2s)
     for target in ["Pass 1.50 now", "Pass this height"] { phone.click(target) }
@@ -176,7 +174,7 @@ test "an athlete who passes just as they're chosen isn't called" with scenarios 
 
 test "no try can be pressed while a choice is on its way" with scenarios, test_tabs {
   play(() => {
-    tab = officials_tab(started_meet())
+    tab = started_meet().officials_tab()
     tab.set_network(:late_request(1s), only: "/_calls/scoring/bring_forward")
     tab.click("Let Cy jump now")
     tab.press("x")

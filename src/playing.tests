@@ -9,12 +9,12 @@ import server/scenarios { anonymous, kill, start, wait }
 import ./account { joined, signed_in }
 import ./board { Board }
 import ./entries
-import ./helpers/meet { refusal }
+import ./helpers/meet { address_of, refusal }
 import ./helpers/moves {
   Move, after_move, call_for, close_finish, drawn_names, drawn_plan, finish_closely,
   new_competition, next_move, next_turn,
 }
-import ./helpers/screens { call_order }
+import ./helpers/screens { call_order, own_message }
 import ./helpers/sheets { sheet_for }
 import ./history
 import ./lines { Status }
@@ -286,7 +286,7 @@ test "every screen calls whom the paper card calls, whatever is chosen, entered 
     seed = each(0..20)
     var rng = random.new(seed), corrections = 0
     var paper = if seed < 16 { copy blank } else { finish_closely(edit rng, official, id, blank) }
-    address: Text = "/competitions/{id}"
+    address = address_of(id)
     devices = ["phone", "tablet"].map(name => official.open_tab(address, browser: name))
     (visitor, fays_phone) = (open_tab(address), fay.open_tab(address))
     for _ in 0..20 {
@@ -311,7 +311,7 @@ test "every screen calls whom the paper card calls, whatever is chosen, entered 
 
       ahead = order.find("Fay") else continue
       told = ["You're up", "You're next", "2 jumpers before you", "3 jumpers before you"][ahead]
-      expect fays_phone.texts(css(".own h2"))[0].starts_with(told)
+      expect own_message(fays_phone).starts_with(told)
     }
   })
 }

@@ -59,9 +59,9 @@ test "every sentence of a competition keeps its order, from the first try to a j
   play(() => {
     meet = renamed_meet()
     tabs = [
-      meet.olga.open_tab("/competitions/{meet.id}"),
-      meet.bo.open_tab("/competitions/{meet.id}"),
-      meet.olga.open_tab("/competitions/{meet.id}/history"),
+      meet.officials_tab(),
+      meet.bo.open_tab(meet.address()),
+      meet.olga.open_tab("{meet.address()}/history"),
     ]
 
     first_screen = meet.bo.open_tab("/")
@@ -93,7 +93,7 @@ test "every question and refusal about an athlete keeps its order" with scenario
       expect not has_loose_name(refusal(meet.bo, Server.passes.pass(meet.id, 0, meet.bo_id, 150)))
     }
 
-    tab = (if target == "Undo" { meet.olga } else { meet.ann }).open_tab("/competitions/{meet.id}")
+    tab = (if target == "Undo" { meet.olga } else { meet.ann }).open_tab(meet.address())
     tab.click(target)
     expect_in_order(tab)
   })
@@ -103,7 +103,7 @@ test "the set-up and the list of people keep their order" with scenarios, test_t
   play(() => {
     meet = renamed_meet()
     signed_in("admin").send(Server.people.invite(names[0], "42@example.com", :official))
-    tab = meet.olga.open_tab("/competitions/{meet.id}/setup")
+    tab = meet.olga.open_tab("{meet.address()}/setup")
     tab.type(css("[role=combobox]"), "42")
     expect_in_order(tab)
     expect not tab.texts(css("select")).any(has_loose_name)

@@ -45,7 +45,7 @@ test "once it has started, a name can be corrected but nobody added or removed"
   play(() => {
     meet = new_meet()
     meet.raise(150)
-    tab = meet.olga.open_tab("/competitions/{meet.id}/setup")
+    tab = meet.olga.open_tab("{meet.address()}/setup")
     expect not tab.is_visible("Add athlete") and not tab.is_visible("Remove Cy")
     tab.click("Edit Cy")
     tab.type("Name", "Cyrus")
@@ -57,9 +57,9 @@ test "once it has started, a name can be corrected but nobody added or removed"
 test "an admin takes over a competition, and then deletes it" with scenarios, test_tabs {
   play(() => {
     meet = new_meet()
-    expect meet.ann.open_tab("/competitions/{meet.id}/setup")
+    expect meet.ann.open_tab("{meet.address()}/setup")
       .is_visible("Only its official or an admin can hand over a competition.")
-    tab = signed_in("admin").open_tab("/competitions/{meet.id}/setup")
+    tab = signed_in("admin").open_tab("{meet.address()}/setup")
     expect not tab.is_visible("Delete competition")
     tab.type("New official", "Admin (admin@example.com)")
     tab.click(role(:button, "Hand over"))
@@ -75,7 +75,7 @@ test "a competition can be moved to a day that has passed, and is still scored"
     with scenarios, test_tabs {
   play(() => {
     meet = new_meet()
-    tab = meet.olga.open_tab("/competitions/{meet.id}/setup")
+    tab = meet.olga.open_tab("{meet.address()}/setup")
     tab.type("Date", "2026-06-14")
     tab.click("Save details")
     tab.click("Go to the card")
@@ -87,7 +87,7 @@ test "a competition can be moved to a day that has passed, and is still scored"
 test "an official who hands over is left watching" with scenarios, test_tabs {
   play(() => {
     meet = new_meet()
-    tab = meet.olga.open_tab("/competitions/{meet.id}/setup")
+    tab = meet.olga.open_tab("{meet.address()}/setup")
     tab.type("New official", "Admin (admin@example.com)")
     tab.click(role(:button, "Hand over"))
     expect tab.is_visible("Official: Admin") and not tab.is_visible("Set the bar")

@@ -6,9 +6,9 @@ import server/scenarios { TestClient, wait }
 import ../share/heights { Height, metres }
 import ./account { joined, signed_in }
 import ./card { Event }
-import ./helpers/meet { Meet, started_meet }
+import ./helpers/meet { Meet, address_of, started_meet }
 import ./helpers/moves { Move, after_move, call_for, finish_closely, new_competition, next_turn }
-import ./helpers/screens { call_order }
+import ./helpers/screens { call_order, open_athlete }
 import ./history
 import ./main { play }
 import ./paper { Paper }
@@ -18,21 +18,14 @@ import ./scoring { Turn }
 const reason =
   "That wasn't saved, because this has changed since you opened it. Please check it and try again."
 
-fn officials_tab(meet: Meet) -> BrowserTab { meet.olga.open_tab("/competitions/{meet.id}") }
-
 fn told(meet: Meet) -> List<Text> { meet.history().reversed().map(it => it.text) }
 
 fn ann_passes(meet: Meet) {
   meet.ann.send(Server.passes.pass(meet.id, 0, meet.ann_id, 150))
 }
 
-fn open_choices(tab: BrowserTab, name: Str) {
-  tab.click(css(".toolbar .end"))
-  tab.click(role(:menuitem, name))
-}
-
 fn pass_slowly(tab: BrowserTab, name: Str, targets: [Str]) {
-  open_choices(tab, name)
+  open_athlete(tab, name)
   tab.set_network(:late_request(4s), only: "/_calls/passes/pass")
   for target in targets { tab.click(target) }
   tab.click("Done")
@@ -58,7 +51,7 @@ test "a pass that comes during the official's slow save stops their next mark"
     with scenarios, test_tabs {
   play(() => {
     meet = started_meet()
-    tab = officials_tab(meet)
+    tab = meet.officials_tab()
     pass_slowly(tab, "Cy", ["Pass 1.60"])
     ann_passes(meet)
     expect call_order(tab)[0] == "Ann"
@@ -71,7 +64,7 @@ test "a pass that comes during the official's slow save stops their next mark"
 test "the official's own slow pass doesn't stop their next mark" with scenarios, test_tabs {
   play(() => {
     meet = started_meet()
-    tab = officials_tab(meet)
+    tab = meet.officials_tab()
     is_for_ann = each(false, true)
     if is_for_ann {
       pass_slowly(tab, "Ann", ["Pass 1.50 now", "Pass this height"])
@@ -87,7 +80,7 @@ test "the official's own slow pass doesn't stop their next mark" with scenarios,
 test "a double click or tap doesn't get past the stop" with scenarios, test_tabs {
   play(() => {
     meet = started_meet()
-    tab = officials_tab(meet)
+    tab = meet.officials_tab()
     ann_passes(meet)
     wait(2s)
     if each(false, true) {
@@ -111,7 +104,7 @@ test "a pass that's shown late after the browser's Back stops the next mark"
     with scenarios, test_tabs {
   play(() => {
     meet = started_meet()
-    tab = officials_tab(meet)
+    tab = meet.officials_tab()
     tab.click("Set-up")
     wait(2s)
     if each(false, true) {
@@ -133,7 +126,7 @@ test "a pass that's shown late after the browser's Back stops the next mark"
 test "going Back stops nothing if nobody has passed" with scenarios, test_tabs {
   play(() => {
     meet = started_meet()
-    tab = officials_tab(meet)
+    tab = meet.officials_tab()
     tab.click("Set-up")
     wait(2s)
     go_back_slowly(tab)
@@ -146,7 +139,7 @@ test "nothing is stopped on a screen that calls the next athlete from the start"
     with scenarios, test_tabs {
   play(() => {
     meet = started_meet()
-    tab = officials_tab(meet)
+    tab = meet.officials_tab()
     has_shown_pass = each(false, true)
     if not has_shown_pass { tab.click("Set-up") }
     ann_passes(meet)
@@ -162,7 +155,7 @@ test "nothing is stopped on a screen that calls the next athlete from the start"
 test "a mark that the server refuses is the one stop" with scenarios, test_tabs {
   play(() => {
     meet = started_meet()
-    tab = officials_tab(meet)
+    tab = meet.officials_tab()
     tab.set_network(:late_request(1s), only: "/_calls/scoring/record")
     tab.click("Missed")
     ann_passes(meet)
@@ -176,7 +169,7 @@ test "a pass that the athlete entered first stops the next mark, though the offi
     with scenarios, test_tabs {
   play(() => {
     meet = started_meet()
-    tab = officials_tab(meet)
+    tab = meet.officials_tab()
     pass_slowly(tab, "Ann", ["Pass 1.50 now", "Pass this height"])
     ann_passes(meet)
     wait(8s)
@@ -188,7 +181,7 @@ test "the stop waits for the next mark, unless the official chooses who jumps or
     with scenarios, test_tabs {
   play(() => {
     meet = started_meet()
-    tab = officials_tab(meet)
+    tab = meet.officials_tab()
     ann_passes(meet)
     wait(2s)
     match each("passes ahead", "is leaving", "chooses", "raises") {
@@ -221,10 +214,10 @@ test "the stop waits for the next mark, unless the official chooses who jumps or
 test "the official's acts stop nothing when several wait to be saved" with scenarios, test_tabs {
   play(() => {
     meet = started_meet()
-    tab = officials_tab(meet)
+    tab = meet.officials_tab()
     tab.set_network(each(:late_request(1s), :late_reply(1s), :lost_request(2), :lost_reply(1)))
     tab.click("Cleared")
-    open_choices(tab, "Bo")
+    open_athlete(tab, "Bo")
     for target in ["Pass 1.50 now", "Pass this height", "Done"] { tab.click(target) }
     wait(20s)
     expect_no_stop(meet, tab, "Cy")
@@ -236,10 +229,10 @@ test "a miss that calls the same athlete again, or an opening height, stops noth
   play(() => {
     meet = started_meet()
     for id in [meet.bo_id, meet.cy_id] { meet.jump(id, 150, "X") }
-    tab = officials_tab(meet)
+    tab = meet.officials_tab()
     is_coming_in = each(false, true)
     if is_coming_in {
-      open_choices(tab, "Ann")
+      open_athlete(tab, "Ann")
       tab.type("Opening height", "1.60")
       for target in ["Come in at this height", "Done"] { tab.click(target) }
     } else {
@@ -260,7 +253,7 @@ test "what's done elsewhere stops a mark after a slow correction that ends a cho
     is_pass = each(false, true)
     if not is_pass { ann_passes(meet) }
     meet.bo.send(Server.passes.pass(meet.id, 0, meet.bo_id, 160))
-    tab = officials_tab(meet)
+    tab = meet.officials_tab()
     tab.click("Let Cy jump now")
     tab.set_network(:late_request(1s), only: "/_calls/scoring/remove")
     for target in ["Remove: Cy missed 1.50 on the 1st try", "Remove it"] { tab.click(target) }
@@ -360,7 +353,7 @@ fn Contest.press(self, tab: BrowserTab, act: Act) {
     :move(:enter(:attempt(_, _, :cleared) | :jump_off(_, _, :cleared))) => tab.press("o")
     :move(:enter(:attempt(_, _, :missed) | :jump_off(_, _, :missed))) => tab.press("x")
     :move(move) => {
-      open_choices(tab, @paper.row(move.own_choice_of() else panic("that's all that's left")).name)
+      open_athlete(tab, @paper.row(move.own_choice_of() else panic("that's all that's left")).name)
       match move {
         :come_in_at(_, height) => {
           tab.type("Opening height", metres(height))
@@ -505,7 +498,7 @@ fn play_contest(seed: Int, rounds: Int, round: fn(edit Contest, edit Rng, Browse
   paper = if seed % 3 > 0 { copy blank } else { finish_closely(edit rng, official, id, blank) }
   var contest = Contest { id, official, paper }
   if contest.paper.allows(:start_jump_off) { contest.do_elsewhere(:move(:enter(:start_jump_off))) }
-  tab = official.open_tab("/competitions/{id}")
+  tab = official.open_tab(address_of(id))
   for _ in 0..rounds {
     // Most rounds begin with someone called.
     if called_try(contest.paper) is none and rng.chance(0.8) {

@@ -3,7 +3,7 @@ import test_tabs { BrowserTab, css, open_tab }
 import server/scenarios { wait }
 import ./account { signed_in }
 import ./competitions { Details }
-import ./helpers/meet { details, guest, new_meet, play_two_heights }
+import ./helpers/meet { address_of, details, guest, new_meet, play_two_heights }
 import ./helpers/screens { card_rows }
 import ./sample
 import ./main { play }
@@ -16,7 +16,7 @@ test "a spectator's card follows the competition, and explains the order"
     with scenarios, test_tabs {
   play(() => {
     meet = new_meet()
-    tab = open_tab("/competitions/{meet.id}")
+    tab = open_tab(meet.address())
     expect card_rows(tab) == ["– Ann|1|||||||", "– Bo|2|||||||", "– Cy|3|||||||"]
     expect tab.is_visible("No two athletes have the same best height.")
 
@@ -45,7 +45,7 @@ test "a spectator's card follows the competition, and explains the order"
 
 test "a competition that doesn't exist says so" with scenarios, test_tabs {
   play(() => {
-    expect open_tab("/competitions/none")
+    expect open_tab(address_of("none"))
       .is_visible("There's no such competition. It may have been deleted.")
   })
 }
@@ -53,7 +53,7 @@ test "a competition that doesn't exist says so" with scenarios, test_tabs {
 test "a spectator sees who is called, and what a clearance would change" with scenarios, test_tabs {
   play(() => {
     meet = new_meet()
-    tab = open_tab("/competitions/{meet.id}")
+    tab = open_tab(meet.address())
     expect tab.is_visible("3 athletes entered")
       and tab.name_of(css(".uprights")) == "1.50 metres, opening height"
     play_two_heights(meet)
@@ -93,7 +93,7 @@ test "misses that an athlete carries are pointed out when they're called"
     }
 
     meet.raise(155)
-    tab = open_tab("/competitions/{meet.id}")
+    tab = open_tab(meet.address())
     expect tab.texts(css(".tries")) == ["Last try, with 2 misses carried from below"]
     expect tab.count(css(".pip.is-spent")) == 2
   })
@@ -108,7 +108,7 @@ test "the card shows a full field, and can be put in start order" with scenarios
 
     meet.raise(150)
     meet.jump(meet.cy_id, 150, "O")
-    tab = open_tab("/competitions/{meet.id}")
+    tab = open_tab(meet.address())
     names = tab.texts(css("#card .name"))
     expect names.size == 60 and names[..3].join(" ") == "Cy Ann Bo"
     tab.click(css("#card th button", text: "Order"))
@@ -121,7 +121,7 @@ test "the card marks the bar's column and the called line, and the podium stops 
   play(() => {
     official = signed_in("admin")
     id = official.send(Server.sample.load())
-    tab = open_tab("/competitions/{id}")
+    tab = open_tab(address_of(id))
     expect tab.texts(css("#card td.at-bar")) == ["O", "X", "X", "", "", "", "", ""]
     expect tab.texts(css(".is-called .name")) == ["Lucía Ortega"]
     official.send(Server.scoring.end(id, 0))
@@ -138,7 +138,7 @@ test "a spectator sees who has gone out or retired, and then the result" with sc
     meet.jump(meet.bo_id, 150, "XXX")
     meet.jump(meet.cy_id, 150, "X")
     meet.olga.send(Server.passes.retire(meet.id, 0, meet.cy_id))
-    tab = open_tab("/competitions/{meet.id}")
+    tab = open_tab(meet.address())
     expect tab.texts(css("#card .note")) == ["Harriers", "Out", "Retired"]
     expect tab.texts(css("#card .has-left .name")) == ["Bo", "Cy"]
     expect tab.is_visible("1 athlete is still in") and tab.texts(css("h1 .badge")) == ["Live"]
@@ -168,7 +168,7 @@ test "a competition that's ended before anyone clears has no winner" with scenar
     wait(2s)
     expect tab.texts(css(".summary")) == ["Nobody cleared a height"]
     expect not tab.is_visible("Open for entries")
-    tab.visit("/competitions/{meet.id}")
+    tab.visit(meet.address())
     expect tab.texts(css(".news h2")) == ["Nobody cleared a height"]
     expect tab.texts(css(".entries p"))
       == ["The official ended the competition", "The bar was set at 1.50"]
@@ -186,7 +186,7 @@ test "a try is numbered at its own height, whatever misses are carried" with sce
 
     meet.raise(155)
     meet.jump(meet.ann_id, 155, "X")
-    tab = open_tab("/competitions/{meet.id}")
+    tab = open_tab(meet.address())
     expect tab.texts(css(".news .eyebrow")) == ["Now jumping · 1st try"]
     expect tab.texts(css(".queue li div > *")) == ["Cy", "1st try", "1st", "Ann", "2nd try", "1st"]
     meet.jump(meet.bo_id, 155, "O")
@@ -200,7 +200,7 @@ test "a try is numbered at its own height, whatever misses are carried" with sce
 test "each tie is explained under its own height" with scenarios, test_tabs {
   play(() => {
     id = signed_in("admin").send(Server.sample.load())
-    expect open_tab("/competitions/{id}").texts(css(".tie h3, .tie li")) == [
+    expect open_tab(address_of(id)).texts(css(".tie h3, .tie li")) == [
       "1.79",
       "Zofia Nowak is ahead of Amara Okafor on misses at 1.79: 0 against 1.",
       "Amara Okafor and Priya Nair both had 1 miss at 1.79. Amara Okafor is ahead on misses up to it: 1 against 4.",
@@ -215,7 +215,7 @@ test "every planned height is announced, though the card has room for six"
     with scenarios, test_tabs {
   play(() => {
     long = Details { ..details("Open"), heights: "150 151 152 153 154 155 156" }
-    tab = open_tab("/competitions/{signed_in("admin").send(Server.competitions.create(long))}")
+    tab = open_tab(address_of(signed_in("admin").send(Server.competitions.create(long))))
     expect tab.is_visible("Planned heights: 1.50, 1.51, 1.52, 1.53, 1.54, 1.55, 1.56")
     expect tab.is_visible(css("#card th", text: "1.55"))
       and not tab.is_visible(css("#card th", text: "1.56"))

@@ -1,5 +1,6 @@
-// The competition that most scenes begin with, and what can be done to it through the server.
+// The competition that most scenes begin with, and what can be done to it.
 import calls { Edit, ExportCall, Seen }
+import test_tabs { BrowserTab }
 import time
 import server/scenarios { TestClient }
 import ../../share/heights { Height }
@@ -76,6 +77,14 @@ pub fn guest(name: UserName) -> Entrant { Entrant { name, club: "", account_id: 
 pub fn refusal<T: Owned>(client: TestClient, call: ExportCall<T>) -> Text {
   _ = client.send(call) catch error { return error.message }
   ""
+}
+
+pub fn address_of(id: Str) -> Text { "/competitions/{id}" }
+
+pub fn Meet.address(self) -> Text { address_of(@id) }
+
+pub fn Meet.officials_tab(self, device: Str = "") -> BrowserTab {
+  @olga.open_tab(@address(), browser: device)
 }
 
 pub fn Meet.board(self) -> Board { @olga.send(Server.board.get(@id)) }

@@ -1,5 +1,5 @@
-// Reading a competition's screen.
-import test_tabs { BrowserTab, css }
+// Reading and working a competition's screen.
+import test_tabs { BrowserTab, css, role }
 
 // Each of the card's lines, with a bar between its cells.
 pub fn card_rows(tab: BrowserTab) -> List<Text> {
@@ -17,4 +17,13 @@ pub fn card_rows(tab: BrowserTab) -> List<Text> {
 pub fn call_order(tab: BrowserTab) -> List<Text> {
   if tab.count(css(".tries")) == 0 { return [] }
   [Text(tab.texts(css(".news h2"))[0].cut(' ').0)] + tab.texts(css(".queue .who"))
+}
+
+// The heading of a signed-in athlete's own panel, or "" if there's no panel.
+pub fn own_message(tab: BrowserTab) -> Text { tab.texts(css(".own h2")).join("") }
+
+// Opens the dialog in which the official passes or retires for an athlete.
+pub fn open_athlete(tab: BrowserTab, name: Str) {
+  tab.click(css(".toolbar .end"))
+  tab.click(role(:menuitem, name))
 }

@@ -18,7 +18,7 @@ test "coming in passes nothing from the height that the athlete saw, wherever th
       meet.ann.send(Server.passes.pass(meet.id, 0, meet.ann_id, 150))
     }
 
-    tab = meet.ann.open_tab("/competitions/{meet.id}")
+    tab = meet.ann.open_tab(meet.address())
     if each(false, true) { tab.type("Opening height", "1.55") }
     seen = tab.value("Opening height").to_int() else 0
     earlier = copy meet.ann.send(Server.board.get(meet.id)).lines[0].passes
