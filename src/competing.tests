@@ -3,7 +3,7 @@ import test_tabs { BrowserTab, css, open_tab }
 import server/scenarios { wait }
 import ./account { join_by_form }
 import ./competitions { Details }
-import ./helpers/meet { details, new_meet }
+import ./helpers/meet { details, new_meet, started_meet }
 import ./helpers/screens { card_rows, own_message }
 import ./main { play }
 import ./scoring
@@ -148,5 +148,17 @@ test "an athlete who comes in just as the bar is set hasn't passed its height"
     wait(2s)
     tab.click("Come in at this height")
     expect own_message(tab) == "You're up, at 1.50"
+  })
+}
+
+test "an athlete who goes out with no clearance is without a height" with scenarios, test_tabs {
+  play(() => {
+    meet = started_meet()
+    meet.jump(meet.ann_id, 150, "XXX")
+    tab = meet.ann.open_tab(meet.address())
+    expect own_message(tab) == "You're out, and are without a height"
+    meet.olga.send(Server.scoring.end(meet.id, 0))
+    wait(2s)
+    expect own_message(tab) == "You finished without a height"
   })
 }

@@ -1,11 +1,12 @@
 import test_tabs { css, open_tab }
 import server/scenarios { anonymous, stored_rows, wait }
 import ./account { joined, signed_in }
-import ./helpers/meet { details, new_meet, refusal }
+import ./helpers/meet { details, guest, new_meet, refusal }
 import ./main { play }
 import ./people { invited }
 import ./scoring
 import ./sample
+import ./start_list
 
 test "only an official can create a competition" with scenarios {
   play(() => {
@@ -91,5 +92,19 @@ test "a form that was opened before someone's change doesn't undo it" with scena
     stale = Edit.of(opened, Details { ..opened, title: "Final" })
     expect refusal(meet.olga, Server.competitions.update(meet.id, stale)) != ""
     expect meet.olga.send(Server.competitions.setup(meet.id)).details == changed
+  })
+}
+
+test "more than three leaders are counted, and not named" with scenarios, test_tabs {
+  play(() => {
+    meet = new_meet()
+    _ = meet.olga.send(Server.start_list.add(meet.id, guest("Di")))
+    meet.raise(150)
+    meet.mark("OOOO")
+    tab = open_tab("/")
+    expect tab.texts(css(".summary")) == ["Bar at 1.50 · 4 athletes lead with 1.50"]
+    meet.olga.send(Server.scoring.end(meet.id, 0))
+    wait(2s)
+    expect tab.texts(css(".summary")) == ["4 athletes won with 1.50"]
   })
 }

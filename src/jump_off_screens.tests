@@ -1,7 +1,7 @@
 // What a jump-off looks like, and what it offers, to a visitor, an athlete and the official.
-import test_tabs { BrowserTab, css, open_tab, role }
+import test_tabs { BrowserTab, css, open_blank_tab, open_tab, role }
 import server/scenarios { wait }
-import ./helpers/meet { jump_off_meet, tied_meet }
+import ./helpers/meet { jump_off_meet, started_meet, tied_meet }
 import ./helpers/screens { call_order, card_rows, own_message }
 import ./main { play }
 
@@ -137,5 +137,43 @@ test "a start that was pressed before a correction was shown saves nothing, unti
     tab.set_network(:ok)
     tab.click("Start a jump-off")
     expect call_order(tab) == ["Ann", "Bo", "Cy", "Di"]
+  })
+}
+
+test "the end's question, the podium and the legend speak of a jump-off only if there is one"
+    with scenarios, test_tabs {
+  play(() => {
+    (has_jump_off, warning, heading) = each(
+      (false, "The places stand as they are, and nobody takes another jump.", "Final result"),
+      (
+        true,
+        "Those who are left share first, and an unfinished round's tries count for nothing.",
+        "Final result, after a jump-off",
+      ),
+    )
+    tab = (if has_jump_off { jump_off_meet("") } else { started_meet() }).officials_tab()
+    legend = "In the jump-off, a try counts once its round is finished."
+    expect tab.is_visible(legend) == has_jump_off
+    tab.click("End competition")
+    expect tab.is_visible(warning)
+    tab.click("End it")
+    expect tab.texts(css(".news .eyebrow")) == [Text(heading)]
+    expect tab.is_visible(legend) == has_jump_off
+  })
+}
+
+test "a phone opens with the latest round in view" with scenarios, test_tabs {
+  play(() => {
+    meet = jump_off_meet("XXX XXX XXX")
+    tab = open_blank_tab()
+    tab.resize(390, 800)
+    tab.visit(meet.address())
+    wait(2s)
+    expect tab.texts(css("#card th.at-bar")) == ["Round 4 1.49"]
+
+    // The athletes' column is pinned, and covers whatever is scrolled under it.
+    pinned = tab.bounding_box(css("#card th:first-child"))
+    round = tab.bounding_box(css("#card th.at-bar"))
+    expect pinned.x + pinned.width <= round.x and round.x + round.width <= 390.0
   })
 }

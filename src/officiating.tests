@@ -2,6 +2,7 @@
 import test_tabs { BrowserTab, css, role }
 import server/scenarios { kill, start, stored_rows, wait }
 import ../share/heights { Height }
+import ./account { signed_in }
 import ./competitions { Details }
 import ./helpers/meet { Meet, details, new_meet, started_meet }
 import ./helpers/screens { card_rows }
@@ -289,5 +290,21 @@ test "the marks are dimmed only while one is being saved" with scenarios, test_t
     expect tab.attribute("Missed", "aria-busy") == "true"
     wait(5s)
     expect tab.attribute("Missed", "aria-busy") is none and news_heading(tab) == "Bo"
+  })
+}
+
+// README.md has this as its example.
+test "the official's key gives Lucía Ortega the clearance that was forecast"
+    with scenarios, test_tabs {
+  play(() => {
+    tab = signed_in("admin").open_tab("/")
+    tab.click("Load a practice competition")
+    expect news_heading(tab) == "Lucía Ortega North Harriers"
+    expect tab.name_of(css(".uprights")) == "1.82 metres, the bar"
+    expect tab.is_visible("Last try, with 2 misses carried from below")
+    expect tab.is_visible("A clearance would lift Lucía Ortega from 5th to 2nd.")
+    tab.press("o")
+    expect card_rows(tab)[..2]
+      == ["1 Freya Lindqvist|2|O|XO|O|O|O|||1.82|0|1", "2 Lucía Ortega|6|XO|O|O|XX–|O|||1.82|0|3"]
   })
 }

@@ -31,14 +31,14 @@ fn pass_slowly(tab: BrowserTab, name: Str, targets: [Str]) {
   tab.click("Done")
 }
 
-// Expects the first press to be stopped, and the second to save Bo's first miss.
-fn expect_one_stop(meet: Meet, tab: BrowserTab) {
+// Expects the first press to be stopped, and the second to save this athlete's first miss.
+fn expect_one_stop(meet: Meet, tab: BrowserTab, name: Str) {
   before = told(meet)
-  expect call_order(tab)[0] == "Bo"
+  expect call_order(tab)[0] == name
   tab.click("Missed")
   expect told(meet) == before and tab.is_visible(reason)
   tab.click("Missed")
-  expect told(meet) == before + ["Bo missed 1.50 on the 1st try"] and not tab.is_visible(reason)
+  expect told(meet) == before + ["{name} missed 1.50 on the 1st try"] and not tab.is_visible(reason)
 }
 
 fn expect_no_stop(meet: Meet, tab: BrowserTab, name: Str) {
@@ -57,7 +57,22 @@ test "a pass that comes during the official's slow save stops their next mark"
     expect call_order(tab)[0] == "Ann"
     wait(8s)
     expect told(meet) == ["The bar was set at 1.50", "Ann passed 1.50", "Cy passed 1.60"]
-    expect_one_stop(meet, tab)
+    expect_one_stop(meet, tab, "Bo")
+  })
+}
+
+test "a pass that comes during a slow mark stops the next, which would have gone to that athlete"
+    with scenarios, test_tabs {
+  play(() => {
+    meet = started_meet()
+    tab = meet.officials_tab()
+    tab.set_network(:late_request(2s), only: "/_calls/scoring/record")
+    tab.click("Cleared")
+    meet.bo.send(Server.passes.pass(meet.id, 0, meet.bo_id, 150))
+    wait(4s)
+    tab.set_network(:ok)
+    expect told(meet)[1..] == ["Bo passed 1.50", "Ann cleared 1.50 on the 1st try"]
+    expect_one_stop(meet, tab, "Cy")
   })
 }
 
@@ -119,7 +134,7 @@ test "a pass that's shown late after the browser's Back stops the next mark"
     expect call_order(tab)[0] == "Ann"
     tab.set_network(:ok)
     wait(8s)
-    expect_one_stop(meet, tab)
+    expect_one_stop(meet, tab, "Bo")
   })
 }
 
@@ -173,7 +188,7 @@ test "a pass that the athlete entered first stops the next mark, though the offi
     pass_slowly(tab, "Ann", ["Pass 1.50 now", "Pass this height"])
     ann_passes(meet)
     wait(8s)
-    expect_one_stop(meet, tab)
+    expect_one_stop(meet, tab, "Bo")
   })
 }
 
@@ -188,7 +203,7 @@ test "the stop waits for the next mark, unless the official chooses who jumps or
       "passes ahead" => {
         pass_slowly(tab, "Cy", ["Pass 1.60"])
         wait(1h)
-        expect_one_stop(meet, tab)
+        expect_one_stop(meet, tab, "Bo")
       }
       "is leaving" => {
         tab.set_network(:late_request(1s), only: "/_calls/competitions/setup")
@@ -259,7 +274,7 @@ test "what's done elsewhere stops a mark after a slow correction that ends a cho
     for target in ["Remove: Cy missed 1.50 on the 1st try", "Remove it"] { tab.click(target) }
     if is_pass { ann_passes(meet) } else { meet.remove("Bo passed 1.60") }
     wait(4s)
-    expect_one_stop(meet, tab)
+    expect_one_stop(meet, tab, "Bo")
   })
 }
 
