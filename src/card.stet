@@ -437,8 +437,10 @@ fn check_is_in(jumper: Jumper) {
   if jumper.retired_at is not none { fail Refusal.retired }
 }
 
-// Those who are still to jump at this height, in the order that they're called. Everyone has a
-// first try before anyone has a second, whatever misses they carry from lower heights.
+// Those who are still to jump at the bar's height or in the jump-off's round, in the order that
+// they're called. In the main competition everyone has a first try before anyone has a second,
+// whatever misses they carry from lower heights. A jump-off goes in start order. If this changes,
+// so must `calls_after` in site/src/call_watch.stet, by which the page foresees the next call.
 pub fn Card.call_order(self) -> List<Jumper> {
   claim if @jump_off is some(held) and not @is_ended {
     is_called_in(held, @jumpers, result)

@@ -4,6 +4,7 @@
 import ../../share/heights { Height }
 import ../../src/board { Board, Call }
 import ../../src/lines { Line }
+import ../../src/scoring { Turn }
 
 // Something that this screen has saved, and that can change the call.
 pub type Act =
@@ -11,7 +12,8 @@ pub type Act =
   | left_height(athlete_id: Text)  // by a clearance, a pass or a retirement
   | chose(athlete_id: Text)
   | removed_entry
-  | set_bar  // by a raise, or the start of a jump-off
+  | raised_bar
+  | started_jump_off
 
 // `acts` have been saved since `shown` came. While it `is_in_doubt`, a mark may have been meant for
 // a try that's no longer called.
@@ -29,11 +31,10 @@ pub fn CallWatch.see(edit self, board: Board) {
   // A save can be answered while the board is still out of date.
   if board == @shown { return }
 
-  expected = calls_after(@shown, @acts)
-  removed = @acts.count(it => it is :removed_entry)
-  if board.brought_forward is some(chosen) and expected.first()?.turn.athlete_id != chosen {
+  calls = calls_after(@shown, @acts)
+  if board.brought_forward is some(chosen) and calls.first()?.turn.athlete_id != chosen {
     @is_in_doubt = false  // They've chosen on another device.
-  } else if not @shown.calls.is_empty() and not is_as_expected(@shown, expected, removed, board) {
+  } else if not @shown.calls.is_empty() and not is_as_expected(@shown, @acts, calls, board) {
     @is_in_doubt = true
   }
 
@@ -41,7 +42,9 @@ pub fn CallWatch.see(edit self, board: Board) {
   @acts.clear()
 }
 
-// The order of the calls after these acts, leaving out what a correction brings back.
+// The order of the calls after these acts, leaving out what a correction brings back. It has to
+// follow the server's `Card.call_order`, which the page can't run, or the official's own marks get
+// stopped. src/foreseeing.tests compares the two.
 fn calls_after(board: Board, acts: [Act]) -> List<Call> {
   var calls = copy board.calls
   for act in acts {
@@ -55,20 +58,45 @@ fn calls_after(board: Board, acts: [Act]) -> List<Call> {
       }
       :left_height(id) => calls.retain(it => it.turn.athlete_id != id)
       :chose(id) => calls.sort_by(it => it.turn.athlete_id != id)
-      :removed_entry | :set_bar => ()
+      :removed_entry | :raised_bar | :started_jump_off => ()
     }
   }
 
   calls
 }
 
-fn is_as_expected(shown: Board, expected: [Call], removed: Int, board: Board) -> Bool {
-  if board.corrections != shown.corrections + removed { return false }
-  if removed > 0 { return not has_overtaken_correction(shown, expected, board) }
-  if expected.first() is some(next) { return board.calls.first()?.turn == next.turn }
+// What a screen's own acts should have led to.
+type Expected =
+  | call(Turn)
+  | nobody_to_jump                     // They've finished the height or the round.
+  | correction(front_ids: List<Text>)  // Only the server can say whom that calls.
 
-  // The official's own act has finished a height or a round. A jump-off's next round begins by
-  // itself, with the first in the start order who is left.
+// `calls` are those that the acts leave.
+fn expected_after(shown: Board, acts: [Act], calls: [Call]) -> Expected {
+  if acts.any(it => it is :removed_entry) {
+    // A correction may end a choice, which leaves the next in front.
+    front = calls[..min(if shown.brought_forward is none { 1 } else { 2 }, calls.size)]
+    :correction(front.map(it => it.turn.athlete_id))
+  } else if calls.first() is some(next) {
+    :call(next.turn)
+  } else {
+    :nobody_to_jump
+  }
+}
+
+fn is_as_expected(shown: Board, acts: [Act], calls: [Call], board: Board) -> Bool {
+  has_only_own_corrections =
+    board.corrections == shown.corrections + acts.count(it => it is :removed_entry)
+  has_only_own_corrections and match expected_after(shown, acts, calls) {
+    :call(turn) => board.calls.first()?.turn == turn
+    :nobody_to_jump => has_no_call_skipped(shown, board)
+    :correction(front_ids) => not has_overtaken_correction(shown, front_ids, board)
+  }
+}
+
+// A jump-off's next round begins by itself, and should call the first in the start order who is
+// left. In the main competition, nobody was to be called until the next raise.
+fn has_no_call_skipped(shown: Board, board: Board) -> Bool {
   called = board.calls.first() else return true
   round = called.turn.round else return true
   position = start_order(board, called)
@@ -76,16 +104,20 @@ fn is_as_expected(shown: Board, expected: [Call], removed: Int, board: Board) ->
     and board.lines.all(it => it.start_order > position or it.round_cells[round - 1].is_empty())
 }
 
-// Only the server can say whom a correction calls. It's either an athlete who was at the front or
-// the one whose entry it rubs out, so this looks for a new letter on one of those lines.
-fn has_overtaken_correction(shown: Board, expected: [Call], board: Board) -> Bool {
-  // A correction may end a choice, which leaves the next in front.
-  front = expected[..min(if shown.brought_forward is none { 1 } else { 2 }, expected.size)]
+// Whether an entry has come with a correction, for someone whom that might have called. That's
+// either an athlete who was at the front, or the one who is being corrected. A board has no
+// entries, so this goes by the letters in its cells.
+fn has_overtaken_correction(shown: Board, front_ids: [Text], board: Board) -> Bool {
   board.lines.any(line => {
     earlier = shown.lines.first_where(it => it.id == line.id) else return false
     (was, now) = (letters(shown, earlier, shown.bar), letters(board, line, shown.bar))
-    has_new_letter = now.chars.list().any(it => now.count("{it}") > was.count("{it}"))
-    has_new_letter and (front.any(it => it.turn.athlete_id == line.id) or not now.starts_with(was))
+
+    // A correction only rubs a letter out, so having more of any letter means a new entry.
+    has_new_entry = now.chars.list().any(it => now.count("{it}") > was.count("{it}"))
+
+    // An entry only adds a letter at the end, so any other change is the correction's.
+    is_corrected = not now.starts_with(was)
+    has_new_entry and (front_ids.has(line.id) or is_corrected)
   })
 }
 

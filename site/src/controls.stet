@@ -25,7 +25,7 @@ pub view Controls(board: Board) {
       class="start-jump-off"
       on.click={
         await marking.save(
-          :set_bar,
+          :started_jump_off,
           () => await Server.scoring.start_jump_off(board.id, board.corrections),
         )
       }
@@ -79,7 +79,7 @@ view RaiseForm(board: Board) {
       height = heights.parse(@typed)
         else fail calls.invalid("Enter a height from 0.50 to 3.00, such as 1.85.")
       await marking.save(
-        :set_bar,
+        :raised_bar,
         () => await Server.scoring.raise(board.id, board.corrections, height),
       )
     }
