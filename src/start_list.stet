@@ -1,10 +1,10 @@
 // Who is in a competition, and the order that they jump in.
 import calls { Edit }
-import unicode
 import server/backend { Tx, User }
 import ./access
 import ./entries
-import ./state { Athlete, Club, State, UserName }
+import ./name_rule
+import ./state { Athlete, Club, Starter, State, UserName }
 
 const max_athletes = 60
 
@@ -49,7 +49,7 @@ fn append(edit db: State, edit tx: Tx, id: Str, entrant: Entrant) -> Text {
     fail calls.invalid("The start list is full, with {max_athletes} athletes.")
   }
 
-  check_name(db, id, entrant.name, except: "")
+  check_name(entrant.name, entered)
 
   athlete_id = tx.new_id()
   position = entered.last().map(it => it.position + 1) else 0
@@ -73,7 +73,10 @@ export mutation update(
   _ = access.own_competition(db, user, id)
   saved = access.athlete(db, id, athlete_id)
   entrant = change.over(entrant_of(saved))
-  if entrant.name != saved.name { check_name(db, id, entrant.name, except: athlete_id) }
+  if entrant.name != saved.name {
+    check_name(entrant.name, db.start_list(id).filter(it => it.id != athlete_id))
+  }
+
   if entrant.account_id != saved.account_id { check_account(db, id, entrant.account_id) }
   db.athletes.put((id, athlete_id), Athlete {
     ..saved,
@@ -121,65 +124,10 @@ fn check_not_started(db: State, id: Str) {
   }
 }
 
-// Athletes are called by name, so two with the same one would be confused.
-fn check_name(db: State, id: Str, name: Str, except: Str) {
-  chars = name.chars.list()
-  if chars.any(garbles_text) or chars.all(it => is_hidden(it) or is_blank(it)) {
-    fail calls.invalid("That name has characters that can't be seen. Type it again.", field: "name")
+fn check_name(name: Str, others: [Starter]) {
+  if name_rule.fault(name, others.map(it => Text(it.name))) is some(fault) {
+    fail calls.invalid(fault.message, field: "name")
   }
-
-  wanted = readings(name)
-  if not wanted.0.chars.list().any(it => unicode.category(it).label[0] is 'L' | 'N') {
-    fail calls.invalid("A name needs a letter or a digit.", field: "name")
-  }
-
-  is_taken = db.start_list(id).any(it => {
-    other = readings(it.name)
-    it.id != except and (other.0 == wanted.0 or other.1 == wanted.1)
-  })
-
-  if is_taken {
-    fail calls.invalid(
-      "That name is already on the start list. If it's someone else's, add an initial.",
-      field: "name",
-    )
-  }
-}
-
-// U+FFFC is a symbol, but a browser may give it no room at all, so a name is also read without it.
-fn readings(name: Str) -> (Text, Text) { (as_drawn(name), as_drawn(name.replace("\u{fffc}", ""))) }
-
-// Leaves out what a reader might not notice: case, invisible characters and the width of a gap.
-fn as_drawn(name: Str) -> Text {
-  var visible = ""
-  for char in name.chars {
-    if not is_hidden(char) {
-      visible.push_char(if may_be_blank(char) { ' ' } else { char })
-    }
-  }
-
-  unicode.name_key(unicode.words(visible).join(" "))
-}
-
-fn is_hidden(char: Char) -> Bool {
-  unicode.is_default_ignorable(char) or unicode.category(char) is :format
-}
-
-// A space, or one of the symbols, hieroglyphs and fillers that are meant to have no ink.
-fn is_blank(char: Char) -> Bool {
-  unicode.trim("{char}").is_empty()
-    or char is '\u{2800}' | '\u{fffc}' | '\u{1d159}' | '\u{13441}' | '\u{13442}' | '\u{16fe4}'
-}
-
-// A font may draw nothing for any symbol, or for a character that Unicode hasn't defined.
-fn may_be_blank(char: Char) -> Bool {
-  is_blank(char) or unicode.category(char).label is "Sc" | "Sk" | "Sm" | "So" | "Co" | "Cn"
-}
-
-// The two ranges change the direction of whatever follows, such as the rest of a sentence.
-fn garbles_text(char: Char) -> Bool {
-  char is '\u{202a}'..='\u{202e}' | '\u{2066}'..='\u{2069}'
-    or (unicode.category(char) is :control and not char.is_space())
 }
 
 fn check_account(db: State, id: Str, account_id: Text?) {

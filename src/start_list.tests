@@ -1,5 +1,4 @@
 import tasks
-import unicode
 import server/scenarios { TestClient }
 import ./account { joined, signed_in }
 import ./competitions { Details }
@@ -256,68 +255,4 @@ test "a name with a letter or a digit of any script is taken, by each way onto t
 
     expect start_order(meet) == "Ann Bo Cy Mary Jo Ann B. Zoë O'Neil 王芳 Анна דנה כהן 42"
   })
-}
-
-// Straight on the tables, which is quick enough to try thousands of names.
-fn list_of(names: [UserName]) -> State {
-  var db = State {}
-  for position, name in names {
-    db.athletes.insert(("c", "{position}"), Athlete { name, club: "", account_id: none, position })
-  }
-
-  db
-}
-
-fn answer(db: State, name: Str) -> Text {
-  check_name(db, "c", name, except: "") catch error { return error.message }
-  ""
-}
-
-fn chars_in(categories: [Str]) -> List<Char> {
-  var chars = List<Char>()
-  for category in categories {
-    ranges = unicode.category_ranges(category) else panic("it's a category")
-    for range in ranges.chunks(2) {
-      for code in range[0]..=range[1] { chars.push(Char.of(code) else panic("it's no surrogate")) }
-    }
-  }
-
-  chars
-}
-
-// Which of these a font leaves blank varies, so none may count. The last are two letters and a mark
-// that are blank by design, a private character, and one that's unassigned.
-test "no symbol, space or formatting character makes a name, or a difference between two" {
-  set_time_limit(2m)
-  db = list_of(["Ann", "Mary Jo"])
-  for char in chars_in(["S", "Z", "Cf"])
-      + "\u{13441}\u{13442}\u{16fe4}\u{e000}\u{378}".chars.list() {
-    for name in ["{char}", "Ann{char}", "{char}Ann", "Mary {char}Jo"] {
-      expect answer(db, name) != ""
-    }
-  }
-}
-
-test "any symbol counts as a space" {
-  set_time_limit(2m)
-  db = list_of(["Mary Jo"])
-  for char in chars_in(["S"]) {
-    expect answer(db, "Mary{char}Jo").starts_with("That name is already")
-  }
-}
-
-// Chromium gives these no width.
-test "a character that takes no room doesn't make a name different inside a word" {
-  hidden = each("\u{fff9}", "\u{fffa}", "\u{fffb}", "\u{fffc}")
-  expect answer(list_of(["Mary Jo"]), "Ma{hidden}ry\u{2800}Jo").starts_with("That name is already")
-}
-
-test "a name needs a letter or a digit, and any that can be seen will do" {
-  set_time_limit(2m)
-  db = list_of([])
-  for name in ["?", "- .", "★", "\u{301}"] {
-    expect answer(db, name) == "A name needs a letter or a digit."
-  }
-
-  for char in chars_in(["LC", "Lm", "N"]) { expect answer(db, "{char}") == "" }
 }
