@@ -108,6 +108,15 @@ test "adding and correcting an athlete have the same rules for names and account
   })
 }
 
+test "an athlete's own name doesn't stop its spelling from being corrected" with scenarios {
+  play(() => {
+    meet = new_meet()
+    change = Edit.of(guest("Cy"), guest("CY"))
+    _ = meet.olga.send(Server.start_list.update(meet.id, meet.cy_id, change))
+    expect start_order(meet) == "Ann Bo CY"
+  })
+}
+
 test "correcting an athlete's account changes who may pass for them" with scenarios {
   play(() => {
     (meet, (di, di_id)) = (new_meet(), invited("di"))
