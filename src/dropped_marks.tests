@@ -78,11 +78,11 @@ fn press(tab: BrowserTab, button: Button, way: Way) {
 // half a second.
 fn press_during_a_save(seed: Int, ways: [Way]) {
   var rng = random.new(seed)
-  (meet, is_choice) = (started_meet(), seed % 3 == 2)
+  (meet, is_bringing_forward) = (started_meet(), seed % 3 == 2)
   tab = meet.officials_tab()
   tab.set_network(:lost_request(3), only: "/_calls/scoring/")
   var last: Button? = none
-  if is_choice {
+  if is_bringing_forward {
     tab.click("Let Cy jump now")
   } else {
     last = Button.all[rng.below(3)]
@@ -96,7 +96,7 @@ fn press_during_a_save(seed: Int, ways: [Way]) {
     press(tab, button, ways[rng.below(ways.size)])
     if not is_quick or button != last {
       expected.push(
-        if is_choice {
+        if is_bringing_forward {
           message(button.label, saving: "your choice of who jumps")
         } else {
           message(button.label)
@@ -108,7 +108,7 @@ fn press_during_a_save(seed: Int, ways: [Way]) {
   }
 
   wait(30s)
-  expect meet.history().size == if is_choice { 1 } else { 2 }
+  expect meet.history().size == if is_bringing_forward { 1 } else { 2 }
   expect messages(tab).sorted() == expected.sorted()
 }
 

@@ -26,18 +26,18 @@ pub spec fn is_up_to_date(db: State, id: Str, corrections: Int) -> Bool {
 // Whether the one difference in the entries is that this competition has gained this one, and
 // whoever was brought forward still is, unless it ends that.
 pub spec fn is_added(before: State, after: State, id: Str, event: Event, by: Author) -> Bool {
-  chosen = before.brought_forward.row(id)
-  ends_choice = match event {
-    :jump_off(athlete_id, _, :retired) => chosen == athlete_id or after.is_over(id)
+  brought_forward = before.brought_forward.row(id)
+  ends_bringing_forward = match event {
+    :jump_off(athlete_id, _, :retired) => brought_forward == athlete_id or after.is_over(id)
     :attempt(athlete_id, _, _) | :retire(athlete_id) | :jump_off(athlete_id, _, _) =>
-      chosen == athlete_id
+      brought_forward == athlete_id
     :pass(athlete_id, height) =>
-      chosen == athlete_id and transcript.bar(before.saved_events(id)) == height
+      brought_forward == athlete_id and transcript.bar(before.saved_events(id)) == height
     :end => true
     :raise(_) | :start_jump_off => false
   }
 
-  after.brought_forward.row(id) == (if ends_choice { none } else { chosen })
+  after.brought_forward.row(id) == (if ends_bringing_forward { none } else { brought_forward })
     and after.brought_forward.differs_only_at(before.brought_forward, id)
     and any key: (Text, Text) {
       key.0 == id

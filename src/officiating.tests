@@ -248,7 +248,7 @@ test "Undo goes back through the official's entries, however many of the athlete
   })
 }
 
-test "undoing a retirement doesn't bring that athlete's choices back up" with scenarios, test_tabs {
+test "undoing a retirement doesn't bring that athlete's dialog back up" with scenarios, test_tabs {
   play(() => {
     tab = started_meet().officials_tab()
     tab.click("Pass ahead or retire")

@@ -161,12 +161,12 @@ test "only a try at the bar's height can be chosen" with scenarios {
 test "an athlete who passes just as they're chosen isn't called" with scenarios {
   play(() => {
     meet = started_meet()
-    choice = meet.bringing_forward("Bo")
-    (chosen, passed) = tasks.all(
-      () => refusal(meet.olga, choice),
+    bringing_forward = meet.bringing_forward("Bo")
+    (brought_forward, passed) = tasks.all(
+      () => refusal(meet.olga, bringing_forward),
       () => refusal(meet.bo, Server.passes.pass(meet.id, 0, meet.bo_id, 150)),
     )
-    expect chosen is "" | "Bo has already passed 1.50." and passed == ""
+    expect brought_forward is "" | "Bo has already passed 1.50." and passed == ""
     meet.remove("Bo passed 1.50")
     expect meet.call_order() == "Ann Bo Cy"
   })

@@ -7,16 +7,16 @@ import ./card { Event }
 // each round of a jump-off.
 pub data Row { id: Text, name: Text, cells: Map<Height, Text> = Map(), extra: Text = "" }
 
-// `rows` are in start order, and `written` is what has been entered on them. `chosen` is whoever
-// the official has let jump now. `written_in` has each entry's round of a jump-off, which is 0 for
-// its start and -1 before that.
+// `rows` are in start order, and `written` is what has been entered on them. `brought_forward` is
+// whoever the official has let jump now. `written_in` has each entry's round of a jump-off, which
+// is 0 for its start and -1 before that.
 pub data Paper {
   rows: List<Row>,
   bar: Height? = none,
   is_ended: Bool = false,
   written: List<Event> = [],
   written_in: List<Int> = [],
-  chosen: Text? = none,
+  brought_forward: Text? = none,
 }
 
 pub fn Row.cell(self, height: Height) -> Text { @cells.get(height) else "" }
@@ -137,9 +137,9 @@ pub fn Paper.place(self, row: Row) -> Int? {
 
 pub fn Paper.called(self) -> List<Row> {
   bar = @bar else return []
-  var order = @rows.filter(row => row.id == @chosen)
-  others = @rows.filter(row => row.id != @chosen)
-  order.append(@jump_off().waiting.filter(row => row.id != @chosen))
+  var order = @rows.filter(row => row.id == @brought_forward)
+  others = @rows.filter(row => row.id != @brought_forward)
+  order.append(@jump_off().waiting.filter(row => row.id != @brought_forward))
   for round in 0..3 {
     order.append(others.filter(row => row.is_due(bar) and row.cell(bar).size == round))
   }
@@ -148,9 +148,9 @@ pub fn Paper.called(self) -> List<Row> {
 }
 
 // Returns the paper with this athlete called first, or none if they have no try to take.
-pub fn Paper.choosing(self, id: Str) -> Paper? {
+pub fn Paper.bringing_forward(self, id: Str) -> Paper? {
   if not @called().has(@row(id)) { return none }
-  Paper { ..self, chosen: Text(id) }
+  Paper { ..self, brought_forward: Text(id) }
 }
 
 pub fn Paper.is_over(self) -> Bool {
@@ -223,10 +223,10 @@ pub fn Paper.after(self, event: Event) -> Paper? {
   next.written_in.push(if next.has_jump_off() { @jump_off().heights.size } else { -1 })
 
   // A choice lasts until anything more is written in that athlete's cell.
-  if @chosen is some(id) and @bar is some(bar) {
+  if @brought_forward is some(id) and @bar is some(bar) {
     (was, now) = (@row(id), next.row(id))
     if next.is_over() or now.cell(bar) != was.cell(bar) or now.extra != was.extra {
-      next.chosen = none
+      next.brought_forward = none
     }
   }
 
@@ -241,9 +241,12 @@ pub fn Paper.without(self, position: Int) -> Paper? {
     if i != position { fresh = try fresh.after(event) }
   }
 
-  is_own_try = @written.get(position) is some(:attempt(id, _, _)) and id == @chosen
+  is_own_try = @written.get(position) is some(:attempt(id, _, _)) and id == @brought_forward
   is_same_round = fresh.jump_off().heights == @jump_off().heights
-  if fresh.bar == @bar and is_same_round and not is_own_try { fresh.chosen = @chosen }
+  if fresh.bar == @bar and is_same_round and not is_own_try {
+    fresh.brought_forward = @brought_forward
+  }
+
   fresh
 }
 

@@ -239,7 +239,7 @@ fn play_on_server(seed: Int, is_close: Bool) {
   var paper = if is_close { finish_closely(edit rng, official, id, blank) } else { copy blank }
   for _ in 0..60 {
     move = next_move(edit rng, paper)
-    is_hers = move.own_choice_of() == fay_id
+    is_hers = move.athlete_who_may_make() == fay_id
     by_fay = rng.chance(if is_hers { 0.7 } else { 0.1 })
     expected = if by_fay and not is_hers { none } else { after_move(paper, move) }
     call = call_for(id, paper, corrections, move)
@@ -253,10 +253,10 @@ fn play_on_server(seed: Int, is_close: Bool) {
     if rng.chance(0.3) and paper.bar is not none {
       row = copy paper.rows[rng.below(paper.rows.size)]
       turn = next_turn(paper, row.id, corrections)
-      chosen = paper.choosing(row.id)
+      if_accepted = paper.bringing_forward(row.id)
       expect (refusal(official, Server.scoring.bring_forward(id, Seen.of(turn))) == "")
-        == (chosen is not none)
-      if chosen is some(next) { paper = copy next }
+        == (if_accepted is not none)
+      if if_accepted is some(next) { paper = copy next }
     }
 
     if rng.chance(0.02) {
@@ -293,7 +293,7 @@ test "every screen calls whom the paper card calls, whatever is chosen, entered 
       waiting = paper.called().filter(row => row != paper.called().first())
       if rng.chance(0.3) and rng.choice(waiting) is some(row) {
         devices[rng.below(2)].click("Let {row.name} jump now")
-        paper = paper.choosing(row.id) else panic("they're called")
+        paper = paper.bringing_forward(row.id) else panic("they're called")
       } else {
         move = next_move(edit rng, paper)
         next = after_move(paper, move) else continue

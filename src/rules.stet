@@ -75,11 +75,11 @@ pub State is saved_state.Stored {
     )
     proved require kept_count
 
-    kept_choices = tx.keeps_rule(
+    kept_brought_forward = tx.keeps_rule(
       "only its official brings an athlete forward, and only they, that athlete or a win ends it",
-      chosen_by_right_person(before, after, tx),
+      brought_forward_by_right_person(before, after, tx),
     )
-    proved require kept_choices
+    proved require kept_brought_forward
 
     tx.guard_rule(
       "nothing is removed from before a jump-off, or from before its latest round with an entry",
@@ -186,7 +186,7 @@ fn counts_corrections(before: State, after: State) -> Bool {
   })
 }
 
-fn chosen_by_right_person(before: State, after: State, tx: saved_state.Tx) -> Bool {
+fn brought_forward_by_right_person(before: State, after: State, tx: saved_state.Tx) -> Bool {
   after.brought_forward.all_changes(before.brought_forward, (id, earlier, later) => {
     is_by_official(before, after, tx, id)
       or (later is none

@@ -199,9 +199,9 @@ export mutation remove(user: User, edit db: State, id: Text, entry_id: Text) {
 
   // It brings nobody forward. Whoever was stays, unless this is their try or the latest raise, or
   // undoes their round.
-  spec chosen = (old db).brought_forward.row(id)
-  spec ends_choice = match (old db).entries.row((id, entry_id))?.event {
-    some(:attempt(athlete_id, _, _)) => chosen == athlete_id
+  spec brought_forward = (old db).brought_forward.row(id)
+  spec ends_bringing_forward = match (old db).entries.row((id, entry_id))?.event {
+    some(:attempt(athlete_id, _, _)) => brought_forward == athlete_id
     some(:raise(height)) => transcript.bar((old db).saved_events(id)) == height
     some(:start_jump_off) => true
     some(:jump_off(_, round, _)) => (old db).card_of(id).round() != round
@@ -209,7 +209,7 @@ export mutation remove(user: User, edit db: State, id: Text, entry_id: Text) {
   }
 
   claim if succeeds {
-    db.brought_forward.row(id) == (if ends_choice { none } else { chosen })
+    db.brought_forward.row(id) == (if ends_bringing_forward { none } else { brought_forward })
   }
 
   saved = access.own_competition(db, user, id)
@@ -219,7 +219,7 @@ export mutation remove(user: User, edit db: State, id: Text, entry_id: Text) {
   prove db.saved_events(id).has(entry.event)
   proof transcript.locks_agree(card, db.start_order(id), db.saved_events(id), entry.event)
   if card.locks(entry.event) { fail calls.invalid(has_dependents) }
-  is_choice_undone = match entry.event {
+  undoes_bringing_forward = match entry.event {
     :attempt(athlete_id, _, _) => db.brought_forward.get(id) == athlete_id
     :raise(height) => card.bar == height
     :start_jump_off => true
@@ -227,7 +227,7 @@ export mutation remove(user: User, edit db: State, id: Text, entry_id: Text) {
     :pass(_, _) | :retire(_) | :end => false
   }
 
-  if is_choice_undone { db.brought_forward.remove(id) }
+  if undoes_bringing_forward { db.brought_forward.remove(id) }
 
   db.entries.remove((id, entry_id))
   db.competitions.put(id, Competition { ..saved, corrections: saved.corrections + 1 })

@@ -23,7 +23,7 @@ fn broken_rule(
   user_id: Str,
   role: Role,
   history: [Event] = [],
-  chosen: Str? = none,
+  brought_forward: Str? = none,
   make_edit: fn(edit State),
 ) -> Text {
   var before = State {}
@@ -43,7 +43,7 @@ fn broken_rule(
     before.entries.insert(("c", i.hex(1)), entry(event, :official))
   }
 
-  if chosen is some(athlete_id) { before.brought_forward.insert("c", athlete_id) }
+  if brought_forward is some(athlete_id) { before.brought_forward.insert("c", athlete_id) }
   var after = copy before, tx = saved_state.fake_tx(user_id, Moment.epoch(), role.rank())
   make_edit(edit after)
   saved_state.run_rules(before, after, edit tx)
@@ -322,35 +322,43 @@ test "a competition that has started can be deleted, but only with its entries" 
   expect broken == if is_whole { "" } else { "every athlete and entry belongs to a competition" }
 }
 
-const choice_rule =
+const brought_forward_rule =
   "only its official brings an athlete forward, and only they, that athlete or a win ends it"
 
 test "only its official brings an athlete forward" {
   (user_id, role) =
     each(("ann", Role.member), ("olga", Role.member), ("otto", Role.official), ("ada", Role.admin))
   expect broken_rule(user_id, role, history: started, db => db.brought_forward.put("c", "a"))
-    == choice_rule
+    == brought_forward_rule
   expect is_allowed("olga", :official, history: started, db => db.brought_forward.put("c", "a"))
 }
 
 test "an athlete can't end a rival's turn" {
-  (user_id, broken) = each(("ann", ""), ("di", choice_rule))
+  (user_id, broken) = each(("ann", ""), ("di", brought_forward_rule))
   expect broken_rule(
     user_id,
     :member,
     history: started,
-    chosen: "a",
+    brought_forward: "a",
     db => db.brought_forward.remove("c"),
   ) == broken
 }
 
 test "a rival's retirement from a jump-off ends a turn only if it leaves a winner" {
-  (earlier, broken) =
-    each((Event.jump_off("y", 1, :retired), ""), (Event.jump_off("y", 1, :missed), choice_rule))
-  expect broken_rule("di", :member, history: in_jump_off() + [earlier], chosen: "a", db => {
-    db.entries.put(("c", "z"), entry(:jump_off("d", 1, :retired), :athlete))
-    db.brought_forward.remove("c")
-  }) == broken
+  (earlier, broken) = each(
+    (Event.jump_off("y", 1, :retired), ""),
+    (Event.jump_off("y", 1, :missed), brought_forward_rule),
+  )
+  expect broken_rule(
+    "di",
+    :member,
+    history: in_jump_off() + [earlier],
+    brought_forward: "a",
+    db => {
+      db.entries.put(("c", "z"), entry(:jump_off("d", 1, :retired), :athlete))
+      db.brought_forward.remove("c")
+    },
+  ) == broken
 }
 
 test "nothing from before a jump-off is removed, even if the card would still replay" {
@@ -371,7 +379,7 @@ test "nobody is left brought forward who has no try to take" {
     "olga",
     :official,
     history: started,
-    chosen: "a",
+    brought_forward: "a",
     db => db.entries.put(("c", "9"), added),
   ) == rule
   expect broken_rule("olga", :official, db => db.brought_forward.put("c", "a")) == rule

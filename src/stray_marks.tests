@@ -279,7 +279,7 @@ test "what's done elsewhere stops a mark after a slow correction that ends a cho
 }
 
 // Anything that the official or an athlete can do, on the official's screen or elsewhere.
-type Act = move(Move) | choose(athlete_id: Text)
+type Act = move(Move) | bring_forward(athlete_id: Text)
 
 // A competition on the server, with the paper card that says what it should call.
 type Contest { id: Text, official: TestClient, paper: Paper, corrections: Int = 0 }
@@ -287,7 +287,7 @@ type Contest { id: Text, official: TestClient, paper: Paper, corrections: Int = 
 fn after_act(paper: Paper, act: Act) -> Paper? {
   match act {
     :move(move) => after_move(paper, move)
-    :choose(athlete_id) => paper.choosing(athlete_id)
+    :bring_forward(athlete_id) => paper.bringing_forward(athlete_id)
   }
 }
 
@@ -321,7 +321,7 @@ fn any_act(edit rng: Rng, paper: Paper) -> Act {
         :move(:enter(if round > 0 { :jump_off(id, round, :retired) } else { :retire(id) }))
       8 if not paper.written.is_empty() =>
         :move(:remove(paper.written.size - 1 - rng.below(min(paper.written.size, 3))))
-      9 if called_try(paper)?.athlete_id != id => :choose(id)
+      9 if called_try(paper)?.athlete_id != id => :bring_forward(id)
       10 => :move(:enter(:raise(next)))
       11 => :move(:enter(:start_jump_off))
       else => continue
@@ -343,7 +343,8 @@ fn Contest.note(edit self, act: Act) {
 fn Contest.do_elsewhere(edit self, act: Act) {
   @official.send(match act {
     :move(move) => call_for(@id, @paper, @corrections, move)
-    :choose(id) => Server.scoring.bring_forward(@id, Seen.of(next_turn(@paper, id, @corrections)))
+    :bring_forward(id) =>
+      Server.scoring.bring_forward(@id, Seen.of(next_turn(@paper, id, @corrections)))
   })
 
   @note(act)
@@ -355,7 +356,7 @@ fn Contest.entries(self) -> List<Text> {
 
 fn Contest.press(self, tab: BrowserTab, act: Act) {
   match act {
-    :choose(id) => tab.click("Let {@paper.row(id).name} jump now")
+    :bring_forward(id) => tab.click("Let {@paper.row(id).name} jump now")
     :move(:remove(position)) => {
       tab.click("Remove: {@entries()[position]}")
       tab.click("Remove it")
@@ -368,7 +369,10 @@ fn Contest.press(self, tab: BrowserTab, act: Act) {
     :move(:enter(:attempt(_, _, :cleared) | :jump_off(_, _, :cleared))) => tab.press("o")
     :move(:enter(:attempt(_, _, :missed) | :jump_off(_, _, :missed))) => tab.press("x")
     :move(move) => {
-      open_athlete(tab, @paper.row(move.own_choice_of() else panic("that's all that's left")).name)
+      open_athlete(
+        tab,
+        @paper.row(move.athlete_who_may_make() else panic("that's all that's left")).name,
+      )
       match move {
         :come_in_at(_, height) => {
           tab.type("Opening height", metres(height))
@@ -403,7 +407,7 @@ fn can_follow(shown: Paper, other: Act, own: Act) -> Bool {
   if other is :move(:remove(_)) { return false }
   later = after_act(shown, other) else panic("it was drawn so")
   is_same_try = match own {
-    :choose(id) | :move(:enter(:attempt(id, _, _) | :jump_off(id, _, _))) =>
+    :bring_forward(id) | :move(:enter(:attempt(id, _, _) | :jump_off(id, _, _))) =>
       next_turn(shown, id, 0) == next_turn(later, id, 0)
     else => true
   }
@@ -436,15 +440,16 @@ fn Contest.race(edit self, edit rng: Rng, tab: BrowserTab) {
   if tab.is_visible("Done") { tab.click("Done") }
 
   actual = called_try(@paper) else return
-  is_chosen = other is :choose(id) and id == actual.athlete_id
+  is_brought_forward = other is :bring_forward(id) and id == actual.athlete_id
 
   // The screen can't tell whom its correction would have called, so it may stop for any of these.
   is_near_correction = own is :move(:remove(position))
     and other is :move(move)
-    and move.own_choice_of() is some(id)
+    and move.athlete_who_may_make() is some(id)
     and (shown.written[position].athlete_id() == id
       or shown.called().find_where(it => it.id == id) is some(0)
-      or (shown.chosen is not none and shown.called().find_where(it => it.id == id) is some(1)))
+      or (shown.brought_forward is not none
+        and shown.called().find_where(it => it.id == id) is some(1)))
   is_harmless = other is not :move(:remove(_))
     and not is_near_correction
     and called_try(after_act(met, other) else panic("it was drawn so")) == called_try(met)
@@ -453,7 +458,7 @@ fn Contest.race(edit self, edit rng: Rng, tab: BrowserTab) {
   reads_as_before = @paper.rows == shown.rows and actual == called_try(shown)
   is_stopped = @is_stopped(edit rng, tab)
   intended = called_try(meant) else return
-  if is_chosen or (actual == intended and is_harmless) {
+  if is_brought_forward or (actual == intended and is_harmless) {
     expect not is_stopped
   } else if called_try(shown) is none {
     // The screen may have called the intended try on the way, but only if that came first.
@@ -500,7 +505,7 @@ fn Contest.look_away(edit self, edit rng: Rng, tab: BrowserTab) {
   wait(8s)
 
   if called_try(@paper) is none { return }
-  has_changed = first != "" and first != shown_try(tab) and other is not :choose(_)
+  has_changed = first != "" and first != shown_try(tab) and other is not :bring_forward(_)
   is_stopped = @is_stopped(edit rng, tab)
   if has_changed or other is not :move(:remove(_)) { expect is_stopped == has_changed }
 }

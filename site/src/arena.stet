@@ -29,7 +29,7 @@ pub view Arena(board: Board, children: view()) {
       children()
     </div>
     if board.calls.size > 1 {
-      <Queue id={board.id} waiting={board.calls[1..]} may_choose={board.viewer.is_official}/>
+      <Queue id={board.id} waiting={board.calls[1..]} may_bring_forward={board.viewer.is_official}/>
     }
   </div>
 }
@@ -95,20 +95,20 @@ view Podium(board: Board) {
   </ol>
 }
 
-view Queue(id: Text, waiting: [Call], may_choose: Bool) {
+view Queue(id: Text, waiting: [Call], may_bring_forward: Bool) {
   <div class="queue">
     <p class="eyebrow"><span>"Up next"</span><span>"If they clear"</span></p>
     <ol>
       for call in waiting key call.turn.athlete_id {
         <li>
-          if may_choose {
+          if may_bring_forward {
             <button
               class="plain"
               aria-label="Let {call.name} jump now"
               on.click={
                 // allow(unchecked-edit): The queue keeps changing, and each button names its athlete.
                 await marking.save(
-                  :chose(call.turn.athlete_id),
+                  :brought_forward(call.turn.athlete_id),
                   () => await Server.scoring.bring_forward(id, Seen.of(call.turn)),
                 )
               }
@@ -121,7 +121,7 @@ view Queue(id: Text, waiting: [Call], may_choose: Bool) {
         </li>
       }
     </ol>
-    if may_choose {
+    if may_bring_forward {
       <small>"Choose someone to let them jump out of turn."</small>
     }
   </div>

@@ -17,8 +17,8 @@ pub view AthletePanel(board: Board) {
           and call != board.calls.first() {
         <p>{call.forecast.headline} " {call.forecast.details.join(" ")}"</p>
       }
-      if has_choices(board, line) {
-        <Choices board={board} line={line}/>
+      if may_pass_or_retire(board, line) {
+        <PassOrRetire board={board} line={line}/>
       }
     </div>
   } else if board.stage is :upcoming
@@ -37,9 +37,8 @@ pub view AthletePanel(board: Board) {
   }
 }
 
-// In a jump-off the only choice is to retire, which is for those who are still to jump in the
-// round.
-pub fn has_choices(board: Board, line: Line) -> Bool {
+// A jump-off has no passes, and only those who are still to jump in its round may retire.
+pub fn may_pass_or_retire(board: Board, line: Line) -> Bool {
   if not board.rounds.is_empty() { return line.status is :due }
   board.stage is not :finished and line.status is not :out | :retired
 }
@@ -91,7 +90,7 @@ view EntryForm(id: Text, name: Text) {
   </form>
 }
 
-pub view Choices(board: Board, line: Line) {
+pub view PassOrRetire(board: Board, line: Line) {
   // A pass for a height that has since left the plan is listed too, so that it can be taken back.
   live ahead =
     Set.of(board.planned + line.passes.filter(it => it > (board.bar else 0))).into_list().sorted()
@@ -110,7 +109,7 @@ pub view Choices(board: Board, line: Line) {
       </div>
     </div>
   }
-  <div class="row choices">
+  <div class="row">
     if @may_pass and line.status is :due and board.bar is some(bar) {
       <button class="primary" on.click={await pass_now(board.id, board.corrections, line, bar)}>
         "Pass {metres(bar)} now"

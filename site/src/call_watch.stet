@@ -10,7 +10,7 @@ import ../../src/scoring { Turn }
 pub type Act =
   | missed(athlete_id: Text)
   | left_height(athlete_id: Text)  // by a clearance, a pass or a retirement
-  | chose(athlete_id: Text)
+  | brought_forward(athlete_id: Text)
   | removed_entry
   | raised_bar
   | started_jump_off
@@ -23,7 +23,7 @@ pub fn CallWatch.new(board: Board) -> CallWatch { CallWatch { shown: board } }
 
 pub fn CallWatch.note(edit self, act: Act) {
   // The official has just said who is to jump, or had nobody to mark.
-  if act is :chose(_) or @shown.calls.is_empty() { @is_in_doubt = false }
+  if act is :brought_forward(_) or @shown.calls.is_empty() { @is_in_doubt = false }
   @acts.push(act)
 }
 
@@ -32,8 +32,8 @@ pub fn CallWatch.see(edit self, board: Board) {
   if board == @shown { return }
 
   calls = calls_after(@shown, @acts)
-  if board.brought_forward is some(chosen) and calls.first()?.turn.athlete_id != chosen {
-    @is_in_doubt = false  // They've chosen on another device.
+  if board.brought_forward is some(athlete_id) and calls.first()?.turn.athlete_id != athlete_id {
+    @is_in_doubt = false  // The official has brought them forward on another device.
   } else if not @shown.calls.is_empty() and not is_as_expected(@shown, @acts, calls, board) {
     @is_in_doubt = true
   }
@@ -57,7 +57,7 @@ fn calls_after(board: Board, acts: [Act]) -> List<Call> {
         calls.sort_by(it => (it.turn.number, start_order(board, it)))
       }
       :left_height(id) => calls.retain(it => it.turn.athlete_id != id)
-      :chose(id) => calls.sort_by(it => it.turn.athlete_id != id)
+      :brought_forward(id) => calls.sort_by(it => it.turn.athlete_id != id)
       :removed_entry | :raised_bar | :started_jump_off => ()
     }
   }

@@ -8,7 +8,7 @@ import ../../share/heights { Height, metres }
 import ../../src/board { Board, Call }
 import ../../src/history { Told }
 import ../../src/scoring { Mark }
-import ./athlete_panel { Choices, has_choices }
+import ./athlete_panel { PassOrRetire, may_pass_or_retire }
 import ./history_views { remove_entry }
 import ./marking
 
@@ -109,12 +109,12 @@ fn suggested(board: Board) -> Height {
 // `latest` is the entry that Undo would remove.
 pub view Toolbar(board: Board, latest: Told?) {
   var athlete_id: Text? = none
-  live may_choose = board.lines.filter(line => has_choices(board, line))
-  live chosen = @may_choose.first_where(it => it.id == @athlete_id)
+  live in_menu = board.lines.filter(line => may_pass_or_retire(board, line))
+  live opened = @in_menu.first_where(it => it.id == @athlete_id)
 
   // Otherwise a correction that brought them back would open their dialog again.
   task forget_athlete_who_has_left {
-    run while @chosen is none
+    run while @opened is none
 
     @athlete_id = none
   }
@@ -126,13 +126,13 @@ pub view Toolbar(board: Board, latest: Told?) {
       </button>
       <span class="muted latest">{told.text}</span>
     }
-    if not @may_choose.is_empty() {
+    if not @in_menu.is_empty() {
       <menus.Menu class="end">
         view label() {
           if board.rounds.is_empty() { "Pass ahead or retire" } else { "Retire an athlete" }
           <Icon name={icons.chevron_down}/>
         }
-        for line in @may_choose.sorted_by(it => it.start_order) {
+        for line in @in_menu.sorted_by(it => it.start_order) {
           <menus.MenuItem on.click={@athlete_id = line.id}>{line.name}</menus.MenuItem>
         }
       </menus.Menu>
@@ -146,11 +146,11 @@ pub view Toolbar(board: Board, latest: Told?) {
       </button>
     }
   </div>
-  if @chosen is some(line) {
+  if @opened is some(line) {
     <dialog.Dialog aria-label={line.name} on.close={@athlete_id = none}>
       <div class="stack">
         <h2>{line.name}</h2>
-        <Choices board={board} line={line}/>
+        <PassOrRetire board={board} line={line}/>
         <footer><button on.click={@athlete_id = none}>"Done"</button></footer>
       </div>
     </dialog.Dialog>

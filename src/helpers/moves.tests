@@ -28,7 +28,7 @@ pub type Move =
   | remove(position: Int)
 
 // The athlete who may make this move for themselves, if it's one of those.
-pub fn Move.own_choice_of(self) -> Str? {
+pub fn Move.athlete_who_may_make(self) -> Str? {
   if self is :enter(:pass(id, _) | :retire(id) | :jump_off(id, _, :retired))
       | :take_back(id, _)
       | :come_in_at(id, _) {
