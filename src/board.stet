@@ -109,7 +109,7 @@ export query get(user: User?, db: State, id: Text) -> Board by anyone {
 proof fn calls_have_tries(card: Card, athlete_ids: [Text], events: [Event]) {
   require athlete_ids.all_distinct(id => id) and transcript.is_shown_by(card, athlete_ids, events)
   claim every jumper in card.call_order() {
-    if card.round() is some(round) {
+    if card.round_number() is some(round) {
       transcript.allows(athlete_ids, events, :jump_off(jumper.id, round, :cleared))
     } else {
       card.bar is some(bar) and transcript.is_due(events, jumper.id, bar)
@@ -138,7 +138,7 @@ spec fn shows(board: Board, card: Card, start_list: [Starter], brought_forward: 
     and (every i, call in board.calls {
       call.turn.athlete_id == called[i].id
         and card.bar_now() == call.turn.height
-        and card.round() == call.turn.round
+        and card.round_number() == call.turn.round
         and call.turn.number
           == (if card.jump_off is none { called[i].misses_at(call.turn.height) + 1 } else { 1 })
     })
@@ -171,7 +171,7 @@ fn calls(
   card.call_order_from(brought_forward).map(jumper => {
     line = shown_lines.first_where(it => it.id == jumper.id) else panic("everyone has a line")
     Call {
-      turn: scoring.next_turn(jumper, bar, card.round(), corrections),
+      turn: scoring.next_turn(jumper, bar, card.round_number(), corrections),
       name: line.name,
       club: line.club,
       tries_left: if card.jump_off is none { line.tries_left } else { 1 },

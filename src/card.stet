@@ -138,9 +138,9 @@ pub fn Card.rounds(self) -> [Round] {
   if @jump_off is some(held) { held.rounds } else { [] }
 }
 
-// The jump-off's round, if there is one.
-pub fn Card.round(self) -> Int? {
-  if @jump_off is some(held) { Int(held.round()) } else { none }
+// The number of the jump-off's latest round, or none if there's no jump-off.
+pub fn Card.round_number(self) -> Int? {
+  if @jump_off is some(held) { Int(held.round_number()) } else { none }
 }
 
 // Returns none for an athlete who isn't in a jump-off.
@@ -327,12 +327,14 @@ pub fn Card.locks(self, entered: Event) -> Bool {
 // entry of the round that it stopped, and a retirement from before the start isn't one.
 pub fn Card.last_entered_round(self) -> Int? {
   held = try @jump_off
-  if @is_ended { return Int(held.round()) }
+  if @is_ended { return Int(held.round_number()) }
   for position, cell in held.latest().cells {
-    if cell is :marked(_) and @jumpers[position].retired_at is none { return Int(held.round()) }
+    if cell is :marked(_) and @jumpers[position].retired_at is none {
+      return Int(held.round_number())
+    }
   }
 
-  Int(held.round()) - 1
+  Int(held.round_number()) - 1
 }
 
 fn Card.find(self, athlete_id: Str) -> Size {
@@ -415,7 +417,7 @@ fn Card.mark_round(edit self, position: Size, round: Int, mark: RoundMark) {
 
   edit held = @jump_off else fail Refusal.no_jump_off
   if held.is_won() { fail Refusal.jump_off_is_won }
-  if round != held.round() { fail Refusal.other_round(round) }
+  if round != held.round_number() { fail Refusal.other_round(round) }
   match held.latest().cells[position] {
     :due => held.mark(position, mark)
     :absent => fail Refusal.not_in_jump_off

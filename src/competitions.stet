@@ -46,8 +46,9 @@ fn Details.to_save(self, official_id: Str, corrections: Int) -> Competition {
   }
 }
 
-// `leaders` are those in first place, and `result` is their height. `round` is a jump-off's.
-pub data Listed {
+// What the first screen shows of a competition. `leaders` are those in first place, and `result`
+// is their height. `round` is a jump-off's.
+pub data Overview {
   key id: Text,
   title: Text,
   venue: Text,
@@ -61,7 +62,7 @@ pub data Listed {
   result: Height?,
 }
 
-pub fn listed(db: State, user: User?, id: Str, saved: Competition) -> Listed {
+pub fn overview(db: State, user: User?, id: Str, saved: Competition) -> Overview {
   spec places = ranking.places(db.card_of(id))
   spec entered = db.start_list(id)
   claim if succeeds {
@@ -77,7 +78,7 @@ pub fn listed(db: State, user: User?, id: Str, saved: Competition) -> Listed {
     jumper.id == entered[i].id and db.athlete_names(id).get(jumper.id) == Text(entered[i].name)
   }
 
-  Listed {
+  Overview {
     id,
     title: saved.title,
     venue: saved.venue,
@@ -86,14 +87,14 @@ pub fn listed(db: State, user: User?, id: Str, saved: Competition) -> Listed {
     stage: card.stage(),
     athlete_count: card.jumpers.size,
     bar: card.bar_now(),
-    round: card.round(),
+    round: card.round_number(),
     leaders: leaders.map(it => it.name),
     result: leaders.first()?.result,
   }
 }
 
 // `next` is what to pass as `after` for the group's following page, if there is one.
-pub data Group { key stage: Stage, competitions: List<Listed>, next: Text? }
+pub data Group { key stage: Stage, competitions: List<Overview>, next: Text? }
 
 const page_size = 30
 
@@ -111,7 +112,7 @@ fn group(db: State, user: User?, stage: Stage, cursor: Str) -> Group {
   earliest_first = db.listings.all_by(it => it.order).under(stage.name)
   in_order = if stage is :upcoming { earliest_first } else { earliest_first.reversed() }
   page =
-    in_order.page(cursor, page_size, (id, _) => listed(db, user, id, access.competition(db, id)))
+    in_order.page(cursor, page_size, (id, _) => overview(db, user, id, access.competition(db, id)))
 
   Group { stage, competitions: page.items, next: page.next }
 }
@@ -136,7 +137,7 @@ pub data Setup {
   official_id: Text,
   is_own: Bool,
   has_started: Bool,
-  athletes: List<start_list.Listed>,
+  athletes: List<start_list.EntrantRow>,
 }
 
 export query setup(user: User, db: State, id: Text) -> Setup {

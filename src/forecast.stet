@@ -11,7 +11,7 @@ pub data Forecast { place: Text, headline: Text, details: List<Text> }
 
 // Returns none unless the athlete is still to jump at the bar's height.
 pub fn if_cleared(card: Card, names: Names, athlete_id: Str) -> Forecast? {
-  if card.round() is some(round) { return in_jump_off(card, names, athlete_id, round) }
+  if card.round_number() is some(round) { return in_jump_off(card, names, athlete_id, round) }
   cleared = try card.after(:attempt(athlete_id, try card.bar, :cleared))
   (before, after) = (standings.standings(card, names), standings.standings(cleared, names))
   own = after.first_where(it => it.id == athlete_id) else panic("a clearance earns a place")

@@ -111,7 +111,7 @@ pub fn JumpOff.new(take first: Round) -> JumpOff {
 }
 
 // The number of the round that's under way, or in which it stopped.
-pub fn JumpOff.round(self) -> Size { @rounds.size }
+pub fn JumpOff.round_number(self) -> Size { @rounds.size }
 
 pub fn JumpOff.latest(self) -> read Round { @rounds[@rounds.size - 1] }
 

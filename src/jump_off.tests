@@ -45,7 +45,7 @@ test "an athlete who retires leaves at once" {
 
 test "the last one left wins at once, even without a clearance, and no round follows" {
   won = played(155, each("rr", "Xrr", "OXX"))
-  expect won.is_won() and won.round() == 1 and not won.is_due(each(0, 1, 2))
+  expect won.is_won() and won.round_number() == 1 and not won.is_due(each(0, 1, 2))
   expect not played(155, each("", "r", "Xr", "OX", "OOX")).is_won()
 }
 

@@ -122,7 +122,7 @@ export mutation retire(
   corrections: Int,
   athlete_id: Text,
 ) {
-  spec retirement = match (old db).card_of(id).round() {
+  spec retirement = match (old db).card_of(id).round_number() {
     none => Event.retire(athlete_id)
     some(round) => Event.jump_off(athlete_id, round, :retired)
   }
@@ -136,7 +136,7 @@ export mutation retire(
   }
 
   by = access.speaker_for(db, user, id, athlete_id)
-  event: Event = match db.card_of(id).round() {
+  event: Event = match db.card_of(id).round_number() {
     none => :retire(athlete_id)
     some(round) => :jump_off(athlete_id, round, :retired)
   }

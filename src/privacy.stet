@@ -82,7 +82,7 @@ pub fn history_hides_accounts(
   proof_only(not look_alike(one, other, user) or identical(first, second))
 }
 
-pub fn listing_hides_accounts(
+pub fn overview_hides_accounts(
   one: State,
   other: State,
   user: User?,
@@ -91,8 +91,8 @@ pub fn listing_hides_accounts(
 ) -> ProofOnly<Bool> fails nothing {
   claim result
 
-  first = outcome(() => competitions.listed(one, user, id, saved))
-  second = outcome(() => competitions.listed(other, user, id, saved))
+  first = outcome(() => competitions.overview(one, user, id, saved))
+  second = outcome(() => competitions.overview(other, user, id, saved))
   prove if look_alike(one, other, user) { identical(first, second) } by {
     reads_are_alike(one, other, user, id)
   }

@@ -137,7 +137,7 @@ fn check_is_next_try(db: State, id: Str, competition: Competition, seen: Seen<Tu
   prove jumper.misses_at(turn.height) == misses
   height = card.rounds().last()?.height else turn.height
   seen.check_unchanged(
-    next_turn(jumper, height, card.round(), competition.corrections),
+    next_turn(jumper, height, card.round_number(), competition.corrections),
     message: "That try has just been recorded or corrected somewhere else. Check the card.",
   )
 }
@@ -204,7 +204,7 @@ export mutation remove(user: User, edit db: State, id: Text, entry_id: Text) {
     some(:attempt(athlete_id, _, _)) => brought_forward == athlete_id
     some(:raise(height)) => transcript.bar((old db).saved_events(id)) == height
     some(:start_jump_off) => true
-    some(:jump_off(_, round, _)) => (old db).card_of(id).round() != round
+    some(:jump_off(_, round, _)) => (old db).card_of(id).round_number() != round
     else => false
   }
 
@@ -223,7 +223,7 @@ export mutation remove(user: User, edit db: State, id: Text, entry_id: Text) {
     :attempt(athlete_id, _, _) => db.brought_forward.get(id) == athlete_id
     :raise(height) => card.bar == height
     :start_jump_off => true
-    :jump_off(_, round, _) => card.round() != round
+    :jump_off(_, round, _) => card.round_number() != round
     :pass(_, _) | :retire(_) | :end => false
   }
 

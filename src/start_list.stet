@@ -10,17 +10,17 @@ const max_athletes = 60
 
 pub data Entrant { name: UserName, club: Club, account_id: Text? }
 
-pub data Listed { key id: Text, entrant: Entrant }
+pub data EntrantRow { key id: Text, entrant: Entrant }
 
 fn entrant_of(saved: Athlete) -> Entrant {
   Entrant { name: saved.name, club: saved.club, account_id: saved.account_id }
 }
 
 // This has the athletes' accounts, so it's empty for anyone but the official.
-pub fn for_official(db: State, user: User, id: Str) -> List<Listed> {
+pub fn for_official(db: State, user: User, id: Str) -> List<EntrantRow> {
   if not access.officiates(user, access.competition(db, id)) { return [] }
   db.start_list(id)
-    .map(it => Listed { id: it.id, entrant: entrant_of(access.athlete(db, id, it.id)) })
+    .map(it => EntrantRow { id: it.id, entrant: entrant_of(access.athlete(db, id, it.id)) })
 }
 
 export mutation add(user: User, edit db: State, edit tx: Tx, id: Text, entrant: Entrant) -> Text {

@@ -139,7 +139,7 @@ def add_results(official):
 
 
 def ids_in(group):
-    return [listed["id"] for listed in group["competitions"]]
+    return [overview["id"] for overview in group["competitions"]]
 
 
 server = start_server()

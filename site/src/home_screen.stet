@@ -6,7 +6,7 @@ import ../../share/heights { metres }
 import ../../share/words
 import ../../src/account
 import ../../src/card { Stage }
-import ../../src/competitions { Group, Listed }
+import ../../src/competitions { Group, Overview }
 import ../../src/sample
 import ./layout { Shell }
 
@@ -73,7 +73,7 @@ view Section(group: Group) {
   <section>
     <h2>{heading(group.stage)}</h2>
     <ul class="competitions">
-      for listed in group.competitions { <li><Tile listed={listed}/></li> }
+      for overview in group.competitions { <li><Tile overview={overview}/></li> }
     </ul>
     if group.next is some(next) {
       <nav class="row" aria-label={heading(group.stage)}>
@@ -83,33 +83,33 @@ view Section(group: Group) {
   </section>
 }
 
-view Tile(listed: Listed) {
-  <a class="card tile" class.live={listed.stage is :live} href="/competitions/{listed.id}">
-    <h3>{listed.title}</h3>
+view Tile(overview: Overview) {
+  <a class="card tile" class.live={overview.stage is :live} href="/competitions/{overview.id}">
+    <h3>{overview.title}</h3>
     <p class="when">
-      <time>{locale.date(listed.date)}</time>
-      if not listed.venue.is_blank() { " · {listed.venue}" }
+      <time>{locale.date(overview.date)}</time>
+      if not overview.venue.is_blank() { " · {overview.venue}" }
     </p>
-    <p class="summary">{summary(listed)}</p>
+    <p class="summary">{summary(overview)}</p>
     <div class="row">
-      if listed.stage is :live and listed.round is some(round) {
+      if overview.stage is :live and overview.round is some(round) {
         <span class="badge primary">"Jump-off · Round {round}"</span>
       }
-      if listed.viewer.is_official { <span class="badge">"You're the official"</span> }
-      if listed.viewer.athlete_id is not none {
+      if overview.viewer.is_official { <span class="badge">"You're the official"</span> }
+      if overview.viewer.athlete_id is not none {
         <span class="badge">"You're entered"</span>
-      } else if listed.stage is :upcoming and listed.viewer.takes_entries {
+      } else if overview.stage is :upcoming and overview.viewer.takes_entries {
         <span class="badge success">"Open for entries"</span>
       }
     </div>
   </a>
 }
 
-fn summary(listed: Listed) -> Text {
-  bar = listed.bar else return listed.athlete_count.with_noun("athlete", "athletes")
-  count = listed.leaders.size
-  leaders: Text = if count > 3 { "{count} athletes" } else { words.listed(listed.leaders) }
-  match (listed.stage, listed.result) {
+fn summary(overview: Overview) -> Text {
+  bar = overview.bar else return overview.athlete_count.with_noun("athlete", "athletes")
+  count = overview.leaders.size
+  leaders: Text = if count > 3 { "{count} athletes" } else { words.listed(overview.leaders) }
+  match (overview.stage, overview.result) {
     (:finished, none) => "Nobody cleared a height"
     (:finished, some(height)) => "{leaders} won with {metres(height)}"
     (_, none) => "Bar at {metres(bar)}"

@@ -7,12 +7,12 @@ import widgets/combobox
 import widgets/dialog
 import ../../share/words
 import ../../src/people { Person }
-import ../../src/start_list { Entrant, Listed }
+import ../../src/start_list { Entrant, EntrantRow }
 import ./layout { Field }
 
 pub view StartListEditor(
   id: Text,
-  athletes: List<Listed>,
+  athletes: List<EntrantRow>,
   has_started: Bool,
   everyone: List<Person>,
 ) {
@@ -68,14 +68,14 @@ pub view StartListEditor(
   </section>
 }
 
-fn moved(rows: [Listed], athlete_id: Str, before: Text?) -> List<Listed> {
+fn moved(rows: [EntrantRow], athlete_id: Str, before: Text?) -> List<EntrantRow> {
   athlete = rows.first_where(it => it.id == athlete_id) else return rows.list()
   var others = rows.filter(it => it.id != athlete_id)
   others.insert(others.find_where(it => it.id == before) else others.size, athlete)
   others
 }
 
-view Row(id: Text, athlete: Listed, may_remove: Bool, on.edit) {
+view Row(id: Text, athlete: EntrantRow, may_remove: Bool, on.edit) {
   live name = athlete.entrant.name
 
   <div class="entrant">
@@ -123,7 +123,7 @@ view NewAthleteForm(id: Text, everyone: List<Person>) {
   </form>
 }
 
-view AthleteEditor(id: Text, athlete: Listed, everyone: List<Person>, on.close) {
+view AthleteEditor(id: Text, athlete: EntrantRow, everyone: List<Person>, on.close) {
   var draft = Draft.of(athlete.entrant)
 
   <dialog.Dialog aria-label="Edit athlete" on.close={on.close()}>

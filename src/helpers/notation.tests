@@ -17,7 +17,7 @@ pub fn scripted(script: Str) -> Card {
   for word in script.words() {
     (id, mark) = word.cut(':')
     bar = card.bar else 50
-    if card.round() is some(round) {
+    if card.round_number() is some(round) {
       card.apply(:jump_off(id, round, match mark {
         some("O") => :cleared
         some("X") => :missed
