@@ -79,17 +79,23 @@ pub fn add(edit db: State, edit tx: Tx, id: Str, corrections: Int, event: Event,
   claim if succeeds { is_added(old db, db, id, event, by) }
 
   check(db, id, corrections, event)
-  if db.brought_forward.get(id) is some(athlete_id) {
-    is_for_later = event is :pass(_, height) and db.bar(id) != height
-    if event is :end or (event.athlete_id() == athlete_id and not is_for_later) {
-      db.brought_forward.remove(id)
-    }
-  }
-
   db.entries.insert((id, tx.new_id()), Entry { event, by, at: tx.now })
+  proof if event is :pass(_, _) { state.bar_is_kept(old db, db, id) }
+  if db.brought_forward.get(id) is some(athlete_id) and ends_turn(db, id, athlete_id, event) {
+    db.brought_forward.remove(id)
+  }
+}
 
-  // A rival's retirement can win a jump-off for the athlete who was to jump.
-  if event is :jump_off(_, _, :retired) and db.is_over(id) { db.brought_forward.remove(id) }
+// Whether the entry that has just been added ends the turn of the athlete who was brought forward.
+fn ends_turn(db: State, id: Str, athlete_id: Str, added: Event) -> Bool {
+  is_own = added.athlete_id() == athlete_id
+  match added {
+    :end => true
+    :pass(_, height) => is_own and db.bar(id) == height
+    // A rival's retirement can win them the jump-off.
+    :jump_off(_, _, :retired) => is_own or db.is_over(id)
+    else => is_own
+  }
 }
 
 // Removes an athlete's pass for one height, or all of their passes if `at` is none.

@@ -255,6 +255,28 @@ proof fn bar_is_at_last_raise(db: State, id: Str, last: (Text, Text), height: He
   prove every i in at + 1..events.size { events[i] is not :raise(_) }
 }
 
+// A change that leaves the raises alone leaves the bar where it was.
+pub proof fn bar_is_kept(before: State, after: State, id: Str) {
+  require every key: (Text, Text) {
+    if before.has_raise(id, key) or after.has_raise(id, key) {
+      before.entries.row(key) == after.entries.row(key)
+    }
+  }
+
+  claim transcript.bar(after.saved_events(id)) == transcript.bar(before.saved_events(id))
+
+  rows = before.entries.entries().filter(row => row.0.0 == id)
+  prove every j in 0..rows.size {
+    every i in 0..j { rows[i].0 < rows[j].0 }
+  }
+
+  if rows.last_where(row => row.1.event is :raise(_)) is some((last, entry))
+      and entry.event is :raise(height) {
+    bar_is_at_last_raise(before, id, last, height)
+    bar_is_at_last_raise(after, id, last, height)
+  }
+}
+
 pub const database = saved_state.Database<State>.new()
 
 // Users sign in with an email address that they've shown is theirs. Their session is in a cookie.
