@@ -9,7 +9,7 @@ import ./forecast { Forecast }
 import ./lines { Line }
 import ./scoring { Turn }
 import ./standings { Names, Tiebreak }
-import ./state { Entry, Starter, State }
+import ./state { Starter, State }
 import ./transcript
 
 // An athlete who is still to jump at this height, and what depends on their next try.
@@ -79,7 +79,7 @@ export query get(user: User?, db: State, id: Text) -> Board by anyone {
   placed = standings.standings(card, names)
   may_rise = not card.is_over() and card.jump_off is none
   planned = competition.plan.filter(height => may_rise and height > (card.bar else 0))
-  columns = columns(db.history(id), card, planned)
+  columns = columns(card, planned)
   shown_lines = lines.lines(card, start_list, placed, columns)
   brought_forward = db.brought_forward.get(id)
 
@@ -144,20 +144,17 @@ spec fn shows(board: Board, card: Card, start_list: [Starter], brought_forward: 
     })
 }
 
-// Every height that the bar has been at, and those ahead that are near or have been passed.
-fn columns(history: [(Text, Entry)], card: Card, planned: [Height]) -> List<Height> {
-  var shown = Set<Height>()
-  for (_, entry) in history {
-    if entry.event is :raise(height) { shown.add(height) }
-  }
-
+// Every height that the bar has been at, and those ahead that are near or have been passed. They
+// come out lowest first, since the bar only goes up and `planned` rises from above it.
+fn columns(card: Card, planned: [Height]) -> List<Height> {
   furthest_pass = card.jumpers.filter(it => it.is_in()).flat_map(it => it.passes).max() else 0
-  ahead = max(2, 6 - shown.size)
+  ahead = max(2, 6 - card.raised_to.size)
+  var shown = copy card.raised_to
   for i, height in planned {
-    if i < ahead or height <= furthest_pass { shown.add(height) }
+    if i < ahead or height <= furthest_pass { shown.push(height) }
   }
 
-  shown.into_list().sorted()
+  shown
 }
 
 fn calls(

@@ -5,7 +5,7 @@ import ../share/words
 import ./access
 import ./card { Card, Event }
 import ./standings { Names }
-import ./state { Entry, State }
+import ./state { Entry, Starter, State }
 
 pub type Kind = bar | cleared | missed | other
 
@@ -30,7 +30,7 @@ pub data History {
 
 export query get(user: User?, db: State, id: Text, limit: Size?) -> History by anyone {
   title = access.competition(db, id).title
-  var told = tell_all(db.athlete_names(id), db.history(id))
+  var told = tell_all(db.start_list(id), db.history(id))
   total = told.size
   officials_latest = copy told.last_where(it => not it.is_by_athlete)
   told.reverse()
@@ -44,9 +44,9 @@ export query get(user: User?, db: State, id: Text, limit: Size?) -> History by a
   }
 }
 
-fn tell_all(names: Names, history: [(Text, Entry)]) -> List<Told> {
-  var card = Card(names.keys()), told = List<Told>()
-  isolated = Map.of(names.map((id, name) => (id, words.isolated(name))), it => it)
+fn tell_all(start_list: [Starter], history: [(Text, Entry)]) -> List<Told> {
+  var card = Card(start_list.map(it => it.id)), told = List<Told>()
+  isolated = Map.of(start_list, it => (it.id, words.isolated(it.name)))
   for (entry_id, entry) in history {
     text = tell(card, isolated, entry.event)
     card.apply(entry.event) catch _ { panic("an invariant says that every saved card replays") }
