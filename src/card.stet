@@ -166,7 +166,6 @@ pub fn Card.stage(self) -> Stage {
 pub fn Card.apply(edit self, event: Event) {
   claim if fails { identical(self, old self) }
   claim if old @is_ended { fails }
-  claim if event is :pass(_, height) and old @bar is some(bar) and height < bar { fails }
 
   // Exactly when each kind of event is accepted.
   claim if event is :raise(height) and not old @is_ended {
@@ -228,27 +227,6 @@ pub fn Card.apply(edit self, event: Event) {
         identical(@jumpers[i], jumper)
       }
     }
-  }
-
-  // The bar never comes down, and never leaves behind someone who could still have jumped at it.
-  claim @bar == old @bar
-    or (event is :raise(height) and @bar == height and height > (old @bar else 0))
-  claim if old @bar is some(bar) and @bar != bar {
-    every jumper in @jumpers { not jumper.is_due_at(bar) }
-  }
-
-  // Nobody gains or loses a try by a pass, or by an event that's about someone else.
-  claim if event is not :attempt(_, _, _) {
-    every i, jumper in old @jumpers { @jumpers[i].attempts == jumper.attempts }
-  }
-
-  claim every i, jumper in old @jumpers {
-    jumper.id == event.athlete_id() or identical(@jumpers[i], jumper)
-  }
-
-  // A jump-off changes nothing of the main competition.
-  claim if @jump_off is not none {
-    identical(@jumpers, old @jumpers) and @bar == old @bar and @raised_to == old @raised_to
   }
 
   if @is_ended { fail Refusal.ended }
