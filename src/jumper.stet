@@ -1,5 +1,6 @@
 // One athlete's line on the card.
 import ../share/heights { Height }
+import ../share/tries { tries_allowed }
 
 pub type Outcome = cleared | missed
 
@@ -11,8 +12,6 @@ pub data Jumper {
   passes: List<Height> = [],     // including any for heights that the bar hasn't reached
   retired_at: Height? = none,
 }
-
-pub const misses_allowed = 3
 
 // Counts the misses since the last clearance, whatever their heights.
 pub fn Jumper.misses_in_a_row(self) -> Size {
@@ -28,7 +27,7 @@ pub fn Jumper.misses_in_a_row(self) -> Size {
 pub fn Jumper.is_out(self) -> Bool {
   claim result == has_three_misses_before(@attempts, @attempts.size)
 
-  @misses_in_a_row() >= misses_allowed
+  @misses_in_a_row() >= tries_allowed
 }
 
 pub spec fn has_three_misses_before(attempts: [Attempt], end: Int) -> Bool {
@@ -44,7 +43,7 @@ pub fn Jumper.is_in(self) -> Bool {
   not @is_out() and @retired_at is none
 }
 
-pub fn Jumper.tries_left(self) -> Int { misses_allowed - @misses_in_a_row() }
+pub fn Jumper.tries_left(self) -> Int { tries_allowed - @misses_in_a_row() }
 
 pub fn Jumper.has_cleared(self, height: Height) -> Bool {
   @attempts.has(Attempt { height, outcome: :cleared })

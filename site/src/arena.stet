@@ -1,11 +1,13 @@
 // The panel at the top of a competition: the bar, who is called, and what their try could change.
 import calls { Seen }
 import ../../share/heights { Height, metres }
+import ../../share/tries { tries_allowed }
 import ../../share/words
 import ../../src/board { Board, Call }
 import ../../src/scoring
 import ./card_table { Place }
 import ./marking
+import ./phase { Phase, phase_of }
 
 // `children` are the official's controls.
 pub view Arena(board: Board, children: view()) {
@@ -43,8 +45,8 @@ view Called(call: Call) {
   <h2><bdi>{call.name}</bdi> " " <small>{call.club}</small></h2>
   <p class="tries">
     if call.turn.round is none {
-      for i in 0..3 {
-        <span class="pip" class.is-spent={i < 3 - call.tries_left}></span>
+      for i in 0..tries_allowed {
+        <span class="pip" class.is-spent={i < tries_allowed - call.tries_left}></span>
       }
       <span>{tries_note(call)}</span>
     } else {
@@ -58,7 +60,7 @@ view Called(call: Call) {
 }
 
 fn tries_note(call: Call) -> Text {
-  carried = 3 - call.tries_left - (call.turn.number - 1)
+  carried = tries_allowed - call.tries_left - (call.turn.number - 1)
   left: Text = if call.tries_left == 1 { "Last try" } else { "{call.tries_left} tries left" }
   if carried == 0 { left } else { "{left}, with {words.misses(carried)} carried from below" }
 }
@@ -77,12 +79,15 @@ view BetweenHeights(board: Board) {
   if board.planned.first() is some(next) { <p>"The next planned height is {metres(next)}."</p> }
 }
 
+table result_heading(phase: Phase) -> Str {
+  :main        => "Final result"
+  :jump_off(_) => "Final result, after a jump-off"
+}
+
 view Podium(board: Board) {
   live medallists = board.lines.filter(line => line.place is some(1..=3))
 
-  <p class="eyebrow">
-    if board.rounds.is_empty() { "Final result" } else { "Final result, after a jump-off" }
-  </p>
+  <p class="eyebrow">{result_heading(phase_of(board))}</p>
   if @medallists.is_empty() { <h2>"Nobody cleared a height"</h2> }
   <ol class="podium">
     for line in @medallists {

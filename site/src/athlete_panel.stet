@@ -1,6 +1,7 @@
 // What a signed-in athlete sees and decides. The official enters passes with the same controls.
 import widgets/dialog
 import ../../share/heights { Height, metres }
+import ../../share/tries { tries_allowed }
 import ../../share/words
 import ../../src/board { Board }
 import ../../src/lines { Line }
@@ -8,6 +9,8 @@ import ../../src/passes
 import ../../src/start_list
 import ./layout { Field }
 import ./marking
+import ./phase { phase_of }
+import ./withdrawal { withdraw }
 
 pub view AthletePanel(board: Board) {
   if board.lines.first_where(it => it.id == board.viewer.athlete_id) is some(line) {
@@ -39,13 +42,18 @@ pub view AthletePanel(board: Board) {
 
 // A jump-off has no passes, and only those who are still to jump in its round may retire.
 pub fn may_pass_or_retire(board: Board, line: Line) -> Bool {
-  if not board.rounds.is_empty() { return line.status is :due }
-  board.stage is not :finished and line.status is not :out | :retired
+  match phase_of(board) {
+    :main => board.stage is not :finished and line.status is not :out | :retired
+    :jump_off(_) => line.status is :due
+  }
 }
 
 fn headline(board: Board, line: Line) -> Text {
   bar = metres(board.bar else return "You're {words.ordinal(line.start_order)} in the start order")
-  if line.is_in_jump_off { return jump_off_headline(board, line, bar) }
+  if line.is_in_jump_off and phase_of(board) is :jump_off(round) {
+    return jump_off_headline(board, line, bar, round)
+  }
+
   if board.stage is :finished { return "You finished {standing(line)}" }
   match line.status {
     :out => "You're out, and are {standing(line)}"
@@ -56,9 +64,9 @@ fn headline(board: Board, line: Line) -> Text {
   }
 }
 
-fn jump_off_headline(board: Board, line: Line, bar: Str) -> Text {
+fn jump_off_headline(board: Board, line: Line, bar: Str, round_number: Int) -> Text {
   if board.stage is :finished { return "You finished {standing(line)}, after the jump-off" }
-  round: Text = "round {board.rounds.size} of the jump-off"
+  round: Text = "round {round_number} of the jump-off"
   match line.status {
     :out => "You're out of the jump-off, and are {standing(line)}"
     :retired => "You've retired from the jump-off, and are {standing(line)}"
@@ -95,7 +103,7 @@ pub view PassOrRetire(board: Board, line: Line) {
   live ahead =
     Set.of(board.planned + line.passes.filter(it => it > (board.bar else 0))).into_list().sorted()
   live openings = @ahead.filter(it => not line.passes.has(it))
-  live may_pass = board.rounds.is_empty()
+  live may_pass = phase_of(board) is :main
 
   if @may_pass and not @ahead.is_empty() {
     <div class="ahead">
@@ -115,7 +123,7 @@ pub view PassOrRetire(board: Board, line: Line) {
         "Pass {metres(bar)} now"
       </button>
     }
-    if line.best is none and line.tries_left == 3 and @openings.size > 1 {
+    if line.best is none and line.tries_left == tries_allowed and @openings.size > 1 {
       <form class="row" on.submit={await come_in_at(board.id, board.corrections, line.id, form)}>
         <div>
           // It starts blank, since the first height changes whenever the bar moves.
@@ -128,7 +136,9 @@ pub view PassOrRetire(board: Board, line: Line) {
       </form>
     }
     if board.stage is :upcoming {
-      <button class="ghost end" on.click={await withdraw(board.id, line)}>"Withdraw"</button>
+      <button class="ghost end" on.click={await withdraw(board.id, line.id, line.name)}>
+        "Withdraw"
+      </button>
     } else {
       <button class="ghost end" on.click={await retire(board.id, board.corrections, line)}>
         "Retire"
@@ -189,15 +199,5 @@ fn retire(take id: Text, corrections: Int, take line: Line) {
       :left_height(line.id),
       () => await Server.passes.retire(id, corrections, line.id),
     )
-  }
-}
-
-fn withdraw(take id: Text, take line: Line) {
-  if await dialog.confirm(
-    "Take {words.isolated(line.name)} off the start list?",
-    accept: "Take off",
-    is_destructive: true,
-  ) {
-    await Server.start_list.withdraw(id, line.id)
   }
 }

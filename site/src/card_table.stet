@@ -3,10 +3,12 @@ import browser
 import icons { Icon }
 import extra/data_table
 import ../../share/heights { Height, metres }
+import ../../share/tries { tries_allowed }
 import ../../share/words
 import ../../src/board { Board }
 import ../../src/lines { Line }
 import ../../src/sheet
+import ./phase { phase_of }
 
 // About how wide a height's column is on a phone.
 const column_pixels = 46
@@ -22,10 +24,10 @@ pub view CardTable(board: Board) {
 
   // On a narrow screen, the latest heights are the ones worth seeing first.
   task show_latest_heights {
-    restart on (board.bar, board.rounds.size)
+    restart on (board.bar, phase_of(board))
 
     await next_draw()
-    if not board.rounds.is_empty() { return Window.scroll("card", far_right, 0) }
+    if phase_of(board) is :jump_off(_) { return Window.scroll("card", far_right, 0) }
     column = board.columns.find_where(height => height == board.bar) else return
     Window.scroll("card", (column - 1) * column_pixels, 0)
   }
@@ -82,7 +84,7 @@ pub view CardTable(board: Board) {
       <span><Marks marks="–" counts={true}/>"passed"</span>
       <span><Marks marks="r" counts={true}/>"retired"</span>
       <span><mark>"1"</mark>"separates equal heights"</span>
-      if not board.rounds.is_empty() {
+      if phase_of(board) is :jump_off(_) {
         <span>"In the jump-off, a try counts once its round is finished."</span>
       }
     </p>
@@ -103,7 +105,7 @@ fn columns_for(board: Board) -> List<data_table.Column> {
   for height in board.columns {
     cell_class: HtmlName = if height == board.bar
         and board.stage is :live
-        and board.rounds.is_empty() {
+        and phase_of(board) is :main {
       "height at-bar"
     } else {
       "height"
@@ -122,7 +124,7 @@ fn columns_for(board: Board) -> List<data_table.Column> {
     data_table.column("misses_up_to_best", "Misses up to it", sortable: false, cell_class: "figure")
   )
   for i, height in board.rounds {
-    is_under_way = i + 1 == board.rounds.size and board.stage is :live
+    is_under_way = phase_of(board) == :jump_off(i + 1) and board.stage is :live
     cell_class: HtmlName = if is_under_way { "height round at-bar" } else { "height round" }
     columns.push(
       data_table.column("round {i + 1}", metres(height), cell_class: cell_class, has_data: false)
@@ -168,7 +170,7 @@ fn note(line: Line, board: Board) -> Text {
     (:finished, _) if line.best is none => "No height"
     (:live, :out) => "Out"
     (:live, :retired) => "Retired"
-    (:live, _) if line.tries_left < 3 and not line.is_in_jump_off =>
+    (:live, _) if line.tries_left < tries_allowed and not line.is_in_jump_off =>
       "{line.tries_left.with_noun("try", "tries")} left"
     else => ""
   }

@@ -11,6 +11,7 @@ import ../../src/scoring { Mark }
 import ./athlete_panel { PassOrRetire, may_pass_or_retire }
 import ./history_views { remove_entry }
 import ./marking
+import ./phase { Phase, phase_of }
 
 pub view Controls(board: Board) {
   <marking.WatchCalls board={board}/>
@@ -129,7 +130,7 @@ pub view Toolbar(board: Board, latest: Told?) {
     if not @in_menu.is_empty() {
       <menus.Menu class="end">
         view label() {
-          if board.rounds.is_empty() { "Pass ahead or retire" } else { "Retire an athlete" }
+          {menu_label(phase_of(board))}
           <Icon name={icons.chevron_down}/>
         }
         for line in @in_menu.sorted_by(it => it.start_order) {
@@ -138,10 +139,7 @@ pub view Toolbar(board: Board, latest: Told?) {
       </menus.Menu>
     }
     if board.stage is :live {
-      <button
-        class="ghost"
-        on.click={await end(board.id, board.corrections, is_jump_off: not board.rounds.is_empty())}
-      >
+      <button class="ghost" on.click={await end(board.id, board.corrections, phase_of(board))}>
         "End competition"
       </button>
     }
@@ -157,13 +155,18 @@ pub view Toolbar(board: Board, latest: Told?) {
   }
 }
 
-fn end(take id: Text, corrections: Int, is_jump_off: Bool) {
-  detail = if is_jump_off {
-    "Those who are left share first, and an unfinished round's tries count for nothing."
-  } else {
-    "The places stand as they are, and nobody takes another jump."
-  }
+table menu_label(phase: Phase) -> Str {
+  :main        => "Pass ahead or retire"
+  :jump_off(_) => "Retire an athlete"
+}
 
+table effect_of_ending(phase: Phase) -> Str {
+  :main        => "The places stand as they are, and nobody takes another jump."
+  :jump_off(_) => "Those who are left share first, and an unfinished round's tries count for nothing."
+}
+
+fn end(take id: Text, corrections: Int, phase: Phase) {
+  detail = effect_of_ending(phase)
   if await dialog.confirm("End the competition now?", detail: detail, accept: "End it") {
     await Server.scoring.end(id, corrections)
   }

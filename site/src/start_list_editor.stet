@@ -9,6 +9,7 @@ import ../../share/words
 import ../../src/people { Person }
 import ../../src/start_list { Entrant, EntrantRow }
 import ./layout { Field }
+import ./withdrawal { withdraw }
 
 pub view StartListEditor(
   id: Text,
@@ -88,15 +89,7 @@ view Row(id: Text, athlete: EntrantRow, may_remove: Bool, on.edit) {
       <button
         class="ghost icon"
         aria-label="Remove {@name}"
-        on.click={
-          if await dialog.confirm(
-            "Take {words.isolated(@name)} off the start list?",
-            accept: "Take off",
-            is_destructive: true,
-          ) {
-            await Server.start_list.withdraw(id, athlete.id)
-          }
-        }
+        on.click={await withdraw(id, athlete.id, @name)}
       >
         <Icon name={icons.trash_2}/>
       </button>
