@@ -7,6 +7,7 @@ import ../../share/tries { tries_allowed }
 import ../../share/words
 import ../../src/board { Board }
 import ../../src/lines { Line }
+import ../../src/ranking { Test }
 import ../../src/sheet
 import ./phase { phase_of }
 
@@ -16,11 +17,23 @@ const column_pixels = 46
 // Past the end of any card, which is where a jump-off's latest round is.
 const far_right = 10_000_000
 
+// A height's `index` is into a line's cells, and a round's `number` counts from 1.
+type Column =
+  | athlete
+  | start_order
+  | height(index: Int, height: Height)
+  | best
+  | misses_at_best
+  | misses_up_to_best
+  | round(number: Int, height: Height)
+
 pub view CardTable(board: Board) {
   var query = data_table.Query { page_size: 100 }  // more than a start list holds
-  live columns = columns_for(board)
+  live columns = columns_of(board)
+  live by_field = Map.of(@columns, column => (field_of(column), column))
+  live table_columns = @columns.map(column => for_table(column, board))
   live table =
-    data_table.table(board.lines, line => line.id, @columns, @query, on.query: @query = value)
+    data_table.table(board.lines, line => line.id, @table_columns, @query, on.query: @query = value)
 
   // On a narrow screen, the latest heights are the ones worth seeing first.
   task show_latest_heights {
@@ -50,28 +63,36 @@ pub view CardTable(board: Board) {
       class="pin-first"
     >
       view header(index, column) {
-        if round_of(column.field) is some(round) {
+        if @by_field.get(column.field) is some(:round(number, _)) {
           <th scope="col" class={column.cell_class}>
-            <small>"Round {round}"</small> " {column.label}"
+            <small>"Round {number}"</small> " {column.label}"
           </th>
         } else {
           <data_table.Header table={@table} index={index} column={column}/>
         }
       }
       view cell(line, field) {
-        match field {
-          "place" => <Athlete line={line} board={board}/>
-          "best" => <strong>{line.best.map(metres) else ""}</strong>
-          "start_order" => <span class="muted">"{line.start_order}"</span>
-          "misses_at_best" | "misses_up_to_best" => <Count line={line} field={field} board={board}/>
-          else => if round_of(field) is some(round) {
-            <Marks marks={line.round_cells.get(round - 1) else ""} counts={true}/>
-          } else if board.columns.find_where(height => metres(height) == field) is some(column) {
-            <Marks
-              marks={line.cells.get(column) else ""}
-              counts={board.columns[column] <= (line.best else 0)}
-            />
-          }
+        column = @by_field.get(field) else return
+        match column {
+          :athlete => <Athlete line={line} board={board}/>
+          :start_order => <span class="muted">"{line.start_order}"</span>
+          :height(index, height) => <Marks
+            marks={line.cells.get(index) else ""}
+            counts={height <= (line.best else 0)}
+          />
+          :best => <strong>{line.best.map(metres) else ""}</strong>
+          :misses_at_best => <Count
+            count={line.misses_at_best}
+            decides={separates(:misses_at_best, line, board)}
+          />
+          :misses_up_to_best => <Count
+            count={line.misses_up_to_best}
+            decides={separates(:misses_up_to_best, line, board)}
+          />
+          :round(number, _) => <Marks
+            marks={line.round_cells.get(number - 1) else ""}
+            counts={true}
+          />
         }
       }
     </data_table.Table>
@@ -97,45 +118,56 @@ fn download_results(take id: Text) {
   Files.download(File([text], "results.csv", type: "text/csv"))
 }
 
-fn columns_for(board: Board) -> List<data_table.Column> {
-  var columns: List<data_table.Column> = [
-    data_table.column("place", "Athlete"),
-    data_table.column("start_order", "Order", cell_class: "figure"),
-  ]
-  for height in board.columns {
-    cell_class: HtmlName = if height == board.bar
-        and board.stage is :live
-        and phase_of(board) is :main {
-      "height at-bar"
-    } else {
-      "height"
-    }
-
-    columns.push(
-      data_table.column(metres(height), metres(height), cell_class: cell_class, has_data: false)
-    )
-  }
-
-  columns.push(data_table.column("best", "Best", sortable: false, cell_class: "figure"))
-  columns.push(
-    data_table.column("misses_at_best", "Misses at best", sortable: false, cell_class: "figure")
-  )
-  columns.push(
-    data_table.column("misses_up_to_best", "Misses up to it", sortable: false, cell_class: "figure")
-  )
-  for i, height in board.rounds {
-    is_under_way = phase_of(board) == :jump_off(i + 1) and board.stage is :live
-    cell_class: HtmlName = if is_under_way { "height round at-bar" } else { "height round" }
-    columns.push(
-      data_table.column("round {i + 1}", metres(height), cell_class: cell_class, has_data: false)
-    )
-  }
-
+fn columns_of(board: Board) -> List<Column> {
+  var columns: List<Column> = [:athlete, :start_order]
+  for index, height in board.columns { columns.push(:height(index, height)) }
+  columns.append([:best, :misses_at_best, :misses_up_to_best])
+  for index, height in board.rounds { columns.push(:round(index + 1, height)) }
   columns
 }
 
-// Two rounds can be at one height, so their columns go by number.
-fn round_of(field: Str) -> Int? { (try field.strip_prefix("round ")).to_int() }
+// The data table knows a column by this name, and sorts by the line's field that has it. Two rounds
+// can be at one height, so theirs go by number.
+table field_of(column: Column) -> Text {
+  :athlete           => "place"
+  :start_order       => "start_order"
+  :height(_, height) => metres(height)
+  :best              => "best"
+  :misses_at_best    => "misses_at_best"
+  :misses_up_to_best => "misses_up_to_best"
+  :round(number, _)  => "round {number}"
+}
+
+fn for_table(column: Column, board: Board) -> data_table.Column {
+  (field, is_at_bar) = (field_of(column), is_under_way(column, board))
+  match column {
+    :athlete => data_table.column(field, "Athlete")
+    :start_order => data_table.column(field, "Order", cell_class: "figure")
+    :height(_, height) =>
+      for_marks(field, height, if is_at_bar { "height at-bar" } else { "height" })
+    :best => for_figure(field, "Best")
+    :misses_at_best => for_figure(field, "Misses at best")
+    :misses_up_to_best => for_figure(field, "Misses up to it")
+    :round(_, height) =>
+      for_marks(field, height, if is_at_bar { "height round at-bar" } else { "height round" })
+  }
+}
+
+fn for_marks(field: Str, height: Height, cell_class: HtmlName) -> data_table.Column {
+  data_table.column(field, metres(height), cell_class: cell_class, has_data: false)
+}
+
+fn for_figure(field: Str, label: Str) -> data_table.Column {
+  data_table.column(field, label, sortable: false, cell_class: "figure")
+}
+
+fn is_under_way(column: Column, board: Board) -> Bool {
+  board.stage is :live and match (column, phase_of(board)) {
+    (:height(_, height), :main) => height == board.bar
+    (:round(number, _), :jump_off(round)) => number == round
+    else => false
+  }
+}
 
 view Athlete(line: Line, board: Board) {
   <div
@@ -178,16 +210,15 @@ fn note(line: Line, board: Board) -> Text {
   [state, words.isolated(line.club)].filter(part => not part.is_blank()).join(" · ")
 }
 
-// A count is marked when it's what separates the athlete from a neighbour.
-view Count(line: Line, field: Str, board: Board) {
-  live decides = board.tiebreaks.any(
-    it => it.test?.name == field and (it.ahead_id == line.id or it.behind_id == line.id)
-  )
+// Whether this test is what separates the athlete from a neighbour.
+fn separates(test: Test, line: Line, board: Board) -> Bool {
+  board.tiebreaks.any(it => it.test == test and (it.ahead_id == line.id or it.behind_id == line.id))
+}
 
-  count = (if field == "misses_at_best" { line.misses_at_best } else { line.misses_up_to_best })
-    else return
+view Count(count: Int?, decides: Bool) {
+  known = count else return
 
-  if @decides { <mark>"{count}"</mark> } else { "{count}" }
+  if decides { <mark>"{known}"</mark> } else { "{known}" }
 }
 
 pub view Marks(marks: Str, counts: Bool) {
