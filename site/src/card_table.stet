@@ -72,27 +72,27 @@ pub view CardTable(board: Board) {
         }
       }
       view cell(line, field) {
-        column = @by_field.get(field) else return
-        match column {
-          :athlete => <Athlete line={line} board={board}/>
-          :start_order => <span class="muted">"{line.start_order}"</span>
-          :height(index, height) => <Marks
+        match @by_field.get(field) {
+          some(:athlete) => <Athlete line={line} board={board}/>
+          some(:start_order) => <span class="muted">"{line.start_order}"</span>
+          some(:height(index, height)) => <Marks
             marks={line.cells.get(index) else ""}
             counts={height <= (line.best else 0)}
           />
-          :best => <strong>{line.best.map(metres) else ""}</strong>
-          :misses_at_best => <Count
+          some(:best) => <strong>{line.best.map(metres) else ""}</strong>
+          some(:misses_at_best) => <Count
             count={line.misses_at_best}
             decides={separates(:misses_at_best, line, board)}
           />
-          :misses_up_to_best => <Count
+          some(:misses_up_to_best) => <Count
             count={line.misses_up_to_best}
             decides={separates(:misses_up_to_best, line, board)}
           />
-          :round(number, _) => <Marks
+          some(:round(number, _)) => <Marks
             marks={line.round_cells.get(number - 1) else ""}
             counts={true}
           />
+          none => {}
         }
       }
     </data_table.Table>
