@@ -1,5 +1,5 @@
 // What an athlete does, through the page.
-import test_tabs { BrowserTab, css, open_tab }
+import test_tabs { css, open_tab }
 import server/scenarios { wait }
 import ./account { join_by_form }
 import ./competitions { Details }

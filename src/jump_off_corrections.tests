@@ -1,5 +1,5 @@
 // Removing entries once a jump-off has started, and what ends a choice of who jumps now in one.
-import calls { Seen }
+import calls
 import test_tabs { css }
 import server/scenarios { stored_rows, wait }
 import ./competitions

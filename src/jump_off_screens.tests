@@ -1,5 +1,5 @@
 // What a jump-off looks like, and what it offers, to a visitor, an athlete and the official.
-import test_tabs { BrowserTab, css, open_blank_tab, open_tab, role }
+import test_tabs { css, open_blank_tab, open_tab, role }
 import server/scenarios { wait }
 import ./helpers/meet { jump_off_meet, started_meet, tied_meet }
 import ./helpers/screens { call_order, card_rows, own_message }

@@ -1,7 +1,7 @@
 // What everyone sees when the official lets an athlete jump out of turn.
 import calls { Edit, Seen }
 import tasks
-import test_tabs { BrowserTab, css, open_tab }
+import test_tabs { css, open_tab }
 import server/scenarios { anonymous, kill, start, stored_rows, wait }
 import ../share/heights { Height }
 import ./account { signed_in }

@@ -2,7 +2,7 @@
 // is served after every move. Most are played straight on the tables, which is quicker, and the
 // rest through the server.
 import calls { Seen }
-import random { Rng }
+import random
 import test_tabs { css, open_tab }
 import time
 import server/scenarios { anonymous, kill, start, wait }
@@ -20,9 +20,9 @@ import ./history
 import ./lines { Status }
 import ./main { play }
 import ./paper { Paper, Row }
-import ./scoring { Turn }
+import ./scoring
 import ./sheet
-import ./state { Athlete, Competition, Entry, State, UserName }
+import ./state { Athlete, Competition, Entry, State }
 
 fn status_of(paper: Paper, row: Row) -> Status {
   jump_off = paper.jump_off()

@@ -1,6 +1,6 @@
 // An official prepares a competition, through the page.
 import test_tabs { css, role }
-import server/scenarios { wait }
+import server/scenarios
 import ./account { joined, signed_in }
 import ./helpers/meet { new_meet }
 import ./helpers/screens { card_rows }

@@ -1,7 +1,7 @@
 // The results sheet, as the server sends it.
 import calls { Edit }
 import csv
-import server/scenarios { TestClient, anonymous }
+import server/scenarios { anonymous }
 import ./account { signed_in }
 import ./competitions { Details }
 import ./helpers/meet { Meet, details, guest, jump_off_meet, new_meet, tied_meet }

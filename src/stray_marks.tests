@@ -1,7 +1,7 @@
 // A mark is stopped once if something done elsewhere has changed whom the official's screen calls.
 import calls { Seen }
 import random { Rng }
-import test_tabs { BrowserTab, css, role }
+import test_tabs { BrowserTab, css }
 import server/scenarios { TestClient, wait }
 import ../share/heights { Height, metres }
 import ./account { joined, signed_in }

@@ -1,5 +1,5 @@
 // Finals in which first place is shared, and their jump-offs, through the server.
-import calls { Seen }
+import calls
 import tasks
 import server/scenarios { anonymous, kill, start }
 import ../share/heights { Height }
@@ -10,7 +10,7 @@ import ./helpers/meet { Meet, jump_off_meet, new_meet, refusal, tied_meet, turn_
 import ./main { play }
 import ./passes
 import ./people { invited }
-import ./scoring { Mark, Turn }
+import ./scoring { Turn }
 import ./start_list
 
 fn explanations(meet: Meet) -> List<Text> { meet.board().tiebreaks.map(it => it.sentence) }

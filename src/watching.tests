@@ -1,5 +1,5 @@
 // What a spectator sees.
-import test_tabs { BrowserTab, css, open_tab }
+import test_tabs { css, open_tab }
 import server/scenarios { wait }
 import ./account { signed_in }
 import ./competitions { Details }
